@@ -16,7 +16,19 @@ pub type Landmark = Text where it.char_count() <= 120, "Keep the landmark to 120
 pub data JunctionDetails { name: Name, landmark: Landmark }
 pub data Junction { details: JunctionDetails, place: Point }
 
+pub type Minutes = Int where 1 <= it <= 120, "Enter a whole number of minutes, from 1 to 120."
+
+// `forward` is one way from the lane's `from` to its `to`, and `backward` is the other.
+pub type Traffic = both_ways | forward | backward | closed
+
+pub data LaneDetails { name: Name, minutes: Minutes, traffic: Traffic = :both_ways }
+pub data Lane { from: Text, to: Text, details: LaneDetails } where from != to
+
+pub fn Lane.touches(self, junction_id: Str) -> Bool { @from == junction_id or @to == junction_id }
+
 // Everyone who is signed in may see all of the map, so its rows are sent as they're saved.
 pub Junction is Json
+pub Lane is Json
 
-pub data RoadMap { junctions: Map<Text, Junction> = Map() }  // by id
+// Both are by id.
+pub data RoadMap { junctions: Map<Text, Junction> = Map(), lanes: Map<Text, Lane> = Map() }

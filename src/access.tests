@@ -36,7 +36,7 @@ fn set_up_users(name: Str) -> Customer {
   Customer {
     people: [user],
     staff: [copy olive],  // She may see every driver's data.
-    staff_only: ["/_calls/people/*"],
+    staff_only: ["/_calls/people/*", "/_calls/junctions/*", "/_calls/lanes/*"],
     refused: [(signed_out, "/_calls/account/me")],
     leavers: [(leaver, olive.new_call(Server.people.set_disabled(leaver_id, true)))],
   }

@@ -1,0 +1,60 @@
+// How an owner changes the map's junctions.
+import calls { Edit, Seen }
+import unicode
+import server/backend { Staff, Tx }
+import ../share/road_map { Junction, JunctionDetails, Point }
+import ./state { State }
+
+pub fn find(db: State, id: Str) -> Junction {
+  db.junctions.get(id) else fail calls.not_found("That junction has been removed from the map.")
+}
+
+// Drivers are told where to go by name, so no two junctions may share one.
+fn check_name_is_free(db: State, id: Str, name: Str) {
+  (holder_id, _) = db.junctions.find(it => it.name, unicode.name_key(name)) else return
+  if holder_id != id {
+    fail calls.invalid("There's already a junction with that name.", field: "name")
+  }
+}
+
+export mutation add(
+  _: Staff,
+  edit db: State,
+  edit tx: Tx,
+  place: Point,
+  details: JunctionDetails,
+) -> Text {
+  id = tx.new_id()
+  check_name_is_free(db, id, details.name)
+  db.junctions.insert(id, Junction { details, place })
+  id
+}
+
+export mutation update(
+  _: Staff,
+  edit db: State,
+  id: Text,
+  change: Edit<JunctionDetails>,
+) -> JunctionDetails {
+  saved = find(db, id)
+  details = change.over(saved.details)
+  check_name_is_free(db, id, details.name)
+  db.junctions.put(id, Junction { ..saved, details })
+  details
+}
+
+export mutation move(_: Staff, edit db: State, id: Text, place: Point) {
+  db.junctions.put(id, Junction { ..find(db, id), place })
+}
+
+// What an owner is asked about before a junction is removed, since its lanes go with it.
+pub data Removal { id: Text, name: Text, lane_count: Int }
+
+export mutation remove(_: Staff, edit db: State, seen: Seen<Removal>) {
+  id = seen.value.id
+  saved = db.junctions.get(id) else return
+  lane_ids = db.lanes.all_with_key(it => it.end, id).keys()
+  seen.check_unchanged(Removal { id, name: saved.details.name, lane_count: lane_ids.size })
+  for lane_id in lane_ids { db.lanes.remove(lane_id) }
+  db.junctions.remove(id)
+}

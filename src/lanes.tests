@@ -1,0 +1,57 @@
+import server/scenarios
+import ./account { owner }
+import ./main { play }
+import ./people { driver }
+import ./village { add_lane, change_lane, draw_village, junction_id, lane_details, lane_id }
+
+with scenarios
+
+test "a lane joins two different junctions that are on the map" {
+  play(() => {
+    olive = owner()
+    draw_village(olive)
+    expect add_lane(olive, "Loop", "Mill", "Mill", 1) fails e
+      and e.message == "A lane has to lead to another junction."
+    details = LaneDetails { name: "Lost Lane", minutes: 1 }
+    expect olive.send(Server.lanes.add(junction_id(olive, "Mill"), "gone", details)) fails e
+      and e.message == "That junction has been removed from the map."
+  })
+}
+
+test "a road may keep its name past a junction, but two lanes side by side need their own" {
+  play(() => {
+    olive = owner()
+    draw_village(olive)
+    add_lane(olive, "High Street", "Church", "Mill", 9)
+    expect add_lane(olive, "high street", "Church", "Depot", 9) fails e
+      and e.message == "A lane with that name already joins these junctions."
+  })
+}
+
+test "a lane isn't changed or removed from a screen that's out of date" {
+  play(() => {
+    olive = owner()
+    draw_village(olive)
+    (id, was) = (lane_id(olive, "Towpath"), lane_details(olive, "Towpath"))
+    change_lane(olive, "Towpath", 8)
+    expect olive.send(Server.lanes.update(id, Edit.of(was, LaneDetails {
+      ..was,
+      minutes: 1,
+    }))) fails _
+
+    expect olive.send(Server.lanes.remove(id, Seen.of(was))) fails e
+      and e.code == "changed_elsewhere"
+    expect lane_details(olive, "Towpath").minutes == 8
+  })
+}
+
+test "a driver can't add, change or remove a lane" {
+  play(() => {
+    draw_village(owner())
+    ann = driver("ann")
+    removing = Server.lanes.remove(lane_id(ann, "Towpath"), Seen.of(lane_details(ann, "Towpath")))
+    expect add_lane(ann, "Short Cut", "Depot", "Farm", 1) fails e and e.kind is :forbidden
+    expect change_lane(ann, "Towpath", 1) fails e and e.kind is :forbidden
+    expect ann.send(removing) fails e and e.kind is :forbidden
+  })
+}
