@@ -32,3 +32,23 @@ pub Lane is Json
 
 // Both are by id.
 pub data RoadMap { junctions: Map<Text, Junction> = Map(), lanes: Map<Text, Lane> = Map() }
+
+// One direction of a lane, in which it may be driven.
+pub data Way { lane: Text, from: Text, to: Text, minutes: Minutes }
+
+pub fn Lane.ways(self, id: Str) -> List<Way> {
+  there = Way { lane: id, from: @from, to: @to, minutes: @details.minutes }
+  back = Way { lane: id, from: @to, to: @from, minutes: @details.minutes }
+  match @details.traffic {
+    :both_ways => [there, back]
+    :forward => [there]
+    :backward => [back]
+    :closed => []
+  }
+}
+
+pub fn RoadMap.ways(self) -> List<Way> {
+  var ways = List<Way>()
+  for id, lane in @lanes { ways.append(lane.ways(id)) }
+  ways
+}
