@@ -1,0 +1,119 @@
+// One journey, from its start through each turn to its end.
+import calls
+import ../share/road_map { RoadMap, Way }
+import ./routing { Guide }
+import ./scoring
+
+// Every turn saves the whole journey again, so one that goes round in circles has to stop.
+pub const max_turns = 500
+
+// Why a journey was set. Most cases name the junction that it's meant to take her through.
+pub type Reason = missed(Text) | unseen(Text) | learning(Text) | refresher(Text) | set_by_owner
+
+pub data Errand { start: Text, destination: Text, reason: Reason }
+
+// `had_choice` is false if this was the only turn on offer, which says nothing of what she knows.
+pub data Turn { way: Way, lost: Int, had_choice: Bool }
+
+pub data Journey {
+  errand: Errand,
+  edition: Int,  // the number of the saved copy of the map that it began on
+  quickest: Int,
+  began: Moment,
+  turns: List<Turn> = [],
+  has_given_up: Bool = false,
+}
+
+pub type Status = under_way | arrived | given_up
+
+pub fn Errand.guide(self, roads: RoadMap) -> Guide { Guide(roads.ways(), @destination) }
+
+// Returns none if the errand has no route, or goes nowhere.
+pub fn begin(errand: Errand, guide: Guide, edition: Int, now: Moment) -> Journey? {
+  require guide.destination == errand.destination
+  claim (result is not none)
+    == (errand.start != errand.destination and guide.time_from(errand.start) is not none)
+  claim if result is some(journey) { journey.is_scored_by(guide) and journey.turns.is_empty() }
+
+  if errand.start == errand.destination { return none }
+  Journey { errand, edition, quickest: try guide.time_from(errand.start), began: now }
+}
+
+// Where the driver was after her first `count` turns.
+fn Journey.position_after(self, count: Size) -> Str {
+  require count <= @turns.size
+
+  if count == 0 { @errand.start } else { @turns[count - 1].way.to }
+}
+
+pub fn Journey.position(self) -> Str { @position_after(@turns.size) }
+
+pub fn Journey.status(self) -> Status {
+  if @position() == @errand.destination { return :arrived }
+  if @has_given_up { :given_up } else { :under_way }
+}
+
+pub fn Journey.minutes(self) -> Int { @turns.sum(turn => turn.way.minutes) }
+pub fn Journey.lost(self) -> Int { @turns.sum(turn => turn.lost) }
+
+// Only a journey that has arrived earns any.
+pub fn Journey.credit(self) -> Int? {
+  if @status() is :arrived { scoring.credit(@quickest, @minutes()) } else { none }
+}
+
+pub fn Journey.check_is_under_way(self) {
+  if @status() is not :under_way { fail calls.invalid("This journey has already ended.") }
+}
+
+// She may take any turn that's offered, however bad it is.
+pub fn Journey.take_turn(edit self, guide: Guide, lane_id: Str) {
+  claim succeeds
+    == (old @status() is :under_way
+      and old @turns.size < max_turns
+      and any way in scoring.choices(guide, old @position()) { way.lane == lane_id })
+  claim if succeeds and old @is_scored_by(guide) { @is_scored_by(guide) }
+
+  @check_is_under_way()
+  if @turns.size >= max_turns {
+    fail calls.invalid("This journey has had too many turns. Give up to see the quickest route.")
+  }
+
+  choices = scoring.choices(guide, @position())
+  way = choices.first_where(way => way.lane == lane_id)
+    else fail calls.invalid("You can't take that lane from here.")
+  @turns.push(Turn { way, lost: scoring.time_lost(guide, way), had_choice: choices.size > 1 })
+}
+
+// Whether its turns follow on from each other along the guide's lanes, and all of its times are the
+// guide's.
+pub fn Journey.is_scored_by(self, guide: Guide) -> Bool {
+  for i, turn in @turns {
+    if not is_fair(turn, @position_after(i), guide) { return false }
+  }
+
+  guide.destination == @errand.destination
+    and @errand.start != @errand.destination
+    and guide.time_from(@errand.start) == @quickest
+}
+
+fn is_fair(turn: Turn, from: Str, guide: Guide) -> Bool {
+  turn.way.from == from
+    and guide.ways.has(turn.way)
+    and guide.time_from(turn.way.to) is not none
+    and turn.lost == scoring.time_lost(guide, turn.way)
+}
+
+// The brief's rules, for the figures that a driver is shown when she arrives.
+pub proof fn arrival_is_scored_fairly(journey: Journey, guide: Guide, other_route: [Way]) {
+  require journey.is_scored_by(guide) and journey.status() is :arrived
+  claim journey.minutes() == journey.quickest + journey.lost()
+  claim (journey.credit() == scoring.full_credit) == (journey.minutes() == journey.quickest)
+  claim if guide.is_route(journey.errand.start, other_route) {
+    journey.quickest <= other_route.sum(way => way.minutes)
+  }
+
+  scoring.costs_add_up(guide, journey.errand.start, journey.turns.map(turn => turn.way))
+  if guide.is_route(journey.errand.start, other_route) {
+    routing.no_route_is_quicker(guide, journey.errand.start, other_route)
+  }
+}

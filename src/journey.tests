@@ -1,0 +1,49 @@
+import ./routing { quickest_by_search, Sketch, sketched, Spot }
+
+fn begun(guide: Guide, start: Spot) -> Journey? {
+  errand = Errand { start: "{start}", destination: guide.destination, reason: :set_by_owner }
+  begin(errand, guide, 1, Moment.epoch())
+}
+
+// Junctions 0 to 3 are in a row, a minute apart.
+fn straight_road() -> Guide {
+  Guide(sketched([0, 1, 2].map(i => Sketch { from: i, to: i + 1, minutes: 1 })).ways(), "3")
+}
+
+test "however she wanders, her costs add up to the time that she lost" (
+  sketches: List<Sketch>,
+  start: Spot,
+  picks: List<u8>,
+) {
+  guide = Guide(sketched(sketches).ways(), "0")
+  var journey = begun(guide, start) else return
+  for pick in picks {
+    if journey.status() is :arrived { break }
+    choices = scoring.choices(guide, journey.position())
+    journey.take_turn(guide, choices[pick % choices.size].lane)
+  }
+
+  for way in guide.quickest_route(copy journey.position()) { journey.take_turn(guide, way.lane) }
+  quickest = quickest_by_search(sketches, start, 0) else never
+  expect journey.status() is :arrived and journey.minutes() - journey.lost() == quickest
+  expect (journey.credit() == 100) == (journey.minutes() == quickest)
+}
+
+test "a turn has to be from where she is, and before the journey ends" {
+  guide = straight_road()
+  var journey = begun(guide, 0) else never
+  expect journey.take_turn(guide, "lane 1") fails e and e.message.contains("from here")
+  for i in 0..3 { journey.take_turn(guide, "lane {i}") }
+  expect journey.turns.map(turn => turn.had_choice) == [false, true, true]
+  expect journey.take_turn(guide, "lane 2") fails e and e.message.contains("already ended")
+}
+
+test "a journey can't go round in circles forever" {
+  guide = straight_road()
+  var journey = begun(guide, 0) else never
+  for _ in 0..500 { journey.take_turn(guide, "lane 0") }
+  expect journey.take_turn(guide, "lane 0") fails e and e.message.contains("too many turns")
+  expect journey.lost() == 500 and journey.credit() is none
+}
+
+expect begun(straight_road(), each(3, 4)) is none
