@@ -1,4 +1,4 @@
-import ../share/road_map { Lane, LaneDetails, RoadMap, Traffic }
+import ../share/road_map { Junction, JunctionDetails, Lane, LaneDetails, Point, RoadMap, Traffic }
 
 // Generated maps have six junctions, named "0" to "5", and short lanes, so that routes often tie.
 pub type Spot = Int where 0 <= it <= 5
@@ -7,6 +7,11 @@ pub data Sketch { from: Spot, to: Spot, minutes: ShortTime, traffic: Traffic = :
 
 pub fn sketched(sketches: [Sketch]) -> RoadMap {
   var roads = RoadMap {}
+  for i in 0..=5 {
+    details = JunctionDetails { name: "Junction {i}", landmark: "" }
+    roads.junctions["{i}"] = Junction { details, place: Point { x: i * 100, y: 100 } }
+  }
+
   for i, Sketch { from, to, minutes, traffic } in sketches {
     if from == to { continue }
     details = LaneDetails { name: "A lane", minutes, traffic }

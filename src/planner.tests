@@ -1,0 +1,65 @@
+import ./knowledge { turns_at }
+import ./routing { quickest_by_search, Sketch, sketched, Spot }
+
+fn planned(sketches: [Sketch], past: [Journey], seed: Int = 0) -> Errand? {
+  var rng = random.new(seed)
+  plan(sketched(sketches), past, edit rng)
+}
+
+// Junctions 0 to 5 are in a row, a minute apart.
+fn straight_road() -> List<Sketch> {
+  [0, 1, 2, 3, 4].map(i => Sketch { from: i, to: i + 1, minutes: 1 })
+}
+
+fn spot(junction: Str) -> Spot { junction.to_int() else never }
+
+// Whether some journey would give her a choice of turns there.
+fn can_be_practiced(sketches: [Sketch], junction: Spot) -> Bool {
+  ways_out = sketched(sketches).ways().filter(way => spot(way.from) == junction)
+  [0, 1, 2, 3, 4, 5].any(goal => {
+    goal != junction
+      and ways_out.count(way => quickest_by_search(sketches, spot(way.to), goal) is not none) > 1
+  })
+}
+
+test "after a miss, no quickest route of the next journey avoids that junction" (
+  sketches: List<Sketch>,
+  missed: Spot,
+  seed: u8,
+) {
+  errand = planned(sketches, [turns_at("{missed}", [1])], seed)
+  expect (errand?.reason == :missed("{missed}")) == can_be_practiced(sketches, missed)
+  Errand { start, destination, reason } = errand else return
+  quickest = quickest_by_search(sketches, spot(start), spot(destination)) else never
+  expect quickest > 0
+  if reason is :missed(_) and spot(start) != missed {
+    around = quickest_by_search(sketches, spot(start), spot(destination), visited: [missed])
+    expect around is not some(time) or time > quickest
+  }
+}
+
+test "her oldest miss comes first, then what she hasn't tried, and last what she knows" {
+  seed = each(0..5)
+  misses = [turns_at("1", [0]), turns_at("3", [1]), turns_at("2", [1])]
+  expect planned(straight_road(), misses, seed)?.reason == :missed("3")
+
+  once = ["2", "1", "3", "4"].map(junction => turns_at(junction, [0]))
+  expect planned(straight_road(), once[..3], seed)?.reason == :unseen("4")
+  expect planned(straight_road(), once + once[..3], seed)?.reason == :learning("4")
+  expect planned(straight_road(), once + once, seed)?.reason == :refresher("2")
+}
+
+test "a junction that she keeps missing is met on a new journey each time" {
+  var past: List<Journey> = [turns_at("2", [1])], pairs = Set<(Text, Text)>()
+  for seed in 0..8 {
+    errand = planned(straight_road(), past, seed) else never
+    expect (spot(errand.start) - spot(errand.destination)).abs() >= 3
+    pairs.add((errand.start, errand.destination))
+    past.push(Journey { ..turns_at("2", [1]), errand })
+  }
+
+  expect pairs.size == 8
+}
+
+expect planned([], []) is none
+expect planned([Sketch { from: 0, to: 1, minutes: 1 }], []) is none
