@@ -26,12 +26,13 @@ pub data Lane { from: Text, to: Text, details: LaneDetails } where from != to
 
 pub fn Lane.touches(self, junction_id: Str) -> Bool { @from == junction_id or @to == junction_id }
 
+// Both are by id.
+pub data RoadMap { junctions: Map<Text, Junction> = Map(), lanes: Map<Text, Lane> = Map() }
+
 // Everyone who is signed in may see all of the map, so its rows are sent as they're saved.
 pub Junction is Json
 pub Lane is Json
-
-// Both are by id.
-pub data RoadMap { junctions: Map<Text, Junction> = Map(), lanes: Map<Text, Lane> = Map() }
+pub RoadMap is Json
 
 // One direction of a lane, in which it may be driven.
 pub data Way { lane: Text, from: Text, to: Text, minutes: Minutes }

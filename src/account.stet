@@ -1,6 +1,6 @@
 // Signing in, and a user's own account. Nobody joins by themselves, since the map is the firm's.
 import server/backend { Password, Session, User }
-import ./roles
+import ./access
 import ./state { database, State }
 
 pub type UserName = state.UserName
@@ -10,7 +10,7 @@ pub fn name_of(db: State, user_id: Str) -> Text { db.names.get(user_id) else "" 
 pub data Me { name: Text, is_owner: Bool }
 
 export query me(user: User, db: State) -> Me {
-  Me { name: name_of(db, user.id), is_owner: roles.with_rank(user.role) is :owner }
+  Me { name: name_of(db, user.id), is_owner: access.is_owner(user) }
 }
 
 export mutation sign_in(edit session: Session, email: Text, password: Password) by anyone {

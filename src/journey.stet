@@ -84,6 +84,15 @@ pub fn Journey.take_turn(edit self, guide: Guide, lane_id: Str) {
   @turns.push(Turn { way, lost: scoring.time_lost(guide, way), had_choice: choices.size > 1 })
 }
 
+// Whether this is `earlier`, which hadn't ended, with nothing changed but how it goes on.
+pub fn Journey.continues(self, earlier: Journey) -> Bool {
+  earlier.status() is :under_way
+    and (@errand, @edition, @quickest, @began)
+      == (earlier.errand, earlier.edition, earlier.quickest, earlier.began)
+    and @turns.size >= earlier.turns.size
+    and @turns[..earlier.turns.size] == earlier.turns
+}
+
 // Whether its turns follow on from each other along the guide's lanes, and all of its times are the
 // guide's.
 pub fn Journey.is_scored_by(self, guide: Guide) -> Bool {

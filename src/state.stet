@@ -2,9 +2,11 @@
 // synced to a log on disk before the reply is sent.
 import unicode
 import server/members
+import server/private_rows { Private }
 import server/saved_state
 import server/store
 import ../share/road_map { Junction, Lane, RoadMap }
+import ./journey { Journey }
 import ./roles { Role }
 
 pub type UserName = Text
@@ -27,10 +29,28 @@ pub LaneIndexes is store.Indexes<Text, Lane> {
   }
 }
 
+pub data JourneyIndexes { driver: store.Index<Text>, under_way: store.Index<Text> }
+
+pub JourneyIndexes is store.Indexes<Text, Private<Journey>> {
+  fn add_keys(edit self, _id: Text, row: Private<Journey>) {
+    @driver.add(row.owner)
+
+    // This key is unique, so no driver has two journeys under way.
+    if row.read_for_index(@under_way).status() is :under_way { @under_way.add_unique(row.owner) }
+  }
+}
+
 pub type State {
   pub names: store.Table<Text, UserName> = store.Table(),  // by user id
   pub junctions: store.Table<Text, Junction, store.InMemory, JunctionIndexes> = store.Table(),
   pub lanes: store.Table<Text, Lane, store.InMemory, LaneIndexes> = store.Table(),
+
+  // Copies of the map as it was when journeys began, numbered from 1. Journeys share one for as
+  // long as the map stays the same.
+  pub editions: store.Table<Int, RoadMap> = store.Table(),
+
+  // Each row belongs to its driver, and only access.stet can open it.
+  pub journeys: store.Table<Text, Private<Journey>, store.InMemory, JourneyIndexes> = store.Table(),
 }
 
 pub State is store.Tables
@@ -38,6 +58,10 @@ pub State is store.Tables
 // The map as it is now.
 pub fn State.road_map(self) -> RoadMap {
   RoadMap { junctions: @junctions.all().to_map(), lanes: @lanes.all().to_map() }
+}
+
+pub fn State.roads_of(self, journey: Journey) -> RoadMap {
+  @editions.get(journey.edition) else panic("a journey's edition is saved with it")
 }
 
 pub const database = saved_state.Database<State>.new()
@@ -59,7 +83,7 @@ pub State is saved_state.Stored {
   // This runs after every change, whichever mutation made it. If a rule is broken, nothing is
   // saved. state.tests breaks each one on purpose.
   fn rules(before: State, after: State, edit tx: saved_state.Tx) {
-    State { names, junctions, lanes } = after
+    State { names, junctions, lanes, editions, journeys } = after
     is_owner = tx.role >= Role.owner.rank()
 
     only_own_name = names.all_changes(before.names, (member_id, _, _) => member_id == tx.user_id)
@@ -69,11 +93,36 @@ pub State is saved_state.Stored {
       and lanes.all_changes(before.lanes, (_, _, _) => false)
     kept_map = tx.keeps_rule("only an owner changes the map", is_same_map or is_owner)
     proved require kept_map
+
+    are_editions_fixed = editions.all_old_rows(before.editions, _ => false)
+    kept_editions = tx.keeps_rule("a saved copy of the map never changes", are_editions_fixed)
+    proved require kept_editions
+
+    only_own_journeys = journeys.all_old_rows(before.journeys, row => row.owner == tx.user_id)
+      and journeys.all_new_values(before.journeys, row => row.owner, id => id == tx.user_id)
+    kept_drivers = tx.keeps_rule("only its driver drives a journey", only_own_journeys)
+    proved require kept_drivers
+
+    begin_on_current_map = journeys.all_changes(before.journeys, (_, old_row, new_row) => {
+      (none, some(row)) = (old_row, new_row) else return true
+      editions.get(opened(row).edition) == before.road_map()
+    })
+
+    kept_beginnings = tx.keeps_rule("a journey begins on the map as it is", begin_on_current_map)
+    proved require kept_beginnings
+
+    only_go_on = journeys.all_changes(before.journeys, (_, old_row, new_row) => {
+      earlier = old_row else return true
+      new_row is some(later) and opened(later).continues(opened(earlier))
+    })
+
+    kept_history = tx.keeps_rule("what a journey has done is never changed", only_go_on)
+    proved require kept_history
   }
 
   // These are true of all the rows, and a new release tests them on the rows that it starts with.
   fn invariants(before: State, after: State, edit checks: saved_state.Checks) {
-    State { junctions, lanes, .. } = after
+    State { junctions, lanes, editions, journeys, .. } = after
 
     ends_exist = lanes.all_new_values(
       before.lanes,
@@ -87,5 +136,18 @@ pub State is saved_state.Stored {
     })
 
     checks.guard_rule("a junction's lanes are removed with it", no_lanes_left)
+
+    are_scored_fairly = journeys.all_changes(before.journeys, (_, _, new_row) => {
+      journey = opened(new_row else return true)
+      editions.get(journey.edition) is some(roads)
+        and journey.is_scored_by(journey.errand.guide(roads))
+    })
+
+    checks.guard_rule("a journey is scored on the map that it began on", are_scored_fairly)
   }
+}
+
+// This lets the rules look inside any journey. It's private, so no query can call it.
+fn opened(row: Private<Journey>) -> read Journey {
+  row.read(private_rows.read_as(row.owner)) else never
 }

@@ -1,6 +1,7 @@
 // These tests break each rule in `State.rules` on purpose. The mutations never do, so nothing else
 // would notice if a rule were weakened or removed.
-import ../share/road_map { JunctionDetails, LaneDetails, Point }
+import ../share/road_map { JunctionDetails, LaneDetails, Point, Way }
+import ./journey { Errand, Turn }
 
 fn junction(name: road_map.Name) -> Junction {
   Junction { details: JunctionDetails { name, landmark: "" }, place: Point { x: 1, y: 1 } }
@@ -10,13 +11,27 @@ fn lane(from: Text, to: Text, minutes: road_map.Minutes) -> Lane {
   Lane { from, to, details: LaneDetails { name: "A lane", minutes } }
 }
 
-// A lane of 2 minutes and one of 5 both lead from the depot to the mill.
+fn to_the_mill(turns: List<Turn> = []) -> Journey {
+  errand = Errand { start: "depot", destination: "mill", reason: :set_by_owner }
+  Journey { errand, edition: 1, quickest: 2, began: Moment.epoch(), turns }
+}
+
+fn turn(lane: Text, minutes: road_map.Minutes, lost: Int) -> Turn {
+  Turn { way: Way { lane, from: "depot", to: "mill", minutes }, lost, had_choice: true }
+}
+
+// A lane of 2 minutes joins the depot to the mill, and so does one that took 5 but now takes 9.
+// Before that changed, Ann set out for the mill, and Bo got there the slow way.
 fn starting_state() -> State {
   var db = State {}
   db.junctions.insert("depot", junction("Depot"))
   db.junctions.insert("mill", junction("Mill"))
   db.lanes.insert("quick", lane("depot", "mill", 2))
   db.lanes.insert("slow", lane("depot", "mill", 5))
+  db.editions.insert(1, db.road_map())
+  db.journeys.insert("ann's", Private("ann", to_the_mill()))
+  db.journeys.insert("bo's", Private("bo", to_the_mill([turn("slow", 5, 3)])))
+  db.lanes.put("slow", lane("depot", "mill", 9))
   db
 }
 
@@ -46,4 +61,45 @@ test "both ends of a lane stay on the map" {
   expect not is_allowed("olive", db => db.lanes.put("new", lane("depot", "nowhere", 1)))
   expect not is_allowed("olive", db => db.lanes.put("new", lane("nowhere", "depot", 1)))
   expect not is_allowed("olive", db => db.junctions.remove(each("depot", "mill")))
+}
+
+fn may_save(user_id: Str, id: Str, driver_id: Str, journey: Journey) -> Bool {
+  is_allowed(user_id, db => db.journeys.put(id, Private(driver_id, journey)))
+}
+
+test "a saved copy of the map never changes" {
+  expect not is_allowed("olive", db => db.editions.put(1, db.road_map()))
+  expect not is_allowed("olive", db => db.editions.remove(1))
+}
+
+test "only its driver drives a journey" {
+  arrived = to_the_mill([turn("quick", 2, 0)])
+  expect may_save("ann", "ann's", "ann", arrived)
+  expect not may_save(each("bo", "olive"), "ann's", "ann", arrived)
+  expect not may_save(each("ann", "bo"), "ann's", "bo", arrived)
+}
+
+test "a journey begins on the map as it is" {
+  edition = each(1, 2)
+  may_begin = is_allowed("cy", db => {
+    db.editions.put(2, db.road_map())
+    db.journeys.put("cy's", Private("cy", Journey { ..to_the_mill(), edition }))
+  })
+
+  expect may_begin == (edition == 2)
+}
+
+test "a journey is scored on the map that it began on" {
+  expect may_save("ann", "ann's", "ann", to_the_mill([turn("slow", 5, 3)]))
+  wrong = each(turn("slow", 9, 7), turn("slow", 5, 5), turn("slow", 5, 0), turn("no lane", 2, 0))
+  expect not may_save("ann", "ann's", "ann", to_the_mill([wrong]))
+}
+
+test "what a journey has done is never changed" {
+  expect not may_save("bo", "bo's", "bo", to_the_mill(each([], [turn("quick", 2, 0)])))
+  expect not is_allowed("bo", db => db.journeys.remove("bo's"))
+  expect not is_allowed("ann", db => {
+    db.editions.put(2, db.road_map())
+    db.journeys.put("ann's", Private("ann", Journey { ..to_the_mill(), edition: 2 }))
+  })
 }

@@ -1,0 +1,50 @@
+// Who may see and do what. An export that's only for owners takes `Staff`, and the rest get their
+// journeys from here.
+import calls
+import server/backend { User }
+import server/private_rows { Private }
+import ./journey { Journey }
+import ./roles { Role }
+import ./state { State }
+
+pub fn is_owner(user: User) -> Bool { user.role >= Role.owner.rank() }
+
+// Returns none unless the user is the journey's driver or an owner.
+pub fn open(user: User, row: Private<Journey>) -> read Journey? {
+  from row
+
+  claim if result is not none { row.owner == user.id or user.role >= Role.owner.rank() }
+
+  if row.owner != user.id and not is_owner(user) { return none }
+  row.read(private_rows.read_as(row.owner))
+}
+
+pub data SavedJourney { id: Text, driver_id: Text, journey: Journey }
+
+// Another driver's journey is refused in the same way as one that doesn't exist.
+pub fn journey_to_see(db: State, user: User, id: Str) -> SavedJourney {
+  if db.journeys.get(id) is some(row) and open(user, row) is some(journey) {
+    return SavedJourney { id, driver_id: row.owner, journey }
+  }
+
+  fail calls.not_found("There's no such journey.")
+}
+
+pub fn journey_to_drive(db: State, user: User, id: Str) -> Journey {
+  saved = journey_to_see(db, user, id)
+  if saved.driver_id != user.id { fail calls.forbidden("Only its driver can drive a journey.") }
+  saved.journey
+}
+
+// A driver's journeys, oldest first, or as many of them as the user may see.
+pub fn journeys_of(db: State, user: User, driver_id: Str) -> List<SavedJourney> {
+  var found = List<SavedJourney>()
+  for row in db.journeys.all_with_key(it => it.driver, driver_id) {
+    stored = row.value()
+    if open(user, stored) is some(journey) {
+      found.push(SavedJourney { id: row.key(), driver_id, journey })
+    }
+  }
+
+  found
+}
