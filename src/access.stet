@@ -48,3 +48,7 @@ pub fn journeys_of(db: State, user: User, driver_id: Str) -> List<SavedJourney> 
 
   found
 }
+
+pub fn journey_under_way(db: State, user: User) -> Text? {
+  db.journeys.find(it => it.under_way, user.id)?.0
+}

@@ -1,22 +1,29 @@
 import server/access_test { Customer }
-import server/scenarios { anonymous }
+import server/scenarios { TestClient, anonymous }
 import server/two_worlds
+import ../share/road_map { LaneDetails }
 import ./account { owner }
+import ./drill { new_driver }
 import ./main { play }
 import ./people { driver, invited }
+import ./village { draw_village, junction_id, lane_id }
+import ./lanes
 
 // This fails if a driver can see or change what's another's, or use what's only for owners. It
 // finds each export by itself.
 test "each route keeps users apart" with scenarios {
   set_time_limit(5m)
-  access_test.run(play, set_up_users, [:shared("/_calls/reset/*"), :shared("/_calls/map/current")])
+  access_test.run(play_in_village, set_up_users, [
+    :shared("/_calls/reset/*"),
+    :shared("/_calls/map/current"),
+  ])
 }
 
-// The test above lets a `:shared` route send anything. This one plays a scene twice, changing only
-// a secret, and fails if any route then sends an outsider something different.
+// These play a scene twice, changing only a secret, and fail if any route then sends an outsider
+// something different.
 test "only an owner can tell what a driver's email address is" with scenarios {
   set_time_limit(5m)
-  two_worlds.run(play, worlds => {
+  two_worlds.run(play_in_village, worlds => {
     (olive, bo) = (owner(), driver("bo"))
     _ = worlds.secretly_either(
       owner: olive,
@@ -24,19 +31,55 @@ test "only an owner can tell what a driver's email address is" with scenarios {
       () => olive.post_call(Server.people.invite("Ann", "ann@example.com", :driver)),
       () => olive.post_call(Server.people.invite("Ann", "amy@example.com", :driver)),
     )
+    pry(bo)
+  })
+}
+
+test "a driver can't tell whether another took a wrong turn" with scenarios {
+  set_time_limit(5m)
+  two_worlds.run(play_in_village, worlds => {
+    (ann, bo) = (new_driver("ann"), driver("bo"))
+    id = ann.set_out("Church", "Farm")
+    (right, wrong) = (lane_id(bo, "Mill Lane"), lane_id(bo, "Steep Hill"))
+    _ = worlds.secretly_either(
+      owner: ann.client,
+      outsiders: [bo, anonymous()],
+      () => ann.client.post_call(Server.drill.turn(id, 0, right)),
+      () => ann.client.post_call(Server.drill.turn(id, 0, wrong)),
+    )
+    ann.client.send(Server.drill.give_up(id))
+    pry(bo)
+  })
+}
+
+// Sends the writes that two_worlds can't make up by itself.
+fn pry(outsider: TestClient) {
+  (depot, farm) = (junction_id(outsider, "Depot"), junction_id(outsider, "Farm"))
+  _ = outsider.post_call(Server.lanes.add(depot, farm, LaneDetails { name: "New", minutes: 1 }))
+  _ = outsider.post_call(Server.drill.start())
+}
+
+fn play_in_village(scene: fn()) {
+  play(() => {
+    draw_village(owner())
+    scene()
   })
 }
 
 // This is called for each of two drivers, on one server. If the test can't make an export work, it
 // prints a line to add here.
 fn set_up_users(name: Str) -> Customer {
-  (user, signed_out, olive) = (driver(name), driver("old-{name}"), owner())
+  (user, signed_out, olive) = (new_driver(name), driver("old-{name}"), owner())
   expect signed_out.post("/_calls/sign_out", "").status() == 204
   (leaver, leaver_id) = invited("left-{name}", :owner)
+  _ = user.set_out("Mill", "Farm", ["Farm Track"])
+  _ = user.set_out("Depot", "Farm", ["High Street"])
   Customer {
-    people: [user],
+    people: [user.client],
     staff: [copy olive],  // She may see every driver's data.
-    staff_only: ["/_calls/people/*", "/_calls/junctions/*", "/_calls/lanes/*"],
+    staff_only: [
+      "/_calls/assignments/*", "/_calls/junctions/*", "/_calls/lanes/*", "/_calls/people/*",
+    ],
     refused: [(signed_out, "/_calls/account/me")],
     leavers: [(leaver, olive.new_call(Server.people.set_disabled(leaver_id, true)))],
   }

@@ -28,6 +28,10 @@ pub type Status = under_way | arrived | given_up
 
 pub fn Errand.guide(self, roads: RoadMap) -> Guide { Guide(roads.ways(), @destination) }
 
+pub fn Errand.has_route(self, roads: RoadMap) -> Bool {
+  @guide(roads).time_from(@start) is not none
+}
+
 // Returns none if the errand has no route, or goes nowhere.
 pub fn begin(errand: Errand, guide: Guide, edition: Int, now: Moment) -> Journey? {
   require guide.destination == errand.destination

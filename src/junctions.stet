@@ -56,5 +56,9 @@ export mutation remove(_: Staff, edit db: State, seen: Seen<Removal>) {
   lane_ids = db.lanes.all_with_key(it => it.end, id).keys()
   seen.check_unchanged(Removal { id, name: saved.details.name, lane_count: lane_ids.size })
   for lane_id in lane_ids { db.lanes.remove(lane_id) }
+  for driver_id, assignment in db.assignments.all().to_map() {
+    if assignment.start == id or assignment.destination == id { db.assignments.remove(driver_id) }
+  }
+
   db.junctions.remove(id)
 }

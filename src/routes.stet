@@ -3,6 +3,9 @@ import server/backend
 import server/http
 import ./account
 import ./account_mail
+import ./assignments
+import ./drill
+import ./journeys
 import ./junctions
 import ./lanes
 import ./map
@@ -20,6 +23,9 @@ pub fn config() -> http.Config {
 // A file's add_routes serves its queries and mutations.
 pub fn add(edit router: backend.Router) {
   account.add_routes(edit router)
+  assignments.add_routes(edit router)
+  drill.add_routes(edit router)
+  journeys.add_routes(edit router)
   junctions.add_routes(edit router)
   lanes.add_routes(edit router)
   map.add_routes(edit router)

@@ -6,7 +6,7 @@ import server/private_rows { Private }
 import server/saved_state
 import server/store
 import ../share/road_map { Junction, Lane, RoadMap }
-import ./journey { Journey }
+import ./journey { Errand, Journey }
 import ./roles { Role }
 
 pub type UserName = Text
@@ -40,6 +40,13 @@ pub JourneyIndexes is store.Indexes<Text, Private<Journey>> {
   }
 }
 
+// A journey that an owner has set, and its driver hasn't started.
+pub data Assignment { start: Text, destination: Text } where start != destination
+
+pub fn Assignment.errand(self) -> Errand {
+  Errand { start: @start, destination: @destination, reason: :set_by_owner }
+}
+
 pub type State {
   pub names: store.Table<Text, UserName> = store.Table(),  // by user id
   pub junctions: store.Table<Text, Junction, store.InMemory, JunctionIndexes> = store.Table(),
@@ -51,6 +58,7 @@ pub type State {
 
   // Each row belongs to its driver, and only access.stet can open it.
   pub journeys: store.Table<Text, Private<Journey>, store.InMemory, JourneyIndexes> = store.Table(),
+  pub assignments: store.Table<Text, Assignment> = store.Table(),  // by driver
 }
 
 pub State is store.Tables
@@ -83,7 +91,7 @@ pub State is saved_state.Stored {
   // This runs after every change, whichever mutation made it. If a rule is broken, nothing is
   // saved. state.tests breaks each one on purpose.
   fn rules(before: State, after: State, edit tx: saved_state.Tx) {
-    State { names, junctions, lanes, editions, journeys } = after
+    State { names, junctions, lanes, editions, journeys, assignments } = after
     is_owner = tx.role >= Role.owner.rank()
 
     only_own_name = names.all_changes(before.names, (member_id, _, _) => member_id == tx.user_id)
@@ -93,6 +101,12 @@ pub State is saved_state.Stored {
       and lanes.all_changes(before.lanes, (_, _, _) => false)
     kept_map = tx.keeps_rule("only an owner changes the map", is_same_map or is_owner)
     proved require kept_map
+
+    only_takes_own = assignments.all_changes(before.assignments, (driver_id, _, assignment) => {
+      driver_id == tx.user_id and assignment is none
+    })
+
+    tx.guard_rule("only an owner sets a driver's journey", only_takes_own or is_owner)
 
     are_editions_fixed = editions.all_old_rows(before.editions, _ => false)
     kept_editions = tx.keeps_rule("a saved copy of the map never changes", are_editions_fixed)

@@ -103,3 +103,9 @@ test "what a journey has done is never changed" {
     db.journeys.put("ann's", Private("ann", Journey { ..to_the_mill(), edition: 2 }))
   })
 }
+
+test "only an owner sets a driver's journey" {
+  assignment = Assignment { start: "depot", destination: "mill" }
+  expect is_allowed("olive", db => db.assignments.put("ann", assignment))
+  expect not is_allowed(each("ann", "bo"), db => db.assignments.put("ann", assignment))
+}

@@ -1,0 +1,25 @@
+// An owner can set a driver's next journey, such as a run that she'll really have to make.
+import calls
+import server/backend { Staff }
+import ./junctions
+import ./state { Assignment, State }
+
+// This replaces any that she hasn't started yet.
+export mutation set(_: Staff, edit db: State, driver_id: Text, start: Text, destination: Text) {
+  if not db.names.has(driver_id) { fail calls.not_found("There's no such driver.") }
+  _ = (junctions.find(db, start), junctions.find(db, destination))
+  if start == destination {
+    fail calls.invalid("Choose somewhere other than the start.", field: "destination")
+  }
+
+  assignment = Assignment { start, destination }
+  if not assignment.errand().has_route(db.road_map()) {
+    fail calls.invalid("No open lanes lead there from the start.", field: "destination")
+  }
+
+  db.assignments.put(driver_id, assignment)
+}
+
+export mutation cancel(_: Staff, edit db: State, driver_id: Text) {
+  db.assignments.remove(driver_id)
+}

@@ -1,0 +1,49 @@
+import calls { Seen }
+import server/scenarios
+import ./drill { Driver, olive_and_ann }
+import ./junctions { Removal }
+import ./main { play }
+import ./village { change_lane, junction_id }
+
+with scenarios
+
+// Starts a journey and gives it up, to see who set it.
+fn is_next_set_by_owner(ann: Driver) -> Bool {
+  id = ann.client.send(Server.drill.start())
+  ann.client.send(Server.drill.give_up(id))
+  ann.review(id).errand.reason is :set_by_owner
+}
+
+test "only an owner sets a journey, and it has to have a route" {
+  play(() => {
+    (olive, ann) = olive_and_ann()
+    setting = Server.assignments.set(ann.id, junction_id(olive, "Mill"), junction_id(olive, "Farm"))
+    expect ann.client.send(each(setting, Server.assignments.cancel(ann.id))) fails e
+      and e.kind is :forbidden
+    expect ann.assign("Mill", "Mill") fails e and e.message.contains("other than the start")
+    change_lane(olive, "Farm Track", 2, :backward)
+    expect olive.send(setting) fails e and e.message.contains("No open lanes lead there")
+  })
+}
+
+test "a set journey waits while it has no route, and is then driven once" {
+  play(() => {
+    (olive, ann) = olive_and_ann()
+    ann.assign("Depot", "Farm")
+    change_lane(olive, "Farm Track", 2, :closed)
+    expect not is_next_set_by_owner(ann)
+    change_lane(olive, "Farm Track", 2)
+    expect is_next_set_by_owner(ann)
+    expect not is_next_set_by_owner(ann)
+  })
+}
+
+test "a set journey goes if it's canceled, or its destination is removed" {
+  play(() => {
+    (olive, ann) = olive_and_ann()
+    ann.assign("Depot", "Farm")
+    farm = Removal { id: junction_id(olive, "Farm"), name: "Farm", lane_count: 1 }
+    olive.send(each(Server.assignments.cancel(ann.id), Server.junctions.remove(Seen.of(farm))))
+    expect not is_next_set_by_owner(ann)
+  })
+}

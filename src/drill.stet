@@ -1,0 +1,69 @@
+// Driving a journey: starting it, taking turns, and giving up.
+import calls
+import random
+import server/backend { Tx, User }
+import server/private_rows { Private }
+import ../share/road_map { RoadMap }
+import ./access
+import ./journey { Errand }
+import ./planner
+import ./state { State }
+
+// Returns the id of her new journey, or of the one that she already has under way.
+export mutation start(user: User, edit db: State, edit tx: Tx) -> Text {
+  if access.journey_under_way(db, user) is some(id) { return id }
+
+  roads = db.road_map()
+  errand = take_assignment(edit db, user, roads) else plan(db, user, roads, tx.now)
+  edition = save_edition(edit db, roads)
+  begun = journey.begin(errand, errand.guide(roads), edition, tx.now)
+    else panic("only an errand that has a route is chosen")
+  id = tx.new_id()
+  db.journeys.insert(id, Private(tx.user_id, begun))
+  id
+}
+
+// A journey that the owner set waits for as long as closed lanes leave it with no route.
+fn take_assignment(edit db: State, user: User, roads: RoadMap) -> Errand? {
+  errand = (try db.assignments.get(user.id)).errand()
+  if not errand.has_route(roads) { return none }
+  db.assignments.remove(user.id)
+  errand
+}
+
+fn plan(db: State, user: User, roads: RoadMap, now: Moment) -> Errand {
+  past = access.journeys_of(db, user, user.id).map(saved => saved.journey)
+
+  // The seed only has to vary, since the next journey is no secret.
+  var rng = random.new(now.ms())
+  planner.plan(roads, past, edit rng)
+    else fail calls.invalid("There's nothing to practice until a junction has a choice of lanes.")
+}
+
+// Returns the number of a saved copy of this map.
+fn save_edition(edit db: State, roads: RoadMap) -> Int {
+  latest = db.editions.size()
+  if db.editions.get(latest) == roads { return latest }
+  db.editions.insert(latest + 1, roads)
+  latest + 1
+}
+
+// `turns_seen` is how many turns her screen had shown. If another screen has taken one since, she
+// chose this for a junction that she has left, even if the same lane leads from where she is now.
+export mutation turn(user: User, edit db: State, id: Text, turns_seen: Int, lane_id: Text) {
+  var driven = access.journey_to_drive(db, user, id)
+  driven.check_is_under_way()
+  if turns_seen != driven.turns.size {
+    fail calls.invalid("You've already left that junction. Choose again from where you are now.")
+  }
+
+  driven.take_turn(driven.errand.guide(db.roads_of(driven)), lane_id)
+  db.journeys.put(id, Private(user.id, driven))
+}
+
+export mutation give_up(user: User, edit db: State, id: Text) {
+  var driven = access.journey_to_drive(db, user, id)
+  driven.check_is_under_way()
+  driven.has_given_up = true
+  db.journeys.put(id, Private(user.id, driven))
+}

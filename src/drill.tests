@@ -1,0 +1,186 @@
+// The village that these scenes use is drawn in village.tests.
+import calls { Seen }
+import tasks
+import server/scenarios { TestClient, kill, start, wait }
+import ./account { owner }
+import ./assignments
+import ./drill
+import ./journeys { Drive, Review }
+import ./junctions { Removal }
+import ./main { play }
+import ./people { invited }
+import ./village { add_lane, change_lane, draw_village, junction_id, lane_id }
+
+with scenarios
+
+pub type Driver { pub client: TestClient, pub id: Text }
+
+pub fn new_driver(name: Str) -> Driver {
+  (client, id) = invited(name)
+  Driver { client, id }
+}
+
+// Draws the village, and returns its owner and a new driver.
+pub fn olive_and_ann() -> (TestClient, Driver) {
+  olive = owner()
+  draw_village(olive)
+  (olive, new_driver("ann"))
+}
+
+pub fn Driver.assign(self, from: Str, to: Str) {
+  (from_id, to_id) = (junction_id(@client, from), junction_id(@client, to))
+  owner().send(Server.assignments.set(@id, from_id, to_id))
+}
+
+// Has the owner set this journey, starts it, takes these lanes, and returns its id.
+pub fn Driver.set_out(self, from: Str, to: Str, lanes: [Str] = []) -> Text {
+  @assign(from, to)
+  id = @client.send(Server.drill.start())
+  @take_lanes(id, lanes)
+  id
+}
+
+pub fn Driver.take_lanes(self, id: Str, lanes: [Str]) {
+  for name in lanes {
+    now = @drive(id)
+    way = now.choices.first_where(way => now.roads.lanes[way.lane].details.name == name)
+    @client.send(Server.drill.turn(id, now.driven.size, (way else panic("no {name} here")).lane))
+  }
+}
+
+pub fn Driver.drive(self, id: Str) -> Drive {
+  :driving(now) = @client.send(Server.journeys.one(id)) else panic("it has ended")
+  now
+}
+
+pub fn Driver.review(self, id: Str) -> Review {
+  :ended(review) = @client.send(Server.journeys.one(id)) else panic("it's under way")
+  review
+}
+
+fn figures(review: Review) -> Text {
+  costs = review.turns.map(turn => "{turn.lost}").join("+")
+  "{review.minutes} against {review.quickest}, lost {costs}, credit {review.credit else 0}"
+}
+
+test "either route that ties for quickest earns full credit, and is shown as the quickest" {
+  play(() => {
+    (_, ann) = olive_and_ann()
+    (first, second) = each(("High Street", "Mill Lane"), ("Low Road", "Towpath"))
+    review = ann.review(ann.set_out("Depot", "Farm", [first, second, "Farm Track"]))
+    expect figures(review) == "7 against 7, lost 0+0+0, credit 100"
+    expect review.quickest_route == review.turns.map(turn => turn.way)
+  })
+}
+
+test "each wrong turn costs what it adds to the best route from there" {
+  play(() => {
+    (_, ann) = olive_and_ann()
+    lanes: [Str] = ["High Street", "Steep Hill", "Towpath", "Mill Lane", "Mill Lane", "Farm Track"]
+    expect figures(ann.review(ann.set_out("Depot", "Farm", lanes)))
+      == "16 against 7, lost 0+3+0+6+0+0, credit 43"
+  })
+}
+
+test "a journey keeps the lanes that it began with, and the next one has the new ones" {
+  play(() => {
+    (olive, ann) = olive_and_ann()
+    id = ann.set_out("Depot", "Farm", ["High Street"])
+    change_lane(olive, "Farm Track", 20)
+    change_lane(olive, "Mill Lane", 3, :closed)
+    add_lane(olive, "Short Cut", "Church", "Farm", 1)
+    bridge = Removal { id: junction_id(olive, "Bridge"), name: "Bridge", lane_count: 3 }
+    olive.send(Server.junctions.remove(Seen.of(bridge)))
+
+    expect ann.client.send(Server.drill.turn(id, 1, lane_id(olive, "Short Cut"))) fails e
+      and e.message == "You can't take that lane from here."
+    ann.take_lanes(id, ["Steep Hill", "Towpath", "Farm Track"])
+    expect figures(ann.review(id)) == "10 against 7, lost 0+3+0+0, credit 70"
+    expect ann.review(id).has_map_changed
+
+    next = ann.review(ann.set_out("Depot", "Farm", ["High Street", "Short Cut"]))
+    expect figures(next) == "3 against 3, lost 0+0, credit 100" and not next.has_map_changed
+  })
+}
+
+test "a turn is taken once, even if it's sent again after the server is killed" {
+  play(() => {
+    (olive, ann) = olive_and_ann()
+    id = ann.set_out("Depot", "Farm")
+    turning = Server.drill.turn(id, 0, lane_id(olive, "High Street"))
+    same_call = ann.client.with_header("idempotency-key", "k1")
+    same_call.send(turning)
+    change_lane(olive, "Mill Lane", 30)
+    kill()
+    start([])
+    same_call.send(turning)
+    expect ann.client.send(turning) fails e and e.message.contains("already left that junction")
+
+    wait(72h)
+    ann.take_lanes(id, ["Mill Lane", "Farm Track"])
+    expect figures(ann.review(id)) == "7 against 7, lost 0+0+0, credit 100"
+  })
+}
+
+test "starts at the same moment make one journey, and turns at the same moment one turn" {
+  play(() => {
+    simulate(only: [], () => {
+      (_, ann) = olive_and_ann()
+      ann.assign("Church", "Farm")
+      ids = tasks.map_index(3, _ => ann.client.send(Server.drill.start()))
+      expect Set.of(ids).size == 1
+
+      choices = ann.drive(ids[0]).choices
+      replies =
+        tasks.map_index(3, i => ann.client.post_call(Server.drill.turn(ids[0], 0, choices[i].lane)))
+      expect replies.count(reply => reply.status() < 300) == 1
+      expect ann.drive(ids[0]).driven.size == 1
+    })
+  })
+}
+
+test "a journey that's given up earns no credit, and can't be carried on" {
+  play(() => {
+    (olive, ann) = olive_and_ann()
+    id = ann.set_out("Church", "Farm", ["Steep Hill"])
+    ann.client.send(Server.drill.give_up(id))
+    expect ann.review(id).credit is none and ann.review(id).lost == 3
+    again = each(Server.drill.give_up(id), Server.drill.turn(id, 1, lane_id(olive, "Towpath")))
+    expect ann.client.send(again) fails e and e.message == "This journey has already ended."
+  })
+}
+
+test "another driver can't find a journey, and an owner can only review it" {
+  play(() => {
+    ((olive, ann), bo) = (olive_and_ann(), new_driver("bo").client)
+    id = ann.set_out("Mill", "Farm")
+    driving = each(Server.drill.give_up(id), Server.drill.turn(id, 0, lane_id(bo, "Farm Track")))
+    expect bo.send(driving) fails e and e.kind is :not_found
+    expect olive.send(driving) fails e and e.message == "Only its driver can drive a journey."
+    expect olive.send(Server.journeys.one(id)) fails e and e.message.contains("still under way")
+
+    ann.take_lanes(id, ["Farm Track"])
+    expect bo.send(Server.journeys.one(id)) fails e and e.kind is :not_found
+    expect olive.send(Server.journeys.one(id)) is :ended(_)
+  })
+}
+
+test "after a wrong turn, the app sets a different journey through that junction" {
+  play(() => {
+    (olive, ann) = olive_and_ann()
+    first = ann.review(ann.set_out("Church", "Farm", ["Steep Hill", "Towpath", "Farm Track"]))
+    id = ann.client.send(Server.drill.start())
+    ann.client.send(Server.drill.give_up(id))
+    (next, church) = (ann.review(id), junction_id(olive, "Church"))
+    expect next.errand.reason == :missed(church)
+    expect next.quickest_route.any(way => way.from == church)
+    expect (next.errand.start, next.errand.destination)
+      != (first.errand.start, first.errand.destination)
+  })
+}
+
+test "there's no journey on an empty map" {
+  play(() => {
+    expect owner().send(Server.drill.start()) fails e and e.message.contains("nothing to practice")
+  })
+}
