@@ -65,6 +65,9 @@ pub State is store.Tables
 
 // The map as it is now.
 pub fn State.road_map(self) -> RoadMap {
+  claim every id: Text { result.junctions.get(id) == @junctions.row(id) }
+  claim every id: Text { result.lanes.get(id) == @lanes.row(id) }
+
   RoadMap { junctions: @junctions.all().to_map(), lanes: @lanes.all().to_map() }
 }
 
