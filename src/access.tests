@@ -8,6 +8,7 @@ import ./main { play }
 import ./people { driver, invited }
 import ./village { draw_village, junction_id, lane_id }
 import ./lanes
+import ./sample
 
 // This fails if a driver can see or change what's another's, or use what's only for owners. It
 // finds each export by itself.
@@ -15,7 +16,7 @@ test "each route keeps users apart" with scenarios {
   set_time_limit(5m)
   access_test.run(play_in_village, set_up_users, [
     :shared("/_calls/reset/*"),
-    :shared("/_calls/map/current"),
+    :shared("/_calls/map/*"),
   ])
 }
 
@@ -57,6 +58,7 @@ fn pry(outsider: TestClient) {
   (depot, farm) = (junction_id(outsider, "Depot"), junction_id(outsider, "Farm"))
   _ = outsider.post_call(Server.lanes.add(depot, farm, LaneDetails { name: "New", minutes: 1 }))
   _ = outsider.post_call(Server.drill.start())
+  _ = outsider.post_call(Server.sample.load())
 }
 
 fn play_in_village(scene: fn()) {
@@ -79,6 +81,7 @@ fn set_up_users(name: Str) -> Customer {
     staff: [copy olive],  // She may see every driver's data.
     staff_only: [
       "/_calls/assignments/*", "/_calls/junctions/*", "/_calls/lanes/*", "/_calls/people/*",
+      "/_calls/sample/*",
     ],
     refused: [(signed_out, "/_calls/account/me")],
     leavers: [(leaver, olive.new_call(Server.people.set_disabled(leaver_id, true)))],
