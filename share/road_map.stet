@@ -34,6 +34,9 @@ pub Junction is Json
 pub Lane is Json
 pub RoadMap is Json
 
+pub fn RoadMap.junction_name(self, id: Str) -> Text { @junctions.get(id)?.details.name else "" }
+pub fn RoadMap.lane_name(self, id: Str) -> Text { @lanes.get(id)?.details.name else "" }
+
 // One direction of a lane, in which it may be driven.
 pub data Way { lane: Text, from: Text, to: Text, minutes: Minutes }
 

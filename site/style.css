@@ -1,9 +1,14 @@
 @import "stet/look";
+@import "./map.css";
 
 /* The green of a road sign. The build works out the page's other colors from it. */
 @palette { color: #0b6b47; gray: warm }
 
 .account-link { display: flex; align-items: center; gap: 0.5rem; color: inherit; text-decoration: none }
+
+/* A map with a panel beside it, which goes under it on a phone. */
+.map-and-panel { display: grid; grid-template-columns: minmax(0, 1fr) 21rem; gap: 1.25rem; align-items: start }
+@media (width < 56rem) { .map-and-panel { grid-template-columns: minmax(0, 1fr) } }
 
 /* Signing in */
 .doorway { padding-block-start: 10vh }

@@ -1,4 +1,4 @@
-import test_tabs
+import test_tabs { css }
 import server/scenarios { anonymous }
 import ./account { owner }
 import ./main { play }
@@ -19,5 +19,26 @@ test "a junction is cut off if there's no way in, or no way out" with scenarios 
     expect olive.send(Server.map.cut_off()).is_empty()
     change_lane(olive, "Farm Track", 2, each(:forward, :backward, :closed))
     expect olive.send(Server.map.cut_off()) == [junction_id(olive, "Farm")]
+  })
+}
+
+test "a driver studies a junction's landmark and lanes" with scenarios, test_tabs {
+  play(() => {
+    olive = owner()
+    draw_village(olive)
+    change_lane(olive, "Mill Lane", 3, :forward)
+    change_lane(olive, "Towpath", 2, :backward)
+    change_lane(olive, "Farm Track", 2, :closed)
+    tab = driver("ann").open_tab("/")
+    expect tab.is_visible("5 junctions and 6 lanes. The numbers are minutes.")
+    expect tab.texts(css(".lane .minutes")) == ["2", "3", "4", "3", "2", "✕"]
+
+    tab.click("Junction Mill")
+    expect tab.is_visible("The mill sign")
+    expect tab.texts(css(".lanes-here small"))
+      == ["one way from Church", "one way to Bridge", "to Farm, closed"]
+    expect tab.texts(css(".lanes-here .number")) == ["3 min", "2 min", "2 min"]
+    tab.click(css(".lanes-here button", text: "Towpath"))
+    expect tab.is_visible("2 min. One way, to Bridge.")
   })
 }

@@ -1,0 +1,89 @@
+// The pieces that every drawing of the map is made of. They're styled in map.css.
+import extra/zoomable { Zoom, Zoomable }
+import ../../share/road_map { Junction, LaneDetails }
+import ./geometry { Curve, Spot }
+
+// The sheet that the other pieces go on, which can be panned and zoomed.
+pub view Sheet(label: Str, children: view(), ...svg) {
+  var zoom = Zoom()
+
+  <div class="sheet" class.is-close={@zoom.scale > 1.5}>
+    <Zoomable label={label} zoom={edit @zoom} most={5.0}>
+      <svg
+        data-map=""
+        viewBox="0 0 {road_map.width} {road_map.height}"
+        style.--zoom="{@zoom.scale}"
+        ...
+      >
+        children()
+      </svg>
+    </Zoomable>
+    <span class="north" aria-hidden="true">"↑ N"</span>
+  </div>
+}
+
+// What's in a Mark keeps a size that can be read, however small or magnified the sheet is.
+pub view Mark(at: Spot, children: view(), ...g) {
+  <g transform="translate({at.x} {at.y})" ...><g class="mark">children()</g></g>
+}
+
+pub view Arrow(curve: Curve, part: F64) {
+  <Mark at={curve.at(part)}>
+    <path class="arrow" d="M -4.5 3 L 0 -3 L 4.5 3" transform="rotate({curve.bearing_at(part)})"/>
+  </Mark>
+}
+
+// A lane, with its time in minutes and an arrow if it's one way.
+pub view LaneLine(details: LaneDetails, curve: Curve, ...g) {
+  <g class="lane" class.closed={details.traffic is :closed} ...>
+    <title>{details.name}</title>
+    <path class="reach" d={curve.path()}/>
+    <path class="verge" d={curve.path()}/>
+    <path class="tarmac" d={curve.path()}/>
+    if details.traffic is :forward | :backward {
+      flow = if details.traffic is :forward { curve } else { curve.reversed() }
+      <Arrow curve={flow} part={0.27}/>
+      <Arrow curve={flow} part={0.73}/>
+    }
+    <Mark at={curve.at(0.5)} class="minutes">
+      <rect x="-14" y="-10" width="28" height="20" rx="6"/>
+      <text>
+        if details.traffic is :closed { "✕" } else { "{details.minutes}" }
+      </text>
+    </Mark>
+    <Mark at={curve.at(0.5)} class="lane-name">
+      <text y="-21" transform="rotate({curve.upright_slope()})">{details.name}</text>
+    </Mark>
+  </g>
+}
+
+// A junction's dot and name. `sign` goes in the dot.
+pub view JunctionDot(junction: Junction, sign: Str = "", ...g) {
+  live place = junction.place
+
+  // A name near an edge is turned inward, so that it isn't cut off on a phone.
+  live reach = junction.details.name.char_count() * 8
+  live inward = if @place.x < @reach {
+    1
+  } else if @place.x > road_map.width - @reach {
+    -1
+  } else {
+    0
+  }
+
+  <g class="junction" ...>
+    <Mark at={Spot(@place)}>
+      <circle class="halo" r="22"/>
+      <circle class="dot" r={if sign.is_empty() { 9 } else { 14 }}/>
+      if not sign.is_empty() { <text class="sign">{sign}</text> }
+      <text
+        class="name"
+        x={@inward * -20}
+        y={if @place.y < 55 { 28 } else { -25 }}
+        text-anchor={if @inward > 0 { "start" } else if @inward < 0 { "end" } else { "middle" }}
+      >
+        {junction.details.name}
+      </text>
+    </Mark>
+  </g>
+}

@@ -1,0 +1,78 @@
+// Where things go on a drawing of the map.
+import ../../share/road_map { Point, RoadMap, Way }
+
+pub data Spot { x: F64, y: F64 }
+
+pub fn Spot.new(point: Point) -> Spot { Spot { x: F64(point.x), y: F64(point.y) } }
+
+// A lane's line, which is a quadratic curve.
+pub data Curve { start: Spot, control: Spot, end: Spot }
+
+// The space between the middles of lanes that join the same two junctions.
+const lane_gap = 44.0
+
+// Each lane's line, by id. It's straight, unless other lanes join the same two junctions.
+pub fn curves(roads: RoadMap) -> Map<Text, Curve> {
+  var side_by_side = Map<(Text, Text), List<Text>>()
+  for id, lane in roads.lanes {
+    pair = if lane.from < lane.to { (lane.from, lane.to) } else { (lane.to, lane.from) }
+    side_by_side.get_or_insert(pair, []).push(id)
+  }
+
+  var found = Map<Text, Curve>()
+  for (first, second), ids in side_by_side {
+    start = roads.junctions.get(first) else continue
+    end = roads.junctions.get(second) else continue
+    for i, id in ids {
+      curve = bowed(Spot(start.place), Spot(end.place), lane_gap * F64(2 * i + 1 - ids.size))
+      found[id] = if roads.lanes[id].from == first { curve } else { curve.reversed() }
+    }
+  }
+
+  found
+}
+
+fn bowed(start: Spot, end: Spot, bow: F64) -> Curve {
+  (across, down) = (end.x - start.x, end.y - start.y)
+  length = max(1.0, (across * across + down * down).sqrt())
+  control = Spot {
+    x: (start.x + end.x) / 2.0 - bow * down / length,
+    y: (start.y + end.y) / 2.0 + bow * across / length,
+  }
+
+  Curve { start, control, end }
+}
+
+// A way's line, in the direction that it's driven.
+pub fn curve_of(way: Way, roads: RoadMap, lines: Map<Text, Curve>) -> Curve? {
+  curve = try lines.get(way.lane)
+  if roads.lanes.get(way.lane)?.from == way.from { curve } else { curve.reversed() }
+}
+
+pub fn Curve.reversed(self) -> Curve { Curve { start: @end, control: @control, end: @start } }
+
+pub fn Curve.path(self) -> Text {
+  "M {@start.x} {@start.y} Q {@control.x} {@control.y} {@end.x} {@end.y}"
+}
+
+// `part` goes from 0 at the start to 1 at the end.
+pub fn Curve.at(self, part: F64) -> Spot {
+  between(between(@start, @control, part), between(@control, @end, part), part)
+}
+
+// In degrees clockwise from north.
+pub fn Curve.bearing_at(self, part: F64) -> F64 {
+  (behind, ahead) = (between(@start, @control, part), between(@control, @end, part))
+  degrees = (ahead.x - behind.x).atan2(behind.y - ahead.y).to_degrees()
+  if degrees < 0.0 { degrees + 360.0 } else { degrees }
+}
+
+// The angle at which words run along its middle without being upside down.
+pub fn Curve.upright_slope(self) -> F64 {
+  bearing = @bearing_at(0.5)
+  if bearing < 180.0 { bearing - 90.0 } else { bearing - 270.0 }
+}
+
+fn between(from: Spot, to: Spot, part: F64) -> Spot {
+  Spot { x: from.x + (to.x - from.x) * part, y: from.y + (to.y - from.y) * part }
+}
