@@ -55,3 +55,5 @@
 .junction:is(.selected, .pickable:hover, :focus-visible) .halo { fill-opacity: 0.22 }
 .junction:focus-visible .halo { stroke: var(--color); stroke-width: 2 }
 .pickable { cursor: pointer }
+.placing { cursor: crosshair }
+.placing > * { pointer-events: none }

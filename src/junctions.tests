@@ -1,4 +1,5 @@
 import tasks
+import test_tabs { css }
 import server/scenarios
 import ./account { owner }
 import ./main { play }
@@ -64,5 +65,63 @@ test "a driver can't add, move or remove a junction" {
     expect ann.send(Server.junctions.move(seen.id, Point { x: 1, y: 1 })) fails e
       and e.kind is :forbidden
     expect ann.send(Server.junctions.remove(Seen.of(seen))) fails e and e.kind is :forbidden
+  })
+}
+
+// ## Through the page
+
+test "an owner places a junction, drags it, edits it and removes it" with test_tabs {
+  play(() => {
+    olive = owner()
+    draw_village(olive)
+    tab = olive.open_tab("/")
+    tab.click("Add a junction")
+    tab.point_at(css("#board"), 700.0, 500.0)
+    tab.pointer_down()
+    tab.pointer_up()
+    tab.type("Name", "Mill")
+    tab.type("Landmark", "Ducks")
+    tab.click("Add it")
+    expect tab.is_visible("There's already a junction with that name.")
+    tab.type("Name", "Pond")
+    tab.click("Add it")
+    expect is_near(olive, "Pond", 700, 500) and tab.is_visible("Ducks")
+    expect tab.has_text(css(".alert"), "check their lanes: Pond.")
+
+    tab.hover("Junction Pond")
+    tab.pointer_down()
+    tab.point_at(css("#board"), 800.0, 600.0)
+    tab.pointer_up()
+    tab.press_in("Junction Pond", "left")
+    expect is_near(olive, "Pond", 790, 600)
+
+    tab.click("Junction Mill")
+    tab.click("Edit")
+    tab.type("Name", "Old Mill")
+    tab.click("Save")
+    tab.click("Edit")
+    tab.click("Remove…")
+    expect tab.has_text(css("dialog"), "Remove Old Mill?")
+    expect tab.has_text(css("dialog"), "This also removes 3 lanes.")
+    tab.click("Remove")
+    expect tab.is_visible("5 junctions and 3 lanes. The numbers are minutes.")
+  })
+}
+
+// A real browser puts the pointer on a whole pixel, which is more than one of the map's units.
+fn is_near(asker: scenarios.TestClient, name: Str, x: Int, y: Int) -> Bool {
+  place = asker.send(Server.map.current()).junctions[junction_id(asker, name)].place
+  (place.x - x).abs() <= 2 and (place.y - y).abs() <= 2
+}
+
+test "a driver isn't offered any way to change the map" with test_tabs {
+  play(() => {
+    draw_village(owner())
+    ann = driver("ann")
+    tab = ann.open_tab("/")
+    tab.click("Junction Mill")
+    tab.press_in("Junction Mill", "left")
+    expect not tab.is_visible(each("Add a junction", "Add a lane", "Edit"))
+    expect is_near(ann, "Mill", 700, 200)
   })
 }

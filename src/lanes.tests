@@ -1,3 +1,4 @@
+import test_tabs { css }
 import server/scenarios
 import ./account { owner }
 import ./main { play }
@@ -53,5 +54,48 @@ test "a driver can't add, change or remove a lane" {
     expect add_lane(ann, "Short Cut", "Depot", "Farm", 1) fails e and e.kind is :forbidden
     expect change_lane(ann, "Towpath", 1) fails e and e.kind is :forbidden
     expect ann.send(removing) fails e and e.kind is :forbidden
+  })
+}
+
+// ## Through the page
+
+test "an owner adds a lane, by typing or clicking its other end" with test_tabs {
+  play(() => {
+    olive = owner()
+    draw_village(olive)
+    tab = olive.open_tab("/")
+    tab.click("Junction Bridge")
+    tab.click("Add a lane")
+    tab.type("Name", "Ford Lane")
+    if each(true, false) { tab.click("Junction Farm") } else { tab.type("To", "Farm") }
+    tab.type("Minutes", "0")
+    tab.type("Traffic", "forward")
+    tab.click("Add it")
+    expect tab.is_visible("Enter a whole number of minutes, from 1 to 120.")
+    tab.type("Minutes", "5")
+    tab.click("Add it")
+    expect tab.texts(css(".lanes-here small")).last() == "one way to Farm"
+    expect tab.texts(css(".lanes-here .number")) == ["3 min", "4 min", "2 min", "5 min"]
+  })
+}
+
+test "an owner retimes a lane, closes it and removes it, and a driver's map follows"
+    with test_tabs {
+  play(() => {
+    olive = owner()
+    draw_village(olive)
+    (tab, anns) = (olive.open_tab("/"), driver("ann").open_tab("/"))
+    tab.click("Junction Farm")
+    tab.click(css(".lanes-here button"))
+    tab.type("Minutes", "11")
+    tab.click("Save")
+    expect scenarios.becomes_true(15s, () => anns.texts(css(".minutes")).last() == "11")
+
+    tab.type("Traffic", "closed")
+    tab.click("Save")
+    expect tab.has_text(css(".alert"), "check their lanes: Farm.")
+    tab.click("Remove…")
+    tab.click("Remove")
+    expect tab.is_visible("5 junctions and 5 lanes. The numbers are minutes.")
   })
 }

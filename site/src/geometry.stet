@@ -5,6 +5,30 @@ pub data Spot { x: F64, y: F64 }
 
 pub fn Spot.new(point: Point) -> Spot { Spot { x: F64(point.x), y: F64(point.y) } }
 
+// Junctions are kept this far from the sheet's edges, so that their dots can be seen.
+const margin = 20
+
+pub fn Spot.nearest_point(self) -> Point {
+  Point {
+    x: @x.round().to_int_clamped(margin, road_map.width - margin),
+    y: @y.round().to_int_clamped(margin, road_map.height - margin),
+  }
+}
+
+// A place for a new junction, as near the middle as it can be without crowding another.
+pub fn clearing(roads: RoadMap) -> Point {
+  middle = Point { x: road_map.width / 2, y: road_map.height / 2 }
+  var places = List<Point>()
+  for y in 50..road_map.height by 100 {
+    for x in 100..road_map.width by 100 { places.push(Point { x, y }) }
+  }
+
+  places.retain(place => roads.junctions.all((_, other) => distance(place, other.place) > 120.0))
+  places.min_by(place => (place.x - middle.x).abs() + (place.y - middle.y).abs()) else middle
+}
+
+fn distance(from: Point, to: Point) -> F64 { F64(to.x - from.x).hypot(F64(to.y - from.y)) }
+
 // A lane's line, which is a quadratic curve.
 pub data Curve { start: Spot, control: Spot, end: Spot }
 
@@ -34,7 +58,7 @@ pub fn curves(roads: RoadMap) -> Map<Text, Curve> {
 
 fn bowed(start: Spot, end: Spot, bow: F64) -> Curve {
   (across, down) = (end.x - start.x, end.y - start.y)
-  length = max(1.0, (across * across + down * down).sqrt())
+  length = max(1.0, across.hypot(down))
   control = Spot {
     x: (start.x + end.x) / 2.0 - bow * down / length,
     y: (start.y + end.y) / 2.0 + bow * across / length,

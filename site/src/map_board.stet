@@ -1,16 +1,99 @@
-// The drawing on the map screen, where junctions and lanes are chosen.
-import ../../share/road_map { RoadMap }
+// The drawing on the map screen, where junctions and lanes are chosen, and an owner moves them.
+import ../../share/road_map { Junction, JunctionDetails, Point, RoadMap }
+import ../../src/junctions
 import ./drawing { JunctionDot, LaneLine, Sheet }
-import ./geometry
+import ./geometry { Spot }
 
 // What the panel beside the map is about.
-pub type Selection = nothing | junction(Text) | lane(Text)
+pub type Selection =
+  | nothing
+  | junction(Text)
+  | lane(Text)
+  | new_junction(Point)
+  | new_lane(from: Text, to: Text?)
 
-pub view MapBoard(roads: RoadMap, edit selection: Selection) {
-  live lines = geometry.curves(roads)
+// A junction that's being dragged. `pixels` is how far the pointer has gone in all.
+data Drag { id: Text, at: Spot, pixels: F64 = 0.0 }
 
-  <Sheet label="Map" id="board">
-    for id, lane in roads.lanes key id {
+// A press that wanders no further than this is a click.
+const click_slack = 5.0
+
+// How far an arrow key moves a junction.
+const nudge = 10.0
+
+pub view MapBoard(roads: RoadMap, may_edit: Bool, edit selection: Selection) {
+  var drag: Drag? = none
+
+  // A junction is drawn where it was dropped while that's being saved.
+  live shown = {
+    var moved = copy roads
+    for id, edit junction in moved.junctions {
+      if Server.junctions.move.pending_for(id) is some(call) { junction.place = call.place }
+      if @drag is some(held) and held.id == id and held.pixels > click_slack {
+        junction.place = held.at.nearest_point()
+      }
+    }
+
+    moved
+  }
+
+  live lines = geometry.curves(@shown)
+
+  fn choose(id: Text) {
+    @selection = match @selection {
+      :new_lane(from, _) if from != id => :new_lane(from, id)
+      else => :junction(id)
+    }
+  }
+
+  fn follow(pointer: PointerEvent) {
+    edit held = @drag else return
+    scale = F64(road_map.width) / pointer.width
+    held.at = Spot { x: pointer.x * scale, y: pointer.y * scale }
+    held.pixels += pointer.dx.abs() + pointer.dy.abs()
+  }
+
+  fn drop() {
+    held = @drag.take() else return
+    if held.pixels > click_slack { Server.junctions.move(held.id, held.at.nearest_point()) }
+  }
+
+  fn press_key(key: KeyEvent, id: Text, place: Point) {
+    (across, down) = match key.key {
+      "Enter" | " " => {
+        key.prevent_default()
+        return choose(id)
+      }
+      "ArrowLeft" if may_edit => (-nudge, 0.0)
+      "ArrowRight" if may_edit => (nudge, 0.0)
+      "ArrowUp" if may_edit => (0.0, -nudge)
+      "ArrowDown" if may_edit => (0.0, nudge)
+      else => return
+    }
+
+    key.prevent_default()
+    key.stop_propagation()
+    Server.junctions.move(
+      id,
+      Spot { x: F64(place.x) + across, y: F64(place.y) + down }.nearest_point(),
+    )
+  }
+
+  // A press that's kept from the sheet doesn't pan it.
+  <Sheet
+    label="Map"
+    id="board"
+    class.placing={@selection is :new_junction(_)}
+    on.pointermove={follow(event)}
+    on.pointerdown={
+      if @selection is :new_junction(_) {
+        event.stop_propagation()
+        scale = F64(road_map.width) / event.width
+        @selection = :new_junction(Spot { x: event.x * scale, y: event.y * scale }.nearest_point())
+      }
+    }
+  >
+    for id, lane in @shown.lanes key id {
       curve = @lines.get(id) else continue
       <LaneLine
         details={lane.details}
@@ -22,18 +105,36 @@ pub view MapBoard(roads: RoadMap, edit selection: Selection) {
         on.click={@selection = :lane(id)}
       />
     }
-    for id, junction in roads.junctions key id {
+    for id, junction in @shown.junctions key id {
       <JunctionDot
         junction={junction}
         class="pickable"
-        class.selected={@selection == :junction(id)}
+        class.selected={@selection.includes(id)}
         role="button"
         tabindex="0"
         aria-label="Junction {junction.details.name}"
-        on.pointerdown={event.stop_propagation()}
-        on.click={@selection = :junction(id)}
-        on.keydown.enter={@selection = :junction(id)}
+        on.pointerdown={
+          event.stop_propagation()
+          if may_edit { @drag = Drag { id, at: Spot(junction.place) } }
+        }
+        on.pointermove={}
+        on.pointerup={drop()}
+        on.pointercancel={@drag = none}
+        on.click={choose(id)}
+        on.keydown={press_key(event, id, junction.place)}
       />
     }
+    if @selection is :new_junction(place) {
+      details = JunctionDetails { name: "New junction", landmark: "" }
+      <JunctionDot junction={Junction { details, place }} sign="+" class="selected"/>
+    }
   </Sheet>
+}
+
+fn Selection.includes(self, junction_id: Str) -> Bool {
+  match self {
+    :junction(id) => id == junction_id
+    :new_lane(from, to) => from == junction_id or to == junction_id
+    else => false
+  }
 }
