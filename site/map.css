@@ -5,6 +5,8 @@
   --tarmac: light-dark(#ffffff, #59635b);
   --map-ink: light-dark(#24302a, #e9eee6);
   --map-paper: light-dark(#ffffff, #121713);
+  --faint: light-dark(#a3a896, #6c776e);
+  --sign: #0b6b47;
   --hers: light-dark(#1f63d6, #6ea8ff);
   --right: light-dark(#14804f, #4cc98b);
   --wrong: light-dark(#cf2f25, #ff7d70);
@@ -30,7 +32,7 @@
 @container (width < 44rem) { .sheet .zoomable { padding-block-end: 2.75rem } }
 .mark { scale: var(--mark) }
 .sheet text { dominant-baseline: central; fill: var(--map-ink); font-weight: 600 }
-.sheet svg[data-map] path { fill: none; stroke-linecap: round; stroke-linejoin: round }
+.lane path, .route path { fill: none; stroke-linecap: round; stroke-linejoin: round }
 
 .lane .reach { stroke: transparent; stroke-width: calc(24px * var(--mark)) }
 .lane .verge { stroke: var(--verge); stroke-width: calc(12px * var(--mark)) }
@@ -43,8 +45,8 @@
 .is-close .lane-name, .lane:is(.selected, .pickable:hover) .lane-name { display: inline }
 .lane-name text { font-size: 13px; font-style: italic; text-anchor: middle }
 .lane-name text, .junction .name { paint-order: stroke; stroke: var(--land); stroke-width: 5; stroke-linejoin: round }
-.minutes rect { fill: var(--map-paper); stroke: var(--verge) }
-.minutes text { font-size: 13px; text-anchor: middle }
+.lane-badge rect { fill: var(--map-paper); stroke: var(--verge) }
+.lane-badge text { font-size: 13px; text-anchor: middle }
 
 .junction { --color: var(--map-ink); outline: none }
 .junction .halo { fill: var(--color); fill-opacity: 0 }
@@ -57,3 +59,24 @@
 .pickable { cursor: pointer }
 .placing { cursor: crosshair }
 .placing > * { pointer-events: none }
+
+.route { --color: var(--hers) }
+.route .reach { stroke: transparent; stroke-width: calc(30px * var(--mark)) }
+.route .line { stroke: var(--color); stroke-width: calc(11px * var(--mark)) }
+.route .arrow { stroke: var(--map-paper) }
+
+/* While she drives, the turns on offer look like the signs that she chooses from. */
+.route.on-offer { --color: var(--sign) }
+.route.on-offer .line { stroke-width: calc(4px * var(--mark)); stroke-dasharray: 1 calc(9px * var(--mark)); stroke: var(--right) }
+.route.on-offer:is(:hover, .considered) .line { stroke-width: calc(8px * var(--mark)); stroke-dasharray: none }
+.route.on-offer .arrow { display: none }
+.route.on-offer rect { fill: var(--sign); stroke: #fff }
+.route.on-offer text { fill: #fff }
+.junction.faint { --color: var(--faint) }
+.junction.faint .name { fill: var(--muted-foreground); font-weight: 500 }
+.junction.under-van .name { display: none }
+.junction.destination { --color: var(--amber) }
+.junction.destination .halo { fill-opacity: 0.22 }
+.van { color: #fff; pointer-events: none; transition: transform 0.45s ease-in-out }
+.van .body { fill: light-dark(var(--hers), #2f6fd8); stroke: var(--map-paper); stroke-width: 3 }
+@media (prefers-reduced-motion) { .van { transition: none } }

@@ -10,6 +10,40 @@
 .map-and-panel { display: grid; grid-template-columns: minmax(0, 1fr) 21rem; gap: 1.25rem; align-items: start }
 @media (width < 56rem) { .map-and-panel { grid-template-columns: minmax(0, 1fr) } }
 
+/* Driving. Each turn is a road sign, which keeps its colors in the dark. */
+.eyebrow { font-size: 0.75rem; font-weight: 600; letter-spacing: 0.06em; text-transform: uppercase; color: var(--muted-foreground) }
+.here h2 { font-size: 1.5rem }
+.signs { display: grid; gap: 0.5rem; margin: 0; padding: 0; list-style: none }
+.signs button {
+  display: grid;
+  grid-template-columns: auto 1fr auto;
+  gap: 0.75rem;
+  align-items: center;
+  width: 100%;
+  height: auto;
+  padding: 0.7rem 0.9rem;
+  border: 0;
+  border-radius: 0.6rem;
+  background: var(--sign);
+  box-shadow: inset 0 0 0 3px var(--sign), inset 0 0 0 4.5px #fff;
+  color: #fff;
+  text-align: start;
+  white-space: normal;
+}
+.signs button:hover { filter: brightness(1.18) }
+.signs svg { width: 1.75rem; height: 1.75rem; color: inherit }
+.signs strong { display: block; font-size: 1.05rem; overflow-wrap: anywhere }
+.signs small { color: #e3f3ea; font-weight: 400 }
+.signs .letter { padding: 0.05rem 0.45rem; border-radius: 0.3rem; background: #ffd84d; color: #1c2a22; font-weight: 700 }
+@media (width < 40rem) {
+  .cab { --gap: 0.6rem; padding: 0; border: 0; background: none; box-shadow: none }
+  .here { display: flex; flex-wrap: wrap; gap: 0 0.5rem; align-items: baseline }
+  .here h2 { font-size: 1.2rem }
+  .here p:last-child { flex-basis: 100% }
+  .signs { gap: 0.35rem }
+  .signs button { padding-block: 0.45rem; line-height: 1.2 }
+}
+
 /* Signing in */
 .doorway { padding-block-start: 10vh }
 .sign-in { width: 100%; max-width: 24rem; margin-inline: auto }

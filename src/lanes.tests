@@ -89,7 +89,7 @@ test "an owner retimes a lane, closes it and removes it, and a driver's map foll
     tab.click(css(".lanes-here button"))
     tab.type("Minutes", "11")
     tab.click("Save")
-    expect scenarios.becomes_true(15s, () => anns.texts(css(".minutes")).last() == "11")
+    expect scenarios.becomes_true(15s, () => anns.texts(css(".lane-badge")).last() == "11")
 
     tab.type("Traffic", "closed")
     tab.click("Save")

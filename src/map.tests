@@ -31,7 +31,7 @@ test "a driver studies a junction's landmark and lanes" with scenarios, test_tab
     change_lane(olive, "Farm Track", 2, :closed)
     tab = driver("ann").open_tab("/")
     expect tab.is_visible("5 junctions and 6 lanes. The numbers are minutes.")
-    expect tab.texts(css(".lane .minutes")) == ["2", "3", "4", "3", "2", "✕"]
+    expect tab.texts(css(".lane-badge")) == ["2", "3", "4", "3", "2", "✕"]
 
     tab.click("Junction Mill")
     expect tab.is_visible("The mill sign")

@@ -1,11 +1,18 @@
 // The pieces that every drawing of the map is made of. They're styled in map.css.
-import extra/zoomable { Zoom, Zoomable }
-import ../../share/road_map { Junction, LaneDetails }
+import extra/zoomable { Zoomable }
+import ../../share/road_map { Junction, LaneDetails, Point }
 import ./geometry { Curve, Spot }
 
-// The sheet that the other pieces go on, which can be panned and zoomed.
-pub view Sheet(label: Str, children: view(), ...svg) {
-  var zoom = Zoom()
+// The sheet that the other pieces go on, which can be panned and zoomed. It begins close in on the
+// `focus`, and moves only when that no longer fits.
+pub view Sheet(label: Str, focus: List<Point> = [], children: view(), ...svg) {
+  var zoom = geometry.framing(focus)
+
+  task keep_in_view {
+    restart on focus
+
+    if not focus.all(point => geometry.is_in_view(point, @zoom)) { @zoom = geometry.framing(focus) }
+  }
 
   <div class="sheet" class.is-close={@zoom.scale > 1.5}>
     <Zoomable label={label} zoom={edit @zoom} most={5.0}>
@@ -45,16 +52,31 @@ pub view LaneLine(details: LaneDetails, curve: Curve, ...g) {
       <Arrow curve={flow} part={0.27}/>
       <Arrow curve={flow} part={0.73}/>
     }
-    <Mark at={curve.at(0.5)} class="minutes">
-      <rect x="-14" y="-10" width="28" height="20" rx="6"/>
-      <text>
-        if details.traffic is :closed { "✕" } else { "{details.minutes}" }
-      </text>
-    </Mark>
+    <Badge
+      at={curve.at(0.5)}
+      text={if details.traffic is :closed { "✕" } else { "{details.minutes}" }}
+    />
     <Mark at={curve.at(0.5)} class="lane-name">
       <text y="-21" transform="rotate({curve.upright_slope()})">{details.name}</text>
     </Mark>
   </g>
+}
+
+// A lane as part of a route, with an arrow for the way that it's driven, and `badge` in its middle.
+pub view RouteLine(curve: Curve, badge: Str = "", ...g) {
+  <g class="route" ...>
+    <path class="reach" d={curve.path()}/>
+    <path class="line" d={curve.path()}/>
+    <Arrow curve={curve} part={0.28}/>
+    if not badge.is_empty() { <Badge at={curve.at(0.5)} text={badge}/> }
+  </g>
+}
+
+view Badge(at: Spot, text: Str) {
+  <Mark at={at} class="lane-badge">
+    <rect x="-14" y="-10" width="28" height="20" rx="6"/>
+    <text>{text}</text>
+  </Mark>
 }
 
 // A junction's dot and name. `sign` goes in the dot.

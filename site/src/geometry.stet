@@ -1,4 +1,5 @@
 // Where things go on a drawing of the map.
+import extra/zoomable { Zoom }
 import ../../share/road_map { Point, RoadMap, Way }
 
 pub data Spot { x: F64, y: F64 }
@@ -57,11 +58,11 @@ pub fn curves(roads: RoadMap) -> Map<Text, Curve> {
 }
 
 fn bowed(start: Spot, end: Spot, bow: F64) -> Curve {
-  (across, down) = (end.x - start.x, end.y - start.y)
-  length = max(1.0, across.hypot(down))
+  (run, drop) = (end.x - start.x, end.y - start.y)
+  length = max(1.0, run.hypot(drop))
   control = Spot {
-    x: (start.x + end.x) / 2.0 - bow * down / length,
-    y: (start.y + end.y) / 2.0 + bow * across / length,
+    x: (start.x + end.x) / 2.0 - bow * drop / length,
+    y: (start.y + end.y) / 2.0 + bow * run / length,
   }
 
   Curve { start, control, end }
@@ -100,3 +101,37 @@ pub fn Curve.upright_slope(self) -> F64 {
 fn between(from: Spot, to: Spot, part: F64) -> Spot {
   Spot { x: from.x + (to.x - from.x) * part, y: from.y + (to.y - from.y) * part }
 }
+
+pub fn compass_point(bearing: F64) -> Str {
+  points: [Str] = [
+    "north", "northeast", "east", "southeast", "south", "southwest", "west", "northwest",
+  ]
+  points[(bearing / 45.0).round().to_int_clamped(0, 8) % 8]
+}
+
+pub fn places_of(junction_ids: [Text], roads: RoadMap) -> List<Point> {
+  junction_ids.filter_map(id => roads.junctions.get(id)?.place)
+}
+
+// The closest view that shows all of these points, with room around them for their names.
+pub fn framing(points: [Point]) -> Zoom {
+  if points.is_empty() { return Zoom() }
+  (xs, ys) = (points.map(point => across(point)), points.map(point => down(point)))
+  (left, right) = (xs.min() else 0.0, xs.max() else 1.0)
+  (top, bottom) = (ys.min() else 0.0, ys.max() else 1.0)
+  span = max(right - left, bottom - top) + 0.3
+
+  // A slight zoom would cut off names at the edges and gain little.
+  if span > 0.67 { return Zoom() }
+  Zoom(scale: 1.0 / span, x: (left + right) / 2.0, y: (top + bottom) / 2.0)
+}
+
+pub fn is_in_view(point: Point, zoom: Zoom) -> Bool {
+  reach = 0.43 / zoom.scale
+  zoom.scale <= 1.0
+    or ((across(point) - zoom.x).abs() < reach and (down(point) - zoom.y).abs() < reach)
+}
+
+// These are fractions of the sheet.
+fn across(point: Point) -> F64 { F64(point.x) / F64(road_map.width) }
+fn down(point: Point) -> F64 { F64(point.y) / F64(road_map.height) }

@@ -1,0 +1,153 @@
+// A journey under way. She sees where the junctions are, but only the lanes behind her and those
+// that lead from here, so the rest has to come from memory.
+import icons { Icon }
+import widgets/dialog
+import widgets/shortcuts
+import ../../share/road_map { Way }
+import ../../src/drill
+import ../../src/journeys { Drive }
+import ./drawing { JunctionDot, Mark, RouteLine, Sheet }
+import ./geometry { Curve, Spot }
+
+// A turn that's on offer. Its letter is on its sign and on the map, and is its key.
+data Exit { way: Way, curve: Curve, letter: Text }
+
+// The turns in clockwise order from north, so that their order gives nothing away.
+fn exits_of(drive: Drive) -> List<Exit> {
+  lines = geometry.curves(drive.roads)
+  var exits = drive.choices.filter_map(way => {
+    Exit { way, curve: try geometry.curve_of(way, drive.roads, lines), letter: "" }
+  })
+
+  exits.sort_by(exit => exit.curve.bearing_at(0.0).to_int_clamped(0, 360))
+  for i, edit exit in exits {
+    if i < 26 { exit.letter = "{Char(u8(65 + i))}" }
+  }
+
+  exits
+}
+
+pub view Driving(id: Text, drive: Drive) {
+  var listener = shortcuts.Listener()
+  var considered = ""  // the lane whose sign has the pointer on it
+  live roads = drive.roads
+  live exits = exits_of(drive)
+  live commands = @exits.filter_map(exit => shortcuts.Command {
+    id: exit.way.lane,
+    label: @roads.lane_name(exit.way.lane),
+    keys: try shortcuts.Keys.of(exit.letter.lower_ascii()),
+  })
+
+  action turn(lane_id: Text) {
+    skip if running
+
+    await Server.drill.turn(id, drive.driven.size, lane_id)
+    @considered = ""
+
+    // A turn can't be taken back, so a double click mustn't take another. The van is moving
+    // meanwhile.
+    await sleep(450ms)
+  }
+
+  fn give_up() {
+    detail = "You'll see the quickest route. Any wrong turns so far still count."
+    if await dialog.confirm("Give up this journey?", detail: detail, accept: "Show me the way") {
+      await Server.drill.give_up(id)
+    }
+  }
+
+  <div
+    class="stack"
+    on.keydown={
+      if not event.repeat and @listener.press(event, @commands) is some(lane) { turn(lane) }
+    }
+  >
+    <title>"Drive to {@roads.junction_name(drive.destination)}"</title>
+    <hgroup>
+      <p class="eyebrow">"From {@roads.junction_name(drive.start)}"</p>
+      <h1>"Drive to {@roads.junction_name(drive.destination)}"</h1>
+      <p>{@roads.junctions.get(drive.destination)?.details.landmark else ""}</p>
+    </hgroup>
+    <div class="map-and-panel">
+      <RoadAhead drive={drive} exits={@exits} considered={@considered} on.turn={turn(value)}/>
+      <div class="card stack cab">
+        <hgroup class="here" aria-live="polite">
+          <p class="eyebrow">"You're at"</p>
+          <h2>{@roads.junction_name(drive.position)}</h2>
+          <p>{@roads.junctions.get(drive.position)?.details.landmark else ""}</p>
+        </hgroup>
+        <ul class="signs" aria-label="Which way?" tabindex="-1">
+          for exit in @exits key (drive.driven.size, exit.way.lane) {
+            <li on.pointerenter={@considered = exit.way.lane} on.pointerleave={@considered = ""}>
+              <Sign drive={drive} exit={exit} on.choose={turn(exit.way.lane)}/>
+            </li>
+          }
+        </ul>
+        <div class="row">
+          <p class="muted so-far">
+            "{drive.driven.size.with_noun("turn", "turns")} and "
+            "{drive.driven.sum(way => way.minutes)} min so far"
+          </p>
+          <button class="ghost small end" on.click={await give_up()}>"Give up"</button>
+        </div>
+      </div>
+    </div>
+  </div>
+}
+
+view Sign(drive: Drive, exit: Exit, on.choose) {
+  live bearing = exit.curve.bearing_at(0.0)
+  live lane = drive.roads.lane_name(exit.way.lane)
+  live next = drive.roads.junction_name(exit.way.to)
+  live heading = if drive.driven.last()?.lane == exit.way.lane {
+    "back"
+  } else {
+    geometry.compass_point(@bearing)
+  }
+
+  <button aria-label="Take {@lane} to {@next}" on.click={on.choose()}>
+    <span style.rotate="{@bearing}deg"><Icon name={icons.arrow_up}/></span>
+    <span><strong>{@lane}</strong><small>"{@heading} to {@next}"</small></span>
+    <span class="letter">{exit.letter}</span>
+  </button>
+}
+
+view RoadAhead(drive: Drive, exits: List<Exit>, considered: Text, on.turn: Text) {
+  live roads = drive.roads
+  live lines = geometry.curves(@roads)
+  live in_sight =
+    (drive.driven + drive.choices).map(way => way.to) + [copy drive.start, copy drive.destination]
+
+  <Sheet label="The road so far" focus={geometry.places_of(@in_sight, @roads)}>
+    for i, way in drive.driven key i {
+      curve = geometry.curve_of(way, @roads, @lines) else continue
+      <RouteLine class="driven" curve={curve}/>
+    }
+    for exit in exits key (drive.driven.size, exit.way.lane) {
+      <RouteLine
+        curve={exit.curve}
+        badge={exit.letter}
+        class="on-offer pickable"
+        class.considered={considered == exit.way.lane}
+        role="presentation"
+        on.pointerdown={event.stop_propagation()}
+        on.click={on.turn(exit.way.lane)}
+      />
+    }
+    for id, junction in @roads.junctions key id {
+      <JunctionDot
+        junction={junction}
+        sign={if id == drive.destination { "★" } else { "" }}
+        class.destination={id == drive.destination}
+        class.under-van={id == drive.position}
+        class.faint={not @in_sight.has(id)}
+      />
+    }
+    if @roads.junctions.get(drive.position) is some(here) {
+      <Mark at={Spot(here.place)} class="van">
+        <circle class="body" r="16"/>
+        <g transform="translate(-10 -10)"><Icon name={icons.truck} width="20" height="20"/></g>
+      </Mark>
+    }
+  </Sheet>
+}
