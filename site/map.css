@@ -80,3 +80,10 @@
 .van { color: #fff; pointer-events: none; transition: transform 0.45s ease-in-out }
 .van .body { fill: light-dark(var(--hers), #2f6fd8); stroke: var(--map-paper); stroke-width: 3 }
 @media (prefers-reduced-motion) { .van { transition: none } }
+
+/* A review. The lanes that a route didn't take stay in the background until she zooms in. */
+#quickest .route { --color: var(--right) }
+.route.wrong { --color: var(--wrong) }
+.junction.missed { --color: var(--wrong) }
+.backdrop-lanes .lane { opacity: 0.55 }
+.sheet:not(.is-close) .backdrop-lanes :is(.lane .lane-badge, .faint .name) { display: none }

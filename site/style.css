@@ -44,6 +44,19 @@
   .signs button { padding-block: 0.45rem; line-height: 1.2 }
 }
 
+/* The review */
+h1[tabindex] { outline: none }
+.verdict { --color: var(--amber); display: flex; gap: 1.25rem; align-items: center; padding: 1rem 1.25rem; border-radius: calc(var(--radius) * 1.5); background: color-mix(in oklab, var(--color) 11%, var(--background)) }
+.verdict.is-perfect { --color: var(--right) }
+.verdict.is-unfinished { --color: var(--muted-foreground) }
+.verdict .score { font-size: 2.25rem; font-weight: 700; line-height: 1; color: var(--color) }
+.losses { display: grid; gap: 0.25rem; margin: 0.35rem 0 0; padding: 0; list-style: none }
+.losses:empty { display: none }
+.side-by-side { display: grid; grid-template-columns: repeat(auto-fit, minmax(min(20rem, 100%), 1fr)); gap: 1.5rem; align-items: start }
+.route-card { --gap: 0.6rem }
+.route-card h2 { display: flex; justify-content: space-between; gap: 1rem }
+@media (width < 40rem) { .verdict { flex-direction: column; gap: 0.5rem; align-items: start } }
+
 /* Signing in */
 .doorway { padding-block-start: 10vh }
 .sign-in { width: 100%; max-width: 24rem; margin-inline: auto }

@@ -3,7 +3,7 @@ import test_tabs { css }
 import server/scenarios { becomes_true, wait }
 import ./drill { olive_and_ann }
 import ./main { play }
-import ./village { change_lane }
+import ./village { add_lane, change_lane }
 
 with scenarios, test_tabs
 
@@ -66,5 +66,69 @@ test "a turn from a screen that's behind is refused, and that screen catches up"
       () => phone.has_text(css("body"), "You've already left that junction."),
     )
     expect becomes_true(15s, () => phone.is_visible("1 turn and 2 min so far"))
+  })
+}
+
+test "on arrival she sees her route beside the quickest, and where she lost time" {
+  play(() => {
+    (_, ann) = olive_and_ann()
+    lanes: [Str] = ["High Street", "Steep Hill", "Towpath", "Mill Lane", "Mill Lane"]
+    tab = ann.client.open_tab("/journeys/{ann.set_out("Depot", "Farm", lanes)}")
+    tab.click("Take Farm Track to Farm")
+
+    expect tab.texts(css(".score")) == ["43%"]
+    expect tab.is_visible("Arrived, 9 min slower than the quickest route.")
+    expect tab.texts(css(".losses li")) == [
+      "3 min lost at Church by taking Steep Hill to Bridge. The quickest turn was Mill Lane to Mill.",
+      "6 min lost at Mill by taking Mill Lane to Church. The quickest turn was Farm Track to Farm.",
+    ]
+    expect tab.texts(css(".total")) == ["16 min", "7 min"]
+    expect tab.texts(css("#driven li .number"))
+      == ["2 min", "4 min", "2 min", "3 min", "3 min", "2 min"]
+    expect tab.texts(css("#driven li .badge")) == ["3 min lost", "6 min lost"]
+    expect tab.texts(css("#quickest li small"))
+      == ["Depot → Church", "Church → Mill", "Mill → Farm"]
+
+    expect tab.texts(css("#driven .route.wrong")) == ["4", "3"]
+    expect tab.texts(css("#driven .missed .name")) == ["Church", "Mill"]
+    expect tab.texts(css("#quickest .route")) == ["2", "3", "2"]
+    expect tab.attribute(css("#driven .wrong + .wrong .line"), "d") == "M 700 200 Q 550 200 400 200"
+
+    tab.click("Next journey")
+    expect tab.is_visible("0 turns and 0 min so far")
+  })
+}
+
+test "a tie earns full credit, and a miss names every turn that would have tied" {
+  play(() => {
+    (olive, ann) = olive_and_ann()
+    tied = ann.set_out("Depot", "Mill", ["Low Road", "Towpath"])
+    tab = ann.client.open_tab("/journeys/{tied}")
+    expect tab.texts(css(".score")) == ["100%"] and tab.count(css(".losses li")) == 0
+    expect not tab.has_text(css("main"), "The lanes have changed")
+
+    add_lane(olive, "Bypass", "Depot", "Mill", 6)
+    tab.reload()
+    expect tab.has_text(css("main"), "The lanes have changed since this journey began.")
+    tab.visit("/journeys/{ann.set_out("Depot", "Mill", ["Bypass"])}")
+    expect tab.texts(css(".score")) == ["83%"]
+    expect tab.has_text(css(".losses"), "was High Street to Church, or Low Road to Bridge.")
+  })
+}
+
+test "giving up shows her the way, and the owner can review it too" {
+  play(() => {
+    (olive, ann) = olive_and_ann()
+    address = "/journeys/{ann.set_out("Bridge", "Farm")}"
+    tab = ann.client.open_tab(address)
+    tab.click("Give up")
+    tab.click("Show me the way")
+    expect tab.is_visible("Given up, so there's no credit.")
+      and tab.is_visible("No turns were taken.")
+    expect tab.texts(css("#quickest li small")) == ["Bridge → Mill", "Mill → Farm"]
+
+    office = olive.open_tab(address)
+    expect office.has_text(css("#driven h2"), "ann's route")
+      and not office.is_visible("Next journey")
   })
 }

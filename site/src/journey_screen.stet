@@ -2,12 +2,13 @@
 import ../../src/journeys
 import ./driving { Driving }
 import ./layout { Shell }
+import ./review { JourneyReview }
 
 view JourneyScreen(id: Text) at "/journeys/{id}" in Shell {
   live journey = await Server.journeys.one(id)
 
   match @journey {
     :driving(drive) => <Driving id={id} drive={drive}/>
-    :ended(_) => <h1>"This journey has ended."</h1>
+    :ended(review) => <JourneyReview review={review}/>
   }
 }

@@ -1,0 +1,146 @@
+// A journey that has ended: her route beside the quickest, and where she lost time.
+import icons { Icon }
+import locale
+import ../../share/road_map { RoadMap, Way }
+import ../../src/journeys { Review, ReviewedTurn }
+import ./drawing { JunctionDot, LaneLine, RouteLine, Sheet }
+import ./geometry
+import ./start_button { StartButton }
+
+pub view JourneyReview(review: Review) {
+  live roads = review.roads
+  live title = "{@roads.junction_name(review.errand.start)} to {@roads.junction_name(review.errand.destination)}"
+  live quickest = review.quickest_route.map(way => ReviewedTurn { way, lost: 0, better: [] })
+
+  <title>{@title}</title>
+  <header>
+    <hgroup>
+      <p class="eyebrow">
+        if not review.is_mine { "{review.driver_name} · " }
+        {locale.date_time(review.began)}
+      </p>
+      <h1 tabindex="-1" autofocus>{@title}</h1>
+      <p>{purpose(review)}</p>
+    </hgroup>
+    if review.is_mine { <StartButton label="Next journey"/> }
+  </header>
+  <Verdict review={review}/>
+  <div class="side-by-side">
+    <RouteCard
+      id="driven"
+      title={if review.is_mine { "Your route" } else { "{review.driver_name}'s route" }}
+      review={review}
+      turns={review.turns}
+    />
+    <RouteCard id="quickest" title="Quickest route" review={review} turns={@quickest}/>
+  </div>
+  if review.has_map_changed {
+    <p class="muted">
+      "The lanes have changed since this journey began. It's shown and scored as they were then."
+    </p>
+  }
+}
+
+fn purpose(review: Review) -> Text {
+  roads = review.roads
+  match review.errand.reason {
+    :missed(id) => "Set to revisit {roads.junction_name(id)}, after a wrong turn there."
+    :unseen(id) => "Set to introduce {roads.junction_name(id)}."
+    :learning(id) => "Set to make sure of {roads.junction_name(id)}."
+    :refresher(id) => "Set as a refresher on {roads.junction_name(id)}."
+    :set_by_owner => "Set by the owner."
+  }
+}
+
+view Verdict(review: Review) {
+  <div
+    class="verdict"
+    class.is-perfect={review.credit == 100}
+    class.is-unfinished={review.credit is none}
+  >
+    <p class="score">
+      if review.credit is some(credit) { "{credit}%" } else { <Icon name={icons.flag_off}/> }
+    </p>
+    <div>
+      <h2>
+        match review.credit {
+          some(100) => "Full credit. No route is quicker."
+          some(_) => "Arrived, {review.lost} min slower than the quickest route."
+          none => "Given up, so there's no credit."
+        }
+      </h2>
+      <ul class="losses">
+        for i, turn in review.turns if turn.lost > 0 key i {
+          <li>
+            <strong>"{turn.lost} min lost at {review.roads.junction_name(turn.way.from)}"</strong>
+            " by taking {described(turn.way, review.roads)}. The quickest turn was "
+            "{turn.better.map(way => described(way, review.roads)).join(", or ")}."
+          </li>
+        }
+      </ul>
+    </div>
+  </div>
+}
+
+fn described(way: Way, roads: RoadMap) -> Text {
+  "{roads.lane_name(way.lane)} to {roads.junction_name(way.to)}"
+}
+
+view RouteCard(id: HtmlName, title: Str, review: Review, turns: List<ReviewedTurn>) {
+  live roads = review.roads
+
+  <div id={id} class="route-card stack">
+    <h2>{title} <span class="total">"{turns.sum(turn => turn.way.minutes)} min"</span></h2>
+    <RouteDrawing label={title} review={review} turns={turns}/>
+    if turns.is_empty() { <p class="empty">"No turns were taken."</p> }
+    <ol class="list">
+      for i, turn in turns key i {
+        <li>
+          <div>
+            {@roads.lane_name(turn.way.lane)}
+            <small>
+              "{@roads.junction_name(turn.way.from)} → {@roads.junction_name(turn.way.to)}"
+            </small>
+          </div>
+          if turn.lost > 0 { <span class="badge danger">"{turn.lost} min lost"</span> }
+          <span class="number">"{turn.way.minutes} min"</span>
+        </li>
+      }
+    </ol>
+  </div>
+}
+
+view RouteDrawing(label: Str, review: Review, turns: List<ReviewedTurn>) {
+  live roads = review.roads
+  live lines = geometry.curves(@roads)
+  live ends: List<Text> = [review.errand.start, review.errand.destination]
+  live on_route = turns.map(turn => turn.way.to) + @ends
+
+  // Both drawings show the same area, so that they can be compared.
+  live on_either =
+    review.turns.map(turn => turn.way.to) + review.quickest_route.map(way => way.to) + @ends
+
+  <Sheet label={label} focus={geometry.places_of(@on_either, @roads)} class="backdrop-lanes">
+    for id, lane in @roads.lanes key id {
+      curve = @lines.get(id) else continue
+      <LaneLine details={lane.details} curve={curve}/>
+    }
+
+    // Wrong turns go on top, or coming back along the same lane would hide one.
+    for i, turn in turns.sorted_by(turn => turn.lost > 0) key i {
+      curve = geometry.curve_of(turn.way, @roads, @lines) else continue
+      <RouteLine curve={curve} badge="{turn.way.minutes}" class.wrong={turn.lost > 0}/>
+    }
+    for id, junction in @roads.junctions key id {
+      is_missed = turns.any(turn => turn.way.from == id and turn.lost > 0)
+      is_destination = id == review.errand.destination
+      <JunctionDot
+        junction={junction}
+        sign={if is_destination { "★" } else if is_missed { "✕" } else { "" }}
+        class.destination={is_destination}
+        class.missed={is_missed}
+        class.faint={not @on_route.has(id)}
+      />
+    }
+  </Sheet>
+}
