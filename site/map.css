@@ -6,6 +6,7 @@
   --map-ink: light-dark(#24302a, #e9eee6);
   --map-paper: light-dark(#ffffff, #121713);
   --faint: light-dark(#a3a896, #6c776e);
+  --unseen: light-dark(#757b6d, #939d94);
   --sign: #0b6b47;
   --hers: light-dark(#1f63d6, #6ea8ff);
   --right: light-dark(#14804f, #4cc98b);
@@ -87,3 +88,10 @@
 .junction.missed { --color: var(--wrong) }
 .backdrop-lanes .lane { opacity: 0.55 }
 .sheet:not(.is-close) .backdrop-lanes :is(.lane .lane-badge, .faint .name) { display: none }
+
+/* How well a junction is known. These also color the legend and the bars. */
+.is-known { --color: var(--right) }
+.is-learning { --color: var(--amber) }
+.is-missed { --color: var(--wrong) }
+.is-unseen { --color: var(--unseen) }
+.sheet:not(.is-close) #knowledge .lane-badge { display: none }

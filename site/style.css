@@ -57,6 +57,19 @@ h1[tabindex] { outline: none }
 .route-card h2 { display: flex; justify-content: space-between; gap: 1rem }
 @media (width < 40rem) { .verdict { flex-direction: column; gap: 0.5rem; align-items: start } }
 
+/* Progress */
+@media (width < 56rem) { .panel-first > :last-child { order: -1 } }
+.standing { display: inline-flex; align-items: center; gap: 0.5rem }
+.standing-dot { display: inline-grid; flex: none; place-items: center; width: 1.35rem; height: 1.35rem; border-radius: 50%; background: var(--color); color: var(--map-paper); font-size: 0.75rem; font-weight: 700; line-height: 1 }
+.standing-bar { display: flex; gap: 2px; min-width: 8rem; height: 0.6rem; overflow: hidden; border-radius: 1rem; background: var(--muted) }
+.standing-bar > * { background: var(--color) }
+.standing-bar > .is-unseen { background: var(--border) }
+.legend { display: grid; gap: 0.6rem; margin: 0; padding: 0; list-style: none }
+.legend li { display: grid; grid-template-columns: auto 1fr auto; gap: 0.6rem; align-items: center }
+.legend small { display: block; color: var(--muted-foreground) }
+.up-next { border-color: var(--primary) }
+.up-next .primary { min-height: 2.75rem; font-size: 1rem }
+
 /* Signing in */
 .doorway { padding-block-start: 10vh }
 .sign-in { width: 100%; max-width: 24rem; margin-inline: auto }

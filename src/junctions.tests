@@ -74,7 +74,7 @@ test "an owner places a junction, drags it, edits it and removes it" with test_t
   play(() => {
     olive = owner()
     draw_village(olive)
-    tab = olive.open_tab("/")
+    tab = olive.open_tab("/map")
     tab.click("Add a junction")
     tab.point_at(css("#board"), 700.0, 500.0)
     tab.pointer_down()
@@ -118,7 +118,7 @@ test "a driver isn't offered any way to change the map" with test_tabs {
   play(() => {
     draw_village(owner())
     ann = driver("ann")
-    tab = ann.open_tab("/")
+    tab = ann.open_tab("/map")
     tab.click("Junction Mill")
     tab.press_in("Junction Mill", "left")
     expect not tab.is_visible(each("Add a junction", "Add a lane", "Edit"))

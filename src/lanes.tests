@@ -63,7 +63,7 @@ test "an owner adds a lane, by typing or clicking its other end" with test_tabs 
   play(() => {
     olive = owner()
     draw_village(olive)
-    tab = olive.open_tab("/")
+    tab = olive.open_tab("/map")
     tab.click("Junction Bridge")
     tab.click("Add a lane")
     tab.type("Name", "Ford Lane")
@@ -84,7 +84,7 @@ test "an owner retimes a lane, closes it and removes it, and a driver's map foll
   play(() => {
     olive = owner()
     draw_village(olive)
-    (tab, anns) = (olive.open_tab("/"), driver("ann").open_tab("/"))
+    (tab, anns) = (olive.open_tab("/map"), driver("ann").open_tab("/map"))
     tab.click("Junction Farm")
     tab.click(css(".lanes-here button"))
     tab.type("Minutes", "11")

@@ -7,7 +7,7 @@ import ./village { change_lane, draw_village, junction_id }
 
 test "a new server has an empty map, which a visitor can't see" with scenarios, test_tabs {
   play(() => {
-    expect driver("ann").open_tab("/").is_visible("The map is empty.")
+    expect driver("ann").open_tab("/map").is_visible("The map is empty.")
     expect anonymous().send(Server.map.current()) fails e and e.kind is :signed_out
   })
 }
@@ -29,7 +29,7 @@ test "a driver studies a junction's landmark and lanes" with scenarios, test_tab
     change_lane(olive, "Mill Lane", 3, :forward)
     change_lane(olive, "Towpath", 2, :backward)
     change_lane(olive, "Farm Track", 2, :closed)
-    tab = driver("ann").open_tab("/")
+    tab = driver("ann").open_tab("/map")
     expect tab.is_visible("5 junctions and 6 lanes. The numbers are minutes.")
     expect tab.texts(css(".lane-badge")) == ["2", "3", "4", "3", "2", "✕"]
 

@@ -10,6 +10,7 @@ import ./junctions
 import ./lanes
 import ./map
 import ./people
+import ./progress
 import ./reset
 import ./sample
 import ./state { database }
@@ -31,6 +32,7 @@ pub fn add(edit router: backend.Router) {
   lanes.add_routes(edit router)
   map.add_routes(edit router)
   people.add_routes(edit router)
+  progress.add_routes(edit router)
   reset.add_routes(edit router)
   sample.add_routes(edit router)
   backend.add_sign_out(edit router, database)

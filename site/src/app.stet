@@ -3,6 +3,7 @@ import calls { CallError }
 import site
 import ./layout { Doorway }
 import ./account_screen
+import ./drill_screen
 import ./journey_screen
 import ./map_screen
 import ./people_screen

@@ -32,7 +32,10 @@ pub view Shell(children: view()) in Layout {
     <header>
       <a class="brand" href="/"><Icon name={icons.signpost}/>"Roads Drill"</a>
       <nav>
-        <a href="/" aria-current={current_if([""])}><Icon name={icons.map}/>"Map"</a>
+        <a href="/" aria-current={current_if(["", "journeys"])}>
+          <Icon name={icons.truck}/>"Drill"
+        </a>
+        <a href="/map" aria-current={current_if(["map"])}><Icon name={icons.map}/>"Map"</a>
         if @me.is_owner {
           <a href="/people" aria-current={current_if(["people"])}>
             <Icon name={icons.users}/>"People"

@@ -7,7 +7,7 @@ import ./layout { Shell }
 import ./map_board { MapBoard, Selection }
 import ./map_panels { MapPanel }
 
-view MapScreen() at "/" in Shell {
+view MapScreen() at "/map" in Shell {
   live me = await Server.account.me()
   live roads = await Server.map.current()
   live cut_off = await Server.map.cut_off()

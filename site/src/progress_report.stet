@@ -1,0 +1,57 @@
+// A driver's progress, as she sees it and as an owner does.
+import ../../src/progress { Progress }
+import ./drawing { JunctionDot, LaneLine, Sheet }
+import ./geometry
+import ./progress_tables { ProgressTables }
+import ./standings { Legend, sign_of, StandingBar }
+
+// `children` goes at the top of the panel beside the map.
+pub view ProgressReport(progress: Progress, children: view()) {
+  live standings = progress.junctions.map(junction => junction.standing)
+
+  <dl class="stats">
+    <div>
+      <dt>"Junctions known"</dt>
+      <dd>"{@standings.count(it => it is :known)} of {@standings.size}"</dd>
+    </div>
+    <div><dt>"Journeys"</dt><dd>"{progress.journey_count}"</dd></div>
+    <div><dt>"With full credit"</dt><dd>"{progress.full_credit_count}"</dd></div>
+    <div>
+      <dt>"Credit, last 10 journeys"</dt>
+      <dd>
+        if progress.recent_credit is some(credit) { "{credit}%" } else { "–" }
+      </dd>
+    </div>
+  </dl>
+  <div class="map-and-panel panel-first">
+    <KnowledgeMap progress={progress}/>
+    <div class="stack">
+      children()
+      <div class="card stack">
+        <StandingBar standings={@standings}/>
+        <Legend standings={@standings}/>
+      </div>
+    </div>
+  </div>
+  <ProgressTables progress={progress}/>
+}
+
+view KnowledgeMap(progress: Progress) {
+  live roads = progress.roads
+  live lines = geometry.curves(@roads)
+  live standings = Map.of(progress.junctions, junction => (junction.id, junction.standing))
+
+  <Sheet label="Junctions, by how well they're known" id="knowledge">
+    for id, lane in @roads.lanes key id {
+      curve = @lines.get(id) else continue
+      <LaneLine details={lane.details} curve={curve}/>
+    }
+    for id, junction in @roads.junctions key id {
+      if @standings.get(id) is some(standing) {
+        <JunctionDot junction={junction} sign={sign_of(standing)} class="is-{standing.name}"/>
+      } else {
+        <JunctionDot junction={junction} class="faint"/>
+      }
+    }
+  </Sheet>
+}

@@ -1,0 +1,90 @@
+// The tables under a driver's progress: her junctions, and her journeys.
+import locale
+import extra/data_table { column }
+import widgets/tabs
+import ../../src/progress { JunctionProgress, PastJourney, Progress }
+import ./standings { StandingLabel }
+
+table Tab   | label: Str {
+  journeys  | "Journeys"
+  junctions | "Junctions"
+}
+
+pub view ProgressTables(progress: Progress) {
+  var shown = Tab.journeys
+
+  <tabs.Tabs
+    id="details"
+    aria-label="Details"
+    items={Tab.all}
+    selected={@shown}
+    on.select={@shown = value}
+  >
+    view label(tab) { {tab.label} }
+  </tabs.Tabs>
+  <tabs.Panel id="details" class="stack">
+    match @shown {
+      :journeys => <JourneyTable
+        journeys={progress.latest_journeys}
+        total={progress.journey_count}
+      />
+      :junctions => <JunctionTable junctions={progress.junctions}/>
+    }
+  </tabs.Panel>
+}
+
+view JourneyTable(journeys: List<PastJourney>, total: Int) {
+  live columns = [
+    column("title", "Journey"),
+    column("began", "Began"),
+    column("minutes", "Minutes"),
+    column("lost", "Minutes lost"),
+    column("credit", "Credit"),
+  ]
+  live table = data_table.table(journeys, journey => journey.id, @columns)
+
+  <data_table.Table table={@table} label="Journeys" empty="No journeys yet.">
+    view cell(journey, field) {
+      match field {
+        "title" => <a class="row-link" href="/journeys/{journey.id}">{journey.title}</a>
+        "began" => "{locale.date_time(journey.began)}"
+        "credit" => <CreditBadge credit={journey.credit}/>
+        else => "{@table.cell_text(journey, field)}"
+      }
+    }
+  </data_table.Table>
+  if @table.page_count > 1 { <data_table.Footer table={@table}/> }
+  if total > journeys.size {
+    <p class="muted">"These are the latest {journeys.size} of {total}."</p>
+  }
+}
+
+view CreditBadge(credit: Int?) {
+  match credit {
+    some(100) => <span class="badge success">"100%"</span>
+    some(percent) => <span class="badge warning">"{percent}%"</span>
+    none => <span class="badge">"Given up"</span>
+  }
+}
+
+view JunctionTable(junctions: List<JunctionProgress>) {
+  live columns = [
+    column("name", "Junction"),
+    column("standing", "Standing"),
+    column("landmark", "Landmark", sortable: false, cell_class: "wrap"),
+    column("right", "Times right"),
+    column("missed", "Times missed"),
+    column("lost", "Minutes lost"),
+  ]
+  live table = data_table.table(junctions, junction => junction.id, @columns)
+
+  <data_table.Table table={@table} label="Junctions" empty="No junction has a choice of turns yet.">
+    view cell(junction, field) {
+      match field {
+        "standing" => <StandingLabel standing={junction.standing}/>
+        else => "{@table.cell_text(junction, field)}"
+      }
+    }
+  </data_table.Table>
+  if @table.page_count > 1 { <data_table.Footer table={@table}/> }
+}

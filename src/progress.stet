@@ -1,0 +1,120 @@
+// How one driver is getting on. She sees her own, and an owner sees anyone's.
+import fields
+import server/backend { User }
+import ../share/road_map { RoadMap }
+import ../share/standing { Standing }
+import ./access { SavedJourney }
+import ./account
+import ./journey { Journey }
+import ./knowledge { Knowledge }
+import ./scoring
+import ./state { State }
+
+// `right` and `missed` count journeys, and `lost` is in minutes.
+pub data JunctionProgress {
+  id: Text,
+  name: Text,
+  landmark: Text,
+  standing: Standing,
+  right: Int,
+  missed: Int,
+  lost: Int,
+}
+
+pub data PastJourney { id: Text, title: Text, began: Moment, minutes: Int, lost: Int, credit: Int? }
+
+pub JunctionProgress is fields.Fields
+pub PastJourney is fields.Fields
+
+// A journey that the owner has set.
+pub data NextJourney { title: Text, has_route: Bool }
+
+pub data Progress {
+  name: Text,
+  roads: RoadMap,
+  junctions: List<JunctionProgress>,  // only those that have a choice of turns
+  journey_count: Int,                 // of those that have ended
+  full_credit_count: Int,
+  recent_credit: Int?,
+  latest_journeys: List<PastJourney>,  // newest first
+  under_way: Text?,                    // its title
+  assigned: NextJourney?,
+}
+
+const journeys_listed = 100
+const journeys_averaged = 10
+
+export query mine(user: User, db: State) -> Progress { progress_of(db, user, user.id) }
+
+pub fn progress_of(db: State, user: User, driver_id: Str) -> Progress {
+  saved = access.journeys_of(db, user, driver_id)
+  ended = saved.filter(it => it.journey.status() is not :under_way)
+  journeys = ended.map(it => it.journey)
+  roads = db.road_map()
+  Progress {
+    name: account.name_of(db, driver_id),
+    junctions: junction_progress(roads, Knowledge(journeys)),
+    journey_count: journeys.size,
+    full_credit_count: journeys.count(journey => journey.credit() == scoring.full_credit),
+    recent_credit: recent_credit(journeys),
+    latest_journeys: ended[max(0, ended.size - journeys_listed)..].reversed()
+      .map(it => listed(db, it)),
+    under_way: saved
+      .first_where(it => it.journey.status() is :under_way)
+      .map(it => title_of(db, it.journey)),
+    assigned: db.assignments.get(driver_id).map(assignment => NextJourney {
+      title: title(roads, assignment.start, assignment.destination),
+      has_route: assignment.errand().has_route(roads),
+    }),
+    roads,
+  }
+}
+
+// The ones that she most needs to work on come first.
+fn junction_progress(roads: RoadMap, known: Knowledge) -> List<JunctionProgress> {
+  rows = knowledge.junctions_to_learn(roads).map(id => {
+    (details, record) = (copy roads.junctions[id].details, known.of(id))
+    JunctionProgress {
+      id,
+      name: details.name,
+      landmark: details.landmark,
+      standing: record.standing(),
+      right: record.right,
+      missed: record.missed,
+      lost: record.lost,
+    }
+  })
+
+  rows.sorted_by(row => (Int(row.standing), -row.lost, row.name.lower_ascii()))
+}
+
+// The average over her last few journeys, rounded down. One that she gave up counts as 0, so that
+// giving up a bad journey can't flatter it.
+pub fn recent_credit(ended: [Journey]) -> Int? {
+  recent = ended[max(0, ended.size - journeys_averaged)..]
+  if recent.is_empty() { return none }
+  recent.sum(journey => journey.credit() else 0) / recent.size
+}
+
+fn listed(db: State, saved: SavedJourney) -> PastJourney {
+  journey = saved.journey
+  PastJourney {
+    id: saved.id,
+    title: title_of(db, journey),
+    began: journey.began,
+    minutes: journey.minutes(),
+    lost: journey.lost(),
+    credit: journey.credit(),
+  }
+}
+
+// This has the names that its junctions had when it began.
+fn title_of(db: State, journey: Journey) -> Text {
+  errand = journey.errand
+  db.editions.read(journey.edition, roads => title(roads, errand.start, errand.destination))
+    else panic("a journey's edition is saved with it")
+}
+
+fn title(roads: RoadMap, start: Str, destination: Str) -> Text {
+  "{roads.junction_name(start)} to {roads.junction_name(destination)}"
+}

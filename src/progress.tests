@@ -1,0 +1,80 @@
+// The village that these scenes use is drawn in village.tests.
+import test_tabs { BrowserTab, css, role }
+import server/scenarios
+import ./drill { Driver, new_driver, olive_and_ann }
+import ./main { play }
+
+with scenarios, test_tabs
+
+// She then knows Mill, is learning Bridge, has missed Church, and hasn't had a turn at Depot.
+pub fn drive_three_journeys(ann: Driver) {
+  _ = ann.set_out("Church", "Farm", ["Mill Lane", "Farm Track"])
+  _ = ann.set_out("Church", "Farm", ["Steep Hill", "Towpath", "Farm Track"])
+  ann.client.send(Server.drill.give_up(ann.set_out("Farm", "Depot", ["Farm Track"])))
+}
+
+// The text of one column of the table that's showing, counting from 1.
+pub fn column(tab: BrowserTab, number: Int) -> List<Text> {
+  tab.texts(css("tbody tr > :nth-child({number})"))
+}
+
+test "a driver's figures, map and tables agree with her journeys" {
+  play(() => {
+    (_, ann) = olive_and_ann()
+    drive_three_journeys(ann)
+    tab = ann.client.open_tab("/")
+
+    // Her credits are 100, 62 and 0.
+    expect tab.texts(css(".stats dd")) == ["1 of 4", "3", "1", "54%"]
+    expect tab.is_visible("To work on: Church.")
+    for (standing, name) in [
+      ("known", "Mill"), ("learning", "Bridge"), ("missed", "Church"), ("unseen", "Depot"),
+    ] {
+      expect tab.texts(css("#knowledge .is-{standing} .name")) == [name]
+    }
+
+    expect column(tab, 1) == ["Farm to Depot", "Church to Farm", "Church to Farm"]
+    expect column(tab, 3) == ["2", "8", "5"] and column(tab, 4) == ["0", "3", "0"]
+    expect column(tab, 5) == ["Given up", "62%", "100%"]
+
+    tab.click(role(:tab, "Junctions"))
+    expect column(tab, 1) == ["Church", "Bridge", "Mill", "Depot"]
+    expect tab.texts(css("tbody .standing > :last-child"))
+      == ["Missed", "Learning", "Known", "Not tried"]
+    expect column(tab, 4) == ["1", "1", "2", "0"] and column(tab, 5) == ["1", "0", "0", "0"]
+    expect column(tab, 6) == ["3", "0", "0", "0"]
+  })
+}
+
+test "a journey that's under way can be carried on, and isn't counted yet" {
+  play(() => {
+    (_, ann) = olive_and_ann()
+    id = ann.set_out("Church", "Farm", ["Steep Hill"])
+    tab = ann.client.open_tab("/")
+    expect tab.texts(css(".stats dd")) == ["0 of 4", "0", "0", "–"]
+    expect tab.texts(css(".legend strong")) == ["0", "0", "0", "4"]
+    expect tab.texts(css(".up-next h2")) == ["Church to Farm"]
+      and tab.is_visible("No journeys yet.")
+    tab.click("Carry on driving")
+    expect tab.address() == "/journeys/{id}"
+  })
+}
+
+test "the average is of her last ten journeys" {
+  play(() => {
+    (_, ann) = olive_and_ann()
+    for _ in 0..2 {
+      ann.client.send(Server.drill.give_up(ann.set_out("Mill", "Farm")))
+    }
+
+    for _ in 0..9 { _ = ann.set_out("Mill", "Farm", ["Farm Track"]) }
+    expect ann.client.send(Server.progress.mine()).recent_credit == 90
+  })
+}
+
+test "with no map, a driver is told why there's nothing to start" {
+  play(() => {
+    tab = new_driver("ann").client.open_tab("/")
+    expect tab.is_visible("There's nothing to drive yet") and not tab.is_visible("Start a journey")
+  })
+}
