@@ -70,6 +70,15 @@ h1[tabindex] { outline: none }
 .up-next { border-color: var(--primary) }
 .up-next .primary { min-height: 2.75rem; font-size: 1rem }
 
+/* An owner's screens */
+.known-of { display: inline-flex; gap: 0.75rem; align-items: center; font-variant-numeric: tabular-nums }
+.known-of .standing-bar { width: 11rem }
+.next-journey form { grid-template-columns: 1fr 1fr }
+.next-journey form > button { grid-column: 1 / -1 }
+.first-steps { display: grid; grid-template-columns: repeat(auto-fit, minmax(min(16rem, 100%), 1fr)); gap: 1rem; padding: 0; list-style: none; counter-reset: step }
+.first-steps li::before { content: counter(step); counter-increment: step; display: grid; place-items: center; width: 2rem; height: 2rem; border-radius: 50%; background: var(--muted); font-weight: 700 }
+.first-steps .is-done::before { content: "✓"; background: var(--right); color: var(--map-paper) }
+
 /* Signing in */
 .doorway { padding-block-start: 10vh }
 .sign-in { width: 100%; max-width: 24rem; margin-inline: auto }

@@ -81,7 +81,7 @@ fn set_up_users(name: Str) -> Customer {
     staff: [copy olive],  // She may see every driver's data.
     staff_only: [
       "/_calls/assignments/*", "/_calls/junctions/*", "/_calls/lanes/*", "/_calls/people/*",
-      "/_calls/sample/*",
+      "/_calls/sample/*", "/_calls/team/*",
     ],
     refused: [(signed_out, "/_calls/account/me")],
     leavers: [(leaver, olive.new_call(Server.people.set_disabled(leaver_id, true)))],

@@ -1,16 +1,29 @@
 // The page. Each screen is a view with an address, in one of the files that's imported here.
 import calls { CallError }
+import router
 import site
-import ./layout { Doorway }
+import ../../src/account
+import ./layout { Doorway, Shell }
 import ./account_screen
 import ./drill_screen
+import ./driver_screen
 import ./journey_screen
 import ./map_screen
 import ./people_screen
 import ./reset_screens
 import ./sign_in { SignInForm }
+import ./team_screen
 
 const config = site.Config {}
+
+// Each kind of person begins at the screen that they use most.
+view Home() at "/" in Shell {
+  live me = await Server.account.me()
+
+  task go_home {
+    router.replace(if @me.is_owner { "/drivers" } else { "/drill" })
+  }
+}
 
 // This takes a screen's place if there's no such address, or if a query that the screen awaits is
 // refused.

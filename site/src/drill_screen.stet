@@ -4,7 +4,7 @@ import ./layout { Shell }
 import ./progress_report { ProgressReport }
 import ./start_button { StartButton }
 
-view DrillScreen() at "/" in Shell {
+view DrillScreen() at "/drill" in Shell {
   live progress = await Server.progress.mine()
 
   <title>"Your drill"</title>

@@ -32,7 +32,12 @@ pub view Shell(children: view()) in Layout {
     <header>
       <a class="brand" href="/"><Icon name={icons.signpost}/>"Roads Drill"</a>
       <nav>
-        <a href="/" aria-current={current_if(["", "journeys"])}>
+        if @me.is_owner {
+          <a href="/drivers" aria-current={current_if(["drivers"])}>
+            <Icon name={icons.graduation_cap}/>"Drivers"
+          </a>
+        }
+        <a href="/drill" aria-current={current_if(["drill", "journeys"])}>
           <Icon name={icons.truck}/>"Drill"
         </a>
         <a href="/map" aria-current={current_if(["map"])}><Icon name={icons.map}/>"Map"</a>

@@ -16,7 +16,9 @@ pub view JourneyReview(review: Review) {
   <header>
     <hgroup>
       <p class="eyebrow">
-        if not review.is_mine { "{review.driver_name} · " }
+        if not review.is_mine {
+          <a href="/drivers/{review.driver_id}">{review.driver_name}</a> " · "
+        }
         {locale.date_time(review.began)}
       </p>
       <h1 tabindex="-1" autofocus>{@title}</h1>

@@ -1,0 +1,87 @@
+// What an owner sees of her drivers.
+import calls
+import fields
+import server/backend { Staff, User }
+import ../share/standing { Standing }
+import ./access
+import ./account
+import ./knowledge { Knowledge }
+import ./progress { Progress }
+import ./roles
+import ./state { database, State }
+
+pub data TeamDriver {
+  id: Text,
+  name: Text,
+  is_invited: Bool,
+  known: Int,
+  missed: Int,
+  journey_count: Int,
+  recent_credit: Int?,
+  last_drove: Moment?,
+  standings: List<Standing>,  // in the order of the team's junctions
+}
+
+// `known_by` and `missed_by` count drivers.
+pub data TeamJunction {
+  id: Text,
+  name: Text,
+  known_by: Int,
+  missed_by: Int,
+  standings: List<Standing>,
+}
+
+pub TeamDriver is fields.Fields
+pub TeamJunction is fields.Fields
+
+// A junction's standings are in the order of `drivers`.
+pub data Team { drivers: List<TeamDriver>, junctions: List<TeamJunction> }
+
+// Drivers who have been disabled are left out.
+export query overview(staff: Staff) -> Team {
+  db = database.state()
+  roads = db.road_map()
+  junction_ids = knowledge.junctions_to_learn(roads)
+  drivers = database.members()
+    .list().items
+    .filter(member => roles.with_rank(member.role) is :driver and not member.disabled)
+    .map(member => summary(db, User.of_staff(staff), member.id, member.invited, junction_ids))
+    .sorted_by(driver => driver.name.lower_ascii())
+
+  var junctions = List<TeamJunction>()
+  for i, id in junction_ids {
+    standings = drivers.map(driver => driver.standings[i])
+    junctions.push(TeamJunction {
+      id,
+      name: roads.junction_name(id),
+      known_by: standings.count(it => it is :known),
+      missed_by: standings.count(it => it is :missed),
+      standings,
+    })
+  }
+
+  Team { drivers, junctions }
+}
+
+fn summary(db: State, user: User, id: Str, is_invited: Bool, junction_ids: [Text]) -> TeamDriver {
+  var ended = access.journeys_of(db, user, id).map(saved => saved.journey)
+  ended.retain(journey => journey.status() is not :under_way)
+  known = Knowledge(ended)
+  standings = junction_ids.map(junction => known.of(junction).standing())
+  TeamDriver {
+    id,
+    name: account.name_of(db, id),
+    is_invited,
+    known: standings.count(it => it is :known),
+    missed: standings.count(it => it is :missed),
+    journey_count: ended.size,
+    recent_credit: progress.recent_credit(ended),
+    last_drove: ended.last()?.began,
+    standings,
+  }
+}
+
+export query driver(staff: Staff, db: State, id: Text) -> Progress {
+  if not db.names.has(id) { fail calls.not_found("There's no such driver.") }
+  progress.progress_of(db, User.of_staff(staff), id)
+}

@@ -1,0 +1,80 @@
+// The village that these scenes use is drawn in village.tests.
+import test_tabs { BrowserTab, css }
+import server/scenarios { becomes_true }
+import ./account { owner }
+import ./drill { new_driver, olive_and_ann }
+import ./main { play }
+import ./people
+import ./progress { drive_three_journeys }
+import ./village { change_lane }
+
+with scenarios, test_tabs
+
+fn cells(tab: BrowserTab, table: Str, column: Int, within: Str = "") -> List<Text> {
+  tab.texts(css("#{table} tbody tr > :nth-child({column}) {within}"))
+}
+
+test "an owner sees which junctions each driver knows" {
+  play(() => {
+    (bo, (olive, ann)) = (new_driver("bo"), olive_and_ann())
+    drive_three_journeys(ann)
+    _ = bo.set_out("Church", "Depot", ["Steep Hill", "Steep Hill", "High Street"])
+    olive.send(Server.people.set_disabled(new_driver("cy").id, true))
+    tab = olive.open_tab("/")
+
+    expect cells(tab, "drivers", 1) == ["ann", "bo"]
+    expect cells(tab, "drivers", 2) == ["1 of 4", "0 of 4"]
+    expect cells(tab, "drivers", 3) == ["1", "2"] and cells(tab, "drivers", 4) == ["3", "1"]
+    expect cells(tab, "drivers", 5) == ["54%", "20%"]
+
+    label = ".standing > :last-child"
+    expect cells(tab, "grid", 1) == ["Church", "Bridge", "Depot", "Mill"]
+    expect cells(tab, "grid", 2, label) == ["Missed", "Learning", "Not tried", "Known"]
+    expect cells(tab, "grid", 3, label) == ["Missed", "Missed", "Not tried", "Not tried"]
+    expect cells(tab, "grid", 4) == ["0", "0", "0", "1"]
+      and cells(tab, "grid", 5) == ["2", "1", "0", "0"]
+
+    tab.click(css("#drivers a", text: "ann"))
+    expect tab.texts(css(".stats dd")) == ["1 of 4", "3", "1", "54%"]
+  })
+}
+
+test "an owner sets a driver's next journey, and the driver is offered it" {
+  play(() => {
+    (olive, ann) = olive_and_ann()
+    (office, van) = (olive.open_tab("/drivers/{ann.id}"), ann.client.open_tab("/"))
+    office.type("From", "Bridge")
+    office.type("To", "Farm")
+    office.click("Set it")
+    expect becomes_true(15s, () => van.is_visible("Bridge to Farm"))
+
+    change_lane(olive, "Farm Track", 2, :closed)
+    expect becomes_true(15s, () => office.has_text(css("main"), "No open lanes lead there now"))
+    expect becomes_true(15s, () => not van.is_visible("Bridge to Farm"))
+    change_lane(olive, "Farm Track", 2)
+    van.reload()
+    van.click("Start the journey")
+    expect van.is_visible("Drive to Farm")
+    expect becomes_true(15s, () => office.is_visible("Now driving Bridge to Farm."))
+  })
+}
+
+test "a new owner is shown how to begin" {
+  play(() => {
+    tab = owner().open_tab("/")
+    tab.click("Open the map")
+    tab.click("Load a sample district")
+    tab.click("Drivers")
+    expect tab.texts(css(".is-done h2")) == ["Draw the map"]
+  })
+}
+
+test "a driver has no link to the owner's screens, and is refused at their addresses" {
+  play(() => {
+    ((_, ann), bo) = (olive_and_ann(), new_driver("bo"))
+    expect ann.client.open_tab("/").texts(css("nav a")) == ["Drill", "Map"]
+    expect ann.client.send(Server.team.overview()) fails e and e.kind is :forbidden
+    expect ann.client.send(Server.team.driver(bo.id)) fails e and e.kind is :forbidden
+    expect ann.client.open_tab("/drivers/{bo.id}").is_visible("Back to the start")
+  })
+}
