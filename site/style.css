@@ -6,9 +6,9 @@
 
 .account-link { display: flex; align-items: center; gap: 0.5rem; color: inherit; text-decoration: none }
 
-/* A map with a panel beside it, which goes under it on a phone. */
-.map-and-panel { display: grid; grid-template-columns: minmax(0, 1fr) 21rem; gap: 1.25rem; align-items: start }
-@media (width < 56rem) { .map-and-panel { grid-template-columns: minmax(0, 1fr) } }
+/* A map or a list with a panel beside it, which goes under it on a phone. */
+.main-and-panel { display: grid; grid-template-columns: minmax(0, 1fr) 21rem; gap: 1.25rem; align-items: start }
+@media (width < 56rem) { .main-and-panel { grid-template-columns: minmax(0, 1fr) } }
 
 /* Driving. Each turn is a road sign, which keeps its colors in the dark. */
 .eyebrow { font-size: 0.75rem; font-weight: 600; letter-spacing: 0.06em; text-transform: uppercase; color: var(--muted-foreground) }
@@ -78,6 +78,7 @@ h1[tabindex] { outline: none }
 .first-steps { display: grid; grid-template-columns: repeat(auto-fit, minmax(min(16rem, 100%), 1fr)); gap: 1rem; padding: 0; list-style: none; counter-reset: step }
 .first-steps li::before { content: counter(step); counter-increment: step; display: grid; place-items: center; width: 2rem; height: 2rem; border-radius: 50%; background: var(--muted); font-weight: 700 }
 .first-steps .is-done::before { content: "✓"; background: var(--right); color: var(--map-paper) }
+.people .badge + .badge { margin-inline-start: 0.25rem }
 
 /* Signing in */
 .doorway { padding-block-start: 10vh }

@@ -1,4 +1,5 @@
 // Signing in, and a user's own account. Nobody joins by themselves, since the map is the firm's.
+import calls { Edit }
 import server/backend { Password, Session, User }
 import ./access
 import ./state { database, State }
@@ -7,10 +8,20 @@ pub type UserName = state.UserName
 
 pub fn name_of(db: State, user_id: Str) -> Text { db.names.get(user_id) else "" }
 
-pub data Me { name: Text, is_owner: Bool }
+fn own_name(db: State, user: User) -> UserName {
+  db.names.get(user.id) else panic("every account is added with a name")
+}
+
+pub data Me { name: UserName, is_owner: Bool }
 
 export query me(user: User, db: State) -> Me {
-  Me { name: name_of(db, user.id), is_owner: access.is_owner(user) }
+  Me { name: own_name(db, user), is_owner: access.is_owner(user) }
+}
+
+export mutation rename(user: User, edit db: State, change: Edit<UserName>) -> UserName {
+  name = change.over(own_name(db, user))
+  db.names.put(user.id, name)
+  name
 }
 
 export mutation sign_in(edit session: Session, email: Text, password: Password) by anyone {

@@ -39,3 +39,13 @@ test "signing in takes the right password, which its owner can change" with scen
     expect tab.is_visible("Your password has been changed.")
   })
 }
+
+test "the first owner gives her real name" with scenarios, test_tabs {
+  play(() => {
+    olive = owner()
+    tab = olive.open_tab("/account")
+    tab.type("Your name", "Olive Hart")
+    tab.click("Save name")
+    expect olive.send(Server.account.me()).name == "Olive Hart"
+  })
+}

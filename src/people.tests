@@ -35,6 +35,9 @@ test "an owner invites another, demotes them, and disables them" with scenarios,
     expect ann.send(Server.people.list()).size == 2
     office.click("Make ann@example.com driver")
     expect ann.send(Server.people.list()) fails e and e.kind is :forbidden
+    office.click("Make ann@example.com owner")
+    office.click("Make owner")
+    expect ann.send(Server.people.list()).size == 2
     office.click("Disable ann@example.com")
     expect ann.send(Server.people.list()) fails e and e.kind is :signed_out
   })

@@ -68,7 +68,7 @@ pub view Driving(id: Text, drive: Drive) {
       <h1>"Drive to {@roads.junction_name(drive.destination)}"</h1>
       <p>{@roads.junctions.get(drive.destination)?.details.landmark else ""}</p>
     </hgroup>
-    <div class="map-and-panel">
+    <div class="main-and-panel">
       <RoadAhead drive={drive} exits={@exits} considered={@considered} on.turn={turn(value)}/>
       <div class="card stack cab">
         <hgroup class="here" aria-live="polite">

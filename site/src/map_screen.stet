@@ -34,7 +34,7 @@ view MapScreen() at "/map" in Shell {
       "{@cut_off.map(id => @roads.junction_name(id)).join(", ")}."
     </p>
   }
-  <div class="map-and-panel">
+  <div class="main-and-panel">
     <MapBoard roads={@roads} may_edit={@me.is_owner} selection={edit @selection}/>
     <MapPanel roads={@roads} may_edit={@me.is_owner} selection={edit @selection}/>
   </div>

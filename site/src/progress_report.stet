@@ -23,7 +23,7 @@ pub view ProgressReport(progress: Progress, children: view()) {
       </dd>
     </div>
   </dl>
-  <div class="map-and-panel panel-first">
+  <div class="main-and-panel panel-first">
     <KnowledgeMap progress={progress}/>
     <div class="stack">
       children()
