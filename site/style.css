@@ -4,6 +4,7 @@
 /* The green of a road sign. The build works out the page's other colors from it. */
 @palette { color: #0b6b47; gray: warm }
 
+.junction-picker input { width: 100% }
 .account-link { display: flex; align-items: center; gap: 0.5rem; color: inherit; text-decoration: none }
 
 /* A map or a list with a panel beside it, which goes under it on a phone. */
@@ -49,16 +50,18 @@ h1[tabindex] { outline: none }
 .verdict { --color: var(--amber); display: flex; gap: 1.25rem; align-items: center; padding: 1rem 1.25rem; border-radius: calc(var(--radius) * 1.5); background: color-mix(in oklab, var(--color) 11%, var(--background)) }
 .verdict.is-perfect { --color: var(--right) }
 .verdict.is-unfinished { --color: var(--muted-foreground) }
-.verdict .score { font-size: 2.25rem; font-weight: 700; line-height: 1; color: var(--color) }
+.verdict .score { display: flex; font-size: 2.25rem; font-weight: 700; line-height: 1; color: var(--color) }
 .losses { display: grid; gap: 0.25rem; margin: 0.35rem 0 0; padding: 0; list-style: none }
 .losses:empty { display: none }
 .side-by-side { display: grid; grid-template-columns: repeat(auto-fit, minmax(min(20rem, 100%), 1fr)); gap: 1.5rem; align-items: start }
 .route-card { --gap: 0.6rem }
 .route-card h2 { display: flex; justify-content: space-between; gap: 1rem }
-@media (width < 40rem) { .verdict { flex-direction: column; gap: 0.5rem; align-items: start } }
+@media (width < 40rem) { .verdict:has(.losses li) { flex-direction: column; gap: 0.5rem; align-items: start } }
 
 /* Progress */
 @media (width < 56rem) { .panel-first > :last-child { order: -1 } }
+.flow > .stats { margin-block: 1.25rem 1.75rem }
+.flow > .stats + * { margin-block-start: 0 }
 .standing { display: inline-flex; align-items: center; gap: 0.5rem }
 .standing-dot { display: inline-grid; flex: none; place-items: center; width: 1.35rem; height: 1.35rem; border-radius: 50%; background: var(--color); color: var(--map-paper); font-size: 0.75rem; font-weight: 700; line-height: 1 }
 .standing-bar { display: flex; gap: 2px; min-width: 8rem; height: 0.6rem; overflow: hidden; border-radius: 1rem; background: var(--muted) }
@@ -68,11 +71,12 @@ h1[tabindex] { outline: none }
 .legend li { display: grid; grid-template-columns: auto 1fr auto; gap: 0.6rem; align-items: center }
 .legend small { display: block; color: var(--muted-foreground) }
 .up-next { border-color: var(--primary) }
-.up-next .primary { min-height: 2.75rem; font-size: 1rem }
+.up-next .primary { width: 100%; min-height: 2.75rem; font-size: 1rem }
 
 /* An owner's screens */
 .known-of { display: inline-flex; gap: 0.75rem; align-items: center; font-variant-numeric: tabular-nums }
-.known-of .standing-bar { width: 11rem }
+.known-of .standing-bar { width: min(11rem, 32vw); min-width: 0 }
+.known-of > :last-child { min-width: 4.2em; white-space: nowrap }
 .next-journey form { grid-template-columns: 1fr 1fr }
 .next-journey form > button { grid-column: 1 / -1 }
 .first-steps { display: grid; grid-template-columns: repeat(auto-fit, minmax(min(16rem, 100%), 1fr)); gap: 1rem; padding: 0; list-style: none; counter-reset: step }
@@ -85,6 +89,7 @@ h1[tabindex] { outline: none }
 .sign-in { width: 100%; max-width: 24rem; margin-inline: auto }
 .sign-in hgroup { text-align: center }
 .sign-in hgroup svg { width: 3rem; height: 3rem; margin-inline: auto; color: var(--primary-text) }
+.sign-in .primary { width: 100% }
 .signed-out { visibility: hidden }
 .sign-in-again { width: 26rem; border: 0; background: none; box-shadow: none }
 .sign-in-again[open] { display: grid; gap: 1rem }

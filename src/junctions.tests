@@ -125,3 +125,31 @@ test "a driver isn't offered any way to change the map" with test_tabs {
     expect is_near(ann, "Mill", 700, 200)
   })
 }
+
+test "on a magnified map, a junction is dropped under the pointer" with test_tabs {
+  play(() => {
+    olive = owner()
+    draw_village(olive)
+    tab = olive.open_tab("/map")
+    tab.click("Zoom in")
+    scenarios.wait(1s)
+    tab.hover("Junction Bridge")
+    tab.pointer_down()
+    tab.point_at(css("#board"), 600.0, 400.0)
+    tab.pointer_up()
+    expect is_near(olive, "Bridge", 600, 400)
+
+    // Dragging anywhere else pans the map, even on a lane, as this is.
+    before = tab.bounding_box("Junction Bridge").x
+    tab.point_at(css("#board"), 500.0, 300.0)
+    tab.pointer_down()
+    tab.point_at(css("#board"), 450.0, 300.0)
+    tab.pointer_up()
+    expect tab.bounding_box("Junction Bridge").x < before and is_near(olive, "Bridge", 600, 400)
+
+    tab.point_at(css("#board"), 550.0, 200.0)
+    tab.pointer_down()
+    tab.pointer_up()
+    expect tab.is_visible("Between Church and Mill")
+  })
+}

@@ -42,3 +42,18 @@ test "a driver studies a junction's landmark and lanes" with scenarios, test_tab
     expect tab.is_visible("2 min. One way, to Bridge.")
   })
 }
+
+test "the table lists every lane, and opens one" with scenarios, test_tabs {
+  play(() => {
+    olive = owner()
+    draw_village(olive)
+    change_lane(olive, "Towpath", 6, :backward)
+    tab = olive.open_tab("/map")
+    expect tab.texts(css("tbody button"))
+      == ["Farm Track", "High Street", "Low Road", "Mill Lane", "Steep Hill", "Towpath"]
+    expect tab.texts(css("tbody tr:last-child > *"))
+      == ["Towpath", "Bridge", "Mill", "One way, to Bridge", "6"]
+    tab.click("Show Towpath")
+    expect tab.value("Minutes") == "6" and tab.texts(css(".lane.selected .lane-badge")) == ["6"]
+  })
+}

@@ -22,7 +22,7 @@ table Spot | title: Str      | landmark: Str                                | x:
   lock     | "Lock Cottages" | "A row of blue doors beside the lock"        | 670    | 590
   surgery  | "Surgery"       | "A low brick building with an ambulance bay" | 820    | 460
   quarry   | "Quarry Gate"   | "The weighbridge and the warning signs"      | 890    | 80
-  farm     | "Hollow Farm"   | "Milk churns on a stand at the gate"         | 925    | 320
+  farm     | "Hollow Farm"   | "Milk churns on a stand at the gate"         | 920    | 340
   nursery  | "Glasshouses"   | "Long greenhouses behind a beech hedge"      | 890    | 625
 }
 

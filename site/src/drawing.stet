@@ -57,7 +57,7 @@ pub view LaneLine(details: LaneDetails, curve: Curve, ...g) {
       text={if details.traffic is :closed { "✕" } else { "{details.minutes}" }}
     />
     <Mark at={curve.at(0.5)} class="lane-name">
-      <text y="-21" transform="rotate({curve.upright_slope()})">{details.name}</text>
+      <text y="-24" transform="rotate({curve.upright_slope()})">{details.name}</text>
     </Mark>
   </g>
 }
@@ -84,7 +84,7 @@ pub view JunctionDot(junction: Junction, sign: Str = "", ...g) {
   live place = junction.place
 
   // A name near an edge is turned inward, so that it isn't cut off on a phone.
-  live reach = junction.details.name.char_count() * 8
+  live reach = junction.details.name.char_count() * 15 / 2
   live inward = if @place.x < @reach {
     1
   } else if @place.x > road_map.width - @reach {

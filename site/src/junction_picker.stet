@@ -16,7 +16,7 @@ pub view JunctionPicker(
     .filter(option => option.value != except)
     .sorted_by(option => option.label.lower_ascii())
 
-  <div>
+  <div class="junction-picker">
     <label>
       {label}
       <SearchableSelect
@@ -25,6 +25,7 @@ pub view JunctionPicker(
         initial={@everywhere.first_where(option => option.value == initial)}
         mode={:auto_highlight}
         not_an_option="Choose a junction from the list."
+        placeholder="A junction"
         required
         on.search={@search = value}
       />

@@ -19,7 +19,7 @@ pub view Layout(children: view()) {
   if Server.session_ended { <title>"Sign in again"</title> }
 }
 
-// Goes around the screens that a visitor can reach.
+// Goes around the screens for choosing a password.
 pub view Doorway(children: view()) in Layout { <main class="flow narrow doorway">children()</main> }
 
 // Goes around the screens that need an account.

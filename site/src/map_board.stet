@@ -46,10 +46,15 @@ pub view MapBoard(roads: RoadMap, may_edit: Bool, edit selection: Selection) {
     }
   }
 
+  fn place_new_junction(pointer: PointerEvent) {
+    if @selection is :new_junction(_) {
+      @selection = :new_junction(spot_under(pointer).nearest_point())
+    }
+  }
+
   fn follow(pointer: PointerEvent) {
     edit held = @drag else return
-    scale = F64(road_map.width) / pointer.width
-    held.at = Spot { x: pointer.x * scale, y: pointer.y * scale }
+    held.at = spot_under(pointer)
     held.pixels += pointer.dx.abs() + pointer.dy.abs()
   }
 
@@ -79,19 +84,13 @@ pub view MapBoard(roads: RoadMap, may_edit: Bool, edit selection: Selection) {
     )
   }
 
-  // A press that's kept from the sheet doesn't pan it.
   <Sheet
     label="Map"
     id="board"
+    role="presentation"
     class.placing={@selection is :new_junction(_)}
     on.pointermove={follow(event)}
-    on.pointerdown={
-      if @selection is :new_junction(_) {
-        event.stop_propagation()
-        scale = F64(road_map.width) / event.width
-        @selection = :new_junction(Spot { x: event.x * scale, y: event.y * scale }.nearest_point())
-      }
-    }
+    on.click={place_new_junction(event)}
   >
     for id, lane in @shown.lanes key id {
       curve = @lines.get(id) else continue
@@ -101,7 +100,6 @@ pub view MapBoard(roads: RoadMap, may_edit: Bool, edit selection: Selection) {
         class="pickable"
         class.selected={@selection == :lane(id)}
         role="presentation"
-        on.pointerdown={event.stop_propagation()}
         on.click={@selection = :lane(id)}
       />
     }
@@ -114,8 +112,9 @@ pub view MapBoard(roads: RoadMap, may_edit: Bool, edit selection: Selection) {
         tabindex="0"
         aria-label="Junction {junction.details.name}"
         on.pointerdown={
-          event.stop_propagation()
-          if may_edit { @drag = Drag { id, at: Spot(junction.place) } }
+          if not may_edit { return }
+          event.stop_propagation()  // so that the sheet doesn't pan
+          @drag = Drag { id, at: Spot(junction.place) }
         }
         on.pointermove={}
         on.pointerup={drop()}
@@ -129,6 +128,12 @@ pub view MapBoard(roads: RoadMap, may_edit: Bool, edit selection: Selection) {
       <JunctionDot junction={Junction { details, place }} sign="+" class="selected"/>
     }
   </Sheet>
+}
+
+// Takes an event from the sheet itself.
+fn spot_under(pointer: PointerEvent) -> Spot {
+  scale = F64(road_map.width) / pointer.width
+  Spot { x: pointer.x * scale, y: pointer.y * scale }
 }
 
 fn Selection.includes(self, junction_id: Str) -> Bool {

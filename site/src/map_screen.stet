@@ -3,6 +3,7 @@ import icons { Icon }
 import ../../src/account
 import ../../src/map
 import ./geometry
+import ./lane_table { LaneTable }
 import ./layout { Shell }
 import ./map_board { MapBoard, Selection }
 import ./map_panels { MapPanel }
@@ -38,4 +39,14 @@ view MapScreen() at "/map" in Shell {
     <MapBoard roads={@roads} may_edit={@me.is_owner} selection={edit @selection}/>
     <MapPanel roads={@roads} may_edit={@me.is_owner} selection={edit @selection}/>
   </div>
+  if not @roads.lanes.is_empty() {
+    <h2>"All lanes"</h2>
+    <LaneTable
+      roads={@roads}
+      on.choose={
+        @selection = :lane(value)
+        Window.focus("panel")
+      }
+    />
+  }
 }

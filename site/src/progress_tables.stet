@@ -37,9 +37,9 @@ view JourneyTable(journeys: List<PastJourney>, total: Int) {
   live columns = [
     column("title", "Journey"),
     column("began", "Began"),
-    column("minutes", "Minutes"),
+    column("minutes", "Minutes", cell_class: "wide-only"),
     column("lost", "Minutes lost"),
-    column("credit", "Credit"),
+    column("credit", "Credit", cell_class: "card-top"),
   ]
   live table = data_table.table(journeys, journey => journey.id, @columns)
 
@@ -70,7 +70,7 @@ view CreditBadge(credit: Int?) {
 view JunctionTable(junctions: List<JunctionProgress>) {
   live columns = [
     column("name", "Junction"),
-    column("standing", "Standing"),
+    column("standing", "Standing", cell_class: "card-top"),
     column("landmark", "Landmark", sortable: false, cell_class: "wrap"),
     column("right", "Times right"),
     column("missed", "Times missed"),

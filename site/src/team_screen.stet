@@ -48,7 +48,7 @@ view FirstSteps(team: Team) {
 view DriverTable(drivers: List<TeamDriver>) {
   live columns = [
     column("name", "Driver"),
-    column("known", "Junctions known", cell_class: "known-cell"),
+    column("known", "Junctions known"),
     column("missed", "Missed"),
     column("journey_count", "Journeys"),
     column("recent_credit", "Credit, last 10"),
@@ -64,7 +64,8 @@ view DriverTable(drivers: List<TeamDriver>) {
           if driver.is_invited { " " <span class="badge">"Invited"</span> }
         }
         "known" => <span class="known-of">
-          <StandingBar standings={driver.standings}/>"{driver.known} of {driver.standings.size}"
+          <StandingBar standings={driver.standings}/>
+          <span>"{driver.known} of {driver.standings.size}"</span>
         </span>
         "recent_credit" => if driver.recent_credit is some(credit) { "{credit}%" } else { "–" }
         "last_drove" => if driver.last_drove is some(time) {
