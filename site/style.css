@@ -4,6 +4,7 @@
 /* The green of a road sign. The build works out the page's other colors from it. */
 @palette { color: #0b6b47; gray: warm }
 
+.dead-end { display: grid; gap: 1rem; padding: 15vh 1rem; text-align: center }
 .junction-picker input { width: 100% }
 .account-link { display: flex; align-items: center; gap: 0.5rem; color: inherit; text-decoration: none }
 

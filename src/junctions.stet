@@ -62,3 +62,13 @@ export mutation remove(_: Staff, edit db: State, seen: Seen<Removal>) {
 
   db.junctions.remove(id)
 }
+
+// What an owner is asked about before the whole map is cleared, as when she's done with the sample.
+pub data MapSize { junction_count: Int, lane_count: Int }
+
+export mutation remove_all(_: Staff, edit db: State, seen: Seen<MapSize>) {
+  seen.check_unchanged(MapSize { junction_count: db.junctions.size(), lane_count: db.lanes.size() })
+  for driver_id in db.assignments.all().keys() { db.assignments.remove(driver_id) }
+  for lane_id in db.lanes.all().keys() { db.lanes.remove(lane_id) }
+  for id in db.junctions.all().keys() { db.junctions.remove(id) }
+}

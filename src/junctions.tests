@@ -2,6 +2,7 @@ import tasks
 import test_tabs { css }
 import server/scenarios
 import ./account { owner }
+import ./drill { olive_and_ann }
 import ./main { play }
 import ./people { driver }
 import ./village { add_junction, add_lane, draw_village, junction_id }
@@ -151,5 +152,25 @@ test "on a magnified map, a junction is dropped under the pointer" with test_tab
     tab.pointer_down()
     tab.pointer_up()
     expect tab.is_visible("Between Church and Mill")
+  })
+}
+
+test "clearing the map leaves a journey that's under way as it was" with test_tabs {
+  play(() => {
+    (olive, ann) = olive_and_ann()
+    id = ann.set_out("Church", "Farm", ["Mill Lane"])
+    ann.assign("Depot", "Mill")
+    clearing = Server.junctions.remove_all(Seen.of(MapSize { junction_count: 5, lane_count: 5 }))
+    expect ann.client.send(clearing) fails e and e.kind is :forbidden
+    expect olive.send(clearing) fails e and e.code == "changed_elsewhere"
+
+    tab = olive.open_tab("/map")
+    tab.click("Clear the map…")
+    tab.click("Clear it")
+    expect tab.is_visible("The map is empty.")
+    ann.take_lanes(id, ["Farm Track"])
+    expect ann.review(id).credit == 100
+    home = ann.client.open_tab("/")
+    expect home.is_visible("There's nothing to drive yet") and home.is_visible("Church to Farm")
   })
 }

@@ -28,13 +28,10 @@ view Home() at "/" in Shell {
 // This takes a screen's place if there's no such address, or if a query that the screen awaits is
 // refused.
 view ErrorPage(error: CallError) at else in Layout {
-  <main class="flow narrow doorway">
-    // If a session has just ended, the layout is already offering a sign-in.
-    if error.kind is :signed_out and not Server.session_ended {
-      <SignInForm/>
-    } else {
-      <h1>{error.message}</h1>
-      <a href="/">"Back to the start"</a>
-    }
-  </main>
+  // If a session has just ended, the layout is already offering a sign-in.
+  if error.kind is :signed_out and not Server.session_ended {
+    <main class="flow narrow doorway"><SignInForm/></main>
+  } else {
+    <div class="dead-end"><h1>{error.message}</h1><a href="/">"Back to the start"</a></div>
+  }
 }

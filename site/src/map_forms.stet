@@ -4,7 +4,7 @@ import editing { Draft }
 import widgets/dialog
 import widgets/toasts
 import ../../share/road_map { JunctionDetails, Lane, LaneDetails, Point, RoadMap, Traffic }
-import ../../src/junctions { Removal }
+import ../../src/junctions { MapSize, Removal }
 import ../../src/lanes
 import ./junction_picker { JunctionPicker }
 import ./layout { Field }
@@ -138,6 +138,26 @@ pub view LaneEditor(id: Text, lane: Lane, roads: RoadMap, on.close) {
       <button type="button" class="ghost danger end" on.click={await remove()}>"Remove…"</button>
     </footer>
   </form>
+}
+
+pub view ClearMapButton(roads: RoadMap) {
+  live size = MapSize { junction_count: roads.junctions.size, lane_count: roads.lanes.size }
+  live decision = calls.deciding_on(@size)
+
+  fn clear() {
+    detail = "Every junction and lane goes, along with which ones each driver knows. "
+      + "Past journeys stay. This can't be undone."
+    if await dialog.confirm(
+      "Clear the whole map?",
+      detail: detail,
+      accept: "Clear it",
+      is_destructive: true,
+    ) {
+      await Server.junctions.remove_all(@decision.seen)
+    }
+  }
+
+  <button class="ghost danger small" on.click={await clear()}>"Clear the map…"</button>
 }
 
 view TrafficOptions(from: Str, to: Str) {

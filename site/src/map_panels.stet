@@ -3,7 +3,7 @@ import icons { Icon }
 import ../../share/road_map { Lane, RoadMap, Traffic }
 import ../../src/sample
 import ./map_board { Selection }
-import ./map_forms { JunctionEditor, LaneEditor, NewJunctionForm, NewLaneForm }
+import ./map_forms { ClearMapButton, JunctionEditor, LaneEditor, NewJunctionForm, NewLaneForm }
 
 pub view MapPanel(roads: RoadMap, may_edit: Bool, edit selection: Selection) {
   <aside id="panel" class="card stack" aria-label="Details" tabindex="-1">
@@ -55,6 +55,7 @@ view Hints(roads: RoadMap, may_edit: Bool) {
         "Choose a lane to change its time or close it. Choose a junction to edit it or add a lane, and drag it to move it."
       </p>
       <p class="muted">"A journey that has begun keeps the map that it began on."</p>
+      <ClearMapButton roads={roads}/>
     }
     (false, false) => {
       <h2>"Study the lanes"</h2>
