@@ -1,4 +1,6 @@
+import calls { Seen }
 import server/access_test { Customer }
+import server/request_search
 import server/scenarios { TestClient, anonymous }
 import server/two_worlds
 import ../share/road_map { LaneDetails }
@@ -7,6 +9,7 @@ import ./drill { new_driver }
 import ./main { play }
 import ./people { driver, invited }
 import ./village { draw_village, junction_id, lane_id }
+import ./junctions { MapSize }
 import ./lanes
 import ./sample
 
@@ -18,6 +21,13 @@ test "each route keeps users apart" with scenarios {
     :shared("/_calls/reset/*"),
     :shared("/_calls/map/*"),
   ])
+}
+
+// This sends generated requests, moves the clock and restarts the server. It fails on a broken rule
+// or a panic, either of which would mean that an export is missing a refusal.
+test "no request breaks a rule" (seed: request_search.Seed) with scenarios {
+  set_time_limit(10m)
+  request_search.run(play_in_village, seed, set_up_users)
 }
 
 // These play a scene twice, changing only a secret, and fail if any route then sends an outsider
@@ -59,6 +69,8 @@ fn pry(outsider: TestClient) {
   _ = outsider.post_call(Server.lanes.add(depot, farm, LaneDetails { name: "New", minutes: 1 }))
   _ = outsider.post_call(Server.drill.start())
   _ = outsider.post_call(Server.sample.load())
+  size = MapSize { junction_count: 5, lane_count: 6 }
+  _ = outsider.post_call(Server.junctions.remove_all(Seen.of(size)))
 }
 
 fn play_in_village(scene: fn()) {

@@ -1,0 +1,127 @@
+#!/usr/bin/env python3
+"""Drives the built server on a map of 300 junctions, far more than a small firm would enter.
+
+Each score is compared with one from Dijkstra's method, and the slowest call of each kind is printed.
+"""
+import heapq
+import http.client
+import json
+import os
+import random
+import subprocess
+import tempfile
+import time
+import uuid
+
+COLUMNS, ROWS, JOURNEYS = 20, 15, 25
+PORT = int(os.environ["PORT"])
+OWNER = {"email": "olive@example.com", "password": "a-long-enough-password"}
+
+
+class Client:
+    def __init__(self):
+        self.connection = http.client.HTTPConnection("127.0.0.1", PORT, timeout=60)
+        self.cookie = ""
+        self.slowest = {}
+
+    def call(self, export, **arguments):
+        headers = {
+            "content-type": "application/json",
+            "cookie": self.cookie,
+            "idempotency-key": str(uuid.uuid4()),
+            "origin": f"http://127.0.0.1:{PORT}",
+        }
+        began = time.monotonic()
+        self.connection.request("POST", f"/_calls/{export}", json.dumps(arguments), headers)
+        reply = self.connection.getresponse()
+        body = reply.read()
+        self.slowest[export] = max(self.slowest.get(export, 0), time.monotonic() - began)
+        assert reply.status < 300, (export, reply.status, body)
+        self.cookie = reply.getheader("set-cookie", self.cookie).split(";")[0]
+        return json.loads(body) if body else None
+
+
+def wait_for_server():
+    for _ in range(300):
+        try:
+            return http.client.HTTPConnection("127.0.0.1", PORT).connect()
+        except ConnectionRefusedError:
+            time.sleep(0.1)
+    raise TimeoutError("the server didn't start")
+
+
+def draw_grid(client, rng):
+    """Returns each way that may be driven, as (from, to, minutes)."""
+    ids = {}
+    for x in range(COLUMNS):
+        for y in range(ROWS):
+            place, details = {"x": 25 + 50 * x, "y": 25 + 46 * y}, {"name": f"{x}/{y}", "landmark": ""}
+            ids[x, y] = client.call("junctions/add", place=place, details=details)
+
+    ways = []
+    for (x, y), start in ids.items():
+        for end in filter(None, [ids.get((x + 1, y)), ids.get((x, y + 1))]):
+            minutes = rng.randint(1, 5)
+            traffic = rng.choice(["both_ways"] * 7 + ["forward", "backward", "closed"])
+            details = {"name": "A lane", "minutes": minutes, "traffic": traffic}
+            client.call("lanes/add", **{"from": start, "to": end, "details": details})
+            if traffic in ("both_ways", "forward"):
+                ways.append((start, end, minutes))
+            if traffic in ("both_ways", "backward"):
+                ways.append((end, start, minutes))
+    return ways
+
+
+def times_to(destination, ways):
+    times, queue = {}, [(0, destination)]
+    while queue:
+        minutes, junction = heapq.heappop(queue)
+        if junction not in times:
+            times[junction] = minutes
+            for start, end, length in ways:
+                if end == junction:
+                    heapq.heappush(queue, (minutes + length, start))
+    return times
+
+
+def drive_a_journey(client, ways, rng):
+    journey = client.call("drill/start")
+    page = client.call("journeys/one", id=journey)
+    times = times_to(page["driving"]["destination"], ways)
+    quickest, taken, costs = times[page["driving"]["start"]], 0, []
+    while "driving" in page:
+        choices = page["driving"]["choices"]
+        best = min(choices, key=lambda way: way["minutes"] + times[way["to"]])
+        way = rng.choice(choices) if rng.random() < 0.25 else best
+        client.call("drill/turn", id=journey, turns_seen=len(costs), lane_id=way["lane"])
+        taken += way["minutes"]
+        costs.append(way["minutes"] + times[way["to"]] - times[way["from"]])
+        page = client.call("journeys/one", id=journey)
+
+    review = page["ended"]
+    assert [turn["lost"] for turn in review["turns"]] == costs
+    assert (review["quickest"], review["minutes"]) == (quickest, taken)
+    assert sum(way["minutes"] for way in review["quickest_route"]) == quickest
+    assert review["credit"] == 100 * quickest // taken
+
+
+def main():
+    with tempfile.TemporaryDirectory() as folder:
+        settings = {"DATA": folder, "ADMIN_EMAIL": OWNER["email"], "ADMIN_PASSWORD": OWNER["password"]}
+        server = subprocess.Popen([os.environ["PROGRAM"]], env=os.environ | settings, stderr=subprocess.DEVNULL)
+        try:
+            wait_for_server()
+            client, rng = Client(), random.Random(1)
+            client.call("account/sign_in", **OWNER)
+            ways = draw_grid(client, rng)
+            for _ in range(JOURNEYS):
+                drive_a_journey(client, ways, rng)
+            assert client.call("progress/mine")["journey_count"] == JOURNEYS
+            for export, seconds in client.slowest.items():
+                print(f"{export}: {seconds * 1000:.0f} ms")
+        finally:
+            server.terminate()
+            server.wait()
+
+
+main()
