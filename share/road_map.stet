@@ -52,7 +52,26 @@ pub fn Lane.ways(self, id: Str) -> List<Way> {
 }
 
 pub fn RoadMap.ways(self) -> List<Way> {
+  claim every way: Way { result.has(way) == @allows(way) }
+
   var ways = List<Way>()
-  for id, lane in @lanes { ways.append(lane.ways(id)) }
+  for id, lane in @lanes {
+    invariant every way: Way { ways.has(way) == (@allows(way) and not _rest.has(way.lane)) }
+
+    ways.append(lane.ways(id))
+  }
+
   ways
+}
+
+// Whether the map has this lane, with this time, and open in this direction.
+spec fn RoadMap.allows(self, way: Way) -> Bool {
+  @lanes.get(way.lane) is some(lane)
+    and way.minutes == lane.details.minutes
+    and ((way.from == lane.from
+        and way.to == lane.to
+        and lane.details.traffic is :both_ways | :forward)
+      or (way.from == lane.to
+        and way.to == lane.from
+        and lane.details.traffic is :both_ways | :backward))
 }

@@ -5,10 +5,11 @@ import server/scenarios { TestClient, anonymous }
 import server/two_worlds
 import ../share/road_map { LaneDetails }
 import ./account { owner }
+import ./assignments
 import ./drill { new_driver }
 import ./main { play }
 import ./people { driver, invited }
-import ./village { draw_village, junction_id, lane_id }
+import ./village { change_lane, draw_village, junction_id, lane_id }
 import ./junctions { MapSize }
 import ./lanes
 import ./sample
@@ -88,6 +89,10 @@ fn set_up_users(name: Str) -> Customer {
   (leaver, leaver_id) = invited("left-{name}", :owner)
   _ = user.set_out("Mill", "Farm", ["Farm Track"])
   _ = user.set_out("Depot", "Farm", ["High Street"])
+  change_lane(olive, "Steep Hill", name.size)
+  user.assign("Bridge", "Church")
+  olive.send(Server.assignments.cancel(user.id))
+  user.assign("Bridge", "Farm")
   Customer {
     people: [user.client],
     staff: [copy olive],  // She may see every driver's data.

@@ -14,7 +14,7 @@ pub data Record {
 }
 
 pub fn Record.standing(self) -> Standing {
-  if @right + @missed == 0 { return :unseen }
+  if @right == 0 and @missed == 0 { return :unseen }
   match @streak {
     0 => :missed
     1 => :learning
