@@ -89,7 +89,10 @@ fn set_up_users(name: Str) -> Customer {
   (leaver, leaver_id) = invited("left-{name}", :owner)
   _ = user.set_out("Mill", "Farm", ["Farm Track"])
   _ = user.set_out("Depot", "Farm", ["High Street"])
-  change_lane(olive, "Steep Hill", name.size)
+
+  // The map is shared, so it's put back as it was, or one driver would seem to affect another.
+  change_lane(olive, "Steep Hill", 5)
+  change_lane(olive, "Steep Hill", 4)
   user.assign("Bridge", "Church")
   olive.send(Server.assignments.cancel(user.id))
   user.assign("Bridge", "Farm")
