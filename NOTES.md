@@ -40,7 +40,7 @@ The brief is silent on these. Each says what the program does today.
 - A junction that has fewer than two ways out has nothing to learn, so it's left out of every total.
 - The app goes back first to the miss that she has gone longest without. With no misses, it picks among those that she doesn't know yet, and after that it sets refreshers.
 - The app's journeys have three to six turns where the map allows, and don't repeat her last twelve if another will do.
-- A journey never expires, but takes no more than 500 turns.
+- A journey never expires, and may take any number of turns.
 - An owner can set one journey ahead for each driver. It waits while it has no route, and is dropped if its start or destination is removed.
 - A lane may be one way or closed. Two lanes may join the same junctions, if their names differ.
 - Removing a junction removes its lanes, and what drivers knew of it. Past journeys still show it.

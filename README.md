@@ -15,7 +15,7 @@ For every map and every route:
 - The quickest time is right. Some route along open lanes takes that long, and none takes less.
 - A turn costs exactly the time that it adds to the best remaining route, and never less than nothing. A journey's costs add up to the time that it lost.
 - A journey that arrives earns full credit if it ties for quickest, and only then.
-- Until she arrives, a driver is offered a turn, and may take any that's offered, up to 500 in a journey.
+- Until she arrives, a driver is offered a turn, and may take any that's offered.
 
 For every change that the server can make:
 - Only an owner changes the map, and only its driver changes a journey.

@@ -4,9 +4,6 @@ import ../share/road_map { RoadMap, Way }
 import ./routing { Guide }
 import ./scoring
 
-// Every turn saves the whole journey again, so one that goes round in circles has to stop.
-pub const max_turns = 500
-
 // Why a journey was set. Most cases name the junction that it's meant to take her through.
 pub type Reason = missed(Text) | unseen(Text) | learning(Text) | refresher(Text) | set_by_owner
 
@@ -73,15 +70,10 @@ pub fn Journey.check_is_under_way(self) {
 pub fn Journey.take_turn(edit self, guide: Guide, lane_id: Str) {
   claim succeeds
     == (old @status() is :under_way
-      and old @turns.size < max_turns
       and any way in scoring.choices(guide, old @position()) { way.lane == lane_id })
   claim if succeeds and old @is_scored_by(guide) { @is_scored_by(guide) }
 
   @check_is_under_way()
-  if @turns.size >= max_turns {
-    fail calls.invalid("This journey has had too many turns. Give up to see the quickest route.")
-  }
-
   choices = scoring.choices(guide, @position())
   way = choices.first_where(way => way.lane == lane_id)
     else fail calls.invalid("You can't take that lane from here.")

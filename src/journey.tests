@@ -38,12 +38,12 @@ test "a turn has to be from where she is, and before the journey ends" {
   expect journey.take_turn(guide, "lane 2") fails e and e.message.contains("already ended")
 }
 
-test "a journey can't go round in circles forever" {
+test "she can still arrive after going round in circles for a long time" {
   guide = straight_road()
   var journey = begun(guide, 0) else never
-  for _ in 0..500 { journey.take_turn(guide, "lane 0") }
-  expect journey.take_turn(guide, "lane 0") fails e and e.message.contains("too many turns")
-  expect journey.lost() == 500 and journey.credit() is none
+  for _ in 0..501 { journey.take_turn(guide, "lane 0") }
+  for i in 1..3 { journey.take_turn(guide, "lane {i}") }
+  expect journey.minutes() == 503 and journey.lost() == 500 and journey.credit() == 0
 }
 
 expect begun(straight_road(), each(3, 4)) is none
