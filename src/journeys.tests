@@ -17,6 +17,8 @@ test "the screen follows her down a wrong turn, and shows only the lanes in sigh
     tab.click("Take High Street to Church")
     expect tab.texts(css(".signs strong")) == ["Mill Lane", "Steep Hill", "High Street"]
     expect tab.texts(css(".signs small")) == ["east to Mill", "south to Bridge", "back to Depot"]
+    expect tab.attribute(css(".signs li:first-child [style]"), "style")?.contains("rotate: 90deg")
+      == true
     expect tab.texts(css(".on-offer")) == ["A", "B", "C"]
     expect not tab.received_text().contains("Towpath")
 
@@ -130,5 +132,18 @@ test "giving up shows her the way, and the owner can review it too" {
     office = olive.open_tab(address)
     expect office.has_text(css("#driven h2"), "ann's route")
       and not office.is_visible("Next journey")
+  })
+}
+
+test "a review says which missed junction the journey was set for" {
+  play(() => {
+    (_, ann) = olive_and_ann()
+    _ = ann.set_out("Mill", "Farm", ["Towpath", "Towpath", "Farm Track"])
+    tab = ann.client.open_tab("/")
+    tab.click("Start a journey")
+    tab.click("Give up")
+    tab.click("Show me the way")
+    expect tab.is_visible("Set to revisit Mill, after a wrong turn there.")
+    expect tab.texts(css("#quickest li small")).any(turn => turn.starts_with("Mill →"))
   })
 }

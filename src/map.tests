@@ -1,9 +1,10 @@
 import test_tabs { css }
 import server/scenarios { anonymous }
+import ../share/road_map { Traffic }
 import ./account { owner }
 import ./main { play }
 import ./people { driver }
-import ./village { change_lane, draw_village, junction_id }
+import ./village { add_junction, add_lane, change_lane, draw_village, junction_id }
 
 test "a new server has an empty map, which a visitor can't see" with scenarios, test_tabs {
   play(() => {
@@ -55,5 +56,23 @@ test "the table lists every lane, and opens one" with scenarios, test_tabs {
       == ["Towpath", "Bridge", "Mill", "One way, to Bridge", "6"]
     tab.click("Show Towpath")
     expect tab.value("Minutes") == "6" and tab.texts(css(".lane.selected .lane-badge")) == ["6"]
+  })
+}
+
+test "a one-way lane's arrows point its way, and lanes side by side bow apart"
+    with scenarios, test_tabs {
+  play(() => {
+    olive = owner()
+    add_junction(olive, "West", 100, 200)
+    add_junction(olive, "East", 500, 200)
+    (traffic, angle) = each((Traffic.forward, 90), (Traffic.backward, 270))
+    add_lane(olive, "Top Road", "West", "East", 2, traffic)
+    tab = olive.open_tab("/map")
+    expect tab.count(css(".arrow[transform='rotate({angle})']")) == 2
+
+    add_lane(olive, "Bottom Road", "East", "West", 3)
+    tab.reload()
+    expect tab.count(css(".tarmac[d*='Q 300 156']")) == 1
+    expect tab.count(css(".tarmac[d*='Q 300 244']")) == 1
   })
 }

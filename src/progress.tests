@@ -27,6 +27,7 @@ test "a driver's figures, map and tables agree with her journeys" {
     // Her credits are 100, 62 and 0.
     expect tab.texts(css(".stats dd")) == ["1 of 4", "3", "1", "54%"]
     expect tab.is_visible("To work on: Church.")
+    expect tab.count(css(".standing-bar > [style*='flex-grow: 1']")) == 4
     for (standing, name) in [
       ("known", "Mill"), ("learning", "Bridge"), ("missed", "Church"), ("unseen", "Depot"),
     ] {

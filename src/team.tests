@@ -1,6 +1,6 @@
 // The village that these scenes use is drawn in village.tests.
 import test_tabs { BrowserTab, css }
-import server/scenarios { becomes_true }
+import server/scenarios { becomes_true, wait }
 import ./account { owner }
 import ./drill { new_driver, olive_and_ann }
 import ./main { play }
@@ -76,5 +76,17 @@ test "a driver has no link to the owner's screens, and is refused at their addre
     expect ann.client.send(Server.team.overview()) fails e and e.kind is :forbidden
     expect ann.client.send(Server.team.driver(bo.id)) fails e and e.kind is :forbidden
     expect ann.client.open_tab("/drivers/{bo.id}").is_visible("Back to the start")
+  })
+}
+
+test "an owner sees when each driver last drove" {
+  play(() => {
+    ((olive, ann), _) = (olive_and_ann(), new_driver("bo"))
+    for _ in 0..2 {
+      _ = ann.set_out("Mill", "Farm", ["Farm Track"])
+      wait(3h)
+    }
+
+    expect cells(olive.open_tab("/"), "drivers", 6) == ["3 hours ago", "Not yet"]
   })
 }
