@@ -15,14 +15,14 @@ For every map and every route:
 - The quickest time is right. Some route along open lanes takes that long, and none takes less.
 - A turn costs exactly the time that it adds to the best remaining route, and never less than nothing. A journey's costs add up to the time that it lost.
 - A journey that arrives earns full credit if it ties for quickest, and only then.
-- Until she arrives, a driver is offered a turn, and may take any that's offered.
+- While a journey is under way there's always a turn on offer, and she may take any that is.
 
 For every change that the server can make:
 - Only an owner changes the map, and only its driver changes a journey.
 - A journey begins on a copy of the map as it is at that moment, and that copy never changes.
 - A turn is never taken back, and a journey that has ended never changes.
 
-Also, only its driver or an owner can open a saved journey.
+Also, a saved journey is only opened for its driver or an owner, apart from by the store's own rules and indexes.
 
 The proofs assume that each call returns, and that Stet's store works as documented.
 
@@ -33,7 +33,7 @@ The server refuses to save a journey whose turns or costs disagree with its copy
 - Choosing the next journey. The test that it uses for "every quickest route goes through this junction" is proved, but picking the junction and the journey is only compared with a search of every route on small maps.
 - Which junctions a driver knows. One journey's effect on a junction is proved, and gathering those from her journeys is tested.
 - That no reply tells a driver about another's results, or about her own turns before she arrives.
-- Everything on the page, including that it shows the right figures and routes.
+- Everything on the page, and the queries that pass it the figures and routes to show.
 - Stale screens, calls at the same moment, lost replies and restarts.
 - A map of 300 junctions on the built server, with its scores compared to a separate program's (test/large_map.py).
 
