@@ -34,7 +34,12 @@ pub fn begin(errand: Errand, guide: Guide, edition: Int, now: Moment) -> Journey
   require guide.destination == errand.destination
   claim (result is not none)
     == (errand.start != errand.destination and guide.time_from(errand.start) is not none)
-  claim if result is some(journey) { journey.is_scored_by(guide) and journey.turns.is_empty() }
+  claim if result is some(journey) {
+    journey.is_scored_by(guide)
+      and journey.status() is :under_way
+      and journey.turns.is_empty()
+      and (journey.errand, journey.edition, journey.began) == (errand, edition, now)
+  }
 
   if errand.start == errand.destination { return none }
   Journey { errand, edition, quickest: try guide.time_from(errand.start), began: now }
@@ -59,6 +64,11 @@ pub fn Journey.lost(self) -> Int { @turns.sum(turn => turn.lost) }
 
 // Only a journey that has arrived earns any.
 pub fn Journey.credit(self) -> Int? {
+  claim (result is not none) == (@position() == @errand.destination)
+  claim if result is some(percent) {
+    percent * @minutes() <= 100 * @quickest < (percent + 1) * @minutes()
+  }
+
   if @status() is :arrived { scoring.credit(@quickest, @minutes()) } else { none }
 }
 
@@ -73,11 +83,22 @@ pub fn Journey.take_turn(edit self, guide: Guide, lane_id: Str) {
       and any way in scoring.choices(guide, old @position()) { way.lane == lane_id })
   claim if succeeds and old @is_scored_by(guide) { @is_scored_by(guide) }
 
+  // The lane that she chose is added as one turn, and nothing else changes.
+  claim if succeeds {
+    @turns.last() is some(turn)
+      and turn.way.lane == lane_id
+      and @turns == (old @turns) + [turn]
+      and identical(self, Journey { ..old self, turns: @turns })
+  }
+
+  claim if fails { identical(self, old self) }
+
   @check_is_under_way()
   choices = scoring.choices(guide, @position())
   way = choices.first_where(way => way.lane == lane_id)
     else fail calls.invalid("You can't take that lane from here.")
-  @turns.push(Turn { way, lost: scoring.time_lost(guide, way), had_choice: choices.size > 1 })
+  had_choice = choices.any(other => other.lane != lane_id)
+  @turns.push(Turn { way, lost: scoring.time_lost(guide, way), had_choice })
 }
 
 // Whether this is `earlier`, which hadn't ended, with nothing changed but how it goes on.
@@ -89,8 +110,8 @@ pub fn Journey.continues(self, earlier: Journey) -> Bool {
     and @turns[..earlier.turns.size] == earlier.turns
 }
 
-// Whether its turns follow on from each other along the guide's lanes, and all of its times are the
-// guide's.
+// Whether its turns follow on from each other along the guide's lanes and stop at the destination,
+// and all of its times and choices are the guide's.
 pub fn Journey.is_scored_by(self, guide: Guide) -> Bool {
   for i, turn in @turns {
     if not is_fair(turn, @position_after(i), guide) { return false }
@@ -103,9 +124,13 @@ pub fn Journey.is_scored_by(self, guide: Guide) -> Bool {
 
 fn is_fair(turn: Turn, from: Str, guide: Guide) -> Bool {
   turn.way.from == from
+    and from != guide.destination
     and guide.ways.has(turn.way)
     and guide.time_from(turn.way.to) is not none
     and turn.lost == scoring.time_lost(guide, turn.way)
+    and turn.had_choice == guide.ways.any(other => {
+      other.from == from and other.lane != turn.way.lane and guide.time_from(other.to) is not none
+    })
 }
 
 // The brief's rules, for the figures that a driver is shown when she arrives.

@@ -38,6 +38,15 @@ test "a turn has to be from where she is, and before the journey ends" {
   expect journey.take_turn(guide, "lane 2") fails e and e.message.contains("already ended")
 }
 
+test "a lane that isn't offered gives her no choice, but a second one to the same place does" {
+  (to, had_choice) = each((2, false), (1, true))
+  other = Sketch { from: 0, to, minutes: 3, traffic: :forward }
+  guide = Guide(sketched([Sketch { from: 0, to: 1, minutes: 1 }, other]).ways(), "1")
+  var journey = begun(guide, 0) else never
+  journey.take_turn(guide, "lane 0")
+  expect journey.turns[0].had_choice == had_choice
+}
+
 test "she can still arrive after going round in circles for a long time" {
   guide = straight_road()
   var journey = begun(guide, 0) else never

@@ -37,10 +37,17 @@ pub fn time_lost(guide: Guide, way: Way) -> Int {
 // reaches full credit, however long the journey is.
 pub fn credit(quickest: Int, taken: Int) -> Int {
   require 1 <= quickest <= taken
+  claim result * taken <= 100 * quickest < (result + 1) * taken
   claim (result == full_credit) == (taken == quickest)
   claim 0 <= result <= full_credit
 
   full_credit * quickest / taken
+}
+
+// Taking longer never earns more.
+pub proof fn dawdling_never_pays(quickest: Int, taken: Int, longer: Int) {
+  require 1 <= quickest <= taken <= longer
+  claim credit(quickest, longer) <= credit(quickest, taken)
 }
 
 // Nothing is charged twice or left out: the costs of a route's turns add up to the time by which

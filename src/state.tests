@@ -95,6 +95,16 @@ test "a journey is scored on the map that it began on" {
   expect not may_save("ann", "ann's", "ann", to_the_mill([wrong]))
 }
 
+test "a turn says truly whether she had a choice, and none is taken after she arrives" {
+  forced = Turn { ..turn("quick", 2, 0), had_choice: false }
+  expect not may_save("ann", "ann's", "ann", to_the_mill([forced]))
+
+  // Every figure here is right, but the journey ended at its first turn.
+  there = turn("quick", 2, 0)
+  back = Turn { way: Way { ..there.way, from: "mill", to: "depot" }, lost: 4, had_choice: true }
+  expect not may_save("ann", "ann's", "ann", to_the_mill([there, back, there]))
+}
+
 test "what a journey has done is never changed" {
   expect not may_save("bo", "bo's", "bo", to_the_mill(each([], [turn("quick", 2, 0)])))
   expect not is_allowed("bo", db => db.journeys.remove("bo's"))
