@@ -65,7 +65,7 @@ pub fn RoadMap.ways(self) -> List<Way> {
 }
 
 // Whether the map has this lane, with this time, and open in this direction.
-spec fn RoadMap.allows(self, way: Way) -> Bool {
+pub spec fn RoadMap.allows(self, way: Way) -> Bool {
   @lanes.get(way.lane) is some(lane)
     and way.minutes == lane.details.minutes
     and ((way.from == lane.from
@@ -74,4 +74,33 @@ spec fn RoadMap.allows(self, way: Way) -> Bool {
       or (way.from == lane.to
         and way.to == lane.from
         and lane.details.traffic is :both_ways | :backward))
+}
+
+// Whether these ways lead from one junction to the other, one after another along open lanes.
+pub spec fn RoadMap.is_route(self, from: Str, to: Str, route: [Way]) -> Bool {
+  (every i in 0..route.size {
+    @allows(route[i]) and route[i].from == position_after(from, route[..i])
+  }) and position_after(from, route) == to
+}
+
+pub spec fn position_after(start: Str, route: [Way]) -> Str {
+  if route.is_empty() { start } else { route[route.size - 1].to }
+}
+
+// A proof can range over these, however long they are.
+pub spec data Route { ways: [Way] }
+
+pub spec fn RoadMap.has_route(self, from: Str, to: Str) -> Bool {
+  any route: Route { @is_route(from, to, route.ways) }
+}
+
+// Whether some route takes this long, and none takes less.
+pub spec fn RoadMap.is_quickest_time(self, from: Str, to: Str, minutes: Int) -> Bool {
+  (any route: Route { @time_along(from, to, route) == minutes }) and every route: Route {
+    if @time_along(from, to, route) is some(time) { minutes <= time }
+  }
+}
+
+pub spec fn RoadMap.time_along(self, from: Str, to: Str, route: Route) -> Int? {
+  if @is_route(from, to, route.ways) { route.ways.sum(way => way.minutes) } else { none }
 }

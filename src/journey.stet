@@ -23,10 +23,18 @@ pub data Journey {
 
 pub type Status = under_way | arrived | given_up
 
-pub fn Errand.guide(self, roads: RoadMap) -> Guide { Guide(roads.ways(), @destination) }
+pub fn Errand.guide(self, roads: RoadMap) -> Guide {
+  claim result.is_for(roads) and result.destination == @destination
+
+  Guide(roads.ways(), @destination)
+}
 
 pub fn Errand.has_route(self, roads: RoadMap) -> Bool {
-  @guide(roads).time_from(@start) is not none
+  claim result == roads.has_route(@start, @destination)
+
+  guide = @guide(roads)
+  proof routing.times_are_the_maps(guide, roads, @start)
+  guide.time_from(@start) is not none
 }
 
 // Returns none if the errand has no route, or goes nowhere.
@@ -122,6 +130,9 @@ pub fn Journey.is_scored_by(self, guide: Guide) -> Bool {
     and guide.time_from(@errand.start) == @quickest
 }
 
+// The store's rules hold every saved journey to this, with the copy of the map that it began on.
+pub fn Journey.is_scored_on(self, roads: RoadMap) -> Bool { @is_scored_by(@errand.guide(roads)) }
+
 fn is_fair(turn: Turn, from: Str, guide: Guide) -> Bool {
   turn.way.from == from
     and from != guide.destination
@@ -146,4 +157,59 @@ pub proof fn arrival_is_scored_fairly(journey: Journey, guide: Guide, other_rout
   if guide.is_route(journey.errand.start, other_route) {
     routing.no_route_is_quicker(guide, journey.errand.start, other_route)
   }
+}
+
+// The next two say what `is_scored_on` means by the map's lanes alone. They name none of the code
+// that finds routes or works out costs, so a mistake there can't change them.
+pub proof fn journey_follows_the_map(journey: Journey, roads: RoadMap) {
+  require journey.is_scored_on(roads)
+  claim roads.is_quickest_time(journey.errand.start, journey.errand.destination, journey.quickest)
+  claim roads.is_route(journey.errand.start, journey.position(), journey.turns.map(it => it.way))
+  claim roads.has_route(journey.position(), journey.errand.destination)
+
+  guide = journey.errand.guide(roads)
+  routing.times_are_the_maps(guide, roads, journey.errand.start)
+  routing.times_are_the_maps(guide, roads, journey.position())
+}
+
+pub proof fn turn_is_scored_by_the_map(journey: Journey, roads: RoadMap, turn: Turn) {
+  require journey.is_scored_on(roads) and journey.turns.has(turn)
+
+  spec (way, destination) = (turn.way, journey.errand.destination)
+  claim turn.lost >= 0
+  claim any best: Int {
+    roads.is_quickest_time(way.from, destination, best)
+      and roads.is_quickest_time(way.to, destination, best + turn.lost - way.minutes)
+  }
+
+  claim turn.had_choice == any other: Way { is_alternative(roads, other, way, destination) }
+
+  guide = journey.errand.guide(roads)
+  routing.times_are_the_maps(guide, roads, way.from)
+  routing.times_are_the_maps(guide, roads, way.to)
+  prove every other: Way {
+    is_alternative(roads, other, way, destination)
+      == (guide.ways.has(other)
+        and other.from == way.from
+        and other.lane != way.lane
+        and guide.time_from(other.to) is not none)
+  } by {
+    routing.times_are_the_maps(guide, roads, other.to)
+  }
+
+  if guide.ways.first_where(
+    other => other.from == way.from
+      and other.lane != way.lane
+      and guide.time_from(other.to) is not none
+  ) is some(other) {
+    prove is_alternative(roads, other, way, destination)
+  }
+}
+
+// Whether she could have taken `other` in place of `way`, and still arrived.
+spec fn is_alternative(roads: RoadMap, other: Way, way: Way, destination: Str) -> Bool {
+  roads.allows(other)
+    and other.from == way.from
+    and other.lane != way.lane
+    and roads.has_route(other.to, destination)
 }

@@ -1,5 +1,5 @@
 // The quickest time to one destination from everywhere else.
-import ../share/road_map { Way }
+import ../share/road_map { position_after, RoadMap, Route, Way }
 
 // The minutes from each junction to a destination. Those that have no route to it are left out.
 type Times = Map<Text, Int>
@@ -60,10 +60,6 @@ pub spec fn Guide.is_route(self, start: Str, route: [Way]) -> Bool {
   }) and position_after(start, route) == @destination
 }
 
-pub spec fn position_after(start: Str, route: [Way]) -> Str {
-  if route.is_empty() { start } else { route[route.size - 1].to }
-}
-
 // If several routes tie, this is any one of them.
 pub fn Guide.quickest_route(self, start: Str) -> List<Way> {
   require @time_from(start) is not none
@@ -89,4 +85,43 @@ pub proof fn no_route_is_quicker(guide: Guide, start: Str, route: [Way]) {
   claim guide.time_from(start) is some(time) and time <= route.sum(way => way.minutes)
 
   if not route.is_empty() { no_route_is_quicker(guide, route[0].to, route[1..]) }
+}
+
+// Whether the guide has just the map's open lanes.
+pub spec fn Guide.is_for(self, roads: RoadMap) -> Bool {
+  every way: Way { @ways.has(way) == roads.allows(way) }
+}
+
+// A guide's times are its map's, and it has one from just those junctions that have a route.
+pub proof fn times_are_the_maps(guide: Guide, roads: RoadMap, start: Str) {
+  require guide.is_for(roads)
+  claim match guide.time_from(start) {
+    some(minutes) => roads.is_quickest_time(start, guide.destination, minutes)
+    none => not roads.has_route(start, guide.destination)
+  }
+
+  prove every route: Route {
+    if roads.is_route(start, guide.destination, route.ways) {
+      guide.time_from(start) is some(time) and time <= route.ways.sum(way => way.minutes)
+    }
+  } by {
+    no_route_is_quicker(guide, start, route.ways)
+  }
+
+  if guide.time_from(start) is some(time) {
+    route = Route { ways: route_in_time(guide, start) }
+    prove roads.time_along(start, guide.destination, route) == time
+  }
+}
+
+// This is `quickest_route` for proofs, which can't rely on a loop to end.
+spec fn route_in_time(guide: Guide, start: Str) -> [Way] {
+  require guide.time_from(start) is not none
+  claim guide.is_route(start, result)
+  claim guide.time_from(start) == result.sum(way => way.minutes)
+  decreases guide.time_from(start) else 0
+
+  if start == guide.destination { return [] }
+  way = guide.ways.first_where(way => way.from == start and guide.is_quickest(way)) else never
+  [way] + route_in_time(guide, way.to)
 }

@@ -156,8 +156,7 @@ pub State is saved_state.Stored {
 
     are_scored_fairly = journeys.all_changes(before.journeys, (_, _, new_row) => {
       journey = opened(new_row else return true)
-      editions.get(journey.edition) is some(roads)
-        and journey.is_scored_by(journey.errand.guide(roads))
+      editions.get(journey.edition) is some(roads) and journey.is_scored_on(roads)
     })
 
     checks.guard_rule("a journey is scored on the map that it began on", are_scored_fairly)
