@@ -96,6 +96,8 @@ pub spec fn RoadMap.has_route(self, from: Str, to: Str) -> Bool {
 
 // Whether some route takes this long, and none takes less.
 pub spec fn RoadMap.is_quickest_time(self, from: Str, to: Str, minutes: Int) -> Bool {
+  opaque
+
   (any route: Route { @time_along(from, to, route) == minutes }) and every route: Route {
     if @time_along(from, to, route) is some(time) { minutes <= time }
   }

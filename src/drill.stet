@@ -16,7 +16,7 @@ export mutation start(user: User, edit db: State, edit tx: Tx) -> Text {
   roads = db.road_map()
   errand = take_assignment(edit db, user, roads) else plan(db, user, roads, tx.now)
   edition = save_edition(edit db, roads)
-  begun = journey.begin(errand, errand.guide(roads), edition, tx.now)
+  begun = journey.begin(errand, db.edition(edition), edition, tx.now)
     else panic("only an errand that has a route is chosen")
   id = tx.new_id()
   db.journeys.insert(id, Private(tx.user_id, begun))
@@ -57,7 +57,7 @@ export mutation turn(user: User, edit db: State, id: Text, turns_seen: Int, lane
     fail calls.invalid("You've already left that junction. Choose again from where you are now.")
   }
 
-  driven.take_turn(driven.errand.guide(db.roads_of(driven)), lane_id)
+  driven.take_turn(db.roads_of(driven), lane_id)
   db.journeys.put(id, Private(user.id, driven))
 }
 

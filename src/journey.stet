@@ -1,6 +1,8 @@
 // One journey, from its start through each turn to its end.
+part journey_lemmas
+
 import calls
-import ../share/road_map { RoadMap, Way }
+import ../share/road_map { RoadMap, Route, Way }
 import ./routing { Guide }
 import ./scoring
 
@@ -38,18 +40,19 @@ pub fn Errand.has_route(self, roads: RoadMap) -> Bool {
 }
 
 // Returns none if the errand has no route, or goes nowhere.
-pub fn begin(errand: Errand, guide: Guide, edition: Int, now: Moment) -> Journey? {
-  require guide.destination == errand.destination
+pub fn begin(errand: Errand, roads: RoadMap, edition: Int, now: Moment) -> Journey? {
   claim (result is not none)
-    == (errand.start != errand.destination and guide.time_from(errand.start) is not none)
+    == (errand.start != errand.destination and roads.has_route(errand.start, errand.destination))
   claim if result is some(journey) {
-    journey.is_scored_by(guide)
+    journey.agrees_with(roads)
       and journey.status() is :under_way
       and journey.turns.is_empty()
       and (journey.errand, journey.edition, journey.began) == (errand, edition, now)
   }
 
   if errand.start == errand.destination { return none }
+  guide = errand.guide(roads)
+  proof routing.times_are_the_maps(guide, roads, errand.start)
   Journey { errand, edition, quickest: try guide.time_from(errand.start), began: now }
 }
 
@@ -84,12 +87,17 @@ pub fn Journey.check_is_under_way(self) {
   if @status() is not :under_way { fail calls.invalid("This journey has already ended.") }
 }
 
+// Whether this is an open lane from where she is, after which she could still arrive.
+pub spec fn Journey.may_take(self, way: Way, roads: RoadMap) -> Bool {
+  roads.allows(way) and way.from == @position() and roads.has_route(way.to, @errand.destination)
+}
+
 // She may take any turn that's offered, however bad it is.
-pub fn Journey.take_turn(edit self, guide: Guide, lane_id: Str) {
+pub fn Journey.take_turn(edit self, roads: RoadMap, lane_id: Str) {
   claim succeeds
     == (old @status() is :under_way
-      and any way in scoring.choices(guide, old @position()) { way.lane == lane_id })
-  claim if succeeds and old @is_scored_by(guide) { @is_scored_by(guide) }
+      and any way: Way { (old self).may_take(way, roads) and way.lane == lane_id })
+  claim if old @agrees_with(roads) { @agrees_with(roads) }
 
   // The lane that she chose is added as one turn, and nothing else changes.
   claim if succeeds {
@@ -102,11 +110,15 @@ pub fn Journey.take_turn(edit self, guide: Guide, lane_id: Str) {
   claim if fails { identical(self, old self) }
 
   @check_is_under_way()
+  guide = @errand.guide(roads)
   choices = scoring.choices(guide, @position())
+  proof offers_what_the_map_allows(self, guide, roads)
   way = choices.first_where(way => way.lane == lane_id)
     else fail calls.invalid("You can't take that lane from here.")
   had_choice = choices.any(other => other.lane != lane_id)
   @turns.push(Turn { way, lost: scoring.time_lost(guide, way), had_choice })
+  proof guide_scores_as_the_map_does(old self, guide, roads)
+  proof guide_scores_as_the_map_does(self, guide, roads)
 }
 
 // Whether this is `earlier`, which hadn't ended, with nothing changed but how it goes on.
@@ -130,80 +142,51 @@ pub fn Journey.is_scored_by(self, guide: Guide) -> Bool {
     and guide.time_from(@errand.start) == @quickest
 }
 
-// The store's rules hold every saved journey to this, with the copy of the map that it began on.
-pub fn Journey.is_scored_on(self, roads: RoadMap) -> Bool { @is_scored_by(@errand.guide(roads)) }
-
 fn is_fair(turn: Turn, from: Str, guide: Guide) -> Bool {
+  (some(best), some(onward)) =
+    (guide.time_from(from), guide.time_from(turn.way.to)) else return false
   turn.way.from == from
     and from != guide.destination
     and guide.ways.has(turn.way)
-    and guide.time_from(turn.way.to) is not none
-    and turn.lost == scoring.time_lost(guide, turn.way)
+    and i128(best) + turn.lost == i128(onward) + turn.way.minutes
     and turn.had_choice == guide.ways.any(other => {
       other.from == from and other.lane != turn.way.lane and guide.time_from(other.to) is not none
     })
 }
 
-// The brief's rules, for the figures that a driver is shown when she arrives.
-pub proof fn arrival_is_scored_fairly(journey: Journey, guide: Guide, other_route: [Way]) {
-  require journey.is_scored_by(guide) and journey.status() is :arrived
-  claim journey.minutes() == journey.quickest + journey.lost()
-  claim (journey.credit() == scoring.full_credit) == (journey.minutes() == journey.quickest)
-  claim if guide.is_route(journey.errand.start, other_route) {
-    journey.quickest <= other_route.sum(way => way.minutes)
-  }
+// The store holds every saved journey to this, with the copy of the map that it began on.
+pub fn Journey.is_scored_on(self, roads: RoadMap) -> Bool {
+  claim result == @agrees_with(roads)
 
-  scoring.costs_add_up(guide, journey.errand.start, journey.turns.map(turn => turn.way))
-  if guide.is_route(journey.errand.start, other_route) {
-    routing.no_route_is_quicker(guide, journey.errand.start, other_route)
-  }
+  guide = @errand.guide(roads)
+  proof guide_scores_as_the_map_does(self, guide, roads)
+  @is_scored_by(guide)
 }
 
-// The next two say what `is_scored_on` means by the map's lanes alone. They name none of the code
-// that finds routes or works out costs, so a mistake there can't change them.
-pub proof fn journey_follows_the_map(journey: Journey, roads: RoadMap) {
-  require journey.is_scored_on(roads)
-  claim roads.is_quickest_time(journey.errand.start, journey.errand.destination, journey.quickest)
-  claim roads.is_route(journey.errand.start, journey.position(), journey.turns.map(it => it.way))
-  claim roads.has_route(journey.position(), journey.errand.destination)
+// The brief's rules, by the map's lanes alone. This names none of the code that finds routes or
+// works out costs, so a mistake there can't change it.
+pub spec fn Journey.agrees_with(self, roads: RoadMap) -> Bool {
+  opaque
 
-  guide = journey.errand.guide(roads)
-  routing.times_are_the_maps(guide, roads, journey.errand.start)
-  routing.times_are_the_maps(guide, roads, journey.position())
+  @errand.start != @errand.destination
+    and roads.is_quickest_time(@errand.start, @errand.destination, @quickest)
+    and every i in 0..@turns.size {
+      @turns[i].way.from == @position_after(i) and @turns[i].agrees_with(roads, @errand.destination)
+    }
 }
 
-pub proof fn turn_is_scored_by_the_map(journey: Journey, roads: RoadMap, turn: Turn) {
-  require journey.is_scored_on(roads) and journey.turns.has(turn)
+spec fn Turn.agrees_with(self, roads: RoadMap, destination: Str) -> Bool {
+  opaque
 
-  spec (way, destination) = (turn.way, journey.errand.destination)
-  claim turn.lost >= 0
-  claim any best: Int {
-    roads.is_quickest_time(way.from, destination, best)
-      and roads.is_quickest_time(way.to, destination, best + turn.lost - way.minutes)
-  }
-
-  claim turn.had_choice == any other: Way { is_alternative(roads, other, way, destination) }
-
-  guide = journey.errand.guide(roads)
-  routing.times_are_the_maps(guide, roads, way.from)
-  routing.times_are_the_maps(guide, roads, way.to)
-  prove every other: Way {
-    is_alternative(roads, other, way, destination)
-      == (guide.ways.has(other)
-        and other.from == way.from
-        and other.lane != way.lane
-        and guide.time_from(other.to) is not none)
-  } by {
-    routing.times_are_the_maps(guide, roads, other.to)
-  }
-
-  if guide.ways.first_where(
-    other => other.from == way.from
-      and other.lane != way.lane
-      and guide.time_from(other.to) is not none
-  ) is some(other) {
-    prove is_alternative(roads, other, way, destination)
-  }
+  roads.allows(@way)
+    and @way.from != destination
+    and (any best: Int {
+      roads.is_quickest_time(@way.from, destination, best) and any onward: Int {
+        roads.is_quickest_time(@way.to, destination, onward)
+          and best + @lost == @way.minutes + onward
+      }
+    })
+    and @had_choice == any other: Way { is_alternative(roads, other, @way, destination) }
 }
 
 // Whether she could have taken `other` in place of `way`, and still arrived.
@@ -212,4 +195,30 @@ spec fn is_alternative(roads: RoadMap, other: Way, way: Way, destination: Str) -
     and other.from == way.from
     and other.lane != way.lane
     and roads.has_route(other.to, destination)
+}
+
+// The brief's rules, for the figures that a driver is shown when she arrives.
+pub proof fn arrival_is_scored_fairly(journey: Journey, roads: RoadMap, other_route: [Way]) {
+  require journey.agrees_with(roads) and journey.status() is :arrived
+  claim journey.minutes() == journey.quickest + journey.lost()
+  claim (journey.credit() == scoring.full_credit) == (journey.minutes() == journey.quickest)
+  claim if roads.is_route(journey.errand.start, journey.errand.destination, other_route) {
+    journey.quickest <= other_route.sum(way => way.minutes)
+  }
+
+  Errand { start, destination, .. } = journey.errand
+  time_left(journey, roads, journey.turns.size)
+  prove roads.time_along(destination, destination, Route { ways: [] }) == 0
+  prove if roads.time_along(start, destination, Route { ways: other_route }) is some(time) {
+    journey.quickest <= time
+  }
+}
+
+// However she has wandered, she has driven along open lanes and can still arrive.
+pub proof fn she_is_never_stranded(journey: Journey, roads: RoadMap) {
+  require journey.agrees_with(roads)
+  claim roads.is_route(journey.errand.start, journey.position(), journey.turns.map(it => it.way))
+  claim roads.has_route(journey.position(), journey.errand.destination)
+
+  time_left(journey, roads, journey.turns.size)
 }

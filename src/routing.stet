@@ -95,9 +95,9 @@ pub spec fn Guide.is_for(self, roads: RoadMap) -> Bool {
 // A guide's times are its map's, and it has one from just those junctions that have a route.
 pub proof fn times_are_the_maps(guide: Guide, roads: RoadMap, start: Str) {
   require guide.is_for(roads)
-  claim match guide.time_from(start) {
-    some(minutes) => roads.is_quickest_time(start, guide.destination, minutes)
-    none => not roads.has_route(start, guide.destination)
+  claim roads.has_route(start, guide.destination) == (guide.time_from(start) is not none)
+  claim every minutes: Int {
+    roads.is_quickest_time(start, guide.destination, minutes) == (guide.time_from(start) == minutes)
   }
 
   prove every route: Route {

@@ -71,9 +71,11 @@ pub fn State.road_map(self) -> RoadMap {
   RoadMap { junctions: @junctions.all().to_map(), lanes: @lanes.all().to_map() }
 }
 
-pub fn State.roads_of(self, journey: Journey) -> RoadMap {
-  @editions.get(journey.edition) else panic("a journey's edition is saved with it")
+pub fn State.edition(self, number: Int) -> RoadMap {
+  @editions.get(number) else panic("a journey's edition is saved with it")
 }
+
+pub fn State.roads_of(self, journey: Journey) -> RoadMap { @edition(journey.edition) }
 
 pub const database = saved_state.Database<State>.new()
 
@@ -135,11 +137,16 @@ pub State is saved_state.Stored {
 
     kept_history = tx.keeps_rule("what a journey has done is never changed", only_go_on)
     proved require kept_history
+
+    // `invariants` would refuse a journey that's scored wrongly. This says that it never has to.
+    if not tx.skips_proof {
+      proved require if before.scores_every_journey() { after.scores_every_journey() }
+    }
   }
 
   // These are true of all the rows, and a new release tests them on the rows that it starts with.
   fn invariants(before: State, after: State, edit checks: saved_state.Checks) {
-    State { junctions, lanes, editions, journeys, .. } = after
+    State { junctions, lanes, journeys, .. } = after
 
     ends_exist = lanes.all_new_values(
       before.lanes,
@@ -155,12 +162,49 @@ pub State is saved_state.Stored {
     checks.guard_rule("a junction's lanes are removed with it", no_lanes_left)
 
     are_scored_fairly = journeys.all_changes(before.journeys, (_, _, new_row) => {
-      journey = opened(new_row else return true)
-      editions.get(journey.edition) is some(roads) and journey.is_scored_on(roads)
+      after.is_scored_fairly(opened(new_row else return true))
     })
 
     checks.guard_rule("a journey is scored on the map that it began on", are_scored_fairly)
+
+    // The proof of that rule builds on this, for the rows that a release starts with.
+    checks.guard_rule(
+      "every saved journey is scored fairly",
+      before.journeys.size() > 0 or after.has_only_fair_scores(),
+    )
+    proved require if before.scores_every_journey() and checks.have_passed() {
+      after.scores_every_journey()
+    }
   }
+}
+
+// Whether each saved journey agrees with the copy of the map that it began on.
+spec fn State.scores_every_journey(self) -> Bool {
+  every id: Text {
+    if @journeys.row(id) is some(row) { @agrees_with(opened(row)) }
+  }
+}
+
+pub spec fn State.agrees_with(self, journey: Journey) -> Bool {
+  @editions.row(journey.edition) is some(roads) and journey.agrees_with(roads)
+}
+
+pub proof fn new_state_scores_every_journey() { claim State {}.scores_every_journey() }
+
+fn State.is_scored_fairly(self, journey: Journey) -> Bool {
+  claim result == @agrees_with(journey)
+
+  @editions.get(journey.edition) is some(roads) and journey.is_scored_on(roads)
+}
+
+fn State.has_only_fair_scores(self) -> Bool {
+  claim if result { @scores_every_journey() }
+
+  for row in @journeys.all().values() {
+    if not @is_scored_fairly(opened(row)) { return false }
+  }
+
+  true
 }
 
 // This lets the rules look inside any journey. It's private, so no query can call it.
