@@ -3,9 +3,9 @@ import calls
 import random
 import server/backend { Tx, User }
 import server/private_rows { Private }
-import ../share/road_map { RoadMap }
+import ../share/road_map { RoadMap, Way }
 import ./access
-import ./journey { Errand }
+import ./journey { Errand, Journey }
 import ./planner
 import ./state { State }
 
@@ -51,6 +51,25 @@ fn save_edition(edit db: State, roads: RoadMap) -> Int {
 // `turns_seen` is how many turns her screen had shown. If another screen has taken one since, she
 // chose this for a junction that she has left, even if the same lane leads from where she is now.
 export mutation turn(user: User, edit db: State, id: Text, turns_seen: Int, lane_id: Text) {
+  // The lane that she chose is saved as the next turn of that journey, and of no other.
+  claim if succeeds {
+    (old db).journey(id) is some(was)
+      and db.journey(id) is some(now)
+      and was.turns.size == turns_seen
+      and now.turns.size == turns_seen + 1
+      and now.turns[turns_seen].way.lane == lane_id
+      and db.journeys.differs_only_at((old db).journeys, id)
+  }
+
+  // She may take any turn that's on offer, and no other.
+  claim succeeds
+    == ((old db).journeys.row(id)?.owner == user.id
+      and (old db).journey(id) is some(was)
+      and was.status() is :under_way
+      and was.turns.size == turns_seen
+      and (old db).editions.row(was.edition) is some(roads)
+      and any way: Way { was.may_take(way, roads) and way.lane == lane_id })
+
   var driven = access.journey_to_drive(db, user, id)
   driven.check_is_under_way()
   if turns_seen != driven.turns.size {
@@ -62,6 +81,15 @@ export mutation turn(user: User, edit db: State, id: Text, turns_seen: Int, lane
 }
 
 export mutation give_up(user: User, edit db: State, id: Text) {
+  claim succeeds
+    == ((old db).journeys.row(id)?.owner == user.id
+      and (old db).journey(id)?.status() == :under_way)
+
+  // Her turns stay as they were, so they still count.
+  claim if succeeds {
+    (old db).journey(id) is some(was) and db.journey(id) == Journey { ..was, has_given_up: true }
+  }
+
   var driven = access.journey_to_drive(db, user, id)
   driven.check_is_under_way()
   driven.has_given_up = true

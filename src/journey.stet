@@ -66,6 +66,9 @@ fn Journey.position_after(self, count: Size) -> Str {
 pub fn Journey.position(self) -> Str { @position_after(@turns.size) }
 
 pub fn Journey.status(self) -> Status {
+  claim (result is :arrived) == (@position() == @errand.destination)
+  claim (result is :under_way) == (@position() != @errand.destination and not @has_given_up)
+
   if @position() == @errand.destination { return :arrived }
   if @has_given_up { :given_up } else { :under_way }
 }

@@ -55,7 +55,7 @@ export mutation remove(_: Staff, edit db: State, seen: Seen<Removal>) {
   saved = db.junctions.get(id) else return
   lane_ids = db.lanes.all_with_key(it => it.end, id).keys()
   seen.check_unchanged(Removal { id, name: saved.details.name, lane_count: lane_ids.size })
-  for lane_id in lane_ids { db.lanes.remove(lane_id) }
+  remove_lanes(edit db, lane_ids)
   for driver_id, assignment in db.assignments.all().to_map() {
     if assignment.start == id or assignment.destination == id { db.assignments.remove(driver_id) }
   }
@@ -69,6 +69,14 @@ pub data MapSize { junction_count: Int, lane_count: Int }
 export mutation remove_all(_: Staff, edit db: State, seen: Seen<MapSize>) {
   seen.check_unchanged(MapSize { junction_count: db.junctions.size(), lane_count: db.lanes.size() })
   for driver_id in db.assignments.all().keys() { db.assignments.remove(driver_id) }
-  for lane_id in db.lanes.all().keys() { db.lanes.remove(lane_id) }
+  remove_lanes(edit db, db.lanes.all().keys())
   for id in db.junctions.all().keys() { db.junctions.remove(id) }
+}
+
+fn remove_lanes(edit db: State, ids: [Text]) {
+  claim every id: Text {
+    db.lanes.row(id) == if ids.has(id) { none } else { (old db).lanes.row(id) }
+  }
+
+  for id in ids { db.lanes.remove(id) }
 }

@@ -76,6 +76,8 @@ export mutation load(_: Staff, edit db: State, edit tx: Tx) {
 
   var ids = Map<Spot, Text>()
   for spot in Spot.all {
+    invariant every _, id in ids { db.junctions.row(id) is not none }
+
     ids[spot] = tx.new_id()
     db.junctions.insert(ids[spot], spot.junction())
   }

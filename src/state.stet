@@ -77,6 +77,9 @@ pub fn State.edition(self, number: Int) -> RoadMap {
 
 pub fn State.roads_of(self, journey: Journey) -> RoadMap { @edition(journey.edition) }
 
+// This is for claims. Code gets a journey from access.stet.
+pub spec fn State.journey(self, id: Str) -> Journey? { opened(try @journeys.row(id)) }
+
 pub const database = saved_state.Database<State>.new()
 
 // Users sign in with an email address that they've shown is theirs. Their session is in a cookie.
@@ -111,7 +114,9 @@ pub State is saved_state.Stored {
       driver_id == tx.user_id and assignment is none
     })
 
-    tx.guard_rule("only an owner sets a driver's journey", only_takes_own or is_owner)
+    kept_assignments =
+      tx.keeps_rule("only an owner sets a driver's journey", only_takes_own or is_owner)
+    proved require kept_assignments
 
     are_editions_fixed = editions.all_old_rows(before.editions, _ => false)
     kept_editions = tx.keeps_rule("a saved copy of the map never changes", are_editions_fixed)
@@ -129,6 +134,15 @@ pub State is saved_state.Stored {
 
     kept_beginnings = tx.keeps_rule("a journey begins on the map as it is", begin_on_current_map)
     proved require kept_beginnings
+
+    // One that has ended never starts again, so only a new one could be her second.
+    one_at_a_time = journeys.all_changes(before.journeys, (_, old_row, new_row) => {
+      (none, some(row)) = (old_row, new_row) else return true
+      journeys.count_by(it => it.under_way, row.owner) <= 1
+    })
+
+    kept_count = tx.keeps_rule("a driver has one journey under way at most", one_at_a_time)
+    proved require kept_count
 
     only_go_on = journeys.all_changes(before.journeys, (_, old_row, new_row) => {
       earlier = old_row else return true
@@ -153,13 +167,15 @@ pub State is saved_state.Stored {
       lane => (lane.from, lane.to),
       ((from, to)) => junctions.has(from) and junctions.has(to),
     )
-    checks.guard_rule("both ends of a lane are on the map", ends_exist)
+    kept_ends = checks.keeps_rule("both ends of a lane are on the map", ends_exist)
+    proved require kept_ends
 
     no_lanes_left = junctions.all_changes(before.junctions, (id, _, _) => {
       junctions.has(id) or lanes.count_by(it => it.end, id) == 0
     })
 
-    checks.guard_rule("a junction's lanes are removed with it", no_lanes_left)
+    kept_lanes = checks.keeps_rule("a junction's lanes are removed with it", no_lanes_left)
+    proved require kept_lanes
 
     are_scored_fairly = journeys.all_changes(before.journeys, (_, _, new_row) => {
       after.is_scored_fairly(opened(new_row else return true))

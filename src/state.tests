@@ -89,6 +89,16 @@ test "a journey begins on the map as it is" {
   expect may_begin == (edition == 2)
 }
 
+test "a driver has one journey under way at most" {
+  driver_id = each("ann", "bo")
+  may_begin = is_allowed(driver_id, db => {
+    db.editions.put(2, db.road_map())
+    db.journeys.put("next", Private(driver_id, Journey { ..to_the_mill(), edition: 2 }))
+  })
+
+  expect may_begin == (driver_id == "bo")
+}
+
 test "a journey is scored on the map that it began on" {
   expect may_save("ann", "ann's", "ann", to_the_mill([turn("slow", 5, 3)]))
   wrong = each(turn("slow", 9, 7), turn("slow", 5, 5), turn("slow", 5, 0), turn("no lane", 2, 0))
