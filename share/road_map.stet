@@ -106,3 +106,14 @@ pub spec fn RoadMap.is_quickest_time(self, from: Str, to: Str, minutes: Int) -> 
 pub spec fn RoadMap.time_along(self, from: Str, to: Str, route: Route) -> Int? {
   if @is_route(from, to, route.ways) { route.ways.sum(way => way.minutes) } else { none }
 }
+
+// Whether this is an open lane, and taking it adds just this many minutes to the best route on.
+pub spec fn RoadMap.loses(self, way: Way, destination: Str, lost: Int) -> Bool {
+  opaque
+
+  @allows(way) and any best: Int {
+    @is_quickest_time(way.from, destination, best) and any onward: Int {
+      @is_quickest_time(way.to, destination, onward) and best + lost == way.minutes + onward
+    }
+  }
+}

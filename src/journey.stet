@@ -178,17 +178,11 @@ pub spec fn Journey.agrees_with(self, roads: RoadMap) -> Bool {
     }
 }
 
-spec fn Turn.agrees_with(self, roads: RoadMap, destination: Str) -> Bool {
+pub spec fn Turn.agrees_with(self, roads: RoadMap, destination: Str) -> Bool {
   opaque
 
-  roads.allows(@way)
+  roads.loses(@way, destination, @lost)
     and @way.from != destination
-    and (any best: Int {
-      roads.is_quickest_time(@way.from, destination, best) and any onward: Int {
-        roads.is_quickest_time(@way.to, destination, onward)
-          and best + @lost == @way.minutes + onward
-      }
-    })
     and @had_choice == any other: Way { is_alternative(roads, other, @way, destination) }
 }
 

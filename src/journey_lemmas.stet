@@ -31,18 +31,12 @@ pub proof fn guide_scores_as_the_map_does(journey: Journey, guide: Guide, roads:
   }
 }
 
-proof fn guide_scores_a_turn_as_the_map_does(turn: Turn, guide: Guide, roads: RoadMap) {
+pub proof fn guide_scores_a_turn_as_the_map_does(turn: Turn, guide: Guide, roads: RoadMap) {
   require guide.is_for(roads)
   claim is_fair(turn, turn.way.from, guide) == turn.agrees_with(roads, guide.destination)
 
   (way, destination) = (turn.way, guide.destination)
-  routing.times_are_the_maps(guide, roads, way.from)
-  routing.times_are_the_maps(guide, roads, way.to)
-  if (guide.time_from(way.from), guide.time_from(way.to)) is (some(best), some(onward)) {
-    prove roads.is_quickest_time(way.from, destination, best)
-    prove roads.is_quickest_time(way.to, destination, onward)
-  }
-
+  routing.losses_are_the_maps(guide, roads, way, turn.lost)
   prove every other: Way {
     roads.has_route(other.to, destination) == (guide.time_from(other.to) is not none)
   } by {
@@ -68,4 +62,16 @@ pub proof fn offers_what_the_map_allows(journey: Journey, guide: Guide, roads: R
   } by {
     routing.times_are_the_maps(guide, roads, way.to)
   }
+}
+
+pub proof fn right_turns_keep_to_time(journey: Journey, guide: Guide, count: Size) {
+  require count <= journey.turns.size
+
+  spec done = journey.turns[..count]
+  claim if journey.is_scored_by(guide) and every turn in done { turn.lost <= 0 } {
+    guide.time_from(journey.position_after(count)) is some(left)
+      and done.map(turn => turn.way).sum(way => way.minutes) + left == journey.quickest
+  }
+
+  if count > 0 { right_turns_keep_to_time(journey, guide, count - 1) }
 }

@@ -42,15 +42,80 @@ pub data Review {
 pub type JourneyPage = driving(Drive) | ended(Review)
 
 export query one(user: User, db: State, id: Text) -> JourneyPage {
+  claim succeeds
+    == (db.journeys.row(id) is some(row)
+      and (row.owner == user.id
+        or (access.is_owner(user) and db.journey(id)?.status() != :under_way)))
+  claim if succeeds {
+    db.journey(id) is some(saved)
+      and if db.agrees_with(saved) {
+        db.editions.row(saved.edition) is some(roads) and match result {
+          :driving(now) => saved.status() is :under_way and now.offers_every_turn(saved, roads)
+          :ended(shown) => saved.status() is not :under_way and shown.is_true_to(saved, roads)
+        }
+      }
+  }
+
   saved = access.journey_to_see(db, user, id)
   if saved.journey.status() is not :under_way { return :ended(review(db, user, saved)) }
   if saved.driver_id != user.id { fail calls.forbidden("That journey is still under way.") }
   :driving(drive(saved.journey, db.roads_of(saved.journey)))
 }
 
+// Whether it shows where she has been, and just the turns that she may take, of which there's one
+// at least. It has no other lane.
+spec fn Drive.offers_every_turn(self, current: Journey, roads: RoadMap) -> Bool {
+  @driven == current.turns.map(turn => turn.way)
+    and (@start, @position, @destination)
+      == (current.errand.start, current.position(), current.errand.destination)
+    and not @choices.is_empty()
+    and (every way: Way { @choices.has(way) == current.may_take(way, roads) })
+    and every id, _ in @roads.lanes {
+      any way in @driven + @choices { way.lane == id }
+    }
+}
+
+// Whether it has the journey's own turns and figures, and all of its advice is right on this map.
+spec fn Review.is_true_to(self, ended: Journey, roads: RoadMap) -> Bool {
+  @roads == roads
+    and @errand == ended.errand
+    and (@minutes, @quickest, @lost, @credit)
+      == (ended.minutes(), ended.quickest, ended.lost(), ended.credit())
+    and roads.is_route(@errand.start, @errand.destination, @quickest_route)
+    and @quickest_route.sum(way => way.minutes) == @quickest
+    and follows_right_turns(@quickest_route, ended.turns)
+    and @turns.size == ended.turns.size
+    and every i, turn in ended.turns { @turns[i].is_true_to(turn, roads, ended.errand.destination) }
+}
+
+// A wrong turn comes with every turn that would have been right, and there's always one.
+spec fn ReviewedTurn.is_true_to(self, turn: Turn, roads: RoadMap, destination: Str) -> Bool {
+  @way == turn.way
+    and @lost == turn.lost
+    and @better.is_empty() == (@lost == 0)
+    and if @lost != 0 {
+      every way: Way {
+        @better.has(way) == (way.from == @way.from and roads.loses(way, destination, 0))
+      }
+    }
+}
+
+spec fn follows_right_turns(route: [Way], turns: [Turn]) -> Bool {
+  every i in 0..turns.size {
+    if every turn in turns[..i + 1] { turn.lost == 0 } { route.get(i) == turns[i].way }
+  }
+}
+
 fn drive(current: Journey, take roads: RoadMap) -> Drive {
+  claim if current.agrees_with(old roads) and current.status() is :under_way {
+    result.offers_every_turn(current, old roads)
+  }
+
+  guide = current.errand.guide(roads)
+  proof journey.offers_what_the_map_allows(current, guide, roads)
+  proof journey.guide_scores_as_the_map_does(current, guide, roads)
   driven = current.turns.map(turn => turn.way)
-  choices = scoring.choices(current.errand.guide(roads), current.position())
+  choices = scoring.choices(guide, current.position())
   in_sight = Set.of((driven + choices).map(way => way.lane))
   roads.lanes.retain((lane_id, _) => in_sight.has(lane_id))
   Errand { start, destination, .. } = current.errand
@@ -58,9 +123,15 @@ fn drive(current: Journey, take roads: RoadMap) -> Drive {
 }
 
 fn review(db: State, user: User, saved: SavedJourney) -> Review {
+  claim if db.agrees_with(saved.journey) {
+    db.editions.row(saved.journey.edition) is some(roads)
+      and result.is_true_to(saved.journey, roads)
+  }
+
   ended = saved.journey
   roads = db.roads_of(ended)
   guide = ended.errand.guide(roads)
+  proof journey.guide_scores_as_the_map_does(ended, guide, roads)
   Review {
     has_map_changed: roads.lanes != db.road_map().lanes,
     roads,
@@ -79,6 +150,19 @@ fn review(db: State, user: User, saved: SavedJourney) -> Review {
 }
 
 fn reviewed(turn: Turn, guide: Guide) -> ReviewedTurn {
+  claim every roads: RoadMap {
+    if guide.is_for(roads) and turn.agrees_with(roads, guide.destination) {
+      result.is_true_to(turn, roads, guide.destination)
+    }
+  } by {
+    journey.guide_scores_a_turn_as_the_map_does(turn, guide, roads)
+    prove every way: Way {
+      roads.loses(way, guide.destination, 0) == (guide.ways.has(way) and guide.is_quickest(way))
+    } by {
+      routing.losses_are_the_maps(guide, roads, way, 0)
+    }
+  }
+
   choices = scoring.choices(guide, turn.way.from)
   better = choices.filter(way => turn.lost > 0 and guide.is_quickest(way))
   ReviewedTurn { way: turn.way, lost: turn.lost, better }
@@ -87,7 +171,14 @@ fn reviewed(turn: Turn, guide: Guide) -> ReviewedTurn {
 // Of the routes that tie for quickest, this follows hers up to her first wrong turn, so that a
 // right turn never looks like a mistake.
 fn closest_quickest_route(ended: Journey, guide: Guide) -> List<Way> {
+  claim if ended.is_scored_by(guide) {
+    guide.is_route(ended.errand.start, result)
+      and result.sum(way => way.minutes) == ended.quickest
+      and follows_right_turns(result, ended.turns)
+  }
+
   right_count = ended.turns.find_where(turn => turn.lost > 0) else ended.turns.size
   shared = ended.turns[..right_count].map(turn => turn.way)
+  proof journey.right_turns_keep_to_time(ended, guide, right_count)
   shared + guide.quickest_route(shared.last()?.to else ended.errand.start)
 }

@@ -114,6 +114,22 @@ pub proof fn times_are_the_maps(guide: Guide, roads: RoadMap, start: Str) {
   }
 }
 
+pub proof fn losses_are_the_maps(guide: Guide, roads: RoadMap, way: Way, lost: Int) {
+  require guide.is_for(roads)
+  claim roads.loses(way, guide.destination, lost)
+    == (guide.ways.has(way)
+      and guide.time_from(way.from) is some(best)
+      and guide.time_from(way.to) is some(onward)
+      and best + lost == way.minutes + onward)
+
+  times_are_the_maps(guide, roads, way.from)
+  times_are_the_maps(guide, roads, way.to)
+  if (guide.time_from(way.from), guide.time_from(way.to)) is (some(best), some(onward)) {
+    prove roads.is_quickest_time(way.from, guide.destination, best)
+    prove roads.is_quickest_time(way.to, guide.destination, onward)
+  }
+}
+
 // This is `quickest_route` for proofs, which can't rely on a loop to end.
 spec fn route_in_time(guide: Guide, start: Str) -> [Way] {
   require guide.time_from(start) is not none
