@@ -53,15 +53,32 @@ pub fn Lane.ways(self, id: Str) -> List<Way> {
 
 pub fn RoadMap.ways(self) -> List<Way> {
   claim every way: Way { result.has(way) == @allows(way) }
+  claim are_distinct(result)
 
   var ways = List<Way>()
   for id, lane in @lanes {
     invariant every way: Way { ways.has(way) == (@allows(way) and not _rest.has(way.lane)) }
+    invariant are_distinct(ways)
 
     ways.append(lane.ways(id))
   }
 
   ways
+}
+
+pub spec fn are_distinct(ways: [Way]) -> Bool {
+  every i in 0..ways.size {
+    every j in 0..i { ways[i] != ways[j] }
+  }
+}
+
+pub proof fn two_or_more(ways: [Way], is_wanted: fn(Way) -> Bool) {
+  require are_distinct(ways)
+  claim (ways.count(is_wanted) > 1) == any a in ways {
+    any b in ways { a != b and is_wanted(a) and is_wanted(b) }
+  }
+
+  if ways.size > 0 { two_or_more(ways[..ways.size - 1], is_wanted) }
 }
 
 // Whether the map has this lane, with this time, and open in this direction.

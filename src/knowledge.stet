@@ -1,8 +1,8 @@
 // What a driver knows of each junction. It's worked out from her journeys, so it can't disagree
 // with them.
-import ../share/road_map { RoadMap }
+import ../share/road_map { RoadMap, Way }
 import ../share/standing { Standing }
-import ./journey { Journey }
+import ./journey { Journey, Turn }
 
 // The counts are of journeys. Passing a junction twice in one journey counts once.
 pub data Record {
@@ -28,6 +28,7 @@ fn Record.add(edit self, lost: Int, journey_number: Int) {
   // However well she knew it, one wrong turn brings it back, and one right turn isn't enough after.
   claim (@standing() is :missed) == (lost > 0)
   claim (@standing() is :known) == (lost <= 0 and old @streak >= 1)
+  claim @follows(old self, lost, journey_number)
 
   if lost > 0 {
     (@missed, @streak) = (@missed + 1, 0)
@@ -44,11 +45,25 @@ pub type Knowledge { records: Map<Text, Record> = Map() }  // by junction
 // Takes her journeys, oldest first. One that's under way doesn't count, or this would tell her how
 // it's going.
 pub fn Knowledge.new(journeys: [Journey]) -> Knowledge {
+  claim every junction: Text { result.of(junction).sums_up(journeys, junction) }
+
   var records = Map<Text, Record>()
   for i, journey in journeys {
+    invariant every id: Text { (records.get(id) else Record {}).sums_up(journeys[..i], id) }
+
     if journey.status() is :under_way { continue }
-    for junction, lost in lost_at_choices(journey) {
+    losses = lost_at_choices(journey)
+    for junction, lost in losses {
+      invariant every id: Text {
+        (records.get(id) else Record {}).sums_up(
+          journeys[..if losses.has(id) and not _rest.has(id) { i + 1 } else { i }],
+          id,
+        )
+      }
+
+      spec before = records.get(junction) else Record {}
       records.get_or_insert(junction, Record {}).add(lost, i + 1)
+      proof one_more_counts(before, records[junction], journeys[..i + 1], junction)
     }
   }
 
@@ -59,8 +74,20 @@ pub fn Knowledge.of(self, junction: Str) -> Record { @records.get(junction) else
 
 // The minutes that she lost at each junction where she had a choice.
 fn lost_at_choices(journey: Journey) -> Map<Text, Int> {
+  claim every id: Text {
+    result.has(id) == any turn in journey.turns { is_choice_at(turn, id) }
+  }
+
+  claim every id: Text { (result.get(id) else 0) == lost_at(journey.turns, id) }
+
   var lost = Map<Text, Int>()
-  for turn in journey.turns {
+  for i, turn in journey.turns {
+    invariant every id: Text {
+      lost.has(id) == any done in journey.turns[..i] { is_choice_at(done, id) }
+    }
+
+    invariant every id: Text { (lost.get(id) else 0) == lost_at(journey.turns[..i], id) }
+
     if turn.had_choice { lost.get_or_insert(turn.way.from, 0) += turn.lost }
   }
 
@@ -69,7 +96,96 @@ fn lost_at_choices(journey: Journey) -> Map<Text, Int> {
 
 // The junctions that have more than one way out. There's nothing to learn at the others.
 pub fn junctions_to_learn(roads: RoadMap) -> List<Text> {
+  claim every id: Text { result.has(id) == has_two_ways_out(roads, id) }
+
+  ways = roads.ways()
+  prove every id: Text {
+    (ways.count(it => it.from == id) > 1) == has_two_ways_out(roads, id)
+  } by {
+    road_map.two_or_more(ways, way => way.from == id)
+  }
+
   var ways_out = Map<Text, Int>()
-  for way in roads.ways() { ways_out.get_or_insert(way.from, 0) += 1 }
+  for i, way in ways {
+    invariant every id: Text {
+      (ways_out.get(id) else 0) == ways[..i].count(it => it.from == id)
+    }
+
+    ways_out.get_or_insert(way.from, 0) += 1
+  }
+
   ways_out.keys().filter(junction => ways_out[junction] > 1)
+}
+
+// ## What the claims above mean
+
+// Whether this is what her journeys say of that junction.
+pub spec fn Record.sums_up(self, journeys: [Journey], junction: Str) -> Bool {
+  losses = losses_at(journeys, junction)
+  @right == losses.count(lost => lost <= 0)
+    and @missed == losses.count(lost => lost > 0)
+    and @lost == losses.sum()
+    and @standing() == standing_from(losses)
+    and 0 <= @streak <= @right
+    and 0 <= @last_journey <= journeys.size
+    and (@last_journey == 0 or counts_for(journeys[@last_journey - 1], junction))
+    and every i in @last_journey..journeys.size { not counts_for(journeys[i], junction) }
+}
+
+// She knows a junction once she has got it right on her last two journeys through it.
+pub spec fn standing_from(losses: [Int]) -> Standing {
+  if losses.is_empty() { return :unseen }
+  if losses[losses.size - 1] > 0 { return :missed }
+  if losses.size >= 2 and losses[losses.size - 2] <= 0 { :known } else { :learning }
+}
+
+// What she lost there on each journey that counts, oldest first.
+pub spec fn losses_at(journeys: [Journey], junction: Str) -> [Int] {
+  journeys
+    .filter(journey => counts_for(journey, junction))
+    .map(journey => lost_at(journey.turns, junction))
+}
+
+spec fn counts_for(journey: Journey, junction: Str) -> Bool {
+  journey.status() is not :under_way and any turn in journey.turns { is_choice_at(turn, junction) }
+}
+
+spec fn lost_at(turns: [Turn], junction: Str) -> Int {
+  turns.sum(turn => if is_choice_at(turn, junction) { turn.lost } else { 0 })
+}
+
+spec fn is_choice_at(turn: Turn, junction: Str) -> Bool {
+  turn.had_choice and turn.way.from == junction
+}
+
+pub spec fn has_two_ways_out(roads: RoadMap, junction: Str) -> Bool {
+  any a: Way {
+    any b: Way {
+      a != b and roads.allows(a) and roads.allows(b) and a.from == junction and b.from == junction
+    }
+  }
+}
+
+spec fn Record.follows(self, before: Record, lost: Int, journey_number: Int) -> Bool {
+  @lost == before.lost + lost
+    and @last_journey == journey_number
+    and if lost > 0 {
+      @right == before.right and @missed == before.missed + 1 and @streak == 0
+    } else {
+      @right == before.right + 1 and @missed == before.missed and @streak == before.streak + 1
+    }
+}
+
+proof fn one_more_counts(before: Record, after: Record, journeys: [Journey], junction: Str) {
+  require journeys.size > 0
+
+  spec (earlier, last) = (journeys[..journeys.size - 1], journeys[journeys.size - 1])
+
+  require before.sums_up(earlier, junction) and counts_for(last, junction)
+  require after.follows(before, lost_at(last.turns, junction), journeys.size)
+
+  claim after.sums_up(journeys, junction)
+
+  prove losses_at(journeys, junction)
+    == losses_at(earlier, junction) + [lost_at(last.turns, junction)]
 }

@@ -1,5 +1,5 @@
 import ../share/road_map { Way }
-import ./journey { Errand, Turn }
+import ./journey { Errand }
 import ./routing { Sketch, sketched }
 
 // A journey that she gave up, after losing these minutes in turn at one junction.
