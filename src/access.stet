@@ -38,12 +38,28 @@ pub fn journey_to_drive(db: State, user: User, id: Str) -> Journey {
 
 // A driver's journeys, oldest first, or as many of them as the user may see.
 pub fn journeys_of(db: State, user: User, driver_id: Str) -> List<SavedJourney> {
-  var found = List<SavedJourney>()
-  for row in db.journeys.all_with_key(it => it.driver, driver_id) {
-    stored = row.value()
-    if open(user, stored) is some(journey) {
-      found.push(SavedJourney { id: row.key(), driver_id, journey })
+  spec may_see = user.id == driver_id or user.role >= Role.owner.rank()
+  claim every it in result {
+    may_see and db.journeys.row(it.id)?.owner == driver_id and db.journey(it.id) == it.journey
+  }
+
+  claim every id: Text {
+    if may_see and db.journeys.row(id)?.owner == driver_id {
+      any it in result { it.id == id }
     }
+  }
+
+  // Ids sort in the order that they were made.
+  claim every i in 1..result.size { result[i - 1].id < result[i].id }
+
+  ids = db.journeys.all_with_key(it => it.driver, driver_id).keys()
+  var found = List<SavedJourney>()
+  for i, id in ids {
+    invariant found.size == if may_see { i } else { 0 }
+    invariant every j, it in found { it.id == ids[j] and db.journey(it.id) == it.journey }
+
+    stored = db.journeys.get(id) else never
+    if open(user, stored) is some(journey) { found.push(SavedJourney { id, driver_id, journey }) }
   }
 
   found

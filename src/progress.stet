@@ -44,9 +44,30 @@ pub data Progress {
 const journeys_listed = 100
 const journeys_averaged = 10
 
-export query mine(user: User, db: State) -> Progress { progress_of(db, user, user.id) }
+export query mine(user: User, db: State) -> Progress {
+  claim succeeds and result.is_true_to(access.journeys_of(db, user, user.id))
+
+  progress_of(db, user, user.id)
+}
+
+// Whether each junction that has a choice of turns is listed, with what these journeys say of it.
+pub spec fn Progress.is_true_to(self, saved: [SavedJourney]) -> Bool {
+  ended = saved.filter(it => it.journey.status() is not :under_way).map(it => it.journey)
+  (every id: Text {
+    knowledge.has_two_ways_out(@roads, id) == any row in @junctions { row.id == id }
+  })
+    and every row in @junctions {
+      losses = knowledge.losses_at(ended, row.id)
+      row.standing == knowledge.standing_from(losses)
+        and row.right == losses.count(lost => lost <= 0)
+        and row.missed == losses.count(lost => lost > 0)
+        and row.lost == losses.sum()
+    }
+}
 
 pub fn progress_of(db: State, user: User, driver_id: Str) -> Progress {
+  claim result.is_true_to(access.journeys_of(db, user, driver_id))
+
   saved = access.journeys_of(db, user, driver_id)
   ended = saved.filter(it => it.journey.status() is not :under_way)
   journeys = ended.map(it => it.journey)

@@ -64,6 +64,13 @@ export query overview(staff: Staff) -> Team {
 }
 
 fn summary(db: State, user: User, id: Str, is_invited: Bool, junction_ids: [Text]) -> TeamDriver {
+  spec journeys = access.journeys_of(db, user, id)
+    .map(saved => saved.journey)
+    .filter(it => it.status() is not :under_way)
+  claim result.standings == junction_ids.map(
+    junction => knowledge.standing_from(knowledge.losses_at(journeys, junction))
+  )
+
   var ended = access.journeys_of(db, user, id).map(saved => saved.journey)
   ended.retain(journey => journey.status() is not :under_way)
   known = Knowledge(ended)
@@ -82,6 +89,10 @@ fn summary(db: State, user: User, id: Str, is_invited: Bool, junction_ids: [Text
 }
 
 export query driver(staff: Staff, db: State, id: Text) -> Progress {
+  claim if succeeds {
+    result.is_true_to(access.journeys_of(db, User.of_staff(staff), id))
+  }
+
   if not db.names.has(id) { fail calls.not_found("There's no such driver.") }
   progress.progress_of(db, User.of_staff(staff), id)
 }
