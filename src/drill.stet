@@ -11,6 +11,26 @@ import ./state { State }
 
 // Returns the id of her new journey, or of the one that she already has under way.
 export mutation start(user: User, edit db: State, edit tx: Tx) -> Text {
+  spec roads_now = (old db).road_map()
+  spec past = access.journeys_of(old db, user, user.id).map(saved => saved.journey)
+  spec assigned = (old db).assignments.row(user.id)
+  spec has_assignment = assigned is some(it) and roads_now.has_route(it.start, it.destination)
+
+  // A journey that the owner has set comes first, and any other is the one that she needs.
+  claim if succeeds and (old db).journey(result) is none {
+    db.journey(result) is some(begun)
+      and if has_assignment {
+        begun.errand == assigned?.errand()
+      } else {
+        planner.suits(begun.errand, roads_now, past)
+      }
+  }
+
+  // She is only refused if there's nothing to practice.
+  claim if fails {
+    not has_assignment and every id: Text { not planner.can_be_practiced(roads_now, id) }
+  }
+
   if access.journey_under_way(db, user) is some(id) { return id }
 
   roads = db.road_map()

@@ -9,6 +9,13 @@ import ./scoring
 // Why a journey was set. Most cases name the junction that it's meant to take her through.
 pub type Reason = missed(Text) | unseen(Text) | learning(Text) | refresher(Text) | set_by_owner
 
+pub spec fn Reason.focus(self) -> Text? {
+  match self {
+    :missed(id) | :unseen(id) | :learning(id) | :refresher(id) => id
+    :set_by_owner => none
+  }
+}
+
 pub data Errand { start: Text, destination: Text, reason: Reason }
 
 // `had_choice` is false if this was the only turn on offer, which says nothing of what she knows.

@@ -1,7 +1,9 @@
 // Chooses a driver's next journey. It first picks the junction that she most needs to practice, and
 // then a start and a destination whose quickest routes all go through it.
+part planner_lemmas
+
 import random { Rng }
-import ../share/road_map { RoadMap, Way }
+import ../share/road_map { RoadMap, Route, Way }
 import ../share/standing { Standing }
 import ./journey { Errand, Journey, Reason }
 import ./knowledge { Knowledge }
@@ -21,6 +23,11 @@ const journeys_to_remember = 12
 
 // Takes her journeys, oldest first. Returns none if the map has no choice of turns anywhere.
 pub fn plan(roads: RoadMap, past: [Journey], edit rng: Rng) -> Errand? {
+  claim if result is some(errand) { suits(errand, roads, past) }
+  claim if result is none {
+    every id: Text { not can_be_practiced(roads, id) }
+  }
+
   (ways, known) = (roads.ways(), Knowledge(past))
   recent = past[max(0, past.size - journeys_to_remember)..]
   var junctions = knowledge.junctions_to_learn(roads)
@@ -28,7 +35,9 @@ pub fn plan(roads: RoadMap, past: [Journey], edit rng: Rng) -> Errand? {
 
   // Among equals, the one that she has gone longest without comes first.
   junctions.sort_by(id => (-need(known.of(id).standing()), known.of(id).last_journey))
-  for focus in junctions {
+  for i, focus in junctions {
+    invariant every id in junctions[..i] { not can_be_practiced(roads, id) }
+
     var trips = trips_through(ways, focus, roads)
     rng.shuffle(edit trips)
     trip = trips.min_by(trip => trip.drawbacks(focus, known, recent)) else continue
@@ -73,20 +82,41 @@ fn Trip.drawbacks(self, focus: Str, known: Knowledge, recent: [Journey]) -> (Int
 
 // Trips on which she can't avoid `focus` without losing time, and has a choice of turns there.
 fn trips_through(ways: [Way], focus: Str, roads: RoadMap) -> List<Trip> {
+  proved require road_map.are_distinct(ways)
+    and every way: Way { ways.has(way) == roads.allows(way) }
+  claim every trip in result { makes_her_choose(roads, trip.start, trip.destination, focus) }
+
+  // The limits never leave her with no trip, however large the map is.
+  claim if can_be_practiced(roads, focus) { not result.is_empty() }
+
   to_focus = Guide(ways, focus)
   nearest_first =
     roads.junctions.keys().sorted_by(id => to_focus.time_from(id) else Int.max_value())
 
   var trips = List<Trip>(), tried = 0
-  for destination in nearest_first {
+  for i, destination in nearest_first {
+    invariant every trip in trips { makes_her_choose(roads, trip.start, trip.destination, focus) }
+    invariant if tried == 0 {
+      every id in nearest_first[..i] { not has_choice(roads, focus, id) }
+    } else {
+      not (roads.junctions.has(focus) and trips.is_empty())
+    }
+
     if tried == destinations_to_try { break }
     guide = Guide(copy ways, destination)
+    proof choices_are_the_maps(guide, roads, focus)
     if destination == focus or scoring.choices(guide, focus).size < 2 { continue }
 
     tried += 1
     detours = guide_avoiding(guide, focus)
     starts = nearest_first.filter(start => is_slower(detours, guide, start))
-    for start in starts[..min(starts.size, starts_to_try)] {
+    proof focus_is_a_start(guide, detours, focus)
+    prove if roads.junctions.has(focus) { starts.has(focus) }
+    for j, start in starts[..min(starts.size, starts_to_try)] {
+      invariant every trip in trips { makes_her_choose(roads, trip.start, trip.destination, focus) }
+      invariant trips.size >= j
+
+      proof detours_are_slower(guide, detours, roads, focus, start)
       trips.push(Trip { start, destination, route: guide.quickest_route(start) })
     }
   }
@@ -95,6 +125,8 @@ fn trips_through(ways: [Way], focus: Str, roads: RoadMap) -> List<Trip> {
 }
 
 fn guide_avoiding(guide: Guide, junction: Str) -> Guide {
+  claim avoids(result, guide, junction)
+
   Guide(guide.ways.filter(way => way.from != junction), guide.destination)
 }
 
@@ -104,13 +136,68 @@ fn is_slower(other: Guide, guide: Guide, start: Str) -> Bool {
   other.time_from(start) is not some(time) or time > quickest
 }
 
-// She can't earn full credit on such a trip without taking a turn at `focus`.
-pub proof fn focus_is_unavoidable(guide: Guide, focus: Str, start: Str, route: [Way]) {
-  require is_slower(guide_avoiding(guide, focus), guide, start)
-  require guide.is_route(start, route) and guide.time_from(start) == route.sum(way => way.minutes)
-  claim any way in route { way.from == focus }
+// ## What the claims above mean
 
-  if route.all(way => way.from != focus) {
-    routing.no_route_is_quicker(guide_avoiding(guide, focus), start, route)
+// Whether it takes her through the junction that it names, and passes over none that she needs
+// more.
+pub spec fn suits(errand: Errand, roads: RoadMap, past: [Journey]) -> Bool {
+  opaque
+
+  errand.reason.focus() is some(focus)
+    and errand.reason == reason_for(standing_of(past, focus), focus)
+    and makes_her_choose(roads, errand.start, errand.destination, focus)
+    and every id: Text {
+      if can_be_practiced(roads, id) {
+        need(standing_of(past, focus)) >= need(standing_of(past, id))
+      }
+    }
+}
+
+// The brief's promise, which a mistake in `need` or `reason_for` would break.
+pub proof fn a_miss_is_revisited(errand: Errand, roads: RoadMap, past: [Journey], missed: Text) {
+  require suits(errand, roads, past)
+  require standing_of(past, missed) is :missed and can_be_practiced(roads, missed)
+  claim errand.reason is :missed(focus)
+    and standing_of(past, focus) is :missed
+    and makes_her_choose(roads, errand.start, errand.destination, focus)
+}
+
+spec fn standing_of(past: [Journey], junction: Str) -> Standing {
+  knowledge.standing_from(knowledge.losses_at(past, junction))
+}
+
+// Whether some journey would give her a choice of turns there.
+pub spec fn can_be_practiced(roads: RoadMap, junction: Str) -> Bool {
+  roads.junctions.has(junction)
+    and any destination, _ in roads.junctions { has_choice(roads, junction, destination) }
+}
+
+// Whether two lanes lead on from the junction, by either of which she could still arrive.
+spec fn has_choice(roads: RoadMap, junction: Str, destination: Str) -> Bool {
+  junction != destination and any a: Way {
+    any b: Way {
+      a.lane != b.lane
+        and leads_on(roads, a, junction, destination)
+        and leads_on(roads, b, junction, destination)
+    }
   }
+}
+
+spec fn leads_on(roads: RoadMap, way: Way, junction: Str, destination: Str) -> Bool {
+  roads.allows(way) and way.from == junction and roads.has_route(way.to, destination)
+}
+
+// Whether the journey can be driven, and every quickest route has a choice of turns at `focus`.
+spec fn makes_her_choose(roads: RoadMap, start: Str, destination: Str, focus: Str) -> Bool {
+  opaque
+
+  start != destination
+    and roads.has_route(start, destination)
+    and has_choice(roads, focus, destination)
+    and every route: Route {
+      if roads.time_along(start, destination, route) is some(time)
+          and roads.is_quickest_time(start, destination, time) {
+        any way in route.ways { way.from == focus }
+      }
+    }
 }
