@@ -14,7 +14,8 @@ import ./scoring
 const fewest_turns = 3
 const most_turns = 6
 
-// Only the nearest few are tried, which keeps journeys local and a large map quick to plan on.
+// Only the nearest few are tried, which keeps journeys local and a large map quick to plan on. If
+// none of those makes a good trip, the search goes on until one does.
 const destinations_to_try = 12
 const starts_to_try = 8
 
@@ -38,7 +39,7 @@ pub fn plan(roads: RoadMap, past: [Journey], edit rng: Rng) -> Errand? {
   for i, focus in junctions {
     invariant every id in junctions[..i] { not can_be_practiced(roads, id) }
 
-    var trips = trips_through(ways, focus, roads)
+    var trips = trips_through(ways, focus, roads, recent)
     rng.shuffle(edit trips)
     trip = trips.min_by(trip => trip.drawbacks(focus, known, recent)) else continue
     reason = reason_for(known.of(focus).standing(), focus)
@@ -66,22 +67,27 @@ fn reason_for(standing: Standing, focus: Str) -> Reason {
 // `route` is one of its quickest.
 data Trip { start: Text, destination: Text, route: List<Way> }
 
+fn Trip.last_driven(self, recent: [Journey]) -> Int? {
+  recent.find_last_where(it => it.errand.start == @start and it.errand.destination == @destination)
+}
+
+// How many turns too short or too long it is.
+fn Trip.turns_off(self) -> Int {
+  max(0, max(fewest_turns - @route.size, @route.size - most_turns))
+}
+
 // The trip with the least of these is chosen, and the earlier ones matter more.
 fn Trip.drawbacks(self, focus: Str, known: Knowledge, recent: [Journey]) -> (Int, Int, Bool, Int) {
-  last_driven = recent.find_last_where(it => {
-    it.errand.start == @start and it.errand.destination == @destination
-  })
-
   (
-    last_driven else -1,
-    max(0, max(fewest_turns - @route.size, @route.size - most_turns)),
+    @last_driven(recent) else -1,
+    @turns_off(),
     @start == focus,
     -@route.sum(way => need(known.of(way.from).standing())),
   )
 }
 
 // Trips on which she can't avoid `focus` without losing time, and has a choice of turns there.
-fn trips_through(ways: [Way], focus: Str, roads: RoadMap) -> List<Trip> {
+fn trips_through(ways: [Way], focus: Str, roads: RoadMap, recent: [Journey]) -> List<Trip> {
   proved require road_map.are_distinct(ways)
     and every way: Way { ways.has(way) == roads.allows(way) }
   claim every trip in result { makes_her_choose(roads, trip.start, trip.destination, focus) }
@@ -93,7 +99,7 @@ fn trips_through(ways: [Way], focus: Str, roads: RoadMap) -> List<Trip> {
   nearest_first =
     roads.junctions.keys().sorted_by(id => to_focus.time_from(id) else Int.max_value())
 
-  var trips = List<Trip>(), tried = 0
+  var trips = List<Trip>(), tried = 0, has_good_trip = false
   for i, destination in nearest_first {
     invariant every trip in trips { makes_her_choose(roads, trip.start, trip.destination, focus) }
     invariant if tried == 0 {
@@ -102,7 +108,7 @@ fn trips_through(ways: [Way], focus: Str, roads: RoadMap) -> List<Trip> {
       not (roads.junctions.has(focus) and trips.is_empty())
     }
 
-    if tried == destinations_to_try { break }
+    if tried >= destinations_to_try and has_good_trip { break }
     guide = Guide(copy ways, destination)
     proof choices_are_the_maps(guide, roads, focus)
     if destination == focus or scoring.choices(guide, focus).size < 2 { continue }
@@ -112,12 +118,15 @@ fn trips_through(ways: [Way], focus: Str, roads: RoadMap) -> List<Trip> {
     starts = nearest_first.filter(start => is_slower(detours, guide, start))
     proof focus_is_a_start(guide, detours, focus)
     prove if roads.junctions.has(focus) { starts.has(focus) }
-    for j, start in starts[..min(starts.size, starts_to_try)] {
+    for j, start in starts {
       invariant every trip in trips { makes_her_choose(roads, trip.start, trip.destination, focus) }
       invariant trips.size >= j
 
+      if j >= starts_to_try and has_good_trip { break }
       proof detours_are_slower(guide, detours, roads, focus, start)
-      trips.push(Trip { start, destination, route: guide.quickest_route(start) })
+      trip = Trip { start, destination, route: guide.quickest_route(start) }
+      if trip.last_driven(recent) is none and trip.turns_off() == 0 { has_good_trip = true }
+      trips.push(trip)
     }
   }
 

@@ -1,5 +1,6 @@
 import ./knowledge { turns_at }
 import ./routing { quickest_by_search, Sketch, sketched, Spot }
+import ./town { all_quickest, links, number, Quickest, town, town_size }
 
 fn planned(sketches: [Sketch], past: [Journey], seed: Int = 0) -> Errand? {
   var rng = random.new(seed)
@@ -60,6 +61,64 @@ test "a junction that she keeps missing is met on a new journey each time" {
 
   expect pairs.size == 8
 }
+
+// ## On maps where the planner's limits apply
+
+// Every start and destination whose quickest routes all give her a choice of turns at `focus`.
+fn all_trips_through(roads: RoadMap, focus: Int) -> Map<(Int, Int), Quickest> {
+  (ways_out, others) =
+    (links(roads).filter(it => it.0 == focus), links(roads).filter(it => it.0 != focus))
+  (best, around) = (all_quickest(ways_out + others), all_quickest(others))
+  var trips = Map<(Int, Int), Quickest>()
+  for goal in 0..town_size {
+    if goal == focus or ways_out.count(it => best[it.1][goal] is not none) < 2 { continue }
+    for start in 0..town_size {
+      quickest = best[start][goal] else continue
+      if around[start][goal]?.minutes != quickest.minutes { trips[(start, goal)] = quickest }
+    }
+  }
+
+  trips
+}
+
+// She misses the same junction on each of 14 journeys, which is more than the planner remembers.
+fn keep_missing(roads: RoadMap, focus: Int) {
+  trips = all_trips_through(roads, focus)
+  var past: List<Journey> = [turns_at("{focus}", [1])]
+  var driven = List<(Int, Int)>()
+  var rng = random.new(focus)
+  for _ in 0..14 {
+    errand = plan(roads, past, edit rng) else never
+    expect (errand.reason == :missed("{focus}")) == not trips.is_empty()
+    if trips.is_empty() { return }
+
+    chosen = (number(errand.start), number(errand.destination))
+    expect trips.has(chosen)
+    last_twelve = driven[max(0, driven.size - 12)..]
+    if trips.any((ends, _) => not last_twelve.has(ends)) { expect not last_twelve.has(chosen) }
+    if trips.any(
+      (ends, it) => not last_twelve.has(ends) and it.fewest_turns >= 3 and it.most_turns <= 6
+    ) {
+      expect trips[chosen].most_turns >= 3 and trips[chosen].fewest_turns <= 6
+    }
+
+    driven.push(chosen)
+    past.push(Journey { ..turns_at("{focus}", [1]), errand })
+  }
+}
+
+type TownSpot = Int where 0 <= it < town_size
+
+test "in a town, each journey revisits her miss, is new, and has three to six turns if any can" (
+  seed: u16,
+  focus: TownSpot,
+) {
+  set_time_limit(2m)
+  keep_missing(town(seed), focus)
+}
+
+// Here the planner once stopped at its limits, and set a journey of two turns.
+test "the planner looks past its limits for a good journey" { keep_missing(town(0), 0) }
 
 expect planned([], []) is none
 expect planned([Sketch { from: 0, to: 1, minutes: 1 }], []) is none
