@@ -1,15 +1,17 @@
-import calls { Seen }
+import calls { Edit, Seen }
 import server/access_test { Customer }
 import server/request_search
-import server/scenarios { TestClient, anonymous }
+import server/scenarios { Reply, TestClient, anonymous }
 import server/two_worlds
-import ../share/road_map { LaneDetails }
+import ../share/road_map { LaneDetails, Minutes }
 import ./account { owner }
 import ./assignments
-import ./drill { new_driver }
+import ./drill { Driver, new_driver }
 import ./main { play }
 import ./people { driver, invited }
-import ./village { change_lane, draw_village, junction_id, lane_id }
+import ./village {
+  add_junction, add_lane, change_lane, draw_village, junction_id, lane_details, lane_id,
+}
 import ./junctions { MapSize }
 import ./lanes
 import ./sample
@@ -62,6 +64,62 @@ test "a driver can't tell whether another took a wrong turn" with scenarios {
     ann.client.send(Server.drill.give_up(id))
     pry(bo)
   })
+}
+
+// Two different turns would show on her screen, so she takes the same one in both worlds. What
+// differs is whether a lane that's out of her sight made it wrong. Giving up is meant to tell her.
+test "a driver can't tell whether her own turn was right, until the journey ends" with scenarios {
+  set_time_limit(5m)
+  two_worlds.run(
+    play_in_village,
+    worlds => {
+      (olive, ann) = set_journey_with_a_back_way()
+      _ = worlds.secretly_either(
+        owner: olive,
+        outsiders: [ann.client],
+        () => retime_back_way(olive, 6),
+        () => retime_back_way(olive, 1),
+      )
+      _ = take_high_street(olive, ann)
+      pry(ann.client)
+    },
+    except: ["POST /_calls/drill/give_up"],
+  )
+}
+
+test "the same turn is right in one of those worlds, and wrong in the other" with scenarios {
+  play_in_village(() => {
+    (olive, ann) = set_journey_with_a_back_way()
+    (minutes, lost) = each((6, 0), (1, 4))
+    _ = retime_back_way(olive, minutes)
+    id = take_high_street(olive, ann)
+    ann.client.send(Server.drill.give_up(id))
+    expect ann.review(id).turns.map(turn => turn.lost) == [lost]
+  })
+}
+
+// Depot to Farm takes 7 minutes by High Street, or 2 to the Ford and then the time of Back Way.
+fn set_journey_with_a_back_way() -> (TestClient, Driver) {
+  (olive, ann) = (owner(), new_driver("ann"))
+  add_junction(olive, "Ford", 500, 50)
+  add_lane(olive, "Ford Lane", "Depot", "Ford", 2)
+  add_lane(olive, "Back Way", "Ford", "Farm", 9)
+  ann.assign("Depot", "Farm")
+  (olive, ann)
+}
+
+fn retime_back_way(olive: TestClient, minutes: Minutes) -> Reply {
+  was = lane_details(olive, "Back Way")
+  change = Edit.of(was, LaneDetails { ..was, minutes })
+  olive.post_call(Server.lanes.update(lane_id(olive, "Back Way"), change))
+}
+
+// The owner puts Back Way as it was once the journey has begun, since anyone may study the map.
+fn take_high_street(olive: TestClient, ann: Driver) -> Text {
+  id = ann.client.send(Server.drill.start())
+  _ = retime_back_way(olive, 9)
+  ann.take_lanes(id, ["High Street"])
+  id
 }
 
 // Sends the writes that two_worlds can't make up by itself.
