@@ -40,7 +40,10 @@ pub fn journey_to_drive(db: State, user: User, id: Str) -> Journey {
 pub fn journeys_of(db: State, user: User, driver_id: Str) -> List<SavedJourney> {
   spec may_see = user.id == driver_id or user.role >= Role.owner.rank()
   claim every it in result {
-    may_see and db.journeys.row(it.id)?.owner == driver_id and db.journey(it.id) == it.journey
+    may_see
+      and it.driver_id == driver_id
+      and db.journeys.row(it.id)?.owner == driver_id
+      and db.journey(it.id) == it.journey
   }
 
   claim every id: Text {

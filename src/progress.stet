@@ -1,6 +1,7 @@
 // How one driver is getting on. She sees her own, and an owner sees anyone's.
 import fields
 import server/backend { User }
+import server/store
 import ../share/road_map { RoadMap }
 import ../share/standing { Standing }
 import ./access { SavedJourney }
@@ -8,7 +9,7 @@ import ./account
 import ./journey { Journey }
 import ./knowledge { Knowledge }
 import ./scoring
-import ./state { State }
+import ./state { Assignment, State }
 
 // `right` and `missed` count journeys, and `lost` is in minutes.
 pub data JunctionProgress {
@@ -69,21 +70,41 @@ pub fn progress_of(db: State, user: User, driver_id: Str) -> Progress {
   claim result.is_true_to(access.journeys_of(db, user, driver_id))
 
   saved = access.journeys_of(db, user, driver_id)
+  report(
+    account.name_of(db, driver_id),
+    saved,
+    db.assignments.get(driver_id),
+    db.road_map(),
+    db.editions,
+  )
+}
+
+type Editions = store.Table<Int, RoadMap>
+
+// This isn't given the State, so it can't depend on another driver's journeys.
+fn report(
+  name: Str,
+  saved: [SavedJourney],
+  assigned: Assignment?,
+  take roads: RoadMap,
+  editions: Editions,
+) -> Progress {
+  claim result.is_true_to(saved)
+
   ended = saved.filter(it => it.journey.status() is not :under_way)
   journeys = ended.map(it => it.journey)
-  roads = db.road_map()
   Progress {
-    name: account.name_of(db, driver_id),
+    name,
     junctions: junction_progress(roads, Knowledge(journeys)),
     journey_count: journeys.size,
     full_credit_count: journeys.count(journey => journey.credit() == scoring.full_credit),
     recent_credit: recent_credit(journeys),
     latest_journeys: ended[max(0, ended.size - journeys_listed)..].reversed()
-      .map(it => listed(db, it)),
+      .map(it => listed(editions, it)),
     under_way: saved
       .first_where(it => it.journey.status() is :under_way)
-      .map(it => title_of(db, it.journey)),
-    assigned: db.assignments.get(driver_id).map(assignment => NextJourney {
+      .map(it => title_of(editions, it.journey)),
+    assigned: assigned.map(assignment => NextJourney {
       title: title(roads, assignment.start, assignment.destination),
       has_route: assignment.errand().has_route(roads),
     }),
@@ -117,11 +138,11 @@ pub fn recent_credit(ended: [Journey]) -> Int? {
   recent.sum(journey => journey.credit() else 0) / recent.size
 }
 
-fn listed(db: State, saved: SavedJourney) -> PastJourney {
+fn listed(editions: Editions, saved: SavedJourney) -> PastJourney {
   journey = saved.journey
   PastJourney {
     id: saved.id,
-    title: title_of(db, journey),
+    title: title_of(editions, journey),
     began: journey.began,
     minutes: journey.minutes(),
     lost: journey.lost(),
@@ -130,9 +151,9 @@ fn listed(db: State, saved: SavedJourney) -> PastJourney {
 }
 
 // This has the names that its junctions had when it began.
-fn title_of(db: State, journey: Journey) -> Text {
+fn title_of(editions: Editions, journey: Journey) -> Text {
   errand = journey.errand
-  db.editions.read(journey.edition, roads => title(roads, errand.start, errand.destination))
+  editions.read(journey.edition, roads => title(roads, errand.start, errand.destination))
     else panic("a journey's edition is saved with it")
 }
 

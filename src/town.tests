@@ -32,8 +32,13 @@ pub data Quickest { minutes: Int, fewest_turns: Int, most_turns: Int }
 pub fn links(roads: RoadMap) -> List<(Int, Int, Int)> {
   var found = List<(Int, Int, Int)>()
   for _, Lane { from, to, details } in roads.lanes {
-    if details.traffic is :both_ways | :forward { found.push((number(from), number(to), details.minutes)) }
-    if details.traffic is :both_ways | :backward { found.push((number(to), number(from), details.minutes)) }
+    if details.traffic is :both_ways | :forward {
+      found.push((number(from), number(to), details.minutes))
+    }
+
+    if details.traffic is :both_ways | :backward {
+      found.push((number(to), number(from), details.minutes))
+    }
   }
 
   found
@@ -42,7 +47,10 @@ pub fn links(roads: RoadMap) -> List<(Int, Int, Int)> {
 // The quickest routes from each junction to each other, by Floyd and Warshall's method.
 pub fn all_quickest(open_links: [(Int, Int, Int)]) -> List<List<Quickest?>> {
   var best = List.filled(town_size, List<Quickest?>.filled(town_size, none))
-  for at in 0..town_size { best[at][at] = Quickest { minutes: 0, fewest_turns: 0, most_turns: 0 } }
+  for at in 0..town_size {
+    best[at][at] = Quickest { minutes: 0, fewest_turns: 0, most_turns: 0 }
+  }
+
   for (from, to, minutes) in open_links {
     best[from][to] = Quickest { minutes, fewest_turns: 1, most_turns: 1 }
   }
