@@ -3,12 +3,12 @@ import server/access_test { Customer }
 import server/request_search
 import server/scenarios { Reply, TestClient, anonymous }
 import server/two_worlds
-import ../share/road_map { LaneDetails, Minutes }
+import ../share/road_map { JunctionDetails, LaneDetails, Minutes, Traffic }
 import ./account { owner }
 import ./assignments
 import ./drill { Driver, new_driver }
 import ./main { play }
-import ./people { driver, invited }
+import ./people { driver, id_of, invited }
 import ./village {
   add_junction, add_lane, change_lane, draw_village, junction_id, lane_details, lane_id,
 }
@@ -149,8 +149,15 @@ fn set_up_users(name: Str) -> Customer {
   _ = user.set_out("Depot", "Farm", ["High Street"])
 
   // The map is shared, so it's put back as it was, or one driver would seem to affect another.
-  change_lane(olive, "Steep Hill", 5)
+  for traffic in [Traffic.backward, :closed] { change_lane(olive, "Steep Hill", 5, traffic) }
   change_lane(olive, "Steep Hill", 4)
+  farm = JunctionDetails { name: "Farm", landmark: "The farm sign" }
+  renamed = JunctionDetails { ..farm, name: "Old Farm" }
+  farm_id = junction_id(olive, "Farm")
+  _ = olive.send(Server.junctions.update(farm_id, Edit.of(farm, renamed)))
+  _ = olive.send(Server.junctions.update(farm_id, Edit.of(renamed, farm)))
+  olive.send(Server.people.invite("Mistake", "not-{name}@example.com", :driver))
+  olive.send(Server.people.withdraw(id_of(olive, "not-{name}")))
   user.assign("Bridge", "Church")
   olive.send(Server.assignments.cancel(user.id))
   user.assign("Bridge", "Farm")

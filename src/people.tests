@@ -1,10 +1,15 @@
-import test_tabs
+import tasks
+import test_tabs { css }
 import server/scenarios { TestClient, anonymous, checkpoint }
 import ./account { mailed_code, owner, signed_in }
+import ./assignments
 import ./main { play }
 import ./people
+import ./progress
 import ./reset
 import ./roles { Role }
+import ./team
+import ./village { draw_village, junction_id }
 
 // Returns someone whom the owner has invited, and their account's id.
 pub fn invited(name: Str, role: Role = :driver) -> (TestClient, Text) {
@@ -16,7 +21,7 @@ pub fn invited(name: Str, role: Role = :driver) -> (TestClient, Text) {
 
 pub fn driver(name: Str) -> TestClient { invited(name).0 }
 
-fn id_of(asker: TestClient, name: Str) -> Text {
+pub fn id_of(asker: TestClient, name: Str) -> Text {
   everyone = asker.send(Server.people.list())
   copy (everyone.first_where(it => it.email == "{name}@example.com") else panic("not listed")).id
 }
@@ -40,6 +45,58 @@ test "an owner invites another, demotes them, and disables them" with scenarios,
     expect ann.send(Server.people.list()).size == 2
     office.click("Disable ann@example.com")
     expect ann.send(Server.people.list()) fails e and e.kind is :signed_out
+  })
+}
+
+test "a withdrawn invitation can't be used, and its address is free again"
+    with scenarios, test_tabs {
+  play(() => {
+    (olive, since) = (owner(), checkpoint())
+    draw_village(olive)
+    olive.send(Server.people.invite("Ann", "ann@example.com", :driver))
+    (id, code) = (id_of(olive, "ann"), mailed_code("ann", since))
+    olive.send(Server.assignments.set(id, junction_id(olive, "Mill"), junction_id(olive, "Farm")))
+
+    office = olive.open_tab("/people")
+    office.click("Withdraw the invitation to ann@example.com")
+    expect office.texts(css(".people small")) == ["olive@example.com"]
+    expect anonymous().send(Server.reset.set_password(code, "a-password")) fails _
+    expect olive.send(Server.team.overview()).drivers.is_empty()
+    expect olive.send(Server.team.driver(id)) fails e and e.kind is :not_found
+    expect driver("ann").send(Server.progress.mine()).assigned is none
+  })
+}
+
+test "only an owner withdraws an invitation, and only until it's accepted" with scenarios {
+  play(() => {
+    (olive, (ann, ann_id)) = (owner(), invited("ann"))
+    olive.send(Server.people.invite("Bo", "bo@example.com", :driver))
+    expect ann.send(Server.people.withdraw(id_of(olive, "bo"))) fails e and e.kind is :forbidden
+    expect olive.send(Server.people.withdraw(ann_id)) fails e and e.code == "in_use"
+    expect olive.send(Server.people.list()).map(it => it.name) == ["Owner", "ann", "Bo"]
+    expect ann.send(Server.account.me()).name == "ann"
+  })
+}
+
+test "an invitation that's accepted as it's withdrawn ends up as just one of those" with scenarios {
+  play(() => {
+    simulate(only: [], () => {
+      (olive, since) = (owner(), checkpoint())
+      olive.send(Server.people.invite("Ann", "ann@example.com", :driver))
+      (id, code) = (id_of(olive, "ann"), mailed_code("ann", since))
+      worked = tasks.map_index(2, i => {
+        reply = if i == 0 {
+          anonymous().post_call(Server.reset.set_password(code, "a-password"))
+        } else {
+          olive.post_call(Server.people.withdraw(id))
+        }
+
+        reply.status() < 300
+      })
+
+      expect worked[0] != worked[1]
+      expect olive.send(Server.people.list()).any(it => it.name == "Ann") == worked[0]
+    })
   })
 }
 
