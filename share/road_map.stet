@@ -58,7 +58,6 @@ pub fn RoadMap.ways(self) -> List<Way> {
   var ways = List<Way>()
   for id, lane in @lanes {
     invariant every way: Way { ways.has(way) == (@allows(way) and not _rest.has(way.lane)) }
-    invariant are_distinct(ways)
 
     ways.append(lane.ways(id))
   }

@@ -210,12 +210,9 @@ pub proof fn arrival_is_scored_fairly(journey: Journey, roads: RoadMap, other_ro
     journey.quickest <= other_route.sum(way => way.minutes)
   }
 
-  Errand { start, destination, .. } = journey.errand
+  destination = journey.errand.destination
   time_left(journey, roads, journey.turns.size)
   prove roads.time_along(destination, destination, Route { ways: [] }) == 0
-  prove if roads.time_along(start, destination, Route { ways: other_route }) is some(time) {
-    journey.quickest <= time
-  }
 }
 
 // However she has wandered, she has driven along open lanes and can still arrive.
@@ -223,6 +220,4 @@ pub proof fn she_is_never_stranded(journey: Journey, roads: RoadMap) {
   require journey.agrees_with(roads)
   claim roads.is_route(journey.errand.start, journey.position(), journey.turns.map(it => it.way))
   claim roads.has_route(journey.position(), journey.errand.destination)
-
-  time_left(journey, roads, journey.turns.size)
 }

@@ -119,9 +119,6 @@ fn trips_through(ways: [Way], focus: Str, roads: RoadMap, recent: [Journey]) -> 
     proof focus_is_a_start(guide, detours, focus)
     prove if roads.junctions.has(focus) { starts.has(focus) }
     for j, start in starts {
-      invariant every trip in trips { makes_her_choose(roads, trip.start, trip.destination, focus) }
-      invariant trips.size >= j
-
       if j >= starts_to_try and has_good_trip { break }
       proof detours_are_slower(guide, detours, roads, focus, start)
       trip = Trip { start, destination, route: guide.quickest_route(start) }

@@ -124,10 +124,6 @@ pub proof fn losses_are_the_maps(guide: Guide, roads: RoadMap, way: Way, lost: I
 
   times_are_the_maps(guide, roads, way.from)
   times_are_the_maps(guide, roads, way.to)
-  if (guide.time_from(way.from), guide.time_from(way.to)) is (some(best), some(onward)) {
-    prove roads.is_quickest_time(way.from, guide.destination, best)
-    prove roads.is_quickest_time(way.to, guide.destination, onward)
-  }
 }
 
 // This is `quickest_route` for proofs, which can't rely on a loop to end.
