@@ -16,11 +16,13 @@ export mutation start(user: User, edit db: State, edit tx: Tx) -> Text {
   spec assigned = (old db).assignments.row(user.id)
   spec has_assignment = assigned is some(it) and roads_now.has_route(it.start, it.destination)
 
+  claim if succeeds { db.journey(result)?.status() == :under_way }
+
   // A journey that the owner has set comes first, and any other is the one that she needs.
   claim if succeeds and (old db).journey(result) is none {
     db.journey(result) is some(begun)
       and if has_assignment {
-        begun.errand == assigned?.errand()
+        begun.errand.start == assigned?.start and begun.errand.destination == assigned?.destination
       } else {
         planner.suits(begun.errand, roads_now, past)
       }
@@ -36,6 +38,8 @@ export mutation start(user: User, edit db: State, edit tx: Tx) -> Text {
   roads = db.road_map()
   errand = take_assignment(edit db, user, roads) else plan(db, user, roads, tx.now)
   edition = save_edition(edit db, roads)
+
+  // It begins on the saved copy, which is the one that its turns will be scored on.
   begun = journey.begin(errand, db.edition(edition), edition, tx.now)
     else panic("only an errand that has a route is chosen")
   id = tx.new_id()

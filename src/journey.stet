@@ -221,3 +221,16 @@ pub proof fn she_is_never_stranded(journey: Journey, roads: RoadMap) {
   claim roads.is_route(journey.errand.start, journey.position(), journey.turns.map(it => it.way))
   claim roads.has_route(journey.position(), journey.errand.destination)
 }
+
+pub proof fn no_turn_gains_time(turn: Turn, roads: RoadMap, destination: Str) {
+  require turn.agrees_with(roads, destination)
+  claim turn.lost >= 0
+
+  way = turn.way
+  prove every route: Route {
+    if roads.time_along(way.to, destination, route) is some(onward) {
+      roads.time_along(way.from, destination, Route { ways: [way] + route.ways })
+        == way.minutes + onward
+    }
+  }
+}
