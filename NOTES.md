@@ -6,6 +6,7 @@ The brief is silent on these. Each says what the program does today.
 - **What does a turn cost if the destination can't be reached after it?** It has no finite cost, and on real roads it means that the map has a mistake. So that turn isn't offered, and the owner's map warns of junctions that are cut off.
 - **When does a driver "know" a junction?** When she has got it right on each of her last two journeys through it. Changing its lanes doesn't reset that.
 - **How strongly do later journeys favor her misses?** Fully: while she has a missed junction, every journey that the app sets goes through one. A journey that the owner sets comes first.
+- **Should a junction count if its ways out never lead to the same place?** One-way lanes into separate dead ends can do that. No journey gives her a choice there, but it's still in her total of junctions to learn.
 - **Are whole minutes fine enough?** A lane takes 1 to 120 of them, which keeps ties exact.
 - **May she look at the map in the middle of a journey?** Yes. The journey's own screen hides the times and the lanes ahead, but this is a drill and not an exam.
 
@@ -31,7 +32,7 @@ The brief is silent on these. Each says what the program does today.
 - A turn is never taken back, and a journey that has ended never changes.
 - A driver has one journey under way at most, and can always reach its destination.
 - She isn't told whether a turn was right until the journey ends.
-- While she has a missed junction that still has a choice of turns, each journey that the app sets takes her through one, whichever quickest route she picks.
+- While she has a missed junction that still has a choice of turns, each journey that the app sets takes her through one, whichever quickest route she picks. A choice is two lanes that both lead on to some destination.
 
 ## Other rules that a user would notice
 - Credit is the quickest time as a percentage of hers, rounded down.
@@ -39,7 +40,8 @@ The brief is silent on these. Each says what the program does today.
 - A junction counts once in a journey, and is missed if any turn from it lost time. A turn that was the only one on offer doesn't count.
 - A junction that has fewer than two ways out has nothing to learn, so it's left out of every total.
 - The app goes back first to the miss that she has gone longest without. With no misses, it picks among those that she doesn't know yet, and after that it sets refreshers.
-- The app's journeys have three to six turns where the map allows, and don't repeat her last twelve if another will do.
+- The app's journeys have three to six turns where the map allows, and don't repeat her last twelve if another will do. If it can't have both, it avoids the repeat.
+- A driver's page lists her latest 100 journeys, and counts them all.
 - A journey never expires, and may take any number of turns.
 - An owner can set one journey ahead for each driver. It waits while it has no route, and is dropped if its start or destination is removed.
 - A lane may be one way or closed. Two lanes may join the same junctions, if their names differ.

@@ -11,35 +11,50 @@ Open http://127.0.0.1:8081 and sign in with those, which makes you the owner. Un
 `stet test` runs the tests, which need Node 22.15 or later, Chromium and, with `--scripts`, Python 3. `stet prove` checks the proofs.
 
 ## What's proved
-For every map and every route:
-- The quickest time is right. Some route along open lanes takes that long, and none takes less.
-- A turn costs exactly the time that it adds to the best remaining route, and never less than nothing. A journey's costs add up to the time that it lost.
-- A journey that arrives earns full credit if it ties for quickest, and only then.
-- While a journey is under way there's always a turn on offer, and she may take any that is.
-
-For every change that the server can make:
-- Only an owner changes the map, and only its driver changes a journey.
-- A journey begins on a copy of the map as it is at that moment, and that copy never changes.
+Of every saved journey, whatever the owner edits meanwhile:
+- It begins on a copy of the map as it is at that moment, that copy never changes, and the journey is driven and scored on it.
+- Its quickest time is right. Some route along open lanes takes that long, and none takes less.
+- Its turns follow on along open lanes, and stop at the destination, which she can always still reach.
+- A turn costs exactly the time that it adds to the best remaining route, and never less than nothing. It's marked as a choice only when another lane would also have got her there, and always then.
+- On arrival her costs add up to the time that she lost. Her credit is the quickest time as a percentage of hers, rounded down, so it's full for a tie and only then.
 - A turn is never taken back, and a journey that has ended never changes.
+
+Of every change that the server can make:
+- Only an owner changes the map or sets a driver's journey, and only its driver changes a journey.
+- No driver begins a second journey while one is under way.
+- No lane is left with an end that isn't on the map.
+
+Of what the server answers:
+- While her journey is under way, she's offered just the open lanes by which she could still arrive, and there's always one. She may take any of them and no other, and the turn that's saved is the one that she chose.
+- A review has the journey's own turns and figures. Its quickest route is one, and follows hers up to her first wrong turn. Each wrong turn comes with every turn that would have been right.
+- Her progress lists each junction that has two ways out. Its standing, its counts and its minutes lost come from all of her journeys that have ended, and no others. An owner gets the same on that driver's page, and the same standings in her row of the overview.
+- A journey that the owner has set comes first, if it has a route. Any other makes her choose at the junction that it names, whichever quickest route she takes. That's a missed junction whenever some journey could give her a choice at one, on a map of any size.
+- What a driver gets for a journey's page or for her progress, including a refusal, is the same whatever other drivers' journeys there are.
 
 Also, a saved journey is only opened for its driver or an owner, apart from by the store's own rules and indexes.
 
-The proofs assume that each call returns, and that Stet's store works as documented.
+### Where the proofs stop
+- They're about calls that return, so they don't rule out a panic or say how long a call takes. They assume that Stet's store and accounts work as documented, and that ids sort in the order that they were made.
+- They end at the server's answer, and say nothing of the page that draws it.
+- Rows that another release saved aren't proved. A new release checks their scores and their lanes' ends, and doesn't start if one is wrong.
 
 ## What's checked on every change
-The server refuses to save a journey whose turns or costs disagree with its copy of the map, a second journey under way for one driver, a lane with a missing end, two junctions with one name, or a journey that's set by anyone but an owner.
+The server refuses to save two junctions with one name, or a person's name that's set by anyone but them or an owner. It also checks the proved rules about saved data again.
 
 ## What's only tested
-- Choosing the next journey. The test that it uses for "every quickest route goes through this junction" is proved, but picking the junction and the journey is only compared with a search of every route on small maps.
-- Which junctions a driver knows. One journey's effect on a junction is proved, and gathering those from her journeys is tested.
-- That no reply tells a driver about another's results, or about her own turns before she arrives.
-- Everything on the page, and the queries that pass it the figures and routes to show.
+- That she isn't told whether a turn was right until the journey ends. The same turn is made right in one run and wrong in another, and her replies from each route are compared, apart from giving up.
+- That no other reply tells a driver about another's results, and who may use each route.
+- That her oldest miss comes first, and that a journey is new and has three to six turns if any can. The last two are compared with a model on generated towns of 30 junctions.
+- Her totals and her average, the list of her past journeys, and how the overview gathers its rows and counts.
+- Inviting people, withdrawing an invitation, roles and passwords.
+- Everything on the page.
 - Stale screens, calls at the same moment, lost replies and restarts.
 - A map of 300 junctions on the built server, with its scores compared to a separate program's (test/large_map.py).
 
 ## Finding your way around
 - NOTES.md has the rules, and the questions that the brief left open.
 - share/road_map.stet is the map. In src/, routing, scoring, journey, knowledge and planner are the drill's rules, as plain functions. state.stet has what's saved, access.stet says who may see it, and the other files export what the page calls.
+- To check what the proofs say, begin with `Journey.agrees_with`, which states the brief's scoring by the map's lanes alone, and the claims on the exports. src/privacy.stet and the files that end in _lemmas are only for proofs.
 - site/src/ is the page, with a file for each screen.
 
 The page uses Stet's look, data_table, zoomable, dialog, toasts, tabs, combobox and shortcuts. It has no menus or tooltips, since every action has a visible button. A lane's direction and a person's role are plain selects, as they have four options at most.
