@@ -44,6 +44,9 @@ export mutation start(user: User, edit db: State, edit tx: Tx) -> Text {
     else panic("only an errand that has a route is chosen")
   id = tx.new_id()
   db.journeys.insert(id, Private(tx.user_id, begun))
+
+  // The store's rule that a journey begins on the map as it is needs this step.
+  prove db.editions.row(edition) == roads_now
   id
 }
 
@@ -66,6 +69,8 @@ fn plan(db: State, user: User, roads: RoadMap, now: Moment) -> Errand {
 
 // Returns the number of a saved copy of this map.
 fn save_edition(edit db: State, roads: RoadMap) -> Int {
+  claim db.editions.row(result) == roads
+
   latest = db.editions.size()
   if db.editions.get(latest) == roads { return latest }
   db.editions.insert(latest + 1, roads)
