@@ -46,6 +46,7 @@ const journeys_listed = 100
 const journeys_averaged = 10
 
 export query mine(user: User, db: State) -> Progress {
+  claim succeeds and result.roads == db.road_map()
   claim succeeds and result.is_true_to(access.journeys_of(db, user, user.id))
 
   progress_of(db, user, user.id)

@@ -89,6 +89,7 @@ fn summary(db: State, user: User, id: Str, is_invited: Bool, junction_ids: [Text
 }
 
 export query driver(staff: Staff, db: State, id: Text) -> Progress {
+  claim if succeeds { result.roads == db.road_map() }
   claim if succeeds {
     result.is_true_to(access.journeys_of(db, User.of_staff(staff), id))
   }
