@@ -52,7 +52,18 @@ pub fn progress_hides_others(
 
   // The same journeys are found, in the same order.
   still_hers = access.journeys_of(db, user, user.id)
+  prove every it in hers {
+    any other in still_hers { other.id == it.id }
+  }
+
+  prove every it in still_hers {
+    any other in hers { other.id == it.id }
+  }
+
   proof same_members_sorted(hers.map(it => it.id), still_hers.map(it => it.id), (a, b) => a < b)
+
+  // Without this step, the proof takes a much longer search.
+  prove identical(hers, still_hers)
   after = outcome(() => progress.mine(user, db))
   proof_only(identical(before, after))
 }
