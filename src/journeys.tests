@@ -1,6 +1,7 @@
 // What a driver sees on a journey and after it. The village is drawn in village.tests.
-import test_tabs { css }
+import test_tabs { BrowserTab, css }
 import server/scenarios { becomes_true, wait }
+import ../share/road_map
 import ./drill { olive_and_ann }
 import ./main { play }
 import ./village { add_lane, change_lane }
@@ -28,6 +29,40 @@ test "the screen follows her down a wrong turn, and shows only the lanes in sigh
     expect tab.attribute(css(".van"), "transform") == "translate(400 500)"
     expect tab.count(css(".driven")) == 2
     expect tab.texts(css(".destination .name")) == ["Farm"]
+  })
+}
+
+// Presses the middle of a letter on the map, so the press goes to whatever is on top there.
+fn press_letter(tab: BrowserTab, letter: Str) {
+  map = css("svg[data-map]")
+  (sheet, badge) = (tab.bounding_box(map), tab.bounding_box(css(".lane-badge", text: letter)))
+  (x, y) = (badge.x + badge.width / 2.0 - sheet.x, badge.y + badge.height / 2.0 - sheet.y)
+  scale = F64(road_map.width) / sheet.width
+  tab.point_at(map, x * scale, y * scale)
+  tab.pointer_down()
+  tab.pointer_up()
+}
+
+test "a letter on the map takes its own turn, though a bypass sets off the same way" {
+  play(() => {
+    (olive, ann) = olive_and_ann()
+    add_lane(olive, "Bypass", "Depot", "Mill", 9)
+    tab = ann.client.open_tab("/journeys/{ann.set_out("Depot", "Farm")}")
+    expect tab.texts(css(".signs strong")) == ["High Street", "Bypass", "Low Road"]
+    press_letter(tab, "A")
+    expect tab.texts(css(".here h2")) == ["Church"]
+  })
+}
+
+test "dragging the map along a lane takes no turn" {
+  play(() => {
+    (_, ann) = olive_and_ann()
+    tab = ann.client.open_tab("/journeys/{ann.set_out("Depot", "Farm")}")
+    tab.point_at(css("svg[data-map]"), 180.0, 200.0)
+    tab.pointer_down()
+    tab.point_at(css("svg[data-map]"), 330.0, 200.0)
+    tab.pointer_up()
+    expect tab.texts(css(".here h2")) == ["Depot"]
   })
 }
 
