@@ -1,10 +1,11 @@
 // What a driver sees on a journey and after it. The village is drawn in village.tests.
 import test_tabs { BrowserTab, css }
 import server/scenarios { becomes_true, wait }
-import ../share/road_map
+import ../share/road_map { Point }
 import ./drill { olive_and_ann }
+import ./junctions
 import ./main { play }
-import ./village { add_lane, change_lane }
+import ./village { add_lane, change_lane, junction_id }
 
 with scenarios, test_tabs
 
@@ -51,6 +52,28 @@ test "a letter on the map takes its own turn, though a bypass sets off the same 
     expect tab.texts(css(".signs strong")) == ["High Street", "Bypass", "Low Road"]
     press_letter(tab, "A")
     expect tab.texts(css(".here h2")) == ["Church"]
+  })
+}
+
+// Mill goes beyond each of Depot's other lanes, beside it, and on top of its letter.
+test "wherever a junction is put, each letter on the map takes the lane on its sign" {
+  set_time_limit(5m)
+  play(() => {
+    (olive, ann) = olive_and_ann()
+    add_lane(olive, "Bypass", "Depot", "Mill", 9)
+    (x, y) = each((700, 260), (550, 650), (450, 450), (250, 200), (250, 235), (250, 350))
+    olive.send(Server.junctions.move(junction_id(olive, "Mill"), Point { x, y }))
+    tab = ann.client.open_tab("/")
+    tab.resize(each(390, 1280), 800)
+    for i, letter in ["A", "B", "C"] {
+      id = ann.set_out("Depot", "Farm")
+      tab.visit("/journeys/{id}")
+      signs = tab.texts(css(".signs strong"))
+      press_letter(tab, letter)
+      now = ann.drive(id)
+      expect now.driven.map(way => now.roads.lane_name(way.lane)) == [signs[i]]
+      ann.client.send(Server.drill.give_up(id))
+    }
   })
 }
 
