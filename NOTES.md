@@ -45,6 +45,8 @@ The brief is silent on these. Each says what the program does today.
 - A journey never expires, and may take any number of turns.
 - An owner can set one journey ahead for each driver. It waits while it has no route, and is dropped if its start or destination is removed.
 - A lane may be one way or closed. Two lanes may join the same junctions, if their names differ.
+- A lane is drawn bending round a junction that it only passes, where there's room.
+- She takes a turn by its sign, its key or its letter on the map. Pressing a lane's line does nothing.
 - Removing a junction removes its lanes, and what drivers knew of it. Past journeys still show it.
 - The sample district can only be loaded onto an empty map.
 - The Drivers screen leaves out owners, and drivers who have been disabled.

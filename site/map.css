@@ -62,17 +62,18 @@
 .placing > * { pointer-events: none }
 
 .route { --color: var(--hers) }
-.route .reach { stroke: transparent; stroke-width: calc(30px * var(--mark)) }
 .route .line { stroke: var(--color); stroke-width: calc(11px * var(--mark)) }
 .route .arrow { stroke: var(--map-paper) }
 
 /* While she drives, the turns on offer look like the signs that she chooses from. */
 .route.on-offer { --color: var(--sign) }
 .route.on-offer .line { stroke-width: calc(4px * var(--mark)); stroke-dasharray: 1 calc(9px * var(--mark)); stroke: var(--right) }
-.route.on-offer:is(:hover, .considered) .line { stroke-width: calc(8px * var(--mark)); stroke-dasharray: none }
+.route.on-offer.considered .line { stroke-width: calc(8px * var(--mark)); stroke-dasharray: none }
 .route.on-offer .arrow { display: none }
-.route.on-offer rect { fill: var(--sign); stroke: #fff }
-.route.on-offer text { fill: #fff }
+.turn-letter .mark { scale: calc(1.25 * var(--mark)) }
+.turn-letter rect { fill: var(--sign); stroke: #fff }
+.turn-letter:hover rect { stroke-width: 3 }
+.turn-letter text { fill: #fff }
 .junction.faint { --color: var(--faint) }
 .junction.faint .name { fill: var(--muted-foreground); font-weight: 500 }
 .junction.under-van .name { display: none }

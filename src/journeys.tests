@@ -21,7 +21,7 @@ test "the screen follows her down a wrong turn, and shows only the lanes in sigh
     expect tab.texts(css(".signs small")) == ["east to Mill", "south to Bridge", "back to Depot"]
     expect tab.attribute(css(".signs li:first-child [style]"), "style")?.contains("rotate: 90deg")
       == true
-    expect tab.texts(css(".on-offer")) == ["A", "B", "C"]
+    expect tab.texts(css(".turn-letter")) == ["A", "B", "C"]
     expect not tab.received_text().contains("Towpath")
 
     wait(1s)

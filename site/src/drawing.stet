@@ -65,14 +65,13 @@ pub view LaneLine(details: LaneDetails, curve: Curve, ...g) {
 // A lane as part of a route, with an arrow for the way that it's driven, and `badge` in its middle.
 pub view RouteLine(curve: Curve, badge: Str = "", ...g) {
   <g class="route" ...>
-    <path class="reach" d={curve.path()}/>
     <path class="line" d={curve.path()}/>
     <Arrow curve={curve} part={0.28}/>
     if not badge.is_empty() { <Badge at={curve.at(0.5)} text={badge}/> }
   </g>
 }
 
-view Badge(at: Spot, text: Str) {
+pub view Badge(at: Spot, text: Str) {
   <Mark at={at} class="lane-badge">
     <rect x="-14" y="-10" width="28" height="20" rx="6"/>
     <text>{text}</text>

@@ -6,7 +6,7 @@ import widgets/shortcuts
 import ../../share/road_map { Way }
 import ../../src/drill
 import ../../src/journeys { Drive }
-import ./drawing { JunctionDot, Mark, RouteLine, Sheet }
+import ./drawing { Badge, JunctionDot, Mark, RouteLine, Sheet }
 import ./geometry { Curve, Spot }
 
 // A turn that's on offer. Its letter is on its sign and on the map, and is its key.
@@ -124,15 +124,7 @@ view RoadAhead(drive: Drive, exits: List<Exit>, considered: Text, on.turn: Text)
       <RouteLine class="driven" curve={curve}/>
     }
     for exit in exits key (drive.driven.size, exit.way.lane) {
-      <RouteLine
-        curve={exit.curve}
-        badge={exit.letter}
-        class="on-offer pickable"
-        class.considered={considered == exit.way.lane}
-        role="presentation"
-        on.pointerdown={event.stop_propagation()}
-        on.click={on.turn(exit.way.lane)}
-      />
+      <RouteLine curve={exit.curve} class="on-offer" class.considered={considered == exit.way.lane}/>
     }
     for id, junction in @roads.junctions key id {
       <JunctionDot
@@ -148,6 +140,19 @@ view RoadAhead(drive: Drive, exits: List<Exit>, considered: Text, on.turn: Text)
         <circle class="body" r="16"/>
         <g transform="translate(-10 -10)"><Icon name={icons.truck} width="20" height="20"/></g>
       </Mark>
+    }
+
+    // Lanes overlap, and a turn can't be taken back. So only a letter takes one, and the letters go
+    // on top of everything else.
+    for exit in exits if not exit.letter.is_empty() key (drive.driven.size, exit.way.lane) {
+      <g
+        class="turn-letter pickable"
+        role="presentation"
+        on.pointerdown={event.stop_propagation()}
+        on.click={on.turn(exit.way.lane)}
+      >
+        <Badge at={exit.curve.at(0.5)} text={exit.letter}/>
+      </g>
     }
   </Sheet>
 }

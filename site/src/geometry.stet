@@ -36,7 +36,14 @@ pub data Curve { start: Spot, control: Spot, end: Spot }
 // The space between the middles of lanes that join the same two junctions.
 const lane_gap = 44.0
 
-// Each lane's line, by id. It's straight, unless other lanes join the same two junctions.
+// How far a lane keeps from the middle of a junction that it only passes.
+const berth = 24.0
+
+// The bends that are tried for that, gentlest first.
+const swerves: [F64] = [0.0, 90.0, -90.0, 180.0, -180.0, 270.0, -270.0]
+
+// Each lane's line, by id. It's straight, unless other lanes join the same two junctions, or
+// another junction is in its way.
 pub fn curves(roads: RoadMap) -> Map<Text, Curve> {
   var side_by_side = Map<(Text, Text), List<Text>>()
   for id, lane in roads.lanes {
@@ -44,17 +51,47 @@ pub fn curves(roads: RoadMap) -> Map<Text, Curve> {
     side_by_side.get_or_insert(pair, []).push(id)
   }
 
+  places = roads.junctions.map((_, junction) => Spot(junction.place))
   var found = Map<Text, Curve>()
   for (first, second), ids in side_by_side {
     start = roads.junctions.get(first) else continue
     end = roads.junctions.get(second) else continue
+    lines = lines_between(Spot(start.place), Spot(end.place), ids.size, places)
     for i, id in ids {
-      curve = bowed(Spot(start.place), Spot(end.place), lane_gap * F64(2 * i + 1 - ids.size))
-      found[id] = if roads.lanes[id].from == first { curve } else { curve.reversed() }
+      found[id] = if roads.lanes[id].from == first { lines[i] } else { lines[i].reversed() }
     }
   }
 
   found
+}
+
+// On a map that's too crowded for any swerve to clear every junction, they don't swerve.
+fn lines_between(start: Spot, end: Spot, count: Size, junctions: [Spot]) -> List<Curve> {
+  for swerve in swerves {
+    lines = fanned(start, end, count, swerve)
+    if lines.all(line => line.is_clear(junctions)) { return lines }
+  }
+
+  fanned(start, end, count, 0.0)
+}
+
+fn fanned(start: Spot, end: Spot, count: Size, swerve: F64) -> List<Curve> {
+  List.filled_by(count, i => bowed(start, end, swerve + lane_gap * F64(2 * i + 1 - count)))
+}
+
+// Whether its middle is on the sheet, and it runs over none of these junctions on its way.
+fn Curve.is_clear(self, junctions: [Spot]) -> Bool {
+  (run, drop) = (@end.x - @start.x, @end.y - @start.y)
+  length = max(1.0, run.hypot(drop))
+  for junction in junctions {
+    along = ((junction.x - @start.x) * run + (junction.y - @start.y) * drop) / length
+    if not (berth < along < length - berth) { continue }
+    abreast = @at(along / length)
+    if (junction.x - abreast.x).hypot(junction.y - abreast.y) < berth { return false }
+  }
+
+  middle = @at(0.5)
+  0.0 <= middle.x <= F64(road_map.width) and 0.0 <= middle.y <= F64(road_map.height)
 }
 
 fn bowed(start: Spot, end: Spot, bow: F64) -> Curve {

@@ -39,7 +39,9 @@ test "a lane isn't drawn through a junction that it only passes, or off the shee
   passed = Spot { x: spot.x + F64(nudge.0), y: spot.y + F64(nudge.1) }.nearest_point()
   curve = curves(map_of([from, to, passed]))["bypass"]
   expect (curve.start, curve.end) == (Spot(from), Spot(to))
-  expect is_clear_of(curve, passed)
+
+  // No bend gets round a junction that touches one of the lane's own ends.
+  if min(distance(passed, from), distance(passed, to)) > 44.0 { expect is_clear_of(curve, passed) }
 
   middle = curve.at(0.5)
   expect 0.0 <= middle.x <= F64(road_map.width) and 0.0 <= middle.y <= F64(road_map.height)
