@@ -1,8 +1,10 @@
 import calls { Seen }
-import server/scenarios
+import test_tabs
+import server/scenarios { wait }
 import ./drill { Driver, olive_and_ann }
 import ./junctions { Removal }
 import ./main { play }
+import ./progress
 import ./village { change_lane, junction_id }
 
 with scenarios
@@ -45,5 +47,35 @@ test "a set journey goes if it's canceled, or its destination is removed" {
     farm = Removal { id: junction_id(olive, "Farm"), name: "Farm", lane_count: 1 }
     olive.send(each(Server.assignments.cancel(ann.id), Server.junctions.remove(Seen.of(farm))))
     expect not is_next_set_by_owner(ann)
+  })
+}
+
+fn waiting_for(ann: Driver) -> Text? { ann.client.send(Server.progress.mine()).assigned?.title }
+
+test "a late Cancel doesn't cancel a journey that was set since" with test_tabs {
+  play(() => {
+    (olive, ann) = olive_and_ann()
+    ann.assign("Depot", "Farm")
+    tab = olive.open_tab("/drivers/{ann.id}")
+    tab.set_network(:late_request(5s))
+    tab.click("Cancel it")
+    expect is_next_set_by_owner(ann)
+    ann.assign("Mill", "Depot")
+    wait(20s)
+    expect waiting_for(ann) == "Mill to Depot"
+  })
+}
+
+test "a late Set doesn't replace a journey that was set since" with test_tabs {
+  play(() => {
+    (olive, ann) = olive_and_ann()
+    tab = olive.open_tab("/drivers/{ann.id}")
+    tab.type("From", "Depot")
+    tab.type("To", "Farm")
+    tab.set_network(:late_request(5s))
+    tab.click("Set it")
+    ann.assign("Mill", "Depot")
+    wait(20s)
+    expect waiting_for(ann) == "Mill to Depot"
   })
 }
