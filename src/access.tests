@@ -6,7 +6,7 @@ import server/two_worlds
 import ../share/road_map { JunctionDetails, LaneDetails, Minutes, Traffic }
 import ./account { owner }
 import ./assignments
-import ./drill { Driver, new_driver }
+import ./drill { Driver, new_driver, seen_assignment }
 import ./main { play }
 import ./people { driver, id_of, invited }
 import ./village {
@@ -159,7 +159,7 @@ fn set_up_users(name: Str) -> Customer {
   olive.send(Server.people.invite("Mistake", "not-{name}@example.com", :driver))
   olive.send(Server.people.withdraw(id_of(olive, "not-{name}")))
   user.assign("Bridge", "Church")
-  olive.send(Server.assignments.cancel(user.id))
+  olive.send(Server.assignments.cancel(user.id, seen_assignment(olive, "Bridge", "Church")))
   user.assign("Bridge", "Farm")
   Customer {
     people: [user.client],

@@ -1,5 +1,5 @@
 // An owner can set a driver's next journey, such as a run that she'll really have to make.
-import calls
+import calls { Seen }
 import server/backend { Staff }
 import ./junctions
 import ./state { Assignment, State }
@@ -20,6 +20,16 @@ export mutation set(_: Staff, edit db: State, driver_id: Text, start: Text, dest
   db.assignments.put(driver_id, assignment)
 }
 
-export mutation cancel(_: Staff, edit db: State, driver_id: Text) {
+// Which journey a screen shows as set, by its junctions' ids.
+pub data Ends { start: Text, destination: Text }
+
+export mutation cancel(_: Staff, edit db: State, driver_id: Text, seen: Seen<Ends>) {
+  // It cancels the journey that the owner was looking at, and no other.
+  spec waiting = (old db).assignments.row(driver_id)
+  claim if succeeds { db.assignments.row(driver_id) is none }
+  claim if waiting?.start != seen.value.start or waiting?.destination != seen.value.destination {
+    db.assignments.row(driver_id) == waiting
+  }
+
   db.assignments.remove(driver_id)
 }

@@ -1,7 +1,7 @@
 import calls { Seen }
 import test_tabs
 import server/scenarios { wait }
-import ./drill { Driver, olive_and_ann }
+import ./drill { Driver, olive_and_ann, seen_assignment }
 import ./junctions { Removal }
 import ./main { play }
 import ./progress
@@ -20,8 +20,8 @@ test "only an owner sets a journey, and it has to have a route" {
   play(() => {
     (olive, ann) = olive_and_ann()
     setting = Server.assignments.set(ann.id, junction_id(olive, "Mill"), junction_id(olive, "Farm"))
-    expect ann.client.send(each(setting, Server.assignments.cancel(ann.id))) fails e
-      and e.kind is :forbidden
+    canceling = Server.assignments.cancel(ann.id, seen_assignment(olive, "Mill", "Farm"))
+    expect ann.client.send(each(setting, canceling)) fails e and e.kind is :forbidden
     expect ann.assign("Mill", "Mill") fails e and e.message.contains("other than the start")
     change_lane(olive, "Farm Track", 2, :backward)
     expect olive.send(setting) fails e and e.message.contains("No open lanes lead there")
@@ -45,7 +45,8 @@ test "a set journey goes if it's canceled, or its destination is removed" {
     (olive, ann) = olive_and_ann()
     ann.assign("Depot", "Farm")
     farm = Removal { id: junction_id(olive, "Farm"), name: "Farm", lane_count: 1 }
-    olive.send(each(Server.assignments.cancel(ann.id), Server.junctions.remove(Seen.of(farm))))
+    canceling = Server.assignments.cancel(ann.id, seen_assignment(olive, "Depot", "Farm"))
+    olive.send(each(canceling, Server.junctions.remove(Seen.of(farm))))
     expect not is_next_set_by_owner(ann)
   })
 }

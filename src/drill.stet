@@ -28,6 +28,12 @@ export mutation start(user: User, edit db: State, edit tx: Tx) -> Text {
       }
   }
 
+  // One that the owner has set goes on waiting until it's the one that she begins.
+  claim if succeeds {
+    db.assignments.row(user.id)
+      == if has_assignment and (old db).journey(result) is none { none } else { assigned }
+  }
+
   // She is only refused if there's nothing to practice.
   claim if fails {
     not has_assignment and every id: Text { not planner.can_be_practiced(roads_now, id) }

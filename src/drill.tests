@@ -3,7 +3,7 @@ import calls { Seen }
 import tasks
 import server/scenarios { TestClient, kill, start, wait }
 import ./account { owner }
-import ./assignments
+import ./assignments { Ends }
 import ./drill
 import ./journeys { Drive, Review }
 import ./junctions { Removal }
@@ -30,6 +30,11 @@ pub fn olive_and_ann() -> (TestClient, Driver) {
 pub fn Driver.assign(self, from: Str, to: Str) {
   (from_id, to_id) = (junction_id(@client, from), junction_id(@client, to))
   owner().send(Server.assignments.set(@id, from_id, to_id))
+}
+
+// What an owner's screen shows once she has set this journey.
+pub fn seen_assignment(asker: TestClient, from: Str, to: Str) -> Seen<Ends> {
+  Seen.of(Ends { start: junction_id(asker, from), destination: junction_id(asker, to) })
 }
 
 // Has the owner set this journey, starts it, takes these lanes, and returns its id.

@@ -6,6 +6,7 @@ import ../share/road_map { RoadMap }
 import ../share/standing { Standing }
 import ./access { SavedJourney }
 import ./account
+import ./assignments { Ends }
 import ./journey { Journey }
 import ./knowledge { Knowledge }
 import ./scoring
@@ -28,7 +29,7 @@ pub JunctionProgress is fields.Fields
 pub PastJourney is fields.Fields
 
 // A journey that the owner has set.
-pub data NextJourney { title: Text, has_route: Bool }
+pub data NextJourney { ends: Ends, title: Text, has_route: Bool }
 
 pub data Progress {
   name: Text,
@@ -106,6 +107,7 @@ fn report(
       .first_where(it => it.journey.status() is :under_way)
       .map(it => title_of(editions, it.journey)),
     assigned: assigned.map(assignment => NextJourney {
+      ends: Ends { start: assignment.start, destination: assignment.destination },
       title: title(roads, assignment.start, assignment.destination),
       has_route: assignment.errand().has_route(roads),
     }),

@@ -118,6 +118,12 @@ pub State is saved_state.Stored {
       tx.keeps_rule("only an owner sets a driver's journey", only_takes_own or is_owner)
     proved require kept_assignments
 
+    none_replaced =
+      assignments.all_changes(before.assignments, (_, was, now) => { was is none or now is none })
+
+    kept_waiting = tx.keeps_rule("a journey that's been set is never replaced", none_replaced)
+    proved require kept_waiting
+
     are_editions_fixed = editions.all_old_rows(before.editions, _ => false)
     kept_editions = tx.keeps_rule("a saved copy of the map never changes", are_editions_fixed)
     proved require kept_editions

@@ -21,7 +21,8 @@ fn turn(lane: Text, minutes: road_map.Minutes, lost: Int) -> Turn {
 }
 
 // A lane of 2 minutes joins the depot to the mill, and so does one that took 5 but now takes 9.
-// Before that changed, Ann set out for the mill, and Bo got there the slow way.
+// Before that changed, Ann set out for the mill, and Bo got there the slow way. Di has been
+// set that journey too.
 fn starting_state() -> State {
   var db = State {}
   db.junctions.insert("depot", junction("Depot"))
@@ -32,6 +33,7 @@ fn starting_state() -> State {
   db.journeys.insert("ann's", Private("ann", to_the_mill()))
   db.journeys.insert("bo's", Private("bo", to_the_mill([turn("slow", 5, 3)])))
   db.lanes.put("slow", lane("depot", "mill", 9))
+  db.assignments.insert("di", Assignment { start: "depot", destination: "mill" })
   db
 }
 
@@ -128,4 +130,10 @@ test "only an owner sets a driver's journey" {
   assignment = Assignment { start: "depot", destination: "mill" }
   expect is_allowed("olive", db => db.assignments.put("ann", assignment))
   expect not is_allowed(each("ann", "bo"), db => db.assignments.put("ann", assignment))
+}
+
+test "a journey that's been set is never replaced" {
+  other = Assignment { start: "mill", destination: "depot" }
+  expect not is_allowed("olive", db => db.assignments.put("di", other))
+  expect is_allowed("olive", db => db.assignments.remove("di"))
 }

@@ -1,5 +1,6 @@
 // One driver's progress as an owner sees it, with a form to set her next journey.
-import ../../src/assignments
+import calls
+import ../../src/assignments { Ends }
 import ../../src/progress { Progress }
 import ../../src/team
 import ./junction_picker { JunctionPicker }
@@ -27,7 +28,7 @@ view NextJourney(driver_id: Text, progress: Progress) {
       if not next.has_route {
         <p class="alert warning">"No open lanes lead there now, so it will wait until some do."</p>
       }
-      <button on.click={await Server.assignments.cancel(driver_id)}>"Cancel it"</button>
+      <CancelButton driver_id={driver_id} ends={next.ends}/>
     } else {
       <hgroup>
         <h2>"Set the next journey"</h2>
@@ -41,4 +42,10 @@ view NextJourney(driver_id: Text, progress: Progress) {
       </form>
     }
   </div>
+}
+
+view CancelButton(driver_id: Text, ends: Ends) {
+  live decision = calls.deciding_on(ends)
+
+  <button on.click={await Server.assignments.cancel(driver_id, @decision.seen)}>"Cancel it"</button>
 }

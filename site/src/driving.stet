@@ -124,7 +124,11 @@ view RoadAhead(drive: Drive, exits: List<Exit>, considered: Text, on.turn: Text)
       <RouteLine class="driven" curve={curve}/>
     }
     for exit in exits key (drive.driven.size, exit.way.lane) {
-      <RouteLine curve={exit.curve} class="on-offer" class.considered={considered == exit.way.lane}/>
+      <RouteLine
+        curve={exit.curve}
+        class="on-offer"
+        class.considered={considered == exit.way.lane}
+      />
     }
     for id, junction in @roads.junctions key id {
       <JunctionDot
