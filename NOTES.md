@@ -43,7 +43,7 @@ The brief is silent on these. Each says what the program does today.
 - The app's journeys have three to six turns where the map allows, and don't repeat her last twelve if another will do. If it can't have both, it avoids the repeat.
 - A driver's page lists her latest 100 journeys, and counts them all.
 - A journey never expires, and may take any number of turns.
-- An owner can set one journey ahead for each driver. It waits while it has no route, and is dropped if its start or destination is removed.
+- An owner can set one journey ahead for each driver, and has to cancel it to set another. It waits while it has no route, and is dropped if its start or destination is removed.
 - A lane may be one way or closed. Two lanes may join the same junctions, if their names differ.
 - A lane is drawn bending round a junction that it only passes, where there's room.
 - She takes a turn by its sign, its key or its letter on the map. Pressing a lane's line does nothing.

@@ -4,9 +4,12 @@ import server/backend { Staff }
 import ./junctions
 import ./state { Assignment, State }
 
-// This replaces any that she hasn't started yet.
 export mutation set(_: Staff, edit db: State, driver_id: Text, start: Text, destination: Text) {
   if not db.names.has(driver_id) { fail calls.not_found("There's no such driver.") }
+  if db.assignments.has(driver_id) {
+    fail calls.invalid("A journey has already been set for her. Cancel it to set another.")
+  }
+
   _ = (junctions.find(db, start), junctions.find(db, destination))
   if start == destination {
     fail calls.invalid("Choose somewhere other than the start.", field: "destination")
@@ -17,7 +20,7 @@ export mutation set(_: Staff, edit db: State, driver_id: Text, start: Text, dest
     fail calls.invalid("No open lanes lead there from the start.", field: "destination")
   }
 
-  db.assignments.put(driver_id, assignment)
+  db.assignments.insert(driver_id, assignment)
 }
 
 // Which journey a screen shows as set, by its junctions' ids.
@@ -31,5 +34,7 @@ export mutation cancel(_: Staff, edit db: State, driver_id: Text, seen: Seen<End
     db.assignments.row(driver_id) == waiting
   }
 
+  Assignment { start, destination } = db.assignments.get(driver_id) else return
+  seen.check_unchanged(Ends { start, destination })
   db.assignments.remove(driver_id)
 }

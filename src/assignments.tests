@@ -78,5 +78,21 @@ test "a late Set doesn't replace a journey that was set since" with test_tabs {
     ann.assign("Mill", "Depot")
     wait(20s)
     expect waiting_for(ann) == "Mill to Depot"
+    expect tab.screen().contains("A journey has already been set for her.")
+  })
+}
+
+test "an owner cancels the journey that her screen shows, and sets another" with test_tabs {
+  play(() => {
+    (olive, ann) = olive_and_ann()
+    tab = olive.open_tab("/drivers/{ann.id}")
+    for destination in ["Farm", "Mill"] {
+      tab.type("From", "Depot")
+      tab.type("To", destination)
+      tab.click("Set it")
+      expect waiting_for(ann) == "Depot to {destination}"
+      tab.click("Cancel it")
+      expect waiting_for(ann) is none
+    }
   })
 }
