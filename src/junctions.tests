@@ -28,6 +28,14 @@ test "two junctions can't share a name, however it's spelled" {
   })
 }
 
+test "a doubled space doesn't make a new name" {
+  play(() => {
+    olive = owner()
+    add_junction(olive, "Mill Ford", 5, 5)
+    expect add_junction(olive, "Mill  Ford", 50, 50) fails e and e.field == "name"
+  })
+}
+
 test "of three calls that add the same junction at once, one succeeds" {
   play(() => {
     simulate(only: [], () => {
