@@ -1,11 +1,13 @@
 import tasks
 import test_tabs { css }
 import server/scenarios
+import ../share/road_map { LaneDetails, Name }
 import ./account { owner }
 import ./drill { olive_and_ann }
+import ./lanes
 import ./main { play }
 import ./people { driver }
-import ./village { add_junction, add_lane, draw_village, junction_id }
+import ./village { add_junction, add_lane, draw_village, junction_id, lane_id }
 import ./map
 
 with scenarios
@@ -33,6 +35,45 @@ test "a doubled space doesn't make a new name" {
     olive = owner()
     add_junction(olive, "Mill Ford", 5, 5)
     expect add_junction(olive, "Mill  Ford", 50, 50) fails e and e.field == "name"
+  })
+}
+
+// What a keyboard or a paste may put in a name, with no difference that a reader would notice.
+const gaps: [Str] = [" ", "  ", "\u{a0}", "\t", "\n", "\u{2009}", " \u{200b} "]
+const invisibles: [Str] = ["", "\u{ad}", "\u{200b}", "\u{200e}", "\u{feff}"]
+const apostrophes: [Str] = ["'", "\u{2019}", "\u{2018}"]
+const cafes: [Str] = ["Caf\u{e9}", "Cafe\u{301}", "CAF\u{c9}"]
+
+data Spelling { gap: u8, invisible: u8, apostrophe: u8, cafe: u8 }
+
+fn Spelling.of(self, person: Str) -> Name {
+  (gap, invisible) = (gaps[@gap % gaps.size], invisibles[@invisible % invisibles.size])
+  (apostrophe, cafe) = (apostrophes[@apostrophe % apostrophes.size], cafes[@cafe % cafes.size])
+  "{person}{invisible}{apostrophe}s{gap}{cafe}{invisible}"
+}
+
+test "names that read the same are one name, wherever a name has to be new" (
+  first: Spelling,
+  second: Spelling,
+) {
+  play(() => {
+    olive = owner()
+    (taken, same, other) = (first.of("Mary"), second.of("Mary"), second.of("Mark"))
+    add_junction(olive, taken, 5, 5)
+    add_junction(olive, other, 50, 50)
+    expect add_junction(olive, same, 90, 90) fails e and e.field == "name"
+    id = junction_id(olive, other)
+    was = olive.send(Server.map.current()).junctions[id].details
+    renaming = Server.junctions.update(id, Edit.of(was, JunctionDetails { ..was, name: same }))
+    expect olive.send(renaming) fails e and e.field == "name"
+
+    add_lane(olive, taken, taken, other, 1)
+    add_lane(olive, other, taken, other, 1)
+    expect add_lane(olive, same, other, taken, 1) fails e and e.field == "name"
+    lane = LaneDetails { name: other, minutes: 1 }
+    change = Edit.of(lane, LaneDetails { ..lane, name: same })
+    expect olive.send(Server.lanes.update(lane_id(olive, other), change)) fails e
+      and e.field == "name"
   })
 }
 
