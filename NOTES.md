@@ -22,7 +22,7 @@ The brief is silent on these. Each says what the program does today.
 
 ### The map
 - A lane joins two different junctions, and both are on the map.
-- No two junctions have the same name.
+- No junction is given another's name. Names are the same if they differ only in case, the size of a space, the kind of apostrophe, or characters that don't show.
 
 ### Journeys
 - Any route that's tied for quickest earns full credit, and no slower route does.

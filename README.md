@@ -39,7 +39,7 @@ Also, a saved journey is only opened for its driver or an owner, apart from by t
 - Rows that another release saved aren't proved. A new release checks their scores and their lanes' ends, and doesn't start if one is wrong.
 
 ## What's checked on every change
-The server refuses to save two junctions with one name, or a person's name that's set by anyone but them or an owner. It also checks the proved rules about saved data again.
+The server refuses to give a junction another's name, or to save a person's name that's set by anyone but them or an owner. It also checks the proved rules about saved data again.
 
 ## What's only tested
 - That she isn't told whether a turn was right until the journey ends. The same turn is made right in one run and wrong in another, and her replies from each route are compared, apart from giving up.

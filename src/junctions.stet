@@ -1,8 +1,8 @@
 // How an owner changes the map's junctions.
 import calls { Edit, Seen }
-import unicode
 import server/backend { Staff, Tx }
 import ../share/road_map { Junction, JunctionDetails, Point }
+import ./place_names
 import ./state { State }
 
 pub fn find(db: State, id: Str) -> Junction {
@@ -11,8 +11,8 @@ pub fn find(db: State, id: Str) -> Junction {
 
 // Drivers are told where to go by name, so no two junctions may share one.
 fn check_name_is_free(db: State, id: Str, name: Str) {
-  (holder_id, _) = db.junctions.find(it => it.name, unicode.name_key(name)) else return
-  if holder_id != id {
+  holder_ids = db.junctions.all_with_key(it => it.name, place_names.key(name)).keys()
+  if holder_ids.any(holder_id => holder_id != id) {
     fail calls.invalid("There's already a junction with that name.", field: "name")
   }
 }

@@ -1,17 +1,17 @@
 // How an owner changes the map's lanes.
 import calls { Edit, Seen }
-import unicode
 import server/backend { Staff, Tx }
 import ../share/road_map { Lane, LaneDetails }
 import ./junctions
+import ./place_names
 import ./state { State }
 
 // A driver picks a turn by the lane's name and where it leads, so one of those has to differ.
 fn check_can_be_told_apart(db: State, id: Str, lane: Lane) {
-  name = unicode.name_key(lane.details.name)
+  name = place_names.key(lane.details.name)
   for row in db.lanes.all_with_key(it => it.end, lane.from) {
     other = row.value()
-    if row.key() != id and other.touches(lane.to) and unicode.name_key(other.details.name) == name {
+    if row.key() != id and other.touches(lane.to) and place_names.key(other.details.name) == name {
       fail calls.invalid("A lane with that name already joins these junctions.", field: "name")
     }
   }

@@ -1,12 +1,12 @@
 // What the server saves, and the rules that it follows. Rows are held in memory, and each change is
 // synced to a log on disk before the reply is sent.
-import unicode
 import server/members
 import server/private_rows { Private }
 import server/saved_state
 import server/store
 import ../share/road_map { Junction, Lane, RoadMap }
 import ./journey { Errand, Journey }
+import ./place_names
 import ./roles { Role }
 
 pub type UserName = Text
@@ -16,7 +16,9 @@ pub data JunctionIndexes { name: store.Index<Text> }
 
 pub JunctionIndexes is store.Indexes<Text, Junction> {
   fn add_keys(edit self, _id: Text, junction: Junction) {
-    @name.add_unique(unicode.name_key(junction.details.name))
+    // `rules` keeps each new name unique. With `add_unique`, a server that had saved two alike
+    // before a change to the key wouldn't start.
+    @name.add(place_names.key(junction.details.name))
   }
 }
 
@@ -109,6 +111,13 @@ pub State is saved_state.Stored {
       and lanes.all_changes(before.lanes, (_, _, _) => false)
     kept_map = tx.keeps_rule("only an owner changes the map", is_same_map or is_owner)
     proved require kept_map
+
+    are_names_free = junctions.all_new_values(
+      before.junctions,
+      junction => junction.details.name,
+      name => junctions.count_by(it => it.name, place_names.key(name)) == 1,
+    )
+    tx.guard_rule("no junction is given another's name", are_names_free)
 
     only_takes_own = assignments.all_changes(before.assignments, (driver_id, _, assignment) => {
       driver_id == tx.user_id and assignment is none

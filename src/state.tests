@@ -59,6 +59,11 @@ test "only an owner changes the map" {
   expect is_allowed(user, db => db.lanes.remove("slow")) == (user == "olive")
 }
 
+test "no junction is given another's name" {
+  expect not is_allowed("olive", db => db.junctions.put(each("depot", "new"), junction("MILL")))
+  expect is_allowed("olive", db => db.junctions.put("mill", junction("MILL")))
+}
+
 test "both ends of a lane stay on the map" {
   expect not is_allowed("olive", db => db.lanes.put("new", lane("depot", "nowhere", 1)))
   expect not is_allowed("olive", db => db.lanes.put("new", lane("nowhere", "depot", 1)))
