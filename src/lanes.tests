@@ -1,7 +1,8 @@
-import test_tabs { css }
-import server/scenarios
+import test_tabs { BrowserTab, css }
+import server/scenarios { TestClient }
 import ./account { owner }
 import ./main { play }
+import ./map
 import ./people { driver }
 import ./village { add_lane, change_lane, draw_village, junction_id, lane_details, lane_id }
 
@@ -76,6 +77,49 @@ test "an owner adds a lane, by typing or clicking its other end" with test_tabs 
     tab.click("Add it")
     expect tab.texts(css(".lanes-here small")).last() == "one way to Farm"
     expect tab.texts(css(".lanes-here .number")) == ["3 min", "4 min", "2 min", "5 min"]
+  })
+}
+
+// Fills in all of a new lane from Bridge but its other end.
+fn begin_ford_lane(olive: TestClient) -> BrowserTab {
+  draw_village(olive)
+  tab = olive.open_tab("/map")
+  tab.click("Junction Bridge")
+  tab.click("Add a lane")
+  tab.type("Name", "Ford Lane")
+  tab.type("Minutes", "7")
+  tab
+}
+
+fn end_of_ford_lane(olive: TestClient) -> Text {
+  roads = olive.send(Server.map.current())
+  roads.junction_name(roads.lanes[lane_id(olive, "Ford Lane")].to)
+}
+
+test "a new lane goes to the junction that's clicked again, after another was typed"
+    with test_tabs {
+  play(() => {
+    olive = owner()
+    tab = begin_ford_lane(olive)
+    tab.click("Junction Farm")
+    tab.type("To", "Depot")
+    tab.click("Junction Farm")
+    tab.click("Add it")
+    expect end_of_ford_lane(olive) == "Farm"
+  })
+}
+
+test "a click that misses the other end, and hits a lane, loses no typing" with test_tabs {
+  play(() => {
+    olive = owner()
+    tab = begin_ford_lane(olive)
+    tab.point_at(css("#board"), 860.0, 200.0)
+    tab.pointer_down()
+    tab.pointer_up()
+    expect tab.texts(css("#panel h2")) == ["New lane from Bridge"]
+    tab.click("Junction Farm")
+    tab.click("Add it")
+    expect end_of_ford_lane(olive) == "Farm"
   })
 }
 
