@@ -123,6 +123,40 @@ test "a click that misses the other end, and hits a lane, loses no typing" with 
   })
 }
 
+table End | title: Str {
+  depot   | "Depot"
+  farm    | "Farm"
+}
+
+type FormStep = click_end(End) | type_end(End) | click_start | click_lane
+
+test "whatever she clicks or types, a new lane has her typing and the last end that she chose" (
+  steps: [FormStep; 4],
+) with test_tabs {
+  set_time_limit(2m)
+  play(() => {
+    olive = owner()
+    tab = begin_ford_lane(olive)
+    var chosen = End.farm
+    tab.click("Junction Farm")
+    for step in steps {
+      match step {
+        :click_end(end) => tab.click("Junction {end.title}")
+        :type_end(end) => tab.type("To", end.title)
+        :click_start => tab.click("Junction Bridge")
+        :click_lane => tab.click(css(".lane-badge", text: "4"))
+      }
+
+      if step is :click_end(end) | :type_end(end) { chosen = end }
+    }
+
+    tab.focus("Name")
+    expect tab.texts(css(".junction.selected .name")).sorted() == ["Bridge", chosen.title]
+    tab.click("Add it")
+    expect end_of_ford_lane(olive) == chosen.title and lane_details(olive, "Ford Lane").minutes == 7
+  })
+}
+
 test "an owner retimes a lane, closes it and removes it, and a driver's map follows"
     with test_tabs {
   play(() => {
