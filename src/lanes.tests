@@ -109,6 +109,17 @@ test "a new lane goes to the junction that's clicked again, after another was ty
   })
 }
 
+test "the map marks an end that's typed back in, after another was picked" with test_tabs {
+  play(() => {
+    tab = begin_ford_lane(owner())
+    tab.click("Junction Farm")
+    tab.type("To", "Dep")
+    tab.press("enter")
+    tab.type("To", "Farm")
+    expect tab.texts(css(".junction.selected .name")) == ["Bridge", "Farm"]
+  })
+}
+
 test "a click that misses the other end, and hits a lane, loses no typing" with test_tabs {
   play(() => {
     olive = owner()
@@ -128,7 +139,7 @@ table End | title: Str {
   farm    | "Farm"
 }
 
-type FormStep = click_end(End) | type_end(End) | click_start | click_lane
+type FormStep = click_end(End) | type_end(End) | pick_end(End) | click_start | click_lane
 
 test "whatever she clicks or types, a new lane has her typing and the last end that she chose" (
   steps: [FormStep; 4],
@@ -143,11 +154,16 @@ test "whatever she clicks or types, a new lane has her typing and the last end t
       match step {
         :click_end(end) => tab.click("Junction {end.title}")
         :type_end(end) => tab.type("To", end.title)
+        :pick_end(end) => {
+          tab.type("To", end.title.first_bytes(3))
+          tab.press("enter")
+        }
         :click_start => tab.click("Junction Bridge")
         :click_lane => tab.click(css(".lane-badge", text: "4"))
       }
 
-      if step is :click_end(end) | :type_end(end) { chosen = end }
+      if step is :click_end(end) | :type_end(end) | :pick_end(end) { chosen = end }
+      scenarios.wait(1s)  // A double click would zoom in, and put an end out of view.
     }
 
     tab.focus("Name")

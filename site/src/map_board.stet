@@ -10,7 +10,7 @@ pub type Selection =
   | junction(Text)
   | lane(Text)
   | new_junction(Point)
-  | new_lane(from: Text, to: Text?)
+  | new_lane(from: Text, to: Text?, clicks: Int)  // Each click on an end resets the form's field.
 
 // A junction that's being dragged. `pixels` is how far the pointer has gone in all.
 data Drag { id: Text, at: Spot, pixels: F64 = 0.0 }
@@ -39,9 +39,13 @@ pub view MapBoard(roads: RoadMap, may_edit: Bool, edit selection: Selection) {
 
   live lines = geometry.curves(@shown)
 
+  // A click that misses a new lane's other end mustn't close its form.
+  live can_choose_lane = @selection is not :new_lane(_, _, _)
+
   fn choose(id: Text) {
     @selection = match @selection {
-      :new_lane(from, _) if from != id => :new_lane(from, id)
+      :new_lane(from, _, _) if from == id => return
+      :new_lane(from, _, clicks) => :new_lane(from, id, clicks + 1)
       else => :junction(id)
     }
   }
@@ -97,10 +101,10 @@ pub view MapBoard(roads: RoadMap, may_edit: Bool, edit selection: Selection) {
       <LaneLine
         details={lane.details}
         curve={curve}
-        class="pickable"
+        class.pickable={@can_choose_lane}
         class.selected={@selection == :lane(id)}
         role="presentation"
-        on.click={@selection = :lane(id)}
+        on.click={if @can_choose_lane { @selection = :lane(id) }}
       />
     }
     for id, junction in @shown.junctions key id {
@@ -139,7 +143,7 @@ fn spot_under(pointer: PointerEvent) -> Spot {
 fn Selection.includes(self, junction_id: Str) -> Bool {
   match self {
     :junction(id) => id == junction_id
-    :new_lane(from, to) => from == junction_id or to == junction_id
+    :new_lane(from, to, _) => from == junction_id or to == junction_id
     else => false
   }
 }

@@ -73,8 +73,8 @@ view JunctionFields(edit details: Draft<JunctionDetails>) {
   </div>
 }
 
-// `to` is the junction that was last clicked on the map, if any.
-pub view NewLaneForm(from: Text, to: Text?, roads: RoadMap, on.close) {
+// `to` is the end that was last chosen, if any, and `clicks` counts those chosen on the map.
+pub view NewLaneForm(from: Text, to: Text?, clicks: Int, roads: RoadMap, on.choose: Text, on.close) {
   live from_name = roads.junction_name(from)
 
   <hgroup>
@@ -82,14 +82,14 @@ pub view NewLaneForm(from: Text, to: Text?, roads: RoadMap, on.close) {
     <p>"Click its other end on the map, or type that here."</p>
   </hgroup>
 
-  // allow(unchecked-edit): it adds a lane, and `initial` is only what was clicked on the map.
+  // allow(unchecked-edit): it adds a lane, and `initial` is only the end that she chose.
   <form
     on.submit={
       _ = await Server.lanes.add(from, form)
       await on.close()
     }
   >
-    <JunctionPicker key={to} label="To" name="to" roads={roads} initial={to} except={from}/>
+    <JunctionPicker key={clicks} label="To" name="to" roads={roads} initial={to} except={from} on.choose={on.choose(value)}/>
     <Field label="Name" name="name" required autocomplete="off"/>
     <Field label="Minutes" name="minutes" inputmode="numeric" required autocomplete="off"/>
     <label>

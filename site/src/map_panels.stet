@@ -27,10 +27,12 @@ pub view MapPanel(roads: RoadMap, may_edit: Bool, edit selection: Selection) {
         on.add={@selection = :junction(value)}
         on.close={@selection = :nothing}
       />
-      :new_lane(from, to) if roads.junctions.has(from) => <NewLaneForm
+      :new_lane(from, to, clicks) if roads.junctions.has(from) => <NewLaneForm
         from={from}
         to={to}
+        clicks={clicks}
         roads={roads}
+        on.choose={@selection = :new_lane(from, value, clicks)}
         on.close={@selection = :junction(from)}
       />
       else => <Hints roads={roads} may_edit={may_edit}/>
@@ -97,7 +99,7 @@ view JunctionPanel(id: Text, roads: RoadMap, may_edit: Bool, edit selection: Sel
   </ul>
   if may_edit {
     <div class="row">
-      <button on.click={@selection = :new_lane(id, none)}>
+      <button on.click={@selection = :new_lane(id, none, 0)}>
         <Icon name={icons.plus}/>"Add a lane"
       </button>
       <button class="ghost" on.click={@is_editing = true}><Icon name={icons.pencil}/>"Edit"</button>
