@@ -90,3 +90,16 @@ test "an owner sees when each driver last drove" {
     expect cells(olive.open_tab("/"), "drivers", 6) == ["3 hours ago", "Not yet"]
   })
 }
+
+test "a driver on her first journey has set out, and finishing it later doesn't change when" {
+  play(() => {
+    (olive, ann) = olive_and_ann()
+    id = ann.set_out("Church", "Farm", ["Mill Lane"])
+    wait(3h)
+    expect cells(olive.open_tab("/"), "drivers", 6) == ["3 hours ago"]
+
+    ann.take_lanes(id, ["Farm Track"])
+    tab = olive.open_tab("/")
+    expect cells(tab, "drivers", 6) == ["3 hours ago"] and tab.is_visible("Last set out")
+  })
+}
