@@ -74,7 +74,14 @@ view JunctionFields(edit details: Draft<JunctionDetails>) {
 }
 
 // `to` is the end that was last chosen, if any, and `clicks` counts those chosen on the map.
-pub view NewLaneForm(from: Text, to: Text?, clicks: Int, roads: RoadMap, on.choose: Text, on.close) {
+pub view NewLaneForm(
+  from: Text,
+  to: Text?,
+  clicks: Int,
+  roads: RoadMap,
+  on.choose: Text,
+  on.close,
+) {
   live from_name = roads.junction_name(from)
 
   <hgroup>
@@ -89,7 +96,15 @@ pub view NewLaneForm(from: Text, to: Text?, clicks: Int, roads: RoadMap, on.choo
       await on.close()
     }
   >
-    <JunctionPicker key={clicks} label="To" name="to" roads={roads} initial={to} except={from} on.choose={on.choose(value)}/>
+    <JunctionPicker
+      key={clicks}
+      label="To"
+      name="to"
+      roads={roads}
+      initial={to}
+      except={from}
+      on.choose={on.choose(value)}
+    />
     <Field label="Name" name="name" required autocomplete="off"/>
     <Field label="Minutes" name="minutes" inputmode="numeric" required autocomplete="off"/>
     <label>
