@@ -70,6 +70,8 @@ fn summary(db: State, user: User, id: Str, is_invited: Bool, junction_ids: [Text
   claim result.standings == junction_ids.map(
     junction => knowledge.standing_from(knowledge.losses_at(journeys, junction))
   )
+  claim result.journey_count == journeys.size
+  claim result.last_drove == access.journeys_of(db, user, id).last()?.journey.began
 
   var ended = access.journeys_of(db, user, id).map(saved => saved.journey)
   ended.retain(journey => journey.status() is not :under_way)
