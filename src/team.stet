@@ -18,7 +18,7 @@ pub data TeamDriver {
   missed: Int,
   journey_count: Int,
   recent_credit: Int?,
-  last_drove: Moment?,
+  last_set_out: Moment?,
   standings: List<Standing>,  // in the order of the team's junctions
 }
 
@@ -71,10 +71,10 @@ fn summary(db: State, user: User, id: Str, is_invited: Bool, junction_ids: [Text
     junction => knowledge.standing_from(knowledge.losses_at(journeys, junction))
   )
   claim result.journey_count == journeys.size
-  claim result.last_drove == access.journeys_of(db, user, id).last()?.journey.began
+  claim result.last_set_out == access.journeys_of(db, user, id).last()?.journey.began
 
-  var ended = access.journeys_of(db, user, id).map(saved => saved.journey)
-  ended.retain(journey => journey.status() is not :under_way)
+  begun = access.journeys_of(db, user, id).map(saved => saved.journey)
+  ended = begun.filter(journey => journey.status() is not :under_way)
   known = Knowledge(ended)
   standings = junction_ids.map(junction => known.of(junction).standing())
   TeamDriver {
@@ -85,7 +85,7 @@ fn summary(db: State, user: User, id: Str, is_invited: Bool, junction_ids: [Text
     missed: standings.count(it => it is :missed),
     journey_count: ended.size,
     recent_credit: progress.recent_credit(ended),
-    last_drove: ended.last()?.began,
+    last_set_out: begun.last()?.began,
     standings,
   }
 }

@@ -79,7 +79,7 @@ test "a driver has no link to the owner's screens, and is refused at their addre
   })
 }
 
-test "an owner sees when each driver last drove" {
+test "an owner sees when each driver last set out" {
   play(() => {
     ((olive, ann), _) = (olive_and_ann(), new_driver("bo"))
     for _ in 0..2 {

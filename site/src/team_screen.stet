@@ -52,7 +52,7 @@ view DriverTable(drivers: List<TeamDriver>) {
     column("missed", "Missed"),
     column("journey_count", "Journeys"),
     column("recent_credit", "Credit, last 10"),
-    column("last_drove", "Last drove"),
+    column("last_set_out", "Last set out"),
   ]
   live table = data_table.table(drivers, driver => driver.id, @columns)
 
@@ -68,7 +68,7 @@ view DriverTable(drivers: List<TeamDriver>) {
           <span>"{driver.known} of {driver.standings.size}"</span>
         </span>
         "recent_credit" => if driver.recent_credit is some(credit) { "{credit}%" } else { "–" }
-        "last_drove" => if driver.last_drove is some(time) {
+        "last_set_out" => if driver.last_set_out is some(time) {
           <RelativeTime at={time} is_past={true}/>
         } else {
           "Not yet"
