@@ -18,6 +18,9 @@ export mutation start(user: User, edit db: State, edit tx: Tx) -> Text {
 
   claim if succeeds { db.journey(result)?.status() == :under_way }
 
+  // It's her own. The server gives both `user` and `tx` the caller's id.
+  claim if succeeds and tx.user_id == user.id { db.journeys.row(result)?.owner == user.id }
+
   // A journey that the owner has set comes first, and any other is the one that she needs.
   claim if succeeds and (old db).journey(result) is none {
     db.journey(result) is some(begun)
