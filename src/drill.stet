@@ -55,7 +55,7 @@ export mutation start(user: User, edit db: State, edit tx: Tx) -> Text {
   db.journeys.insert(id, Private(tx.user_id, begun))
 
   // The store's rule that a journey begins on the map as it is needs this step.
-  prove db.editions.row(edition) == roads_now
+  prove db.editions.row(edition) is some(saved) and (old db).has_rows_of(saved)
   id
 }
 

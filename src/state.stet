@@ -73,6 +73,19 @@ pub fn State.road_map(self) -> RoadMap {
   RoadMap { junctions: @junctions.all().to_map(), lanes: @lanes.all().to_map() }
 }
 
+// The claim lets a proof compare the two a row at a time.
+fn State.has_map(self, roads: RoadMap) -> Bool {
+  claim result == @has_rows_of(roads)
+
+  roads == @road_map()
+}
+
+pub spec fn State.has_rows_of(self, roads: RoadMap) -> Bool {
+  every id: Text {
+    roads.junctions.get(id) == @junctions.row(id) and roads.lanes.get(id) == @lanes.row(id)
+  }
+}
+
 pub fn State.edition(self, number: Int) -> RoadMap {
   @editions.get(number) else panic("a journey's edition is saved with it")
 }
@@ -144,7 +157,7 @@ pub State is saved_state.Stored {
 
     begin_on_current_map = journeys.all_changes(before.journeys, (_, old_row, new_row) => {
       (none, some(row)) = (old_row, new_row) else return true
-      editions.get(opened(row).edition) == before.road_map()
+      editions.get(opened(row).edition) is some(roads) and before.has_map(roads)
     })
 
     kept_beginnings = tx.keeps_rule("a journey begins on the map as it is", begin_on_current_map)
