@@ -4,11 +4,14 @@
 The brief is silent on these. Each says what the program does today.
 
 - **What does a turn cost if the destination can't be reached after it?** It has no finite cost, and on real roads it means that the map has a mistake. So that turn isn't offered, and the owner's map warns of junctions that are cut off.
-- **When does a driver "know" a junction?** When she has got it right on each of her last two journeys through it. Changing its lanes doesn't reset that.
+- **When does a driver "know" a junction?** When she has got it right on each of her last two journeys through it. Those may be journeys that she gave up after one turn. Changing its lanes doesn't reset it, even if the only lane that she ever took there is closed. It could go back to "Not tried" instead.
 - **How strongly do later journeys favor her misses?** Fully: while she has a missed junction, every journey that the app sets goes through one. A journey that the owner sets comes first.
-- **Should a junction count if its ways out never lead to the same place?** One-way lanes into separate dead ends can do that. No journey gives her a choice there, but it's still in her total of junctions to learn.
+- **Should a revisit ask for the very turn that she missed?** It only goes through that junction, often to somewhere else. So she can clear a miss without ever taking the turn that she got wrong. It could keep the destination instead.
+- **Should a junction count if its ways out never lead to the same place?** One-way lanes into separate dead ends can do that. No journey gives her a choice there, but it's still in her total of junctions to learn. If she had missed it, her page goes on promising a journey through it, until the owner mends the lanes that the map warns of. It could be left out instead.
 - **Are whole minutes fine enough?** A lane takes 1 to 120 of them, which keeps ties exact.
 - **May she look at the map in the middle of a journey?** Yes. The journey's own screen hides the times and the lanes ahead, but this is a drill and not an exam.
+- **Does giving up use up a journey that the owner set?** Yes. It's listed as given up, and the owner can set it again.
+- **Should disabling an owner end the invitations that they sent?** It doesn't, even one to become an owner. So when an owner leaves, look under People for any to withdraw.
 
 ## Rules that always hold
 
@@ -40,7 +43,7 @@ The brief is silent on these. Each says what the program does today.
 - A junction counts once in a journey, and is missed if any turn from it lost time. A turn that was the only one on offer doesn't count.
 - A junction that has fewer than two ways out has nothing to learn, so it's left out of every total.
 - The app goes back first to the miss that she has gone longest without. With no misses, it picks among those that she doesn't know yet, and after that it sets refreshers.
-- The app's journeys have three to six turns where the map allows, and don't repeat her last twelve if another will do. If it can't have both, it avoids the repeat.
+- Of the journeys through that junction, it picks one that has three to six turns, and isn't among her last twelve. If it can't have both, it avoids the repeat.
 - A driver's page lists her latest 100 journeys, and counts them all.
 - A journey never expires, and may take any number of turns.
 - An owner can set one journey ahead for each driver, and has to cancel it to set another. It waits while it has no route, and is dropped if its start or destination is removed.

@@ -22,6 +22,7 @@ Of every saved journey, whatever the owner edits meanwhile:
 Of every change that the server can make:
 - Only an owner changes the map or sets a driver's journey, and only its driver changes a journey.
 - No driver begins a second journey while one is under way.
+- A journey that an owner has set is never replaced by another.
 - No lane is left with an end that isn't on the map.
 
 Of what the server answers:
@@ -29,6 +30,7 @@ Of what the server answers:
 - A review has the journey's own turns and figures. Its quickest route is one, and follows hers up to her first wrong turn. Each wrong turn comes with every turn that would have been right.
 - Her progress lists each junction that has two ways out. Its standing, its counts and its minutes lost come from all of her journeys that have ended, and no others. An owner gets the same on that driver's page, and the same standings in her row of the overview.
 - A journey that the owner has set comes first, if it has a route. Any other makes her choose at the junction that it names, whichever quickest route she takes. That's a missed junction whenever some journey could give her a choice at one, on a map of any size.
+- A journey that's been set goes on waiting while she starts any other, and Cancel removes only the one that the owner was shown.
 - What a driver gets for a journey's page or for her progress, including a refusal, is the same whatever other drivers' journeys there are.
 
 Also, a saved journey is only opened for its driver or an owner, apart from by the store's own rules and indexes.
@@ -44,7 +46,8 @@ The server refuses to give a junction another's name, or to save a person's name
 ## What's only tested
 - That she isn't told whether a turn was right until the journey ends. The same turn is made right in one run and wrong in another, and her replies from each route are compared, apart from giving up.
 - That no other reply tells a driver about another's results, and who may use each route.
-- That her oldest miss comes first, and that a journey is new and has three to six turns if any can. The last two are compared with a model on generated towns of 30 junctions.
+- That her oldest miss comes first, and that a journey is new and has three to six turns if any through that junction can. The last two are compared with a model on generated towns of 30 junctions.
+- Which names count as the same, and that lanes side by side have different ones.
 - Her totals and her average, the list of her past journeys, and how the overview gathers its rows and counts.
 - Inviting people, withdrawing an invitation, roles and passwords.
 - Everything on the page.
