@@ -1,6 +1,6 @@
 import tasks
 import test_tabs { css }
-import server/scenarios { TestClient, anonymous, checkpoint }
+import server/scenarios { TestClient, anonymous, checkpoint, kill, start, wait }
 import ./account { mailed_code, owner, signed_in }
 import ./assignments
 import ./main { play }
@@ -13,10 +13,20 @@ import ./village { draw_village, junction_id }
 
 // Returns someone whom the owner has invited, and their account's id.
 pub fn invited(name: Str, role: Role = :driver) -> (TestClient, Text) {
-  (olive, since) = (owner(), checkpoint())
-  olive.send(Server.people.invite(name, "{name}@example.com", role))
-  anonymous().send(Server.reset.set_password(mailed_code(name, since), "a-password"))
+  olive = owner()
+  accept(send_invitation(olive, name, role))
   (signed_in(name), id_of(olive, name))
+}
+
+// Returns the code in their link.
+pub fn send_invitation(sender: TestClient, name: Str, role: Role) -> Text {
+  since = checkpoint()
+  sender.send(Server.people.invite(name, "{name}@example.com", role))
+  mailed_code(name, since)
+}
+
+pub fn accept(code: Str) {
+  anonymous().send(Server.reset.set_password(code, "a-password"))
 }
 
 pub fn driver(name: Str) -> TestClient { invited(name).0 }
@@ -117,4 +127,54 @@ test "an owner can disable another, even the first, but not themselves" with sce
     expect first.send(Server.people.list()) fails e and e.kind is :signed_out
     expect ann.send(Server.people.set_disabled(ann_id, true)) fails e and e.kind is :forbidden
   })
+}
+
+test "an owner who is disabled or made a driver loses the invitations that they last sent"
+    with scenarios, test_tabs {
+  play(() => {
+    (olive, (pat, pat_id)) = (owner(), invited("pat", :owner))
+    codes = [send_invitation(pat, "quin", :owner), send_invitation(pat, "rae", :driver)]
+    accept(send_invitation(pat, "sam", :driver))
+    _ = send_invitation(pat, "tess", :driver)
+    tess_code = send_invitation(olive, "tess", :driver)
+    kill()
+    start([])
+
+    office = olive.open_tab("/people")
+    office.click(each("Disable pat@example.com", "Make pat@example.com driver"))
+    notices = office.screen()
+    expect_only_sam_and_tess_are_left(olive, codes)
+    expect notices.contains("Withdrew 2 invitations that pat had sent.")
+    expect office.count(css(".people li")) == 4
+
+    is_disabled = olive.send(Server.people.list()).any(it => it.is_disabled)
+    _ = olive.send(
+      if is_disabled {
+        Server.people.set_disabled(pat_id, false)
+      } else {
+        Server.people.set_role(pat_id, :owner)
+      }
+    )
+    expect signed_in("pat").send(Server.account.me()).is_owner
+    expect_only_sam_and_tess_are_left(olive, codes)
+    accept(tess_code)
+    expect signed_in("tess").send(Server.account.me()).name == "tess"
+  })
+}
+
+fn expect_only_sam_and_tess_are_left(olive: TestClient, withdrawn_codes: [Text]) {
+  for code in withdrawn_codes { expect accept(code) fails e and e.code == "bad-link" }
+
+  expect olive.send(Server.people.list()).map(it => it.name) == ["Owner", "pat", "sam", "tess"]
+  expect signed_in("sam").send(Server.account.me()).name == "sam"
+
+  // Nobody is sent a second link within ten minutes of the first.
+  wait(11m)
+  since = checkpoint()
+  for name in ["quin", "rae"] {
+    anonymous().send(Server.reset.send_link("{name}@example.com"))
+  }
+
+  wait(1m)
+  expect since.outgoing_calls("MAIL").is_empty()
 }
