@@ -178,3 +178,100 @@ fn expect_only_sam_and_tess_are_left(olive: TestClient, withdrawn_codes: [Text])
   wait(1m)
   expect since.outgoing_calls("MAIL").is_empty()
 }
+
+// ## Any run of invitations and changes of owner
+
+type Sender = pat | ray
+type Guest = ann | bo | cy
+
+type Step =
+  | invite(Sender, Guest, Role)
+  | accept(Guest)
+  | withdraw(Guest)
+  | disable_guest(Guest)
+  | set_disabled(Sender, Bool)
+  | set_role(Sender, Role)
+  | restart
+
+type Steps = List<Step> where it.size <= 12
+
+// A plain model of who may get in.
+data Firm {
+  disabled: Set<Text> = Set(),
+  demoted: Set<Sender> = Set(),
+  last_senders: Map<Guest, Sender> = Map(),  // of the invitations that are waiting
+  joined: Set<Guest> = Set(),
+  codes: Map<Guest, Text> = Map(),  // the latest that each was sent, even if it has ended
+}
+
+fn Firm.is_active_owner(self, sender: Sender) -> Bool {
+  not @disabled.has(sender.name) and not @demoted.has(sender)
+}
+
+// Takes the step on both the server and the model, and compares their answers.
+fn Firm.take_step(edit self, step: Step, olive: TestClient) {
+  match step {
+    :invite(sender, guest, role) => {
+      if not @is_active_owner(sender) or @joined.has(guest) or @disabled.has(guest.name) { return }
+      @codes[guest] = send_invitation(signed_in(sender.name), guest.name, role)
+      @last_senders[guest] = sender
+    }
+    :accept(guest) => {
+      code = @codes.get(guest) else return
+      reply = anonymous().post_call(Server.reset.set_password(code, "a-password"))
+      may_join = @last_senders.has(guest) and not @disabled.has(guest.name)
+      expect (reply.status() < 300) == may_join
+      if may_join {
+        @joined.add(guest)
+        _ = (@last_senders.swap_remove(guest), @codes.swap_remove(guest))
+      }
+    }
+    :withdraw(guest) => if @last_senders.swap_remove(guest) is not none {
+      olive.send(Server.people.withdraw(id_of(olive, guest.name)))
+    }
+    :disable_guest(guest) => if @last_senders.has(guest) {
+      _ = olive.send(Server.people.set_disabled(id_of(olive, guest.name), true))
+      @disabled.add(guest.name)
+    }
+    :set_disabled(sender, is_disabled) => {
+      _ = olive.send(Server.people.set_disabled(id_of(olive, sender.name), is_disabled))
+      if is_disabled { @disabled.add(sender.name) } else { _ = @disabled.swap_remove(sender.name) }
+    }
+    :set_role(sender, role) => {
+      _ = olive.send(Server.people.set_role(id_of(olive, sender.name), role))
+      if role is :driver { @demoted.add(sender) } else { _ = @demoted.swap_remove(sender) }
+    }
+    :restart => {
+      kill()
+      start([])
+    }
+  }
+
+  for guest in Guest.all {
+    if @last_senders.get(guest) is some(sender) and not @is_active_owner(sender) {
+      _ = @last_senders.swap_remove(guest)
+    }
+
+    if not @last_senders.has(guest) { _ = @disabled.swap_remove(guest.name) }
+  }
+}
+
+test "an invitation lasts just while its last sender stays an active owner" (steps: Steps)
+    with scenarios {
+  set_time_limit(2m)
+  play(() => {
+    olive = owner()
+    for sender in Sender.all { _ = invited(sender.name, :owner) }
+    opening: [Step] = [:invite(:pat, :ann, :owner), :invite(:ray, :bo, :driver)]
+    var firm = Firm {}
+    for step in opening + steps + Guest.all.map(guest => Step.accept(guest)) {
+      firm.take_step(step, olive)
+      everyone = olive.send(Server.people.list())
+      for guest in Guest.all {
+        listed = everyone.first_where(it => it.name == guest.name)
+        expect (listed?.is_invited == true) == firm.last_senders.has(guest)
+        expect (listed?.is_invited == false) == firm.joined.has(guest)
+      }
+    }
+  })
+}
