@@ -11,12 +11,12 @@ The brief is silent on these. Each says what the program does today.
 - **Are whole minutes fine enough?** A lane takes 1 to 120 of them, which keeps ties exact.
 - **May she look at the map in the middle of a journey?** Yes. The journey's own screen hides the times and the lanes ahead, but this is a drill and not an exam.
 - **Does giving up use up a journey that the owner set?** Yes. It's listed as given up, and the owner can set it again.
-- **Should disabling an owner end the invitations that they sent?** It doesn't, even one to become an owner. So when an owner leaves, look under People for any to withdraw.
 
 ## Rules that always hold
 
 ### Who may see and do what
 - Nobody gets in without an invitation from an owner. A visitor sees only the sign-in form.
+- Nobody gets in on an invitation whose recorded sender is no longer an active owner.
 - A driver may study the map, drive her own journeys, and see her own results.
 - A driver never sees another driver's journeys or results.
 - Only an owner changes the map, sets a journey for a driver, or manages people.
@@ -51,5 +51,6 @@ The brief is silent on these. Each says what the program does today.
 - A lane is drawn bending round a junction that it only passes, where there's room.
 - She takes a turn by its sign, its key or its letter on the map. Pressing a lane's line does nothing.
 - Removing a junction removes its lanes, and what drivers knew of it. Past journeys still show it.
+- When an owner is disabled or made a driver, each unaccepted invitation that they were the last to send is withdrawn, and whoever did it is told how many. Enabling or promoting them brings none back.
 - The sample district can only be loaded onto an empty map.
 - The Drivers screen leaves out owners, and drivers who have been disabled.

@@ -8,6 +8,8 @@ A web app that teaches a relief driver the local lanes. The owner of a delivery 
 
 Open http://127.0.0.1:8081 and sign in with those, which makes you the owner. Under Map, draw your own or load the sample district. Under People, invite your drivers. Until mail is set up (below), each invitation's link is printed in the terminal. The server also starts with no settings, but nobody can sign in until it has an owner.
 
+Disabling an owner, or making them a driver, withdraws the unaccepted invitations that they were the last to send. **An older invitation, whose sender wasn't saved, stays.** Withdraw it under People, or send it again to make it yours.
+
 `stet test` runs the tests, which need Node 22.15 or later, Chromium and, with `--scripts`, Python 3. `stet prove` checks the proofs.
 
 ## What's proved
@@ -41,7 +43,7 @@ Also, a saved journey is only opened for its driver or an owner, apart from by t
 - Rows that another release saved aren't proved. A new release checks their scores and their lanes' ends, and doesn't start if one is wrong.
 
 ## What's checked on every change
-The server refuses to give a junction another's name, or to save a person's name that's set by anyone but them or an owner. It also checks the proved rules about saved data again.
+The server refuses to give a junction another's name, to save a person's name that's set by anyone but them or an owner, or to let anyone accept an invitation whose saved sender is no longer an active owner. It also checks the proved rules about saved data again.
 
 ## What's only tested
 - That she isn't told whether a turn was right until the journey ends. The same turn is made right in one run and wrong in another, and her replies from each route are compared, apart from giving up.
@@ -49,7 +51,7 @@ The server refuses to give a junction another's name, or to save a person's name
 - That her oldest miss comes first, and that a journey is new and has three to six turns if any through that junction can. The last two are compared with a model on generated towns of 30 junctions.
 - Which names count as the same, and that lanes side by side have different ones.
 - Her totals and her average, the list of her past journeys, and how the overview gathers its rows and counts.
-- Inviting people, withdrawing an invitation, roles and passwords.
+- Inviting people, roles and passwords. That a withdrawn link is refused, and the count of those withdrawn, are compared with a model on generated runs.
 - Everything on the page.
 - Stale screens, calls at the same moment, lost replies and restarts.
 - A map of 300 junctions on the built server, with its scores compared to a separate program's (test/large_map.py).

@@ -62,6 +62,7 @@ Invitation is backend.Change {
     member = password_reset.invite(edit tx, @email, members.as_staff(staff), database)
     members.set_role(edit tx, member.id, @role.rank(), members.as_staff(staff), database)
     db.names.put(member.id, @name)
+    db.invited_by.put(member.id, tx.user_id)
   }
 }
 
@@ -69,26 +70,63 @@ Invitation is backend.Change {
 export mutation withdraw(staff: Staff, edit db: State, edit tx: Tx, id: Text) {
   claim if succeeds { db.names.row(id) is none and db.assignments.row(id) is none }
 
+  remove_invited(staff, edit db, edit tx, id)
+}
+
+fn remove_invited(staff: Staff, edit db: State, edit tx: Tx, id: Str) {
   members.withdraw_invitation(edit tx, id, members.as_staff(staff), database)
   db.names.remove(id)
   db.assignments.remove(id)
+  db.invited_by.remove(id)
 }
 
-export mutation set_role(staff: Staff, edit _db: State, edit tx: Tx, id: Text, role: Role) {
+// An owner who leaves could otherwise get back in by a spare address. Returns how many there were.
+fn withdraw_all_from(staff: Staff, edit db: State, edit tx: Tx, sender_id: Str) -> Int {
+  invited_ids = db.invited_by.all().keys().filter(id => db.invited_by.get(id) == sender_id)
+  for id in invited_ids { remove_invited(staff, edit db, edit tx, id) }
+  invited_ids.size
+}
+
+// Returns how many of their invitations were withdrawn.
+export mutation set_role(staff: Staff, edit db: State, edit tx: Tx, id: Text, role: Role) -> Int {
+  claim if succeeds {
+    has_withdrawn(old db, db, if role is :driver { id } else { none })
+  }
+
   members.set_role(edit tx, id, role.rank(), members.as_staff(staff), database)
+  if role is :owner { 0 } else { withdraw_all_from(staff, edit db, edit tx, id) }
 }
 
-// For someone who has left. They're signed out and can't sign in, and their rows stay.
+// For someone who has left. They're signed out and can't sign in, and their rows stay. Returns how
+// many of their invitations were withdrawn.
 export mutation set_disabled(
   staff: Staff,
-  edit _db: State,
+  edit db: State,
   edit tx: Tx,
   id: Text,
   is_disabled: Bool,
-) {
+) -> Int {
+  claim if succeeds {
+    has_withdrawn(old db, db, if is_disabled { id } else { none })
+  }
+
   if is_disabled {
     members.disable(edit tx, id, members.as_staff(staff), database)
+    withdraw_all_from(staff, edit db, edit tx, id)
   } else {
     members.enable(edit tx, id, members.as_staff(staff), database)
+    0
+  }
+}
+
+// Whether everyone who was waiting on an invitation from this sender has gone, and nobody else has.
+spec fn has_withdrawn(before: State, after: State, sender_id: Text?) -> Bool {
+  every id: Text {
+    if sender_id is not none and before.invited_by.row(id) == sender_id {
+      after.invited_by.row(id) is none and after.names.row(id) is none
+    } else {
+      after.invited_by.row(id) == before.invited_by.row(id)
+        and after.names.row(id) == before.names.row(id)
+    }
   }
 }

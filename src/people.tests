@@ -123,7 +123,7 @@ test "a driver can't invite anyone, give a role or disable anyone" with scenario
 test "an owner can disable another, even the first, but not themselves" with scenarios {
   play(() => {
     ((ann, ann_id), first) = (invited("ann", :owner), owner())
-    ann.send(Server.people.set_disabled(id_of(ann, "olive"), true))
+    _ = ann.send(Server.people.set_disabled(id_of(ann, "olive"), true))
     expect first.send(Server.people.list()) fails e and e.kind is :signed_out
     expect ann.send(Server.people.set_disabled(ann_id, true)) fails e and e.kind is :forbidden
   })
@@ -179,6 +179,28 @@ fn expect_only_sam_and_tess_are_left(olive: TestClient, withdrawn_codes: [Text])
   expect since.outgoing_calls("MAIL").is_empty()
 }
 
+test "an owner who is disabled while inviting, and while a link is used, leaves no way in"
+    with scenarios {
+  play(() => {
+    simulate(only: [], () => {
+      (olive, (pat, pat_id)) = (owner(), invited("pat", :owner))
+      code = send_invitation(pat, "quin", :owner)
+      replies = tasks.map_index(3, i => match i {
+        0 => anonymous().post_call(Server.reset.set_password(code, "a-password"))
+        1 => pat.post_call(Server.people.invite("rae", "rae@example.com", :owner))
+        else => olive.post_call(Server.people.set_disabled(pat_id, true))
+      })
+
+      (has_joined, was_sent) = (replies[0].status() < 300, replies[1].status() < 300)
+      expect replies.all(reply => reply.status() < 500)
+      expect replies[2].int_at("") == [not has_joined, was_sent].count(it => it)
+      everyone = olive.send(Server.people.list())
+      expect everyone.all(it => not it.is_invited)
+      expect everyone.any(it => it.name == "quin") == has_joined
+    })
+  })
+}
+
 // ## Any run of invitations and changes of owner
 
 type Sender = pat | ray
@@ -210,6 +232,7 @@ fn Firm.is_active_owner(self, sender: Sender) -> Bool {
 
 // Takes the step on both the server and the model, and compares their answers.
 fn Firm.take_step(edit self, step: Step, olive: TestClient) {
+  var reported = 0
   match step {
     :invite(sender, guest, role) => {
       if not @is_active_owner(sender) or @joined.has(guest) or @disabled.has(guest.name) { return }
@@ -230,15 +253,15 @@ fn Firm.take_step(edit self, step: Step, olive: TestClient) {
       olive.send(Server.people.withdraw(id_of(olive, guest.name)))
     }
     :disable_guest(guest) => if @last_senders.has(guest) {
-      _ = olive.send(Server.people.set_disabled(id_of(olive, guest.name), true))
+      reported = olive.send(Server.people.set_disabled(id_of(olive, guest.name), true))
       @disabled.add(guest.name)
     }
     :set_disabled(sender, is_disabled) => {
-      _ = olive.send(Server.people.set_disabled(id_of(olive, sender.name), is_disabled))
+      reported = olive.send(Server.people.set_disabled(id_of(olive, sender.name), is_disabled))
       if is_disabled { @disabled.add(sender.name) } else { _ = @disabled.swap_remove(sender.name) }
     }
     :set_role(sender, role) => {
-      _ = olive.send(Server.people.set_role(id_of(olive, sender.name), role))
+      reported = olive.send(Server.people.set_role(id_of(olive, sender.name), role))
       if role is :driver { @demoted.add(sender) } else { _ = @demoted.swap_remove(sender) }
     }
     :restart => {
@@ -247,6 +270,7 @@ fn Firm.take_step(edit self, step: Step, olive: TestClient) {
     }
   }
 
+  expect reported == @last_senders.count((_, sender) => not @is_active_owner(sender))
   for guest in Guest.all {
     if @last_senders.get(guest) is some(sender) and not @is_active_owner(sender) {
       _ = @last_senders.swap_remove(guest)

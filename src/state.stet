@@ -61,6 +61,10 @@ pub type State {
   // Each row belongs to its driver, and only access.stet can open it.
   pub journeys: store.Table<Text, Private<Journey>, store.InMemory, JourneyIndexes> = store.Table(),
   pub assignments: store.Table<Text, Assignment> = store.Table(),  // by driver
+
+  // The id of the owner who last sent each unaccepted invitation, by the id of the person invited.
+  // An invitation that was sent before these were saved has no row.
+  pub invited_by: store.Table<Text, Text> = store.Table(),
 }
 
 pub State is store.Tables
@@ -114,11 +118,24 @@ pub State is saved_state.Stored {
   // This runs after every change, whichever mutation made it. If a rule is broken, nothing is
   // saved. state.tests breaks each one on purpose.
   fn rules(before: State, after: State, edit tx: saved_state.Tx) {
-    State { names, junctions, lanes, editions, journeys, assignments } = after
+    State { names, junctions, lanes, editions, journeys, assignments, invited_by } = after
     is_owner = tx.role >= Role.owner.rank()
 
     only_own_name = names.all_changes(before.names, (member_id, _, _) => member_id == tx.user_id)
     tx.guard_rule("only an owner can set someone else's name", only_own_name or is_owner)
+
+    names_true_sender = invited_by.all_changes(before.invited_by, (_, _, sender_id) => {
+      sender_id is none or (sender_id == tx.user_id and is_owner)
+    })
+
+    kept_senders =
+      tx.keeps_rule("an invitation is saved as from the owner who sent it", names_true_sender)
+    proved require kept_senders
+
+    // Accepting an invitation is a change that's made for the person invited.
+    may_get_in = before.invited_by.get(tx.user_id) is not some(sender_id)
+      or is_active_owner(tx.members, sender_id)
+    tx.guard_rule("nobody gets in on a former owner's invitation", may_get_in)
 
     is_same_map = junctions.all_changes(before.junctions, (_, _, _) => false)
       and lanes.all_changes(before.lanes, (_, _, _) => false)
@@ -220,6 +237,10 @@ pub State is saved_state.Stored {
       after.scores_every_journey()
     }
   }
+}
+
+fn is_active_owner(everyone: members.Members, id: Str) -> Bool {
+  everyone.get(id) is some(member) and member.role >= Role.owner.rank() and not member.disabled
 }
 
 // Whether each saved journey agrees with the copy of the map that it began on.

@@ -142,3 +142,22 @@ test "a journey that's been set is never replaced" {
   expect not is_allowed("olive", db => db.assignments.put("di", other))
   expect is_allowed("olive", db => db.assignments.remove("di"))
 }
+
+test "an invitation is saved as from the owner who sent it" {
+  expect is_allowed("olive", db => db.invited_by.put("cy", "olive"))
+  expect not is_allowed(each("olive", "ann"), db => db.invited_by.put("cy", "ann"))
+}
+
+test "nobody gets in on a former owner's invitation" {
+  (role, is_disabled) = (each(Role.owner, :driver), each(false, true))
+  var before = State {}, tx = saved_state.fake_tx("cy", Moment.epoch())
+  pat = members.add_account(edit tx, "pat", members.no_password(), database)
+  members.set_role(edit tx, pat.id, role.rank(), members.allowed_by_app(), database)
+  if is_disabled {
+    members.disable(edit tx, pat.id, members.allowed_by_app(), database)
+  }
+
+  before.invited_by.put("cy", pat.id)
+  saved_state.run_rules(before, State {}, edit tx)
+  expect (tx.broken_rule is none) == (role is :owner and not is_disabled)
+}

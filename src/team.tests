@@ -19,7 +19,7 @@ test "an owner sees which junctions each driver knows" {
     (bo, (olive, ann)) = (new_driver("bo"), olive_and_ann())
     drive_three_journeys(ann)
     _ = bo.set_out("Church", "Depot", ["Steep Hill", "Steep Hill", "High Street"])
-    olive.send(Server.people.set_disabled(new_driver("cy").id, true))
+    _ = olive.send(Server.people.set_disabled(new_driver("cy").id, true))
     tab = olive.open_tab("/")
 
     expect cells(tab, "drivers", 1) == ["ann", "bo"]

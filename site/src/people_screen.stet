@@ -45,12 +45,26 @@ view InvitationForm() {
 const owners_powers =
   "An owner can change the map, see everyone's results, and demote or disable any other owner."
 
+fn report_withdrawn(count: Int, sender: Str) {
+  toasts.show("Withdrew {count.with_noun("invitation", "invitations")} that {sender} had sent.")
+}
+
 view PersonRow(person: Person) {
   fn make(role: Role) {
     question = "Make {person.name} an owner?"
     if role is :driver
         or await dialog.confirm(question, detail: owners_powers, accept: "Make owner") {
-      await Server.people.set_role(person.id, role)
+      withdrawn = await Server.people.set_role(person.id, role)
+      if role is :driver { report_withdrawn(withdrawn, person.name) }
+    }
+  }
+
+  fn set_disabled(is_disabled: Bool) {
+    withdrawn = await Server.people.set_disabled(person.id, is_disabled)
+
+    // They may have become an owner since this row was drawn.
+    if withdrawn > 0 or (is_disabled and person.role is :owner) {
+      report_withdrawn(withdrawn, person.name)
     }
   }
 
@@ -76,7 +90,7 @@ view PersonRow(person: Person) {
       <button
         class="ghost small"
         aria-label="{verb} {person.email}"
-        on.click={await Server.people.set_disabled(person.id, not person.is_disabled)}
+        on.click={await set_disabled(not person.is_disabled)}
       >
         {verb}
       </button>
