@@ -1,0 +1,132 @@
+// What a driver knows, and what she's set next, on the sample district.
+import calls { Seen }
+import test_tabs { css }
+import server/scenarios { TestClient }
+import ../share/standing { Standing }
+import ./account { owner }
+import ./drill { Driver, new_driver }
+import ./journey { Errand }
+import ./junctions { Removal }
+import ./main { play }
+import ./map
+import ./progress
+import ./routing { Guide }
+import ./sample
+import ./team
+import ./village { junction_id }
+
+with scenarios, test_tabs
+
+fn olive_and_ann_in_the_district() -> (TestClient, Driver) {
+  olive = owner()
+  olive.send(Server.sample.load())
+  (olive, new_driver("ann"))
+}
+
+// This loses a minute at Lock Cottages.
+fn Driver.slow_run(self) -> Text {
+  @set_out("Canal Bridge", "Surgery", ["Canal Side", "Lock Lane"])
+}
+
+fn Driver.quick_run(self) -> Text {
+  @set_out("Canal Bridge", "Surgery", ["Canal Side", "New Road", "Nursery Lane"])
+}
+
+// Her page, the owner's page for her and the Drivers screen have to agree on this. It's none if
+// they leave the junction out.
+fn Driver.standing_at(self, name: Str) -> Standing? {
+  (olive, hers) = (owner(), @client.send(Server.progress.mine()))
+  expect olive.send(Server.team.driver(@id)).junctions == hers.junctions
+  standing = hers.junctions.first_where(it => it.name == name)?.standing
+  overview = olive.send(Server.team.overview())
+  expect overview.junctions.first_where(it => it.name == name).map(it => it.standings[0])
+    == standing
+  expect overview.drivers[0].standings.size == hers.junctions.size
+  standing
+}
+
+// The misses that her page lists. The owner's page for her has to list the same.
+fn Driver.misses_shown(self) -> List<Text> {
+  shown = @client.open_tab("/drill").texts(css(".misses li"))
+  expect owner().open_tab("/drivers/{@id}").texts(css(".misses li")) == shown
+  shown
+}
+
+// Starts the journey that the app sets, and gives it up at once, to see why it was set.
+fn Driver.next_errand(self) -> Errand {
+  id = @client.send(Server.drill.start())
+  @client.send(Server.drill.give_up(id))
+  @review(id).errand
+}
+
+test "a miss is only put right on the way to the same destination" {
+  play(() => {
+    (_, ann) = olive_and_ann_in_the_district()
+    expect ann.review(ann.slow_run()).credit == 85
+    for _ in 0..2 {
+      _ = ann.set_out("Canal Bridge", "Mill Ford", ["Canal Side", "Osier Lane"])
+    }
+
+    expect ann.standing_at("Lock Cottages") == :missed
+    expect ann.misses_shown() == ["Lock Cottages, for Surgery"]
+
+    _ = ann.quick_run()
+    expect ann.standing_at("Lock Cottages") == :known and ann.misses_shown().is_empty()
+  })
+}
+
+test "after a miss, the app sets a new journey of three to six turns to the same destination" {
+  play(() => {
+    (olive, ann) = olive_and_ann_in_the_district()
+    _ = ann.slow_run()
+    starts = ["Depot", "Market Cross", "Station", "Gasworks Fork"].map(it => junction_id(olive, it))
+
+    // Giving up before the junction leaves the miss as it was, so she's set each of those in turn.
+    errands = starts.map(_ => ann.next_errand())
+    expect errands.all(it => it.destination == junction_id(olive, "Surgery"))
+    expect Set.of(errands.map(it => it.start)) == Set.of(starts)
+  })
+}
+
+// Starts the journey that the app sets, which has to be a return to this miss, and drives it by a
+// quickest route.
+fn Driver.put_right(self, junction: Str, destination: Str) {
+  id = @client.send(Server.drill.start())
+  now = @drive(id)
+  expect now.destination == junction_id(@client, destination)
+  guide = Guide(@client.send(Server.map.current()).ways(), now.destination)
+  for i, way in guide.quickest_route(now.start) { @client.send(Server.drill.turn(id, i, way.lane)) }
+  (review, focus) = (@review(id), junction_id(@client, junction))
+  expect review.errand.reason == :missed(focus) and review.turns.any(it => it.way.from == focus)
+}
+
+test "two misses at one junction are put right one at a time, the older first" {
+  play(() => {
+    (_, ann) = olive_and_ann_in_the_district()
+    _ = ann.slow_run()
+    lanes: [Str] = ["Canal Side", "Lock Lane", "Doctor's Lane", "Oak Lane"]
+    detour = ann.review(ann.set_out("Canal Bridge", "Mill Ford", lanes))
+    expect detour.turns.map(turn => turn.lost) == [0, 8, 0, 0]
+    expect ann.misses_shown() == ["Lock Cottages, for Surgery and for Mill Ford"]
+
+    ann.put_right("Lock Cottages", "Surgery")
+    expect ann.standing_at("Lock Cottages") == :missed
+    expect ann.misses_shown() == ["Lock Cottages, for Mill Ford"]
+    ann.put_right("Lock Cottages", "Mill Ford")
+    expect ann.standing_at("Lock Cottages") == :known
+  })
+}
+
+test "a miss is set aside once its destination is removed, and its minutes stay lost" {
+  play(() => {
+    (olive, ann) = olive_and_ann_in_the_district()
+    _ = ann.slow_run()
+    surgery = Removal { id: junction_id(olive, "Surgery"), name: "Surgery", lane_count: 3 }
+    olive.send(Server.junctions.remove(Seen.of(surgery)))
+    expect ann.standing_at("Lock Cottages") == :learning and ann.misses_shown().is_empty()
+    rows = ann.client.send(Server.progress.mine()).junctions
+    expect rows.first_where(it => it.name == "Lock Cottages").map(it => (it.missed, it.lost))
+      == (1, 1)
+    expect ann.next_errand().reason is not :missed(_)
+  })
+}
