@@ -1,3 +1,4 @@
+import ./history { each_moment, spot }
 import ./knowledge { turns_at }
 import ./routing { quickest_by_search, Sketch, sketched, Spot }
 import ./town { all_quickest, links, number, Quickest, town, town_size }
@@ -11,8 +12,6 @@ fn planned(sketches: [Sketch], past: [Journey], seed: Int = 0) -> Errand? {
 fn straight_road() -> List<Sketch> {
   [0, 1, 2, 3, 4].map(i => Sketch { from: i, to: i + 1, minutes: 1 })
 }
-
-fn spot(junction: Str) -> Spot { junction.to_int() else never }
 
 // Whether some journey would give her a choice of turns there.
 fn can_be_practiced(sketches: [Sketch], junction: Spot) -> Bool {
@@ -37,6 +36,24 @@ test "after a miss, no quickest route of the next journey avoids that junction" 
     around = quickest_by_search(sketches, spot(start), spot(destination), visited: [missed])
     expect around is not some(time) or time > quickest
   }
+}
+
+test "while she has a miss, the next journey is a return to the oldest" (seed: u16) {
+  set_time_limit(2m)
+  each_moment(seed, past => {
+    var rng = random.new(seed)
+    errand = plan(past.roads(), past.journeys, edit rng)
+    (junction, destination) = past.misses().first() else {
+      expect errand?.reason is not some(:missed(_))
+      return
+    }
+
+    expect errand?.reason == :missed("{junction}") and errand?.destination == "{destination}"
+    start = spot(errand?.start else never)
+    quickest = quickest_by_search(past.sketches, start, destination) else never
+    around = quickest_by_search(past.sketches, start, destination, visited: [junction])
+    expect start == junction or around != quickest
+  })
 }
 
 test "her oldest miss comes first, then what she hasn't tried, and last what she knows" {

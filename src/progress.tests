@@ -2,6 +2,7 @@
 import test_tabs { BrowserTab, css, role }
 import server/scenarios
 import ./drill { Driver, new_driver, olive_and_ann }
+import ./history { each_moment, History, spot }
 import ./main { play }
 
 with scenarios, test_tabs
@@ -77,5 +78,22 @@ test "with no map, a driver is told why there's nothing to start" {
   play(() => {
     tab = new_driver("ann").client.open_tab("/")
     expect tab.is_visible("There's nothing to drive yet") and not tab.is_visible("Start a journey")
+  })
+}
+
+fn report_on(past: History) -> Progress {
+  var editions = Editions()
+  editions.put(1, past.roads())
+  saved = past.journeys.map(journey => SavedJourney { id: "", driver_id: "ann", journey })
+  report("Ann", saved, none, past.roads(), editions)
+}
+
+test "her standings agree with a model, whatever she drives and the owner edits" (seed: u16) {
+  set_time_limit(2m)
+  each_moment(seed, past => {
+    for row in report_on(past).junctions {
+      expect row.standing == past.standing(spot(row.id))
+      expect row.right + row.missed == past.counting_at(spot(row.id)).size
+    }
   })
 }
