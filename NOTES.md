@@ -5,8 +5,6 @@ The brief is silent on these. Each says what the program does today.
 
 - **What does a turn cost if the destination can't be reached after it?** It has no finite cost, and on real roads it means that the map has a mistake. So that turn isn't offered, and the owner's map warns of junctions that are cut off.
 - **When does a driver "know" a junction?** When she has got it right on each of her last two journeys through it. Those may be journeys that she gave up after one turn. Changing its lanes doesn't reset it, even if the only lane that she ever took there is closed. It could go back to "Not tried" instead.
-- **How strongly do later journeys favor her misses?** Fully: while she has a missed junction, every journey that the app sets goes through one. A journey that the owner sets comes first.
-- **Should a revisit ask for the very turn that she missed?** It only goes through that junction, often to somewhere else. So she can clear a miss without ever taking the turn that she got wrong. It could keep the destination instead.
 - **Should a junction count if its ways out never lead to the same place?** One-way lanes into separate dead ends can do that. No journey gives her a choice there, but it's still in her total of junctions to learn. If she had missed it, her page goes on promising a journey through it, until the owner mends the lanes that the map warns of. It could be left out instead.
 - **Are whole minutes fine enough?** A lane takes 1 to 120 of them, which keeps ties exact.
 - **May she look at the map in the middle of a journey?** Yes. The journey's own screen hides the times and the lanes ahead, but this is a drill and not an exam.
@@ -35,15 +33,22 @@ The brief is silent on these. Each says what the program does today.
 - A turn is never taken back, and a journey that has ended never changes.
 - A driver has one journey under way at most, and can always reach its destination.
 - She isn't told whether a turn was right until the journey ends.
-- While she has a missed junction that still has a choice of turns, each journey that the app sets takes her through one, whichever quickest route she picks. A choice is two lanes that both lead on to some destination.
+
+### What she knows
+- A miss is a junction together with the destination that she was heading for. She can have several at one junction.
+- It's put right by a later journey to that destination, on which she has a choice at that junction and loses no time there. A choice is two lanes that both lead on to the destination.
+- It's set aside while today's map gives her no choice there for that destination, or the destination is gone.
+- A junction is Missed while it has a miss that's neither put right nor set aside. It's never Known then.
+- While she has such a miss, each journey that the app sets goes to its destination, and through its junction by every quickest route. A journey that an owner has set comes first.
 
 ## Other rules that a user would notice
 - Credit is the quickest time as a percentage of hers, rounded down.
 - A journey that's given up earns no credit, and counts as 0 in the average of her last ten. The turns that she took still count for or against their junctions.
-- A junction counts once in a journey, and is missed if any turn from it lost time. A turn that was the only one on offer doesn't count.
+- A junction counts once in a journey, and she got it wrong if any turn from it lost time. A turn that was the only one on offer doesn't count.
 - A junction that has fewer than two ways out has nothing to learn, so it's left out of every total.
-- The app goes back first to the miss that she has gone longest without. With no misses, it picks among those that she doesn't know yet, and after that it sets refreshers.
-- Of the journeys through that junction, it picks one that has three to six turns, and isn't among her last twelve. If it can't have both, it avoids the repeat.
+- Her page, and an owner's page for her, name the destinations of each Missed junction.
+- The app goes back first to the miss that she last got wrong longest ago, which on one journey is the earlier turn. With no misses, it picks among the junctions that she doesn't know yet, and after that it sets refreshers.
+- Of the journeys that would do, it picks one that has three to six turns, and isn't among her last twelve. If it can't have both, it avoids the repeat.
 - A driver's page lists her latest 100 journeys, and counts them all.
 - A journey never expires, and may take any number of turns.
 - An owner can set one journey ahead for each driver, and has to cancel it to set another. It waits while it has no route, and is dropped if its start or destination is removed.

@@ -71,6 +71,7 @@ h1[tabindex] { outline: none }
 .legend { display: grid; gap: 0.6rem; margin: 0; padding: 0; list-style: none }
 .legend li { display: grid; grid-template-columns: auto 1fr auto; gap: 0.6rem; align-items: center }
 .legend small { display: block; color: var(--muted-foreground) }
+.misses { display: grid; gap: 0.35rem; margin: 0; padding: 0; list-style: none; overflow-wrap: anywhere }
 .up-next { border-color: var(--primary) }
 .up-next .primary { width: 100%; min-height: 2.75rem; font-size: 1rem }
 

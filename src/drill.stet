@@ -5,6 +5,7 @@ import server/backend { Tx, User }
 import server/private_rows { Private }
 import ../share/road_map { RoadMap, Way }
 import ./access
+import ./atlas
 import ./journey { Errand, Journey }
 import ./planner
 import ./state { State }
@@ -39,7 +40,7 @@ export mutation start(user: User, edit db: State, edit tx: Tx) -> Text {
 
   // She is only refused if there's nothing to practice.
   claim if fails {
-    not has_assignment and every id: Text { not planner.can_be_practiced(roads_now, id) }
+    not has_assignment and every id: Text { not atlas.can_be_practiced(roads_now, id) }
   }
 
   if access.journey_under_way(db, user) is some(id) { return id }

@@ -170,9 +170,13 @@ test "another driver can't find a journey, and an owner can only review it" {
   })
 }
 
-test "after a wrong turn, the app sets a different journey through that junction" {
+test "after a wrong turn, the app sets another journey through that junction, if there is one" {
   play(() => {
     (olive, ann) = olive_and_ann()
+
+    // At 2 minutes, she could get from Depot to Farm just as soon without passing Church.
+    (minutes, from) = each((1, "Depot"), (2, "Church"))
+    change_lane(olive, "High Street", minutes)
     first = ann.review(ann.set_out("Church", "Farm", ["Steep Hill", "Towpath", "Farm Track"]))
     id = ann.client.send(Server.drill.start())
     ann.client.send(Server.drill.give_up(id))
@@ -180,7 +184,7 @@ test "after a wrong turn, the app sets a different journey through that junction
     expect next.errand.reason == :missed(church)
     expect next.quickest_route.any(way => way.from == church)
     expect (next.errand.start, next.errand.destination)
-      != (first.errand.start, first.errand.destination)
+      == (junction_id(olive, from), first.errand.destination)
   })
 }
 

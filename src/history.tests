@@ -127,7 +127,8 @@ pub fn History.standing(self, junction: Spot) -> Standing {
   if @misses().any(miss => miss.0 == junction) { return :missed }
   match @counting_at(junction).reversed() {
     [] => :unseen
-    [last, before, ..] if not went_wrong(last, junction) and not went_wrong(before, junction) => :known
+    [last, before, ..] if not went_wrong(last, junction) and not went_wrong(before, junction) =>
+      :known
     else => :learning
   }
 }

@@ -1,7 +1,8 @@
-// What a driver knows of each junction. It's worked out from her journeys, so it can't disagree
-// with them.
+// What a driver knows of each junction. It's worked out from her journeys and today's map, so it
+// can't disagree with them.
 import ../share/road_map { RoadMap, Way }
 import ../share/standing { Standing }
+import ./atlas { Atlas }
 import ./journey { Journey, Turn }
 
 // The counts are of journeys. Passing a junction twice in one journey counts once.
@@ -13,21 +14,9 @@ pub data Record {
   last_journey: Int = 0,  // counting from 1
 }
 
-pub fn Record.standing(self) -> Standing {
-  if @right == 0 and @missed == 0 { return :unseen }
-  match @streak {
-    0 => :missed
-    1 => :learning
-    else => :known
-  }
-}
-
 fn Record.add(edit self, lost: Int, journey_number: Int) {
   require @right >= 0 and @missed >= 0 and @streak >= 0
 
-  // However well she knew it, one wrong turn brings it back, and one right turn isn't enough after.
-  claim (@standing() is :missed) == (lost > 0)
-  claim (@standing() is :known) == (lost <= 0 and old @streak >= 1)
   claim @follows(old self, lost, journey_number)
 
   if lost > 0 {
@@ -40,12 +29,45 @@ fn Record.add(edit self, lost: Int, journey_number: Int) {
   @last_journey = journey_number
 }
 
-pub type Knowledge { records: Map<Text, Record> = Map() }  // by junction
+// A wrong turn at a junction, on the way to a destination.
+pub data Miss { junction: Text, destination: Text }
+
+pub type Knowledge {
+  records: Map<Text, Record>,  // by junction
+
+  // Those that are neither put right nor set aside. The one that she last got wrong longest ago
+  // comes first.
+  pub readonly misses: List<Miss>,
+}
 
 // Takes her journeys, oldest first. One that's under way doesn't count, or this would tell her how
 // it's going.
-pub fn Knowledge.new(journeys: [Journey]) -> Knowledge {
+pub fn Knowledge.new(journeys: [Journey], edit today: Atlas) -> Knowledge {
+  claim identical(today.roads, old today.roads)
   claim every junction: Text { result.of(junction).sums_up(journeys, junction) }
+  claim every junction: Text {
+    result.standing(junction) == standing_from(journeys, today.roads, junction)
+  }
+
+  claim every miss: Miss {
+    result.misses.has(miss) == miss.is_due(journeys, today.roads)
+  }
+
+  claim are_oldest_first(result.misses, journeys)
+
+  Knowledge { records: records_of(journeys), misses: misses_due(journeys, edit today) }
+}
+
+pub fn Knowledge.of(self, junction: Str) -> Record { @records.get(junction) else Record {} }
+
+pub fn Knowledge.standing(self, junction: Str) -> Standing {
+  if @misses.any(miss => miss.junction == junction) { return :missed }
+  record = @records.get(junction) else return :unseen
+  if record.streak >= 2 { :known } else { :learning }
+}
+
+fn records_of(journeys: [Journey]) -> Map<Text, Record> {
+  claim every id: Text { (result.get(id) else Record {}).sums_up(journeys, id) }
 
   var records = Map<Text, Record>()
   for i, journey in journeys {
@@ -67,10 +89,45 @@ pub fn Knowledge.new(journeys: [Journey]) -> Knowledge {
     }
   }
 
-  Knowledge { records }
+  records
 }
 
-pub fn Knowledge.of(self, junction: Str) -> Record { @records.get(junction) else Record {} }
+fn misses_due(journeys: [Journey], edit today: Atlas) -> List<Miss> {
+  claim identical(today.roads, old today.roads)
+  claim every miss: Miss { result.has(miss) == miss.is_due(journeys, today.roads) }
+  claim are_oldest_first(result, journeys)
+
+  last_wrong = misses_not_put_right(journeys)
+  var due = List<Miss>()
+  for miss, _ in last_wrong {
+    if today.offers_choice(miss.junction, miss.destination) { due.push(miss) }
+  }
+
+  due.sorted_by(miss => (last_wrong[miss], last_wrong_turn(journeys[last_wrong[miss]], miss)))
+}
+
+// Each comes with the index of the journey on which she last got it wrong.
+fn misses_not_put_right(journeys: [Journey]) -> Map<Miss, Int> {
+  claim every miss: Miss {
+    every i: Int { (result.get(miss) == i) == miss.dates_from(journeys, i) }
+  }
+
+  var last_wrong = Map<Miss, Int>()
+  for i, journey in journeys {
+    if journey.status() is :under_way { continue }
+    for junction, lost in lost_at_choices(journey) {
+      miss = Miss { junction, destination: journey.errand.destination }
+      if lost > 0 { last_wrong[miss] = i } else { _ = last_wrong.swap_remove(miss) }
+    }
+  }
+
+  last_wrong
+}
+
+fn last_wrong_turn(journey: Journey, miss: Miss) -> Int {
+  journey.turns.find_last_where(turn => turn.way.from == miss.junction and turn.lost > 0)
+    else panic("she lost time there")
+}
 
 // The minutes that she lost at each junction where she had a choice.
 fn lost_at_choices(journey: Journey) -> Map<Text, Int> {
@@ -125,18 +182,59 @@ pub spec fn Record.sums_up(self, journeys: [Journey], junction: Str) -> Bool {
   @right == losses.count(lost => lost <= 0)
     and @missed == losses.count(lost => lost > 0)
     and @lost == losses.sum()
-    and @standing() == standing_from(losses)
+    and (@streak >= 1) == (losses.size >= 1 and losses[losses.size - 1] <= 0)
+    and (@streak >= 2) == ends_with_two_right(losses)
     and 0 <= @streak <= @right
     and 0 <= @last_journey <= journeys.size
     and (@last_journey == 0 or counts_for(journeys[@last_journey - 1], junction))
     and every i in @last_journey..journeys.size { not counts_for(journeys[i], junction) }
 }
 
-// She knows a junction once she has got it right on her last two journeys through it.
-pub spec fn standing_from(losses: [Int]) -> Standing {
+pub spec fn standing_from(journeys: [Journey], roads: RoadMap, junction: Str) -> Standing {
+  if any miss: Miss { miss.junction == junction and miss.is_due(journeys, roads) } {
+    return :missed
+  }
+
+  losses = losses_at(journeys, junction)
   if losses.is_empty() { return :unseen }
-  if losses[losses.size - 1] > 0 { return :missed }
-  if losses.size >= 2 and losses[losses.size - 2] <= 0 { :known } else { :learning }
+  if ends_with_two_right(losses) { :known } else { :learning }
+}
+
+spec fn ends_with_two_right(losses: [Int]) -> Bool {
+  losses.size >= 2 and losses[losses.size - 1] <= 0 and losses[losses.size - 2] <= 0
+}
+
+// Whether she made this miss, and it's neither put right nor set aside.
+pub spec fn Miss.is_due(self, journeys: [Journey], roads: RoadMap) -> Bool {
+  atlas.offers_choice(roads, @junction, @destination)
+    and any i in 0..journeys.size { @dates_from(journeys, i) }
+}
+
+// Whether she got it wrong on this journey, and hasn't faced the same choice since.
+pub spec fn Miss.dates_from(self, journeys: [Journey], i: Int) -> Bool {
+  0 <= i < journeys.size
+    and @is_faced_on(journeys[i])
+    and lost_at(journeys[i].turns, @junction) > 0
+    and every later in i + 1..journeys.size { not @is_faced_on(journeys[later]) }
+}
+
+spec fn Miss.is_faced_on(self, journey: Journey) -> Bool {
+  journey.errand.destination == @destination and counts_for(journey, @junction)
+}
+
+// Whether she last got this wrong no later than she last got the other wrong.
+pub spec fn Miss.is_as_old_as(self, other: Miss, journeys: [Journey]) -> Bool {
+  every i in 0..journeys.size {
+    every j in 0..i {
+      not (@dates_from(journeys, i) and other.dates_from(journeys, j))
+    }
+  }
+}
+
+spec fn are_oldest_first(misses: [Miss], journeys: [Journey]) -> Bool {
+  every b in 0..misses.size {
+    every a in 0..=b { misses[a].is_as_old_as(misses[b], journeys) }
+  }
 }
 
 // What she lost there on each journey that counts, oldest first.

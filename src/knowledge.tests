@@ -2,11 +2,21 @@ import ../share/road_map { Way }
 import ./journey { Errand }
 import ./routing { Sketch, sketched }
 
+// Junctions 0 to 5 are in a row, a minute apart.
+pub fn straight_road() -> List<Sketch> {
+  [0, 1, 2, 3, 4].map(i => Sketch { from: i, to: i + 1, minutes: 1 })
+}
+
 // A journey that she gave up, after losing these minutes in turn at one junction.
-pub fn turns_at(junction: Str, costs: [Int], had_choice: Bool = true) -> Journey {
+pub fn turns_at(
+  junction: Str,
+  costs: [Int],
+  destination: Str = "5",
+  had_choice: Bool = true,
+) -> Journey {
   way = Way { lane: "lane", from: junction, to: "elsewhere", minutes: 1 }
   Journey {
-    errand: Errand { start: junction, destination: "far away", reason: :set_by_owner },
+    errand: Errand { start: junction, destination, reason: :set_by_owner },
     edition: 1,
     quickest: 9,
     began: Moment.epoch(),
@@ -15,9 +25,14 @@ pub fn turns_at(junction: Str, costs: [Int], had_choice: Bool = true) -> Journey
   }
 }
 
+fn on_the_straight_road(journeys: [Journey]) -> Knowledge {
+  var today = Atlas(sketched(straight_road()))
+  Knowledge(journeys, edit today)
+}
+
 // Each cost is from a journey of its own.
 fn standing_after(costs: [Int]) -> Standing {
-  Knowledge(costs.map(lost => turns_at("mill", [lost]))).of("mill").standing()
+  on_the_straight_road(costs.map(lost => turns_at("2", [lost]))).standing("2")
 }
 
 expect standing_after([]) is :unseen
@@ -28,14 +43,23 @@ expect standing_after([0, 0, 4, 0]) is :learning
 expect standing_after([4, 0, 0]) is :known
 
 test "coming back in the same journey neither mends a miss nor earns a second tick" {
-  expect Knowledge([turns_at("mill", [2, 3, 0])]).of("mill")
-    == Record { missed: 1, lost: 5, last_journey: 1 }
-  expect Knowledge([turns_at("mill", [0, 0])]).of("mill").standing() is :learning
+  known = on_the_straight_road([turns_at("2", [2, 3, 0])])
+  expect known.of("2") == Record { missed: 1, lost: 5, last_journey: 1 }
+  expect known.standing("2") is :missed
+  expect on_the_straight_road([turns_at("2", [0, 0])]).standing("2") is :learning
 }
 
 test "a forced turn doesn't count, and nor does a journey that's under way" {
-  under_way = Journey { ..turns_at("mill", [3]), has_given_up: false }
-  expect Knowledge([turns_at("mill", [0], had_choice: false), under_way]).of("mill") == Record {}
+  under_way = Journey { ..turns_at("2", [3]), has_given_up: false }
+  forced = turns_at("2", [0], had_choice: false)
+  expect on_the_straight_road([forced, under_way]).of("2") == Record {}
+  expect on_the_straight_road([turns_at("2", [1]), forced]).standing("2") is :missed
+}
+
+test "a miss that she makes again goes behind her others" {
+  (first, second) = (turns_at("2", [1]), turns_at("2", [1], destination: "0"))
+  expect on_the_straight_road([first, second]).misses.map(it => it.destination) == ["5", "0"]
+  expect on_the_straight_road([first, second, first]).misses.map(it => it.destination) == ["0", "5"]
 }
 
 test "there's nothing to learn at a dead end, or where a one-way lane leaves no choice" {

@@ -1,12 +1,14 @@
 // Chooses a driver's next journey. It first picks the junction that she most needs to practice, and
-// then a start and a destination whose quickest routes all go through it.
+// then a start and a destination whose quickest routes all go through it. A return to a miss keeps
+// the destination that she missed.
 part planner_lemmas
 
 import random { Rng }
 import ../share/road_map { RoadMap, Route, Way }
 import ../share/standing { Standing }
+import ./atlas { Atlas, can_be_practiced, has_choice, leads_on }
 import ./journey { Errand, Journey, Reason }
-import ./knowledge { Knowledge }
+import ./knowledge { Knowledge, Miss, standing_from }
 import ./routing { Guide }
 import ./scoring
 
@@ -29,24 +31,42 @@ pub fn plan(roads: RoadMap, past: [Journey], edit rng: Rng) -> Errand? {
     every id: Text { not can_be_practiced(roads, id) }
   }
 
-  (ways, known) = (roads.ways(), Knowledge(past))
+  var today = Atlas(roads)
+  known = Knowledge(past, edit today)
   recent = past[max(0, past.size - journeys_to_remember)..]
+  if known.misses.first() is some(miss) {
+    return errand_through(miss.junction, [miss.destination], today, known, recent, edit rng)
+  }
+
   var junctions = knowledge.junctions_to_learn(roads)
   rng.shuffle(edit junctions)
 
   // Among equals, the one that she has gone longest without comes first.
-  junctions.sort_by(id => (-need(known.of(id).standing()), known.of(id).last_journey))
+  junctions.sort_by(id => (-need(known.standing(id)), known.of(id).last_journey))
+  anywhere = roads.junctions.keys()
   for i, focus in junctions {
     invariant every id in junctions[..i] { not can_be_practiced(roads, id) }
 
-    var trips = trips_through(ways, focus, roads, recent)
-    rng.shuffle(edit trips)
-    trip = trips.min_by(trip => trip.drawbacks(focus, known, recent)) else continue
-    reason = reason_for(known.of(focus).standing(), focus)
-    return Errand { start: trip.start, destination: trip.destination, reason }
+    return errand_through(focus, anywhere, today, known, recent, edit rng) else continue
   }
 
   none
+}
+
+// Returns none if she would have no choice at `focus` on the way to any of these destinations.
+fn errand_through(
+  focus: Str,
+  destinations: [Text],
+  today: Atlas,
+  known: Knowledge,
+  recent: [Journey],
+  edit rng: Rng,
+) -> Errand? {
+  var trips = trips_through(today, focus, destinations, recent)
+  rng.shuffle(edit trips)
+  trip = try trips.min_by(trip => trip.drawbacks(focus, known, recent))
+  reason = reason_for(known.standing(focus), focus)
+  Errand { start: trip.start, destination: trip.destination, reason }
 }
 
 table need(standing: Standing) -> Int {
@@ -82,28 +102,37 @@ fn Trip.drawbacks(self, focus: Str, known: Knowledge, recent: [Journey]) -> (Int
     @last_driven(recent) else -1,
     @turns_off(),
     @start == focus,
-    -@route.sum(way => need(known.of(way.from).standing())),
+    -@route.sum(way => need(known.standing(way.from))),
   )
 }
 
 // Trips on which she can't avoid `focus` without losing time, and has a choice of turns there.
-fn trips_through(ways: [Way], focus: Str, roads: RoadMap, recent: [Journey]) -> List<Trip> {
-  proved require road_map.are_distinct(ways)
-    and every way: Way { ways.has(way) == roads.allows(way) }
-  claim every trip in result { makes_her_choose(roads, trip.start, trip.destination, focus) }
+fn trips_through(today: Atlas, focus: Str, destinations: [Text], recent: [Journey]) -> List<Trip> {
+  claim every trip in result {
+    destinations.has(trip.destination)
+      and makes_her_choose(today.roads, trip.start, trip.destination, focus)
+  }
 
   // The limits never leave her with no trip, however large the map is.
-  claim if can_be_practiced(roads, focus) { not result.is_empty() }
+  claim if any id in destinations { atlas.offers_choice(today.roads, focus, id) } {
+    not result.is_empty()
+  }
 
+  (roads, ways) = (today.roads, today.ways)
   to_focus = Guide(ways, focus)
   nearest_first =
     roads.junctions.keys().sorted_by(id => to_focus.time_from(id) else Int.max_value())
+  candidates = nearest_first.filter(id => destinations.has(id))
 
   var trips = List<Trip>(), tried = 0, has_good_trip = false
-  for i, destination in nearest_first {
-    invariant every trip in trips { makes_her_choose(roads, trip.start, trip.destination, focus) }
+  for i, destination in candidates {
+    invariant every trip in trips {
+      destinations.has(trip.destination)
+        and makes_her_choose(roads, trip.start, trip.destination, focus)
+    }
+
     invariant if tried == 0 {
-      every id in nearest_first[..i] { not has_choice(roads, focus, id) }
+      every id in candidates[..i] { not has_choice(roads, focus, id) }
     } else {
       not (roads.junctions.has(focus) and trips.is_empty())
     }
@@ -145,52 +174,32 @@ fn is_slower(other: Guide, guide: Guide, start: Str) -> Bool {
 // ## What the claims above mean
 
 // Whether it takes her through the junction that it names, and passes over none that she needs
-// more.
+// more. While she has a miss, it has to be a return to her oldest.
 pub spec fn suits(errand: Errand, roads: RoadMap, past: [Journey]) -> Bool {
   opaque
 
   errand.reason.focus() is some(focus)
-    and errand.reason == reason_for(standing_of(past, focus), focus)
+    and errand.reason == reason_for(standing_from(past, roads, focus), focus)
     and makes_her_choose(roads, errand.start, errand.destination, focus)
-    and every id: Text {
+    and (every id: Text {
       if can_be_practiced(roads, id) {
-        need(standing_of(past, focus)) >= need(standing_of(past, id))
+        need(standing_from(past, roads, focus)) >= need(standing_from(past, roads, id))
+      }
+    })
+    and every miss: Miss {
+      if miss.is_due(past, roads) {
+        revisited = Miss { junction: focus, destination: errand.destination }
+        revisited.is_due(past, roads) and revisited.is_as_old_as(miss, past)
       }
     }
 }
 
 // The brief's promise, which a mistake in `need` or `reason_for` would break.
 pub proof fn a_miss_is_revisited(errand: Errand, roads: RoadMap, past: [Journey], missed: Text) {
-  require suits(errand, roads, past)
-  require standing_of(past, missed) is :missed and can_be_practiced(roads, missed)
+  require suits(errand, roads, past) and standing_from(past, roads, missed) is :missed
   claim errand.reason is :missed(focus)
-    and standing_of(past, focus) is :missed
+    and Miss { junction: focus, destination: errand.destination }.is_due(past, roads)
     and makes_her_choose(roads, errand.start, errand.destination, focus)
-}
-
-spec fn standing_of(past: [Journey], junction: Str) -> Standing {
-  knowledge.standing_from(knowledge.losses_at(past, junction))
-}
-
-// Whether some journey would give her a choice of turns there.
-pub spec fn can_be_practiced(roads: RoadMap, junction: Str) -> Bool {
-  roads.junctions.has(junction)
-    and any destination, _ in roads.junctions { has_choice(roads, junction, destination) }
-}
-
-// Whether two lanes lead on from the junction, by either of which she could still arrive.
-spec fn has_choice(roads: RoadMap, junction: Str, destination: Str) -> Bool {
-  junction != destination and any a: Way {
-    any b: Way {
-      a.lane != b.lane
-        and leads_on(roads, a, junction, destination)
-        and leads_on(roads, b, junction, destination)
-    }
-  }
-}
-
-spec fn leads_on(roads: RoadMap, way: Way, junction: Str, destination: Str) -> Bool {
-  roads.allows(way) and way.from == junction and roads.has_route(way.to, destination)
 }
 
 // Whether the journey can be driven, and every quickest route has a choice of turns at `focus`.

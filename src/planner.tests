@@ -1,5 +1,5 @@
-import ./history { each_moment, spot }
-import ./knowledge { turns_at }
+import ./history { each_moment, has_choice_by_search, spot }
+import ./knowledge { straight_road, turns_at }
 import ./routing { quickest_by_search, Sketch, sketched, Spot }
 import ./town { all_quickest, links, number, Quickest, town, town_size }
 
@@ -8,30 +8,18 @@ fn planned(sketches: [Sketch], past: [Journey], seed: Int = 0) -> Errand? {
   plan(sketched(sketches), past, edit rng)
 }
 
-// Junctions 0 to 5 are in a row, a minute apart.
-fn straight_road() -> List<Sketch> {
-  [0, 1, 2, 3, 4].map(i => Sketch { from: i, to: i + 1, minutes: 1 })
-}
-
-// Whether some journey would give her a choice of turns there.
-fn can_be_practiced(sketches: [Sketch], junction: Spot) -> Bool {
-  ways_out = sketched(sketches).ways().filter(way => spot(way.from) == junction)
-  [0, 1, 2, 3, 4, 5].any(goal => {
-    goal != junction
-      and ways_out.count(way => quickest_by_search(sketches, spot(way.to), goal) is not none) > 1
-  })
-}
-
-test "after a miss, no quickest route of the next journey avoids that junction" (
+test "after a miss, the next journey goes to its destination, and no quickest route avoids it" (
   sketches: List<Sketch>,
   missed: Spot,
+  goal: Spot,
   seed: u8,
 ) {
-  errand = planned(sketches, [turns_at("{missed}", [1])], seed)
-  expect (errand?.reason == :missed("{missed}")) == can_be_practiced(sketches, missed)
+  errand = planned(sketches, [turns_at("{missed}", [1], "{goal}")], seed)
+  expect (errand?.reason == :missed("{missed}")) == has_choice_by_search(sketches, missed, goal)
   Errand { start, destination, reason } = errand else return
   quickest = quickest_by_search(sketches, spot(start), spot(destination)) else never
   expect quickest > 0
+  if reason is :missed(_) { expect spot(destination) == goal }
   if reason is :missed(_) and spot(start) != missed {
     around = quickest_by_search(sketches, spot(start), spot(destination), visited: [missed])
     expect around is not some(time) or time > quickest
@@ -67,16 +55,17 @@ test "her oldest miss comes first, then what she hasn't tried, and last what she
   expect planned(straight_road(), once + once, seed)?.reason == :refresher("2")
 }
 
-test "a junction that she keeps missing is met on a new journey each time" {
-  var past: List<Journey> = [turns_at("2", [1])], pairs = Set<(Text, Text)>()
-  for seed in 0..8 {
+test "a turn that she keeps missing is met from each start, and the best starts come first" {
+  var past: List<Journey> = [turns_at("3", [1])]
+  for seed in 0..4 {
     errand = planned(straight_road(), past, seed) else never
-    expect (spot(errand.start) - spot(errand.destination)).abs() >= 3
-    pairs.add((errand.start, errand.destination))
-    past.push(Journey { ..turns_at("2", [1]), errand })
+    past.push(Journey { ..turns_at("3", [1]), errand })
   }
 
-  expect pairs.size == 8
+  // From 3 it's only two turns, and she began there.
+  starts = past.map(it => it.errand.start)
+  expect starts[1..4].sorted() == ["0", "1", "2"] and starts[4] == "3"
+  expect past.all(it => it.errand.destination == "5")
 }
 
 // ## On maps where the planner's limits apply
@@ -98,44 +87,67 @@ fn all_trips_through(roads: RoadMap, focus: Int) -> Map<(Int, Int), Quickest> {
   trips
 }
 
-// She misses the same junction on each of 14 journeys, which is more than the planner remembers.
-fn keep_missing(roads: RoadMap, focus: Int) {
-  trips = all_trips_through(roads, focus)
-  var past: List<Journey> = [turns_at("{focus}", [1])]
-  var driven = List<(Int, Int)>()
-  var rng = random.new(focus)
+// Expects a journey to be one of these trips, and to be new and of three to six turns if any can.
+fn expect_best_of(trips: Map<(Int, Int), Quickest>, errand: Errand, past: [Journey]) {
+  chosen = ends_of(errand)
+  expect trips.has(chosen)
+  last_twelve = past[max(0, past.size - 12)..].map(it => ends_of(it.errand))
+  if trips.any((ends, _) => not last_twelve.has(ends)) { expect not last_twelve.has(chosen) }
+  if trips.any(
+    (ends, it) => not last_twelve.has(ends) and it.fewest_turns >= 3 and it.most_turns <= 6
+  ) {
+    expect trips[chosen].most_turns >= 3 and trips[chosen].fewest_turns <= 6
+  }
+}
+
+fn ends_of(errand: Errand) -> (Int, Int) { (number(errand.start), number(errand.destination)) }
+
+type TownSpot = Int where 0 <= it < town_size
+
+// She makes the same miss on each of 14 journeys, which is more than the planner remembers.
+test "in a town, each journey revisits her miss, is new, and has three to six turns if any can" (
+  seed: u16,
+  focus: TownSpot,
+  goal: TownSpot,
+) {
+  set_time_limit(2m)
+  (roads, missed) = (town(seed), turns_at("{focus}", [1], "{goal}"))
+  var trips = all_trips_through(roads, focus), rng = random.new(focus)
+  trips.retain((ends, _) => ends.1 == goal)
+  var past: List<Journey> = [missed]
   for _ in 0..14 {
     errand = plan(roads, past, edit rng) else never
     expect (errand.reason == :missed("{focus}")) == not trips.is_empty()
     if trips.is_empty() { return }
-
-    chosen = (number(errand.start), number(errand.destination))
-    expect trips.has(chosen)
-    last_twelve = driven[max(0, driven.size - 12)..]
-    if trips.any((ends, _) => not last_twelve.has(ends)) { expect not last_twelve.has(chosen) }
-    if trips.any(
-      (ends, it) => not last_twelve.has(ends) and it.fewest_turns >= 3 and it.most_turns <= 6
-    ) {
-      expect trips[chosen].most_turns >= 3 and trips[chosen].fewest_turns <= 6
-    }
-
-    driven.push(chosen)
-    past.push(Journey { ..turns_at("{focus}", [1]), errand })
+    expect_best_of(trips, errand, past)
+    past.push(Journey { ..missed, errand })
   }
 }
 
-type TownSpot = Int where 0 <= it < town_size
+// She has tried every junction but `focus`, and gives up each of 14 journeys before she gets there.
+fn keep_giving_up(roads: RoadMap, focus: Int) {
+  trips = all_trips_through(roads, focus)
+  var past = roads.junctions.keys().filter(id => id != "{focus}").map(id => turns_at(id, [0]))
+  var rng = random.new(focus)
+  for _ in 0..14 {
+    errand = plan(roads, past, edit rng) else never
+    expect (errand.reason == :unseen("{focus}")) == not trips.is_empty()
+    if trips.is_empty() { return }
+    expect_best_of(trips, errand, past)
+    past.push(Journey { ..turns_at("{focus}", []), errand })
+  }
+}
 
-test "in a town, each journey revisits her miss, is new, and has three to six turns if any can" (
+test "in a town, a journey to any destination is new, and has three to six turns if any can" (
   seed: u16,
   focus: TownSpot,
 ) {
   set_time_limit(2m)
-  keep_missing(town(seed), focus)
+  keep_giving_up(town(seed), focus)
 }
 
 // Here the planner once stopped at its limits, and set a journey of two turns.
-test "the planner looks past its limits for a good journey" { keep_missing(town(0), 0) }
+test "the planner looks past its limits for a good journey" { keep_giving_up(town(0), 0) }
 
 expect planned([], []) is none
 expect planned([Sketch { from: 0, to: 1, minutes: 1 }], []) is none

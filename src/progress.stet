@@ -7,8 +7,9 @@ import ../share/standing { Standing }
 import ./access { SavedJourney }
 import ./account
 import ./assignments { Ends }
+import ./atlas { Atlas }
 import ./journey { Journey }
-import ./knowledge { Knowledge }
+import ./knowledge { Knowledge, Miss }
 import ./scoring
 import ./state { Assignment, State }
 
@@ -18,6 +19,7 @@ pub data JunctionProgress {
   name: Text,
   landmark: Text,
   standing: Standing,
+  missed_for: List<Text>,  // the ids of the destinations that she has still to get right
   right: Int,
   missed: Int,
   lost: Int,
@@ -61,7 +63,11 @@ pub spec fn Progress.is_true_to(self, saved: [SavedJourney]) -> Bool {
   })
     and every row in @junctions {
       losses = knowledge.losses_at(ended, row.id)
-      row.standing == knowledge.standing_from(losses)
+      row.standing == knowledge.standing_from(ended, @roads, row.id)
+        and (every destination: Text {
+          row.missed_for.has(destination)
+            == Miss { junction: row.id, destination }.is_due(ended, @roads)
+        })
         and row.right == losses.count(lost => lost <= 0)
         and row.missed == losses.count(lost => lost > 0)
         and row.lost == losses.sum()
@@ -97,7 +103,7 @@ fn report(
   journeys = ended.map(it => it.journey)
   Progress {
     name,
-    junctions: junction_progress(roads, Knowledge(journeys)),
+    junctions: junction_progress(roads, journeys),
     journey_count: journeys.size,
     full_credit_count: journeys.count(journey => journey.credit() == scoring.full_credit),
     recent_credit: recent_credit(journeys),
@@ -116,14 +122,17 @@ fn report(
 }
 
 // The ones that she most needs to work on come first.
-fn junction_progress(roads: RoadMap, known: Knowledge) -> List<JunctionProgress> {
+fn junction_progress(roads: RoadMap, ended: [Journey]) -> List<JunctionProgress> {
+  var today = Atlas(roads)
+  known = Knowledge(ended, edit today)
   rows = knowledge.junctions_to_learn(roads).map(id => {
     (details, record) = (copy roads.junctions[id].details, known.of(id))
     JunctionProgress {
       id,
       name: details.name,
       landmark: details.landmark,
-      standing: record.standing(),
+      standing: known.standing(id),
+      missed_for: known.misses.filter(it => it.junction == id).map(it => it.destination),
       right: record.right,
       missed: record.missed,
       lost: record.lost,

@@ -93,6 +93,8 @@ test "her standings agree with a model, whatever she drives and the owner edits"
   each_moment(seed, past => {
     for row in report_on(past).junctions {
       expect row.standing == past.standing(spot(row.id))
+      expect row.missed_for.map(spot)
+        == past.misses().filter(miss => miss.0 == spot(row.id)).map(miss => miss.1)
       expect row.right + row.missed == past.counting_at(spot(row.id)).size
     }
   })

@@ -2,7 +2,7 @@
 import ../share/road_map { position_after, RoadMap, Route, Way }
 
 // The minutes from each junction to a destination. Those that have no route to it are left out.
-type Times = Map<Text, Int>
+pub type Times = Map<Text, Int>
 
 // The claims pin the times down, as `no_route_is_quicker` and `quickest_route` show.
 pub type Guide { pub readonly ways: List<Way>, pub readonly destination: Text, times: Times }
@@ -47,6 +47,12 @@ pub fn Guide.new(take ways: List<Way>, destination: Str) -> Guide {
 
 // Returns none if no route leads from there to the destination.
 pub fn Guide.time_from(self, junction: Str) -> Int? { @times.get(junction) }
+
+pub fn Guide.into_times(take self) -> Times {
+  claim every junction: Text { result.get(junction) == (old self).time_from(junction) }
+
+  @times
+}
 
 // Whether this way begins a quickest route from where it starts.
 pub fn Guide.is_quickest(self, way: Way) -> Bool {

@@ -5,6 +5,7 @@ import server/backend { Staff, User }
 import ../share/standing { Standing }
 import ./access
 import ./account
+import ./atlas { Atlas }
 import ./knowledge { Knowledge }
 import ./progress { Progress }
 import ./roles
@@ -42,10 +43,20 @@ export query overview(staff: Staff) -> Team {
   db = database.state()
   roads = db.road_map()
   junction_ids = knowledge.junctions_to_learn(roads)
+  var today = Atlas(roads)
   drivers = database.members()
     .list().items
     .filter(member => roles.with_rank(member.role) is :driver and not member.disabled)
-    .map(member => summary(db, User.of_staff(staff), member.id, member.invited, junction_ids))
+    .map(
+      member => summary(
+        db,
+        User.of_staff(staff),
+        member.id,
+        member.invited,
+        junction_ids,
+        edit today,
+      )
+    )
     .sorted_by(driver => driver.name.lower_ascii())
 
   var junctions = List<TeamJunction>()
@@ -63,20 +74,27 @@ export query overview(staff: Staff) -> Team {
   Team { drivers, junctions }
 }
 
-fn summary(db: State, user: User, id: Str, is_invited: Bool, junction_ids: [Text]) -> TeamDriver {
+fn summary(
+  db: State,
+  user: User,
+  id: Str,
+  is_invited: Bool,
+  junction_ids: [Text],
+  edit today: Atlas,
+) -> TeamDriver {
   spec journeys = access.journeys_of(db, user, id)
     .map(saved => saved.journey)
     .filter(it => it.status() is not :under_way)
-  claim result.standings == junction_ids.map(
-    junction => knowledge.standing_from(knowledge.losses_at(journeys, junction))
-  )
+  claim result.standings
+    == junction_ids.map(junction => knowledge.standing_from(journeys, today.roads, junction))
+  claim identical(today.roads, old today.roads)
   claim result.journey_count == journeys.size
   claim result.last_set_out == access.journeys_of(db, user, id).last()?.journey.began
 
   begun = access.journeys_of(db, user, id).map(saved => saved.journey)
   ended = begun.filter(journey => journey.status() is not :under_way)
-  known = Knowledge(ended)
-  standings = junction_ids.map(junction => known.of(junction).standing())
+  known = Knowledge(ended, edit today)
+  standings = junction_ids.map(junction => known.standing(junction))
   TeamDriver {
     id,
     name: account.name_of(db, id),

@@ -27,6 +27,7 @@ pub view ProgressReport(progress: Progress, children: view()) {
     <KnowledgeMap progress={progress}/>
     <div class="stack">
       children()
+      <Misses progress={progress}/>
       <div class="card stack">
         <StandingBar standings={@standings}/>
         <Legend standings={@standings}/>
@@ -34,6 +35,25 @@ pub view ProgressReport(progress: Progress, children: view()) {
     </div>
   </div>
   <ProgressTables progress={progress}/>
+}
+
+view Misses(progress: Progress) {
+  live missed = progress.junctions.filter(it => not it.missed_for.is_empty())
+
+  if not @missed.is_empty() {
+    <div class="card stack">
+      <hgroup>
+        <h2>"Still to put right"</h2>
+        <p>"Each needs a right turn there, on the way to the same place."</p>
+      </hgroup>
+      <ul class="misses">
+        for junction in @missed key junction.id {
+          destinations = junction.missed_for.map(id => progress.roads.junction_name(id))
+          <li><strong>{junction.name}</strong> ", for {destinations.join(" and for ")}"</li>
+        }
+      </ul>
+    </div>
+  }
 }
 
 view KnowledgeMap(progress: Progress) {

@@ -13,7 +13,10 @@ view TeamScreen() at "/drivers" in Shell {
   <header>
     <hgroup>
       <h1>"Drivers"</h1>
-      <p>"A driver knows a junction once she has got it right on two journeys running."</p>
+      <p>
+        "A driver knows a junction once she has got it right on two journeys running, "
+        "and has no wrong turn there still to put right."
+      </p>
     </hgroup>
     <a class="button" href="/people"><Icon name={icons.user_plus}/>"Invite a driver"</a>
   </header>
