@@ -2,6 +2,7 @@
 import calls { Seen }
 import test_tabs { css }
 import server/scenarios { TestClient }
+import ../share/road_map { Traffic }
 import ../share/standing { Standing }
 import ./account { owner }
 import ./drill { Driver, new_driver }
@@ -13,7 +14,7 @@ import ./progress
 import ./routing { Guide }
 import ./sample
 import ./team
-import ./village { junction_id }
+import ./village { change_lane, junction_id }
 
 with scenarios, test_tabs
 
@@ -128,5 +129,33 @@ test "a miss is set aside once its destination is removed, and its minutes stay 
     expect rows.first_where(it => it.name == "Lock Cottages").map(it => (it.missed, it.lost))
       == (1, 1)
     expect ann.next_errand().reason is not :missed(_)
+  })
+}
+
+test "closing the lane that she knew a junction by makes it Learning, until it's reopened" {
+  play(() => {
+    (olive, ann) = olive_and_ann_in_the_district()
+    runs = [ann.quick_run(), ann.quick_run()]
+    for (traffic, standing) in [
+      (Traffic.both_ways, Standing.known),
+      (:closed, :learning),
+      (:both_ways, :known),
+    ] {
+      change_lane(olive, "New Road", 2, traffic)
+      expect ann.standing_at("Lock Cottages") == standing
+      expect ann.standing_at("Canal Bridge") == :known
+      expect runs.all(id => ann.review(id).credit == 100)
+    }
+  })
+}
+
+test "a junction stays Known while her turn ties for quickest, and not once it's slower" {
+  play(() => {
+    (olive, ann) = olive_and_ann_in_the_district()
+    _ = (ann.quick_run(), ann.quick_run())
+    for (minutes, standing) in [(3, Standing.known), (4, :learning), (2, :known)] {
+      change_lane(olive, "Nursery Lane", minutes)
+      expect ann.standing_at("Lock Cottages") == standing
+    }
   })
 }
