@@ -123,12 +123,25 @@ pub fn History.counting_at(self, junction: Spot) -> List<Journey> {
   })
 }
 
+// Whether she lost no time there, and each lane that she took from it is a quickest way today.
+fn History.is_still_right(self, driven: Journey, junction: Spot) -> Bool {
+  destination = spot(driven.errand.destination)
+  best = quickest_by_search(@sketches, junction, destination) else return false
+  for turn in driven.turns {
+    if spot(turn.way.from) != junction { continue }
+    lane = @sketches[turn.way.lane.strip_prefix("lane ")?.to_int() else never]
+    end = far_end(lane, junction) else return false
+    if quickest_by_search(@sketches, end, destination) != best - lane.minutes { return false }
+  }
+
+  not went_wrong(driven, junction)
+}
+
 pub fn History.standing(self, junction: Spot) -> Standing {
   if @misses().any(miss => miss.0 == junction) { return :missed }
   match @counting_at(junction).reversed() {
     [] => :unseen
-    [last, before, ..] if not went_wrong(last, junction) and not went_wrong(before, junction) =>
-      :known
+    [last, before, ..] if [last, before].all(it => @is_still_right(it, junction)) => :known
     else => :learning
   }
 }
