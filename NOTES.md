@@ -4,7 +4,7 @@
 The brief is silent on these. Each says what the program does today.
 
 - **What does a turn cost if the destination can't be reached after it?** It has no finite cost, and on real roads it means that the map has a mistake. So that turn isn't offered, and the owner's map warns of junctions that are cut off.
-- **When does a driver "know" a junction?** When she has got it right on each of her last two journeys through it. Those may be journeys that she gave up after one turn. Changing its lanes doesn't reset it, even if the only lane that she ever took there is closed. It could go back to "Not tried" instead.
+- **Can a junction be Known while a miss there is set aside?** Yes, once her last two journeys there are right. Otherwise removing a destination would keep it from ever being Known. It's Missed again if the choice comes back.
 - **Should a junction count if its ways out never lead to the same place?** One-way lanes into separate dead ends can do that. No journey gives her a choice there, but it's still in her total of junctions to learn. If she had missed it, her page goes on promising a journey through it, until the owner mends the lanes that the map warns of. It could be left out instead.
 - **Are whole minutes fine enough?** A lane takes 1 to 120 of them, which keeps ties exact.
 - **May she look at the map in the middle of a journey?** Yes. The journey's own screen hides the times and the lanes ahead, but this is a drill and not an exam.
@@ -39,7 +39,9 @@ The brief is silent on these. Each says what the program does today.
 - It's put right by a later journey to that destination, on which she has a choice at that junction and loses no time there. A choice is two lanes that both lead on to the destination.
 - It's set aside while today's map gives her no choice there for that destination, or the destination is gone.
 - A junction is Missed while it has a miss that's neither put right nor set aside. It's never Known then.
-- While she has such a miss, each journey that the app sets goes to its destination, and through its junction by every quickest route. A journey that an owner has set comes first.
+- A junction that isn't Missed is Known only if her last two journeys that count there lost no time there, and each lane that she took from it on them is still a quickest way to that journey's destination on today's map. Any other where she has made a choice is Learning.
+- Standings aren't saved, so undoing an edit to a lane brings them back. No edit changes a journey's score, or a junction's counts and minutes lost.
+- While she has a miss that's neither put right nor set aside, each journey that the app sets goes to its destination, and through its junction by every quickest route. A journey that an owner has set comes first.
 
 ## Other rules that a user would notice
 - Credit is the quickest time as a percentage of hers, rounded down.

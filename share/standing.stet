@@ -2,7 +2,7 @@
 
 pub table Standing | label: Str  | meaning: Str {
   missed           | "Missed"    | "a wrong turn still to put right"
-  learning         | "Learning"  | "tried, but not yet right twice running"
-  known            | "Known"     | "right the last two times"
+  learning         | "Learning"  | "tried, but not right twice running by today's map"
+  known            | "Known"     | "right the last two times, and by today's map"
   unseen           | "Not tried" | "no choice made there yet"
 }

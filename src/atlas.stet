@@ -1,4 +1,4 @@
-// What the map says of a junction, on the way to any destination.
+// What the map says of a junction or a turn, on the way to any destination.
 import ../share/road_map { RoadMap, Way }
 import ./routing { Guide, Times }
 
@@ -42,10 +42,32 @@ pub fn Atlas.offers_choice(edit self, junction: Str, destination: Str) -> Bool {
   @ways.count(way => way.from == junction and times.has(way.to)) > 1
 }
 
+// Whether this lane is open from the junction, and begins a quickest route to the destination.
+pub fn Atlas.is_quickest(edit self, lane_id: Str, junction: Str, destination: Str) -> Bool {
+  claim identical(@roads, old @roads)
+  claim result == is_quickest(@roads, lane_id, junction, destination)
+
+  @find_times_to(destination)
+  times = @times[destination]
+  lane = @roads.lanes.get(lane_id) else return false
+  way = lane.ways(lane_id).first_where(way => way.from == junction) else return false
+  times.get(way.to) is some(onward) and times.get(junction) == way.minutes + onward
+}
+
 // ## What the claims above mean
 
+pub spec fn is_quickest(roads: RoadMap, lane_id: Str, junction: Str, destination: Str) -> Bool {
+  any way: Way {
+    way.lane == lane_id and way.from == junction and roads.loses(way, destination, 0)
+  }
+}
+
 spec fn are_times_to(roads: RoadMap, destination: Str, times: Times) -> Bool {
-  every start: Text { times.has(start) == roads.has_route(start, destination) }
+  every start: Text {
+    times.has(start) == roads.has_route(start, destination) and every minutes: Int {
+      (times.get(start) == minutes) == roads.is_quickest_time(start, destination, minutes)
+    }
+  }
 }
 
 // Whether some journey would give her a choice of turns there.

@@ -9,24 +9,19 @@ import ./journey { Journey, Turn }
 pub data Record {
   right: Int = 0,
   missed: Int = 0,
-  streak: Int = 0,        // how many she has got right since she last missed it
-  lost: Int = 0,          // minutes
-  last_journey: Int = 0,  // counting from 1
+  lost: Int = 0,  // minutes
+
+  // The last two journeys that count there, numbered from 1.
+  last_journey: Int = 0,
+  journey_before: Int = 0,
 }
 
 fn Record.add(edit self, lost: Int, journey_number: Int) {
-  require @right >= 0 and @missed >= 0 and @streak >= 0
-
   claim @follows(old self, lost, journey_number)
 
-  if lost > 0 {
-    (@missed, @streak) = (@missed + 1, 0)
-  } else {
-    (@right, @streak) = (@right + 1, @streak + 1)
-  }
-
+  if lost > 0 { @missed += 1 } else { @right += 1 }
   @lost += lost
-  @last_journey = journey_number
+  (@journey_before, @last_journey) = (@last_journey, journey_number)
 }
 
 // A wrong turn at a junction, on the way to a destination.
@@ -34,6 +29,7 @@ pub data Miss { junction: Text, destination: Text }
 
 pub type Knowledge {
   records: Map<Text, Record>,  // by junction
+  learned: Set<Text>,          // where her last two journeys are still right
 
   // Those that are neither put right nor set aside. The one that she last got wrong longest ago
   // comes first.
@@ -55,15 +51,39 @@ pub fn Knowledge.new(journeys: [Journey], edit today: Atlas) -> Knowledge {
 
   claim are_oldest_first(result.misses, journeys)
 
-  Knowledge { records: records_of(journeys), misses: misses_due(journeys, edit today) }
+  records = records_of(journeys)
+  var learned = Set<Text>()
+  for junction, record in records {
+    if record.journey_before > 0
+        and is_still_right(journeys[record.last_journey - 1], junction, edit today)
+        and is_still_right(journeys[record.journey_before - 1], junction, edit today) {
+      learned.add(junction)
+    }
+  }
+
+  Knowledge { records, learned, misses: misses_due(journeys, edit today) }
 }
 
 pub fn Knowledge.of(self, junction: Str) -> Record { @records.get(junction) else Record {} }
 
 pub fn Knowledge.standing(self, junction: Str) -> Standing {
   if @misses.any(miss => miss.junction == junction) { return :missed }
-  record = @records.get(junction) else return :unseen
-  if record.streak >= 2 { :known } else { :learning }
+  if @learned.has(junction) { return :known }
+  if @of(junction).last_journey > 0 { :learning } else { :unseen }
+}
+
+fn is_still_right(journey: Journey, junction: Str, edit today: Atlas) -> Bool {
+  claim identical(today.roads, old today.roads)
+  claim result == was_and_is_right(journey, junction, today.roads)
+
+  for Turn { way, lost, .. } in journey.turns {
+    if way.from != junction { continue }
+    if lost > 0 or not today.is_quickest(way.lane, junction, journey.errand.destination) {
+      return false
+    }
+  }
+
+  true
 }
 
 fn records_of(journeys: [Journey]) -> Map<Text, Record> {
@@ -182,12 +202,16 @@ pub spec fn Record.sums_up(self, journeys: [Journey], junction: Str) -> Bool {
   @right == losses.count(lost => lost <= 0)
     and @missed == losses.count(lost => lost > 0)
     and @lost == losses.sum()
-    and (@streak >= 1) == (losses.size >= 1 and losses[losses.size - 1] <= 0)
-    and (@streak >= 2) == ends_with_two_right(losses)
-    and 0 <= @streak <= @right
-    and 0 <= @last_journey <= journeys.size
-    and (@last_journey == 0 or counts_for(journeys[@last_journey - 1], junction))
-    and every i in @last_journey..journeys.size { not counts_for(journeys[i], junction) }
+    and is_last_among(journeys, journeys.size, @last_journey, junction)
+    and is_last_among(journeys, max(0, @last_journey - 1), @journey_before, junction)
+}
+
+// Whether the last of her first `count` journeys that counts there has this number, or none does
+// and the number is 0.
+spec fn is_last_among(journeys: [Journey], count: Int, number: Int, junction: Str) -> Bool {
+  0 <= number <= count <= journeys.size
+    and (number == 0 or counts_for(journeys[number - 1], junction))
+    and every i in number..count { not counts_for(journeys[i], junction) }
 }
 
 pub spec fn standing_from(journeys: [Journey], roads: RoadMap, junction: Str) -> Standing {
@@ -195,13 +219,30 @@ pub spec fn standing_from(journeys: [Journey], roads: RoadMap, junction: Str) ->
     return :missed
   }
 
-  losses = losses_at(journeys, junction)
-  if losses.is_empty() { return :unseen }
-  if ends_with_two_right(losses) { :known } else { :learning }
+  if has_learned(journeys, roads, junction) { return :known }
+  if any journey in journeys { counts_for(journey, junction) } { :learning } else { :unseen }
 }
 
-spec fn ends_with_two_right(losses: [Int]) -> Bool {
-  losses.size >= 2 and losses[losses.size - 1] <= 0 and losses[losses.size - 2] <= 0
+// Whether her last two journeys that count there were right, and would be on today's map.
+spec fn has_learned(journeys: [Journey], roads: RoadMap, junction: Str) -> Bool {
+  any last in 0..journeys.size {
+    any before in 0..last {
+      (every i in before..journeys.size {
+        counts_for(journeys[i], junction) == (i == before or i == last)
+      })
+        and was_and_is_right(journeys[before], junction, roads)
+        and was_and_is_right(journeys[last], junction, roads)
+    }
+  }
+}
+
+spec fn was_and_is_right(journey: Journey, junction: Str, roads: RoadMap) -> Bool {
+  every turn in journey.turns {
+    if turn.way.from == junction {
+      turn.lost <= 0
+        and atlas.is_quickest(roads, turn.way.lane, junction, journey.errand.destination)
+    }
+  }
 }
 
 // Whether she made this miss, and it's neither put right nor set aside.
@@ -266,11 +307,11 @@ pub spec fn has_two_ways_out(roads: RoadMap, junction: Str) -> Bool {
 
 spec fn Record.follows(self, before: Record, lost: Int, journey_number: Int) -> Bool {
   @lost == before.lost + lost
-    and @last_journey == journey_number
+    and (@journey_before, @last_journey) == (before.last_journey, journey_number)
     and if lost > 0 {
-      @right == before.right and @missed == before.missed + 1 and @streak == 0
+      @right == before.right and @missed == before.missed + 1
     } else {
-      @right == before.right + 1 and @missed == before.missed and @streak == before.streak + 1
+      @right == before.right + 1 and @missed == before.missed
     }
 }
 

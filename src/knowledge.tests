@@ -7,14 +7,15 @@ pub fn straight_road() -> List<Sketch> {
   [0, 1, 2, 3, 4].map(i => Sketch { from: i, to: i + 1, minutes: 1 })
 }
 
-// A journey that she gave up, after losing these minutes in turn at one junction.
+// A journey that she gave up, after losing these minutes in turn at one junction. Her lane is
+// the one that leads from there toward 5 on the straight road.
 pub fn turns_at(
   junction: Str,
   costs: [Int],
   destination: Str = "5",
   had_choice: Bool = true,
 ) -> Journey {
-  way = Way { lane: "lane", from: junction, to: "elsewhere", minutes: 1 }
+  way = Way { lane: "lane {junction}", from: junction, to: "elsewhere", minutes: 1 }
   Journey {
     errand: Errand { start: junction, destination, reason: :set_by_owner },
     edition: 1,
@@ -54,6 +55,19 @@ test "a forced turn doesn't count, and nor does a journey that's under way" {
   forced = turns_at("2", [0], had_choice: false)
   expect on_the_straight_road([forced, under_way]).of("2") == Record {}
   expect on_the_straight_road([turns_at("2", [1]), forced]).standing("2") is :missed
+}
+
+test "a junction isn't Known if either of her last two turns there is now wrong" {
+  (right, now_wrong) = (turns_at("2", [0]), turns_at("2", [0], destination: "0"))
+  expect on_the_straight_road([right, now_wrong]).standing("2") is :learning
+  expect on_the_straight_road([now_wrong, right]).standing("2") is :learning
+  expect on_the_straight_road([now_wrong, right, right]).standing("2") is :known
+}
+
+test "a miss that's set aside doesn't keep a junction from being Known, once two are right" {
+  (set_aside, right) = (turns_at("2", [1], destination: "gone"), turns_at("2", [0]))
+  expect on_the_straight_road([set_aside, right]).standing("2") is :learning
+  expect on_the_straight_road([set_aside, right, right]).standing("2") is :known
 }
 
 test "a miss that she makes again goes behind her others" {

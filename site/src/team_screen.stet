@@ -14,8 +14,8 @@ view TeamScreen() at "/drivers" in Shell {
     <hgroup>
       <h1>"Drivers"</h1>
       <p>
-        "A driver knows a junction once she has got it right on two journeys running, "
-        "and has no wrong turn there still to put right."
+        "A driver knows a junction once she has got it right on two journeys running, by turns "
+        "that are still quickest today, and has no wrong turn there to put right."
       </p>
     </hgroup>
     <a class="button" href="/people"><Icon name={icons.user_plus}/>"Invite a driver"</a>
