@@ -1,8 +1,8 @@
-// What a driver knows, and what she's set next, on the sample district.
+// What a driver knows, and what she's set next, mostly on the sample district.
 import calls { Seen }
 import test_tabs { css }
 import server/scenarios { TestClient }
-import ../share/road_map { Traffic }
+import ../share/road_map { Name, Traffic }
 import ../share/standing { Standing }
 import ./account { owner }
 import ./drill { Driver, new_driver }
@@ -14,7 +14,7 @@ import ./progress
 import ./routing { Guide }
 import ./sample
 import ./team
-import ./village { change_lane, junction_id }
+import ./village { add_junction, add_lane, change_lane, junction_id }
 
 with scenarios, test_tabs
 
@@ -157,5 +157,32 @@ test "a junction stays Known while her turn ties for quickest, and not once it's
       change_lane(olive, "Nursery Lane", minutes)
       expect ann.standing_at("Lock Cottages") == standing
     }
+  })
+}
+
+test "a junction is left out while its ways out lead only to separate dead ends" {
+  play(() => {
+    (olive, ann) = (owner(), new_driver("ann"))
+    for i, name in ["Fork", "Left", "Right"] {
+      add_junction(olive, Name.of(name) else never, 100 + 200 * i, 100 + 300 * (i % 2))
+    }
+
+    add_lane(olive, "Left Lane", "Fork", "Left", 1, :forward)
+    add_lane(olive, "Right Lane", "Fork", "Right", 1, :forward)
+    add_lane(olive, "Cross Lane", "Left", "Right", 1, :forward)
+    _ = ann.set_out("Fork", "Right", ["Left Lane", "Cross Lane"])
+    expect ann.standing_at("Fork") == :missed
+
+    change_lane(olive, "Cross Lane", 1, :closed)
+    expect ann.standing_at("Fork") is none and ann.misses_shown().is_empty()
+    tab = ann.client.open_tab("/")
+    expect tab.texts(css(".stats dd"))[0] == "0 of 0"
+    expect tab.texts(css(".up-next h2")) == ["There's nothing to drive yet"]
+    expect olive.open_tab("/").texts(css(".known-of")) == ["0 of 0"]
+    expect ann.client.send(Server.drill.start()) fails e
+      and e.message.contains("nothing to practice")
+
+    change_lane(olive, "Cross Lane", 1, :forward)
+    expect ann.standing_at("Fork") == :missed and ann.misses_shown() == ["Fork, for Right"]
   })
 }
