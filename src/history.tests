@@ -9,7 +9,7 @@ import ./scoring
 
 pub data History { sketches: List<Sketch>, removed: List<Spot> = [], journeys: List<Journey> = [] }
 
-pub const spots: List<Spot> = [0, 1, 2, 3, 4, 5]
+const spots: List<Spot> = [0, 1, 2, 3, 4, 5]
 
 pub fn spot(junction: Str) -> Spot { junction.to_int() else never }
 
@@ -90,6 +90,10 @@ pub fn has_choice_by_search(sketches: [Sketch], junction: Spot, destination: Spo
   ends = sketches.filter_map(lane => far_end(lane, junction))
   junction != destination
     and ends.count(end => quickest_by_search(sketches, end, destination) is not none) > 1
+}
+
+pub fn History.junctions_to_learn(self) -> List<Spot> {
+  spots.filter(junction => spots.any(goal => has_choice_by_search(@sketches, junction, goal)))
 }
 
 fn went_wrong(driven: Journey, junction: Spot) -> Bool {

@@ -1,4 +1,5 @@
 import ../share/road_map { Way }
+import ./history { History, spot }
 import ./journey { Errand }
 import ./routing { Sketch, sketched }
 
@@ -83,4 +84,11 @@ test "there's nothing to learn at a dead end, or where a one-way lane leaves no 
     Sketch { from: 2, to: 3, minutes: 1 },
   ])
   expect junctions_to_learn(roads) == ["1"]
+}
+
+test "the junctions to learn are just those where some journey would give her a choice" (
+  sketches: List<Sketch>,
+) {
+  expect junctions_to_learn(sketched(sketches)).map(spot).sorted()
+    == History { sketches }.junctions_to_learn()
 }

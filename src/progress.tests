@@ -91,7 +91,9 @@ fn report_on(past: History) -> Progress {
 test "her standings agree with a model, whatever she drives and the owner edits" (seed: u16) {
   set_time_limit(2m)
   each_moment(seed, past => {
-    for row in report_on(past).junctions {
+    rows = report_on(past).junctions
+    expect rows.map(row => spot(row.id)).sorted() == past.junctions_to_learn()
+    for row in rows {
       expect row.standing == past.standing(spot(row.id))
       expect row.missed_for.map(spot)
         == past.misses().filter(miss => miss.0 == spot(row.id)).map(miss => miss.1)
