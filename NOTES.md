@@ -1,14 +1,10 @@
 # Notes
 
 ## Open questions
-The brief is silent on these. Each says what the program does today.
+The brief and the tickets are silent on these. Each says what the program does today.
 
-- **What does a turn cost if the destination can't be reached after it?** It has no finite cost, and on real roads it means that the map has a mistake. So that turn isn't offered, and the owner's map warns of junctions that are cut off.
 - **Can a junction be Known while a miss there is set aside?** Yes, once her last two journeys there are right. Otherwise removing a destination would keep it from ever being Known. It's Missed again if the choice comes back.
-- **Should a junction count if its ways out never lead to the same place?** One-way lanes into separate dead ends can do that. No journey gives her a choice there, but it's still in her total of junctions to learn. If she had missed it, her page goes on promising a journey through it, until the owner mends the lanes that the map warns of. It could be left out instead.
-- **Are whole minutes fine enough?** A lane takes 1 to 120 of them, which keeps ties exact.
-- **May she look at the map in the middle of a journey?** Yes. The journey's own screen hides the times and the lanes ahead, but this is a drill and not an exam.
-- **Does giving up use up a journey that the owner set?** Yes. It's listed as given up, and the owner can set it again.
+- **Is a lane that's removed and drawn again the same lane?** No, just as with a junction. What was Known by it stays Learning until she has driven the new one twice. Closing a lane and reopening it keeps her standing.
 
 ## Rules that always hold
 
@@ -45,16 +41,18 @@ The brief is silent on these. Each says what the program does today.
 
 ## Other rules that a user would notice
 - Credit is the quickest time as a percentage of hers, rounded down.
+- A turn after which the destination can't be reached isn't offered. The owner's map warns of junctions that are cut off.
+- She may look at the map in the middle of a journey, though the journey's own screen hides the times and the lanes ahead.
 - A journey that's given up earns no credit, and counts as 0 in the average of her last ten. The turns that she took still count for or against their junctions.
 - A junction counts once in a journey, and she got it wrong if any turn from it lost time. A turn that was the only one on offer doesn't count.
-- A junction that has fewer than two ways out has nothing to learn, so it's left out of every total.
+- A junction where no journey could give her a choice has nothing to learn, as when its ways out lead only to separate dead ends. It's left out of every total and list of junctions to learn, for as long as that's so.
 - Her page, and an owner's page for her, name the destinations of each Missed junction.
 - The app goes back first to the miss that she last got wrong longest ago, which on one journey is the earlier turn. With no misses, it picks among the junctions that she doesn't know yet, and after that it sets refreshers.
 - Of the journeys that would do, it picks one that has three to six turns, and isn't among her last twelve. If it can't have both, it avoids the repeat.
 - A driver's page lists her latest 100 journeys, and counts them all.
 - A journey never expires, and may take any number of turns.
-- An owner can set one journey ahead for each driver, and has to cancel it to set another. It waits while it has no route, and is dropped if its start or destination is removed.
-- A lane may be one way or closed. Two lanes may join the same junctions, if their names differ.
+- An owner can set one journey ahead for each driver, and has to cancel it to set another. It waits while it has no route, and is dropped if its start or destination is removed. Giving it up uses it up.
+- A lane takes a whole number of minutes, from 1 to 120, and may be one way or closed. Two lanes may join the same junctions, if their names differ.
 - A lane is drawn bending round a junction that it only passes, where there's room.
 - She takes a turn by its sign, its key or its letter on the map. Pressing a lane's line does nothing.
 - Removing a junction removes its lanes, and what drivers knew of it. Past journeys still show it.

@@ -42,6 +42,41 @@ pub fn Atlas.offers_choice(edit self, junction: Str, destination: Str) -> Bool {
   @ways.count(way => way.from == junction and times.has(way.to)) > 1
 }
 
+// The junctions where some journey would give her a choice. There's nothing to learn at the others.
+pub fn Atlas.junctions_to_learn(edit self) -> List<Text> {
+  claim identical(@roads, old @roads)
+  claim every id: Text { result.has(id) == can_be_practiced(@roads, id) }
+
+  destinations = @destinations_worth_trying()
+  var found = List<Text>()
+  for junction in @roads.junctions.keys() {
+    if destinations.any(destination => @offers_choice(junction, destination)) {
+      found.push(junction)
+    }
+  }
+
+  found
+}
+
+// A choice on the way to one place is also a choice on the way to anywhere beyond it, apart from
+// the junction itself. So a place that leads to two of these needn't be tried, and a map that's all
+// joined up has only two.
+fn Atlas.destinations_worth_trying(edit self) -> List<Text> {
+  claim identical(@roads, old @roads)
+  claim every junction: Text {
+    can_be_practiced(@roads, junction) == any id in result { offers_choice(@roads, junction, id) }
+  }
+
+  var chosen = List<Text>()
+  for place in @roads.junctions.keys() {
+    if chosen.count(beyond => @times[beyond].has(place)) > 1 { continue }
+    @find_times_to(place)
+    chosen.push(place)
+  }
+
+  chosen
+}
+
 // Whether this lane is open from the junction, and begins a quickest route to the destination.
 pub fn Atlas.is_quickest(edit self, lane_id: Str, junction: Str, destination: Str) -> Bool {
   claim identical(@roads, old @roads)

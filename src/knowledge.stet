@@ -1,6 +1,6 @@
 // What a driver knows of each junction. It's worked out from her journeys and today's map, so it
 // can't disagree with them.
-import ../share/road_map { RoadMap, Way }
+import ../share/road_map { RoadMap }
 import ../share/standing { Standing }
 import ./atlas { Atlas }
 import ./journey { Journey, Turn }
@@ -171,29 +171,6 @@ fn lost_at_choices(journey: Journey) -> Map<Text, Int> {
   lost
 }
 
-// The junctions that have more than one way out. There's nothing to learn at the others.
-pub fn junctions_to_learn(roads: RoadMap) -> List<Text> {
-  claim every id: Text { result.has(id) == has_two_ways_out(roads, id) }
-
-  ways = roads.ways()
-  prove every id: Text {
-    (ways.count(it => it.from == id) > 1) == has_two_ways_out(roads, id)
-  } by {
-    road_map.two_or_more(ways, way => way.from == id)
-  }
-
-  var ways_out = Map<Text, Int>()
-  for i, way in ways {
-    invariant every id: Text {
-      (ways_out.get(id) else 0) == ways[..i].count(it => it.from == id)
-    }
-
-    ways_out.get_or_insert(way.from, 0) += 1
-  }
-
-  ways_out.keys().filter(junction => ways_out[junction] > 1)
-}
-
 // ## What the claims above mean
 
 // Whether this is what her journeys say of that junction.
@@ -295,14 +272,6 @@ spec fn lost_at(turns: [Turn], junction: Str) -> Int {
 
 spec fn is_choice_at(turn: Turn, junction: Str) -> Bool {
   turn.had_choice and turn.way.from == junction
-}
-
-pub spec fn has_two_ways_out(roads: RoadMap, junction: Str) -> Bool {
-  any a: Way {
-    any b: Way {
-      a != b and roads.allows(a) and roads.allows(b) and a.from == junction and b.from == junction
-    }
-  }
 }
 
 spec fn Record.follows(self, before: Record, lost: Int, journey_number: Int) -> Bool {

@@ -1,5 +1,4 @@
 import ../share/road_map { Way }
-import ./history { History, spot }
 import ./journey { Errand }
 import ./routing { Sketch, sketched }
 
@@ -75,20 +74,4 @@ test "a miss that she makes again goes behind her others" {
   (first, second) = (turns_at("2", [1]), turns_at("2", [1], destination: "0"))
   expect on_the_straight_road([first, second]).misses.map(it => it.destination) == ["5", "0"]
   expect on_the_straight_road([first, second, first]).misses.map(it => it.destination) == ["0", "5"]
-}
-
-test "there's nothing to learn at a dead end, or where a one-way lane leaves no choice" {
-  roads = sketched([
-    Sketch { from: 0, to: 1, minutes: 1 },
-    Sketch { from: 1, to: 2, minutes: 1, traffic: :forward },
-    Sketch { from: 2, to: 3, minutes: 1 },
-  ])
-  expect junctions_to_learn(roads) == ["1"]
-}
-
-test "the junctions to learn are just those where some journey would give her a choice" (
-  sketches: List<Sketch>,
-) {
-  expect junctions_to_learn(sketched(sketches)).map(spot).sorted()
-    == History { sketches }.junctions_to_learn()
 }

@@ -38,7 +38,7 @@ pub fn plan(roads: RoadMap, past: [Journey], edit rng: Rng) -> Errand? {
     return errand_through(miss.junction, [miss.destination], today, known, recent, edit rng)
   }
 
-  var junctions = knowledge.junctions_to_learn(roads)
+  var junctions = today.junctions_to_learn()
   rng.shuffle(edit junctions)
 
   // Among equals, the one that she has gone longest without comes first.

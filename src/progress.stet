@@ -36,7 +36,7 @@ pub data NextJourney { ends: Ends, title: Text, has_route: Bool }
 pub data Progress {
   name: Text,
   roads: RoadMap,
-  junctions: List<JunctionProgress>,  // only those that have a choice of turns
+  junctions: List<JunctionProgress>,  // only those where a journey could give her a choice
   journey_count: Int,                 // of those that have ended
   full_credit_count: Int,
   recent_credit: Int?,
@@ -55,11 +55,11 @@ export query mine(user: User, db: State) -> Progress {
   progress_of(db, user, user.id)
 }
 
-// Whether each junction that has a choice of turns is listed, with what these journeys say of it.
+// Whether just the junctions that she can learn are listed, with what these journeys say of it.
 pub spec fn Progress.is_true_to(self, saved: [SavedJourney]) -> Bool {
   ended = saved.filter(it => it.journey.status() is not :under_way).map(it => it.journey)
   (every id: Text {
-    knowledge.has_two_ways_out(@roads, id) == any row in @junctions { row.id == id }
+    atlas.can_be_practiced(@roads, id) == any row in @junctions { row.id == id }
   })
     and every row in @junctions {
       losses = knowledge.losses_at(ended, row.id)
@@ -125,7 +125,7 @@ fn report(
 fn junction_progress(roads: RoadMap, ended: [Journey]) -> List<JunctionProgress> {
   var today = Atlas(roads)
   known = Knowledge(ended, edit today)
-  rows = knowledge.junctions_to_learn(roads).map(id => {
+  rows = today.junctions_to_learn().map(id => {
     (details, record) = (copy roads.junctions[id].details, known.of(id))
     JunctionProgress {
       id,

@@ -42,8 +42,8 @@ pub data Team { drivers: List<TeamDriver>, junctions: List<TeamJunction> }
 export query overview(staff: Staff) -> Team {
   db = database.state()
   roads = db.road_map()
-  junction_ids = knowledge.junctions_to_learn(roads)
   var today = Atlas(roads)
+  junction_ids = today.junctions_to_learn()
   drivers = database.members()
     .list().items
     .filter(member => roles.with_rank(member.role) is :driver and not member.disabled)
