@@ -25,13 +25,17 @@ Of every change that the server can make:
 - Only an owner changes the map or sets a driver's journey, and only its driver changes a journey.
 - No driver begins a second journey while one is under way.
 - A journey that an owner has set is never replaced by another.
+- The sender that's saved with an invitation is the owner who made that change.
 - No lane is left with an end that isn't on the map.
 
 Of what the server answers:
 - While her journey is under way, she's offered just the open lanes by which she could still arrive, and there's always one. She may take any of them and no other, and the turn that's saved is the one that she chose.
 - A review has the journey's own turns and figures. Its quickest route is one, and follows hers up to her first wrong turn. Each wrong turn comes with every turn that would have been right.
-- Her progress lists each junction that has two ways out. Its standing, its counts and its minutes lost come from all of her journeys that have ended, and no others. An owner gets the same on that driver's page, and the same standings in her row of the overview.
-- A journey that the owner has set comes first, if it has a route. Any other makes her choose at the junction that it names, whichever quickest route she takes. That's a missed junction whenever some journey could give her a choice at one, on a map of any size.
+- Her progress lists just the junctions where some journey on today's map would give her a choice. Their counts and minutes lost come from all of her journeys that have ended, and no others.
+- A junction is Missed just while she has a miss there that's neither put right nor set aside, and it comes with the destination of each. Any other is Known just if her last two journeys that count there lost no time there, by lanes that are still quickest on today's map.
+- An owner gets the same on that driver's page, and the same standings in her row of the overview.
+- A journey that the owner has set comes first, if it has a route. Any other makes her choose at the junction that it names, whichever quickest route she takes. While she has such a miss, it goes through that junction to that destination, and none of her other misses dates from an earlier journey. That holds on a map of any size.
+- Disabling an owner or making them a driver removes the saved name and sender of everyone who's down as waiting on their invitation, and of nobody else. Enabling or promoting them changes none of those.
 - A journey that's been set goes on waiting while she starts any other, and Cancel removes only the one that the owner was shown.
 - What a driver gets for a journey's page or for her progress, including a refusal, is the same whatever other drivers' journeys there are.
 
@@ -48,18 +52,18 @@ The server refuses to give a junction another's name, to save a person's name th
 ## What's only tested
 - That she isn't told whether a turn was right until the journey ends. The same turn is made right in one run and wrong in another, and her replies from each route are compared, apart from giving up.
 - That no other reply tells a driver about another's results, and who may use each route.
-- That her oldest miss comes first, and that a journey is new and has three to six turns if any through that junction can. The last two are compared with a model on generated towns of 30 junctions.
+- Which of two misses on one journey comes first, and that a journey is new and has three to six turns if any that would do can. The last two are compared with a model on generated towns of 30 junctions.
 - Which names count as the same, and that lanes side by side have different ones.
 - Her totals and her average, the list of her past journeys, and how the overview gathers its rows and counts.
-- Inviting people, roles and passwords. That a withdrawn link is refused, and the count of those withdrawn, are compared with a model on generated runs.
+- Inviting people, roles and passwords. That each invitation's sender is saved until it's accepted, that a withdrawn account and its link are gone, and the count of those withdrawn are compared with a model on generated runs.
 - Everything on the page.
 - Stale screens, calls at the same moment, lost replies and restarts.
 - A map of 300 junctions on the built server, with its scores compared to a separate program's (test/large_map.py).
 
 ## Finding your way around
 - NOTES.md has the rules, and the questions that the brief left open.
-- share/road_map.stet is the map. In src/, routing, scoring, journey, knowledge and planner are the drill's rules, as plain functions. state.stet has what's saved, access.stet says who may see it, and the other files export what the page calls.
-- To check what the proofs say, begin with `Journey.agrees_with`, which states the brief's scoring by the map's lanes alone, and the claims on the exports. src/privacy.stet and the files that end in _lemmas are only for proofs.
+- share/road_map.stet is the map. In src/, routing, scoring, journey, atlas, knowledge and planner are the drill's rules, as plain functions. state.stet has what's saved, access.stet says who may see it, and the other files export what the page calls.
+- To check what the proofs say, begin with `Journey.agrees_with`, which states the brief's scoring by the map's lanes alone, then `standing_from` and `suits`, which state the standings and the choice of a journey, and the claims on the exports. src/privacy.stet and the files that end in _lemmas are only for proofs.
 - site/src/ is the page, with a file for each screen.
 
 The page uses Stet's look, data_table, zoomable, dialog, toasts, tabs, combobox and shortcuts. It has no menus or tooltips, since every action has a visible button. A lane's direction and a person's role are plain selects, as they have four options at most.

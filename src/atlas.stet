@@ -1,5 +1,7 @@
 // What the map says of a junction or a turn, on the way to any destination.
-import ../share/road_map { RoadMap, Way }
+part atlas_lemmas
+
+import ../share/road_map { RoadMap, Route, Way }
 import ./routing { Guide, Times }
 
 // It finds the routes to a destination when it's first asked, and keeps only their times, since
@@ -19,10 +21,22 @@ pub fn Atlas.new(roads: RoadMap) -> Atlas {
 }
 
 fn Atlas.find_times_to(edit self, destination: Str) {
-  claim identical(@roads, old @roads) and @times.has(destination)
+  claim identical(@roads, old @roads)
+  claim every id: Text {
+    @times.has(id) == (id == destination or (old @times).has(id))
+  }
 
   if @times.has(destination) { return }
   guide = Guide(copy @ways, destination)
+  prove every start: Text {
+    (guide.time_from(start) is not none) == @roads.has_route(start, destination)
+      and every minutes: Int {
+        (guide.time_from(start) == minutes) == @roads.is_quickest_time(start, destination, minutes)
+      }
+  } by {
+    routing.times_are_the_maps(guide, @roads, start)
+  }
+
   @times[destination] = guide.into_times()
 }
 
@@ -39,6 +53,7 @@ pub fn Atlas.offers_choice(edit self, junction: Str, destination: Str) -> Bool {
 
   @find_times_to(destination)
   times = @times[destination]
+  proof choices_are_counted(self, times, junction, destination)
   @ways.count(way => way.from == junction and times.has(way.to)) > 1
 }
 
@@ -48,14 +63,29 @@ pub fn Atlas.junctions_to_learn(edit self) -> List<Text> {
   claim every id: Text { result.has(id) == can_be_practiced(@roads, id) }
 
   destinations = @destinations_worth_trying()
+  junctions = @roads.junctions.keys()
   var found = List<Text>()
-  for junction in @roads.junctions.keys() {
-    if destinations.any(destination => @offers_choice(junction, destination)) {
-      found.push(junction)
+  for i, junction in junctions {
+    invariant identical(@roads, old @roads)
+    invariant every id: Text {
+      found.has(id) == (junctions[..i].has(id) and can_be_practiced(@roads, id))
     }
+
+    if @offers_any_choice(junction, destinations) { found.push(junction) }
   }
 
   found
+}
+
+fn Atlas.offers_any_choice(edit self, junction: Str, destinations: [Text]) -> Bool {
+  claim identical(@roads, old @roads)
+  claim result == any id in destinations { offers_choice(@roads, junction, id) }
+
+  for destination in destinations {
+    if @offers_choice(junction, destination) { return true }
+  }
+
+  false
 }
 
 // A choice on the way to one place is also a choice on the way to anywhere beyond it, apart from
@@ -67,9 +97,19 @@ fn Atlas.destinations_worth_trying(edit self) -> List<Text> {
     can_be_practiced(@roads, junction) == any id in result { offers_choice(@roads, junction, id) }
   }
 
+  places = @roads.junctions.keys()
   var chosen = List<Text>()
-  for place in @roads.junctions.keys() {
-    if chosen.count(beyond => @times[beyond].has(place)) > 1 { continue }
+  for i, place in places {
+    invariant identical(@roads, old @roads)
+    invariant every id in chosen { @roads.junctions.has(id) and @times.has(id) }
+    invariant every id in places[..i] { stand_in_for(chosen, id, @roads) }
+
+    beyond = chosen.filter(id => @times[id].has(place))
+    if beyond.first() is some(a) and beyond.last() is some(b) and a != b {
+      proof two_beyond_stand_in(chosen, place, @roads, a, b)
+      continue
+    }
+
     @find_times_to(place)
     chosen.push(place)
   }
@@ -84,6 +124,7 @@ pub fn Atlas.is_quickest(edit self, lane_id: Str, junction: Str, destination: St
 
   @find_times_to(destination)
   times = @times[destination]
+  proof quickest_ways_keep_to_time(@roads, destination, times)
   lane = @roads.lanes.get(lane_id) else return false
   way = lane.ways(lane_id).first_where(way => way.from == junction) else return false
   times.get(way.to) is some(onward) and times.get(junction) == way.minutes + onward

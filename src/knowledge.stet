@@ -1,5 +1,7 @@
 // What a driver knows of each junction. It's worked out from her journeys and today's map, so it
 // can't disagree with them.
+part knowledge_lemmas
+
 import ../share/road_map { RoadMap }
 import ../share/standing { Standing }
 import ./atlas { Atlas }
@@ -52,8 +54,44 @@ pub fn Knowledge.new(journeys: [Journey], edit today: Atlas) -> Knowledge {
   claim are_oldest_first(result.misses, journeys)
 
   records = records_of(journeys)
+  learned = junctions_learned(records, journeys, edit today)
+  Knowledge { records, learned, misses: misses_due(journeys, edit today) }
+}
+
+pub fn Knowledge.of(self, junction: Str) -> Record { @records.get(junction) else Record {} }
+
+// The destinations of her misses at this junction.
+pub fn Knowledge.missed_for(self, junction: Str) -> List<Text> {
+  claim every destination: Text {
+    result.has(destination) == @misses.has(Miss { junction, destination })
+  }
+
+  @misses.filter(miss => miss.junction == junction).map(miss => miss.destination)
+}
+
+pub fn Knowledge.standing(self, junction: Str) -> Standing {
+  if @misses.any(miss => miss.junction == junction) { return :missed }
+  if @learned.has(junction) { return :known }
+  if @of(junction).last_journey > 0 { :learning } else { :unseen }
+}
+
+fn junctions_learned(
+  records: Map<Text, Record>,
+  journeys: [Journey],
+  edit today: Atlas,
+) -> Set<Text> {
+  proved require every id: Text { (records.get(id) else Record {}).sums_up(journeys, id) }
+  claim identical(today.roads, old today.roads)
+  claim every id: Text { result.has(id) == has_learned(journeys, today.roads, id) }
+
   var learned = Set<Text>()
   for junction, record in records {
+    invariant identical(today.roads, old today.roads)
+    invariant every id: Text {
+      learned.has(id) == (not _rest.has(id) and has_learned(journeys, today.roads, id))
+    }
+
+    proof the_last_two_decide(record, journeys, today.roads, junction)
     if record.journey_before > 0
         and is_still_right(journeys[record.last_journey - 1], junction, edit today)
         and is_still_right(journeys[record.journey_before - 1], junction, edit today) {
@@ -61,15 +99,7 @@ pub fn Knowledge.new(journeys: [Journey], edit today: Atlas) -> Knowledge {
     }
   }
 
-  Knowledge { records, learned, misses: misses_due(journeys, edit today) }
-}
-
-pub fn Knowledge.of(self, junction: Str) -> Record { @records.get(junction) else Record {} }
-
-pub fn Knowledge.standing(self, junction: Str) -> Standing {
-  if @misses.any(miss => miss.junction == junction) { return :missed }
-  if @learned.has(junction) { return :known }
-  if @of(junction).last_journey > 0 { :learning } else { :unseen }
+  learned
 }
 
 fn is_still_right(journey: Journey, junction: Str, edit today: Atlas) -> Bool {
@@ -128,14 +158,20 @@ fn misses_due(journeys: [Journey], edit today: Atlas) -> List<Miss> {
 
 // Each comes with the index of the journey on which she last got it wrong.
 fn misses_not_put_right(journeys: [Journey]) -> Map<Miss, Int> {
-  claim every miss: Miss {
-    every i: Int { (result.get(miss) == i) == miss.dates_from(journeys, i) }
-  }
+  claim every miss: Miss { miss.is_dated(journeys, result.get(miss)) }
 
   var last_wrong = Map<Miss, Int>()
   for i, journey in journeys {
+    invariant every it: Miss { it.is_dated(journeys[..i], last_wrong.get(it)) }
+
     if journey.status() is :under_way { continue }
-    for junction, lost in lost_at_choices(journey) {
+    losses = lost_at_choices(journey)
+    for junction, lost in losses {
+      invariant every it: Miss {
+        is_done = it.is_faced_on(journey) and not _rest.has(it.junction)
+        it.is_dated(journeys[..if is_done { i + 1 } else { i }], last_wrong.get(it))
+      }
+
       miss = Miss { junction, destination: journey.errand.destination }
       if lost > 0 { last_wrong[miss] = i } else { _ = last_wrong.swap_remove(miss) }
     }
@@ -240,6 +276,26 @@ spec fn Miss.is_faced_on(self, journey: Journey) -> Bool {
   journey.errand.destination == @destination and counts_for(journey, @junction)
 }
 
+// Whatever else she has got right there, a wrong turn keeps its junction Missed until she has taken
+// the right one to the same destination, or the map no longer gives her that choice.
+pub proof fn only_the_right_turn_clears_a_miss(
+  journeys: [Journey],
+  roads: RoadMap,
+  miss: Miss,
+  wrong: Size,
+) {
+  require wrong < journeys.size and miss.is_faced_on(journeys[wrong])
+  require every i in wrong..journeys.size {
+    if miss.is_faced_on(journeys[i]) { lost_at(journeys[i].turns, miss.junction) > 0 }
+  }
+
+  require atlas.offers_choice(roads, miss.junction, miss.destination)
+  claim standing_from(journeys, roads, miss.junction) is :missed
+
+  last = journeys.find_last_where(journey => miss.is_faced_on(journey)) else never
+  prove miss.dates_from(journeys, last)
+}
+
 // Whether she last got this wrong no later than she last got the other wrong.
 pub spec fn Miss.is_as_old_as(self, other: Miss, journeys: [Journey]) -> Bool {
   every i in 0..journeys.size {
@@ -272,28 +328,4 @@ spec fn lost_at(turns: [Turn], junction: Str) -> Int {
 
 spec fn is_choice_at(turn: Turn, junction: Str) -> Bool {
   turn.had_choice and turn.way.from == junction
-}
-
-spec fn Record.follows(self, before: Record, lost: Int, journey_number: Int) -> Bool {
-  @lost == before.lost + lost
-    and (@journey_before, @last_journey) == (before.last_journey, journey_number)
-    and if lost > 0 {
-      @right == before.right and @missed == before.missed + 1
-    } else {
-      @right == before.right + 1 and @missed == before.missed
-    }
-}
-
-proof fn one_more_counts(before: Record, after: Record, journeys: [Journey], junction: Str) {
-  require journeys.size > 0
-
-  spec (earlier, last) = (journeys[..journeys.size - 1], journeys[journeys.size - 1])
-
-  require before.sums_up(earlier, junction) and counts_for(last, junction)
-  require after.follows(before, lost_at(last.turns, junction), journeys.size)
-
-  claim after.sums_up(journeys, junction)
-
-  prove losses_at(journeys, junction)
-    == losses_at(earlier, junction) + [lost_at(last.turns, junction)]
 }

@@ -82,8 +82,19 @@ fn remove_invited(staff: Staff, edit db: State, edit tx: Tx, id: Str) {
 
 // An owner who leaves could otherwise get back in by a spare address. Returns how many there were.
 fn withdraw_all_from(staff: Staff, edit db: State, edit tx: Tx, sender_id: Str) -> Int {
+  claim if succeeds { has_withdrawn(old db, db, sender_id) }
+
   invited_ids = db.invited_by.all().keys().filter(id => db.invited_by.get(id) == sender_id)
-  for id in invited_ids { remove_invited(staff, edit db, edit tx, id) }
+  for i, id in invited_ids {
+    invariant every other: Text {
+      is_gone = invited_ids[..i].has(other)
+      db.invited_by.row(other) == (if is_gone { none } else { (old db).invited_by.row(other) })
+        and db.names.row(other) == if is_gone { none } else { (old db).names.row(other) }
+    }
+
+    remove_invited(staff, edit db, edit tx, id)
+  }
+
   invited_ids.size
 }
 

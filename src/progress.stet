@@ -58,19 +58,23 @@ export query mine(user: User, db: State) -> Progress {
 // Whether just the junctions that she can learn are listed, with what these journeys say of it.
 pub spec fn Progress.is_true_to(self, saved: [SavedJourney]) -> Bool {
   ended = saved.filter(it => it.journey.status() is not :under_way).map(it => it.journey)
+  are_true_to(@junctions, ended, @roads)
+}
+
+spec fn are_true_to(rows: [JunctionProgress], ended: [Journey], roads: RoadMap) -> Bool {
   (every id: Text {
-    atlas.can_be_practiced(@roads, id) == any row in @junctions { row.id == id }
-  })
-    and every row in @junctions {
-      losses = knowledge.losses_at(ended, row.id)
-      row.standing == knowledge.standing_from(ended, @roads, row.id)
-        and (every destination: Text {
-          row.missed_for.has(destination)
-            == Miss { junction: row.id, destination }.is_due(ended, @roads)
-        })
-        and row.right == losses.count(lost => lost <= 0)
-        and row.missed == losses.count(lost => lost > 0)
-        and row.lost == losses.sum()
+    atlas.can_be_practiced(roads, id) == any row in rows { row.id == id }
+  }) and every row in rows { row.is_true_to(ended, roads) }
+}
+
+spec fn JunctionProgress.is_true_to(self, ended: [Journey], roads: RoadMap) -> Bool {
+  losses = knowledge.losses_at(ended, @id)
+  @standing == knowledge.standing_from(ended, roads, @id)
+    and @right == losses.count(lost => lost <= 0)
+    and @missed == losses.count(lost => lost > 0)
+    and @lost == losses.sum()
+    and every destination: Text {
+      @missed_for.has(destination) == Miss { junction: @id, destination }.is_due(ended, roads)
     }
 }
 
@@ -123,6 +127,8 @@ fn report(
 
 // The ones that she most needs to work on come first.
 fn junction_progress(roads: RoadMap, ended: [Journey]) -> List<JunctionProgress> {
+  claim are_true_to(result, ended, roads)
+
   var today = Atlas(roads)
   known = Knowledge(ended, edit today)
   rows = today.junctions_to_learn().map(id => {
@@ -132,7 +138,7 @@ fn junction_progress(roads: RoadMap, ended: [Journey]) -> List<JunctionProgress>
       name: details.name,
       landmark: details.landmark,
       standing: known.standing(id),
-      missed_for: known.misses.filter(it => it.junction == id).map(it => it.destination),
+      missed_for: known.missed_for(id),
       right: record.right,
       missed: record.missed,
       lost: record.lost,

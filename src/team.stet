@@ -82,6 +82,8 @@ fn summary(
   junction_ids: [Text],
   edit today: Atlas,
 ) -> TeamDriver {
+  proved require today.roads == db.road_map()
+
   spec journeys = access.journeys_of(db, user, id)
     .map(saved => saved.journey)
     .filter(it => it.status() is not :under_way)
