@@ -125,6 +125,13 @@ test "a miss is set aside once its destination is removed, and its minutes stay 
     surgery = Removal { id: junction_id(olive, "Surgery"), name: "Surgery", lane_count: 3 }
     olive.send(Server.junctions.remove(Seen.of(surgery)))
     expect ann.standing_at("Lock Cottages") == :learning and ann.misses_shown().is_empty()
+    expect ann.client.open_tab("/").texts(css(".legend small")) == [
+      "right the last two times, and still right",
+      "tried, but not right twice running by today's map",
+      "a wrong turn still to put right",
+      "no choice made there yet",
+    ]
+
     rows = ann.client.send(Server.progress.mine()).junctions
     expect rows.first_where(it => it.name == "Lock Cottages").map(it => (it.missed, it.lost))
       == (1, 1)

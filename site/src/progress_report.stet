@@ -44,7 +44,7 @@ view Misses(progress: Progress) {
     <div class="card stack">
       <hgroup>
         <h2>"Still to put right"</h2>
-        <p>"Each needs a right turn there, on the way to the same place."</p>
+        <p>"Each needs a quickest turn there, on the way to the same place."</p>
       </hgroup>
       <ul class="misses">
         for junction in @missed key junction.id {
