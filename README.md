@@ -58,7 +58,7 @@ The server refuses to give a junction another's name, to save a person's name th
 - Inviting people, roles and passwords. That each invitation's sender is saved until it's accepted, that a withdrawn account and its link are gone, and the count of those withdrawn are compared with a model on generated runs.
 - Everything on the page.
 - Stale screens, calls at the same moment, lost replies and restarts.
-- A map of 300 junctions on the built server, with its scores compared to a separate program's (test/large_map.py).
+- A map of 300 junctions on the built server, with its scores and misses compared to a separate program's (test/large_map.py).
 
 ## Finding your way around
 - NOTES.md has the rules, and the questions that the brief left open.

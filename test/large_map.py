@@ -1,7 +1,8 @@
 #!/usr/bin/env python3
 """Drives the built server on a map of 300 junctions, far more than a small firm would enter.
 
-Each score is compared with one from Dijkstra's method, and the slowest call of each kind is printed.
+Each score is compared with one from Dijkstra's method, and her misses with a plain list of them.
+The slowest call of each kind is printed.
 """
 import heapq
 import http.client
@@ -84,10 +85,13 @@ def times_to(destination, ways):
     return times
 
 
-def drive_a_journey(client, ways, rng):
+def drive_a_journey(client, ways, misses, rng):
+    """`misses` has the junction and destination of each that she has to put right, oldest first."""
+    oldest = misses[0] if misses else None
     journey = client.call("drill/start")
     page = client.call("journeys/one", id=journey)
-    times = times_to(page["driving"]["destination"], ways)
+    destination = page["driving"]["destination"]
+    times, wrong_at = times_to(destination, ways), set()
     quickest, taken, costs = times[page["driving"]["start"]], 0, []
     while "driving" in page:
         choices = page["driving"]["choices"]
@@ -98,7 +102,15 @@ def drive_a_journey(client, ways, rng):
         costs.append(way["minutes"] + times[way["to"]] - times[way["from"]])
         page = client.call("journeys/one", id=journey)
 
+        miss = (way["from"], destination)
+        if miss in misses and (costs[-1] > 0 or way["from"] not in wrong_at):
+            misses.remove(miss)
+        if costs[-1] > 0:
+            misses.append(miss)
+            wrong_at.add(way["from"])
+
     review = page["ended"]
+    assert oldest is None or (review["errand"]["reason"]["missed"], destination) == oldest
     assert [turn["lost"] for turn in review["turns"]] == costs
     assert (review["quickest"], review["minutes"]) == (quickest, taken)
     assert sum(way["minutes"] for way in review["quickest_route"]) == quickest
@@ -113,9 +125,11 @@ def main():
             wait_for_server()
             client, rng = Client(), random.Random(1)
             client.call("account/sign_in", **OWNER)
-            ways = draw_grid(client, rng)
+            ways, misses = draw_grid(client, rng), []
             for _ in range(JOURNEYS):
-                drive_a_journey(client, ways, rng)
+                drive_a_journey(client, ways, misses, rng)
+                rows = client.call("progress/mine")["junctions"]
+                assert sorted((row["id"], place) for row in rows for place in row["missed_for"]) == sorted(misses)
             assert client.call("progress/mine")["journey_count"] == JOURNEYS
             for export, seconds in client.slowest.items():
                 print(f"{export}: {seconds * 1000:.0f} ms")
