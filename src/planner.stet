@@ -47,13 +47,15 @@ pub fn plan(roads: RoadMap, past: [Journey], edit rng: Rng) -> Errand? {
   for i, focus in junctions {
     invariant every id in junctions[..i] { not can_be_practiced(roads, id) }
 
-    return errand_through(focus, anywhere, today, known, recent, edit rng) else continue
+    errand = errand_through(focus, anywhere, today, known, recent, edit rng)
+    if errand is not none { return errand }
+    prove not can_be_practiced(roads, focus)
   }
 
   none
 }
 
-// Returns none if she would have no choice at `focus` on the way to any of these destinations.
+// The best journey through `focus` to one of these destinations.
 fn errand_through(
   focus: Str,
   destinations: [Text],
@@ -62,6 +64,14 @@ fn errand_through(
   recent: [Journey],
   edit rng: Rng,
 ) -> Errand? {
+  claim if result is some(errand) {
+    errand.reason == reason_for(known.standing(focus), focus)
+      and destinations.has(errand.destination)
+      and makes_her_choose(today.roads, errand.start, errand.destination, focus)
+  } else {
+    every id in destinations { not atlas.offers_choice(today.roads, focus, id) }
+  }
+
   var trips = trips_through(today, focus, destinations, recent)
   rng.shuffle(edit trips)
   trip = try trips.min_by(trip => trip.drawbacks(focus, known, recent))
