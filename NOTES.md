@@ -3,19 +3,19 @@
 ## Open questions
 The brief and the tickets are silent on these. Each says what the program does today.
 
-- **Can a junction be Known while a miss there is set aside?** Yes, once her last two journeys there are right. Otherwise removing a destination would keep it from ever being Known. It's Missed again if the choice comes back.
-- **Is a lane that's removed and drawn again the same lane?** No, just as with a junction. What was Known by it stays Learning until she has driven the new one twice. Closing a lane and reopening it keeps her standing.
+- **Should a round's page draw its quickest route?** It does, but not for someone who has a journey or a run under way, since that would tell her how she's doing. She still sees its stops and times then.
+- **Does she stay down to learn a round once she's Ready for it?** Yes, until an owner cancels that. So if she loses a leg, Start gives it to her again.
 
 ## Rules that always hold
 
 ### Who may see and do what
 - Nobody gets in without an invitation from an owner. A visitor sees only the sign-in form.
 - Nobody gets in on an invitation whose recorded sender is no longer an active owner.
-- A driver may study the map, drive her own journeys, and see her own results.
-- A driver never sees another driver's journeys or results.
-- Only an owner changes the map, sets a journey for a driver, or manages people.
-- An owner sees every driver's journeys and which junctions each knows, and may try the drill too.
-- Nobody takes a turn in someone else's journey, not even an owner.
+- A driver may study the map and the rounds, drive her own journeys and runs, and see her own results.
+- A driver never sees another driver's journeys, runs or results, or which legs another has learned.
+- Only an owner changes the map or the rounds, sets a journey for a driver, puts her down to learn a round, or manages people.
+- An owner sees every driver's journeys and runs, and which junctions and legs each knows, and may try the drill too.
+- Nobody takes a turn in someone else's journey or run, not even an owner.
 
 ### The map
 - A lane joins two different junctions, and both are on the map.
@@ -27,8 +27,17 @@ The brief and the tickets are silent on these. Each says what the program does t
 - A journey is driven and scored on the lanes as they were when it began, whatever the owner does meanwhile.
 - A turn follows a lane from where the driver is, in a direction that the lane allows.
 - A turn is never taken back, and a journey that has ended never changes.
-- A driver has one journey under way at most, and can always reach its destination.
+- A driver has one journey or run under way at most, and can always reach its destination.
 - She isn't told whether a turn was right until the journey ends.
+
+### Rounds and runs
+- A round has 3 to 20 stops, each a junction on the map, and none twice running. No round is given another's name, as with junctions.
+- A round is only saved if every leg has a route. While a later edit leaves one with none, the round is Blocked, names that leg, and can't be started.
+- A junction that's a stop can't be removed. Clearing the map removes every round, after a warning.
+- A run is driven and scored on the lanes and stops as they were when it began, and its turns' costs add up to exactly the time that it lost.
+- Each leg is driven and scored as a journey to its stop, in order. Passing a later stop early doesn't deliver there.
+- She's told nothing of how she did until the run ends. Then, and not before, each leg counts as one journey, in order.
+- A run's credit is the quickest total as a percentage of hers, rounded down. If she gives up it earns none, finished legs keep theirs, the leg that she's on is given up, and later legs don't count.
 
 ### What she knows
 - A miss is a junction together with the destination that she was heading for. She can have several at one junction.
@@ -38,6 +47,9 @@ The brief and the tickets are silent on these. Each says what the program does t
 - A junction that isn't Missed is Known only if her last two journeys that count there lost no time there, and each lane that she took from it on them is still a quickest way to that journey's destination on today's map. Any other where she has made a choice is Learning.
 - Standings aren't saved, so undoing an edit to a lane brings them back. No edit changes a journey's score, or a junction's counts and minutes lost.
 - While she has a miss that's neither put right nor set aside, each journey that the app sets goes to its destination, and through its junction by every quickest route. A journey that an owner has set comes first.
+- She has learned a leg if her latest ended journey between its stops, in a run or alone, arrived and lost no time, its lanes are still a quickest route today, and no junction on it is Missed for that destination. She's Ready for a round while she has learned every leg.
+- Nobody is Ready for a round unless she has driven each leg by a route that's quickest today.
+- Start gives her, in this order: a journey that an owner has set, a return to a miss, the first unlearned leg that has a route in the round that she's down to learn, or a journey through a junction. Her page says which is next.
 
 ## Other rules that a user would notice
 - Credit is the quickest time as a percentage of hers, rounded down.
@@ -45,15 +57,24 @@ The brief and the tickets are silent on these. Each says what the program does t
 - She may look at the map in the middle of a journey, though the journey's own screen hides the times and the lanes ahead.
 - A journey that's given up earns no credit, and counts as 0 in the average of her last ten. The turns that she took still count for or against their junctions.
 - A junction counts once in a journey, and she got it wrong if any turn from it lost time. A turn that was the only one on offer doesn't count.
+- A junction can be Known while a miss there is set aside. It's Missed again if the choice comes back.
+- A lane that's removed and drawn again is a new lane, so what she knew or had learned by it has to be driven again. Closing a lane and reopening it keeps her standing.
 - A junction where no journey could give her a choice has nothing to learn, as when its ways out lead only to separate dead ends. It's left out of every total and list of junctions to learn, for as long as that's so.
 - Her page, and an owner's page for her, name the destinations of each Missed junction.
-- The app goes back first to the miss that she last got wrong longest ago, which on one journey is the earlier turn. With no misses, it picks among the junctions that she doesn't know yet, and after that it sets refreshers.
+- The app goes back first to the miss that she last got wrong longest ago, which on one journey is the earlier turn. With no misses and no leg to learn, it picks among the junctions that she doesn't know yet, and after that it sets refreshers.
 - Of the journeys that would do, it picks one that has three to six turns, and isn't among her last twelve. If it can't have both, it avoids the repeat.
 - A driver's page lists her latest 100 journeys, and counts them all.
 - A journey never expires, and may take any number of turns.
 - An owner can set one journey ahead for each driver, and has to cancel it to set another. It waits while it has no route, and is dropped if its start or destination is removed. Giving it up uses it up.
+- A journey that an owner has set goes on waiting while she drives a run.
+- A round needn't end where it began, and may have a junction's name. A Blocked round can't be saved, even to rename it, until its legs all have routes.
+- A leg that comes twice in a round counts twice in "2 of 3 legs", and is named once.
+- A run's legs are all dated by when the run began. Her page lists all of her past runs, under the names that their rounds had then.
+- An owner can't open a run until it has ended, just as with a journey.
+- A driver is down to learn one round at most, which may be Blocked. Removing the round cancels that.
 - A lane takes a whole number of minutes, from 1 to 120, and may be one way or closed. Two lanes may join the same junctions, if their names differ.
 - A lane is drawn bending round a junction that it only passes, where there's room.
+- A junction's name goes above it, or on another side if it would cover a label there.
 - She takes a turn by its sign, its key or its letter on the map. Pressing a lane's line does nothing.
 - Removing a junction removes its lanes, and what drivers knew of it. Past journeys still show it.
 - When an owner is disabled or made a driver, each unaccepted invitation that they were the last to send is withdrawn, and whoever did it is told how many. Enabling or promoting them brings none back.
