@@ -14,6 +14,7 @@ import ./village {
 }
 import ./junctions { MapSize }
 import ./lanes
+import ./rounds { add_round, change_round, remove_round }
 import ./sample
 
 // This fails if a driver can see or change what's another's, or use what's only for owners. It
@@ -23,6 +24,9 @@ test "each route keeps users apart" with scenarios {
   access_test.run(play_in_village, set_up_users, [
     :shared("/_calls/reset/*"),
     :shared("/_calls/map/*"),
+    :shared("/_calls/rounds/list"),
+    :shared("/_calls/rounds/count"),
+    :shared_input("/_calls/rounds/one", "id"),
   ])
 }
 
@@ -128,13 +132,14 @@ fn pry(outsider: TestClient) {
   _ = outsider.post_call(Server.lanes.add(depot, farm, LaneDetails { name: "New", minutes: 1 }))
   _ = outsider.post_call(Server.drill.start())
   _ = outsider.post_call(Server.sample.load())
-  size = MapSize { junction_count: 5, lane_count: 6 }
+  size = MapSize { junction_count: 5, lane_count: 6, round_count: 1 }
   _ = outsider.post_call(Server.junctions.remove_all(Seen.of(size)))
 }
 
 fn play_in_village(scene: fn()) {
   play(() => {
     draw_village(owner())
+    _ = add_round(owner(), "Shuttle", ["Church", "Mill", "Church"])
     scene()
   })
 }
@@ -156,6 +161,9 @@ fn set_up_users(name: Str) -> Customer {
   farm_id = junction_id(olive, "Farm")
   _ = olive.send(Server.junctions.update(farm_id, Edit.of(farm, renamed)))
   _ = olive.send(Server.junctions.update(farm_id, Edit.of(renamed, farm)))
+  spare_id = add_round(olive, "Spare", ["Depot", "Farm", "Depot"])
+  change_round(olive, spare_id, ["Depot", "Bridge", "Farm"])
+  remove_round(olive, spare_id)
   olive.send(Server.people.invite("Mistake", "not-{name}@example.com", :driver))
   olive.send(Server.people.withdraw(id_of(olive, "not-{name}")))
   user.assign("Bridge", "Church")
@@ -166,7 +174,8 @@ fn set_up_users(name: Str) -> Customer {
     staff: [copy olive],  // She may see every driver's data.
     staff_only: [
       "/_calls/assignments/*", "/_calls/junctions/*", "/_calls/lanes/*", "/_calls/people/*",
-      "/_calls/sample/*", "/_calls/team/*",
+      "/_calls/sample/*", "/_calls/team/*", "/_calls/rounds/add", "/_calls/rounds/update",
+      "/_calls/rounds/remove",
     ],
     refused: [(signed_out, "/_calls/account/me")],
     leavers: [(leaver, olive.new_call(Server.people.set_disabled(leaver_id, true)))],

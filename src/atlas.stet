@@ -2,6 +2,7 @@
 part atlas_lemmas
 
 import ../share/road_map { RoadMap, Route, Way }
+import ../share/round { Leg }
 import ./routing { Guide, Times }
 
 // It finds the routes to a destination when it's first asked, and keeps only their times, since
@@ -38,6 +39,32 @@ fn Atlas.find_times_to(edit self, destination: Str) {
   }
 
   @times[destination] = guide.into_times()
+}
+
+// The leg's quickest time, or none if it has no route.
+pub fn Atlas.time_of(edit self, leg: Leg) -> Int? {
+  claim identical(@roads, old @roads)
+  claim (result is not none) == @roads.has_route(leg.start, leg.destination)
+  claim every minutes: Int {
+    (result == minutes) == @roads.is_quickest_time(leg.start, leg.destination, minutes)
+  }
+
+  @find_times_to(leg.destination)
+  @times[leg.destination].get(leg.start)
+}
+
+pub fn Atlas.without_a_route(edit self, legs: [Leg]) -> List<Leg> {
+  claim identical(@roads, old @roads)
+  claim every leg: Leg {
+    result.has(leg) == (legs.has(leg) and not @roads.has_route(leg.start, leg.destination))
+  }
+
+  var found = List<Leg>()
+  for leg in legs {
+    if @time_of(leg) is none { found.push(leg) }
+  }
+
+  found
 }
 
 // Whether a journey to this destination could give her a choice of turns at the junction.

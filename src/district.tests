@@ -18,7 +18,7 @@ import ./village { add_junction, add_lane, change_lane, junction_id }
 
 with scenarios, test_tabs
 
-fn olive_and_ann_in_the_district() -> (TestClient, Driver) {
+pub fn olive_and_ann_in_the_district() -> (TestClient, Driver) {
   olive = owner()
   olive.send(Server.sample.load())
   (olive, new_driver("ann"))

@@ -53,6 +53,13 @@ pub data Removal { id: Text, name: Text, lane_count: Int }
 export mutation remove(_: Staff, edit db: State, seen: Seen<Removal>) {
   id = seen.value.id
   saved = db.junctions.get(id) else return
+  round_names = db.rounds_stopping_at(id)
+  if not round_names.is_empty() {
+    fail calls.invalid(
+      "{saved.details.name} is a stop on {round_names.join(" and on ")}, so it can't be removed."
+    )
+  }
+
   lane_ids = db.lanes.all_with_key(it => it.end, id).keys()
   seen.check_unchanged(Removal { id, name: saved.details.name, lane_count: lane_ids.size })
   remove_lanes(edit db, lane_ids)
@@ -64,10 +71,16 @@ export mutation remove(_: Staff, edit db: State, seen: Seen<Removal>) {
 }
 
 // What an owner is asked about before the whole map is cleared, as when she's done with the sample.
-pub data MapSize { junction_count: Int, lane_count: Int }
+pub data MapSize { junction_count: Int, lane_count: Int, round_count: Int = 0 }
 
 export mutation remove_all(_: Staff, edit db: State, seen: Seen<MapSize>) {
-  seen.check_unchanged(MapSize { junction_count: db.junctions.size(), lane_count: db.lanes.size() })
+  seen.check_unchanged(MapSize {
+    junction_count: db.junctions.size(),
+    lane_count: db.lanes.size(),
+    round_count: db.rounds.size(),
+  })
+
+  for id in db.rounds.all().keys() { db.rounds.remove(id) }
   for driver_id in db.assignments.all().keys() { db.assignments.remove(driver_id) }
   remove_lanes(edit db, db.lanes.all().keys())
   for id in db.junctions.all().keys() { db.junctions.remove(id) }

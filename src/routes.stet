@@ -12,6 +12,7 @@ import ./map
 import ./people
 import ./progress
 import ./reset
+import ./rounds
 import ./sample
 import ./state { database }
 import ./team
@@ -35,6 +36,7 @@ pub fn add(edit router: backend.Router) {
   people.add_routes(edit router)
   progress.add_routes(edit router)
   reset.add_routes(edit router)
+  rounds.add_routes(edit router)
   sample.add_routes(edit router)
   team.add_routes(edit router)
   backend.add_sign_out(edit router, database)

@@ -5,6 +5,7 @@ import server/private_rows { Private }
 import server/saved_state
 import server/store
 import ../share/road_map { Junction, Lane, RoadMap }
+import ../share/round { Round }
 import ./journey { Errand, Journey }
 import ./place_names
 import ./roles { Role }
@@ -49,6 +50,15 @@ pub fn Assignment.errand(self) -> Errand {
   Errand { start: @start, destination: @destination, reason: :set_by_owner }
 }
 
+pub data RoundIndexes { name: store.Index<Text> }
+
+pub RoundIndexes is store.Indexes<Text, Round> {
+  // `rules` keeps each new name unique, as it does a junction's.
+  fn add_keys(edit self, _id: Text, round: Round) { @name.add(place_names.key(round.name)) }
+}
+
+pub data SavedRound { id: Text, round: Round }
+
 pub type State {
   pub names: store.Table<Text, UserName> = store.Table(),  // by user id
   pub junctions: store.Table<Text, Junction, store.InMemory, JunctionIndexes> = store.Table(),
@@ -65,6 +75,8 @@ pub type State {
   // The id of the owner who last sent each unaccepted invitation, by the id of the person invited.
   // An invitation that was sent before these were saved has no row.
   pub invited_by: store.Table<Text, Text> = store.Table(),
+
+  pub rounds: store.Table<Text, Round, store.InMemory, RoundIndexes> = store.Table(),
 }
 
 pub State is store.Tables
@@ -88,6 +100,16 @@ pub spec fn State.has_rows_of(self, roads: RoadMap) -> Bool {
   every id: Text {
     roads.junctions.get(id) == @junctions.row(id) and roads.lanes.get(id) == @lanes.row(id)
   }
+}
+
+pub fn State.rounds_by_name(self) -> List<SavedRound> {
+  saved = @rounds.all().to_list().map(((id, round)) => SavedRound { id, round })
+  saved.sorted_by(it => it.round.name.lower_ascii())
+}
+
+// The names of the rounds that stop at this junction.
+pub fn State.rounds_stopping_at(self, junction_id: Str) -> List<Text> {
+  @rounds.all().values().filter(it => it.stops.has(junction_id)).map(it => Text(it.name))
 }
 
 pub fn State.edition(self, number: Int) -> RoadMap {
@@ -118,7 +140,7 @@ pub State is saved_state.Stored {
   // This runs after every change, whichever mutation made it. If a rule is broken, nothing is
   // saved. state.tests breaks each one on purpose.
   fn rules(before: State, after: State, edit tx: saved_state.Tx) {
-    State { names, junctions, lanes, editions, journeys, assignments, invited_by } = after
+    State { names, junctions, lanes, editions, journeys, assignments, invited_by, rounds } = after
     is_owner = tx.role >= Role.owner.rank()
 
     only_own_name = names.all_changes(before.names, (member_id, _, _) => member_id == tx.user_id)
@@ -148,6 +170,17 @@ pub State is saved_state.Stored {
       name => junctions.count_by(it => it.name, place_names.key(name)) == 1,
     )
     tx.guard_rule("no junction is given another's name", are_names_free)
+
+    are_same_rounds = rounds.all_changes(before.rounds, (_, _, _) => false)
+    kept_rounds = tx.keeps_rule("only an owner changes the rounds", are_same_rounds or is_owner)
+    proved require kept_rounds
+
+    are_round_names_free = rounds.all_new_values(
+      before.rounds,
+      round => round.name,
+      name => rounds.count_by(it => it.name, place_names.key(name)) == 1,
+    )
+    tx.guard_rule("no round is given another's name", are_round_names_free)
 
     only_takes_own = assignments.all_changes(before.assignments, (driver_id, _, assignment) => {
       driver_id == tx.user_id and assignment is none
@@ -205,7 +238,7 @@ pub State is saved_state.Stored {
 
   // These are true of all the rows, and a new release tests them on the rows that it starts with.
   fn invariants(before: State, after: State, edit checks: saved_state.Checks) {
-    State { junctions, lanes, journeys, .. } = after
+    State { junctions, lanes, journeys, rounds, .. } = after
 
     ends_exist = lanes.all_new_values(
       before.lanes,
@@ -221,6 +254,19 @@ pub State is saved_state.Stored {
 
     kept_lanes = checks.keeps_rule("a junction's lanes are removed with it", no_lanes_left)
     proved require kept_lanes
+
+    stops_exist = rounds.all_new_values(
+      before.rounds,
+      round => round.stops,
+      stops => stops.all(id => junctions.has(id)),
+    )
+    checks.guard_rule("a round's stops are on the map", stops_exist)
+
+    no_stops_left = junctions.all_changes(before.junctions, (id, _, _) => {
+      junctions.has(id) or after.rounds_stopping_at(id).is_empty()
+    })
+
+    checks.guard_rule("a junction that's a stop isn't removed", no_stops_left)
 
     are_scored_fairly = journeys.all_changes(before.journeys, (_, _, new_row) => {
       after.is_scored_fairly(opened(new_row else return true))

@@ -20,9 +20,13 @@ fn turn(lane: Text, minutes: road_map.Minutes, lost: Int) -> Turn {
   Turn { way: Way { lane, from: "depot", to: "mill", minutes }, lost, had_choice: true }
 }
 
+fn there_and_back(name: road_map.Name, to: Str = "mill") -> Round {
+  Round { name, stops: ["depot", Text(to), "depot"] }
+}
+
 // A lane of 2 minutes joins the depot to the mill, and so does one that took 5 but now takes 9.
 // Before that changed, Ann set out for the mill, and Bo got there the slow way. Di has been
-// set that journey too.
+// set that journey too. The round Shuttle goes to the mill and back.
 fn starting_state() -> State {
   var db = State {}
   db.junctions.insert("depot", junction("Depot"))
@@ -34,6 +38,7 @@ fn starting_state() -> State {
   db.journeys.insert("bo's", Private("bo", to_the_mill([turn("slow", 5, 3)])))
   db.lanes.put("slow", lane("depot", "mill", 9))
   db.assignments.insert("di", Assignment { start: "depot", destination: "mill" })
+  db.rounds.insert("shuttle", there_and_back("Shuttle"))
   db
 }
 
@@ -160,4 +165,28 @@ test "nobody gets in on a former owner's invitation" {
   before.invited_by.put("cy", pat.id)
   saved_state.run_rules(before, State {}, edit tx)
   expect (tx.broken_rule is none) == (role is :owner and not is_disabled)
+}
+
+test "only an owner changes the rounds" {
+  (user, id) = (each("olive", "ann"), each("shuttle", "new"))
+  expect is_allowed(user, db => db.rounds.put(id, there_and_back("Late"))) == (user == "olive")
+  expect is_allowed(user, db => db.rounds.remove("shuttle")) == (user == "olive")
+}
+
+test "no round is given another's name" {
+  expect not is_allowed("olive", db => db.rounds.put("new", there_and_back("SHUTTLE")))
+  expect is_allowed("olive", db => db.rounds.put("shuttle", there_and_back("SHUTTLE")))
+}
+
+test "a round's stops stay on the map" {
+  expect not is_allowed("olive", db => db.rounds.put("new", there_and_back("Late", "nowhere")))
+
+  is_round_removed = each(false, true)
+  may_remove_mill = is_allowed("olive", db => {
+    if is_round_removed { db.rounds.remove("shuttle") }
+    for id in ["quick", "slow"] { db.lanes.remove(id) }
+    db.junctions.remove("mill")
+  })
+
+  expect may_remove_mill == is_round_removed
 }

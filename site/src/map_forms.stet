@@ -6,6 +6,7 @@ import widgets/toasts
 import ../../share/road_map { JunctionDetails, Lane, LaneDetails, Point, RoadMap, Traffic }
 import ../../src/junctions { MapSize, Removal }
 import ../../src/lanes
+import ../../src/rounds
 import ./junction_picker { JunctionPicker }
 import ./layout { Field }
 import ./map_panels { traffic_text }
@@ -156,11 +157,19 @@ pub view LaneEditor(id: Text, lane: Lane, roads: RoadMap, on.close) {
 }
 
 pub view ClearMapButton(roads: RoadMap) {
-  live size = MapSize { junction_count: roads.junctions.size, lane_count: roads.lanes.size }
+  live round_count = Server.rounds.count()
+  live size = MapSize {
+    junction_count: roads.junctions.size,
+    lane_count: roads.lanes.size,
+    round_count: @round_count else 0,
+  }
+
   live decision = calls.deciding_on(@size)
 
   fn clear() {
+    count = @size.round_count
     detail = "Every junction and lane goes, along with which ones each driver knows. "
+      + (if count > 0 { "This also removes {count.with_noun("round", "rounds")}. " } else { "" })
       + "Past journeys stay. This can't be undone."
     if await dialog.confirm(
       "Clear the whole map?",
@@ -172,7 +181,9 @@ pub view ClearMapButton(roads: RoadMap) {
     }
   }
 
-  <button class="ghost danger small" on.click={await clear()}>"Clear the map…"</button>
+  <button class="ghost danger small" disabled={@round_count is none} on.click={await clear()}>
+    "Clear the map…"
+  </button>
 }
 
 view TrafficOptions(from: Str, to: Str) {

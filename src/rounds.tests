@@ -1,0 +1,176 @@
+// These scenes are on the sample district, whose lanes are listed in sample.stet.
+import json
+import tasks
+import test_tabs { css }
+import server/scenarios { TestClient }
+import ../share/road_map { Name }
+import ../share/round { Stops }
+import ./district { olive_and_ann_in_the_district }
+import ./drill { Driver }
+import ./junctions { MapSize, Removal }
+import ./main { play }
+import ./village { change_lane, junction_id }
+
+with scenarios
+
+pub const morning_stops: [Str] = ["Depot", "Surgery", "Windmill Top", "Depot"]
+pub const farm_stops: [Str] = ["Depot", "Hollow Farm", "Four Oaks", "Depot"]
+
+fn round_of(asker: TestClient, name: Name, stops: [Str]) -> Round {
+  Round { name, stops: Stops.of(stops.map(it => junction_id(asker, it))) else never }
+}
+
+pub fn add_round(owner: TestClient, name: Name, stops: [Str]) -> Text {
+  owner.send(Server.rounds.add(round_of(owner, name, stops)))
+}
+
+pub fn change_round(owner: TestClient, id: Str, stops: [Str]) {
+  was = owner.send(Server.rounds.one(id)).round
+  _ = owner.send(Server.rounds.update(id, Edit.of(was, round_of(owner, was.name, stops))))
+}
+
+pub fn remove_round(owner: TestClient, id: Str) {
+  owner.send(Server.rounds.remove(id, Seen.of(owner.send(Server.rounds.one(id)).round)))
+}
+
+// Loads the sample district, and returns its owner, a new driver and the id of the round Morning.
+pub fn olive_ann_and_morning() -> (TestClient, Driver, Text) {
+  (olive, ann) = olive_and_ann_in_the_district()
+  id = add_round(olive, "Morning", morning_stops)
+  (olive, ann, id)
+}
+
+pub fn remove_hollow_farm(owner: TestClient) {
+  farm = Removal { id: junction_id(owner, "Hollow Farm"), name: "Hollow Farm", lane_count: 1 }
+  owner.send(Server.junctions.remove(Seen.of(farm)))
+}
+
+test "a driver sees each round's stops, and its quickest time today" {
+  play(() => {
+    (olive, ann, morning) = olive_ann_and_morning()
+    farm = add_round(olive, "Farm", farm_stops)
+    expect ann.client.send(Server.rounds.list()).map(it => "{it.name} {it.minutes else 0}")
+      == ["Farm 32", "Morning 26"]
+    expect ann.client.send(Server.rounds.one(farm)).leg_minutes == [16, 4, 12]
+
+    page = ann.client.send(Server.rounds.one(morning))
+    expect page.summary.stops.join(", ") == "Depot, Surgery, Windmill Top, Depot"
+    expect page.leg_minutes == [12, 4, 10] and page.route.sum(way => way.minutes) == 26
+
+    _ = ann.set_out("Depot", "Surgery")
+    expect ann.client.send(Server.rounds.one(morning)).route.is_empty()
+  })
+}
+
+test "a round with a name that's taken, or a leg that has no route, isn't saved" {
+  play(() => {
+    (olive, _, morning) = olive_ann_and_morning()
+    change_lane(olive, "Farm Track", 4, :closed)
+    before = olive.send(Server.rounds.list())
+    expect add_round(olive, each("morning", " Morning\u{200b}"), morning_stops) fails e
+      and e.message == "There's already a round with that name."
+
+    no_route = "No open lanes lead from Depot to Hollow Farm, or from Hollow Farm to Four Oaks."
+    expect add_round(olive, "Farm", farm_stops) fails e and e.message == no_route
+    expect change_round(olive, morning, farm_stops) fails e and e.message == no_route
+    expect olive.send(Server.rounds.list()) == before
+  })
+}
+
+test "a round has 3 to 20 stops on the map, and none twice running" {
+  play(() => {
+    (olive, _) = olive_and_ann_in_the_district()
+    (depot, surgery) = (junction_id(olive, "Depot"), junction_id(olive, "Surgery"))
+    to_and_fro = List.filled_by(21, i => if i % 2 == 0 { copy depot } else { copy surgery })
+    cases: List<(List<Text>, Int)> = [
+      (to_and_fro[..2], 400),
+      (to_and_fro[..3], 200),
+      (to_and_fro[..20], 200),
+      (to_and_fro, 400),
+      ([depot, surgery, surgery, depot], 400),
+      ([depot, "nowhere", depot], 404),
+    ]
+    for i, (stops, status) in cases {
+      body = "\{\"round\": \{\"name\": \"Round {i}\", \"stops\": {json.encode(stops)}}}"
+      expect olive.post("/_calls/rounds/add", body).status() == status
+    }
+
+    expect olive.send(Server.rounds.list()).map(it => it.stops.size) == [3, 20]
+  })
+}
+
+test "a driver can't add, change or remove a round" {
+  play(() => {
+    (_, ann, morning) = olive_ann_and_morning()
+    expect add_round(ann.client, "Farm", farm_stops) fails e and e.kind is :forbidden
+    expect change_round(ann.client, morning, farm_stops) fails e and e.kind is :forbidden
+    expect remove_round(ann.client, morning) fails e and e.kind is :forbidden
+  })
+}
+
+test "a round that has changed since it was shown isn't saved over or removed" {
+  play(() => {
+    (olive, _, morning) = olive_ann_and_morning()
+    shown = olive.send(Server.rounds.one(morning)).round
+    change_round(olive, morning, farm_stops)
+    change = Edit.of(shown, round_of(olive, "Morning", ["Depot", "Station", "Depot"]))
+    expect olive.send(Server.rounds.update(morning, change)) fails e
+      and e.code == "changed_elsewhere"
+    expect olive.send(Server.rounds.remove(morning, Seen.of(shown))) fails e
+      and e.code == "changed_elsewhere"
+  })
+}
+
+test "a round is Blocked while a leg has no route, and its stops can't be removed" {
+  play(() => {
+    (olive, _, _) = olive_ann_and_morning()
+    farm = add_round(olive, "Farm", farm_stops)
+    eggs = add_round(olive, "Eggs", ["Hollow Farm", "Four Oaks", "Hollow Farm", "Four Oaks"])
+    change_lane(olive, "Farm Track", 4, :closed)
+    expect olive.send(Server.rounds.list()).map(it => (it.minutes, it.blocked.join(", "))) == [
+      (none, "Hollow Farm to Four Oaks, Four Oaks to Hollow Farm"),
+      (none, "Depot to Hollow Farm, Hollow Farm to Four Oaks"),
+      (26, ""),
+    ]
+
+    expect remove_hollow_farm(olive) fails e
+      and e.message == "Hollow Farm is a stop on Farm and on Eggs, so it can't be removed."
+    for id in [farm, eggs] { remove_round(olive, id) }
+    remove_hollow_farm(olive)
+  })
+}
+
+test "if a round is added as its stop is removed, just one of those happens" {
+  play(() => {
+    simulate(only: [], () => {
+      (olive, _) = olive_and_ann_in_the_district()
+      farm = Removal { id: junction_id(olive, "Hollow Farm"), name: "Hollow Farm", lane_count: 1 }
+      adding = Server.rounds.add(round_of(olive, "Farm", farm_stops))
+      statuses = tasks.map_index(3, i => {
+        if i == 1 {
+          return olive.post_call(Server.junctions.remove(Seen.of(farm))).status()
+        }
+
+        olive.post_call(adding).status()
+      })
+
+      expect statuses.count(it => it < 300) == 1 and statuses.all(it => it < 500)
+    })
+  })
+}
+
+test "clearing the map removes every round, but not one that the owner wasn't warned of"
+    with test_tabs {
+  play(() => {
+    (olive, _, _) = olive_ann_and_morning()
+    size = MapSize { junction_count: 16, lane_count: 28, round_count: 0 }
+    expect olive.send(Server.junctions.remove_all(Seen.of(size))) fails e
+      and e.code == "changed_elsewhere"
+
+    tab = olive.open_tab("/map")
+    tab.click("Clear the map…")
+    expect tab.has_text(css("dialog"), "This also removes 1 round.")
+    tab.click("Clear it")
+    expect tab.is_visible("The map is empty.") and olive.send(Server.rounds.list()).is_empty()
+  })
+}
