@@ -77,7 +77,7 @@
 .junction.faint { --color: var(--faint) }
 .junction.faint .name { fill: var(--muted-foreground); font-weight: 500 }
 .junction.under-van .name { display: none }
-.junction.destination { --color: var(--amber) }
+.junction.destination, .junction.stop { --color: var(--amber) }
 .junction.destination .halo { fill-opacity: 0.22 }
 .van { color: #fff; pointer-events: none; transition: transform 0.45s ease-in-out }
 .van .body { fill: light-dark(var(--hers), #2f6fd8); stroke: var(--map-paper); stroke-width: 3 }

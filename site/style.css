@@ -59,6 +59,11 @@ h1[tabindex] { outline: none }
 .route-card h2 { display: flex; justify-content: space-between; gap: 1rem }
 @media (width < 40rem) { .verdict:has(.losses li) { flex-direction: column; gap: 0.5rem; align-items: start } }
 
+/* Rounds */
+.stops li > div, .stop-name { flex: 1; overflow-wrap: anywhere }
+.stop-name { margin-inline-start: 0.25rem }
+.stop-number { display: inline-grid; flex: none; place-items: center; width: 1.5rem; height: 1.5rem; border-radius: 50%; background: var(--amber); color: var(--map-paper); font-size: 0.75rem; font-weight: 700 }
+
 /* Progress */
 @media (width < 56rem) { .panel-first > :last-child { order: -1 } }
 .flow > .stats { margin-block: 1.25rem 1.75rem }

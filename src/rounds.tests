@@ -1,14 +1,15 @@
 // These scenes are on the sample district, whose lanes are listed in sample.stet.
 import json
 import tasks
-import test_tabs { css }
-import server/scenarios { TestClient }
+import test_tabs { BrowserTab, css }
+import server/scenarios { becomes_true, TestClient }
 import ../share/road_map { Name }
 import ../share/round { Stops }
 import ./district { olive_and_ann_in_the_district }
 import ./drill { Driver }
 import ./junctions { MapSize, Removal }
 import ./main { play }
+import ./progress { column }
 import ./village { change_lane, junction_id }
 
 with scenarios
@@ -172,5 +173,69 @@ test "clearing the map removes every round, but not one that the owner wasn't wa
     expect tab.has_text(css("dialog"), "This also removes 1 round.")
     tab.click("Clear it")
     expect tab.is_visible("The map is empty.") and olive.send(Server.rounds.list()).is_empty()
+  })
+}
+
+// ## Through the page
+
+fn type_stops(tab: BrowserTab, stops: [Str]) {
+  for stop in stops {
+    tab.type("Add a stop", stop)
+    tab.press_in("Add a stop", "enter")
+  }
+}
+
+test "an owner adds a round, changes it and removes it" with test_tabs {
+  play(() => {
+    (olive, _) = olive_and_ann_in_the_district()
+    tab = olive.open_tab("/rounds")
+    expect tab.is_visible("There are no rounds yet.")
+    tab.click("Add a round")
+    tab.type("Name", "Morning")
+    for (first, second) in [("Depot", "Surgery"), ("Surgery", "Depot")] {
+      type_stops(tab, [first, second])
+      tab.click("Save")
+      expect tab.screen().contains("A round has 3 to 20 stops, and the same one can't come twice")
+    }
+
+    tab.click("Remove stop 3")
+    tab.click("Save")
+    expect tab.texts(css(".stops li > div")) == ["Depot", "Surgery", "Depot"]
+    expect tab.texts(css(".round-panel h2")) == ["24 min"]
+
+    tab.click("Edit")
+    tab.click(css(".junction .name", text: "Windmill Top"))
+    for key in ["space", "up", "space"] { tab.press_in("Move Windmill Top", key) }
+    tab.click("Save")
+    expect tab.texts(css(".stops li > div")) == ["Depot", "Surgery", "Windmill Top", "Depot"]
+
+    tab.click("Remove…")
+    tab.click("Remove")
+    expect tab.is_visible("There are no rounds yet.")
+  })
+}
+
+test "a driver sees a round on the map, and which legs block it" with test_tabs {
+  play(() => {
+    (olive, ann, _) = olive_ann_and_morning()
+    _ = add_round(olive, "Farm", farm_stops)
+    tab = ann.client.open_tab("/rounds")
+    expect column(tab, 1) == ["Farm", "Morning"] and column(tab, 3) == ["32 min", "26 min"]
+    expect column(tab, 2)[1] == "Depot → Surgery → Windmill Top → Depot"
+    expect not tab.is_visible("Add a round")
+
+    tab.click("Farm")
+    expect tab.texts(css(".round-panel h2")) == ["32 min"]
+    expect tab.texts(css(".stops .number")) == ["16 min", "4 min", "12 min"]
+    expect tab.texts(css(".stop .name")) == ["Depot", "Four Oaks", "Hollow Farm"]
+    expect tab.texts(css(".stop .sign")) == ["1", "3", "2"]
+    expect tab.texts(css("#round .route")).sum(minutes => minutes.to_int() else never) == 32
+    expect not tab.is_visible("Edit") and not tab.is_visible("Remove…")
+
+    change_lane(olive, "Farm Track", 4, :closed)
+    no_route = "No open lanes lead from Depot to Hollow Farm, or from Hollow Farm to Four Oaks."
+    expect becomes_true(15s, () => tab.is_visible("Blocked")) and tab.is_visible(no_route)
+    tab.click("All rounds")
+    expect column(tab, 3) == ["Blocked", "26 min"] and tab.is_visible(no_route)
   })
 }

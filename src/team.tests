@@ -72,7 +72,7 @@ test "a new owner is shown how to begin" {
 test "a driver has no link to the owner's screens, and is refused at their addresses" {
   play(() => {
     ((_, ann), bo) = (olive_and_ann(), new_driver("bo"))
-    expect ann.client.open_tab("/").texts(css("nav a")) == ["Drill", "Map"]
+    expect ann.client.open_tab("/").texts(css("nav a")) == ["Drill", "Rounds", "Map"]
     expect ann.client.send(Server.team.overview()) fails e and e.kind is :forbidden
     expect ann.client.send(Server.team.driver(bo.id)) fails e and e.kind is :forbidden
     expect ann.client.open_tab("/drivers/{bo.id}").is_visible("Back to the start")

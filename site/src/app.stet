@@ -11,6 +11,7 @@ import ./journey_screen
 import ./map_screen
 import ./people_screen
 import ./reset_screens
+import ./round_screens
 import ./sign_in { SignInForm }
 import ./team_screen
 

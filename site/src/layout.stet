@@ -40,6 +40,9 @@ pub view Shell(children: view()) in Layout {
         <a href="/drill" aria-current={current_if(["drill", "journeys"])}>
           <Icon name={icons.truck}/>"Drill"
         </a>
+        <a href="/rounds" aria-current={current_if(["rounds", "new-round"])}>
+          <Icon name={icons.route}/>"Rounds"
+        </a>
         <a href="/map" aria-current={current_if(["map"])}><Icon name={icons.map}/>"Map"</a>
         if @me.is_owner {
           <a href="/people" aria-current={current_if(["people"])}>

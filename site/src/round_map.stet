@@ -1,0 +1,40 @@
+// A round on the map.
+import ../../share/road_map { RoadMap, Way }
+import ./drawing { Badge, JunctionDot, LaneLine, RouteLine, Sheet }
+import ./geometry
+
+// A junction that's a stop more than once has the number of its first.
+pub fn stop_sign(stops: [Text], junction_id: Str) -> Text {
+  if stops.find_where(id => id == junction_id) is some(i) { "{i + 1}" } else { "" }
+}
+
+pub view RoundMap(
+  roads: RoadMap,
+  stops: List<Text>,
+  route: List<Way> = [],
+  may_pick: Bool = false,
+  on.pick: Text,
+) {
+  live lines = geometry.curves(roads)
+
+  <Sheet label="The round's stops" id="round">
+    for id, lane in roads.lanes key id {
+      curve = @lines.get(id) else continue
+      <LaneLine details={lane.details} curve={curve}/>
+    }
+    for i, way in route key i {
+      curve = geometry.curve_of(way, roads, @lines) else continue
+      <RouteLine curve={curve} badge="{way.minutes}"/>
+    }
+    for id, junction in roads.junctions key id {
+      <JunctionDot
+        junction={junction}
+        sign={stop_sign(stops, id)}
+        class.stop={stops.has(id)}
+        class.pickable={may_pick}
+        role="presentation"
+        on.click={on.pick(id)}
+      />
+    }
+  </Sheet>
+}
