@@ -51,6 +51,7 @@ fn purpose(review: Review) -> Text {
     :learning(id) => "Set to make sure of {roads.junction_name(id)}."
     :refresher(id) => "Set as a refresher on {roads.junction_name(id)}."
     :set_by_owner => "Set by the owner."
+    :leg_of_a_run => "Driven as part of a run."
   }
 }
 
