@@ -1,16 +1,17 @@
 // Who may see and do what. An export that's only for owners takes `Staff`, and the rest get their
-// journeys from here.
+// journeys and runs from here.
 import calls
 import server/backend { User }
 import server/private_rows { Private }
 import ./journey { Journey }
 import ./roles { Role }
+import ./run { Run }
 import ./state { State }
 
 pub fn is_owner(user: User) -> Bool { user.role >= Role.owner.rank() }
 
-// Returns none unless the user is the journey's driver or an owner.
-pub fn open(user: User, row: Private<Journey>) -> read Journey? {
+// Returns none unless the user is the row's driver or an owner.
+pub fn open<T>(user: User, row: Private<T>) -> read T? {
   from row
 
   claim if result is not none { row.owner == user.id or user.role >= Role.owner.rank() }
@@ -68,6 +69,22 @@ pub fn journeys_of(db: State, user: User, driver_id: Str) -> List<SavedJourney> 
   found
 }
 
-pub fn journey_under_way(db: State, user: User) -> Text? {
+pub data SavedRun { id: Text, driver_id: Text, run: Run }
+
+// Another driver's run is none, just as one that doesn't exist is.
+pub fn run_to_see(db: State, user: User, id: Str) -> SavedRun? {
+  row = try db.runs.get(id)
+  SavedRun { id, driver_id: row.owner, run: try open(user, row) }
+}
+
+pub fn run_to_drive(db: State, user: User, id: Str) -> Run {
+  saved = run_to_see(db, user, id) else fail calls.not_found("There's no such run.")
+  if saved.driver_id != user.id { fail calls.forbidden("Only its driver can drive a run.") }
+  saved.run
+}
+
+// The id of the journey or the run that the user has under way.
+pub fn under_way(db: State, user: User) -> Text? {
+  if db.runs.find(it => it.under_way, user.id) is some((id, _)) { return id }
   db.journeys.find(it => it.under_way, user.id)?.0
 }

@@ -14,7 +14,8 @@ import ./village {
 }
 import ./junctions { MapSize }
 import ./lanes
-import ./rounds { add_round, change_round, remove_round }
+import ./rounds { add_round, change_round, remove_round, round_id }
+import ./runs
 import ./sample
 
 // This fails if a driver can see or change what's another's, or use what's only for owners. It
@@ -70,6 +71,23 @@ test "a driver can't tell whether another took a wrong turn" with scenarios {
   })
 }
 
+test "a driver can't tell whether another took a wrong turn on a run" with scenarios {
+  set_time_limit(5m)
+  two_worlds.run(play_in_village, worlds => {
+    (ann, bo) = (new_driver("ann"), driver("bo"))
+    id = ann.run("Shuttle", ["Mill Lane"])
+    (right, wrong) = (lane_id(bo, "Mill Lane"), lane_id(bo, "Towpath"))
+    _ = worlds.secretly_either(
+      owner: ann.client,
+      outsiders: [bo, anonymous()],
+      () => ann.client.post_call(Server.runs.turn(id, 1, 0, right)),
+      () => ann.client.post_call(Server.runs.turn(id, 1, 0, wrong)),
+    )
+    _ = ann.client.post_call(Server.runs.give_up(id))
+    pry(bo)
+  })
+}
+
 // Two different turns would show on her screen, so she takes the same one in both worlds. What
 // differs is whether a lane that's out of her sight made it wrong. Giving up is meant to tell her.
 test "a driver can't tell whether her own turn was right, until the journey ends" with scenarios {
@@ -88,6 +106,30 @@ test "a driver can't tell whether her own turn was right, until the journey ends
       pry(ann.client)
     },
     except: ["POST /_calls/drill/give_up"],
+  )
+}
+
+// Here she has finished the leg too. Only the run's end is meant to tell her.
+test "a driver can't tell how she did on a leg, until the run ends" with scenarios {
+  set_time_limit(5m)
+  two_worlds.run(
+    play_in_village,
+    worlds => {
+      (olive, ann) = set_journey_with_a_back_way()
+      change_lane(olive, "Back Way", 9, :forward)  // so that it's still out of her sight at Farm
+      _ = add_round(olive, "Eggs", ["Depot", "Farm", "Church"])
+      _ = worlds.secretly_either(
+        owner: olive,
+        outsiders: [ann.client],
+        () => retime_back_way(olive, 6),
+        () => retime_back_way(olive, 1),
+      )
+      id = ann.client.send(Server.runs.start(round_id(olive, "Eggs")))
+      _ = retime_back_way(olive, 9)
+      ann.run_along(id, ["High Street", "Mill Lane", "Farm Track", "Farm Track"])
+      pry(ann.client)
+    },
+    except: ["POST /_calls/runs/give_up"],
   )
 }
 
@@ -130,6 +172,11 @@ fn take_high_street(olive: TestClient, ann: Driver) -> Text {
 fn pry(outsider: TestClient) {
   (depot, farm) = (junction_id(outsider, "Depot"), junction_id(outsider, "Farm"))
   _ = outsider.post_call(Server.lanes.add(depot, farm, LaneDetails { name: "New", minutes: 1 }))
+  shuttle = round_id(outsider, "Shuttle")
+  if outsider.send(Server.rounds.one(shuttle)).under_way is none {
+    outsider.send(Server.runs.give_up(outsider.send(Server.runs.start(shuttle))))
+  }
+
   _ = outsider.post_call(Server.drill.start())
   _ = outsider.post_call(Server.sample.load())
   size = MapSize { junction_count: 5, lane_count: 6, round_count: 1 }
@@ -150,6 +197,8 @@ fn set_up_users(name: Str) -> Customer {
   (user, signed_out, olive) = (new_driver(name), driver("old-{name}"), owner())
   expect signed_out.post("/_calls/sign_out", "").status() == 204
   (leaver, leaver_id) = invited("left-{name}", :owner)
+  _ = user.run("Shuttle", ["Mill Lane", "Mill Lane"])
+  user.client.send(Server.runs.give_up(user.run("Shuttle", ["Steep Hill"])))
   _ = user.set_out("Mill", "Farm", ["Farm Track"])
   _ = user.set_out("Depot", "Farm", ["High Street"])
 

@@ -10,20 +10,26 @@ import ./journey { Errand, Journey }
 import ./planner
 import ./state { State }
 
-// Returns the id of her new journey, or of the one that she already has under way.
+// Returns the id of her new journey, or of the journey or run that she already has under way.
 export mutation start(user: User, edit db: State, edit tx: Tx) -> Text {
   spec roads_now = (old db).road_map()
   spec past = access.journeys_of(old db, user, user.id).map(saved => saved.journey)
   spec assigned = (old db).assignments.row(user.id)
   spec has_assignment = assigned is some(it) and roads_now.has_route(it.start, it.destination)
+  spec resumed = access.under_way(old db, user)
 
-  claim if succeeds { db.journey(result)?.status() == :under_way }
+  claim if resumed is some(id) { succeeds and result == id }
+  claim if succeeds {
+    db.journey(result)?.status() == :under_way or db.run(result)?.status() == :under_way
+  }
 
   // It's her own. The server gives both `user` and `tx` the caller's id.
-  claim if succeeds and tx.user_id == user.id { db.journeys.row(result)?.owner == user.id }
+  claim if succeeds and tx.user_id == user.id {
+    db.journeys.row(result)?.owner == user.id or db.runs.row(result)?.owner == user.id
+  }
 
   // A journey that the owner has set comes first, and any other is the one that she needs.
-  claim if succeeds and (old db).journey(result) is none {
+  claim if succeeds and resumed is none {
     db.journey(result) is some(begun)
       and if has_assignment {
         begun.errand.start == assigned?.start and begun.errand.destination == assigned?.destination
@@ -34,8 +40,7 @@ export mutation start(user: User, edit db: State, edit tx: Tx) -> Text {
 
   // One that the owner has set goes on waiting until it's the one that she begins.
   claim if succeeds {
-    db.assignments.row(user.id)
-      == if has_assignment and (old db).journey(result) is none { none } else { assigned }
+    db.assignments.row(user.id) == if has_assignment and resumed is none { none } else { assigned }
   }
 
   // She is only refused if there's nothing to practice.
@@ -43,7 +48,7 @@ export mutation start(user: User, edit db: State, edit tx: Tx) -> Text {
     not has_assignment and every id: Text { not atlas.can_be_practiced(roads_now, id) }
   }
 
-  if access.journey_under_way(db, user) is some(id) { return id }
+  if access.under_way(db, user) is some(id) { return id }
 
   roads = db.road_map()
   errand = take_assignment(edit db, user, roads) else plan(db, user, roads, tx.now)
@@ -78,7 +83,7 @@ fn plan(db: State, user: User, roads: RoadMap, now: Moment) -> Errand {
 }
 
 // Returns the number of a saved copy of this map.
-fn save_edition(edit db: State, roads: RoadMap) -> Int {
+pub fn save_edition(edit db: State, roads: RoadMap) -> Int {
   claim db.editions.row(result) == roads
 
   latest = db.editions.size()
@@ -86,6 +91,8 @@ fn save_edition(edit db: State, roads: RoadMap) -> Int {
   db.editions.insert(latest + 1, roads)
   latest + 1
 }
+
+pub const left_already = "You've already left that junction. Choose again from where you are now."
 
 // `turns_seen` is how many turns her screen had shown. If another screen has taken one since, she
 // chose this for a junction that she has left, even if the same lane leads from where she is now.
@@ -111,9 +118,7 @@ export mutation turn(user: User, edit db: State, id: Text, turns_seen: Int, lane
 
   var driven = access.journey_to_drive(db, user, id)
   driven.check_is_under_way()
-  if turns_seen != driven.turns.size {
-    fail calls.invalid("You've already left that junction. Choose again from where you are now.")
-  }
+  if turns_seen != driven.turns.size { fail calls.invalid(left_already) }
 
   driven.take_turn(db.roads_of(driven), lane_id)
   db.journeys.put(id, Private(user.id, driven))

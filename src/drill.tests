@@ -5,10 +5,12 @@ import server/scenarios { TestClient, kill, start, wait }
 import ./account { owner }
 import ./assignments { Ends }
 import ./drill
-import ./journeys { Drive, Review }
+import ./journeys { Drive, Review, RunDrive }
 import ./junctions { Removal }
 import ./main { play }
 import ./people { invited }
+import ./rounds { round_id }
+import ./runs
 import ./village { add_lane, change_lane, draw_village, junction_id, lane_id }
 
 with scenarios
@@ -48,9 +50,13 @@ pub fn Driver.set_out(self, from: Str, to: Str, lanes: [Str] = []) -> Text {
 pub fn Driver.take_lanes(self, id: Str, lanes: [Str]) {
   for name in lanes {
     now = @drive(id)
-    way = now.choices.first_where(way => now.roads.lanes[way.lane].details.name == name)
-    @client.send(Server.drill.turn(id, now.driven.size, (way else panic("no {name} here")).lane))
+    @client.send(Server.drill.turn(id, now.driven.size, lane_on_offer(now, name)))
   }
+}
+
+fn lane_on_offer(now: Drive, name: Str) -> Text {
+  way = now.choices.first_where(way => now.roads.lanes[way.lane].details.name == name)
+  (way else panic("no {name} here")).lane
 }
 
 pub fn Driver.drive(self, id: Str) -> Drive {
@@ -61,6 +67,25 @@ pub fn Driver.drive(self, id: Str) -> Drive {
 pub fn Driver.review(self, id: Str) -> Review {
   :ended(review) = @client.send(Server.journeys.one(id)) else panic("it's under way")
   review
+}
+
+// Starts a run of this round, takes these lanes, and returns its id.
+pub fn Driver.run(self, round_name: Str, lanes: [Str] = []) -> Text {
+  id = @client.send(Server.runs.start(round_id(@client, round_name)))
+  @run_along(id, lanes)
+  id
+}
+
+pub fn Driver.run_along(self, id: Str, lanes: [Str]) {
+  for name in lanes {
+    RunDrive { finished, leg, .. } = @running(id)
+    @client.send(Server.runs.turn(id, finished, leg.driven.size, lane_on_offer(leg, name)))
+  }
+}
+
+pub fn Driver.running(self, id: Str) -> RunDrive {
+  :running(now) = @client.send(Server.journeys.one(id)) else panic("it has ended")
+  now
 }
 
 fn figures(review: Review) -> Text {

@@ -7,7 +7,13 @@ import ./routing { Guide }
 import ./scoring
 
 // Why a journey was set. Most cases name the junction that it's meant to take her through.
-pub type Reason = missed(Text) | unseen(Text) | learning(Text) | refresher(Text) | set_by_owner | leg_of_a_run
+pub type Reason =
+  | missed(Text)
+  | unseen(Text)
+  | learning(Text)
+  | refresher(Text)
+  | set_by_owner
+  | leg_of_a_run
 
 pub spec fn Reason.focus(self) -> Text? {
   match self {

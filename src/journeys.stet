@@ -1,10 +1,13 @@
-// What's shown of one journey: the road ahead while it's under way, and a review once it has ended.
+// What's shown of one journey or run: the road ahead while it's under way, and a review once it has
+// ended.
 import calls
 import server/backend { User }
 import ../share/road_map { RoadMap, Way }
-import ./access { SavedJourney }
+import ../share/round { Round }
+import ./access { SavedJourney, SavedRun }
 import ./account
 import ./journey { Errand, Journey, Turn }
+import ./run { Run }
 import ./routing { Guide }
 import ./scoring
 import ./state { State }
@@ -39,27 +42,96 @@ pub data Review {
   credit: Int?,  // none if she gave up
 }
 
-pub type JourneyPage = driving(Drive) | ended(Review)
+// `leg` is the one that she's on. Nothing here says how she did on those that she has finished.
+pub data RunDrive { round: Round, finished: Int, leg: Drive }
+
+// `legs` are those that count, so there are none after one that she gave up.
+pub data RunReview {
+  round: Round,
+  legs: List<Review>,
+  minutes: Int,
+  quickest: Int,
+  lost: Int,
+  credit: Int?,  // none if she gave up
+}
+
+pub type JourneyPage = driving(Drive) | ended(Review) | running(RunDrive) | run_ended(RunReview)
 
 export query one(user: User, db: State, id: Text) -> JourneyPage {
+  spec is_run = db.runs.row(id) is some(row) and (row.owner == user.id or access.is_owner(user))
   claim succeeds
-    == (db.journeys.row(id) is some(row)
-      and (row.owner == user.id
-        or (access.is_owner(user) and db.journey(id)?.status() != :under_way)))
-  claim if succeeds {
+    == if is_run {
+      db.runs.row(id)?.owner == user.id or db.run(id)?.status() != :under_way
+    } else {
+      db.journeys.row(id) is some(row)
+        and (row.owner == user.id
+          or (access.is_owner(user) and db.journey(id)?.status() != :under_way))
+    }
+
+  claim if succeeds and is_run {
+    db.run(id) is some(saved)
+      and if db.agrees_with_run(saved) {
+        db.editions.row(saved.edition) is some(roads) and result.is_true_to_run(saved, roads)
+      }
+  }
+
+  claim if succeeds and not is_run {
     db.journey(id) is some(saved)
       and if db.agrees_with(saved) {
         db.editions.row(saved.edition) is some(roads) and match result {
           :driving(now) => saved.status() is :under_way and now.offers_every_turn(saved, roads)
           :ended(shown) => saved.status() is not :under_way and shown.is_true_to(saved, roads)
+          else => false
         }
       }
   }
 
+  if access.run_to_see(db, user, id) is some(found) { return run_page(db, user, found) }
   saved = access.journey_to_see(db, user, id)
   if saved.journey.status() is not :under_way { return :ended(review(db, user, saved)) }
   if saved.driver_id != user.id { fail calls.forbidden("That journey is still under way.") }
   :driving(drive(saved.journey, db.roads_of(saved.journey)))
+}
+
+fn run_page(db: State, user: User, saved: SavedRun) -> JourneyPage {
+  claim succeeds == (saved.driver_id == user.id or saved.run.status() is not :under_way)
+  claim if succeeds and db.agrees_with_run(saved.run) {
+    db.editions.row(saved.run.edition) is some(roads) and result.is_true_to_run(saved.run, roads)
+  }
+
+  SavedRun { id, driver_id, run } = saved
+  if run.status() is not :under_way {
+    return :run_ended(RunReview {
+      round: run.round,
+      legs: run.counted_legs()
+        .map(leg => review(db, user, SavedJourney { id, driver_id, journey: leg })),
+      minutes: run.minutes(),
+      quickest: run.quickest(),
+      lost: run.lost(),
+      credit: run.credit(),
+    })
+  }
+
+  if driver_id != user.id { fail calls.forbidden("That run is still under way.") }
+  leg = drive(run.legs[run.finished()], db.edition(run.edition))
+  :running(RunDrive { round: run.round, finished: run.finished(), leg })
+}
+
+// Whether it shows just the leg that she's on, until the run ends. It then has the run's own
+// figures, and a review of each leg that counts.
+spec fn JourneyPage.is_true_to_run(self, run: Run, roads: RoadMap) -> Bool {
+  match self {
+    :running(now) => run.status() is :under_way
+      and (now.round, now.finished) == (run.round, run.finished())
+      and now.leg.offers_every_turn(run.legs[run.finished()], roads)
+    :run_ended(shown) => run.status() is not :under_way
+      and shown.round == run.round
+      and (shown.minutes, shown.quickest, shown.lost, shown.credit)
+        == (run.minutes(), run.quickest(), run.lost(), run.credit())
+      and shown.legs.size == run.counted_legs().size
+      and every i, leg in run.counted_legs() { shown.legs[i].is_true_to(leg, roads) }
+    else => false
+  }
 }
 
 // Whether it shows where she has been, and just the turns that she may take, of which there's one

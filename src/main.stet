@@ -18,7 +18,7 @@ import ./privacy
 import ./routes
 import ./state { database }
 
-// Only access.stet and the store's rules can look inside a saved journey.
+// Only access.stet and the store's rules can look inside a saved journey or run.
 claim never uses private_rows.read_as except [access.open, state.opened]
 
 fn main() {

@@ -47,8 +47,8 @@ pub data RoundPage {
   roads: RoadMap,
   leg_minutes: List<Int?>,
 
-  // The user's own journey, if she has one under way. `route` is then empty, or it would tell her
-  // how she's doing.
+  // The user's own journey or run, if she has one under way. `route` is then empty, or it would
+  // tell her how she's doing.
   under_way: Text?,
   route: List<Way>,
 }
@@ -56,7 +56,7 @@ pub data RoundPage {
 export query one(user: User, db: State, id: Text) -> RoundPage {
   found = find(db, id)
   var today = Atlas(db.road_map())
-  under_way = access.journey_under_way(db, user)
+  under_way = access.under_way(db, user)
   RoundPage {
     round: found,
     summary: summary(SavedRound { id, round: found }, edit today),

@@ -25,6 +25,10 @@ pub fn add_round(owner: TestClient, name: Name, stops: [Str]) -> Text {
   owner.send(Server.rounds.add(round_of(owner, name, stops)))
 }
 
+pub fn round_id(asker: TestClient, name: Str) -> Text {
+  asker.send(Server.rounds.list()).first_where(it => it.name == name)?.id else panic("no {name}")
+}
+
 pub fn change_round(owner: TestClient, id: Str, stops: [Str]) {
   was = owner.send(Server.rounds.one(id)).round
   _ = owner.send(Server.rounds.update(id, Edit.of(was, round_of(owner, was.name, stops))))

@@ -13,6 +13,7 @@ import ./people
 import ./progress
 import ./reset
 import ./rounds
+import ./runs
 import ./sample
 import ./state { database }
 import ./team
@@ -37,6 +38,7 @@ pub fn add(edit router: backend.Router) {
   progress.add_routes(edit router)
   reset.add_routes(edit router)
   rounds.add_routes(edit router)
+  runs.add_routes(edit router)
   sample.add_routes(edit router)
   team.add_routes(edit router)
   backend.add_sign_out(edit router, database)

@@ -9,6 +9,7 @@ import ../share/round { Round }
 import ./journey { Errand, Journey }
 import ./place_names
 import ./roles { Role }
+import ./run { Run }
 
 pub type UserName = Text
   where not it.is_blank() and it.char_count() <= 100, "Enter a name of up to 100 characters."
@@ -59,6 +60,15 @@ pub RoundIndexes is store.Indexes<Text, Round> {
 
 pub data SavedRound { id: Text, round: Round }
 
+pub data RunIndexes { driver: store.Index<Text>, under_way: store.Index<Text> }
+
+pub RunIndexes is store.Indexes<Text, Private<Run>> {
+  fn add_keys(edit self, _id: Text, row: Private<Run>) {
+    @driver.add(row.owner)
+    if row.read_for_index(@under_way).status() is :under_way { @under_way.add_unique(row.owner) }
+  }
+}
+
 pub type State {
   pub names: store.Table<Text, UserName> = store.Table(),  // by user id
   pub junctions: store.Table<Text, Junction, store.InMemory, JunctionIndexes> = store.Table(),
@@ -77,6 +87,9 @@ pub type State {
   pub invited_by: store.Table<Text, Text> = store.Table(),
 
   pub rounds: store.Table<Text, Round, store.InMemory, RoundIndexes> = store.Table(),
+
+  // A run holds its own legs, which aren't in `journeys`. Its row is private in the same way.
+  pub runs: store.Table<Text, Private<Run>, store.InMemory, RunIndexes> = store.Table(),
 }
 
 pub State is store.Tables
@@ -118,8 +131,9 @@ pub fn State.edition(self, number: Int) -> RoadMap {
 
 pub fn State.roads_of(self, journey: Journey) -> RoadMap { @edition(journey.edition) }
 
-// This is for claims. Code gets a journey from access.stet.
+// These are for claims. Code gets a journey or a run from access.stet.
 pub spec fn State.journey(self, id: Str) -> Journey? { opened(try @journeys.row(id)) }
+pub spec fn State.run(self, id: Str) -> Run? { opened(try @runs.row(id)) }
 
 pub const database = saved_state.Database<State>.new()
 
@@ -140,7 +154,8 @@ pub State is saved_state.Stored {
   // This runs after every change, whichever mutation made it. If a rule is broken, nothing is
   // saved. state.tests breaks each one on purpose.
   fn rules(before: State, after: State, edit tx: saved_state.Tx) {
-    State { names, junctions, lanes, editions, journeys, assignments, invited_by, rounds } = after
+    State { names, junctions, lanes, editions, journeys, assignments, invited_by, rounds, runs } =
+      after
     is_owner = tx.role >= Role.owner.rank()
 
     only_own_name = names.all_changes(before.names, (member_id, _, _) => member_id == tx.user_id)
@@ -216,10 +231,14 @@ pub State is saved_state.Stored {
     // One that has ended never starts again, so only a new one could be her second.
     one_at_a_time = journeys.all_changes(before.journeys, (_, old_row, new_row) => {
       (none, some(row)) = (old_row, new_row) else return true
-      journeys.count_by(it => it.under_way, row.owner) <= 1
+      after.has_one_under_way_at_most(row.owner)
     })
+      and runs.all_changes(before.runs, (_, old_row, new_row) => {
+        (none, some(row)) = (old_row, new_row) else return true
+        after.has_one_under_way_at_most(row.owner)
+      })
 
-    kept_count = tx.keeps_rule("a driver has one journey under way at most", one_at_a_time)
+    kept_count = tx.keeps_rule("a driver has one journey or run under way at most", one_at_a_time)
     proved require kept_count
 
     only_go_on = journeys.all_changes(before.journeys, (_, old_row, new_row) => {
@@ -230,15 +249,41 @@ pub State is saved_state.Stored {
     kept_history = tx.keeps_rule("what a journey has done is never changed", only_go_on)
     proved require kept_history
 
+    only_own_runs = runs.all_old_rows(before.runs, row => row.owner == tx.user_id)
+      and runs.all_new_values(before.runs, row => row.owner, id => id == tx.user_id)
+    kept_run_drivers = tx.keeps_rule("only its driver drives a run", only_own_runs)
+    proved require kept_run_drivers
+
+    begin_as_things_are = runs.all_changes(before.runs, (_, old_row, new_row) => {
+      (none, some(row)) = (old_row, new_row) else return true
+      begun = opened(row)
+      before.rounds.get(begun.round_id) == begun.round
+        and editions.get(begun.edition) is some(roads)
+        and before.has_map(roads)
+    })
+
+    kept_run_beginnings =
+      tx.keeps_rule("a run begins on the map and the round as they are", begin_as_things_are)
+    proved require kept_run_beginnings
+
+    runs_only_go_on = runs.all_changes(before.runs, (_, old_row, new_row) => {
+      earlier = old_row else return true
+      new_row is some(later) and opened(later).continues(opened(earlier))
+    })
+
+    kept_run_history = tx.keeps_rule("what a run has done is never changed", runs_only_go_on)
+    proved require kept_run_history
+
     // `invariants` would refuse a journey that's scored wrongly. This says that it never has to.
     if not tx.skips_proof {
       proved require if before.scores_every_journey() { after.scores_every_journey() }
+      proved require if before.scores_every_run() { after.scores_every_run() }
     }
   }
 
   // These are true of all the rows, and a new release tests them on the rows that it starts with.
   fn invariants(before: State, after: State, edit checks: saved_state.Checks) {
-    State { junctions, lanes, journeys, rounds, .. } = after
+    State { junctions, lanes, journeys, rounds, runs, .. } = after
 
     ends_exist = lanes.all_new_values(
       before.lanes,
@@ -282,7 +327,25 @@ pub State is saved_state.Stored {
     proved require if before.scores_every_journey() and checks.have_passed() {
       after.scores_every_journey()
     }
+
+    are_runs_fair = runs.all_changes(before.runs, (_, _, new_row) => {
+      after.is_run_fair(opened(new_row else return true))
+    })
+
+    checks.guard_rule("a run is scored on the map and the stops that it began on", are_runs_fair)
+    checks.guard_rule(
+      "every saved run is scored fairly",
+      before.runs.size() > 0 or after.has_only_fair_runs(),
+    )
+    proved require if before.scores_every_run() and checks.have_passed() {
+      after.scores_every_run()
+    }
   }
+}
+
+fn State.has_one_under_way_at_most(self, driver_id: Str) -> Bool {
+  @journeys.count_by(it => it.under_way, driver_id) + @runs.count_by(it => it.under_way, driver_id)
+    <= 1
 }
 
 fn is_active_owner(everyone: members.Members, id: Str) -> Bool {
@@ -318,7 +381,34 @@ fn State.has_only_fair_scores(self) -> Bool {
   true
 }
 
-// This lets the rules look inside any journey. It's private, so no query can call it.
-fn opened(row: Private<Journey>) -> read Journey {
-  row.read(private_rows.read_as(row.owner)) else never
+// The same goes for runs.
+spec fn State.scores_every_run(self) -> Bool {
+  every id: Text {
+    if @runs.row(id) is some(row) { @agrees_with_run(opened(row)) }
+  }
 }
+
+pub spec fn State.agrees_with_run(self, run: Run) -> Bool {
+  @editions.row(run.edition) is some(roads) and run.agrees_with(roads)
+}
+
+pub proof fn new_state_scores_every_run() { claim State {}.scores_every_run() }
+
+fn State.is_run_fair(self, run: Run) -> Bool {
+  claim result == @agrees_with_run(run)
+
+  @editions.get(run.edition) is some(roads) and run.is_scored_on(roads)
+}
+
+fn State.has_only_fair_runs(self) -> Bool {
+  claim if result { @scores_every_run() }
+
+  for row in @runs.all().values() {
+    if not @is_run_fair(opened(row)) { return false }
+  }
+
+  true
+}
+
+// This lets the rules look inside any journey or run. It's private, so no query can call it.
+fn opened<T>(row: Private<T>) -> read T { row.read(private_rows.read_as(row.owner)) else never }

@@ -24,9 +24,14 @@ fn there_and_back(name: road_map.Name, to: Str = "mill") -> Round {
   Round { name, stops: ["depot", Text(to), "depot"] }
 }
 
+fn shuttle_run(db: State, edition: Int) -> Run {
+  run.begin("shuttle", there_and_back("Shuttle"), db.edition(edition), edition, Moment.epoch())
+    else never
+}
+
 // A lane of 2 minutes joins the depot to the mill, and so does one that took 5 but now takes 9.
 // Before that changed, Ann set out for the mill, and Bo got there the slow way. Di has been
-// set that journey too. The round Shuttle goes to the mill and back.
+// set that journey too. The round Shuttle goes to the mill and back, and Eve has begun a run of it.
 fn starting_state() -> State {
   var db = State {}
   db.junctions.insert("depot", junction("Depot"))
@@ -36,6 +41,7 @@ fn starting_state() -> State {
   db.editions.insert(1, db.road_map())
   db.journeys.insert("ann's", Private("ann", to_the_mill()))
   db.journeys.insert("bo's", Private("bo", to_the_mill([turn("slow", 5, 3)])))
+  db.runs.insert("eve's", Private("eve", shuttle_run(db, 1)))
   db.lanes.put("slow", lane("depot", "mill", 9))
   db.assignments.insert("di", Assignment { start: "depot", destination: "mill" })
   db.rounds.insert("shuttle", there_and_back("Shuttle"))
@@ -101,11 +107,15 @@ test "a journey begins on the map as it is" {
   expect may_begin == (edition == 2)
 }
 
-test "a driver has one journey under way at most" {
-  driver_id = each("ann", "bo")
+test "a driver has one journey or run under way at most" {
+  (driver_id, is_run) = (each("ann", "bo", "eve"), each(false, true))
   may_begin = is_allowed(driver_id, db => {
     db.editions.put(2, db.road_map())
-    db.journeys.put("next", Private(driver_id, Journey { ..to_the_mill(), edition: 2 }))
+    if is_run {
+      db.runs.put("next", Private(driver_id, shuttle_run(db, 2)))
+    } else {
+      db.journeys.put("next", Private(driver_id, Journey { ..to_the_mill(), edition: 2 }))
+    }
   })
 
   expect may_begin == (driver_id == "bo")
@@ -189,4 +199,46 @@ test "a round's stops stay on the map" {
   })
 
   expect may_remove_mill == is_round_removed
+}
+
+// Returns whether the rules let this user change Eve's run in this way.
+fn may_change_run(user_id: Str, change: fn(edit Run)) -> Bool {
+  is_allowed(user_id, db => {
+    var changed = shuttle_run(db, 1)
+    change(edit changed)
+    db.runs.put("eve's", Private("eve", changed))
+  })
+}
+
+test "only its driver drives a run" {
+  user = each("eve", "ann", "olive")
+  expect may_change_run(user, it => it.legs[0].turns.push(turn("quick", 2, 0))) == (user == "eve")
+}
+
+test "a run begins on the map and the round as they are" {
+  (edition, round_id) = (each(1, 2), each("shuttle", "other"))
+  may_begin = is_allowed("cy", db => {
+    db.editions.put(2, db.road_map())
+    db.runs.put("cy's", Private("cy", Run { ..shuttle_run(db, edition), round_id }))
+  })
+
+  expect may_begin == (edition == 2 and round_id == "shuttle")
+}
+
+test "a run is scored on the map and the stops that it began on" {
+  (minutes, lost) = each((5, 3), (9, 7), (5, 0))
+  expect may_change_run("eve", it => it.legs[0].turns.push(turn("slow", minutes, lost)))
+    == (lost == 3)
+  expect not is_allowed("cy", db => {
+    db.editions.put(2, db.road_map())
+    var backward = shuttle_run(db, 2)
+    backward.legs.reverse()
+    db.runs.put("cy's", Private("cy", backward))
+  })
+}
+
+test "what a run has done is never changed, and its legs are driven in order" {
+  expect not is_allowed("eve", db => db.runs.remove("eve's"))
+  expect not may_change_run("eve", it => { it.round.name = "Other" })
+  expect not may_change_run("eve", it => { it.legs[1].has_given_up = true })
 }

@@ -10,5 +10,6 @@ view JourneyScreen(id: Text) at "/journeys/{id}" in Shell {
   match @journey {
     :driving(drive) => <Driving id={id} drive={drive}/>
     :ended(review) => <JourneyReview review={review}/>
+    :running(_) | :run_ended(_) => {}
   }
 }

@@ -1,0 +1,188 @@
+// These scenes are on the sample district, whose lanes are listed in sample.stet.
+import tasks
+import server/scenarios { kill }
+import ./drill { Driver, new_driver }
+import ./journeys { RunReview }
+import ./main { play }
+import ./rounds {
+  add_round, change_round, farm_stops, olive_ann_and_morning, remove_hollow_farm, remove_round,
+}
+import ./village { change_lane, lane_id }
+
+with scenarios
+
+// Morning's legs by quickest routes, and the first of them losing a minute at Lock Cottages.
+pub const to_surgery: List<Str> = [
+  "Sidings Road", "Wharf Road", "Canal Side", "New Road", "Nursery Lane",
+]
+
+pub const to_windmill: List<Str> = ["Doctor's Lane", "Miller's Drift"]
+pub const to_depot: List<Str> = ["Ridgeway", "School Lane", "Glebe Lane"]
+pub const by_lock_lane: List<Str> = ["Sidings Road", "Wharf Road", "Canal Side", "Lock Lane"]
+pub const clean_run: List<Str> = to_surgery + to_windmill + to_depot
+
+fn Driver.heading_for(self, id: Str) -> Text {
+  leg = @running(id).leg
+  leg.roads.junction_name(leg.destination)
+}
+
+fn Driver.run_review(self, id: Str) -> RunReview {
+  :run_ended(review) = @client.send(Server.journeys.one(id)) else panic("it's under way")
+  review
+}
+
+fn figures(review: RunReview) -> Text {
+  credits = review.legs.map(leg => percent(leg.credit)).join(" ")
+  "{review.minutes} against {review.quickest}, lost {review.lost}, credit {percent(review.credit)}, legs {credits}"
+}
+
+fn percent(credit: Int?) -> Text { credit.map(it => "{it}") else "none" }
+
+test "the clean run earns full credit, by either way home that ties" {
+  play(() => {
+    (_, ann, _) = olive_ann_and_morning()
+    id = ann.run("Morning", clean_run[..9])
+    ann.run_along(
+      id,
+      if each(true, false) { ["Glebe Lane"] } else { ["Church Street", "Carter's Way"] },
+    )
+    expect figures(ann.run_review(id)) == "26 against 26, lost 0, credit 100, legs 100 100 100"
+  })
+}
+
+test "a wrong turn is only shown once the run ends, and Start returns her to it until then" {
+  play(() => {
+    (olive, ann, _) = olive_ann_and_morning()
+    id = ann.run("Morning", by_lock_lane + to_windmill + to_depot[..2])
+    expect ann.client.send(Server.drill.start()) == id and ann.heading_for(id) == "Depot"
+    expect olive.send(Server.journeys.one(id)) fails e and e.message.contains("still under way")
+
+    ann.run_along(id, ["Glebe Lane"])
+    review = ann.run_review(id)
+    expect figures(review) == "27 against 26, lost 1, credit 96, legs 92 100 100"
+    expect review.legs[0].turns.map(turn => turn.lost) == [0, 0, 0, 1]
+    expect olive.send(Server.journeys.one(id)) is :run_ended(_)
+  })
+}
+
+test "a run keeps its lanes and its stops through edits and a restart" {
+  play(() => {
+    (olive, ann, morning) = olive_ann_and_morning()
+    id = ann.run("Morning", clean_run[..1])
+    change_lane(olive, "Doctor's Lane", 2, :closed)
+    change_round(olive, morning, ["Depot", "Station", "Depot"])
+    if each(false, true) { remove_round(olive, morning) }
+    kill()
+    scenarios.start([])
+
+    expect ann.heading_for(id) == "Surgery"
+    ann.run_along(id, clean_run[1..])
+    expect figures(ann.run_review(id)) == "26 against 26, lost 0, credit 100, legs 100 100 100"
+  })
+}
+
+test "a run that's given up earns no credit, and its finished legs keep theirs" {
+  play(() => {
+    (olive, ann, _) = olive_ann_and_morning()
+    id = ann.run("Morning", to_surgery + ["Lock Lane"])
+    ann.client.send(Server.runs.give_up(id))
+    expect figures(ann.run_review(id)) == "17 against 26, lost 9, credit none, legs 100 none"
+
+    again = each(Server.runs.give_up(id), Server.runs.turn(id, 1, 1, lane_id(olive, "Lock Lane")))
+    expect ann.client.send(again) fails e and e.message == "This run has already ended."
+  })
+}
+
+pub const out_to_the_oaks: List<Str> = ["Glebe Lane", "School Lane", "Ridgeway", "Miller's Drift"]
+pub const on_round_the_farm: List<Str> = ["Farm Track", "Farm Track", "Miller's Drift"] + to_depot
+
+test "passing a stop early doesn't deliver there, and the review outlives the round and its stops" {
+  play(() => {
+    (olive, ann, _) = olive_ann_and_morning()
+    farm = add_round(olive, "Farm", farm_stops)
+    id = ann.run("Farm", out_to_the_oaks)
+    expect ann.heading_for(id) == "Hollow Farm"
+    ann.run_along(id, on_round_the_farm)
+    expect figures(ann.run_review(id)) == "32 against 32, lost 0, credit 100, legs 100 100 100"
+
+    before = ann.run_review(id)
+    change_lane(olive, "Farm Track", 4, :closed)
+    expect ann.run("Farm") fails e and e.message.contains("No open lanes lead from Depot to Hollow")
+    remove_round(olive, farm)
+    remove_hollow_farm(olive)
+
+    var after = ann.run_review(id)
+    expect after.legs.all(leg => leg.has_map_changed)
+    for edit leg in after.legs { leg.has_map_changed = false }
+    expect after == before
+  })
+}
+
+test "she can't start a run with anything under way, and a set journey waits through one" {
+  play(() => {
+    (_, ann, _) = olive_ann_and_morning()
+    journey_id = ann.set_out("Depot", "Station")
+    expect ann.run("Morning") fails e and e.message.contains("already have a journey under way")
+    ann.take_lanes(journey_id, ["Sidings Road"])
+
+    ann.assign("Station", "Depot")
+    id = ann.run("Morning")
+    expect ann.run("Morning") fails e and e.message.contains("already have a journey under way")
+    expect ann.client.send(Server.drill.start()) == id
+    ann.run_along(id, clean_run)
+    next = ann.client.send(Server.drill.start())
+    ann.take_lanes(next, ["Sidings Road"])
+    expect ann.review(next).errand.reason is :set_by_owner
+  })
+}
+
+test "a turn that was chosen on an earlier leg is refused, even at the same junction" {
+  play(() => {
+    (olive, ann, _) = olive_ann_and_morning()
+    _ = add_round(olive, "Shuttle", ["Depot", "Station", "Depot", "Station"])
+    id = ann.run("Shuttle", ["Sidings Road", "Sidings Road"])
+    stale = Server.runs.turn(id, each(0, -1, 3), 0, lane_id(olive, "Sidings Road"))
+    expect ann.client.send(stale) fails e and e.message.contains("already left that junction")
+  })
+}
+
+test "starts at the same moment make one journey or run, and turns at the same moment one turn" {
+  play(() => {
+    simulate(only: [], () => {
+      (_, ann, morning) = olive_ann_and_morning()
+      _ = tasks.map_index(3, i => {
+        if i == 1 { return ann.client.post_call(Server.drill.start()) }
+        ann.client.post_call(Server.runs.start(morning))
+      })
+
+      id = ann.client.send(Server.drill.start())
+      :running(now) = ann.client.send(Server.journeys.one(id)) else {
+        ann.client.send(Server.drill.give_up(id))
+        expect ann.client.send(Server.rounds.one(morning)).under_way is none
+        return
+      }
+
+      replies = tasks.map_index(
+        3,
+        i => ann.client.post_call(Server.runs.turn(id, 0, 0, now.leg.choices[i].lane)),
+      )
+      expect replies.count(reply => reply.status() < 300) == 1
+      ann.client.send(Server.runs.give_up(id))
+      expect ann.run_review(id).legs[0].turns.size == 1
+      expect ann.client.send(Server.rounds.one(morning)).under_way is none
+    })
+  })
+}
+
+test "another driver can't find a run, and an owner can't drive it" {
+  play(() => {
+    ((olive, ann, _), bo) = (olive_ann_and_morning(), new_driver("bo").client)
+    id = ann.run("Morning")
+    driving = each(Server.runs.give_up(id), Server.runs.turn(id, 0, 0, lane_id(bo, "Glebe Lane")))
+    expect bo.send(driving) fails e and e.kind is :not_found
+    expect olive.send(driving) fails e and e.message == "Only its driver can drive a run."
+    expect bo.send(Server.journeys.one(id)) fails e and e.message == "There's no such journey."
+    ann.run_along(id, clean_run)
+    expect bo.send(Server.journeys.one(id)) fails e and e.message == "There's no such journey."
+  })
+}
