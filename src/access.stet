@@ -20,7 +20,8 @@ pub fn open<T>(user: User, row: Private<T>) -> read T? {
   row.read(private_rows.read_as(row.owner))
 }
 
-pub data SavedJourney { id: Text, driver_id: Text, journey: Journey }
+// A run's leg has the run's id, and its own index there.
+pub data SavedJourney { id: Text, driver_id: Text, journey: Journey, leg: Int? = none }
 
 // Another driver's journey is refused in the same way as one that doesn't exist.
 pub fn journey_to_see(db: State, user: User, id: Str) -> SavedJourney {
@@ -37,7 +38,7 @@ pub fn journey_to_drive(db: State, user: User, id: Str) -> Journey {
   saved.journey
 }
 
-// A driver's journeys, oldest first, or as many of them as the user may see.
+// The journeys that a driver has made alone, oldest first, or as many of them as the user may see.
 pub fn journeys_of(db: State, user: User, driver_id: Str) -> List<SavedJourney> {
   spec may_see = user.id == driver_id or user.role >= Role.owner.rank()
   claim every it in result {
@@ -45,6 +46,7 @@ pub fn journeys_of(db: State, user: User, driver_id: Str) -> List<SavedJourney> 
       and it.driver_id == driver_id
       and db.journeys.row(it.id)?.owner == driver_id
       and db.journey(it.id) == it.journey
+      and it.leg is none
   }
 
   claim every id: Text {
@@ -81,6 +83,64 @@ pub fn run_to_drive(db: State, user: User, id: Str) -> Run {
   saved = run_to_see(db, user, id) else fail calls.not_found("There's no such run.")
   if saved.driver_id != user.id { fail calls.forbidden("Only its driver can drive a run.") }
   saved.run
+}
+
+// A driver's runs, oldest first, or as many of them as the user may see.
+pub fn runs_of(db: State, user: User, driver_id: Str) -> List<SavedRun> {
+  spec may_see = user.id == driver_id or user.role >= Role.owner.rank()
+  claim every it in result {
+    may_see
+      and it.driver_id == driver_id
+      and db.runs.row(it.id)?.owner == driver_id
+      and db.run(it.id) == it.run
+  }
+
+  claim every id: Text {
+    if may_see and db.runs.row(id)?.owner == driver_id {
+      any it in result { it.id == id }
+    }
+  }
+
+  claim every i in 1..result.size { result[i - 1].id < result[i].id }
+
+  ids = db.runs.all_with_key(it => it.driver, driver_id).keys()
+  var found = List<SavedRun>()
+  for i, id in ids {
+    invariant found.size == if may_see { i } else { 0 }
+    invariant every j, it in found { it.id == ids[j] and db.run(it.id) == it.run }
+
+    stored = db.runs.get(id) else never
+    if open(user, stored) is some(run) { found.push(SavedRun { id, driver_id, run }) }
+  }
+
+  found
+}
+
+pub fn SavedRun.counted_legs(self) -> List<SavedJourney> {
+  legs = @run.counted_legs()
+  List.filled_by(legs.size, i => SavedJourney {
+    id: @id,
+    driver_id: @driver_id,
+    journey: legs[i],
+    leg: i,
+  })
+}
+
+// All of a driver's journeys, oldest first, among which are the legs of her runs that have ended.
+pub fn history_of(db: State, user: User, driver_id: Str) -> List<SavedJourney> {
+  in_order(journeys_of(db, user, driver_id), runs_of(db, user, driver_id))
+}
+
+// She has one thing under way at a time, so she drove them in the order of their ids.
+pub fn in_order(take alone: List<SavedJourney>, runs: [SavedRun]) -> List<SavedJourney> {
+  claim is_permutation(result, old alone + runs.flat_map(it => it.counted_legs()))
+  claim every i in 1..result.size {
+    (result[i - 1].id, result[i - 1].leg else 0) <= (result[i].id, result[i].leg else 0)
+  }
+
+  alone.append(runs.flat_map(it => it.counted_legs()))
+  alone.sort_by(it => (it.id[..], it.leg else 0))
+  alone
 }
 
 // The id of the journey or the run that the user has under way.

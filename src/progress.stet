@@ -4,7 +4,7 @@ import server/backend { User }
 import server/store
 import ../share/road_map { RoadMap }
 import ../share/standing { Standing }
-import ./access { SavedJourney }
+import ./access { SavedJourney, SavedRun }
 import ./account
 import ./assignments { Ends }
 import ./atlas { Atlas }
@@ -25,7 +25,16 @@ pub data JunctionProgress {
   lost: Int,
 }
 
-pub data PastJourney { id: Text, title: Text, began: Moment, minutes: Int, lost: Int, credit: Int? }
+// This is a whole run too. A run's leg has the run's id, and its own index there.
+pub data PastJourney {
+  id: Text,
+  leg: Int?,
+  title: Text,
+  began: Moment,
+  minutes: Int,
+  lost: Int,
+  credit: Int?,
+}
 
 pub JunctionProgress is fields.Fields
 pub PastJourney is fields.Fields
@@ -41,6 +50,7 @@ pub data Progress {
   full_credit_count: Int,
   recent_credit: Int?,
   latest_journeys: List<PastJourney>,  // newest first
+  past_runs: List<PastJourney>,        // newest first
   under_way: Text?,                    // its title
   assigned: NextJourney?,
 }
@@ -50,7 +60,7 @@ const journeys_averaged = 10
 
 export query mine(user: User, db: State) -> Progress {
   claim succeeds and result.roads == db.road_map()
-  claim succeeds and result.is_true_to(access.journeys_of(db, user, user.id))
+  claim succeeds and result.is_true_to(access.history_of(db, user, user.id))
 
   progress_of(db, user, user.id)
 }
@@ -79,12 +89,14 @@ spec fn JunctionProgress.is_true_to(self, ended: [Journey], roads: RoadMap) -> B
 }
 
 pub fn progress_of(db: State, user: User, driver_id: Str) -> Progress {
-  claim result.is_true_to(access.journeys_of(db, user, driver_id))
+  claim result.is_true_to(access.history_of(db, user, driver_id))
 
-  saved = access.journeys_of(db, user, driver_id)
+  runs = access.runs_of(db, user, driver_id)
+  saved = access.in_order(access.journeys_of(db, user, driver_id), runs)
   report(
     account.name_of(db, driver_id),
     saved,
+    runs,
     db.assignments.get(driver_id),
     db.road_map(),
     db.editions,
@@ -97,6 +109,7 @@ type Editions = store.Table<Int, RoadMap>
 fn report(
   name: Str,
   saved: [SavedJourney],
+  runs: [SavedRun],
   assigned: Assignment?,
   take roads: RoadMap,
   editions: Editions,
@@ -113,9 +126,8 @@ fn report(
     recent_credit: recent_credit(journeys),
     latest_journeys: ended[max(0, ended.size - journeys_listed)..].reversed()
       .map(it => listed(editions, it)),
-    under_way: saved
-      .first_where(it => it.journey.status() is :under_way)
-      .map(it => title_of(editions, it.journey)),
+    past_runs: runs.filter(it => it.run.status() is not :under_way).reversed().map(listed_run),
+    under_way: title_under_way(saved, runs, editions),
     assigned: assigned.map(assignment => NextJourney {
       ends: Ends { start: assignment.start, destination: assignment.destination },
       title: title(roads, assignment.start, assignment.destination),
@@ -160,12 +172,34 @@ fn listed(editions: Editions, saved: SavedJourney) -> PastJourney {
   journey = saved.journey
   PastJourney {
     id: saved.id,
+    leg: saved.leg,
     title: title_of(editions, journey),
     began: journey.began,
     minutes: journey.minutes(),
     lost: journey.lost(),
     credit: journey.credit(),
   }
+}
+
+fn listed_run(saved: SavedRun) -> PastJourney {
+  run = saved.run
+  PastJourney {
+    id: saved.id,
+    leg: none,
+    title: run.round.name,
+    began: run.began,
+    minutes: run.minutes(),
+    lost: run.lost(),
+    credit: run.credit(),
+  }
+}
+
+fn title_under_way(saved: [SavedJourney], runs: [SavedRun], editions: Editions) -> Text? {
+  if runs.first_where(it => it.run.status() is :under_way) is some(it) {
+    return Text(it.run.round.name)
+  }
+
+  title_of(editions, (try saved.first_where(it => it.journey.status() is :under_way)).journey)
 }
 
 // This has the names that its junctions had when it began.

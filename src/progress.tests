@@ -85,7 +85,7 @@ fn report_on(past: History) -> Progress {
   var editions = Editions()
   editions.put(1, past.roads())
   saved = past.journeys.map(journey => SavedJourney { id: "", driver_id: "ann", journey })
-  report("Ann", saved, none, past.roads(), editions)
+  report("Ann", saved, [], none, past.roads(), editions)
 }
 
 test "her standings agree with a model, whatever she drives and the owner edits" (seed: u16) {

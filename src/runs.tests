@@ -1,12 +1,16 @@
 // These scenes are on the sample district, whose lanes are listed in sample.stet.
 import tasks
-import server/scenarios { kill }
+import test_tabs { css, role }
+import server/scenarios { kill, wait }
+import ./account { owner }
 import ./drill { Driver, new_driver }
 import ./journeys { RunReview }
 import ./main { play }
+import ./progress { column }
 import ./rounds {
   add_round, change_round, farm_stops, olive_ann_and_morning, remove_hollow_farm, remove_round,
 }
+import ./team
 import ./village { change_lane, lane_id }
 
 with scenarios
@@ -38,6 +42,22 @@ fn figures(review: RunReview) -> Text {
 
 fn percent(credit: Int?) -> Text { credit.map(it => "{it}") else "none" }
 
+// Her page and the Drivers screen have to agree on the totals.
+fn Driver.record(self) -> Text {
+  hers = @client.send(Server.progress.mine())
+  row = copy owner().send(Server.team.overview()).drivers[0]
+  expect (row.journey_count, row.recent_credit) == (hers.journey_count, hers.recent_credit)
+  missed = hers.junctions.filter(it => it.standing is :missed)
+  expect row.missed == missed.size
+  "{hers.journey_count} journeys, average {percent(hers.recent_credit)}"
+    + missed
+      .map(it => {
+        destinations = it.missed_for.map(id => hers.roads.junction_name(id))
+        ", {it.name} missed for {destinations.join(" and ")} by {it.lost}"
+      })
+      .join("")
+}
+
 test "the clean run earns full credit, by either way home that ties" {
   play(() => {
     (_, ann, _) = olive_ann_and_morning()
@@ -47,6 +67,7 @@ test "the clean run earns full credit, by either way home that ties" {
       if each(true, false) { ["Glebe Lane"] } else { ["Church Street", "Carter's Way"] },
     )
     expect figures(ann.run_review(id)) == "26 against 26, lost 0, credit 100, legs 100 100 100"
+    expect ann.record() == "3 journeys, average 100"
   })
 }
 
@@ -56,8 +77,10 @@ test "a wrong turn is only shown once the run ends, and Start returns her to it 
     id = ann.run("Morning", by_lock_lane + to_windmill + to_depot[..2])
     expect ann.client.send(Server.drill.start()) == id and ann.heading_for(id) == "Depot"
     expect olive.send(Server.journeys.one(id)) fails e and e.message.contains("still under way")
+    expect ann.record() == "0 journeys, average none"
 
     ann.run_along(id, ["Glebe Lane"])
+    expect ann.record() == "3 journeys, average 97, Lock Cottages missed for Surgery by 1"
     review = ann.run_review(id)
     expect figures(review) == "27 against 26, lost 1, credit 96, legs 92 100 100"
     expect review.legs[0].turns.map(turn => turn.lost) == [0, 0, 0, 1]
@@ -87,6 +110,7 @@ test "a run that's given up earns no credit, and its finished legs keep theirs" 
     id = ann.run("Morning", to_surgery + ["Lock Lane"])
     ann.client.send(Server.runs.give_up(id))
     expect figures(ann.run_review(id)) == "17 against 26, lost 9, credit none, legs 100 none"
+    expect ann.record() == "2 journeys, average 50, Surgery missed for Windmill Top by 9"
 
     again = each(Server.runs.give_up(id), Server.runs.turn(id, 1, 1, lane_id(olive, "Lock Lane")))
     expect ann.client.send(again) fails e and e.message == "This run has already ended."
@@ -184,5 +208,43 @@ test "another driver can't find a run, and an owner can't drive it" {
     expect bo.send(Server.journeys.one(id)) fails e and e.message == "There's no such journey."
     ann.run_along(id, clean_run)
     expect bo.send(Server.journeys.one(id)) fails e and e.message == "There's no such journey."
+  })
+}
+
+test "legs count in order among her other journeys, and her page lists them and her runs"
+    with test_tabs {
+  play(() => {
+    (_, ann, _) = olive_ann_and_morning()
+    _ = ann.run("Morning", by_lock_lane + to_windmill + to_depot)
+    _ = ann.set_out("Lock Cottages", "Surgery", ["New Road", "Nursery Lane"])
+    expect ann.record() == "4 journeys, average 98"
+    ann.client.send(Server.runs.give_up(ann.run("Morning", by_lock_lane)))
+    expect ann.record() == "6 journeys, average 80, Lock Cottages missed for Surgery by 2"
+    _ = ann.run("Morning", to_surgery)
+
+    tab = ann.client.open_tab("/")
+    expect tab.texts(css(".up-next h2")) == ["Morning"]
+    expect column(tab, 1) == [
+      "Surgery to Windmill Top", "Depot to Surgery", "Lock Cottages to Surgery",
+      "Windmill Top to Depot", "Surgery to Windmill Top", "Depot to Surgery",
+    ]
+    expect column(tab, 5) == ["Given up", "92%", "100%", "100%", "100%", "92%"]
+    tab.click(role(:tab, "Runs"))
+    expect column(tab, 1) == ["Morning", "Morning"] and column(tab, 3) == ["13", "27"]
+    expect column(tab, 4) == ["1", "1"] and column(tab, 5) == ["Given up", "96%"]
+  })
+}
+
+test "a driver on a run has set out, and finishing it later doesn't change when" {
+  play(() => {
+    (olive, ann, _) = olive_ann_and_morning()
+    _ = ann.set_out("Depot", "Station", ["Sidings Road"])
+    wait(3h)
+    id = ann.run("Morning")
+    set_out = olive.send(Server.team.overview()).drivers[0].last_set_out
+    wait(3h)
+    ann.run_along(id, clean_run)
+    expect set_out == ann.run_review(id).legs[0].began
+    expect set_out == olive.send(Server.team.overview()).drivers[0].last_set_out
   })
 }

@@ -84,16 +84,24 @@ fn summary(
 ) -> TeamDriver {
   proved require today.roads == db.road_map()
 
-  spec journeys = access.journeys_of(db, user, id)
+  spec journeys = access.history_of(db, user, id)
     .map(saved => saved.journey)
     .filter(it => it.status() is not :under_way)
   claim result.standings
     == junction_ids.map(junction => knowledge.standing_from(journeys, today.roads, junction))
   claim identical(today.roads, old today.roads)
   claim result.journey_count == journeys.size
-  claim result.last_set_out == access.journeys_of(db, user, id).last()?.journey.began
+  claim result.last_set_out
+    == if access.runs_of(db, user, id).first_where(it => it.run.status() is :under_way)
+        is some(running) {
+          some(running.run.began)
+        } else {
+          access.history_of(db, user, id).last()?.journey.began
+        }
 
-  begun = access.journeys_of(db, user, id).map(saved => saved.journey)
+  runs = access.runs_of(db, user, id)
+  running = runs.first_where(it => it.run.status() is :under_way)
+  begun = access.in_order(access.journeys_of(db, user, id), runs).map(saved => saved.journey)
   ended = begun.filter(journey => journey.status() is not :under_way)
   known = Knowledge(ended, edit today)
   standings = junction_ids.map(junction => known.standing(junction))
@@ -105,7 +113,7 @@ fn summary(
     missed: standings.count(it => it is :missed),
     journey_count: ended.size,
     recent_credit: progress.recent_credit(ended),
-    last_set_out: begun.last()?.began,
+    last_set_out: if running is some(it) { it.run.began } else { begun.last()?.began },
     standings,
   }
 }
@@ -113,7 +121,7 @@ fn summary(
 export query driver(staff: Staff, db: State, id: Text) -> Progress {
   claim if succeeds { result.roads == db.road_map() }
   claim if succeeds {
-    result.is_true_to(access.journeys_of(db, User.of_staff(staff), id))
+    result.is_true_to(access.history_of(db, User.of_staff(staff), id))
   }
 
   if not db.names.has(id) { fail calls.not_found("There's no such driver.") }

@@ -1,4 +1,4 @@
-// The tables under a driver's progress: her junctions, and her journeys.
+// The tables under a driver's progress: her journeys, her runs and her junctions.
 import locale
 import extra/data_table { column }
 import widgets/tabs
@@ -7,6 +7,7 @@ import ./standings { StandingLabel }
 
 table Tab   | label: Str {
   journeys  | "Journeys"
+  runs      | "Runs"
   junctions | "Junctions"
 }
 
@@ -25,28 +26,38 @@ pub view ProgressTables(progress: Progress) {
   <tabs.Panel id="details" class="stack">
     match @shown {
       :journeys => <JourneyTable
+        kind="Journey"
         journeys={progress.latest_journeys}
         total={progress.journey_count}
+      />
+      :runs => <JourneyTable
+        kind="Run"
+        journeys={progress.past_runs}
+        total={progress.past_runs.size}
       />
       :junctions => <JunctionTable junctions={progress.junctions}/>
     }
   </tabs.Panel>
 }
 
-view JourneyTable(journeys: List<PastJourney>, total: Int) {
+view JourneyTable(kind: Str, journeys: List<PastJourney>, total: Int) {
   live columns = [
-    column("title", "Journey"),
+    column("title", kind),
     column("began", "Began"),
     column("minutes", "Minutes", cell_class: "wide-only"),
     column("lost", "Minutes lost"),
     column("credit", "Credit", cell_class: "card-top"),
   ]
-  live table = data_table.table(journeys, journey => journey.id, @columns)
+  live table = data_table.table(journeys, journey => "{journey.id} {journey.leg else 0}", @columns)
 
-  <data_table.Table table={@table} label="Journeys" empty="No journeys yet.">
+  <data_table.Table table={@table} label="{kind}s" empty="No {kind.lower_ascii()}s yet.">
     view cell(journey, field) {
       match field {
-        "title" => <a class="row-link" href="/journeys/{journey.id}">{journey.title}</a>
+        "title" => if journey.leg is some(i) {
+          <a class="row-link" href="/journeys/{journey.id}#leg-{i + 1}">{journey.title}</a>
+        } else {
+          <a class="row-link" href="/journeys/{journey.id}">{journey.title}</a>
+        }
         "began" => "{locale.date_time(journey.began)}"
         "credit" => <CreditBadge credit={journey.credit}/>
         else => "{@table.cell_text(journey, field)}"
