@@ -84,7 +84,7 @@
 @media (prefers-reduced-motion) { .van { transition: none } }
 
 /* A review. The lanes that a route didn't take stay in the background until she zooms in. */
-#quickest .route { --color: var(--right) }
+.quickest .route { --color: var(--right) }
 .route.wrong { --color: var(--wrong) }
 .junction.missed { --color: var(--wrong) }
 .backdrop-lanes .lane { opacity: 0.55 }

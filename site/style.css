@@ -61,6 +61,8 @@ h1[tabindex] { outline: none }
 
 /* Rounds */
 .stops li > div, .stop-name { flex: 1; overflow-wrap: anywhere }
+.is-behind .stop-number { background: var(--unseen) }
+.stops [aria-current] { font-weight: 600 }
 .stop-name { margin-inline-start: 0.25rem }
 .stop-number { display: inline-grid; flex: none; place-items: center; width: 1.5rem; height: 1.5rem; border-radius: 50%; background: var(--amber); color: var(--map-paper); font-size: 0.75rem; font-weight: 700 }
 
@@ -78,7 +80,7 @@ h1[tabindex] { outline: none }
 .legend small { display: block; color: var(--muted-foreground) }
 .misses { display: grid; gap: 0.35rem; margin: 0; padding: 0; list-style: none; overflow-wrap: anywhere }
 .up-next { border-color: var(--primary) }
-.up-next .primary { width: 100%; min-height: 2.75rem; font-size: 1rem }
+.up-next .primary, .round-panel .primary { width: 100%; min-height: 2.75rem; font-size: 1rem }
 
 /* An owner's screens */
 .known-of { display: inline-flex; gap: 0.75rem; align-items: center; font-variant-numeric: tabular-nums }

@@ -143,16 +143,16 @@ test "on arrival she sees her route beside the quickest, and where she lost time
       "6 min lost at Mill by taking Mill Lane to Church. The quickest turn was Farm Track to Farm.",
     ]
     expect tab.texts(css(".total")) == ["16 min", "7 min"]
-    expect tab.texts(css("#driven li .number"))
+    expect tab.texts(css(".hers li .number"))
       == ["2 min", "4 min", "2 min", "3 min", "3 min", "2 min"]
-    expect tab.texts(css("#driven li .badge")) == ["3 min lost", "6 min lost"]
-    expect tab.texts(css("#quickest li small"))
+    expect tab.texts(css(".hers li .badge")) == ["3 min lost", "6 min lost"]
+    expect tab.texts(css(".quickest li small"))
       == ["Depot → Church", "Church → Mill", "Mill → Farm"]
 
-    expect tab.texts(css("#driven .route.wrong")) == ["4", "3"]
-    expect tab.texts(css("#driven .missed .name")) == ["Church", "Mill"]
-    expect tab.texts(css("#quickest .route")) == ["2", "3", "2"]
-    expect tab.attribute(css("#driven .wrong + .wrong .line"), "d") == "M 700 200 Q 550 200 400 200"
+    expect tab.texts(css(".hers .route.wrong")) == ["4", "3"]
+    expect tab.texts(css(".hers .missed .name")) == ["Church", "Mill"]
+    expect tab.texts(css(".quickest .route")) == ["2", "3", "2"]
+    expect tab.attribute(css(".hers .wrong + .wrong .line"), "d") == "M 700 200 Q 550 200 400 200"
 
     tab.click("Next journey")
     expect tab.is_visible("0 turns and 0 min so far")
@@ -185,11 +185,10 @@ test "giving up shows her the way, and the owner can review it too" {
     tab.click("Show me the way")
     expect tab.is_visible("Given up, so there's no credit.")
       and tab.is_visible("No turns were taken.")
-    expect tab.texts(css("#quickest li small")) == ["Bridge → Mill", "Mill → Farm"]
+    expect tab.texts(css(".quickest li small")) == ["Bridge → Mill", "Mill → Farm"]
 
     office = olive.open_tab(address)
-    expect office.has_text(css("#driven h2"), "ann's route")
-      and not office.is_visible("Next journey")
+    expect office.has_text(css(".hers h2"), "ann's route") and not office.is_visible("Next journey")
   })
 }
 
@@ -202,6 +201,6 @@ test "a review says which missed junction the journey was set for" {
     tab.click("Give up")
     tab.click("Show me the way")
     expect tab.is_visible("Set to revisit Mill, after a wrong turn there.")
-    expect tab.texts(css("#quickest li small")).any(turn => turn.starts_with("Mill →"))
+    expect tab.texts(css(".quickest li small")).any(turn => turn.starts_with("Mill →"))
   })
 }

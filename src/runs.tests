@@ -1,6 +1,6 @@
 // These scenes are on the sample district, whose lanes are listed in sample.stet.
 import tasks
-import test_tabs { css, role }
+import test_tabs { BrowserTab, css, role }
 import server/scenarios { kill, wait }
 import ./account { owner }
 import ./drill { Driver, new_driver }
@@ -246,5 +246,95 @@ test "a driver on a run has set out, and finishing it later doesn't change when"
     ann.run_along(id, clean_run)
     expect set_out == ann.run_review(id).legs[0].began
     expect set_out == olive.send(Server.team.overview()).drivers[0].last_set_out
+  })
+}
+
+// ## Through the page
+
+fn press_signs(tab: BrowserTab, lanes: [Str]) {
+  for lane in lanes {
+    tab.click(css(".signs strong", text: lane))
+    wait(1s)
+  }
+}
+
+test "she starts a run, sees which stop is next, and at the end sees every leg" with test_tabs {
+  play(() => {
+    (olive, ann, morning) = olive_ann_and_morning()
+    tab = ann.client.open_tab("/rounds/{morning}")
+    tab.click("Start a run")
+    expect tab.texts(css(".stops li > div")) == ["Depot", "Surgery", "Windmill Top", "Depot"]
+    expect tab.texts(css(".stops [aria-current] > div")) == ["Surgery"]
+
+    press_signs(tab, by_lock_lane)
+    expect tab.is_visible("Drive to Windmill Top") and tab.is_visible("Delivered. You're at")
+    expect tab.is_visible("Morning · Leg 2 of 3 · From Surgery")
+    expect tab.texts(css(".stops [aria-current] > div")) == ["Windmill Top"]
+    expect not tab.screen().contains("lost") and not tab.screen().contains("%")
+
+    tab.visit("/rounds/{morning}")
+    expect not tab.is_visible("Start a run") and tab.count(css(".route")) == 0
+    tab.click("Carry on driving")
+    press_signs(tab, to_windmill + to_depot)
+
+    office = olive.open_tab("/drivers/{ann.id}")
+    office.click(role(:tab, "Runs"))
+    office.click(css("tbody a", text: "Morning"))
+    for shown in [tab, office] {
+      expect shown.texts(css(".score")) == ["96%", "92%", "100%", "100%"]
+      expect shown.texts(css(".stats dd")) == ["27 min", "26 min", "1 min"]
+      expect shown.texts(css(".losses strong")) == ["1 min lost at Lock Cottages"]
+      expect shown.texts(css(".total"))
+        == ["13 min", "12 min", "4 min", "4 min", "10 min", "10 min"]
+      expect shown.texts(css(".leg > h2")) == [
+        "Leg 1: Depot to Surgery",
+        "Leg 2: Surgery to Windmill Top",
+        "Leg 3: Windmill Top to Depot",
+      ]
+    }
+  })
+}
+
+test "she gives up a long run, and reopens a leg from her journeys" with test_tabs {
+  play(() => {
+    (olive, ann, _) = olive_ann_and_morning()
+    _ = add_round(olive, "Shuttle", ["Depot", "Station", "Depot", "Station", "Depot", "Station"])
+    id = ann.run("Shuttle", ["Sidings Road", "Sidings Road", "Sidings Road", "Wharf Road"])
+    tab = ann.client.open_tab("/journeys/{id}")
+    tab.click("Give up")
+    tab.click("Show me the way")
+    expect tab.is_visible("Given up on leg 4 of 5, so the run earns no credit.")
+    expect tab.texts(css(".stats dd")) == ["12 min", "15 min", "6 min"]
+
+    tab.click("Drill")
+    tab.click(css("tbody tr:first-child a"))
+    expect tab.address() == "/journeys/{id}#leg-4"
+    tab.click("Show the routes of leg 4")
+    expect tab.texts(css("#leg-4 .quickest li small")) == ["Station → Depot"]
+  })
+}
+
+test "a Blocked round has no way to start it" with test_tabs {
+  play(() => {
+    (olive, ann, _) = olive_ann_and_morning()
+    farm = add_round(olive, "Farm", farm_stops)
+    change_lane(olive, "Farm Track", 4, :closed)
+    tab = ann.client.open_tab("/rounds/{farm}")
+    expect tab.is_visible("Blocked") and not tab.is_visible("Start a run")
+  })
+}
+
+test "a run's turn is taken once, even with a double press at a stop or a bad network"
+    with test_tabs {
+  play(() => {
+    (_, ann, _) = olive_ann_and_morning()
+    id = ann.run("Morning", to_surgery[..4])
+    tab = ann.client.open_tab("/journeys/{id}")
+    tab.set_network(each(:ok, :lost_request(1), :lost_reply(1), :repeat(5s), :late_request(2s)))
+    tab.press("b")
+    tab.press("b")
+    wait(45s)
+    expect ann.running(id).finished == 1 and ann.running(id).leg.driven.is_empty()
+    expect tab.texts(css(".here h2")) == ["Surgery"]
   })
 }

@@ -1,13 +1,16 @@
-// A journey under way. She sees where the junctions are, but only the lanes behind her and those
-// that lead from here, so the rest has to come from memory.
+// A journey under way, or the leg of a run. She sees where the junctions are, but only the lanes
+// behind her and those that lead from here, so the rest has to come from memory.
 import icons { Icon }
 import widgets/dialog
 import widgets/shortcuts
-import ../../share/road_map { Way }
+import ../../share/road_map { RoadMap, Way }
+import ../../share/round { Round }
 import ../../src/drill
 import ../../src/journeys { Drive }
+import ../../src/runs
 import ./drawing { Badge, JunctionDot, Mark, RouteLine, Sheet }
 import ./geometry { Curve, Spot }
+import ./round_map { stop_sign }
 
 // A turn that's on offer. Its letter is on its sign and on the map, and is its key.
 data Exit { way: Way, curve: Curve, letter: Text }
@@ -27,7 +30,8 @@ fn exits_of(drive: Drive) -> List<Exit> {
   exits
 }
 
-pub view Driving(id: Text, drive: Drive) {
+// On a run, `finished` counts the legs before this one.
+pub view Driving(id: Text, drive: Drive, round: Round? = none, finished: Int = 0) {
   var listener = shortcuts.Listener()
   var considered = ""  // the lane whose sign has the pointer on it
   live roads = drive.roads
@@ -41,7 +45,12 @@ pub view Driving(id: Text, drive: Drive) {
   action turn(lane_id: Text) {
     skip if running
 
-    await Server.drill.turn(id, drive.driven.size, lane_id)
+    if round is none {
+      await Server.drill.turn(id, drive.driven.size, lane_id)
+    } else {
+      await Server.runs.turn(id, finished, drive.driven.size, lane_id)
+    }
+
     @considered = ""
 
     // A turn can't be taken back, so a double click mustn't take another. The van is moving
@@ -49,7 +58,15 @@ pub view Driving(id: Text, drive: Drive) {
     await sleep(450ms)
   }
 
+  fn give_up_run() {
+    detail = "The run will earn no credit. Finished legs keep theirs, and wrong turns so far count."
+    if await dialog.confirm("Give up this run?", detail: detail, accept: "Show me the way") {
+      await Server.runs.give_up(id)
+    }
+  }
+
   fn give_up() {
+    if round is not none { return await give_up_run() }
     detail = "You'll see the quickest route. Any wrong turns so far still count."
     if await dialog.confirm("Give up this journey?", detail: detail, accept: "Show me the way") {
       await Server.drill.give_up(id)
@@ -64,15 +81,30 @@ pub view Driving(id: Text, drive: Drive) {
   >
     <title>"Drive to {@roads.junction_name(drive.destination)}"</title>
     <hgroup>
-      <p class="eyebrow">"From {@roads.junction_name(drive.start)}"</p>
+      <p class="eyebrow">
+        if round is some(it) { "{it.name} · Leg {finished + 1} of {it.legs().size} · " }
+        "From {@roads.junction_name(drive.start)}"
+      </p>
       <h1>"Drive to {@roads.junction_name(drive.destination)}"</h1>
       <p>{@roads.junctions.get(drive.destination)?.details.landmark else ""}</p>
     </hgroup>
     <div class="main-and-panel">
-      <RoadAhead drive={drive} exits={@exits} considered={@considered} on.turn={turn(value)}/>
+      <RoadAhead
+        drive={drive}
+        stops={if round is some(it) { it.stops } else { [] }}
+        exits={@exits}
+        considered={@considered}
+        on.turn={turn(value)}
+      />
       <div class="card stack cab">
         <hgroup class="here" aria-live="polite">
-          <p class="eyebrow">"You're at"</p>
+          <p class="eyebrow">
+            if finished > 0 and drive.driven.is_empty() {
+              "Delivered. You're at"
+            } else {
+              "You're at"
+            }
+          </p>
           <h2>{@roads.junction_name(drive.position)}</h2>
           <p>{@roads.junctions.get(drive.position)?.details.landmark else ""}</p>
         </hgroup>
@@ -87,12 +119,32 @@ pub view Driving(id: Text, drive: Drive) {
           <p class="muted so-far">
             "{drive.driven.size.with_noun("turn", "turns")} and "
             "{drive.driven.sum(way => way.minutes)} min so far"
+            if round is not none { " on this leg" }
           </p>
           <button class="ghost small end" on.click={await give_up()}>"Give up"</button>
         </div>
+        if round is some(it) {
+          <Stops stops={it.stops} next={finished + 1} roads={@roads}/>
+        }
       </div>
     </div>
   </div>
+}
+
+view Stops(stops: List<Text>, next: Int, roads: RoadMap) {
+  <ol class="list stops" aria-label="Stops">
+    for i, id in stops key i {
+      <li class.is-behind={i < next} aria-current={if i == next { "step" }}>
+        <span class="stop-number">"{i + 1}"</span>
+        <div>{roads.junction_name(id)}</div>
+        if i == next {
+          <span class="badge warning">"Next"</span>
+        } else if 0 < i < next {
+          <span class="muted">"Delivered"</span>
+        }
+      </li>
+    }
+  </ol>
 }
 
 view Sign(drive: Drive, exit: Exit, on.choose) {
@@ -112,7 +164,13 @@ view Sign(drive: Drive, exit: Exit, on.choose) {
   </button>
 }
 
-view RoadAhead(drive: Drive, exits: List<Exit>, considered: Text, on.turn: Text) {
+view RoadAhead(
+  drive: Drive,
+  stops: List<Text>,
+  exits: List<Exit>,
+  considered: Text,
+  on.turn: Text,
+) {
   live roads = drive.roads
   live lines = geometry.curves(@roads)
   live in_sight =
@@ -133,7 +191,7 @@ view RoadAhead(drive: Drive, exits: List<Exit>, considered: Text, on.turn: Text)
     for id, junction in @roads.junctions key id {
       <JunctionDot
         junction={junction}
-        sign={if id == drive.destination { "★" } else { "" }}
+        sign={if id == drive.destination { "★" } else { stop_sign(stops, id) }}
         class.destination={id == drive.destination}
         class.under-van={id == drive.position}
         class.faint={not @in_sight.has(id)}

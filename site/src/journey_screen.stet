@@ -1,8 +1,9 @@
-// One journey. The same address shows the road ahead, and then the review once she arrives.
+// One journey or run. The same address shows the road ahead, and then the review once she arrives.
 import ../../src/journeys
 import ./driving { Driving }
 import ./layout { Shell }
 import ./review { JourneyReview }
+import ./run_review { RunReport }
 
 view JourneyScreen(id: Text) at "/journeys/{id}" in Shell {
   live journey = await Server.journeys.one(id)
@@ -10,6 +11,7 @@ view JourneyScreen(id: Text) at "/journeys/{id}" in Shell {
   match @journey {
     :driving(drive) => <Driving id={id} drive={drive}/>
     :ended(review) => <JourneyReview review={review}/>
-    :running(_) | :run_ended(_) => {}
+    :running(run) => <Driving id={id} drive={run.leg} round={run.round} finished={run.finished}/>
+    :run_ended(run) => <RunReport run={run}/>
   }
 }

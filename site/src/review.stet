@@ -10,37 +10,46 @@ import ./start_button { StartButton }
 pub view JourneyReview(review: Review) {
   live roads = review.roads
   live title = "{@roads.junction_name(review.errand.start)} to {@roads.junction_name(review.errand.destination)}"
-  live quickest = review.quickest_route.map(way => ReviewedTurn { way, lost: 0, better: [] })
 
   <title>{@title}</title>
   <header>
     <hgroup>
-      <p class="eyebrow">
-        if not review.is_mine {
-          <a href="/drivers/{review.driver_id}">{review.driver_name}</a> " · "
-        }
-        {locale.date_time(review.began)}
-      </p>
+      <Byline review={review}/>
       <h1 tabindex="-1" autofocus>{@title}</h1>
       <p>{purpose(review)}</p>
     </hgroup>
     if review.is_mine { <StartButton label="Next journey"/> }
   </header>
   <Verdict review={review}/>
-  <div class="side-by-side">
-    <RouteCard
-      id="driven"
-      title={if review.is_mine { "Your route" } else { "{review.driver_name}'s route" }}
-      review={review}
-      turns={review.turns}
-    />
-    <RouteCard id="quickest" title="Quickest route" review={review} turns={@quickest}/>
-  </div>
+  <Routes review={review}/>
   if review.has_map_changed {
     <p class="muted">
       "The lanes have changed since this journey began. It's shown and scored as they were then."
     </p>
   }
+}
+
+pub view Byline(review: Review) {
+  <p class="eyebrow">
+    if not review.is_mine {
+      <a href="/drivers/{review.driver_id}">{review.driver_name}</a> " · "
+    }
+    {locale.date_time(review.began)}
+  </p>
+}
+
+pub view Routes(review: Review) {
+  live quickest = review.quickest_route.map(way => ReviewedTurn { way, lost: 0, better: [] })
+
+  <div class="side-by-side">
+    <RouteCard
+      class="hers"
+      title={if review.is_mine { "Your route" } else { "{review.driver_name}'s route" }}
+      review={review}
+      turns={review.turns}
+    />
+    <RouteCard class="quickest" title="Quickest route" review={review} turns={@quickest}/>
+  </div>
 }
 
 fn purpose(review: Review) -> Text {
@@ -55,44 +64,44 @@ fn purpose(review: Review) -> Text {
   }
 }
 
-view Verdict(review: Review) {
-  <div
-    class="verdict"
-    class.is-perfect={review.credit == 100}
-    class.is-unfinished={review.credit is none}
-  >
+pub view ScoreCard(credit: Int?, children: view()) {
+  <div class="verdict" class.is-perfect={credit == 100} class.is-unfinished={credit is none}>
     <p class="score">
-      if review.credit is some(credit) { "{credit}%" } else { <Icon name={icons.flag_off}/> }
+      if credit is some(percent) { "{percent}%" } else { <Icon name={icons.flag_off}/> }
     </p>
-    <div>
-      <h2>
-        match review.credit {
-          some(100) => "Full credit. No route is quicker."
-          some(_) => "Arrived, {review.lost} min slower than the quickest route."
-          none => "Given up, so there's no credit."
-        }
-      </h2>
-      <ul class="losses">
-        for i, turn in review.turns if turn.lost > 0 key i {
-          <li>
-            <strong>"{turn.lost} min lost at {review.roads.junction_name(turn.way.from)}"</strong>
-            " by taking {described(turn.way, review.roads)}. The quickest turn was "
-            "{turn.better.map(way => described(way, review.roads)).join(", or ")}."
-          </li>
-        }
-      </ul>
-    </div>
+    <div>children()</div>
   </div>
+}
+
+pub view Verdict(review: Review) {
+  <ScoreCard credit={review.credit}>
+    <h2>
+      match review.credit {
+        some(100) => "Full credit. No route is quicker."
+        some(_) => "Arrived, {review.lost} min slower than the quickest route."
+        none => "Given up, so there's no credit."
+      }
+    </h2>
+    <ul class="losses">
+      for i, turn in review.turns if turn.lost > 0 key i {
+        <li>
+          <strong>"{turn.lost} min lost at {review.roads.junction_name(turn.way.from)}"</strong>
+          " by taking {described(turn.way, review.roads)}. The quickest turn was "
+          "{turn.better.map(way => described(way, review.roads)).join(", or ")}."
+        </li>
+      }
+    </ul>
+  </ScoreCard>
 }
 
 fn described(way: Way, roads: RoadMap) -> Text {
   "{roads.lane_name(way.lane)} to {roads.junction_name(way.to)}"
 }
 
-view RouteCard(id: HtmlName, title: Str, review: Review, turns: List<ReviewedTurn>) {
+view RouteCard(title: Str, review: Review, turns: List<ReviewedTurn>, ...div) {
   live roads = review.roads
 
-  <div id={id} class="route-card stack">
+  <div class="route-card stack" ...>
     <h2>{title} <span class="total">"{turns.sum(turn => turn.way.minutes)} min"</span></h2>
     <RouteDrawing label={title} review={review} turns={turns}/>
     if turns.is_empty() { <p class="empty">"No turns were taken."</p> }

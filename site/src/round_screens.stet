@@ -8,9 +8,11 @@ import ../../share/round { Round }
 import ../../src/account
 import ../../src/map
 import ../../src/rounds { RoundPage }
+import ../../src/runs
 import ./layout { Shell }
 import ./round_form { RoundForm }
 import ./round_map { RoundMap }
+import ./start_button { StartButton }
 
 view RoundsScreen() at "/rounds" in Shell {
   live me = await Server.account.me()
@@ -100,6 +102,20 @@ view RoundPanel(shown: RoundPage) {
     } else {
       <h2>"Blocked"</h2>
       <p class="alert warning">{no_route(shown.summary.blocked)}</p>
+    }
+    if shown.under_way is not none {
+      <p class="muted">"You have a journey under way. Finish it or give it up to start a run."</p>
+      <StartButton label="Carry on driving"/>
+    } else if shown.summary.minutes is not none {
+      <button
+        class="primary"
+        on.click={
+          run_id = await Server.runs.start(shown.summary.id)
+          router.push("/journeys/{run_id}")
+        }
+      >
+        <Icon name={icons.truck}/>"Start a run"
+      </button>
     }
     <ol class="list stops" aria-label="Stops">
       for i, name in shown.summary.stops key i {
