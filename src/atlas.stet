@@ -67,6 +67,26 @@ pub fn Atlas.without_a_route(edit self, legs: [Leg]) -> List<Leg> {
   found
 }
 
+// Whether these ways are open, follow on from one end of the leg to the other, and take no longer
+// than any others would.
+pub fn Atlas.is_quickest_route(edit self, leg: Leg, route: [Way]) -> Bool {
+  claim identical(@roads, old @roads)
+  claim result
+    == (@roads.is_route(leg.start, leg.destination, route)
+      and @roads.is_quickest_time(leg.start, leg.destination, route.sum(way => way.minutes)))
+
+  var here = leg.start[..]
+  for i, way in route {
+    invariant @roads.is_route(leg.start, here, route[..i])
+
+    lane = @roads.lanes.get(way.lane) else return false
+    if way.from != here or not lane.ways(way.lane).has(way) { return false }
+    here = way.to
+  }
+
+  here == leg.destination and @time_of(leg) == route.sum(way => way.minutes)
+}
+
 // Whether a journey to this destination could give her a choice of turns at the junction.
 pub fn Atlas.offers_choice(edit self, junction: Str, destination: Str) -> Bool {
   claim identical(@roads, old @roads)

@@ -149,3 +149,21 @@ pub fn History.standing(self, junction: Spot) -> Standing {
     else => :learning
   }
 }
+
+pub fn History.has_route(self, start: Spot, destination: Spot) -> Bool {
+  quickest_by_search(@sketches, start, destination) is not none
+}
+
+// Whether her latest journey between these arrived, and took a quickest turn each time, both then
+// and on today's map, with no miss on the way.
+pub fn History.has_learned(self, start: Spot, destination: Spot) -> Bool {
+  latest = @journeys.last_where(it => {
+    it.status() is not :under_way
+      and (spot(it.errand.start), spot(it.errand.destination)) == (start, destination)
+  }) else return false
+
+  latest.status() is :arrived and latest.turns.all(turn => {
+    junction = spot(turn.way.from)
+    @is_still_right(latest, junction) and not @misses().has((junction, destination))
+  })
+}

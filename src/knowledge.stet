@@ -209,6 +209,14 @@ fn lost_at_choices(journey: Journey) -> Map<Text, Int> {
 
 // ## What the claims above mean
 
+// This is what `Knowledge.new` claims, for a function that's given the result.
+pub spec fn Knowledge.is_true_to(self, journeys: [Journey], roads: RoadMap) -> Bool {
+  (every junction: Text {
+    @of(junction).sums_up(journeys, junction)
+      and @standing(junction) == standing_from(journeys, roads, junction)
+  }) and every miss: Miss { @misses.has(miss) == miss.is_due(journeys, roads) }
+}
+
 // Whether this is what her journeys say of that junction.
 pub spec fn Record.sums_up(self, journeys: [Journey], junction: Str) -> Bool {
   losses = losses_at(journeys, junction)

@@ -3,6 +3,7 @@ import fields
 import server/backend { User }
 import server/store
 import ../share/road_map { RoadMap }
+import ../share/round { Leg }
 import ../share/standing { Standing }
 import ./access { SavedJourney, SavedRun }
 import ./account
@@ -10,8 +11,9 @@ import ./assignments { Ends }
 import ./atlas { Atlas }
 import ./journey { Journey }
 import ./knowledge { Knowledge, Miss }
+import ./readiness
 import ./scoring
-import ./state { Assignment, State }
+import ./state { Assignment, SavedRound, State }
 
 // `right` and `missed` count journeys, and `lost` is in minutes.
 pub data JunctionProgress {
@@ -39,6 +41,9 @@ pub data PastJourney {
 pub JunctionProgress is fields.Fields
 pub PastJourney is fields.Fields
 
+// She's Ready for a round if none of its legs is `left`.
+pub data RoundProgress { id: Text, name: Text, leg_count: Int, left: List<Leg>, is_blocked: Bool }
+
 // A journey that the owner has set.
 pub data NextJourney { ends: Ends, title: Text, has_route: Bool }
 
@@ -46,7 +51,8 @@ pub data Progress {
   name: Text,
   roads: RoadMap,
   junctions: List<JunctionProgress>,  // only those where a journey could give her a choice
-  journey_count: Int,                 // of those that have ended
+  rounds: List<RoundProgress>,
+  journey_count: Int,  // of those that have ended
   full_credit_count: Int,
   recent_credit: Int?,
   latest_journeys: List<PastJourney>,  // newest first
@@ -60,15 +66,38 @@ const journeys_averaged = 10
 
 export query mine(user: User, db: State) -> Progress {
   claim succeeds and result.roads == db.road_map()
-  claim succeeds and result.is_true_to(access.history_of(db, user, user.id))
+  claim succeeds and result.is_true_to(access.history_of(db, user, user.id), db.rounds_by_name())
 
   progress_of(db, user, user.id)
 }
 
-// Whether just the junctions that she can learn are listed, with what these journeys say of it.
-pub spec fn Progress.is_true_to(self, saved: [SavedJourney]) -> Bool {
+// Whether just these rounds and the junctions that she can learn are listed, with what these
+// journeys say of each.
+pub spec fn Progress.is_true_to(self, saved: [SavedJourney], rounds: [SavedRound]) -> Bool {
   ended = saved.filter(it => it.journey.status() is not :under_way).map(it => it.journey)
-  are_true_to(@junctions, ended, @roads)
+  are_true_to(@junctions, ended, @roads) and are_true_to_rounds(@rounds, rounds, ended, @roads)
+}
+
+pub spec fn are_true_to_rounds(
+  rows: [RoundProgress],
+  rounds: [SavedRound],
+  ended: [Journey],
+  roads: RoadMap,
+) -> Bool {
+  rows.size == rounds.size and every i, saved in rounds { rows[i].is_true_to(saved, ended, roads) }
+}
+
+spec fn RoundProgress.is_true_to(
+  self,
+  saved: SavedRound,
+  ended: [Journey],
+  roads: RoadMap,
+) -> Bool {
+  @id == saved.id
+    and @leg_count == saved.round.stops.size - 1
+    and @left == readiness.legs_left(saved.round, ended, roads)
+    and @is_blocked
+      == any leg in saved.round.legs() { not roads.has_route(leg.start, leg.destination) }
 }
 
 spec fn are_true_to(rows: [JunctionProgress], ended: [Journey], roads: RoadMap) -> Bool {
@@ -89,7 +118,7 @@ spec fn JunctionProgress.is_true_to(self, ended: [Journey], roads: RoadMap) -> B
 }
 
 pub fn progress_of(db: State, user: User, driver_id: Str) -> Progress {
-  claim result.is_true_to(access.history_of(db, user, driver_id))
+  claim result.is_true_to(access.history_of(db, user, driver_id), db.rounds_by_name())
 
   runs = access.runs_of(db, user, driver_id)
   saved = access.in_order(access.journeys_of(db, user, driver_id), runs)
@@ -98,6 +127,7 @@ pub fn progress_of(db: State, user: User, driver_id: Str) -> Progress {
     saved,
     runs,
     db.assignments.get(driver_id),
+    db.rounds_by_name(),
     db.road_map(),
     db.editions,
   )
@@ -111,16 +141,20 @@ fn report(
   saved: [SavedJourney],
   runs: [SavedRun],
   assigned: Assignment?,
+  rounds: [SavedRound],
   take roads: RoadMap,
   editions: Editions,
 ) -> Progress {
-  claim result.is_true_to(saved)
+  claim result.is_true_to(saved, rounds)
 
   ended = saved.filter(it => it.journey.status() is not :under_way)
   journeys = ended.map(it => it.journey)
+  var today = Atlas(roads)
+  known = Knowledge(journeys, edit today)
   Progress {
     name,
-    junctions: junction_progress(roads, journeys),
+    junctions: junction_progress(journeys, known, edit today),
+    rounds: round_progress(rounds, journeys, known.misses, edit today),
     journey_count: journeys.size,
     full_credit_count: journeys.count(journey => journey.credit() == scoring.full_credit),
     recent_credit: recent_credit(journeys),
@@ -138,13 +172,17 @@ fn report(
 }
 
 // The ones that she most needs to work on come first.
-fn junction_progress(roads: RoadMap, ended: [Journey]) -> List<JunctionProgress> {
-  claim are_true_to(result, ended, roads)
+fn junction_progress(
+  ended: [Journey],
+  known: Knowledge,
+  edit today: Atlas,
+) -> List<JunctionProgress> {
+  proved require known.is_true_to(ended, today.roads)
+  claim identical(today.roads, old today.roads)
+  claim are_true_to(result, ended, today.roads)
 
-  var today = Atlas(roads)
-  known = Knowledge(ended, edit today)
   rows = today.junctions_to_learn().map(id => {
-    (details, record) = (copy roads.junctions[id].details, known.of(id))
+    (details, record) = (copy today.roads.junctions[id].details, known.of(id))
     JunctionProgress {
       id,
       name: details.name,
@@ -158,6 +196,28 @@ fn junction_progress(roads: RoadMap, ended: [Journey]) -> List<JunctionProgress>
   })
 
   rows.sorted_by(row => (Int(row.standing), -row.lost, row.name.lower_ascii()))
+}
+
+pub fn round_progress(
+  rounds: [SavedRound],
+  ended: [Journey],
+  misses: [Miss],
+  edit today: Atlas,
+) -> List<RoundProgress> {
+  proved require every miss: Miss { misses.has(miss) == miss.is_due(ended, today.roads) }
+  claim identical(today.roads, old today.roads)
+  claim are_true_to_rounds(result, rounds, ended, today.roads)
+
+  legs = rounds.flat_map(it => it.round.legs())
+  learned = readiness.learned_among(legs, ended, misses, edit today)
+  blocked = Set.of(today.without_a_route(legs))
+  rounds.map(it => RoundProgress {
+    id: it.id,
+    name: it.round.name,
+    leg_count: it.round.stops.size - 1,
+    left: it.round.legs().filter(leg => not learned.has(leg)),
+    is_blocked: it.round.legs().any(leg => blocked.has(leg)),
+  })
 }
 
 // The average over her last few journeys, rounded down. One that she gave up counts as 0, so that

@@ -4,6 +4,7 @@ import server/scenarios
 import ./drill { Driver, new_driver, olive_and_ann }
 import ./history { each_moment, History, spot }
 import ./main { play }
+import ./run { round_through }
 
 with scenarios, test_tabs
 
@@ -81,11 +82,11 @@ test "with no map, a driver is told why there's nothing to start" {
   })
 }
 
-fn report_on(past: History) -> Progress {
+fn report_on(past: History, rounds: [SavedRound] = []) -> Progress {
   var editions = Editions()
   editions.put(1, past.roads())
   saved = past.journeys.map(journey => SavedJourney { id: "", driver_id: "ann", journey })
-  report("Ann", saved, [], none, past.roads(), editions)
+  report("Ann", saved, [], none, rounds, past.roads(), editions)
 }
 
 test "her standings agree with a model, whatever she drives and the owner edits" (seed: u16) {
@@ -98,6 +99,28 @@ test "her standings agree with a model, whatever she drives and the owner edits"
       expect row.missed_for.map(spot)
         == past.misses().filter(miss => miss.0 == spot(row.id)).map(miss => miss.1)
       expect row.right + row.missed == past.counting_at(spot(row.id)).size
+    }
+  })
+}
+
+// Generated journeys all end at 0, 1 or 2, and these rounds have every leg that does.
+fn rounds_from(start: Int) -> List<SavedRound> {
+  [[start, 0, 1, 2], [start, 1, 0, 2], [start, 2, 1, 0]].filter_map(stops => SavedRound {
+    id: "",
+    round: try round_through(stops),
+  })
+}
+
+test "her legs left agree with a model, whatever she drives and the owner edits" (seed: u16) {
+  set_time_limit(2m)
+  rounds = [0, 1, 2, 3, 4, 5].flat_map(rounds_from)
+  each_moment(seed, past => {
+    for i, row in report_on(past, rounds).rounds {
+      legs = rounds[i].round.legs()
+      expect row.left
+        == legs.filter(leg => not past.has_learned(spot(leg.start), spot(leg.destination)))
+      expect row.is_blocked
+        == legs.any(leg => not past.has_route(spot(leg.start), spot(leg.destination)))
     }
   })
 }

@@ -5,12 +5,12 @@ import ../share/round { Stops }
 import ./history { each_moment, History, spot }
 import ./routing { quickest_by_search, Sketch, sketched, Spot }
 
-pub fn round_through(stops: [Spot]) -> Round? {
+pub fn round_through(stops: [Int]) -> Round? {
   Round { name: "A round", stops: try Stops.of(stops.map(stop => "{stop}")) }
 }
 
 fn begun(stops: [Spot], roads: RoadMap) -> Run? {
-  begin("id", round_through(stops) else never, roads, 1, Moment.epoch())
+  begin("id", round_through(stops.map(it => Int(it))) else never, roads, 1, Moment.epoch())
 }
 
 // She takes any turns, and may give up.
@@ -60,7 +60,9 @@ test "a run's figures agree with a model, wherever she goes" (seed: u16) {
   each_moment(seed, past => {
     var rng = random.new(seed + past.journeys.size)
     stops = List<Spot>.filled_by(3 + rng.below(3), _ => rng.below(6))
-    if round_through(stops) is not none { drive_beside_the_model(past.sketches, stops, edit rng) }
+    if round_through(stops.map(it => Int(it))) is not none {
+      drive_beside_the_model(past.sketches, stops, edit rng)
+    }
   })
 }
 

@@ -7,9 +7,9 @@ import ./access
 import ./account
 import ./atlas { Atlas }
 import ./knowledge { Knowledge }
-import ./progress { Progress }
+import ./progress { Progress, RoundProgress }
 import ./roles
-import ./state { database, State }
+import ./state { database, SavedRound, State }
 
 pub data TeamDriver {
   id: Text,
@@ -20,7 +20,8 @@ pub data TeamDriver {
   journey_count: Int,
   recent_credit: Int?,
   last_set_out: Moment?,
-  standings: List<Standing>,  // in the order of the team's junctions
+  standings: List<Standing>,    // in the order of the team's junctions
+  rounds: List<RoundProgress>,  // the same rounds for every driver, in one order
 }
 
 // `known_by` and `missed_by` count drivers.
@@ -44,6 +45,7 @@ export query overview(staff: Staff) -> Team {
   roads = db.road_map()
   var today = Atlas(roads)
   junction_ids = today.junctions_to_learn()
+  rounds = db.rounds_by_name()
   drivers = database.members()
     .list().items
     .filter(member => roles.with_rank(member.role) is :driver and not member.disabled)
@@ -54,6 +56,7 @@ export query overview(staff: Staff) -> Team {
         member.id,
         member.invited,
         junction_ids,
+        rounds,
         edit today,
       )
     )
@@ -80,6 +83,7 @@ fn summary(
   id: Str,
   is_invited: Bool,
   junction_ids: [Text],
+  rounds: [SavedRound],
   edit today: Atlas,
 ) -> TeamDriver {
   proved require today.roads == db.road_map()
@@ -89,6 +93,7 @@ fn summary(
     .filter(it => it.status() is not :under_way)
   claim result.standings
     == junction_ids.map(junction => knowledge.standing_from(journeys, today.roads, junction))
+  claim progress.are_true_to_rounds(result.rounds, rounds, journeys, today.roads)
   claim identical(today.roads, old today.roads)
   claim result.journey_count == journeys.size
   claim result.last_set_out
@@ -115,13 +120,14 @@ fn summary(
     recent_credit: progress.recent_credit(ended),
     last_set_out: if running is some(it) { it.run.began } else { begun.last()?.began },
     standings,
+    rounds: progress.round_progress(rounds, ended, known.misses, edit today),
   }
 }
 
 export query driver(staff: Staff, db: State, id: Text) -> Progress {
   claim if succeeds { result.roads == db.road_map() }
   claim if succeeds {
-    result.is_true_to(access.history_of(db, User.of_staff(staff), id))
+    result.is_true_to(access.history_of(db, User.of_staff(staff), id), db.rounds_by_name())
   }
 
   if not db.names.has(id) { fail calls.not_found("There's no such driver.") }
