@@ -44,6 +44,8 @@ pub PastJourney is fields.Fields
 // She's Ready for a round if none of its legs is `left`.
 pub data RoundProgress { id: Text, name: Text, leg_count: Int, left: List<Leg>, is_blocked: Bool }
 
+pub RoundProgress is fields.Fields
+
 // A journey that the owner has set.
 pub data NextJourney { ends: Ends, title: Text, has_route: Bool }
 

@@ -15,9 +15,9 @@ pub fn drive_three_journeys(ann: Driver) {
   ann.client.send(Server.drill.give_up(ann.set_out("Farm", "Depot", ["Farm Track"])))
 }
 
-// The text of one column of the table that's showing, counting from 1.
+// The text of one column of the table that's showing, other than her rounds, counting from 1.
 pub fn column(tab: BrowserTab, number: Int) -> List<Text> {
-  tab.texts(css("tbody tr > :nth-child({number})"))
+  tab.texts(css("tbody:not(#readiness *) tr > :nth-child({number})"))
 }
 
 test "a driver's figures, map and tables agree with her journeys" {

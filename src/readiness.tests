@@ -1,10 +1,11 @@
 // These scenes are on the sample district, with the round Morning.
 import calls { Seen }
+import test_tabs { css }
 import server/scenarios
 import ../share/round { titles }
 import ./account { owner }
 import ./district { olive_and_ann_in_the_district }
-import ./drill { Driver }
+import ./drill { Driver, new_driver }
 import ./lanes
 import ./main { play }
 import ./progress
@@ -122,5 +123,33 @@ test "journeys from before the round count, but not by a lane that's been drawn 
     olive.send(Server.lanes.remove(lane_id(olive, "Sidings Road"), seen))
     add_lane(olive, "Sidings Road", "Depot", "Station", 3)
     expect readiness_of(ann, "Shuttle") == "0 of 4: Depot to Station, Station to Depot"
+  })
+}
+
+test "the Drivers screen says who is ready, and her pages name the legs that are left"
+    with test_tabs {
+  play(() => {
+    ((olive, ann, _), bo) = (olive_ann_and_morning(), new_driver("bo"))
+    _ = add_round(olive, "Farm", farm_stops)
+    _ = ann.run("Morning", by_lock_lane + to_windmill + to_depot)
+    _ = bo.run("Morning", clean_run)
+    _ = bo.run("Farm", out_to_the_oaks + on_round_the_farm)
+    change_lane(olive, "Farm Track", 4, :closed)
+
+    cells = css("#readiness tbody tr > *")
+    expect olive.open_tab("/drivers").texts(cells)
+      == ["Farm Blocked", "0 of 3 legs", "1 of 3 legs", "Morning", "2 of 3 legs", "Ready"]
+    for tab in [ann.client.open_tab("/drill"), olive.open_tab("/drivers/{ann.id}")] {
+      expect tab.texts(cells) == [
+        "Farm Blocked",
+        "0 of 3 legs",
+        "Depot to Hollow Farm, Hollow Farm to Four Oaks, Four Oaks to Depot",
+        "Morning",
+        "2 of 3 legs",
+        "Depot to Surgery",
+      ]
+    }
+
+    expect bo.client.open_tab("/drill").texts(cells)[3..] == ["Morning", "Ready", "None"]
   })
 }

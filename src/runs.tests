@@ -279,7 +279,7 @@ test "she starts a run, sees which stop is next, and at the end sees every leg" 
 
     office = olive.open_tab("/drivers/{ann.id}")
     office.click(role(:tab, "Runs"))
-    office.click(css("tbody a", text: "Morning"))
+    office.click(css("[role=tabpanel] a", text: "Morning"))
     for shown in [tab, office] {
       expect shown.texts(css(".score")) == ["96%", "92%", "100%", "100%"]
       expect shown.texts(css(".stats dd")) == ["27 min", "26 min", "1 min"]
@@ -307,7 +307,7 @@ test "she gives up a long run, and reopens a leg from her journeys" with test_ta
     expect tab.texts(css(".stats dd")) == ["12 min", "15 min", "6 min"]
 
     tab.click("Drill")
-    tab.click(css("tbody tr:first-child a"))
+    tab.click(css("[role=tabpanel] tbody tr:first-child a"))
     expect tab.address() == "/journeys/{id}#leg-4"
     tab.click("Show the routes of leg 4")
     expect tab.texts(css("#leg-4 .quickest li small")) == ["Station → Depot"]

@@ -3,6 +3,7 @@ import ../../src/progress { Progress }
 import ./drawing { JunctionDot, LaneLine, Sheet }
 import ./geometry
 import ./progress_tables { ProgressTables }
+import ./readiness { LegsLeft }
 import ./standings { Legend, sign_of, StandingBar }
 
 // `children` goes at the top of the panel beside the map.
@@ -34,6 +35,7 @@ pub view ProgressReport(progress: Progress, children: view()) {
       </div>
     </div>
   </div>
+  if not progress.rounds.is_empty() { <LegsLeft progress={progress}/> }
   <ProgressTables progress={progress}/>
 }
 

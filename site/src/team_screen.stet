@@ -1,9 +1,11 @@
-// An owner's home: how each driver is doing, and who knows which junction.
+// An owner's home: how each driver is doing, who is ready for which round, and who knows which
+// junction.
 import icons { Icon }
 import extra/data_table { column }
 import widgets/relative_time { RelativeTime }
 import ../../src/team { Team, TeamDriver }
 import ./layout { Shell }
+import ./readiness { RoundGrid }
 import ./standings { StandingBar, StandingLabel }
 
 view TeamScreen() at "/drivers" in Shell {
@@ -22,6 +24,7 @@ view TeamScreen() at "/drivers" in Shell {
   </header>
   if @team.junctions.is_empty() or @team.drivers.is_empty() { <FirstSteps team={@team}/> }
   if not @team.drivers.is_empty() { <DriverTable drivers={@team.drivers}/> }
+  <RoundGrid drivers={@team.drivers}/>
   if not @team.drivers.is_empty() and not @team.junctions.is_empty() {
     <h2>"Who knows which junction"</h2>
     <JunctionGrid team={@team}/>
