@@ -14,6 +14,7 @@ import ./village {
 }
 import ./junctions { MapSize }
 import ./lanes
+import ./lessons { put_down_to_learn }
 import ./rounds { add_round, change_round, remove_round, round_id }
 import ./runs
 import ./sample
@@ -212,7 +213,9 @@ fn set_up_users(name: Str) -> Customer {
   _ = olive.send(Server.junctions.update(farm_id, Edit.of(renamed, farm)))
   spare_id = add_round(olive, "Spare", ["Depot", "Farm", "Depot"])
   change_round(olive, spare_id, ["Depot", "Bridge", "Farm"])
+  put_down_to_learn(user, spare_id)
   remove_round(olive, spare_id)
+  put_down_to_learn(user, round_id(olive, "Shuttle"))
   olive.send(Server.people.invite("Mistake", "not-{name}@example.com", :driver))
   olive.send(Server.people.withdraw(id_of(olive, "not-{name}")))
   user.assign("Bridge", "Church")
@@ -224,7 +227,7 @@ fn set_up_users(name: Str) -> Customer {
     staff_only: [
       "/_calls/assignments/*", "/_calls/junctions/*", "/_calls/lanes/*", "/_calls/people/*",
       "/_calls/sample/*", "/_calls/team/*", "/_calls/rounds/add", "/_calls/rounds/update",
-      "/_calls/rounds/remove",
+      "/_calls/rounds/remove", "/_calls/lessons/*",
     ],
     refused: [(signed_out, "/_calls/account/me")],
     leavers: [(leaver, olive.new_call(Server.people.set_disabled(leaver_id, true)))],

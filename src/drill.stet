@@ -8,6 +8,7 @@ import ./access
 import ./atlas
 import ./journey { Errand, Journey }
 import ./planner
+import ./readiness
 import ./state { State }
 
 // Returns the id of her new journey, or of the journey or run that she already has under way.
@@ -16,6 +17,7 @@ export mutation start(user: User, edit db: State, edit tx: Tx) -> Text {
   spec past = access.history_of(old db, user, user.id).map(saved => saved.journey)
   spec assigned = (old db).assignments.row(user.id)
   spec has_assignment = assigned is some(it) and roads_now.has_route(it.start, it.destination)
+  spec learning = (old db).round_to_learn(user.id)
   spec resumed = access.under_way(old db, user)
 
   claim if resumed is some(id) { succeeds and result == id }
@@ -34,7 +36,7 @@ export mutation start(user: User, edit db: State, edit tx: Tx) -> Text {
       and if has_assignment {
         begun.errand.start == assigned?.start and begun.errand.destination == assigned?.destination
       } else {
-        planner.suits(begun.errand, roads_now, past)
+        planner.comes_next(begun.errand, roads_now, past, learning)
       }
   }
 
@@ -45,7 +47,9 @@ export mutation start(user: User, edit db: State, edit tx: Tx) -> Text {
 
   // She is only refused if there's nothing to practice.
   claim if fails {
-    not has_assignment and every id: Text { not atlas.can_be_practiced(roads_now, id) }
+    not has_assignment
+      and readiness.leg_to_set(learning, past, roads_now) is none
+      and every id: Text { not atlas.can_be_practiced(roads_now, id) }
   }
 
   if access.under_way(db, user) is some(id) { return id }
@@ -78,7 +82,7 @@ fn plan(db: State, user: User, roads: RoadMap, now: Moment) -> Errand {
 
   // The seed only has to vary, since the next journey is no secret.
   var rng = random.new(now.ms())
-  planner.plan(roads, past, edit rng)
+  planner.plan(roads, past, edit rng, learning: db.round_to_learn(user.id))
     else fail calls.invalid("There's nothing to practice until a junction has a choice of lanes.")
 }
 

@@ -14,11 +14,12 @@ pub type Reason =
   | refresher(Text)
   | set_by_owner
   | leg_of_a_run
+  | leg_to_learn(round_name: Text)
 
 pub spec fn Reason.focus(self) -> Text? {
   match self {
     :missed(id) | :unseen(id) | :learning(id) | :refresher(id) => id
-    :set_by_owner | :leg_of_a_run => none
+    :set_by_owner | :leg_of_a_run | :leg_to_learn(_) => none
   }
 }
 

@@ -80,6 +80,7 @@ export mutation remove_all(_: Staff, edit db: State, seen: Seen<MapSize>) {
     round_count: db.rounds.size(),
   })
 
+  for driver_id in db.lessons.all().keys() { db.lessons.remove(driver_id) }
   for id in db.rounds.all().keys() { db.rounds.remove(id) }
   for driver_id in db.assignments.all().keys() { db.assignments.remove(driver_id) }
   remove_lanes(edit db, db.lanes.all().keys())

@@ -68,7 +68,9 @@ Invitation is backend.Change {
 
 // Removes someone who hasn't accepted, which ends their link and frees their address.
 export mutation withdraw(staff: Staff, edit db: State, edit tx: Tx, id: Text) {
-  claim if succeeds { db.names.row(id) is none and db.assignments.row(id) is none }
+  claim if succeeds {
+    db.names.row(id) is none and db.assignments.row(id) is none and db.lessons.row(id) is none
+  }
 
   remove_invited(staff, edit db, edit tx, id)
 }
@@ -77,6 +79,7 @@ fn remove_invited(staff: Staff, edit db: State, edit tx: Tx, id: Str) {
   members.withdraw_invitation(edit tx, id, members.as_staff(staff), database)
   db.names.remove(id)
   db.assignments.remove(id)
+  db.lessons.remove(id)
   db.invited_by.remove(id)
 }
 

@@ -1,14 +1,16 @@
 // Chooses a driver's next journey. It first picks the junction that she most needs to practice, and
 // then a start and a destination whose quickest routes all go through it. A return to a miss keeps
-// the destination that she missed.
+// the destination that she missed. After her misses come the legs of any round that she's learning.
 part planner_lemmas
 
 import random { Rng }
 import ../share/road_map { RoadMap, Route, Way }
+import ../share/round { Round }
 import ../share/standing { Standing }
 import ./atlas { Atlas, can_be_practiced, has_choice, leads_on }
 import ./journey { Errand, Journey, Reason }
 import ./knowledge { Knowledge, Miss, standing_from }
+import ./readiness
 import ./routing { Guide }
 import ./scoring
 
@@ -24,11 +26,13 @@ const starts_to_try = 8
 // A journey isn't repeated within this many, if there's any other.
 const journeys_to_remember = 12
 
-// Takes her journeys, oldest first. Returns none if the map has no choice of turns anywhere.
-pub fn plan(roads: RoadMap, past: [Journey], edit rng: Rng) -> Errand? {
-  claim if result is some(errand) { suits(errand, roads, past) }
+// Takes her journeys, oldest first. Returns none if she has no leg to learn, and the map has no
+// choice of turns anywhere.
+pub fn plan(roads: RoadMap, past: [Journey], edit rng: Rng, learning: Round? = none) -> Errand? {
+  claim if result is some(errand) { comes_next(errand, roads, past, learning) }
   claim if result is none {
-    every id: Text { not can_be_practiced(roads, id) }
+    readiness.leg_to_set(learning, past, roads) is none
+      and every id: Text { not can_be_practiced(roads, id) }
   }
 
   var today = Atlas(roads)
@@ -36,6 +40,15 @@ pub fn plan(roads: RoadMap, past: [Journey], edit rng: Rng) -> Errand? {
   recent = past[max(0, past.size - journeys_to_remember)..]
   if known.misses.first() is some(miss) {
     return errand_through(miss.junction, [miss.destination], today, known, recent, edit rng)
+  }
+
+  if learning is some(round)
+      and readiness.next_leg(learning, past, known.misses, edit today) is some(leg) {
+    return Errand {
+      start: leg.start,
+      destination: leg.destination,
+      reason: :leg_to_learn(round.name),
+    }
   }
 
   var junctions = today.junctions_to_learn()
@@ -183,6 +196,17 @@ fn is_slower(other: Guide, guide: Guide, start: Str) -> Bool {
 
 // ## What the claims above mean
 
+// Whether it's the leg that she has to learn next, if there's one, and otherwise suits her.
+pub spec fn comes_next(errand: Errand, roads: RoadMap, past: [Journey], learning: Round?) -> Bool {
+  if readiness.leg_to_set(learning, past, roads) is some(leg) {
+    errand.start == leg.start
+      and errand.destination == leg.destination
+      and errand.reason is :leg_to_learn(_)
+  } else {
+    suits(errand, roads, past)
+  }
+}
+
 // Whether it takes her through the junction that it names, and passes over none that she needs
 // more. While she has a miss, it has to be a return to her oldest.
 pub spec fn suits(errand: Errand, roads: RoadMap, past: [Journey]) -> Bool {
@@ -205,8 +229,15 @@ pub spec fn suits(errand: Errand, roads: RoadMap, past: [Journey]) -> Bool {
 }
 
 // The brief's promise, which a mistake in `need` or `reason_for` would break.
-pub proof fn a_miss_is_revisited(errand: Errand, roads: RoadMap, past: [Journey], missed: Text) {
-  require suits(errand, roads, past) and standing_from(past, roads, missed) is :missed
+pub proof fn a_miss_is_revisited(
+  errand: Errand,
+  roads: RoadMap,
+  past: [Journey],
+  learning: Round?,
+  missed: Text,
+) {
+  require comes_next(errand, roads, past, learning)
+    and standing_from(past, roads, missed) is :missed
   claim errand.reason is :missed(focus)
     and Miss { junction: focus, destination: errand.destination }.is_due(past, roads)
     and makes_her_choose(roads, errand.start, errand.destination, focus)

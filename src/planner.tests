@@ -1,5 +1,6 @@
 import ./history { each_moment, has_choice_by_search, spot }
 import ./knowledge { straight_road, turns_at }
+import ./run { round_through }
 import ./routing { quickest_by_search, Sketch, sketched, Spot }
 import ./town { all_quickest, links, number, Quickest, town, town_size }
 
@@ -41,6 +42,26 @@ test "while she has a miss, the next journey is a return to the oldest" (seed: u
     quickest = quickest_by_search(past.sketches, start, destination) else never
     around = quickest_by_search(past.sketches, start, destination, visited: [junction])
     expect start == junction or around != quickest
+  })
+}
+
+test "with no miss, she gets her round's first leg that's unlearned and has a route" (seed: u16) {
+  set_time_limit(2m)
+  each_moment(seed, past => {
+    var rng = random.new(seed)
+    stops = [3 + seed % 3, 0, 1, 2, 0].map(stop => Int(stop))
+    var same_rng = copy rng
+    errand = plan(past.roads(), past.journeys, edit rng, learning: round_through(stops))
+    first = [0, 1, 2, 3].first_where(i => {
+      past.has_route(stops[i], stops[i + 1]) and not past.has_learned(stops[i], stops[i + 1])
+    })
+
+    if past.misses().is_empty() and first is some(i) {
+      (start, destination) = ("{stops[i]}", "{stops[i + 1]}")
+      expect errand == Errand { start, destination, reason: :leg_to_learn("A round") }
+    } else {
+      expect errand == plan(past.roads(), past.journeys, edit same_rng)
+    }
   })
 }
 

@@ -11,6 +11,7 @@ import ./assignments { Ends }
 import ./atlas { Atlas }
 import ./journey { Journey }
 import ./knowledge { Knowledge, Miss }
+import ./lessons { Lesson }
 import ./readiness
 import ./scoring
 import ./state { Assignment, SavedRound, State }
@@ -61,6 +62,8 @@ pub data Progress {
   past_runs: List<PastJourney>,        // newest first
   under_way: Text?,                    // its title
   assigned: NextJourney?,
+  lesson: Lesson,
+  next_leg: Leg?,  // the leg of that round that Start gives her, unless a journey has been set
 }
 
 const journeys_listed = 100
@@ -77,7 +80,9 @@ export query mine(user: User, db: State) -> Progress {
 // journeys say of each.
 pub spec fn Progress.is_true_to(self, saved: [SavedJourney], rounds: [SavedRound]) -> Bool {
   ended = saved.filter(it => it.journey.status() is not :under_way).map(it => it.journey)
-  are_true_to(@junctions, ended, @roads) and are_true_to_rounds(@rounds, rounds, ended, @roads)
+  are_true_to(@junctions, ended, @roads)
+    and are_true_to_rounds(@rounds, rounds, ended, @roads)
+    and @next_leg == readiness.leg_to_set(@lesson.round_among(rounds), ended, @roads)
 }
 
 pub spec fn are_true_to_rounds(
@@ -129,6 +134,7 @@ pub fn progress_of(db: State, user: User, driver_id: Str) -> Progress {
     saved,
     runs,
     db.assignments.get(driver_id),
+    Lesson { round_id: db.lessons.get(driver_id) },
     db.rounds_by_name(),
     db.road_map(),
     db.editions,
@@ -143,6 +149,7 @@ fn report(
   saved: [SavedJourney],
   runs: [SavedRun],
   assigned: Assignment?,
+  lesson: Lesson,
   rounds: [SavedRound],
   take roads: RoadMap,
   editions: Editions,
@@ -155,6 +162,8 @@ fn report(
   known = Knowledge(journeys, edit today)
   Progress {
     name,
+    lesson,
+    next_leg: readiness.next_leg(lesson.round_among(rounds), journeys, known.misses, edit today),
     junctions: junction_progress(journeys, known, edit today),
     rounds: round_progress(rounds, journeys, known.misses, edit today),
     journey_count: journeys.size,

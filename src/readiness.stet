@@ -35,6 +35,19 @@ pub fn learned_among(
   learned
 }
 
+// The leg that Start gives her, unless an owner has set a journey. A return to a miss comes first.
+pub fn next_leg(learning: Round?, journeys: [Journey], misses: [Miss], edit today: Atlas) -> Leg? {
+  proved require every miss: Miss { misses.has(miss) == miss.is_due(journeys, today.roads) }
+  claim identical(today.roads, old today.roads)
+  claim result == leg_to_set(learning, journeys, today.roads)
+
+  if not misses.is_empty() { return none }
+  legs = (try learning).legs()
+  learned = learned_among(legs, journeys, misses, edit today)
+  blocked = today.without_a_route(legs)
+  legs.first_where(leg => not learned.has(leg) and not blocked.has(leg))
+}
+
 // The index of her latest ended journey from each start to each destination.
 fn latest_journeys(journeys: [Journey]) -> Map<Leg, Int> {
   claim every leg: Leg { is_found(journeys, leg, result.get(leg)) }
@@ -122,6 +135,13 @@ spec fn is_quickest_today(journey: Journey, roads: RoadMap) -> Bool {
 
 pub spec fn legs_left(round: Round, journeys: [Journey], roads: RoadMap) -> [Leg] {
   round.legs().filter(leg => not has_learned(journeys, roads, leg))
+}
+
+pub spec fn leg_to_set(learning: Round?, journeys: [Journey], roads: RoadMap) -> Leg? {
+  if any miss: Miss { miss.is_due(journeys, roads) } { return none }
+  (try learning).legs().first_where(leg => {
+    not has_learned(journeys, roads, leg) and roads.has_route(leg.start, leg.destination)
+  })
 }
 
 // The harm that mustn't happen is to be told that she's Ready, and then to lose time by going the

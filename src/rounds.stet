@@ -123,5 +123,9 @@ export mutation update(_: Staff, edit db: State, id: Text, change: Edit<Round>) 
 export mutation remove(_: Staff, edit db: State, id: Text, seen: Seen<Round>) {
   saved = db.rounds.get(id) else return
   seen.check_unchanged(saved)
+  for driver_id in db.lessons.all_with_key(it => it.round, id).keys() {
+    db.lessons.remove(driver_id)
+  }
+
   db.rounds.remove(id)
 }

@@ -8,6 +8,7 @@ import ./drill
 import ./journeys
 import ./junctions
 import ./lanes
+import ./lessons
 import ./map
 import ./people
 import ./progress
@@ -33,6 +34,7 @@ pub fn add(edit router: backend.Router) {
   journeys.add_routes(edit router)
   junctions.add_routes(edit router)
   lanes.add_routes(edit router)
+  lessons.add_routes(edit router)
   map.add_routes(edit router)
   people.add_routes(edit router)
   progress.add_routes(edit router)

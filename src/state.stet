@@ -60,6 +60,12 @@ pub RoundIndexes is store.Indexes<Text, Round> {
 
 pub data SavedRound { id: Text, round: Round }
 
+pub data LessonIndexes { round: store.Index<Text> }
+
+pub LessonIndexes is store.Indexes<Text, Text> {
+  fn add_keys(edit self, _driver_id: Text, round_id: Text) { @round.add(round_id) }
+}
+
 pub data RunIndexes { driver: store.Index<Text>, under_way: store.Index<Text> }
 
 pub RunIndexes is store.Indexes<Text, Private<Run>> {
@@ -87,6 +93,9 @@ pub type State {
   pub invited_by: store.Table<Text, Text> = store.Table(),
 
   pub rounds: store.Table<Text, Round, store.InMemory, RoundIndexes> = store.Table(),
+
+  // The id of the round that each driver is down to learn, by her id.
+  pub lessons: store.Table<Text, Text, store.InMemory, LessonIndexes> = store.Table(),
 
   // A run holds its own legs, which aren't in `journeys`. Its row is private in the same way.
   pub runs: store.Table<Text, Private<Run>, store.InMemory, RunIndexes> = store.Table(),
@@ -118,6 +127,10 @@ pub spec fn State.has_rows_of(self, roads: RoadMap) -> Bool {
 pub fn State.rounds_by_name(self) -> List<SavedRound> {
   saved = @rounds.all().to_list().map(((id, round)) => SavedRound { id, round })
   saved.sorted_by(it => it.round.name.lower_ascii())
+}
+
+pub fn State.round_to_learn(self, driver_id: Str) -> Round? {
+  @rounds.get(try @lessons.get(driver_id))
 }
 
 // The names of the rounds that stop at this junction.
@@ -154,8 +167,19 @@ pub State is saved_state.Stored {
   // This runs after every change, whichever mutation made it. If a rule is broken, nothing is
   // saved. state.tests breaks each one on purpose.
   fn rules(before: State, after: State, edit tx: saved_state.Tx) {
-    State { names, junctions, lanes, editions, journeys, assignments, invited_by, rounds, runs } =
-      after
+    State {
+      names,
+      junctions,
+      lanes,
+      editions,
+      journeys,
+      assignments,
+      invited_by,
+      rounds,
+      lessons,
+      runs,
+    } = after
+
     is_owner = tx.role >= Role.owner.rank()
 
     only_own_name = names.all_changes(before.names, (member_id, _, _) => member_id == tx.user_id)
@@ -196,6 +220,13 @@ pub State is saved_state.Stored {
       name => rounds.count_by(it => it.name, place_names.key(name)) == 1,
     )
     tx.guard_rule("no round is given another's name", are_round_names_free)
+
+    are_same_lessons = lessons.all_changes(before.lessons, (_, _, _) => false)
+    kept_lessons = tx.keeps_rule(
+      "only an owner puts a driver down to learn a round",
+      are_same_lessons or is_owner,
+    )
+    proved require kept_lessons
 
     only_takes_own = assignments.all_changes(before.assignments, (driver_id, _, assignment) => {
       driver_id == tx.user_id and assignment is none
@@ -283,7 +314,7 @@ pub State is saved_state.Stored {
 
   // These are true of all the rows, and a new release tests them on the rows that it starts with.
   fn invariants(before: State, after: State, edit checks: saved_state.Checks) {
-    State { junctions, lanes, journeys, rounds, runs, .. } = after
+    State { junctions, lanes, journeys, rounds, lessons, runs, .. } = after
 
     ends_exist = lanes.all_new_values(
       before.lanes,
@@ -312,6 +343,13 @@ pub State is saved_state.Stored {
     })
 
     checks.guard_rule("a junction that's a stop isn't removed", no_stops_left)
+
+    rounds_exist = lessons.all_new_values(before.lessons, id => id, id => rounds.has(id))
+      and rounds.all_changes(before.rounds, (id, _, _) => {
+        rounds.has(id) or lessons.count_by(it => it.round, id) == 0
+      })
+
+    checks.guard_rule("nobody is down to learn a round that's gone", rounds_exist)
 
     are_scored_fairly = journeys.all_changes(before.journeys, (_, _, new_row) => {
       after.is_scored_fairly(opened(new_row else return true))

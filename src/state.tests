@@ -242,3 +242,16 @@ test "what a run has done is never changed, and its legs are driven in order" {
   expect not may_change_run("eve", it => { it.round.name = "Other" })
   expect not may_change_run("eve", it => { it.legs[1].has_given_up = true })
 }
+
+test "only an owner puts a driver down to learn a round" {
+  user = each("olive", "ann")
+  expect is_allowed(user, db => db.lessons.put("ann", "shuttle")) == (user == "olive")
+}
+
+test "nobody is down to learn a round that's gone" {
+  expect not is_allowed("olive", db => db.lessons.put("ann", "gone"))
+  expect not is_allowed("olive", db => {
+    db.lessons.put("ann", "shuttle")
+    db.rounds.remove("shuttle")
+  })
+}

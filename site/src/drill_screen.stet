@@ -17,6 +17,7 @@ view DrillScreen() at "/drill" in Shell {
 
 view UpNext(progress: Progress) {
   live missed = progress.junctions.filter(it => it.standing is :missed).map(it => it.name)
+  live learning = progress.rounds.first_where(it => it.id == progress.lesson.round_id)?.name
 
   <div class="card stack up-next">
     if progress.under_way is some(title) {
@@ -25,6 +26,12 @@ view UpNext(progress: Progress) {
     } else if progress.assigned is some(next) and next.has_route {
       <hgroup><p class="eyebrow">"Set for you by the owner"</p><h2>{next.title}</h2></hgroup>
       <StartButton label="Start the journey"/>
+    } else if progress.next_leg is some(leg) {
+      <hgroup>
+        <p class="eyebrow">"Up next, to learn {@learning else ""}"</p>
+        <h2>{leg.title(progress.roads)}</h2>
+      </hgroup>
+      <StartButton label="Start a journey"/>
     } else if progress.junctions.is_empty() {
       <h2>"There's nothing to drive yet"</h2>
       <p>

@@ -1,6 +1,10 @@
-// One driver's progress as an owner sees it, with a form to set her next journey.
+// One driver's progress as an owner sees it, with forms to set her next journey and a round to
+// learn.
 import calls
+import editing { Draft }
+import widgets/toasts
 import ../../src/assignments { Ends }
+import ../../src/lessons
 import ../../src/progress { Progress }
 import ../../src/team
 import ./junction_picker { JunctionPicker }
@@ -18,6 +22,7 @@ view DriverScreen(id: Text) at "/drivers/{id}" in Shell {
   </hgroup>
   <ProgressReport progress={@progress}>
     <NextJourney driver_id={id} progress={@progress}/>
+    if not @progress.rounds.is_empty() { <LessonForm driver_id={id} progress={@progress}/> }
   </ProgressReport>
 }
 
@@ -32,7 +37,13 @@ view NextJourney(driver_id: Text, progress: Progress) {
     } else {
       <hgroup>
         <h2>"Set the next journey"</h2>
-        <p>"If you don't, the drill picks one through the junctions that need work."</p>
+        if progress.next_leg is some(leg) {
+          <p>
+            "If you don't, the drill gives her {leg.title(progress.roads)}, from the round that she's learning."
+          </p>
+        } else {
+          <p>"If you don't, the drill picks one through the junctions that need work."</p>
+        }
       </hgroup>
       // allow(unchecked-edit): both fields begin blank, and it's only shown while none is set.
       <form on.submit={await Server.assignments.set(driver_id, form)}>
@@ -48,4 +59,32 @@ view CancelButton(driver_id: Text, ends: Ends) {
   live decision = calls.deciding_on(ends)
 
   <button on.click={await Server.assignments.cancel(driver_id, @decision.seen)}>"Cancel it"</button>
+}
+
+view LessonForm(driver_id: Text, progress: Progress) {
+  var draft = Draft.of(progress.lesson)
+
+  <form
+    class="card"
+    edits={edit @draft}
+    key={driver_id}
+    on.submit={
+      await Server.lessons.set(driver_id, form)
+      toasts.show("Saved.", kind: :success)
+    }
+  >
+    <label>
+      "Round to learn"
+      <select value={edit @draft.round_id}>
+        <option value="">"None"</option>
+        for round in progress.rounds key round.id {
+          <option value={round.id}>{round.name}</option>
+        }
+      </select>
+    </label>
+    <p class="muted">
+      "Once her misses are put right, the drill gives her the legs that she has left."
+    </p>
+    <button>"Save"</button>
+  </form>
 }

@@ -31,7 +31,12 @@ pub view LegsLeft(progress: Progress) {
   <data_table.Table table={@table} label="Rounds" id="readiness">
     view cell(round, field) {
       match field {
-        "name" => <RoundLink round={round}/>
+        "name" => <span>
+          <RoundLink round={round}/>
+          if round.id == progress.lesson.round_id {
+            " " <span class="badge primary">"Down to learn"</span>
+          }
+        </span>
         "learned" => <ReadyLabel round={round}/>
         else => if round.left.is_empty() {
           "None"

@@ -61,6 +61,7 @@ fn purpose(review: Review) -> Text {
     :refresher(id) => "Set as a refresher on {roads.junction_name(id)}."
     :set_by_owner => "Set by the owner."
     :leg_of_a_run => "Driven as part of a run."
+    :leg_to_learn(name) => "Set to teach a leg of {name}."
   }
 }
 
