@@ -25,12 +25,12 @@
 .sheet .zoomable-frame { background: none }
 .sheet .north { position: absolute; top: 0.5rem; left: 0.75rem; font-size: 0.75rem; font-weight: 600; color: var(--muted-foreground); pointer-events: none }
 
-/* --mark enlarges names and lines on a small sheet, and takes back most of a zoom. */
+/* --mark enlarges names and lines on a small sheet, and takes back most of a zoom. labels.stet allows for these sizes. */
 .sheet svg[data-map] { --enlarge: 1.1; --mark: calc(var(--enlarge) / var(--zoom, 1)); display: block; width: 100%; height: auto; user-select: none }
 @container (width < 44rem) { .sheet svg[data-map] { --enlarge: 1.45 } }
-@container (width < 28rem) { .sheet svg[data-map] { --enlarge: 1.9 } }
-/* On a small sheet the zoom buttons would hide a junction, so they get a strip of their own. */
-@container (width < 44rem) { .sheet .zoomable { padding-block-end: 2.75rem } }
+@container (width < 28rem) { .sheet svg[data-map] { --enlarge: 1.8 } }
+/* The zoom buttons would hide a junction or its name, so they get a strip of their own. */
+.sheet .zoomable { padding-block-end: 2.75rem }
 .mark { scale: var(--mark) }
 .sheet text { dominant-baseline: central; fill: var(--map-ink); font-weight: 600 }
 .lane path, .route path { fill: none; stroke-linecap: round; stroke-linejoin: round }
@@ -53,7 +53,7 @@
 .junction .halo { fill: var(--color); fill-opacity: 0 }
 .junction .dot { fill: var(--color); stroke: var(--map-paper); stroke-width: 3 }
 .junction .sign { fill: var(--map-paper); font-size: 14px; font-weight: 700; text-anchor: middle }
-.junction .name { font-size: 15px }
+.junction .name { font-size: 15px; text-anchor: middle }
 .junction.selected { --color: var(--hers) }
 .junction:is(.selected, .pickable:hover, :focus-visible) .halo { fill-opacity: 0.22 }
 .junction:focus-visible .halo { stroke: var(--color); stroke-width: 2 }

@@ -2,6 +2,7 @@
 import extra/zoomable { Zoomable }
 import ../../share/road_map { Junction, LaneDetails, Point }
 import ./geometry { Curve, Spot }
+import ./labels
 
 // The sheet that the other pieces go on, which can be panned and zoomed. It begins close in on the
 // `focus`, and moves only when that no longer fits.
@@ -78,33 +79,16 @@ pub view Badge(at: Spot, text: Str) {
   </Mark>
 }
 
-// A junction's dot and name. `sign` goes in the dot.
-pub view JunctionDot(junction: Junction, sign: Str = "", ...g) {
-  live place = junction.place
-
-  // A name near an edge is turned inward, so that it isn't cut off on a phone.
-  live reach = junction.details.name.char_count() * 15 / 2
-  live inward = if @place.x < @reach {
-    1
-  } else if @place.x > road_map.width - @reach {
-    -1
-  } else {
-    0
-  }
+// A junction's dot and name. `name_at` comes from labels.stet, and `sign` goes in the dot.
+pub view JunctionDot(junction: Junction, name_at: Spot? = none, sign: Str = "", ...g) {
+  live offset = name_at else labels.usual_place(junction)
 
   <g class="junction" ...>
-    <Mark at={Spot(@place)}>
+    <Mark at={Spot(junction.place)}>
       <circle class="halo" r="22"/>
       <circle class="dot" r={if sign.is_empty() { 9 } else { 14 }}/>
       if not sign.is_empty() { <text class="sign">{sign}</text> }
-      <text
-        class="name"
-        x={@inward * -20}
-        y={if @place.y < 55 { 28 } else { -25 }}
-        text-anchor={if @inward > 0 { "start" } else if @inward < 0 { "end" } else { "middle" }}
-      >
-        {junction.details.name}
-      </text>
+      <text class="name" x={@offset.x} y={@offset.y}>{junction.details.name}</text>
     </Mark>
   </g>
 }

@@ -10,6 +10,7 @@ import ../../src/journeys { Drive }
 import ../../src/runs
 import ./drawing { Badge, JunctionDot, Mark, RouteLine, Sheet }
 import ./geometry { Curve, Spot }
+import ./labels
 import ./round_map { stop_sign }
 
 // A turn that's on offer. Its letter is on its sign and on the map, and is its key.
@@ -173,6 +174,7 @@ view RoadAhead(
 ) {
   live roads = drive.roads
   live lines = geometry.curves(@roads)
+  live names = labels.among_letters(@roads, exits.map(exit => exit.curve.at(0.5)))
   live in_sight =
     (drive.driven + drive.choices).map(way => way.to) + [copy drive.start, copy drive.destination]
 
@@ -191,6 +193,7 @@ view RoadAhead(
     for id, junction in @roads.junctions key id {
       <JunctionDot
         junction={junction}
+        name_at={@names.get(id)}
         sign={if id == drive.destination { "★" } else { stop_sign(stops, id) }}
         class.destination={id == drive.destination}
         class.under-van={id == drive.position}

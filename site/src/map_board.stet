@@ -3,6 +3,7 @@ import ../../share/road_map { Junction, JunctionDetails, Point, RoadMap }
 import ../../src/junctions
 import ./drawing { JunctionDot, LaneLine, Sheet }
 import ./geometry { Spot }
+import ./labels
 
 // What the panel beside the map is about.
 pub type Selection =
@@ -38,6 +39,7 @@ pub view MapBoard(roads: RoadMap, may_edit: Bool, edit selection: Selection) {
   }
 
   live lines = geometry.curves(@shown)
+  live names = labels.among_lanes(@shown, @lines)
 
   // A click that misses a new lane's other end mustn't close its form.
   live can_choose_lane = @selection is not :new_lane(_, _, _)
@@ -110,6 +112,7 @@ pub view MapBoard(roads: RoadMap, may_edit: Bool, edit selection: Selection) {
     for id, junction in @shown.junctions key id {
       <JunctionDot
         junction={junction}
+        name_at={@names.get(id)}
         class="pickable"
         class.selected={@selection.includes(id)}
         role="button"

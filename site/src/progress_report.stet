@@ -2,6 +2,7 @@
 import ../../src/progress { Progress }
 import ./drawing { JunctionDot, LaneLine, Sheet }
 import ./geometry
+import ./labels
 import ./progress_tables { ProgressTables }
 import ./readiness { LegsLeft }
 import ./standings { Legend, sign_of, StandingBar }
@@ -61,6 +62,7 @@ view Misses(progress: Progress) {
 view KnowledgeMap(progress: Progress) {
   live roads = progress.roads
   live lines = geometry.curves(@roads)
+  live names = labels.among_lanes(@roads, @lines)
   live standings = Map.of(progress.junctions, junction => (junction.id, junction.standing))
 
   <Sheet label="Junctions, by how well they're known" id="knowledge">
@@ -70,9 +72,14 @@ view KnowledgeMap(progress: Progress) {
     }
     for id, junction in @roads.junctions key id {
       if @standings.get(id) is some(standing) {
-        <JunctionDot junction={junction} sign={sign_of(standing)} class="is-{standing.name}"/>
+        <JunctionDot
+          junction={junction}
+          name_at={@names.get(id)}
+          sign={sign_of(standing)}
+          class="is-{standing.name}"
+        />
       } else {
-        <JunctionDot junction={junction} class="faint"/>
+        <JunctionDot junction={junction} name_at={@names.get(id)} class="faint"/>
       }
     }
   </Sheet>

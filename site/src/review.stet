@@ -5,6 +5,7 @@ import ../../share/road_map { RoadMap, Way }
 import ../../src/journeys { Review, ReviewedTurn }
 import ./drawing { JunctionDot, LaneLine, RouteLine, Sheet }
 import ./geometry
+import ./labels
 import ./start_button { StartButton }
 
 pub view JourneyReview(review: Review) {
@@ -126,6 +127,7 @@ view RouteCard(title: Str, review: Review, turns: List<ReviewedTurn>, ...div) {
 view RouteDrawing(label: Str, review: Review, turns: List<ReviewedTurn>) {
   live roads = review.roads
   live lines = geometry.curves(@roads)
+  live names = labels.among_lanes(@roads, @lines)
   live ends: List<Text> = [review.errand.start, review.errand.destination]
   live on_route = turns.map(turn => turn.way.to) + @ends
 
@@ -149,6 +151,7 @@ view RouteDrawing(label: Str, review: Review, turns: List<ReviewedTurn>) {
       is_destination = id == review.errand.destination
       <JunctionDot
         junction={junction}
+        name_at={@names.get(id)}
         sign={if is_destination { "★" } else if is_missed { "✕" } else { "" }}
         class.destination={is_destination}
         class.missed={is_missed}

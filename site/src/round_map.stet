@@ -2,6 +2,7 @@
 import ../../share/road_map { RoadMap, Way }
 import ./drawing { Badge, JunctionDot, LaneLine, RouteLine, Sheet }
 import ./geometry
+import ./labels
 
 // A junction that's a stop more than once has the number of its first.
 pub fn stop_sign(stops: [Text], junction_id: Str) -> Text {
@@ -16,6 +17,7 @@ pub view RoundMap(
   on.pick: Text,
 ) {
   live lines = geometry.curves(roads)
+  live names = labels.among_lanes(roads, @lines)
 
   <Sheet label="The round's stops" id="round">
     for id, lane in roads.lanes key id {
@@ -29,6 +31,7 @@ pub view RoundMap(
     for id, junction in roads.junctions key id {
       <JunctionDot
         junction={junction}
+        name_at={@names.get(id)}
         sign={stop_sign(stops, id)}
         class.stop={stops.has(id)}
         class.pickable={may_pick}

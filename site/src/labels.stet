@@ -1,0 +1,168 @@
+// Where each junction's name goes, so that it covers no other label. Sizes here are those of the
+// marks in drawing.stet and map.css.
+import ../../share/road_map { Junction, RoadMap }
+import ./geometry { Curve, Spot }
+
+// Marks are enlarged on a small sheet, and shrink against the map as it's zoomed. A name keeps one
+// place, which has to do at all of these scales.
+const largest_scale = 1.8
+const scales: [F64] = [largest_scale, 1.45, 1.1, 0.7]
+
+// The room that a mark takes. It's pinned to the map `at` one spot, and scaled about that.
+data Room {
+  at: Spot,
+  offset: Spot = Spot { x: 0.0, y: 0.0 },
+  half_width: F64,
+  half_height: F64,
+  weight: F64 = 1.0,  // how much it matters if this is covered
+  shown_up_to: F64 = largest_scale,
+}
+
+fn Room.overlap(self, other: Room, scale: F64) -> F64 {
+  across = (@at.x - other.at.x) / scale + @offset.x - other.offset.x
+  down = (@at.y - other.at.y) / scale + @offset.y - other.offset.y
+  max(0.0, @half_width + other.half_width - across.abs())
+    * max(0.0, @half_height + other.half_height - down.abs())
+}
+
+// What it costs to touch a mark at all, as an area.
+const touching = 100.0
+
+fn Room.cost_among(self, others: [Room]) -> F64 {
+  var cost = 0.0
+  for other in others {
+    for scale in scales {
+      area = if scale <= other.shown_up_to { @overlap(other, scale) } else { 0.0 }
+      if area > 0.0 { cost += other.weight * (touching + area) }
+    }
+  }
+
+  cost
+}
+
+// A text's width can't be measured before it's drawn, so this goes by a typical bold font.
+fn width_of(text: Str, font_size: F64) -> F64 {
+  var ems = 0.0
+  for c in text.chars {
+    ems += match c {
+      'i' | 'j' | 'l' | 'f' | 'r' | 't' | 'I' | '\'' | ' ' | '.' => 0.33
+      'm' | 'w' | 'M' | 'W' => 0.9
+      'A'..='Z' => 0.73
+      else => 0.6
+    }
+  }
+
+  ems * font_size
+}
+
+const name_half_height = 9.5
+
+// The places that a name can take, best first. Those near an edge are pushed back onto the sheet.
+fn places_for(junction: Junction) -> List<Room> {
+  (at, half_width) = (Spot(junction.place), width_of(junction.details.name, 15.0) / 2.0)
+  leftmost = half_width - at.x / largest_scale
+  rightmost = (F64(road_map.width) - at.x) / largest_scale - half_width
+  var offsets = List<Spot>()
+  for shift in [0.0, 0.25, -0.25, 0.5, -0.5, 0.75, -0.75, 1.0, -1.0] {
+    for y in [-22.0, 22.0] {
+      offsets.push(Spot { x: min(max(shift * half_width, leftmost), rightmost), y })
+    }
+  }
+
+  for y in [0.0, -12.0, 12.0] {
+    for x in [half_width + 18.0, -half_width - 18.0] { offsets.push(Spot { x, y }) }
+  }
+
+  offsets
+    .filter(offset => {
+      y = at.y + offset.y * largest_scale
+      margin = name_half_height * largest_scale
+      leftmost <= offset.x <= rightmost and margin <= y <= F64(road_map.height) - margin
+    })
+    .map(offset => Room { at, offset, half_width, half_height: name_half_height })
+}
+
+// The middle of a name that has nothing in its way, from its junction.
+pub fn usual_place(junction: Junction) -> Spot {
+  places_for(junction).first()?.offset else Spot { x: 0.0, y: -22.0 }
+}
+
+// The middle of each name, by its junction's id, on a drawing that has every lane.
+pub fn among_lanes(roads: RoadMap, lines: Map<Text, Curve>) -> Map<Text, Spot> {
+  var marks = List<Room>()
+  for id, lane in roads.lanes {
+    curve = lines.get(id) else continue
+    marks.push(Room { at: curve.at(0.5), half_width: 14.0, half_height: 10.0 })
+    marks.append(lane_name(lane.details.name, curve))
+    if lane.details.traffic is :forward | :backward {
+      for part in [0.27, 0.73] {
+        marks.push(Room { at: curve.at(part), half_width: 4.0, half_height: 4.0, weight: 0.01 })
+      }
+    }
+  }
+
+  placed(roads, marks)
+}
+
+// It slopes with its lane, so it's taken as a row of squares. It only shows close in.
+fn lane_name(name: Str, curve: Curve) -> List<Room> {
+  (slope, step) = (curve.upright_slope().to_radians(), width_of(name, 13.0) / 5.0)
+  List.filled_by(5, i => {
+    along = F64(i - 2) * step
+    Room {
+      at: curve.at(0.5),
+      offset: Spot {
+        x: along * slope.cos() + 24.0 * slope.sin(),
+        y: along * slope.sin() - 24.0 * slope.cos(),
+      },
+      half_width: 7.0,
+      half_height: 7.0,
+      weight: 0.01,
+      shown_up_to: 1.2,
+    }
+  })
+}
+
+// The same while she drives, when the lanes have only the letters of her turns.
+pub fn among_letters(roads: RoadMap, letters: [Spot]) -> Map<Text, Spot> {
+  placed(roads, letters.map(at => Room { at, half_width: 18.0, half_height: 13.0 }))
+}
+
+// Each name in turn takes the place where it covers least. The later passes let one move over for a
+// name that had nowhere else to go.
+fn placed(roads: RoadMap, marks: [Room]) -> Map<Text, Spot> {
+  junctions = roads.junctions.values()
+  dots = junctions.map(it => Room { at: Spot(it.place), half_width: 12.0, half_height: 12.0 })
+  fixed = marks + dots
+  var names = List<Room?>.filled(junctions.size, none)
+  for _ in 0..3 {
+    for i, junction in junctions {
+      names[i] = none
+      places = places_for(junction)
+      first = places.first() else continue
+      near = fixed.filter(it => first.is_near(it))
+        + names.filter_map(it => it).filter(it => first.is_near(it))
+      var least = F64.infinity()
+      for place in places {
+        cost = place.cost_among(near)
+        if cost < least { (least, names[i]) = (cost, place) }
+        if cost == 0.0 { break }
+      }
+    }
+  }
+
+  var found = Map<Text, Spot>()
+  for i, id in roads.junctions.keys() {
+    if names[i] is some(name) { found[id] = name.offset }
+  }
+
+  found
+}
+
+// Whether this name could reach the other mark, from any of its places.
+fn Room.is_near(self, other: Room) -> Bool {
+  reach_across = 2.0 * @half_width + 18.0 + other.offset.x.abs() + other.half_width
+  reach_down = 22.0 + @half_height + other.offset.y.abs() + other.half_height
+  (@at.y - other.at.y).abs() < reach_down * largest_scale
+    and (@at.x - other.at.x).abs() < reach_across * largest_scale
+}
