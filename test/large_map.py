@@ -2,6 +2,7 @@
 """Drives the built server on a map of 300 junctions, far more than a small firm would enter.
 
 Each score is compared with one from Dijkstra's method, and her misses with a plain list of them.
+She then runs a round of 20 stops, twice, and the legs that she has left are compared too.
 The slowest call of each kind is printed.
 """
 import heapq
@@ -117,6 +118,40 @@ def drive_a_journey(client, ways, misses, rng):
     assert review["credit"] == 100 * quickest // taken
 
 
+def drive_a_run(client, ways, round_id, stops, slips, rng):
+    """She takes any turn this often. Returns the legs on which she lost time."""
+    run, taken, quickest, slow_legs = client.call("runs/start", round_id=round_id), 0, 0, []
+    for finished, (start, destination) in enumerate(zip(stops, stops[1:])):
+        times, here, minutes, turns = times_to(destination, ways), start, 0, 0
+        while here != destination:
+            leg = client.call("journeys/one", id=run)["running"]["leg"]
+            assert (leg["position"], leg["destination"]) == (here, destination)
+            best = min(leg["choices"], key=lambda way: way["minutes"] + times[way["to"]])
+            way = rng.choice(leg["choices"]) if rng.random() < slips else best
+            client.call("runs/turn", id=run, legs_seen=finished, turns_seen=turns, lane_id=way["lane"])
+            here, minutes, turns = way["to"], minutes + way["minutes"], turns + 1
+        taken, quickest = taken + minutes, quickest + times[start]
+        if minutes > times[start]:
+            slow_legs.append({"start": start, "destination": destination})
+
+    review = client.call("journeys/one", id=run)["run_ended"]
+    assert (review["minutes"], review["quickest"], review["credit"]) == (taken, quickest, 100 * quickest // taken)
+    assert sum(turn["lost"] for leg in review["legs"] for turn in leg["turns"]) == taken - quickest
+    assert client.call("rounds/one", id=round_id)["summary"]["minutes"] == quickest
+    return slow_legs
+
+
+def learn_a_round(client, ways, misses, rng):
+    """No stop is a destination of hers already, so a leg is only left if she loses time on it."""
+    avoided = set(client.call("map/cut_off")) | {destination for _, destination in misses}
+    stops = rng.sample([it for it in client.call("map/current")["junctions"] if it not in avoided], 20)
+    round_id = client.call("rounds/add", round={"name": "The long way", "stops": stops})
+    for slips in (0, 0.1):
+        slow_legs = drive_a_run(client, ways, round_id, stops, slips, rng)
+        assert bool(slow_legs) == bool(slips)
+        assert client.call("progress/mine")["rounds"][0]["left"] == slow_legs
+
+
 def main():
     with tempfile.TemporaryDirectory() as folder:
         settings = {"DATA": folder, "ADMIN_EMAIL": OWNER["email"], "ADMIN_PASSWORD": OWNER["password"]}
@@ -131,6 +166,8 @@ def main():
                 rows = client.call("progress/mine")["junctions"]
                 assert sorted((row["id"], place) for row in rows for place in row["missed_for"]) == sorted(misses)
             assert client.call("progress/mine")["journey_count"] == JOURNEYS
+            learn_a_round(client, ways, misses, rng)
+            assert client.call("progress/mine")["journey_count"] == JOURNEYS + 2 * 19
             for export, seconds in client.slowest.items():
                 print(f"{export}: {seconds * 1000:.0f} ms")
         finally:
