@@ -117,6 +117,9 @@ pub fn runs_of(db: State, user: User, driver_id: Str) -> List<SavedRun> {
 }
 
 pub fn SavedRun.counted_legs(self) -> List<SavedJourney> {
+  claim result.map(it => it.journey) == @run.counted_legs()
+  claim every i, it in result { it.id == @id and it.leg == i }
+
   legs = @run.counted_legs()
   List.filled_by(legs.size, i => SavedJourney {
     id: @id,

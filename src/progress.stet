@@ -72,6 +72,7 @@ const journeys_averaged = 10
 export query mine(user: User, db: State) -> Progress {
   claim succeeds and result.roads == db.road_map()
   claim succeeds and result.is_true_to(access.history_of(db, user, user.id), db.rounds_by_name())
+  claim succeeds and result.lesson.round_among(db.rounds_by_name()) == db.round_to_learn(user.id)
 
   progress_of(db, user, user.id)
 }
@@ -126,6 +127,7 @@ spec fn JunctionProgress.is_true_to(self, ended: [Journey], roads: RoadMap) -> B
 
 pub fn progress_of(db: State, user: User, driver_id: Str) -> Progress {
   claim result.is_true_to(access.history_of(db, user, driver_id), db.rounds_by_name())
+  claim result.lesson.round_id == db.lessons.row(driver_id)
 
   runs = access.runs_of(db, user, driver_id)
   saved = access.in_order(access.journeys_of(db, user, driver_id), runs)
@@ -154,7 +156,7 @@ fn report(
   take roads: RoadMap,
   editions: Editions,
 ) -> Progress {
-  claim result.is_true_to(saved, rounds)
+  claim result.is_true_to(saved, rounds) and result.lesson == lesson
 
   ended = saved.filter(it => it.journey.status() is not :under_way)
   journeys = ended.map(it => it.journey)
@@ -222,13 +224,28 @@ pub fn round_progress(
   legs = rounds.flat_map(it => it.round.legs())
   learned = readiness.learned_among(legs, ended, misses, edit today)
   blocked = Set.of(today.without_a_route(legs))
-  rounds.map(it => RoundProgress {
-    id: it.id,
-    name: it.round.name,
-    leg_count: it.round.stops.size - 1,
-    left: it.round.legs().filter(leg => not learned.has(leg)),
-    is_blocked: it.round.legs().any(leg => blocked.has(leg)),
-  })
+  var rows = List<RoundProgress>()
+  for i, saved in rounds {
+    invariant are_true_to_rounds(rows, rounds[..i], ended, today.roads)
+
+    prove every leg in saved.round.legs() { legs.has(leg) }
+    row = round_row(saved, learned, blocked)
+    prove row.is_true_to(saved, ended, today.roads)
+    rows.push(row)
+  }
+
+  rows
+}
+
+fn round_row(saved: SavedRound, learned: Set<Leg>, blocked: Set<Leg>) -> RoundProgress {
+  legs = saved.round.legs()
+  RoundProgress {
+    id: saved.id,
+    name: saved.round.name,
+    leg_count: legs.size,
+    left: legs.filter(leg => not learned.has(leg)),
+    is_blocked: legs.any(leg => blocked.has(leg)),
+  }
 }
 
 // The average over her last few journeys, rounded down. One that she gave up counts as 0, so that

@@ -67,7 +67,7 @@ fn still_holds(journey: Journey, misses: [Miss], edit today: Atlas) -> Bool {
   claim identical(today.roads, old today.roads)
   claim result
     == (journey.status() is :arrived
-      and journey.lost() == 0
+      and journey.turns.sum(turn => turn.lost) == 0
       and is_quickest_today(journey, today.roads)
       and every turn in journey.turns {
         not misses.has(Miss { junction: turn.way.from, destination: journey.errand.destination })
@@ -98,7 +98,7 @@ pub spec fn has_learned(journeys: [Journey], roads: RoadMap, leg: Leg) -> Bool {
   any i in 0..journeys.size {
     is_latest(journeys, leg, i)
       and journeys[i].status() is :arrived
-      and journeys[i].lost() == 0
+      and journeys[i].turns.sum(turn => turn.lost) == 0
       and is_quickest_today(journeys[i], roads)
       and every turn in journeys[i].turns {
         not Miss { junction: turn.way.from, destination: leg.destination }.is_due(journeys, roads)
@@ -166,4 +166,13 @@ pub proof fn ready_means_she_has_driven_each_leg_the_quickest_way(
         }
     }
   }
+
+  leg = round.legs()[stop]
+  prove has_learned(journeys, roads, leg)
+  latest = journeys.last_where(it => has_ended_on(it, leg)) else never
+  prove latest.status() is :arrived and is_quickest_today(latest, roads)
+  hers = Route { ways: latest.turns.map(turn => retimed(turn.way, roads)) }
+  prove hers.ways.map(way => way.lane) == latest.turns.map(turn => turn.way.lane)
+  prove roads.time_along(start, destination, hers) is some(time)
+    and if roads.time_along(start, destination, other) is some(other_time) { time <= other_time }
 }

@@ -29,6 +29,10 @@ export query list(_user: User, db: State) -> List<RoundSummary> {
 export query count(_user: User, db: State) -> Int { db.rounds.size() }
 
 fn summary(saved: SavedRound, edit today: Atlas) -> RoundSummary {
+  claim identical(today.roads, old today.roads)
+  claim (result.minutes is not none)
+    == every leg in saved.round.legs() { today.roads.has_route(leg.start, leg.destination) }
+
   legs = saved.round.legs()
   blocked = today.without_a_route(legs)
   times = legs.filter_map(leg => today.time_of(leg))

@@ -51,6 +51,14 @@ pub fn Run.status(self) -> Status { @legs.get(@finished())?.status() else :arriv
 
 // The legs that count as journeys. There are none until the run has ended.
 pub fn Run.counted_legs(self) -> [Journey] {
+  claim result.size <= @legs.size and result == @legs[..result.size]
+  claim result.is_empty() == (@status() is :under_way or @legs.is_empty())
+  claim every leg in result { leg.status() is not :under_way }
+
+  // They go on to the last stop, or to the one that she gave up on.
+  claim every i in 1..result.size { result[i - 1].status() is :arrived }
+  claim if result.last()?.status() == :arrived { result.size == @legs.size }
+
   match @status() {
     :under_way => @legs[..0]
     :given_up => @legs[..@finished() + 1]
@@ -139,6 +147,8 @@ pub fn Run.is_scored_on(self, roads: RoadMap) -> Bool {
 
 // Whether each leg is a journey from one stop to the next, which is scored fairly on this map.
 pub spec fn Run.agrees_with(self, roads: RoadMap) -> Bool {
+  opaque
+
   @legs.size == @round.stops.size - 1
     and every i, leg in @legs { @keeps_to_its_stops(i) and leg.agrees_with(roads) }
 }
@@ -154,4 +164,28 @@ fn Run.keeps_to_its_stops(self, index: Size) -> Bool {
     and (index == 0
       or @legs[index - 1].status() is :arrived
       or (leg.turns.is_empty() and not leg.has_given_up))
+}
+
+// The ticket's rule, for the figures that she's shown at the last stop. No leg's loss is made up
+// for on another, so only a run with no wrong turn earns full credit.
+pub proof fn a_run_is_scored_fairly(run: Run, roads: RoadMap) {
+  require run.agrees_with(roads) and run.status() is :arrived
+  claim run.minutes() == run.quickest() + run.lost()
+  claim if run.credit() returns credit {
+    (credit == scoring.full_credit) == (run.minutes() == run.quickest())
+  }
+
+  claim every leg in run.legs {
+    every turn in leg.turns { turn.lost >= 0 }
+  }
+
+  prove every leg in run.legs { leg.minutes() == leg.quickest + leg.lost() } by {
+    journey.arrival_is_scored_fairly(leg, roads, [])
+  }
+
+  prove every leg in run.legs {
+    every turn in leg.turns { turn.lost >= 0 }
+  } by {
+    journey.no_turn_gains_time(turn, roads, leg.errand.destination)
+  }
 }

@@ -36,8 +36,11 @@ export mutation start(user: User, edit db: State, edit tx: Tx, round_id: Text) -
   id = tx.new_id()
   db.runs.insert(id, Private(tx.user_id, begun))
 
-  // The store's rule that a run begins on the map as it is needs this step.
+  // The store's rule that a run begins on the map as it is needs these steps.
   prove db.editions.row(edition) is some(saved) and (old db).has_rows_of(saved)
+  prove db.run(id) is some(it)
+    and it.edition == edition
+    and (old db).rounds.row(it.round_id) == it.round
   id
 }
 
@@ -81,6 +84,11 @@ export mutation turn(
 
   driven.take_turn(db.edition(driven.edition), lane_id)
   db.runs.put(id, Private(user.id, driven))
+
+  // The store's rule that every run is scored fairly needs this step.
+  prove if (old db).run(id) is some(was) and (old db).agrees_with_run(was) {
+    db.run(id) is some(now) and db.agrees_with_run(now)
+  }
 }
 
 export mutation give_up(user: User, edit db: State, id: Text) {

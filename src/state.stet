@@ -125,6 +125,11 @@ pub spec fn State.has_rows_of(self, roads: RoadMap) -> Bool {
 }
 
 pub fn State.rounds_by_name(self) -> List<SavedRound> {
+  claim every it in result { @rounds.row(it.id) == it.round }
+  claim every id: Text {
+    @rounds.has(id) == any it in result { it.id == id }
+  }
+
   saved = @rounds.all().to_list().map(((id, round)) => SavedRound { id, round })
   saved.sorted_by(it => it.round.name.lower_ascii())
 }
