@@ -74,7 +74,7 @@ The brief and the tickets are silent on these. Each says what the program does t
 - A driver is down to learn one round at most, which may be Blocked. Removing the round cancels that.
 - A lane takes a whole number of minutes, from 1 to 120, and may be one way or closed. Two lanes may join the same junctions, if their names differ.
 - A lane is drawn bending round a junction that it only passes, where there's room.
-- A junction's name goes above it, or on another side if it would cover a label there.
+- A junction's name goes above it, or on another side if it would cover a label there. On a map of over 60 junctions, where there's no room to be found, it stays above.
 - She takes a turn by its sign, its key or its letter on the map. Pressing a lane's line does nothing.
 - Removing a junction removes its lanes, and what drivers knew of it. Past journeys still show it.
 - When an owner is disabled or made a driver, each unaccepted invitation that they were the last to send is withdrawn, and whoever did it is told how many. Enabling or promoting them brings none back.

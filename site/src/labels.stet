@@ -87,7 +87,8 @@ pub fn usual_place(junction: Junction) -> Spot {
   places_for(junction).first()?.offset else Spot { x: 0.0, y: -22.0 }
 }
 
-// The middle of each name, by its junction's id, on a drawing that has every lane.
+// The middle of each name, by its junction's id, on a drawing that has every lane. A name that's
+// left out has its usual place.
 pub fn among_lanes(roads: RoadMap, lines: Map<Text, Curve>) -> Map<Text, Spot> {
   var marks = List<Room>()
   for id, lane in roads.lanes {
@@ -128,9 +129,14 @@ pub fn among_letters(roads: RoadMap, letters: [Spot]) -> Map<Text, Spot> {
   placed(roads, letters.map(at => Room { at, half_width: 18.0, half_height: 13.0 }))
 }
 
+// With more junctions than this the sheet has no clear places left, and looking for them would make
+// dragging one slow.
+const most_junctions = 60
+
 // Each name in turn takes the place where it covers least. The later passes let one move over for a
 // name that had nowhere else to go.
 fn placed(roads: RoadMap, marks: [Room]) -> Map<Text, Spot> {
+  if roads.junctions.size > most_junctions { return Map() }
   junctions = roads.junctions.values()
   dots = junctions.map(it => Room { at: Spot(it.place), half_width: 12.0, half_height: 12.0 })
   fixed = marks + dots
