@@ -51,7 +51,7 @@ h1[tabindex] { outline: none }
 .verdict { --color: var(--amber); display: flex; gap: 1.25rem; align-items: center; padding: 1rem 1.25rem; border-radius: calc(var(--radius) * 1.5); background: color-mix(in oklab, var(--color) 11%, var(--background)) }
 .verdict.is-perfect { --color: var(--right) }
 .verdict.is-unfinished { --color: var(--muted-foreground) }
-.verdict .score { display: flex; font-size: 2.25rem; font-weight: 700; line-height: 1; color: var(--color) }
+.verdict .score { display: flex; margin: 0; font-size: 2.25rem; font-weight: 700; line-height: 1; color: var(--color) }
 .losses { display: grid; gap: 0.25rem; margin: 0.35rem 0 0; padding: 0; list-style: none }
 .losses:empty { display: none }
 .side-by-side { display: grid; grid-template-columns: repeat(auto-fit, minmax(min(20rem, 100%), 1fr)); gap: 1.5rem; align-items: start }

@@ -243,3 +243,28 @@ test "a driver sees a round on the map, and which legs block it" with test_tabs 
     expect column(tab, 3) == ["Blocked", "26 min"] and tab.is_visible(no_route)
   })
 }
+
+test "an owner is told why a round can't be saved, and why its stop can't be removed"
+    with test_tabs {
+  play(() => {
+    (olive, _, _) = olive_ann_and_morning()
+    change_lane(olive, "Farm Track", 4, :closed)
+    tab = olive.open_tab("/new-round")
+    type_stops(tab, farm_stops)
+    for (name, reason) in [
+      ("morning", "already a round with that name"),
+      ("Farm", "No open lanes lead from Depot to Hollow Farm"),
+    ] {
+      tab.type("Name", name)
+      tab.click("Save")
+      expect tab.screen().contains(reason)
+    }
+
+    tab.click("Cancel")
+    expect column(tab, 1) == ["Morning"]
+
+    tab.visit("/map")
+    for target in ["Junction Surgery", "Edit", "Remove…", "Remove"] { tab.click(target) }
+    expect tab.screen().contains("Surgery is a stop on Morning, so it can't be removed.")
+  })
+}

@@ -270,6 +270,7 @@ test "she starts a run, sees which stop is next, and at the end sees every leg" 
     expect tab.is_visible("Drive to Windmill Top") and tab.is_visible("Delivered. You're at")
     expect tab.is_visible("Morning · Leg 2 of 3 · From Surgery")
     expect tab.texts(css(".stops [aria-current] > div")) == ["Windmill Top"]
+    expect tab.texts(css(".junction .sign")) == ["4", "★"]
     expect not tab.screen().contains("lost") and not tab.screen().contains("%")
 
     tab.visit("/rounds/{morning}")

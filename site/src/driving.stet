@@ -93,6 +93,7 @@ pub view Driving(id: Text, drive: Drive, round: Round? = none, finished: Int = 0
       <RoadAhead
         drive={drive}
         stops={if round is some(it) { it.stops } else { [] }}
+        finished={finished}
         exits={@exits}
         considered={@considered}
         on.turn={turn(value)}
@@ -168,6 +169,7 @@ view Sign(drive: Drive, exit: Exit, on.choose) {
 view RoadAhead(
   drive: Drive,
   stops: List<Text>,
+  finished: Int,
   exits: List<Exit>,
   considered: Text,
   on.turn: Text,
@@ -194,7 +196,9 @@ view RoadAhead(
       <JunctionDot
         junction={junction}
         name_at={@names.get(id)}
-        sign={if id == drive.destination { "★" } else { stop_sign(stops, id) }}
+        sign={
+          if id == drive.destination { "★" } else { stop_sign(stops, id, behind: finished + 1) }
+        }
         class.destination={id == drive.destination}
         class.under-van={id == drive.position}
         class.faint={not @in_sight.has(id)}

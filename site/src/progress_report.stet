@@ -26,7 +26,10 @@ pub view ProgressReport(progress: Progress, children: view()) {
     </div>
   </dl>
   <div class="main-and-panel panel-first">
-    <KnowledgeMap progress={progress}/>
+    <div class="stack">
+      <KnowledgeMap progress={progress}/>
+      if not progress.rounds.is_empty() { <LegsLeft progress={progress}/> }
+    </div>
     <div class="stack">
       children()
       <Misses progress={progress}/>
@@ -36,7 +39,6 @@ pub view ProgressReport(progress: Progress, children: view()) {
       </div>
     </div>
   </div>
-  if not progress.rounds.is_empty() { <LegsLeft progress={progress}/> }
   <ProgressTables progress={progress}/>
 }
 

@@ -26,8 +26,7 @@ pub view LegsLeft(progress: Progress) {
   ]
   live table = data_table.table(progress.rounds, round => round.id, @columns)
 
-  <h2>"Rounds"</h2>
-  <p class="muted">{what_learned_means}</p>
+  <hgroup><h2>"Rounds"</h2><p>{what_learned_means}</p></hgroup>
   <data_table.Table table={@table} label="Rounds" id="readiness">
     view cell(round, field) {
       match field {

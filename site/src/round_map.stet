@@ -4,9 +4,13 @@ import ./drawing { Badge, JunctionDot, LaneLine, RouteLine, Sheet }
 import ./geometry
 import ./labels
 
-// A junction that's a stop more than once has the number of its first.
-pub fn stop_sign(stops: [Text], junction_id: Str) -> Text {
-  if stops.find_where(id => id == junction_id) is some(i) { "{i + 1}" } else { "" }
+// The number of the next stop at this junction, once `behind` of them have been made.
+pub fn stop_sign(stops: [Text], junction_id: Str, behind: Int = 0) -> Text {
+  for i, id in stops {
+    if i >= behind and id == junction_id { return "{i + 1}" }
+  }
+
+  ""
 }
 
 pub view RoundMap(
