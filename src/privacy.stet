@@ -134,6 +134,7 @@ pub fn round_page_hides_others(
   claim result
 
   before = outcome(() => rounds.one(user, db, round_id))
+  under_way = access.under_way(db, user)
   is_changed = if is_run {
     change_anothers_run(edit db, user, id, run_row)
   } else {
@@ -141,6 +142,10 @@ pub fn round_page_hides_others(
   }
 
   if not is_changed { return proof_only(true) }
+
+  // Without this step, the proof takes a much longer search.
+  still_under_way = access.under_way(db, user)
+  prove identical(under_way, still_under_way)
   after = outcome(() => rounds.one(user, db, round_id))
   proof_only(identical(before, after))
 }

@@ -93,11 +93,13 @@ pub fn check_has_routes(checked: Round, roads: RoadMap) {
   }
 }
 
+spec fn is_saved_with_routes(before: State, after: State, id: Str, saved: Round) -> Bool {
+  after.rounds.row(id) == saved
+    and every leg in saved.legs() { before.road_map().has_route(leg.start, leg.destination) }
+}
+
 fn save(edit db: State, id: Str, changed: Round) {
-  claim if succeeds {
-    db.rounds.row(id) == changed
-      and every leg in changed.legs() { (old db).road_map().has_route(leg.start, leg.destination) }
-  }
+  claim if succeeds { is_saved_with_routes(old db, db, id, changed) }
 
   holder_ids = db.rounds.all_with_key(it => it.name, place_names.key(changed.name)).keys()
   if holder_ids.any(holder_id => holder_id != id) {
@@ -111,6 +113,8 @@ fn save(edit db: State, id: Str, changed: Round) {
 
 // allow(mass-assignment): an owner sets all of a round.
 export mutation add(_: Staff, edit db: State, edit tx: Tx, round: Round) -> Text {
+  claim if succeeds { is_saved_with_routes(old db, db, result, round) }
+
   id = tx.new_id()
   save(edit db, id, round)
   id
@@ -118,6 +122,8 @@ export mutation add(_: Staff, edit db: State, edit tx: Tx, round: Round) -> Text
 
 // allow(mass-assignment): an owner sets all of a round.
 export mutation update(_: Staff, edit db: State, id: Text, change: Edit<Round>) -> Round {
+  claim if succeeds { is_saved_with_routes(old db, db, id, result) }
+
   changed = change.over(find(db, id))
   save(edit db, id, changed)
   changed
