@@ -2,11 +2,13 @@
 
 A web app that teaches a relief driver the local lanes. The owner of a delivery firm draws the junctions and the lanes between them. A driver is given a start and a destination, and chooses one turn at a time. On arrival she sees her route beside the quickest, and where she lost time. Her next journeys go back through the junctions that she missed, and the owner sees which ones each driver knows.
 
+The owner also enters the firm's rounds. A driver rehearses one as a run, from stop to stop, and the owner sees who is Ready for each. A driver who is put down to learn a round is given its legs until she is.
+
 ## Starting it
 
     ADMIN_EMAIL=you@example.com ADMIN_PASSWORD='a long password' stet run --watch
 
-Open http://127.0.0.1:8081 and sign in with those, which makes you the owner. Under Map, draw your own or load the sample district. Under People, invite your drivers. Until mail is set up (below), each invitation's link is printed in the terminal. The server also starts with no settings, but nobody can sign in until it has an owner.
+Open http://127.0.0.1:8081 and sign in with those, which makes you the owner. Under Map, draw your own or load the sample district. Under Rounds, add your rounds. Under People, invite your drivers. Until mail is set up (below), each invitation's link is printed in the terminal. The server also starts with no settings, but nobody can sign in until it has an owner.
 
 Disabling an owner, or making them a driver, withdraws the unaccepted invitations that they were the last to send. **An older invitation, whose sender wasn't saved, stays.** Withdraw it under People, or send it again to make it yours.
 
@@ -21,9 +23,14 @@ Of every saved journey, whatever the owner edits meanwhile:
 - On arrival her costs add up to the time that she lost. Her credit is the quickest time as a percentage of hers, rounded down, so it's full for a tie and only then.
 - A turn is never taken back, and a journey that has ended never changes.
 
+Of every saved run, whatever the owner edits meanwhile:
+- It begins on copies of the map and of the round as they are at that moment, and those never change.
+- It has a leg from each stop to the next, and each is scored as a journey is above, on that map. No leg has a turn until the one before it has arrived, and a run that has ended never changes.
+- At the last stop, her turns' costs add up to the time that she lost on the whole run. Her credit is the quickest total as a percentage of hers, rounded down. A run that's given up has none.
+
 Of every change that the server can make:
-- Only an owner changes the map or sets a driver's journey, and only its driver changes a journey.
-- No driver begins a second journey while one is under way.
+- Only an owner changes the map or the rounds, sets a driver's journey, or changes which round she's down to learn. Only its driver changes a journey or a run.
+- No driver begins a journey or a run while she has either under way.
 - A journey that an owner has set is never replaced by another.
 - The sender that's saved with an invitation is the owner who made that change.
 - No lane is left with an end that isn't on the map.
@@ -31,15 +38,19 @@ Of every change that the server can make:
 Of what the server answers:
 - While her journey is under way, she's offered just the open lanes by which she could still arrive, and there's always one. She may take any of them and no other, and the turn that's saved is the one that she chose.
 - A review has the journey's own turns and figures. Its quickest route is one, and follows hers up to her first wrong turn. Each wrong turn comes with every turn that would have been right.
+- A round is only saved if every leg has a route. She can start a run of one just when that's still so and she has nothing under way, and Start then returns her to it.
+- On a run, she's offered the turns of the leg that she's on, in the same way. There's no review until it ends, and then there's one of each leg that she finished or gave up, with the run's own totals.
+- Those legs are among her journeys, in order, once the run has ended and not before.
 - Her progress lists just the junctions where some journey on today's map would give her a choice. Their counts and minutes lost come from all of her journeys that have ended, and no others.
 - A junction is Missed just while she has a miss there that's neither put right nor set aside, and it comes with the destination of each. Any other is Known just if her last two journeys that count there lost no time there, by lanes that are still quickest on today's map.
-- An owner gets the same on that driver's page, and the same standings in her row of the overview.
-- A journey that the owner has set comes first, if it has a route. Any other makes her choose at the junction that it names, whichever quickest route she takes. While she has such a miss, it goes through that junction to that destination, and none of her other misses dates from an earlier journey. That holds on a map of any size.
+- Every round is listed with just the legs that she hasn't learned. She has learned one if her latest ended journey along it arrived and lost no time, its lanes are a quickest route today, and she has no miss for that destination at a junction on it. So if none is left, she has driven each leg by a route that no other beats today.
+- An owner gets the same on that driver's page, and the same standings and legs in her row of the overview.
+- A journey that the owner has set comes first, if it has a route. Next, while she has such a miss, comes a journey through that junction to that destination, and none of her other misses dates from an earlier journey. Next comes the first unlearned leg that has a route, in the round that she's down to learn, and her progress names that leg by the same rule. Any journey but a set one or a leg makes her choose at the junction that it names, whichever quickest route she takes. That holds on a map of any size.
 - Disabling an owner or making them a driver removes the saved name and sender of everyone who's down as waiting on their invitation, and of nobody else. Enabling or promoting them changes none of those.
-- A journey that's been set goes on waiting while she starts any other, and Cancel removes only the one that the owner was shown.
-- What a driver gets for a journey's page or for her progress, including a refusal, is the same whatever other drivers' journeys there are.
+- A journey that's been set goes on waiting while she starts any other or a run, and Cancel removes only the one that the owner was shown.
+- What a driver gets for the page of a journey, a run or a round, or for her progress, including a refusal, is the same whatever other drivers' journeys and runs there are.
 
-Also, a saved journey is only opened for its driver or an owner, apart from by the store's own rules and indexes.
+Also, a saved journey or run is only opened for its driver or an owner, apart from by the store's own rules and indexes.
 
 ### Where the proofs stop
 - They're about calls that return, so they don't rule out a panic or say how long a call takes. They assume that Stet's store and accounts work as documented, and that ids sort in the order that they were made.
@@ -47,26 +58,27 @@ Also, a saved journey is only opened for its driver or an owner, apart from by t
 - Rows that another release saved aren't proved. A new release checks their scores and their lanes' ends, and doesn't start if one is wrong.
 
 ## What's checked on every change
-The server refuses to give a junction another's name, to save a person's name that's set by anyone but them or an owner, or to let anyone accept an invitation whose saved sender is no longer an active owner. It also checks the proved rules about saved data again.
+The server refuses to give a junction or a round another's name, to save a round without 3 to 20 stops or with one twice running, to leave a round with a stop that isn't on the map or a driver down to learn a round that's gone, to save a person's name that's set by anyone but them or an owner, or to let anyone accept an invitation whose saved sender is no longer an active owner. It also checks the proved rules about saved data again.
 
 ## What's only tested
-- That she isn't told whether a turn was right until the journey ends. The same turn is made right in one run and wrong in another, and her replies from each route are compared, apart from giving up.
+- That she isn't told whether a turn was right until the journey or the run ends. The same turn is made right in one world and wrong in another, and her replies from each route are compared, apart from giving up.
 - That no other reply tells a driver about another's results, and who may use each route.
 - Which of two misses on one journey comes first, and that a journey is new and has three to six turns if any that would do can. The last two are compared with a model on generated towns of 30 junctions.
 - Which names count as the same, and that lanes side by side have different ones.
-- Her totals and her average, the list of her past journeys, and how the overview gathers its rows and counts.
+- A round's quickest time and route, which legs it names as blocking it, and that removing it leaves those who are learning other rounds alone.
+- Her totals and her average, the lists of her past journeys and runs, and how the overview gathers its rows and counts.
 - Inviting people, roles and passwords. That each invitation's sender is saved until it's accepted, that a withdrawn account and its link are gone, and the count of those withdrawn are compared with a model on generated runs.
-- Everything on the page.
+- Everything on the page. That the sample map's names cover no other name, lane's minutes or turn's letter is measured in Chromium, at a phone's width and wider. Names are placed by an estimate of their width, so a much wider font could still touch.
 - Stale screens, calls at the same moment, lost replies and restarts.
-- A map of 300 junctions on the built server, with its scores and misses compared to a separate program's (test/large_map.py).
+- A map of 300 junctions on the built server, with its scores, its misses and two runs of 20 stops compared to a separate program's (test/large_map.py).
 
 ## Finding your way around
 - NOTES.md has the rules, and the questions that the brief left open.
-- share/road_map.stet is the map. In src/, routing, scoring, journey, atlas, knowledge and planner are the drill's rules, as plain functions. state.stet has what's saved, access.stet says who may see it, and the other files export what the page calls.
-- To check what the proofs say, begin with `Journey.agrees_with`, which states the brief's scoring by the map's lanes alone, then `standing_from` and `suits`, which state the standings and the choice of a journey, and the claims on the exports. src/privacy.stet and the files that end in _lemmas are only for proofs.
+- share/road_map.stet is the map, and share/round.stet is a round. In src/, routing, scoring, journey, run, atlas, knowledge, readiness and planner are the drill's rules, as plain functions. state.stet has what's saved, access.stet says who may see it, and the other files export what the page calls.
+- To check what the proofs say, begin with `Journey.agrees_with`, which states the brief's scoring by the map's lanes alone, and `Run.agrees_with`, then `standing_from`, readiness.stet's `has_learned` and `comes_next`, which state the standings, a learned leg and the choice of a journey, and the claims on the exports. src/privacy.stet and the files that end in _lemmas are only for proofs.
 - site/src/ is the page, with a file for each screen.
 
-The page uses Stet's look, data_table, zoomable, dialog, toasts, tabs, combobox and shortcuts. It has no menus or tooltips, since every action has a visible button. A lane's direction and a person's role are plain selects, as they have four options at most.
+The page uses Stet's look, data_table, zoomable, sortable, dialog, toasts, tabs, combobox and shortcuts. It has no menus or tooltips, since every action has a visible button. A lane's direction and a person's role are plain selects, as they have four options at most, and so is the round to learn, as a firm has few. A round's stops don't use MultiSelect, since a junction may come again.
 
 ## Putting it online
 Stet's pages are experimental.
