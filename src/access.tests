@@ -203,16 +203,12 @@ fn set_up_users(name: Str) -> Customer {
   _ = user.set_out("Mill", "Farm", ["Farm Track"])
   _ = user.set_out("Depot", "Farm", ["High Street"])
 
-  // The map is shared, so it's put back as it was, or one driver would seem to affect another.
-  for traffic in [Traffic.backward, :closed] { change_lane(olive, "Steep Hill", 5, traffic) }
-  change_lane(olive, "Steep Hill", 4)
   farm = JunctionDetails { name: "Farm", landmark: "The farm sign" }
   renamed = JunctionDetails { ..farm, name: "Old Farm" }
   farm_id = junction_id(olive, "Farm")
   _ = olive.send(Server.junctions.update(farm_id, Edit.of(farm, renamed)))
   _ = olive.send(Server.junctions.update(farm_id, Edit.of(renamed, farm)))
   spare_id = add_round(olive, "Spare", ["Depot", "Farm", "Depot"])
-  change_round(olive, spare_id, ["Depot", "Bridge", "Farm"])
   put_down_to_learn(user, spare_id)
   remove_round(olive, spare_id)
   put_down_to_learn(user, round_id(olive, "Shuttle"))
@@ -221,6 +217,15 @@ fn set_up_users(name: Str) -> Customer {
   user.assign("Bridge", "Church")
   olive.send(Server.assignments.cancel(user.id, seen_assignment(olive, "Bridge", "Church")))
   user.assign("Bridge", "Farm")
+
+  // The map and the rounds are shared, so they're put back as they were, or one driver would seem
+  // to affect another.
+  for traffic in [Traffic.backward, :closed] { change_lane(olive, "Steep Hill", 5, traffic) }
+  change_lane(olive, "Steep Hill", 4)
+  for stop in ["Farm", "Mill"] {
+    change_round(olive, round_id(olive, "Shuttle"), ["Church", stop, "Church"])
+  }
+
   Customer {
     people: [user.client],
     staff: [copy olive],  // She may see every driver's data.
