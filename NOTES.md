@@ -1,10 +1,9 @@
 # Notes
 
 ## Open questions
-The brief and the tickets are silent on these. Each says what the program does today.
+The brief and the tickets are silent on this. It says what the program does today.
 
-- **Should a round's page draw its quickest route?** It does, but not for someone who has a journey or a run under way, since that would tell her how she's doing. She still sees its stops and times then.
-- **Does she stay down to learn a round once she's Ready for it?** Yes, until an owner cancels that. So if she loses a leg, Start gives it to her again.
+- **May a junction that's already a stop be fitted in again?** Yes, as it may be by hand, but never beside itself. The answer says that it's already a stop.
 
 ## Rules that always hold
 
@@ -14,6 +13,7 @@ The brief and the tickets are silent on these. Each says what the program does t
 - A driver may study the map and the rounds, drive her own journeys and runs, and see her own results.
 - A driver never sees another driver's journeys, runs or results, or which legs another has learned.
 - Only an owner changes the map or the rounds, sets a journey for a driver, puts her down to learn a round, or manages people.
+- Only an owner fits in a drop, or asks where one would go.
 - An owner sees every driver's journeys and runs, and which junctions and legs each knows, and may try the drill too.
 - Nobody takes a turn in someone else's journey or run, not even an owner.
 
@@ -38,6 +38,12 @@ The brief and the tickets are silent on these. Each says what the program does t
 - Each leg is driven and scored as a journey to its stop, in order. Passing a later stop early doesn't deliver there.
 - She's told nothing of how she did until the run ends. Then, and not before, each leg counts as one journey, in order.
 - A run's credit is the quickest total as a percentage of hers, rounded down. If she gives up it earns none, finished legs keep theirs, the leg that she's on is given up, and later legs don't count.
+
+### Fitting in a drop
+- It adds just that one stop, between two others, and no such place where it could have been saved by hand gives a quicker round on today's map. If places tie, it takes the earliest.
+- The minutes that an owner confirms are exactly what the round's quickest time goes up by.
+- Nothing is saved until she confirms, nor if the stops, the place or either figure has changed by then. Confirming twice adds it once.
+- If the round is Blocked, or no place will do, she's told why and nothing changes.
 
 ### What she knows
 - A miss is a junction together with the destination that she was heading for. She can have several at one junction.
@@ -68,10 +74,13 @@ The brief and the tickets are silent on these. Each says what the program does t
 - An owner can set one journey ahead for each driver, and has to cancel it to set another. It waits while it has no route, and is dropped if its start or destination is removed. Giving it up uses it up.
 - A journey that an owner has set goes on waiting while she drives a run.
 - A round needn't end where it began, and may have a junction's name. A Blocked round can't be saved, even to rename it, until its legs all have routes.
+- A round's page draws its quickest route, but not for someone who has a journey or a run under way, since that would tell her how she's doing. She still sees its stops and times then.
+- A round that has 20 stops has no room for a drop.
+- The answer for a drop follows edits to the round and the map while it's shown. The first Confirm after it has changed saves nothing, and says so. Renaming the round or a junction doesn't count as a change.
 - A leg that comes twice in a round counts twice in "2 of 3 legs", and is named once.
 - A run's legs are all dated by when the run began. Her page lists all of her past runs, under the names that their rounds had then.
 - An owner can't open a run until it has ended, just as with a journey.
-- A driver is down to learn one round at most, which may be Blocked. Removing the round cancels that.
+- A driver is down to learn one round at most, which may be Blocked. That lasts until an owner cancels it or removes the round, even once she's Ready, so a leg that she loses is given to her again.
 - A lane takes a whole number of minutes, from 1 to 120, and may be one way or closed. Two lanes may join the same junctions, if their names differ.
 - A lane is drawn bending round a junction that it only passes, where there's room.
 - A junction's name goes above it, or on another side if it would cover a label there. On a map of over 60 junctions, where there's no room to be found, it stays above.
