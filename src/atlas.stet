@@ -53,6 +53,20 @@ pub fn Atlas.time_of(edit self, leg: Leg) -> Int? {
   @times[leg.destination].get(leg.start)
 }
 
+// The quickest time through these stops in order, or none if a leg has no route.
+pub fn Atlas.time_through(edit self, stops: [Text]) -> Int? {
+  claim identical(@roads, old @roads)
+  claim (result is not none) == every i in 1..stops.size { @roads.has_route(stops[i - 1], stops[i]) }
+  claim every minutes: Int { (result == minutes) == takes_at_best(@roads, stops, minutes) }
+
+  var total = 0
+  for i in 1..stops.size {
+    total += try @time_of(Leg { start: stops[i - 1], destination: stops[i] })
+  }
+
+  total
+}
+
 pub fn Atlas.without_a_route(edit self, legs: [Leg]) -> List<Leg> {
   claim identical(@roads, old @roads)
   claim every leg: Leg {
@@ -178,6 +192,16 @@ pub fn Atlas.is_quickest(edit self, lane_id: Str, junction: Str, destination: St
 }
 
 // ## What the claims above mean
+
+// Whether the quickest times from each stop to the next add up to this.
+pub spec fn takes_at_best(roads: RoadMap, stops: [Text], minutes: Int) -> Bool {
+  if stops.size < 2 { return minutes == 0 }
+  last = stops.size - 1
+  any time: Int {
+    roads.is_quickest_time(stops[last - 1], stops[last], time)
+      and takes_at_best(roads, stops[..last], minutes - time)
+  }
+}
 
 pub spec fn is_quickest(roads: RoadMap, lane_id: Str, junction: Str, destination: Str) -> Bool {
   any way: Way {

@@ -32,15 +32,16 @@ fn summary(saved: SavedRound, edit today: Atlas) -> RoundSummary {
   claim identical(today.roads, old today.roads)
   claim (result.minutes is not none)
     == every leg in saved.round.legs() { today.roads.has_route(leg.start, leg.destination) }
+  claim if result.minutes is some(minutes) {
+    atlas.takes_at_best(today.roads, saved.round.stops, minutes)
+  }
 
-  legs = saved.round.legs()
-  blocked = today.without_a_route(legs)
-  times = legs.filter_map(leg => today.time_of(leg))
+  blocked = today.without_a_route(saved.round.legs())
   RoundSummary {
     id: saved.id,
     name: saved.round.name,
     stops: saved.round.stops.map(id => today.roads.junction_name(id)),
-    minutes: if blocked.is_empty() { times.sum() } else { none },
+    minutes: today.time_through(saved.round.stops),
     blocked: titles(blocked, today.roads),
   }
 }

@@ -1,0 +1,56 @@
+// Where a new drop goes in a round, so that it adds least to the round's quickest time.
+import ../share/road_map { RoadMap }
+import ../share/round { Stops }
+import ./atlas { Atlas, takes_at_best }
+
+pub data Fit {
+  stops: Stops,  // with the drop among them
+  place: Int,    // its index there
+  added: Int,
+  minutes: Int,  // the round's new quickest time
+}
+
+// Returns none if the round is Blocked, or no place will do.
+pub fn best_fit(stops: Stops, drop: Text, edit today: Atlas) -> Fit? {
+  claim identical(today.roads, old today.roads)
+  claim if result is some(fit) { fit.is_best(stops, drop, today.roads) }
+
+  before = try today.time_through(stops)
+  var best: Fit? = none
+  for place in 1..stops.size {
+    longer = Stops.of(stops[..place] + [drop] + stops[place..]) else continue
+    minutes = today.time_through(longer) else continue
+    if best is some(earlier) and earlier.minutes <= minutes { continue }
+    best = Fit { stops: longer, place, added: minutes - before, minutes }
+  }
+
+  best
+}
+
+// ## What the claims above mean
+
+// Whether it has the right figures, and is the earliest of the places that give the quickest round.
+pub spec fn Fit.is_best(self, stops: [Text], drop: Text, roads: RoadMap) -> Bool {
+  0 < @place < stops.size
+    and @stops == with_drop(stops, drop, @place)
+    and takes_at_best(roads, stops, @minutes - @added)
+    and takes_at_best(roads, @stops, @minutes)
+    and every other in 1..stops.size {
+      every minutes: Int {
+        if would_take(roads, with_drop(stops, drop, other), minutes) {
+          @minutes < minutes or (@minutes == minutes and @place <= other)
+        }
+      }
+    }
+}
+
+pub spec fn with_drop(stops: [Text], drop: Text, place: Int) -> [Text] {
+  stops[..place] + [drop] + stops[place..]
+}
+
+// Whether a round may have these stops, and would take this long at best.
+pub spec fn would_take(roads: RoadMap, stops: [Text], minutes: Int) -> Bool {
+  stops.size <= round.most_stops
+    and (every i in 1..stops.size { stops[i - 1] != stops[i] })
+    and takes_at_best(roads, stops, minutes)
+}
