@@ -7,6 +7,7 @@ import ../share/road_map { JunctionDetails, LaneDetails, Minutes, Traffic }
 import ./account { owner }
 import ./assignments
 import ./drill { Driver, new_driver, seen_assignment }
+import ./drops { Answer, fit_in }
 import ./main { play }
 import ./people { driver, id_of, invited }
 import ./village {
@@ -174,6 +175,7 @@ fn pry(outsider: TestClient) {
   (depot, farm) = (junction_id(outsider, "Depot"), junction_id(outsider, "Farm"))
   _ = outsider.post_call(Server.lanes.add(depot, farm, LaneDetails { name: "New", minutes: 1 }))
   shuttle = round_id(outsider, "Shuttle")
+  _ = outsider.post_call(Server.drops.confirm(shuttle, farm, Seen.of(Answer.refused("A guess"))))
   if outsider.send(Server.rounds.one(shuttle)).under_way is none {
     outsider.send(Server.runs.give_up(outsider.send(Server.runs.start(shuttle))))
   }
@@ -222,6 +224,7 @@ fn set_up_users(name: Str) -> Customer {
   // to affect another.
   for traffic in [Traffic.backward, :closed] { change_lane(olive, "Steep Hill", 5, traffic) }
   change_lane(olive, "Steep Hill", 4)
+  fit_in(olive, round_id(olive, "Shuttle"), "Bridge")
   for stop in ["Farm", "Mill"] {
     change_round(olive, round_id(olive, "Shuttle"), ["Church", stop, "Church"])
   }
@@ -232,7 +235,7 @@ fn set_up_users(name: Str) -> Customer {
     staff_only: [
       "/_calls/assignments/*", "/_calls/junctions/*", "/_calls/lanes/*", "/_calls/people/*",
       "/_calls/sample/*", "/_calls/team/*", "/_calls/rounds/add", "/_calls/rounds/update",
-      "/_calls/rounds/remove", "/_calls/lessons/*",
+      "/_calls/rounds/remove", "/_calls/lessons/*", "/_calls/drops/*",
     ],
     refused: [(signed_out, "/_calls/account/me")],
     leavers: [(leaver, olive.new_call(Server.people.set_disabled(leaver_id, true)))],

@@ -94,12 +94,12 @@ pub fn check_has_routes(checked: Round, roads: RoadMap) {
   }
 }
 
-spec fn is_saved_with_routes(before: State, after: State, id: Str, saved: Round) -> Bool {
+pub spec fn is_saved_with_routes(before: State, after: State, id: Str, saved: Round) -> Bool {
   after.rounds.row(id) == saved
     and every leg in saved.legs() { before.road_map().has_route(leg.start, leg.destination) }
 }
 
-fn save(edit db: State, id: Str, changed: Round) {
+pub fn save(edit db: State, id: Str, changed: Round) {
   claim if succeeds { is_saved_with_routes(old db, db, id, changed) }
 
   holder_ids = db.rounds.all_with_key(it => it.name, place_names.key(changed.name)).keys()

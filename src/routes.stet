@@ -5,6 +5,7 @@ import ./account
 import ./account_mail
 import ./assignments
 import ./drill
+import ./drops
 import ./journeys
 import ./junctions
 import ./lanes
@@ -31,6 +32,7 @@ pub fn add(edit router: backend.Router) {
   account.add_routes(edit router)
   assignments.add_routes(edit router)
   drill.add_routes(edit router)
+  drops.add_routes(edit router)
   journeys.add_routes(edit router)
   junctions.add_routes(edit router)
   lanes.add_routes(edit router)

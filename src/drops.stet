@@ -1,0 +1,59 @@
+// An owner asks where a new drop would go in a round, and then confirms it.
+import calls { Seen }
+import server/backend { Staff }
+import ../share/round { Leg, Round, titles }
+import ./atlas { Atlas }
+import ./fitting { best_fit, Fit }
+import ./rounds
+import ./state { State }
+
+// A Fit has no names in it, so renaming the round or a junction doesn't stop a confirmation.
+pub type Answer = fits(Fit) | refused(reason: Text)
+
+export query ask(_: Staff, db: State, id: Text, drop: Text) -> Answer {
+  answer_for(db, rounds.find(db, id), drop)
+}
+
+// allow(mass-assignment): it's only compared.
+export mutation confirm(_: Staff, edit db: State, id: Text, drop: Text, seen: Seen<Answer>) {
+  saved = rounds.find(db, id)
+  answer = answer_for(db, saved, drop)
+  seen.check_unchanged(answer)
+  match answer {
+    :fits(fit) => rounds.save(edit db, id, Round { ..saved, stops: fit.stops })
+    :refused(reason) => fail calls.invalid(reason)
+  }
+}
+
+fn answer_for(db: State, saved: Round, drop: Text) -> Answer {
+  if not db.junctions.has(drop) {
+    return :refused("That junction has been removed from the map.")
+  }
+
+  var today = Atlas(db.road_map())
+  match best_fit(saved.stops, drop, edit today) {
+    some(fit) => :fits(fit)
+    none => :refused(why_not(saved, drop, edit today))
+  }
+}
+
+fn why_not(saved: Round, drop: Text, edit today: Atlas) -> Text {
+  blocked = today.without_a_route(saved.legs())
+  if not blocked.is_empty() {
+    legs = titles(blocked, today.roads).join(", or from ")
+    return "{saved.name} is Blocked, since no open lanes lead from {legs}."
+  }
+
+  if saved.stops.size == round.most_stops {
+    return "{saved.name} already has {round.most_stops} stops, which is the most that a round can have."
+  }
+
+  name = today.roads.junction_name(drop)
+  places = saved.legs().filter(leg => leg.start != drop and leg.destination != drop)
+  if places.is_empty() { return "Wherever it went, {name} would come twice running." }
+  if places.all(leg => today.time_of(Leg { start: leg.start, destination: drop }) is none) {
+    return "No open lanes lead to {name} from any stop that it could follow."
+  }
+
+  "Open lanes lead to {name}, but not on from there to the next stop."
+}

@@ -1,0 +1,254 @@
+// These scenes are on the sample district, with the round Morning, which takes 26 minutes.
+import calls { Edit }
+import tasks
+import server/scenarios { kill, TestClient }
+import ../share/road_map { JunctionDetails }
+import ./junctions
+import ./lessons { put_down_to_learn }
+import ./main { play }
+import ./map
+import ./readiness { readiness_of }
+import ./rounds { add_round, change_round, olive_ann_and_morning, remove_hollow_farm, remove_round }
+import ./runs { clean_run }
+import ./village { change_lane, junction_id }
+import ./journeys
+import ./drill
+
+with scenarios
+
+fn ask_about(owner: TestClient, id: Str, name: Str) -> Answer {
+  owner.send(Server.drops.ask(id, junction_id(owner, name)))
+}
+
+fn confirm_seen(owner: TestClient, id: Str, name: Str, seen: Answer) {
+  owner.send(Server.drops.confirm(id, junction_id(owner, name), Seen.of(seen)))
+}
+
+pub fn fit_in(owner: TestClient, id: Str, name: Str) {
+  confirm_seen(owner, id, name, ask_about(owner, id, name))
+}
+
+fn told(owner: TestClient, id: Str, name: Str) -> Text {
+  roads = owner.send(Server.map.current())
+  match ask_about(owner, id, name) {
+    :fits(fit) => {
+      names = fit.stops.map(stop => roads.junction_name(stop))
+      "{names[fit.place - 1]} and {names[fit.place + 1]}, adding {fit.added}, making {fit.minutes}"
+    }
+    :refused(reason) => reason
+  }
+}
+
+fn as_saved(asker: TestClient, id: Str) -> Text {
+  summary = asker.send(Server.rounds.one(id)).summary
+  "{summary.stops.join(", ")}: {summary.minutes.map(it => "{it}") else "Blocked"}"
+}
+
+const as_it_was = "Depot, Surgery, Windmill Top, Depot: 26"
+const with_the_farm = "Depot, Surgery, Hollow Farm, Windmill Top, Depot: 34"
+
+test "asking saves nothing, and confirming twice adds the drop once" {
+  play(() => {
+    (olive, _, morning) = olive_ann_and_morning()
+    expect told(olive, morning, "Hollow Farm") == "Surgery and Windmill Top, adding 8, making 34"
+    expect as_saved(olive, morning) == as_it_was
+
+    seen = ask_about(olive, morning, "Hollow Farm")
+    farm = junction_id(olive, "Hollow Farm")
+    same_call = olive.with_header("idempotency-key", "k1")
+    request = same_call.new_call(Server.drops.confirm(morning, farm, Seen.of(seen)))
+    expect request.send().status() < 300
+    kill()
+    scenarios.start([])
+    expect request.send().status() < 300
+    expect confirm_seen(olive, morning, "Hollow Farm", seen) fails e
+      and e.code == "changed_elsewhere"
+    expect as_saved(olive, morning) == with_the_farm
+  })
+}
+
+test "a drop may add nothing, takes the earlier of a tie, and never goes after the last stop" {
+  play(() => {
+    (olive, _, morning) = olive_ann_and_morning()
+    canal = add_round(olive, "Canal", ["Station", "Canal Bridge", "Lock Cottages"])
+    (id, name, answer, saved) = each(
+      (
+        morning,
+        "Market Cross",
+        "Windmill Top and Depot, adding 0, making 26",
+        "Depot, Surgery, Windmill Top, Market Cross, Depot: 26",
+      ),
+      (
+        morning,
+        "Quarry Gate",
+        "Surgery and Windmill Top, adding 6, making 32",
+        "Depot, Surgery, Quarry Gate, Windmill Top, Depot: 32",
+      ),
+      (
+        canal,
+        "Surgery",
+        "Canal Bridge and Lock Cottages, adding 8, making 13",
+        "Station, Canal Bridge, Surgery, Lock Cottages: 13",
+      ),
+    )
+    expect told(olive, id, name) == answer
+    fit_in(olive, id, name)
+    expect as_saved(olive, id) == saved
+  })
+}
+
+fn expect_refusal(owner: TestClient, id: Str, name: Str, reason: Str) {
+  before = owner.send(Server.rounds.list())
+  expect told(owner, id, name) == reason
+  expect fit_in(owner, id, name) fails e and e.message == reason
+  expect owner.send(Server.rounds.list()) == before
+}
+
+const no_way_there = "No open lanes lead to Hollow Farm from any stop that it could follow."
+const no_way_on = "Open lanes lead to Hollow Farm, but not on from there to the next stop."
+const morning_is_blocked = "Morning is Blocked, since no open lanes lead from Surgery to Hollow Farm, or from Hollow Farm to Windmill Top."
+
+test "a drop is refused if no lanes lead there and on, or the round is Blocked" {
+  play(() => {
+    (olive, _, morning) = olive_ann_and_morning()
+    change_lane(olive, "Farm Track", 4, :closed)
+    expect_refusal(olive, morning, "Hollow Farm", no_way_there)
+    change_lane(olive, "Farm Track", 4, :forward)
+    expect_refusal(olive, morning, "Hollow Farm", no_way_on)
+
+    change_lane(olive, "Farm Track", 4)
+    fit_in(olive, morning, "Hollow Farm")
+    change_lane(olive, "Farm Track", 4, :closed)
+    expect_refusal(olive, morning, "Quarry Gate", morning_is_blocked)
+  })
+}
+
+test "a drop is refused if the round is full, or it could only go beside itself" {
+  play(() => {
+    (olive, _, _) = olive_ann_and_morning()
+    stops: List<Str> = List.filled_by(19, i => if i % 2 == 0 { "Depot" } else { "Station" })
+    id = add_round(olive, "Shuttle", stops)
+    expect_refusal(olive, id, "Station", "Wherever it went, Station would come twice running.")
+    fit_in(olive, id, "Surgery")
+    is_full = "Shuttle already has 20 stops, which is the most that a round can have."
+    expect_refusal(olive, id, "Quarry Gate", is_full)
+  })
+}
+
+test "nothing is saved if the stops, the place or either figure has changed" {
+  play(() => {
+    (olive, _, morning) = olive_ann_and_morning()
+    seen = ask_about(olive, morning, "Hollow Farm")
+    now = match each("both figures", "the total", "the stops", "no place") {
+      "both figures" => {
+        change_lane(olive, "Farm Track", 5)
+        "Surgery and Windmill Top, adding 10, making 36"
+      }
+      "the total" => {
+        change_lane(olive, "Sidings Road", 2)
+        "Surgery and Windmill Top, adding 8, making 33"
+      }
+      "the stops" => {
+        change_round(olive, morning, ["Depot", "Surgery", "Windmill Top", "St Mary's", "Depot"])
+        "Surgery and Windmill Top, adding 8, making 34"
+      }
+      else => {
+        change_lane(olive, "Farm Track", 4, :closed)
+        no_way_there
+      }
+    }
+
+    before = as_saved(olive, morning)
+    expect confirm_seen(olive, morning, "Hollow Farm", seen) fails e
+      and e.code == "changed_elsewhere"
+    expect as_saved(olive, morning) == before and told(olive, morning, "Hollow Farm") == now
+  })
+}
+
+test "an edit that changes none of those doesn't stop it, and isn't undone by it" {
+  play(() => {
+    (olive, _, morning) = olive_ann_and_morning()
+    seen = ask_about(olive, morning, "Hollow Farm")
+    change_lane(olive, "Breakneck Hill", 8)
+    was = olive.send(Server.rounds.one(morning)).round
+    _ = olive.send(Server.rounds.update(morning, Edit.of(was, Round { ..was, name: "Early" })))
+    farm = junction_id(olive, "Hollow Farm")
+    details = copy olive.send(Server.map.current()).junctions[farm].details
+    renamed = JunctionDetails { ..details, name: "Dairy" }
+    _ = olive.send(Server.junctions.update(farm, Edit.of(details, renamed)))
+
+    confirm_seen(olive, morning, "Dairy", seen)
+    expect as_saved(olive, morning) == "Depot, Surgery, Dairy, Windmill Top, Depot: 34"
+    expect olive.send(Server.rounds.one(morning)).round.name == "Early"
+  })
+}
+
+test "nothing is saved once the junction or the round has been removed" {
+  play(() => {
+    (olive, _, morning) = olive_ann_and_morning()
+    (farm, seen) = (junction_id(olive, "Hollow Farm"), ask_about(olive, morning, "Hollow Farm"))
+    remove_hollow_farm(olive)
+    expect olive.send(Server.drops.confirm(morning, farm, Seen.of(seen))) fails e
+      and e.code == "changed_elsewhere"
+    expect olive.send(Server.drops.ask(morning, farm))
+      == :refused("That junction has been removed from the map.")
+
+    quarry = ask_about(olive, morning, "Quarry Gate")
+    remove_round(olive, morning)
+    expect confirm_seen(olive, morning, "Quarry Gate", quarry) fails e and e.kind is :not_found
+    expect olive.send(Server.rounds.list()).is_empty()
+  })
+}
+
+test "of several confirmations at the same moment, just one is saved" {
+  play(() => {
+    simulate(only: [], () => {
+      (olive, _, morning) = olive_ann_and_morning()
+      names: List<Str> = ["Hollow Farm", "Quarry Gate", "Hollow Farm"]
+      requests = names.map(name => {
+        seen = Seen.of(ask_about(olive, morning, name))
+        Server.drops.confirm(morning, junction_id(olive, name), seen)
+      })
+
+      statuses = tasks.map_index(3, i => olive.post_call(requests[i]).status())
+      expect statuses.count(it => it < 300) == 1 and statuses.count(it => it == 400) == 2
+      expect as_saved(olive, morning)
+        == if statuses[1] < 300 {
+          "Depot, Surgery, Quarry Gate, Windmill Top, Depot: 32"
+        } else {
+          with_the_farm
+        }
+    })
+  })
+}
+
+test "a run under way keeps its stops, and the drop's two legs are left to learn" {
+  play(() => {
+    (olive, ann, morning) = olive_ann_and_morning()
+    put_down_to_learn(ann, morning)
+    _ = ann.run("Morning", clean_run)
+    expect readiness_of(ann) == "Ready"
+    id = ann.run("Morning", clean_run[..1])
+    fit_in(olive, morning, "Hollow Farm")
+
+    expect ann.running(id).round.stops.size == 4
+    ann.run_along(id, clean_run[1..])
+    :run_ended(review) = ann.client.send(Server.journeys.one(id)) else panic("it's under way")
+    expect review.minutes == 26 and review.credit == 100
+    expect readiness_of(ann) == "2 of 4: Surgery to Hollow Farm, Hollow Farm to Windmill Top"
+
+    next = ann.drive(ann.client.send(Server.drill.start()))
+    expect next.start == junction_id(olive, "Surgery")
+    expect next.destination == junction_id(olive, "Hollow Farm")
+  })
+}
+
+test "a driver can't ask where a drop would go, or save one" {
+  play(() => {
+    (olive, ann, morning) = olive_ann_and_morning()
+    seen = ask_about(olive, morning, "Hollow Farm")
+    expect ask_about(ann.client, morning, "Hollow Farm") fails e and e.kind is :forbidden
+    expect confirm_seen(ann.client, morning, "Hollow Farm", seen) fails e and e.kind is :forbidden
+    expect as_saved(olive, morning) == as_it_was
+  })
+}
