@@ -1,7 +1,8 @@
 // These scenes are on the sample district, with the round Morning, which takes 26 minutes.
 import calls { Edit }
 import tasks
-import server/scenarios { kill, TestClient }
+import test_tabs { BrowserTab, css }
+import server/scenarios { becomes_true, kill, TestClient, wait }
 import ../share/road_map { JunctionDetails }
 import ./junctions
 import ./lessons { put_down_to_learn }
@@ -250,5 +251,134 @@ test "a driver can't ask where a drop would go, or save one" {
     expect ask_about(ann.client, morning, "Hollow Farm") fails e and e.kind is :forbidden
     expect confirm_seen(ann.client, morning, "Hollow Farm", seen) fails e and e.kind is :forbidden
     expect as_saved(olive, morning) == as_it_was
+  })
+}
+
+// ## Through the page
+
+fn choose(tab: BrowserTab, name: Str) {
+  tab.type("Drop", name)
+  tab.press_in("Drop", "enter")
+}
+
+fn choosing(owner: TestClient, id: Str, name: Str) -> BrowserTab {
+  tab = owner.open_tab("/rounds/{id}")
+  tab.click("Fit in a drop")
+  choose(tab, name)
+  tab
+}
+
+fn answer_on(tab: BrowserTab) -> Text { tab.texts(css(".answer :is(p, dd)")).join(" | ") }
+
+fn round_on(tab: BrowserTab) -> Text {
+  "{tab.texts(css(".stops li > div")).join(", ")}: {tab.texts(css(".round-panel h2")).join("")}"
+}
+
+const farm_place = "Hollow Farm would be stop 3, between Surgery and Windmill Top."
+
+const has_changed =
+  "The round or the map has changed, so nothing was saved. This is the new answer."
+
+test "an owner cancels a drop, and then confirms it with a request that's sent twice"
+    with test_tabs {
+  play(() => {
+    (olive, _, morning) = olive_ann_and_morning()
+    tab = choosing(olive, morning, "Hollow Farm")
+    expect answer_on(tab) == "{farm_place} | 8 min | 34 min"
+    tab.click("Cancel")
+    expect round_on(tab) == "{as_it_was} min"
+
+    tab.click("Fit in a drop")
+    expect not tab.is_visible("Confirm") and tab.value("Drop") == ""
+    choose(tab, "Market Cross")
+    expect answer_on(tab)
+      == "Market Cross would be stop 4, between Windmill Top and Depot. | 0 min | 26 min"
+    tab.click(css(".junction .name", text: "Hollow Farm"))
+    expect answer_on(tab) == "{farm_place} | 8 min | 34 min" and tab.value("Drop") == "Hollow Farm"
+    tab.set_network(:lost_reply(1))
+    tab.click("Confirm")
+    wait(1m)
+    expect round_on(tab) == "{with_the_farm} min"
+  })
+}
+
+test "once the answer has changed, Confirm saves nothing, whether or not the page had heard"
+    with test_tabs {
+  play(() => {
+    (olive, _, morning) = olive_ann_and_morning()
+    tab = choosing(olive, morning, "Hollow Farm")
+    if each(true, false) {
+      change_lane(olive, "Farm Track", 5)
+      wait(15s)
+      tab.click("Confirm")
+    } else {
+      tab.set_network(:late_request(5s))
+      tab.click("Confirm")
+      change_lane(olive, "Farm Track", 5)
+      tab.set_network(:ok)
+      wait(15s)
+    }
+
+    expect tab.is_visible(has_changed) and answer_on(tab) == "{farm_place} | 10 min | 36 min"
+    expect as_saved(olive, morning) == as_it_was
+
+    change_lane(olive, "Breakneck Hill", 8)
+    wait(15s)
+    tab.click("Confirm")
+    expect round_on(tab) == "Depot, Surgery, Hollow Farm, Windmill Top, Depot: 36 min"
+  })
+}
+
+test "pressing Confirm again, when no reply ever came, doesn't add a second visit" with test_tabs {
+  play(() => {
+    (olive, _, morning) = olive_ann_and_morning()
+    tab = choosing(olive, morning, "Hollow Farm")
+    tab.set_network(:lost_reply(1000))
+    tab.click("Confirm")
+    wait(3m)
+    tab.set_network(:ok)
+    tab.click("Confirm")
+    expect as_saved(olive, morning) == with_the_farm
+  })
+}
+
+test "a drop that's confirmed in two windows is added once" with test_tabs {
+  play(() => {
+    (olive, _, morning) = olive_ann_and_morning()
+    tabs = [choosing(olive, morning, "Hollow Farm"), choosing(olive, morning, "Hollow Farm")]
+    tabs[0].click("Confirm")
+    wait(each(0s, 15s))
+    tabs[1].click("Confirm")
+    expect as_saved(olive, morning) == with_the_farm and tabs[1].is_visible(has_changed)
+    expect answer_on(tabs[1]).contains("It's already a stop on this round")
+  })
+}
+
+test "an owner is told why a drop won't fit, and an answer that comes back is still checked"
+    with test_tabs {
+  play(() => {
+    (olive, _, morning) = olive_ann_and_morning()
+    tab = choosing(olive, morning, "Hollow Farm")
+    change_lane(olive, "Farm Track", 4, :closed)
+    expect becomes_true(15s, () => answer_on(tab) == no_way_there) and not tab.is_visible("Confirm")
+
+    change_lane(olive, "Farm Track", 5)
+    expect becomes_true(15s, () => tab.is_visible("Confirm"))
+    tab.click("Confirm")
+    expect tab.is_visible(has_changed) and as_saved(olive, morning) == as_it_was
+    tab.click("Confirm")
+
+    change_lane(olive, "Farm Track", 5, :closed)
+    tab.click("Fit in a drop")
+    choose(tab, "Quarry Gate")
+    expect answer_on(tab) == morning_is_blocked and not tab.is_visible("Confirm")
+  })
+}
+
+test "a driver isn't offered Fit in a drop" with test_tabs {
+  play(() => {
+    (_, ann, morning) = olive_ann_and_morning()
+    tab = ann.client.open_tab("/rounds/{morning}")
+    expect round_on(tab) == "{as_it_was} min" and not tab.is_visible("Fit in a drop")
   })
 }

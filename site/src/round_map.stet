@@ -17,6 +17,7 @@ pub view RoundMap(
   roads: RoadMap,
   stops: List<Text>,
   route: List<Way> = [],
+  selected: Text? = none,
   may_pick: Bool = false,
   on.pick: Text,
 ) {
@@ -38,6 +39,7 @@ pub view RoundMap(
         name_at={@names.get(id)}
         sign={stop_sign(stops, id)}
         class.stop={stops.has(id)}
+        class.selected={id == selected}
         class.pickable={may_pick}
         role="presentation"
         on.click={on.pick(id)}

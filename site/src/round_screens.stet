@@ -9,6 +9,7 @@ import ../../src/account
 import ../../src/map
 import ../../src/rounds { RoundPage }
 import ../../src/runs
+import ./drop_panel { DropPanel }
 import ./layout { Shell }
 import ./round_form { RoundForm }
 import ./round_map { RoundMap }
@@ -61,10 +62,12 @@ view NewRoundScreen() at "/new-round" in Shell {
   />
 }
 
+type Activity = viewing | editing | fitting
+
 view RoundScreen(id: Text) at "/rounds/{id}" in Shell {
   live me = await Server.account.me()
   live shown = await Server.rounds.one(id)
-  var is_editing = false
+  var activity = Activity.viewing
 
   <title>{@shown.round.name}</title>
   <header>
@@ -72,21 +75,24 @@ view RoundScreen(id: Text) at "/rounds/{id}" in Shell {
       <p class="eyebrow"><a href="/rounds">"All rounds"</a></p>
       <h1>{@shown.round.name}</h1>
     </hgroup>
-    if @me.is_owner and not @is_editing {
+    if @me.is_owner and @activity is :viewing {
       <div class="row">
-        <button on.click={@is_editing = true}><Icon name={icons.pencil}/>"Edit"</button>
+        <button on.click={@activity = :fitting}><Icon name={icons.map_pin_plus}/>"Fit in a drop"</button>
+        <button on.click={@activity = :editing}><Icon name={icons.pencil}/>"Edit"</button>
         <RemoveButton id={id} round={@shown.round}/>
       </div>
     }
   </header>
-  if @is_editing {
+  if @activity is :editing {
     <RoundForm
       id={id}
       saved={@shown.round}
       roads={@shown.roads}
-      on.save={@is_editing = false}
-      on.cancel={@is_editing = false}
+      on.save={@activity = :viewing}
+      on.cancel={@activity = :viewing}
     />
+  } else if @activity is :fitting {
+    <DropPanel id={id} shown={@shown} on.close={@activity = :viewing}/>
   } else {
     <div class="main-and-panel">
       <RoundMap roads={@shown.roads} stops={@shown.round.stops} route={@shown.route}/>
