@@ -93,7 +93,9 @@ view Decision(id: Text, drop: Text, answer: Answer, roads: RoadMap, on.close) {
     }
   </div>
   <div class="row">
-    if answer is :fits(_) { <button class="primary" on.click={await confirm()}>"Confirm"</button> }
+    if answer is :fits(_) {
+      <button class="primary" on.click={await confirm()}>"Confirm"</button>
+    }
     <button on.click={on.close()}>"Cancel"</button>
   </div>
 }

@@ -77,7 +77,9 @@ view RoundScreen(id: Text) at "/rounds/{id}" in Shell {
     </hgroup>
     if @me.is_owner and @activity is :viewing {
       <div class="row">
-        <button on.click={@activity = :fitting}><Icon name={icons.map_pin_plus}/>"Fit in a drop"</button>
+        <button on.click={@activity = :fitting}>
+          <Icon name={icons.map_pin_plus}/>"Fit in a drop"
+        </button>
         <button on.click={@activity = :editing}><Icon name={icons.pencil}/>"Edit"</button>
         <RemoveButton id={id} round={@shown.round}/>
       </div>
