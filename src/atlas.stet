@@ -2,7 +2,7 @@
 part atlas_lemmas
 
 import ../share/road_map { RoadMap, Route, Way }
-import ../share/round { Leg }
+import ../share/round { Leg, Stops }
 import ./routing { Guide, Times }
 
 // It finds the routes to a destination when it's first asked, and keeps only their times, since
@@ -54,14 +54,27 @@ pub fn Atlas.time_of(edit self, leg: Leg) -> Int? {
 }
 
 // The quickest time through these stops in order, or none if a leg has no route.
-pub fn Atlas.time_through(edit self, stops: [Text]) -> Int? {
+pub fn Atlas.time_through(edit self, stops: Stops) -> Int? {
   claim identical(@roads, old @roads)
-  claim (result is not none) == every i in 1..stops.size { @roads.has_route(stops[i - 1], stops[i]) }
+  claim (result is not none)
+    == every i in 1..stops.size { @roads.has_route(stops[i - 1], stops[i]) }
   claim every minutes: Int { (result == minutes) == takes_at_best(@roads, stops, minutes) }
 
   var total = 0
   for i in 1..stops.size {
-    total += try @time_of(Leg { start: stops[i - 1], destination: stops[i] })
+    invariant identical(@roads, old @roads)
+    invariant every minutes: Int {
+      (total == minutes) == takes_at_best(@roads, stops[..i], minutes)
+    }
+
+    time = @time_of(Leg { start: stops[i - 1], destination: stops[i] }) else {
+      proof a_gap_leaves_no_time(@roads, stops, i)
+      return none
+    }
+
+    prove takes_at_best(@roads, stops[..i + 1][..i], total)
+    prove @roads.is_quickest_time(stops[i - 1], stops[i], time)
+    total += time
   }
 
   total
@@ -197,9 +210,10 @@ pub fn Atlas.is_quickest(edit self, lane_id: Str, junction: Str, destination: St
 pub spec fn takes_at_best(roads: RoadMap, stops: [Text], minutes: Int) -> Bool {
   if stops.size < 2 { return minutes == 0 }
   last = stops.size - 1
-  any time: Int {
-    roads.is_quickest_time(stops[last - 1], stops[last], time)
-      and takes_at_best(roads, stops[..last], minutes - time)
+  any so_far: Int {
+    takes_at_best(roads, stops[..last], so_far) and any time: Int {
+      roads.is_quickest_time(stops[last - 1], stops[last], time) and minutes == so_far + time
+    }
   }
 }
 

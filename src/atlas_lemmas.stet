@@ -71,3 +71,14 @@ proof fn two_beyond_stand_in(chosen: [Text], place: Str, roads: RoadMap, a: Text
     a_choice_carries_beyond(roads, junction, place, if junction == a { b } else { a })
   }
 }
+
+proof fn a_gap_leaves_no_time(roads: RoadMap, stops: [Text], gap: Int) {
+  require 1 <= gap < stops.size
+  require every minutes: Int {
+    not roads.is_quickest_time(stops[gap - 1], stops[gap], minutes)
+  }
+
+  claim every minutes: Int { not takes_at_best(roads, stops, minutes) }
+
+  if gap < stops.size - 1 { a_gap_leaves_no_time(roads, stops[..stops.size - 1], gap) }
+}

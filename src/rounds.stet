@@ -5,7 +5,7 @@ import server/backend { Staff, Tx, User }
 import ../share/road_map { RoadMap, Way }
 import ../share/round { Leg, Round, titles }
 import ./access
-import ./atlas { Atlas }
+import ./atlas { Atlas, takes_at_best }
 import ./junctions
 import ./place_names
 import ./routing { Guide }
@@ -32,8 +32,8 @@ fn summary(saved: SavedRound, edit today: Atlas) -> RoundSummary {
   claim identical(today.roads, old today.roads)
   claim (result.minutes is not none)
     == every leg in saved.round.legs() { today.roads.has_route(leg.start, leg.destination) }
-  claim if result.minutes is some(minutes) {
-    atlas.takes_at_best(today.roads, saved.round.stops, minutes)
+  claim every minutes: Int {
+    (result.minutes == minutes) == takes_at_best(today.roads, saved.round.stops, minutes)
   }
 
   blocked = today.without_a_route(saved.round.legs())
@@ -59,6 +59,13 @@ pub data RoundPage {
 }
 
 export query one(user: User, db: State, id: Text) -> RoundPage {
+  claim if succeeds {
+    db.rounds.row(id) == result.round and every minutes: Int {
+      (result.summary.minutes == minutes)
+        == takes_at_best(db.road_map(), result.round.stops, minutes)
+    }
+  }
+
   found = find(db, id)
   var today = Atlas(db.road_map())
   under_way = access.under_way(db, user)
