@@ -3,6 +3,7 @@
 
 Each score is compared with one from Dijkstra's method, and her misses with a plain list of them.
 She then runs a round of 20 stops, twice, and the legs that she has left are compared too.
+A round then grows to 20 stops a drop at a time, and each place is compared with all the others.
 The slowest call of each kind is printed.
 """
 import heapq
@@ -152,6 +153,27 @@ def learn_a_round(client, ways, misses, rng):
         assert client.call("progress/mine")["rounds"][0]["left"] == slow_legs
 
 
+def fit_in_drops(client, ways, rng):
+    cut_off = client.call("map/cut_off")
+    chosen = rng.sample([it for it in client.call("map/current")["junctions"] if it not in cut_off], 21)
+    times = {junction: times_to(junction, ways) for junction in chosen}
+
+    def quickest(stops):
+        return sum(times[destination][start] for start, destination in zip(stops, stops[1:]))
+
+    stops = chosen[:3]
+    round_id = client.call("rounds/add", round={"name": "A growing round", "stops": stops})
+    for drop in chosen[3:20]:
+        best = min((stops[:place] + [drop] + stops[place:] for place in range(1, len(stops))), key=quickest)
+        answer = client.call("drops/ask", id=round_id, drop=drop)
+        added = quickest(best) - quickest(stops)
+        assert answer == {"fits": {"stops": best, "place": best.index(drop), "added": added, "minutes": quickest(best)}}
+        client.call("drops/confirm", id=round_id, drop=drop, seen=answer)
+        page, stops = client.call("rounds/one", id=round_id), best
+        assert (page["round"]["stops"], page["summary"]["minutes"]) == (best, quickest(best))
+    assert "already has 20 stops" in client.call("drops/ask", id=round_id, drop=chosen[20])["refused"]
+
+
 def main():
     with tempfile.TemporaryDirectory() as folder:
         settings = {"DATA": folder, "ADMIN_EMAIL": OWNER["email"], "ADMIN_PASSWORD": OWNER["password"]}
@@ -168,6 +190,7 @@ def main():
             assert client.call("progress/mine")["journey_count"] == JOURNEYS
             learn_a_round(client, ways, misses, rng)
             assert client.call("progress/mine")["journey_count"] == JOURNEYS + 2 * 19
+            fit_in_drops(client, ways, rng)
             for export, seconds in client.slowest.items():
                 print(f"{export}: {seconds * 1000:.0f} ms")
         finally:
