@@ -11,7 +11,7 @@ import ./map
 import ./readiness { readiness_of }
 import ./rounds { add_round, change_round, olive_ann_and_morning, remove_hollow_farm, remove_round }
 import ./runs { clean_run }
-import ./village { change_lane, junction_id }
+import ./village { add_lane, change_lane, junction_id }
 import ./journeys
 import ./drill
 
@@ -136,14 +136,18 @@ test "a drop is refused if the round is full, or it could only go beside itself"
   })
 }
 
-test "nothing is saved if the stops, the place or either figure has changed" {
+test "nothing is saved if the stops or either figure has changed" {
   play(() => {
     (olive, _, morning) = olive_ann_and_morning()
     seen = ask_about(olive, morning, "Hollow Farm")
-    now = match each("both figures", "the total", "the stops", "no place") {
+    now = match each("both figures", "the minutes added", "the total", "the stops", "no place") {
       "both figures" => {
         change_lane(olive, "Farm Track", 5)
         "Surgery and Windmill Top, adding 10, making 36"
+      }
+      "the minutes added" => {
+        add_lane(olive, "Short Cut", "Surgery", "Windmill Top", 3)
+        "Surgery and Windmill Top, adding 9, making 34"
       }
       "the total" => {
         change_lane(olive, "Sidings Road", 2)
@@ -163,6 +167,18 @@ test "nothing is saved if the stops, the place or either figure has changed" {
     expect confirm_seen(olive, morning, "Hollow Farm", seen) fails e
       and e.code == "changed_elsewhere"
     expect as_saved(olive, morning) == before and told(olive, morning, "Hollow Farm") == now
+  })
+}
+
+test "nothing is saved if only the place has changed" {
+  play(() => {
+    (olive, _, morning) = olive_ann_and_morning()
+    seen = ask_about(olive, morning, "Market Cross")
+    change_lane(olive, "Coal Road", 1)
+    expect told(olive, morning, "Market Cross") == "Depot and Surgery, adding 0, making 26"
+    expect confirm_seen(olive, morning, "Market Cross", seen) fails e
+      and e.code == "changed_elsewhere"
+    expect as_saved(olive, morning) == as_it_was
   })
 }
 
