@@ -76,7 +76,7 @@ The brief and the tickets are silent on this. It says what the program does toda
 - A round needn't end where it began, and may have a junction's name. A Blocked round can't be saved, even to rename it, until its legs all have routes.
 - A round's page draws its quickest route, but not for someone who has a journey or a run under way, since that would tell her how she's doing. She still sees its stops and times then.
 - A round that has 20 stops has no room for a drop.
-- The answer for a drop follows edits to the round and the map while it's shown. The first Confirm after it has changed saves nothing, and says so. Renaming the round or a junction doesn't count as a change.
+- The answer for a drop follows edits to the round and the map while it's shown. The first Confirm after it has changed saves nothing, and says so, even if it has changed back. Renaming the round or a junction doesn't count as a change.
 - A leg that comes twice in a round counts twice in "2 of 3 legs", and is named once.
 - A run's legs are all dated by when the run began. Her page lists all of her past runs, under the names that their rounds had then.
 - An owner can't open a run until it has ended, just as with a journey.

@@ -2,7 +2,7 @@
 
 A web app that teaches a relief driver the local lanes. The owner of a delivery firm draws the junctions and the lanes between them. A driver is given a start and a destination, and chooses one turn at a time. On arrival she sees her route beside the quickest, and where she lost time. Her next journeys go back through the junctions that she missed, and the owner sees which ones each driver knows.
 
-The owner also enters the firm's rounds. A driver rehearses one as a run, from stop to stop, and the owner sees who is Ready for each. A driver who is put down to learn a round is given its legs until she is.
+The owner also enters the firm's rounds. A driver rehearses one as a run, from stop to stop, and the owner sees who is Ready for each. A driver who is put down to learn a round is given its legs until she is. When the firm takes on a drop, "Fit in a drop" on a round's page shows the owner where it adds least, and saves it there once she confirms.
 
 ## Starting it
 
@@ -39,6 +39,9 @@ Of what the server answers:
 - While her journey is under way, she's offered just the open lanes by which she could still arrive, and there's always one. She may take any of them and no other, and the turn that's saved is the one that she chose.
 - A review has the journey's own turns and figures. Its quickest route is one, and follows hers up to her first wrong turn. Each wrong turn comes with every turn that would have been right.
 - A round is only saved if every leg has a route. She can start a run of one just when that's still so and she has nothing under way, and Start then returns her to it.
+- The quickest time on a round's page is the sum of its legs' quickest times on today's map.
+- An owner who asks where a drop would go is given a place just when the round isn't Blocked, and could be saved by hand with that junction between two of its stops. No other such place gives a quicker round, and no earlier one ties. The two figures are the round's new quickest time, and exactly what that goes up by.
+- Confirming only succeeds if the answer that she sends back is that one, for the round and the map as they are then. It adds just that stop at that place, and changes no other stop, round or lane.
 - On a run, she's offered the turns of the leg that she's on, in the same way. There's no review until it ends, and then there's one of each leg that she finished or gave up, with the run's own totals.
 - Those legs are among her journeys, in order, once the run has ended and not before.
 - Her progress lists just the junctions where some journey on today's map would give her a choice. Their counts and minutes lost come from all of her journeys that have ended, and no others.
@@ -65,17 +68,18 @@ The server refuses to give a junction or a round another's name, to save a round
 - That no other reply tells a driver about another's results, and who may use each route.
 - Which of two misses on one journey comes first, and that a journey is new and has three to six turns if any that would do can. The last two are compared with a model on generated towns of 30 junctions.
 - Which names count as the same, and that lanes side by side have different ones.
-- A round's quickest time and route, which legs it names as blocking it, and that removing it leaves those who are learning other rounds alone.
+- A round's quickest route, each leg's time on its page, which legs it names as blocking it, and that removing it leaves those who are learning other rounds alone.
+- That confirming a drop succeeds while its answer is unchanged, that confirming twice adds it once, and which reason is given when a drop is refused.
 - Her totals and her average, the lists of her past journeys and runs, and how the overview gathers its rows and counts.
 - Inviting people, roles and passwords. That each invitation's sender is saved until it's accepted, that a withdrawn account and its link are gone, and the count of those withdrawn are compared with a model on generated runs.
 - Everything on the page. That the sample map's names cover no other name, lane's minutes or turn's letter is measured in Chromium, at a phone's width and wider. Names are placed by an estimate of their width, so a much wider font could still touch.
 - Stale screens, calls at the same moment, lost replies and restarts.
-- A map of 300 junctions on the built server, with its scores, its misses and two runs of 20 stops compared to a separate program's (test/large_map.py).
+- A map of 300 junctions on the built server, with its scores, its misses, two runs of 20 stops and 17 drops compared to a separate program's (test/large_map.py).
 
 ## Finding your way around
 - NOTES.md has the rules, and the questions that the brief left open.
-- share/road_map.stet is the map, and share/round.stet is a round. In src/, routing, scoring, journey, run, atlas, knowledge, readiness and planner are the drill's rules, as plain functions. state.stet has what's saved, access.stet says who may see it, and the other files export what the page calls.
-- To check what the proofs say, begin with `Journey.agrees_with`, which states the brief's scoring by the map's lanes alone, and `Run.agrees_with`, then `standing_from`, readiness.stet's `has_learned` and `comes_next`, which state the standings, a learned leg and the choice of a journey, and the claims on the exports. src/privacy.stet and the files that end in _lemmas are only for proofs.
+- share/road_map.stet is the map, and share/round.stet is a round. In src/, routing, scoring, journey, run, atlas, knowledge, readiness, planner and fitting are the drill's rules, as plain functions. state.stet has what's saved, access.stet says who may see it, and the other files export what the page calls.
+- To check what the proofs say, begin with `Journey.agrees_with`, which states the brief's scoring by the map's lanes alone, and `Run.agrees_with`, then `standing_from`, readiness.stet's `has_learned` and `comes_next`, which state the standings, a learned leg and the choice of a journey, `Fit.is_best`, which states where a drop goes, and the claims on the exports. src/privacy.stet and the files that end in _lemmas are only for proofs.
 - site/src/ is the page, with a file for each screen.
 
 The page uses Stet's look, data_table, zoomable, sortable, dialog, toasts, tabs, combobox and shortcuts. It has no menus or tooltips, since every action has a visible button. A lane's direction and a person's role are plain selects, as they have four options at most, and so is the round to learn, as a firm has few. A round's stops don't use MultiSelect, since a junction may come again.
