@@ -15,49 +15,57 @@ Disabling an owner, or making them a driver, withdraws the unaccepted invitation
 `stet test` runs the tests, which need Node 22.15 or later, Chromium and, with `--scripts`, Python 3. `stet prove` checks the proofs.
 
 ## What's proved
+The proofs are about the server, and not the page. [Where they stop](#where-the-proofs-stop) is below.
+
 Of every saved journey, whatever the owner edits meanwhile:
-- It begins on a copy of the map as it is at that moment, that copy never changes, and the journey is driven and scored on it.
+- It's driven and scored on a copy of the map as it was when it began, and that copy never changes.
 - Its quickest time is right. Some route along open lanes takes that long, and none takes less.
 - Its turns follow on along open lanes, and stop at the destination, which she can always still reach.
-- A turn costs exactly the time that it adds to the best remaining route, and never less than nothing. It's marked as a choice only when another lane would also have got her there, and always then.
+- A turn costs exactly the time that it adds to the best remaining route, and never less than nothing. It counts as a choice exactly when another lane would also have got her there.
 - On arrival her costs add up to the time that she lost. Her credit is the quickest time as a percentage of hers, rounded down, so it's full for a tie and only then.
 - A turn is never taken back, and a journey that has ended never changes.
 
 Of every saved run, whatever the owner edits meanwhile:
-- It begins on copies of the map and of the round as they are at that moment, and those never change.
+- It keeps copies of the map and of the round as they were when it began, and those never change.
 - It has a leg from each stop to the next, and each is scored as a journey is above, on that map. No leg has a turn until the one before it has arrived, and a run that has ended never changes.
 - At the last stop, her turns' costs add up to the time that she lost on the whole run. Her credit is the quickest total as a percentage of hers, rounded down. A run that's given up has none.
 
-Of every change that the server can make:
-- Only an owner changes the map or the rounds, sets a driver's journey, or changes which round she's down to learn. Only its driver changes a journey or a run.
-- No driver begins a journey or a run while she has either under way.
-- A journey that an owner has set is never replaced by another.
-- The sender that's saved with an invitation is the owner who made that change.
+Of driving:
+- She's offered just the open lanes by which she could still arrive, and there's always one. She may take any of them and no other, and the turn that's saved is the one that she chose. On a run, that holds for the leg that she's on.
+- A review has the journey's own turns and figures. The quickest route that it shows really is quickest, and follows hers up to her first wrong turn. Each wrong turn comes with every turn that would have been right.
+- A run has no review until it ends. It then has its own totals, and a review of each leg that she finished or gave up. Those legs count among her journeys, in order, from then on.
+- She can't begin a journey or a run while the server finds one of hers under way, and Start returns her to that one. Finding it is only tested.
+
+Of the map, rounds and drops:
 - No lane is left with an end that isn't on the map.
-
-Of what the server answers:
-- While her journey is under way, she's offered just the open lanes by which she could still arrive, and there's always one. She may take any of them and no other, and the turn that's saved is the one that she chose.
-- A review has the journey's own turns and figures. Its quickest route is one, and follows hers up to her first wrong turn. Each wrong turn comes with every turn that would have been right.
-- A round is only saved if every leg has a route. She can start a run of one just when that's still so and she has nothing under way, and Start then returns her to it.
+- A round is only saved if every leg has a route. She can start a run of it as long as that's still so, and nothing of hers is found under way.
 - The quickest time on a round's page is the sum of its legs' quickest times on today's map.
-- An owner who asks where a drop would go is given a place just when the round isn't Blocked, and could be saved by hand with that junction between two of its stops. No other such place gives a quicker round, and no earlier one ties. The two figures are the round's new quickest time, and exactly what that goes up by.
-- Confirming only succeeds if the answer that she sends back is that one, for the round and the map as they are then. It adds just that stop at that place, and changes no other stop, round or lane.
-- On a run, she's offered the turns of the leg that she's on, in the same way. There's no review until it ends, and then there's one of each leg that she finished or gave up, with the run's own totals.
-- Those legs are among her journeys, in order, once the run has ended and not before.
-- Her progress lists just the junctions where some journey on today's map would give her a choice. Their counts and minutes lost come from all of her journeys that have ended, and no others.
-- A junction is Missed just while she has a miss there that's neither put right nor set aside, and it comes with the destination of each. Any other is Known just if her last two journeys that count there lost no time there, by lanes that are still quickest on today's map.
-- Every round is listed with just the legs that she hasn't learned. She has learned one if her latest ended journey along it arrived and lost no time, its lanes are a quickest route today, and she has no miss for that destination at a junction on it. So if none is left, she has driven each leg by a route that no other beats today.
-- An owner gets the same on that driver's page, and the same standings and legs in her row of the overview.
-- A journey that the owner has set comes first, if it has a route. Next, while she has such a miss, comes a journey through that junction to that destination, and none of her other misses dates from an earlier journey. Next comes the first unlearned leg that has a route, in the round that she's down to learn, and her progress names that leg by the same rule. Any journey but a set one or a leg makes her choose at the junction that it names, whichever quickest route she takes. That holds on a map of any size.
-- Disabling an owner or making them a driver removes the saved name and sender of everyone who's down as waiting on their invitation, and of nobody else. Enabling or promoting them changes none of those.
-- A journey that's been set goes on waiting while she starts any other or a run, and Cancel removes only the one that the owner was shown.
-- What a driver gets for the page of a journey, a run or a round, or for her progress, including a refusal, is the same whatever other drivers' journeys and runs there are.
+- A drop is given a place exactly when the round isn't Blocked, and could be saved by hand with that junction between two of its stops. No other such place gives a quicker round, and no earlier one ties. The two figures are the round's new quickest time, and exactly what that goes up by.
+- Confirming only succeeds if the answer that's sent back is still right for the round and the map. It adds just that stop at that place, and changes no other stop, round or lane.
 
-Also, a saved journey or run is only opened for its driver or an owner, apart from by the store's own rules and indexes.
+Of what she knows:
+- Her progress lists just the junctions where some journey on today's map would give her a choice. Their counts and minutes lost come from all of her journeys that have ended, and no others.
+- A junction is Missed exactly while she has a miss there that's still to put right, and each such miss's destination is named. A miss is a wrong turn on the way to one destination, and NOTES.md says when it's put right or set aside.
+- Any other junction is Known exactly when her last two journeys with a choice there lost no time there, by lanes that are still quickest on today's map.
+- Every round is listed with just the legs that she hasn't learned. She has learned one if her latest ended journey along it arrived and lost no time, its lanes are a quickest route today, and no junction on it is Missed for that destination. So if she's Ready, she has driven each leg by a route that no other beats today.
+- An owner gets the same on that driver's page. The Drivers screen works out standings and legs by the same rules, but that it shows them against the right driver and junction is only tested.
+
+Of the journey that Start gives her, on a map of any size:
+- A journey that an owner has set comes first, if it has a route. It goes on waiting while she starts any other or a run. It's never replaced by another, and Cancel removes only the one that the owner was shown.
+- Next comes a return to a miss that's still to put right, through that junction to that destination. None of her other misses dates from an earlier journey.
+- Next comes the first unlearned leg that has a route, in the round that she's down to learn. Her progress names that leg by the same rule.
+- Any journey but a set one or a leg gives her a choice at the junction that it's meant to teach, whichever quickest route she takes.
+
+Of who may do and see what:
+- Only an owner changes the map or the rounds, sets a driver's journey, or changes which round she's down to learn. Only its driver changes a journey or a run.
+- A saved journey or run is only opened for its driver or an owner, apart from the server's own checks and indexes.
+- What a driver gets for the page of a journey, a run or a round, or for her progress, including a refusal, is the same whatever other drivers' journeys and runs there are.
+- If an invitation's sender is saved, it's the owner who sent it. Disabling that owner or making them a driver takes everyone who's waiting on their invitations out of the saved names, and nobody else. Enabling or promoting them takes nobody out. That those people's accounts and links go too is only tested.
 
 ### Where the proofs stop
+- They begin with the request that the server gets, and end at its answer. So they don't say that the page sends what was chosen, such as a drop's junction, or draws what it's told.
+- They take the map and a set journey as they're saved. That those are saved as the owner entered them is only tested.
 - They're about calls that return, so they don't rule out a panic or say how long a call takes. They assume that Stet's store and accounts work as documented, and that ids sort in the order that they were made.
-- They end at the server's answer, and say nothing of the page that draws it.
 - Rows that another release saved aren't proved. A new release checks their scores and their lanes' ends, and doesn't start if one is wrong.
 
 ## What's checked on every change
@@ -70,7 +78,7 @@ The server refuses to give a junction or a round another's name, to save a round
 - Which names count as the same, and that lanes side by side have different ones.
 - A round's quickest route, each leg's time on its page, which legs it names as blocking it, and that removing it leaves those who are learning other rounds alone.
 - That confirming a drop succeeds while its answer is unchanged, that confirming twice adds it once, and which reason is given when a drop is refused.
-- Her totals and her average, the lists of her past journeys and runs, and how the overview gathers its rows and counts.
+- Her totals and her average, the lists of her past journeys and runs, and the counts on the Drivers screen.
 - Inviting people, roles and passwords. That each invitation's sender is saved until it's accepted, that a withdrawn account and its link are gone, and the count of those withdrawn are compared with a model on generated runs.
 - Everything on the page. That the sample map's names cover no other name, lane's minutes or turn's letter is measured in Chromium, at a phone's width and wider. Names are placed by an estimate of their width, so a much wider font could still touch.
 - Stale screens, calls at the same moment, lost replies and restarts.
