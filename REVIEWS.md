@@ -1,5 +1,48 @@
 # Reviews
 
+## 2027-01-09, again, at 06bc657
+This looked where the review below didn't: the round's form, the map's editor, touch screens, accounts and a long history. I found four bugs, all on the page, and none in the server. They were seen in Chromium on the built server, at 1280 by 900 unless it says otherwise. Each begins with the sample district and the round Morning: Depot, Surgery, Windmill Top, Depot. The code hasn't changed since the review below, so its two bugs are still open.
+
+### Bugs, worst first
+**1. A mistyped stop saves the round without it.**
+- Input: on Morning's page, press Edit and remove stop 4. In "Add a stop", type `Depto` and press Enter, which is the key that adds a stop.
+- Right answer: nothing is saved, and the form stays open and says that there's no such junction. She was adding a stop, and hadn't pressed Save. The form for setting a journey refuses such text, with "Choose a junction from the list."
+- What it did: it saved her half-made edit as **Depot, Surgery, Windmill Top**, and closed the form with no warning. A new round goes the same way once it has three stops, and `st marys` for St Mary's is enough to do it.
+- A stop that's spelled right can be lost too. Type `Hollow Farm`, press Tab and then Save. The round is saved without Hollow Farm, and nothing says so.
+
+**2. Dragging a junction also chooses it, which changes or discards the form that's open.**
+- Input: on the map, choose Depot, press "Add a lane" and click Gasworks Fork. Name it `Cut`, with 4 minutes. Drag Market Cross 40 pixels up, out of the way, and press "Add it".
+- Right answer: Cut joins Depot to Gasworks Fork. The page says to click the other end, and to drag a junction to move it, and she only moved Market Cross.
+- What it did: the drag replaced the To field, and Cut was saved from Depot to **Market Cross**. The field does show the new name. A lane's ends can't be edited, so she has to remove it and draw it again.
+- The same drag closes "Edit junction" or a lane's form, and what she had typed there is lost without warning. I lost a new landmark for Depot, and a new time for Back Lane.
+
+**3. On a touch screen, a junction can't be dragged until the map is zoomed in.**
+- Input: open the map as an owner with Chromium's touch emulation, at 390 by 800 or 1024 by 768. Drag Mill Ford about 60 pixels with one finger, across, up, down or at a slant.
+- Right answer: it moves. The panel says "drag it to move it", and without a keyboard there's no other way.
+- What it did: it stayed where it was, every time. After "Zoom in" the drag works, but nothing tells her that. I had no real phone to try.
+
+**4. A junction's whole name in lower case adds a different stop.** This is minor, as the list of stops shows it before she saves.
+- Input: add a junction called Bus Station. In a round's "Add a stop", type `station` and press Enter.
+- Right answer: Station. NOTES.md says that names are the same if they differ only in case, and the form for setting a journey takes `station` as Station.
+- What it did: it added **Bus Station**. Typing `Station` adds Station.
+
+### For the owner to decide
+These break no rule in README.md or NOTES.md, but could hurt someone. I tried each.
+- **May a driver take another's name?** Ann renamed herself to match another driver, and the Drivers screen then had two of that name. Neither it nor her page gives an address, so an owner could read the wrong one as Ready.
+- **Should a dead invitation say so?** I disabled someone who was invited, and enabled her again. Her link no longer worked, and "Forgot your password?" sent her nothing. People has no button to send it again, so the owner has to know to fill in the invitation afresh.
+- **Should inviting someone again keep her role?** Cy was invited as an owner. Inviting her address again, with the form's role left as it comes, made her a driver without a word.
+
+### What I tried, and found right
+- 20 drivers at once on the sample, with 17,400 journeys and legs, and 10 drivers on 300 junctions. The Drivers screen's standings, legs, journey counts and averages matched each driver's own page. It loaded in under a second, and its standings were the same after the server was killed.
+- 110 drivers in the tables, and a journey of 1,500 turns.
+- Two owners editing one lane or one round, with "Keep mine" and "Use theirs". Reordering stops that repeat, by pointer, touch and keys. Going back in the browser from a half-filled form or an open question.
+- Double clicks on Start, Disable, Withdraw and a stop's remove button, where the second click lands on another button. Turns by key after a reload and behind a dialog. Map edits on a slow network, and offline.
+- Setting a journey by whole, partial and lower-case names, and a junction or a round that's removed or renamed under an open form.
+- An owner demoted and then disabled with her page open, and a driver signing in there. An invitation sent while mail was down, which arrived after a restart. ADMIN_EMAIL set to an invited, a disabled and a driver's address.
+- A second server on the same data, and a saved file cut short. Each refused to start, and said why.
+
+Two blemishes that I haven't counted: a 40-letter name with no spaces makes a driver's pages wider than a phone, and a link to a run's twelfth leg can open at the top of the run when it's loaded afresh.
+
 ## 2027-01-09, at f9447ef
 I found two bugs, both in the Drop field of "Fit in a drop", and none in the server. Both were seen in Chromium at 1280 by 900, on the built server. They begin with the sample district and the round Morning: Depot, Surgery, Windmill Top, Depot, which takes 26 minutes.
 
