@@ -1,9 +1,7 @@
 # Notes
 
 ## Open questions
-The brief and the tickets are silent on this. It says what the program does today.
-
-- **May a junction that's already a stop be fitted in again?** Yes, as it may be by hand, but never beside itself. The answer says that it's already a stop.
+None.
 
 ## Rules that always hold
 
@@ -60,8 +58,8 @@ The brief and the tickets are silent on this. It says what the program does toda
 ## Other rules that a user would notice
 - Credit is the quickest time as a percentage of hers, rounded down.
 - A turn after which the destination can't be reached isn't offered. The owner's map warns of junctions that are cut off.
-- She may look at the map in the middle of a journey, though the journey's own screen hides the times and the lanes ahead.
-- A journey that's given up earns no credit, and counts as 0 in the average of her last ten. The turns that she took still count for or against their junctions.
+- She may look at the map's times, and a round's, in the middle of a journey or a run, though the journey's own screen hides the times and the lanes ahead.
+- A journey that's given up earns no credit, and counts as 0 in the average of her last ten. The turns that she took still count for or against their junctions. That's so even if she took none, so giving up a run at once costs her its first leg.
 - A junction counts once in a journey, and she got it wrong if any turn from it lost time. A turn that was the only one on offer doesn't count.
 - A junction can be Known while a miss there is set aside. It's Missed again if the choice comes back.
 - A lane that's removed and drawn again is a new lane, so what she knew or had learned by it has to be driven again. Closing a lane and reopening it keeps her standing.
@@ -76,6 +74,8 @@ The brief and the tickets are silent on this. It says what the program does toda
 - A round needn't end where it began, and may have a junction's name. A Blocked round can't be saved, even to rename it, until its legs all have routes.
 - A round's page draws its quickest route, but not for someone who has a journey or a run under way, since that would tell her how she's doing. She still sees its stops and times then.
 - A round that has 20 stops has no room for a drop.
+- A junction that's already a stop may be fitted in again, but never beside itself. The answer says that it's already a stop.
+- If a drop is saved from another window, or Confirm's replies are lost, the panel stays open and goes on to offer a second visit.
 - The answer for a drop follows edits to the round and the map while it's shown. The first Confirm after it has changed saves nothing, and says so, even if it has changed back. Renaming the round or a junction doesn't count as a change.
 - A leg that comes twice in a round counts twice in "2 of 3 legs", and is named once.
 - A run's legs are all dated by when the run began. Her page lists all of her past runs, under the names that their rounds had then.
@@ -87,5 +87,7 @@ The brief and the tickets are silent on this. It says what the program does toda
 - She takes a turn by its sign, its key or its letter on the map. Pressing a lane's line does nothing.
 - Removing a junction removes its lanes, and what drivers knew of it. Past journeys still show it.
 - When an owner is disabled or made a driver, each unaccepted invitation that they were the last to send is withdrawn, and whoever did it is told how many. Enabling or promoting them brings none back.
+- Disabling someone who is invited ends her link, and enabling her doesn't bring it back. Inviting her again sends a new one, and gives her the role that's in the form.
+- Two people may have the same name.
 - The sample district can only be loaded onto an empty map.
 - The Drivers screen leaves out owners, and drivers who have been disabled.
