@@ -1,7 +1,7 @@
 // These scenes are on the sample district, with the round Morning, which takes 26 minutes.
 import calls { Edit }
 import tasks
-import test_tabs { BrowserTab, css }
+import test_tabs { BrowserTab, css, role }
 import server/scenarios { becomes_true, kill, TestClient, wait }
 import ../share/road_map { JunctionDetails }
 import ./junctions
@@ -11,7 +11,7 @@ import ./map
 import ./readiness { readiness_of }
 import ./rounds { add_round, change_round, olive_ann_and_morning, remove_hollow_farm, remove_round }
 import ./runs { clean_run }
-import ./village { add_lane, change_lane, junction_id }
+import ./village { add_junction, add_lane, change_lane, junction_id, rename_junction }
 import ./journeys
 import ./drill
 
@@ -40,12 +40,12 @@ fn told(owner: TestClient, id: Str, name: Str) -> Text {
   }
 }
 
-fn as_saved(asker: TestClient, id: Str) -> Text {
+pub fn as_saved(asker: TestClient, id: Str) -> Text {
   summary = asker.send(Server.rounds.one(id)).summary
   "{summary.stops.join(", ")}: {summary.minutes.map(it => "{it}") else "Blocked"}"
 }
 
-const as_it_was = "Depot, Surgery, Windmill Top, Depot: 26"
+pub const as_it_was = "Depot, Surgery, Windmill Top, Depot: 26"
 const with_the_farm = "Depot, Surgery, Hollow Farm, Windmill Top, Depot: 34"
 
 test "asking saves nothing, and confirming twice adds the drop once" {
@@ -284,7 +284,7 @@ fn choosing(owner: TestClient, id: Str, name: Str) -> BrowserTab {
   tab
 }
 
-fn answer_on(tab: BrowserTab) -> Text { tab.texts(css(".answer :is(p, dd)")).join(" | ") }
+pub fn answer_on(tab: BrowserTab) -> Text { tab.texts(css(".answer :is(p, dd)")).join(" | ") }
 
 fn round_on(tab: BrowserTab) -> Text {
   "{tab.texts(css(".stops li > div")).join(", ")}: {tab.texts(css(".round-panel h2")).join("")}"
@@ -388,6 +388,54 @@ test "an owner is told why a drop won't fit, and an answer that comes back is st
     tab.click("Fit in a drop")
     choose(tab, "Quarry Gate")
     expect answer_on(tab) == morning_is_blocked and not tab.is_visible("Confirm")
+  })
+}
+
+fn has_no_answer(tab: BrowserTab) -> Bool {
+  answer_on(tab) == "" and not tab.is_visible("Confirm") and tab.count(css(".selected")) == 0
+}
+
+test "a drop that's typed over loses its answer, and the one that's typed is saved" with test_tabs {
+  play(() => {
+    (olive, _, morning) = olive_ann_and_morning()
+    tab = choosing(olive, morning, "Hollow Farm")
+    expect answer_on(tab) == "{farm_place} | 8 min | 34 min"
+    expect tab.texts(css(".selected .name")) == ["Hollow Farm"]
+    tab.type("Drop", "Quarry")
+    expect has_no_answer(tab)
+    tab.type("Drop", "")
+    tab.press("tab")
+    expect has_no_answer(tab)
+
+    tab.type("Drop", "quarry gate")
+    expect tab.texts(role(:option)) == ["Quarry Gate"]
+    tab.press("enter")
+    expect tab.value("Drop") == "Quarry Gate" and tab.count(role(:option)) == 0
+    expect answer_on(tab)
+      == "Quarry Gate would be stop 3, between Surgery and Windmill Top. | 6 min | 32 min"
+    tab.click("Confirm")
+    expect as_saved(olive, morning) == "Depot, Surgery, Quarry Gate, Windmill Top, Depot: 32"
+  })
+}
+
+test "a name that's typed on the way to a longer one isn't kept, and a renamed drop is"
+    with test_tabs {
+  play(() => {
+    (olive, _, morning) = olive_ann_and_morning()
+    add_junction(olive, "Station Yard", 80, 640)
+    add_lane(olive, "Yard Road", "Station", "Station Yard", 5)
+    tab = choosing(olive, morning, "Station")
+    tab.type("Drop", "Station Y")
+    expect has_no_answer(tab)
+    tab.press("enter")
+    place = "would be stop 2, between Depot and Surgery. | 10 min | 36 min"
+    expect answer_on(tab) == "Station Yard {place}"
+
+    rename_junction(olive, junction_id(olive, "Station Yard"), "Goods Yard")
+    expect becomes_true(15s, () => answer_on(tab) == "Goods Yard {place}")
+    expect tab.value("Drop") == "Goods Yard"
+    tab.click("Confirm")
+    expect as_saved(olive, morning) == "Depot, Goods Yard, Surgery, Windmill Top, Depot: 36"
   })
 }
 

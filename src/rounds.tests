@@ -10,7 +10,7 @@ import ./drill { Driver }
 import ./junctions { MapSize, Removal }
 import ./main { play }
 import ./progress { column }
-import ./village { change_lane, junction_id }
+import ./village { add_junction, change_lane, junction_id }
 
 with scenarios
 
@@ -216,6 +216,16 @@ test "an owner adds a round, changes it and removes it" with test_tabs {
     tab.click("Remove…")
     tab.click("Remove")
     expect tab.is_visible("There are no rounds yet.")
+  })
+}
+
+test "a stop's whole name adds it, ahead of another that contains that name" with test_tabs {
+  play(() => {
+    (olive, _) = olive_and_ann_in_the_district()
+    add_junction(olive, "Bus Station", 80, 640)
+    tab = olive.open_tab("/new-round")
+    type_stops(tab, ["station", "st mary\u{2019}s", "bus"])
+    expect tab.texts(css(".stop-name")) == ["Station", "St Mary's", "Bus Station"]
   })
 }
 

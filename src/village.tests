@@ -31,6 +31,11 @@ pub fn add_junction(owner: TestClient, name: Name, x: Int, y: Int) {
   _ = owner.send(Server.junctions.add(Point { x, y }, details))
 }
 
+pub fn rename_junction(owner: TestClient, id: Str, name: Name) {
+  was = copy owner.send(Server.map.current()).junctions[id].details
+  _ = owner.send(Server.junctions.update(id, Edit.of(was, JunctionDetails { ..was, name })))
+}
+
 pub fn add_lane(
   owner: TestClient,
   name: Name,
