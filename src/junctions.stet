@@ -2,7 +2,7 @@
 import calls { Edit, Seen }
 import server/backend { Staff, Tx }
 import ../share/road_map { Junction, JunctionDetails, Point }
-import ./place_names
+import ../share/place_names
 import ./state { State }
 
 pub fn find(db: State, id: Str) -> Junction {

@@ -3,7 +3,7 @@ import calls { Edit, Seen }
 import server/backend { Staff, Tx }
 import ../share/road_map { Lane, LaneDetails }
 import ./junctions
-import ./place_names
+import ../share/place_names
 import ./state { State }
 
 // A driver picks a turn by the lane's name and where it leads, so one of those has to differ.

@@ -7,7 +7,7 @@ import ../share/round { Leg, Round, titles }
 import ./access
 import ./atlas { Atlas, takes_at_best }
 import ./junctions
-import ./place_names
+import ../share/place_names
 import ./routing { Guide }
 import ./state { SavedRound, State }
 

@@ -7,7 +7,7 @@ import server/store
 import ../share/road_map { Junction, Lane, RoadMap }
 import ../share/round { Round }
 import ./journey { Errand, Journey }
-import ./place_names
+import ../share/place_names
 import ./roles { Role }
 import ./run { Run }
 

@@ -7,7 +7,7 @@ import ./drops { answer_on }
 import ./junctions { Spelling }
 import ./main { play }
 import ./map
-import ./place_names
+import ../share/place_names
 import ./rounds { add_round }
 import ./village { add_junction, add_lane, junction_id, lane_id, rename_junction }
 import ./team
