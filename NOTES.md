@@ -18,6 +18,8 @@ None.
 ### The map
 - A lane joins two different junctions, and both are on the map.
 - No junction is given another's name. Names are the same if they differ only in case, the size of a space, the kind of apostrophe, or characters that don't show.
+- A form never saves a junction that has been typed over.
+- Wherever a junction is typed, a whole name means that junction, ahead of any other that contains it. Names match as above.
 
 ### Journeys
 - Any route that's tied for quickest earns full credit, and no slower route does.
@@ -40,6 +42,7 @@ None.
 ### Fitting in a drop
 - It adds just that one stop, between two others, and no such place where it could have been saved by hand gives a quicker round on today's map. If places tie, it takes the earliest.
 - The minutes that an owner confirms are exactly what the round's quickest time goes up by.
+- An answer, its Confirm and its mark on the map only show while the field holds that junction's whole name, and suggestions never cover the answer or Confirm.
 - Nothing is saved until she confirms, nor if the stops, the place or either figure has changed by then. Confirming twice adds it once.
 - If the round is Blocked, or no place will do, she's told why and nothing changes.
 
@@ -76,6 +79,7 @@ None.
 - A round that has 20 stops has no room for a drop.
 - A junction that's already a stop may be fitted in again, but never beside itself. The answer says that it's already a stop.
 - If a drop is saved from another window, or Confirm's replies are lost, the panel stays open and goes on to offer a second visit.
+- A junction that's chosen in a field stays chosen if it's renamed elsewhere, and the field takes its new name. Once the suggestions are closed, Escape takes back what was typed over it.
 - The answer for a drop follows edits to the round and the map while it's shown. The first Confirm after it has changed saves nothing, and says so, even if it has changed back. Renaming the round or a junction doesn't count as a change.
 - A leg that comes twice in a round counts twice in "2 of 3 legs", and is named once.
 - A run's legs are all dated by when the run began. Her page lists all of her past runs, under the names that their rounds had then.

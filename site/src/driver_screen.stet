@@ -3,11 +3,12 @@
 import calls
 import editing { Draft }
 import widgets/toasts
+import ../../share/road_map { RoadMap }
 import ../../src/assignments { Ends }
 import ../../src/lessons
 import ../../src/progress { Progress }
 import ../../src/team
-import ./junction_picker { JunctionPicker }
+import ./junction_picker { Entry, JunctionPicker }
 import ./layout { Shell }
 import ./progress_report { ProgressReport }
 
@@ -45,14 +46,33 @@ view NextJourney(driver_id: Text, progress: Progress) {
           <p>"If you don't, the drill picks one through the junctions that need work."</p>
         }
       </hgroup>
-      // allow(unchecked-edit): both fields begin blank, and it's only shown while none is set.
-      <form on.submit={await Server.assignments.set(driver_id, form)}>
-        <JunctionPicker label="From" name="start" roads={progress.roads}/>
-        <JunctionPicker label="To" name="destination" roads={progress.roads}/>
-        <button class="primary">"Set it"</button>
-      </form>
+      <JourneyForm driver_id={driver_id} roads={progress.roads}/>
     }
   </div>
+}
+
+view JourneyForm(driver_id: Text, roads: RoadMap) {
+  var from = Entry.blank()
+  var to = Entry.blank()
+
+  // allow(unchecked-edit): both fields begin blank, and it's only shown while none is set.
+  <form on.submit={await Server.assignments.set(driver_id, form)}>
+    <JunctionPicker
+      label="From"
+      name="start"
+      roads={roads}
+      entry={@from}
+      on.change={@from = value}
+    />
+    <JunctionPicker
+      label="To"
+      name="destination"
+      roads={roads}
+      entry={@to}
+      on.change={@to = value}
+    />
+    <button class="primary">"Set it"</button>
+  </form>
 }
 
 view CancelButton(driver_id: Text, ends: Ends) {

@@ -3,12 +3,12 @@ import calls
 import ../../share/road_map { RoadMap }
 import ../../src/drops { Answer }
 import ../../src/rounds { RoundPage }
-import ./junction_picker { JunctionPicker }
+import ./junction_picker { Entry, JunctionPicker }
 import ./round_map { RoundMap }
 
 pub view DropPanel(id: Text, shown: RoundPage, on.close) {
-  var drop: Text? = none
-  var clicks = 0  // The picker starts over with each junction that's clicked on the map.
+  var entry = Entry.blank()
+  live drop = @entry.junction(shown.roads)
 
   <div class="main-and-panel">
     <RoundMap
@@ -17,20 +17,17 @@ pub view DropPanel(id: Text, shown: RoundPage, on.close) {
       route={shown.route}
       selected={@drop}
       may_pick={true}
-      on.pick={
-        @drop = value
-        @clicks += 1
-      }
+      on.pick={@entry = Entry.picked(value, shown.roads)}
     />
     <div class="card stack">
       <hgroup><h2>"Fit in a drop"</h2><p>"Choose its junction, or click it on the map."</p></hgroup>
       <JunctionPicker
-        key={@clicks}
         label="Drop"
         name="drop"
         roads={shown.roads}
-        initial={@drop}
-        on.choose={@drop = value}
+        entry={@entry}
+        has_answer_below={true}
+        on.change={@entry = value}
       />
       if @drop is some(drop) {
         <Asking key={drop} id={id} drop={drop} roads={shown.roads} on.close={on.close()}/>

@@ -3,6 +3,7 @@ import ../../share/road_map { Junction, JunctionDetails, Point, RoadMap }
 import ../../src/junctions
 import ./drawing { JunctionDot, LaneLine, Sheet }
 import ./geometry { Spot }
+import ./junction_picker { Entry }
 import ./labels
 
 // What the panel beside the map is about.
@@ -11,7 +12,7 @@ pub type Selection =
   | junction(Text)
   | lane(Text)
   | new_junction(Point)
-  | new_lane(from: Text, to: Text?, clicks: Int)  // Each click on an end resets the form's field.
+  | new_lane(from: Text, to: Entry)
 
 // A junction that's being dragged. `pixels` is how far the pointer has gone in all.
 data Drag { id: Text, at: Spot, pixels: F64 = 0.0 }
@@ -40,14 +41,15 @@ pub view MapBoard(roads: RoadMap, may_edit: Bool, edit selection: Selection) {
 
   live lines = geometry.curves(@shown)
   live names = labels.among_lanes(@shown, @lines)
+  live chosen = @selection.junctions(roads)
 
   // A click that misses a new lane's other end mustn't close its form.
-  live can_choose_lane = @selection is not :new_lane(_, _, _)
+  live can_choose_lane = @selection is not :new_lane(_, _)
 
   fn choose(id: Text) {
     @selection = match @selection {
-      :new_lane(from, _, _) if from == id => return
-      :new_lane(from, _, clicks) => :new_lane(from, id, clicks + 1)
+      :new_lane(from, _) if from == id => return
+      :new_lane(from, _) => :new_lane(from, Entry.picked(id, roads))
       else => :junction(id)
     }
   }
@@ -114,7 +116,7 @@ pub view MapBoard(roads: RoadMap, may_edit: Bool, edit selection: Selection) {
         junction={junction}
         name_at={@names.get(id)}
         class="pickable"
-        class.selected={@selection.includes(id)}
+        class.selected={@chosen.has(id)}
         role="button"
         tabindex="0"
         aria-label="Junction {junction.details.name}"
@@ -143,10 +145,10 @@ fn spot_under(pointer: PointerEvent) -> Spot {
   Spot { x: pointer.x * scale, y: pointer.y * scale }
 }
 
-fn Selection.includes(self, junction_id: Str) -> Bool {
+fn Selection.junctions(self, roads: RoadMap) -> List<Text> {
   match self {
-    :junction(id) => id == junction_id
-    :new_lane(from, to, _) => from == junction_id or to == junction_id
-    else => false
+    :junction(id) => [id]
+    :new_lane(from, to) => if to.junction(roads) is some(end) { [from, end] } else { [from] }
+    else => []
   }
 }

@@ -7,7 +7,7 @@ import ../../share/road_map { JunctionDetails, Lane, LaneDetails, Point, RoadMap
 import ../../src/junctions { MapSize, Removal }
 import ../../src/lanes
 import ../../src/rounds
-import ./junction_picker { JunctionPicker }
+import ./junction_picker { Entry, JunctionPicker }
 import ./layout { Field }
 import ./map_panels { traffic_text }
 
@@ -74,15 +74,7 @@ view JunctionFields(edit details: Draft<JunctionDetails>) {
   </div>
 }
 
-// `to` is the end that was last chosen, if any, and `clicks` counts those chosen on the map.
-pub view NewLaneForm(
-  from: Text,
-  to: Text?,
-  clicks: Int,
-  roads: RoadMap,
-  on.choose: Text,
-  on.close,
-) {
+pub view NewLaneForm(from: Text, to: Entry, roads: RoadMap, on.change: Entry, on.close) {
   live from_name = roads.junction_name(from)
 
   <hgroup>
@@ -90,7 +82,7 @@ pub view NewLaneForm(
     <p>"Click its other end on the map, or type that here."</p>
   </hgroup>
 
-  // allow(unchecked-edit): it adds a lane, and `initial` is only the end that she chose.
+  // allow(unchecked-edit): it adds a lane, and `to` is only the end that she chose.
   <form
     on.submit={
       _ = await Server.lanes.add(from, form)
@@ -98,13 +90,12 @@ pub view NewLaneForm(
     }
   >
     <JunctionPicker
-      key={clicks}
       label="To"
       name="to"
       roads={roads}
-      initial={to}
+      entry={to}
       except={from}
-      on.choose={on.choose(value)}
+      on.change={on.change(value)}
     />
     <Field label="Name" name="name" required autocomplete="off"/>
     <Field label="Minutes" name="minutes" inputmode="numeric" required autocomplete="off"/>

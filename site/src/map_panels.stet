@@ -2,6 +2,7 @@
 import icons { Icon }
 import ../../share/road_map { Lane, RoadMap, Traffic }
 import ../../src/sample
+import ./junction_picker { Entry }
 import ./map_board { Selection }
 import ./map_forms { ClearMapButton, JunctionEditor, LaneEditor, NewJunctionForm, NewLaneForm }
 
@@ -27,12 +28,11 @@ pub view MapPanel(roads: RoadMap, may_edit: Bool, edit selection: Selection) {
         on.add={@selection = :junction(value)}
         on.close={@selection = :nothing}
       />
-      :new_lane(from, to, clicks) if roads.junctions.has(from) => <NewLaneForm
+      :new_lane(from, to) if roads.junctions.has(from) => <NewLaneForm
         from={from}
         to={to}
-        clicks={clicks}
         roads={roads}
-        on.choose={@selection = :new_lane(from, value, clicks)}
+        on.change={@selection = :new_lane(from, value)}
         on.close={@selection = :junction(from)}
       />
       else => <Hints roads={roads} may_edit={may_edit}/>
@@ -99,7 +99,7 @@ view JunctionPanel(id: Text, roads: RoadMap, may_edit: Bool, edit selection: Sel
   </ul>
   if may_edit {
     <div class="row">
-      <button on.click={@selection = :new_lane(id, none, 0)}>
+      <button on.click={@selection = :new_lane(id, Entry.blank())}>
         <Icon name={icons.plus}/>"Add a lane"
       </button>
       <button class="ghost" on.click={@is_editing = true}><Icon name={icons.pencil}/>"Edit"</button>

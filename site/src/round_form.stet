@@ -1,12 +1,12 @@
 // An owner's form for a round, beside a map on which she can pick its stops.
 import editing { Draft }
 import icons { Icon }
-import text_search
 import extra/sortable { Sortable }
-import widgets/combobox { Combobox, Option }
+import widgets/combobox { Combobox }
 import ../../share/road_map { RoadMap }
 import ../../share/round { Round }
 import ../../src/rounds
+import ./junction_picker
 import ./layout { Field }
 import ./round_map { RoundMap }
 
@@ -89,10 +89,7 @@ pub view RoundForm(
 
 view StopPicker(roads: RoadMap, on.pick: Text) {
   var search = ""
-  live options = roads.junctions
-    .map((id, junction) => Option { value: id, label: junction.details.name })
-    .filter(option => text_search.contains(option.label, @search))
-    .sorted_by(option => (option.label != @search, option.label.lower_ascii()))
+  live options = junction_picker.suggestions(@search, roads)
 
   <div class="junction-picker">
     <label>
