@@ -7,6 +7,7 @@ import ../share/road_map { Name }
 import ../share/round { Stops }
 import ./district { olive_and_ann_in_the_district }
 import ./drill { Driver }
+import ./drops { as_it_was, as_saved }
 import ./junctions { MapSize, Removal }
 import ./main { play }
 import ./progress { column }
@@ -226,6 +227,46 @@ test "a stop's whole name adds it, ahead of another that contains that name" wit
     tab = olive.open_tab("/new-round")
     type_stops(tab, ["station", "st mary\u{2019}s", "bus"])
     expect tab.texts(css(".stop-name")) == ["Station", "St Mary's", "Bus Station"]
+  })
+}
+
+pub const no_such_junction = "There's no such junction."
+pub const add_or_clear = "Add that stop, or clear this field."
+
+test "Enter after a mistyped stop, or in the empty field, adds nothing and saves nothing"
+    with test_tabs {
+  play(() => {
+    (olive, _, morning) = olive_ann_and_morning()
+    tab = olive.open_tab("/rounds/{morning}")
+    for target in ["Edit", "Remove stop 4"] { tab.click(target) }
+    for (text, messages) in [("Depto", 1), ("", 0)] {
+      type_stops(tab, [text])
+      expect as_saved(olive, morning) == as_it_was and tab.value("Add a stop") == text
+      expect tab.texts(css(".stop-name")) == ["Depot", "Surgery", "Windmill Top"]
+      expect tab.count(css(".field-error", text: no_such_junction)) == messages
+    }
+
+    add_junction(olive, "Bus Station", 80, 640)
+    expect becomes_true(15s, () => tab.is_visible("Bus Station"))
+    type_stops(tab, ["station"])
+    tab.click("Save")
+    expect as_saved(olive, morning) == "Depot, Surgery, Windmill Top, Station: 28"
+  })
+}
+
+test "a round isn't saved while a stop is typed and not added" with test_tabs {
+  play(() => {
+    (olive, _, morning) = olive_ann_and_morning()
+    tab = olive.open_tab("/rounds/{morning}")
+    tab.click("Edit")
+    tab.type("Add a stop", "Hollow Farm")
+    tab.press("tab")
+    tab.click("Save")
+    expect tab.is_visible(add_or_clear) and as_saved(olive, morning) == as_it_was
+    tab.press_in("Add a stop", "enter")
+    expect not tab.is_visible(add_or_clear)
+    tab.click("Save")
+    expect as_saved(olive, morning) == "Depot, Surgery, Windmill Top, Depot, Hollow Farm: 42"
   })
 }
 
