@@ -183,7 +183,7 @@ test "clearing the map removes every round, but not one that the owner wasn't wa
 
 // ## Through the page
 
-fn type_stops(tab: BrowserTab, stops: [Str]) {
+pub fn type_stops(tab: BrowserTab, stops: [Str]) {
   for stop in stops {
     tab.type("Add a stop", stop)
     tab.press_in("Add a stop", "enter")

@@ -2,13 +2,14 @@
 import test_tabs { BrowserTab, css }
 import server/scenarios { becomes_true, TestClient, wait }
 import ../share/road_map { Name }
+import ../share/round
 import ./drill { olive_and_ann }
 import ./drops { answer_on }
 import ./junctions { Spelling }
 import ./main { play }
 import ./map
 import ../share/place_names
-import ./rounds { add_round }
+import ./rounds { add_or_clear, add_round, no_such_junction, type_stops }
 import ./village { add_junction, add_lane, junction_id, lane_id, rename_junction }
 import ./team
 
@@ -205,5 +206,69 @@ test "wherever she types a junction, a whole name means that one, however it's s
     form.tab.paste(form.field.label, typed.replace("\n", " "))
     if form.field is :stop or each(true, false) { form.tab.press("enter") }
     expect form.save() == junction_id(form.olive, name)
+  })
+}
+
+table Words | text: Str | best_match: Str? {
+  whole     | "mill"    | "Mill"
+  part      | "arm"     | "Farm"
+  typo      | "Depto"   | none
+  spaces    | "  "      | none
+  nothing   | ""        | none
+}
+
+table StopKey | keys: Str {
+  enter       | "enter"
+  shift_enter | "shift+enter"
+  tab         | "tab"
+  escape      | "escape"
+}
+
+test "only Save saves a round, and a stop that's typed is added or she's told" (
+  is_new: Bool,
+  steps: [(Words?, StopKey); 4],
+) {
+  set_time_limit(2m)
+  play(() => {
+    form = Form(:stop, [])
+    (olive, tab, label) = (form.olive, form.tab, form.field.label)
+    if is_new {
+      tab.visit("/new-round")
+      tab.type("Name", "Late")
+      type_stops(tab, early_stops)
+    }
+
+    before = olive.send(Server.rounds.list())
+    var (words, stops) = (Words.nothing, tab.texts(css(".stop-name")))
+    for (typing, key) in steps {
+      if typing is some(typed) {
+        words = typed
+        tab.type(label, words.text)
+      }
+
+      tab.focus(label)
+      was_suggested = tab.is_visible(css("[role=option]"))
+      tab.press(key.keys)
+      if key is :enter | :shift_enter {
+        if words is :typo { expect tab.is_visible(no_such_junction) }
+        if words.best_match is some(name) and (was_suggested or words is :whole) {
+          stops.push(name)
+          words = :nothing
+        } else if words is :part {
+          expect tab.is_visible(css("[role=option]"))
+        }
+      }
+
+      expect tab.value(label) == words.text and tab.texts(css(".stop-name")) == stops
+      expect olive.send(Server.rounds.list()) == before
+    }
+
+    tab.press_in("Save", "enter")
+    after = olive.send(Server.rounds.list())
+    if words.text.is_blank() and not round.has_a_stop_twice_running(stops) {
+      expect after[if is_new { 1 } else { 0 }].stops == stops
+    } else {
+      expect after == before and tab.is_visible(add_or_clear) == not words.text.is_blank()
+    }
   })
 }
