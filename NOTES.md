@@ -18,7 +18,7 @@ None.
 ### The map
 - A lane joins two different junctions, and both are on the map.
 - No junction is given another's name. Names are the same if they differ only in case, the size of a space, the kind of apostrophe, or characters that don't show.
-- A form never saves a junction that has been typed over.
+- A form never saves a junction that has been typed over, and never leaves out one that has been typed without saying so.
 - Wherever a junction is typed, a whole name means that junction, ahead of any other that contains it. Names match as above.
 
 ### Journeys
@@ -33,6 +33,7 @@ None.
 ### Rounds and runs
 - A round has 3 to 20 stops, each a junction on the map, and none twice running. No round is given another's name, as with junctions.
 - A round is only saved if every leg has a route. While a later edit leaves one with none, the round is Blocked, names that leg, and can't be started.
+- Enter in "Add a stop" never saves the round, and Save saves nothing while that field holds anything but spaces.
 - A junction that's a stop can't be removed. Clearing the map removes every round, after a warning.
 - A run is driven and scored on the lanes and stops as they were when it began, and its turns' costs add up to exactly the time that it lost.
 - Each leg is driven and scored as a journey to its stop, in order. Passing a later stop early doesn't deliver there.
@@ -75,6 +76,7 @@ None.
 - An owner can set one journey ahead for each driver, and has to cancel it to set another. It waits while it has no route, and is dropped if its start or destination is removed. Giving it up uses it up.
 - A journey that an owner has set goes on waiting while she drives a run.
 - A round needn't end where it began, and may have a junction's name. A Blocked round can't be saved, even to rename it, until its legs all have routes.
+- Enter in "Add a stop" adds the highlighted suggestion, or says that there's no such junction. In the empty field it does nothing, unless she has moved to a suggestion herself. If the suggestions are closed, it adds a whole name, and reopens them for part of one.
 - A round's page draws its quickest route, but not for someone who has a journey or a run under way, since that would tell her how she's doing. She still sees its stops and times then.
 - A round that has 20 stops has no room for a drop.
 - A junction that's already a stop may be fitted in again, but never beside itself. The answer says that it's already a stop.

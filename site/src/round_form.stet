@@ -1,8 +1,10 @@
 // An owner's form for a round, beside a map on which she can pick its stops.
+import calls
 import editing { Draft }
 import icons { Icon }
 import extra/sortable { Sortable }
-import widgets/combobox { Combobox }
+import widgets/combobox
+import ../../share/place_names
 import ../../share/road_map { RoadMap }
 import ../../share/round { Round }
 import ../../src/rounds
@@ -24,6 +26,7 @@ pub view RoundForm(
   on.cancel,
 ) {
   var draft = Draft.of(saved)
+  var new_stop = ""
   live stop_ids = @draft.stops.map(stop => Text(stop.text()))
   live stops = List.filled_by(@stop_ids.size, index => {
     junction = @stop_ids[index]
@@ -44,6 +47,10 @@ pub view RoundForm(
       edits={edit @draft}
       key={id}
       on.submit={
+        if not looks_blank(@new_stop) {
+          fail calls.invalid("Add that stop, or clear this field.", field: "new_stop")
+        }
+
         if id is some(saved_id) {
           await Server.rounds.update(saved_id, form)
           await on.save(saved_id)
@@ -77,7 +84,7 @@ pub view RoundForm(
             </button>
           }
         </Sortable>
-        <StopPicker roads={roads} on.pick={add_stop(value)}/>
+        <StopPicker roads={roads} search={edit @new_stop} on.pick={add_stop(value)}/>
       </div>
       <footer>
         <button class="primary">"Save"</button>
@@ -87,27 +94,66 @@ pub view RoundForm(
   </div>
 }
 
-view StopPicker(roads: RoadMap, on.pick: Text) {
-  var search = ""
+fn looks_blank(text: Str) -> Bool { place_names.key(text).is_empty() }
+
+view StopPicker(roads: RoadMap, edit search: Text, on.pick: Text) {
+  var was_entered = false
+  live is_blank = looks_blank(@search)
   live options = junction_picker.suggestions(@search, roads)
+  live is_unknown = @was_entered and not @is_blank and @options.is_empty()
+
+  // With nothing typed, nothing is highlighted until she presses an arrow.
+  live mode: combobox.Mode = if @is_blank { :suggest } else { :auto_highlight }
+  live list = combobox.choices(@options, mode: @mode, on.pick: add(value.value))
+
+  fn add(id: Text) {
+    on.pick(id)
+    @search = ""
+  }
+
+  fn press(key: KeyEvent) {
+    if @list.press(key) or key.key != "Enter" { return }
+    key.prevent_default()  // It would send the form.
+    if @list.active is some(index) { return @list.pick(index) }  // as when Shift is held
+    if @is_blank { return }
+    @was_entered = true
+    if junction_picker.named(@search, roads) is some(id) {
+      add(id)
+    } else if @options.is_empty() {
+      @list.close()  // It would cover the message.
+    } else {
+      @list.start_over()
+    }
+  }
 
   <div class="junction-picker">
     <label>
       "Add a stop"
-      <Combobox
-        text={@search}
-        options={@options}
-        mode={:auto_highlight}
+      <input
+        name="new_stop"
+        value={edit @search}
         placeholder="A junction"
-        on.input={@search = value}
-        on.pick={
-          on.pick(value.value)
-          @search = ""
+        autocomplete="off"
+        role="combobox"
+        aria-autocomplete="list"
+        aria-expanded={@list.is_showing}
+        aria-controls={@list.id}
+        aria-activedescendant={@list.active_id}
+        on.input={
+          @was_entered = false
+
+          // Once the field is cleared, a list of every junction would cover Save.
+          if looks_blank(value) { @list.close() } else { @list.start_over() }
         }
-      >
+        on.click={@list.open()}
+        on.keydown={press(event)}
+        on.blur={@list.close()}
+      />
+      <combobox.Listbox list={@list} no_options={if @is_blank { "" } else { "No matches" }}>
         view row(option) { {option.label} }
-      </Combobox>
+      </combobox.Listbox>
     </label>
+    if @is_unknown { <small class="field-error" role="alert">"There's no such junction."</small> }
     <small class="muted">"Or click it on the map. Drag the stops to put them in order."</small>
   </div>
 }
