@@ -159,7 +159,7 @@ test "an owner places a junction, drags it, edits it and removes it" with test_t
 }
 
 // A real browser puts the pointer on a whole pixel, which is more than one of the map's units.
-fn is_near(asker: scenarios.TestClient, name: Str, x: Int, y: Int) -> Bool {
+pub fn is_near(asker: scenarios.TestClient, name: Str, x: Int, y: Int) -> Bool {
   place = asker.send(Server.map.current()).junctions[junction_id(asker, name)].place
   (place.x - x).abs() <= 2 and (place.y - y).abs() <= 2
 }

@@ -1,0 +1,67 @@
+// An owner drags junctions about the sample district.
+import test_tabs { BrowserTab, css }
+import server/scenarios { TestClient }
+import ../share/road_map { Point }
+import ./district { olive_and_ann_in_the_district }
+import ./junctions { is_near }
+import ./main { play }
+import ./map
+import ./village { junction_id, lane_details, lane_id }
+
+with scenarios, test_tabs
+
+fn place_of(asker: TestClient, name: Str) -> Point {
+  asker.send(Server.map.current()).junctions[junction_id(asker, name)].place
+}
+
+// Drags with the mouse from one place on the map, through each of the others.
+fn drag(tab: BrowserTab, from: Point, path: [(Int, Int)]) {
+  tab.point_at(css("#board"), F64(from.x), F64(from.y))
+  tab.pointer_down()
+  for (x, y) in path { tab.point_at(css("#board"), F64(x), F64(y)) }
+  tab.pointer_up()
+}
+
+test "dragging a junction out of the way doesn't make it a new lane's end" {
+  play(() => {
+    (olive, _) = olive_and_ann_in_the_district()
+    tab = olive.open_tab("/map")
+    for target in ["Junction Depot", "Add a lane", "Junction Gasworks Fork"] { tab.click(target) }
+    tab.type("Name", "Cut")
+    tab.type("Minutes", "4")
+    drag(tab, place_of(olive, "Market Cross"), [(260, 279)])
+    tab.click("Add it")
+    roads = olive.send(Server.map.current())
+    cut = roads.lanes[lane_id(olive, "Cut")]
+    expect (roads.junction_name(cut.from), roads.junction_name(cut.to))
+      == ("Depot", "Gasworks Fork")
+    expect is_near(olive, "Market Cross", 260, 279)
+  })
+}
+
+test "dragging a junction loses no typing, and a click still chooses it" {
+  play(() => {
+    (olive, _) = olive_and_ann_in_the_district()
+    tab = olive.open_tab("/map")
+    for target in ["Junction Depot", "Edit"] { tab.click(target) }
+    tab.type("Landmark", "The new blue gates")
+    drag(tab, place_of(olive, "Market Cross"), [(260, 279)])
+    tab.click("Save")
+    depot = olive.send(Server.map.current()).junctions[junction_id(olive, "Depot")]
+    expect depot.details.landmark == "The new blue gates"
+
+    tab.click("Show Back Lane")
+    tab.type("Minutes", "9")
+    drag(tab, place_of(olive, "The Plough"), [(500, 280)])
+    tab.click("Save")
+    expect lane_details(olive, "Back Lane").minutes == 9
+
+    if each(true, false) {
+      tab.click("Junction Market Cross")
+    } else {
+      tab.press_in("Junction Market Cross", "enter")
+    }
+
+    expect tab.texts(css("#panel h2")) == ["Market Cross"]
+  })
+}
