@@ -65,3 +65,50 @@ test "dragging a junction loses no typing, and a click still chooses it" {
     expect tab.texts(css("#panel h2")) == ["Market Cross"]
   })
 }
+
+table Panel    | clicks: [Str]                        | field: Str? {
+  hints        | []                                   | none
+  junction     | ["Junction Mill Ford"]               | none
+  editing      | ["Junction Mill Ford", "Edit"]       | "Landmark"
+  lane         | ["Show Back Lane"]                   | "Name"
+  new_lane     | ["Junction Mill Ford", "Add a lane", "Junction Surgery"] | "Name"
+  half_typed   | ["Junction Mill Ford", "Add a lane"] | "To"
+  new_junction | ["Add a junction"]                   | "Name"
+}
+
+// All that the page shows and has marked, and where any new junction would go.
+fn state_of(tab: BrowserTab) -> List<Text> {
+  ghost = css(".junction:not([role]) > g")
+  tab.texts(css(".selected")) + [
+    tab.screen(),
+    tab.attribute(css("#board"), "style") else "",
+    if tab.count(ghost) > 0 { tab.attribute(ghost, "transform") else "" } else { "" },
+  ]
+}
+
+test "whatever is open, a drag changes nothing but that junction's place" {
+  set_time_limit(2m)
+  play(() => {
+    (olive, _) = olive_and_ann_in_the_district()
+    (tab, panel) = (olive.open_tab("/map"), each(Panel.all))
+    for target in panel.clicks { tab.click(target) }
+    if panel.field is some(field) { tab.type(field, "Typed") }
+    tab.focus(css("#panel"))
+    var roads = olive.send(Server.map.current())
+    shown = state_of(tab)
+    drags: [(Str, [(Int, Int)])] = [
+      ("The Plough", [(500, 300)]),
+      ("The Plough", [(514, 300)]),             // only just a drag
+      ("Mill Ford", [(700, 500), (610, 400)]),  // back to where it began
+      ("Surgery", [(800, 500), (890, 625)]),    // onto another
+    ]
+
+    for (name, path) in drags {
+      drag(tab, place_of(olive, name), path)
+      (x, y) = path[path.size - 1]
+      expect is_near(olive, name, x, y) and state_of(tab) == shown
+      roads.junctions[junction_id(olive, name)].place = place_of(olive, name)
+      expect olive.send(Server.map.current()) == roads
+    }
+  })
+}
