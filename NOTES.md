@@ -18,6 +18,7 @@ None.
 ### The map
 - A lane joins two different junctions, and both are on the map.
 - No junction is given another's name. Names are the same if they differ only in case, the size of a space, the kind of apostrophe, or characters that don't show.
+- Dragging a junction changes only where it's drawn. It chooses nothing, and leaves any open form as it was.
 - A form never saves a junction that has been typed over, and never leaves out one that has been typed without saying so.
 - Wherever a junction is typed, a whole name means that junction, ahead of any other that contains it. Names match as above.
 

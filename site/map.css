@@ -59,7 +59,7 @@
 .junction:focus-visible .halo { stroke: var(--color); stroke-width: 2 }
 .pickable { cursor: pointer }
 .placing { cursor: crosshair }
-.placing > * { pointer-events: none }
+.placing > :not(.junction.pickable) { pointer-events: none }
 
 .route { --color: var(--hers) }
 .route .line { stroke: var(--color); stroke-width: calc(11px * var(--mark)) }

@@ -112,3 +112,15 @@ test "whatever is open, a drag changes nothing but that junction's place" {
     }
   })
 }
+
+test "a click on a junction still says where a new one goes" {
+  play(() => {
+    (olive, _) = olive_and_ann_in_the_district()
+    tab = olive.open_tab("/map")
+    tab.click("Add a junction")
+    tab.type("Name", "Ford Cottage")
+    drag(tab, Point { x: 625, y: 405 }, [])
+    tab.click("Add it")
+    expect is_near(olive, "Ford Cottage", 625, 405) and is_near(olive, "Mill Ford", 610, 400)
+  })
+}

@@ -25,6 +25,7 @@ const nudge = 10.0
 
 pub view MapBoard(roads: RoadMap, may_edit: Bool, edit selection: Selection) {
   var drag: Drag? = none
+  var was_dragged = false  // The browser follows a drag with a click.
 
   // A junction is drawn where it was dropped while that's being saved.
   live shown = {
@@ -68,7 +69,18 @@ pub view MapBoard(roads: RoadMap, may_edit: Bool, edit selection: Selection) {
 
   fn drop() {
     held = @drag.take() else return
-    if held.pixels > click_slack { Server.junctions.move(held.id, held.at.nearest_point()) }
+    @was_dragged = held.pixels > click_slack
+    if @was_dragged { Server.junctions.move(held.id, held.at.nearest_point()) }
+  }
+
+  // While a new junction is being placed, the sheet takes a click on another one too.
+  fn click(pointer: PointerEvent, id: Text) {
+    // A screen reader's click has no count, and no press comes before it.
+    if @was_dragged and pointer.click_count > 0 {
+      pointer.stop_propagation()
+    } else if @selection is not :new_junction(_) {
+      choose(id)
+    }
   }
 
   fn press_key(key: KeyEvent, id: Text, place: Point) {
@@ -128,7 +140,7 @@ pub view MapBoard(roads: RoadMap, may_edit: Bool, edit selection: Selection) {
         on.pointermove={}
         on.pointerup={drop()}
         on.pointercancel={@drag = none}
-        on.click={choose(id)}
+        on.click={click(event, id)}
         on.keydown={press_key(event, id, junction.place)}
       />
     }
