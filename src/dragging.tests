@@ -1,7 +1,8 @@
 // An owner drags junctions about the sample district.
-import test_tabs { BrowserTab, css }
+import test_tabs { BrowserTab, css, open_blank_tab }
 import server/scenarios { TestClient }
 import ../share/road_map { Point }
+import ./account { sign_in_by_form }
 import ./district { olive_and_ann_in_the_district }
 import ./junctions { is_near }
 import ./main { play }
@@ -122,5 +123,38 @@ test "a click on a junction still says where a new one goes" {
     drag(tab, Point { x: 625, y: 405 }, [])
     tab.click("Add it")
     expect is_near(olive, "Ford Cottage", 625, 405) and is_near(olive, "Mill Ford", 610, 400)
+  })
+}
+
+// ## With a finger
+
+fn touch_screen(name: Str, width: Int) -> BrowserTab {
+  tab = open_blank_tab()
+  tab.add_touch_screen()
+  tab.resize(width, 768)
+  tab.visit("/map")
+  sign_in_by_form(tab, name, "a-password")
+  tab
+}
+
+fn slide(tab: BrowserTab, from: Point, x: Int, y: Int) {
+  tab.finger_down(css("#board"), F64(from.x), F64(from.y))
+  tab.finger_move(css("#board"), F64(x), F64(y))
+  tab.finger_up()
+}
+
+test "with the whole map showing, a finger drags a junction, and a tap chooses it" {
+  set_time_limit(2m)
+  play(() => {
+    (olive, _) = olive_and_ann_in_the_district()
+    tab = touch_screen("olive", each(390, 1024))
+    for (x, y) in [(510, 400), (510, 520), (620, 420)] {
+      slide(tab, place_of(olive, "Mill Ford"), x, y)
+      expect is_near(olive, "Mill Ford", x, y)
+    }
+
+    expect tab.texts(css("#panel h2")) == ["Keep the map true"]
+    tab.tap("Junction Mill Ford")
+    expect tab.texts(css("#panel h2")) == ["Mill Ford"]
   })
 }
