@@ -1,13 +1,13 @@
 // An owner drags junctions about the sample district.
 import test_tabs { BrowserTab, css, open_blank_tab }
-import server/scenarios { TestClient }
+import server/scenarios { TestClient, wait }
 import ../share/road_map { Point }
 import ./account { sign_in_by_form }
 import ./district { olive_and_ann_in_the_district }
 import ./junctions { is_near }
 import ./main { play }
 import ./map
-import ./village { junction_id, lane_details, lane_id }
+import ./village { add_junction, junction_id, lane_details, lane_id }
 
 with scenarios, test_tabs
 
@@ -156,5 +156,84 @@ test "with the whole map showing, a finger drags a junction, and a tap chooses i
     expect tab.texts(css("#panel h2")) == ["Keep the map true"]
     tab.tap("Junction Mill Ford")
     expect tab.texts(css("#panel h2")) == ["Mill Ford"]
+  })
+}
+
+fn zoom_in(tab: BrowserTab, times: Int) {
+  for _ in 0..times {
+    tab.click("Zoom in")
+    wait(1s)
+  }
+}
+
+const directions: [(Int, Int)] = [
+  (1, 0), (-1, 0), (0, 1), (0, -1), (1, 1), (-1, -1), (1, -1), (-1, 1),
+]
+
+test "an owner's finger drags a junction any way at any zoom, and the page stays still" {
+  set_time_limit(2m)
+  play(() => {
+    (olive, _) = olive_and_ann_in_the_district()
+    add_junction(olive, "Hub", 500, 350)
+    (tab, zooms) = (touch_screen("olive", each(390, 1024)), each(0, 1, 2))
+    zoom_in(tab, zooms)
+    board = tab.bounding_box(css("#board"))
+    for (across, down) in directions {
+      from = place_of(olive, "Hub")
+      (x, y) = (from.x + across * 60, from.y + down * 60)
+      slide(tab, from, x, y)
+      expect is_near(olive, "Hub", x, y) and tab.bounding_box(css("#board")) == board
+    }
+
+    expect tab.count(css(".selected")) == 0
+  })
+}
+
+test "any other finger scrolls the page, or pans a magnified map, and moves no junction" {
+  set_time_limit(2m)
+  play(() => {
+    (olive, _) = olive_and_ann_in_the_district()
+    (name, from) = each(("olive", Point { x: 680, y: 480 }), ("ann", place_of(olive, "Mill Ford")))
+    (tab, zooms) = (touch_screen(name, each(390, 1024)), each(0, 1))
+    zoom_in(tab, zooms)
+    (roads, sheet) = (olive.send(Server.map.current()), tab.bounding_box(css(".sheet")))
+    board = tab.bounding_box(css("#board"))
+    slide(tab, from, from.x, from.y - 120)
+    expect tab.bounding_box(css("#board")).y < board.y
+    expect (tab.bounding_box(css(".sheet")) == sheet) == (zooms > 0)
+    expect olive.send(Server.map.current()) == roads
+  })
+}
+
+test "a junction follows only its own finger, and stays put if that's interrupted or only wobbles" {
+  set_time_limit(2m)
+  play(() => {
+    (olive, _) = olive_and_ann_in_the_district()
+    (tab, board) = (touch_screen("olive", 1024), css("#board"))
+    zoom_in(tab, each(0, 1))
+    var roads = olive.send(Server.map.current())
+    tab.finger_down(board, 610.0, 400.0)
+    match each("two fingers", "interrupted", "wobble") {
+      "two fingers" => {
+        tab.finger_move(board, 560.0, 460.0)
+        tab.finger_down(board, 680.0, 480.0, finger: 2)
+        tab.finger_move(board, 700.0, 420.0, finger: 2)
+        tab.finger_up()
+        tab.finger_up(finger: 2)
+        expect not is_near(olive, "Mill Ford", 610, 400) and place_of(olive, "Mill Ford").x < 600
+        roads.junctions[junction_id(olive, "Mill Ford")].place = place_of(olive, "Mill Ford")
+      }
+      "interrupted" => {
+        tab.finger_move(board, 560.0, 460.0)
+        tab.cancel_touch()
+      }
+      else => {
+        for x in [614.0, 607.0, 613.0] { tab.finger_move(board, x, 402.0) }
+        tab.finger_up()
+        expect tab.texts(css("#panel h2")) == ["Mill Ford"]
+      }
+    }
+
+    expect olive.send(Server.map.current()) == roads
   })
 }
