@@ -89,6 +89,7 @@ None.
 - An owner can't open a run until it has ended, just as with a journey.
 - A driver is down to learn one round at most, which may be Blocked. That lasts until an owner cancels it or removes the round, even once she's Ready, so a leg that she loses is given to her again.
 - A lane takes a whole number of minutes, from 1 to 120, and may be one way or closed. Two lanes may join the same junctions, if their names differ.
+- On the map's screen, an owner's finger that starts on a junction drags it, in any direction and at any zoom. One that starts elsewhere scrolls or pans, and so does a driver's anywhere.
 - A lane is drawn bending round a junction that it only passes, where there's room.
 - A junction's name goes above it, or on another side if it would cover a label there. On a map of over 60 junctions, where there's no room to be found, it stays above.
 - She takes a turn by its sign, its key or its letter on the map. Pressing a lane's line does nothing.

@@ -14,17 +14,19 @@ pub type Selection =
   | new_junction(Point)
   | new_lane(from: Text, to: Entry)
 
-// A junction that's being dragged. `pixels` is how far the pointer has gone in all.
-data Drag { id: Text, at: Spot, pixels: F64 = 0.0 }
+// A press on a junction, which `began` at a pixel of the window. Once it's a drag, it's `at` a spot
+// on the map.
+data Press { id: Text, began: (F64, F64), at: Spot? = none }
 
-// A press that wanders no further than this is a click.
+// A press that wanders no more pixels than this is a click, or a tap.
 const click_slack = 5.0
+const tap_slack = 10.0
 
 // How far an arrow key moves a junction.
 const nudge = 10.0
 
 pub view MapBoard(roads: RoadMap, may_edit: Bool, edit selection: Selection) {
-  var drag: Drag? = none
+  var presses = Map<Int, Press>()  // by pointer, since each finger has its own
   var was_dragged = false  // The browser follows a drag with a click.
 
   // A junction is drawn where it was dropped while that's being saved.
@@ -32,8 +34,8 @@ pub view MapBoard(roads: RoadMap, may_edit: Bool, edit selection: Selection) {
     var moved = copy roads
     for id, edit junction in moved.junctions {
       if Server.junctions.move.pending_for(id) is some(call) { junction.place = call.place }
-      if @drag is some(held) and held.id == id and held.pixels > click_slack {
-        junction.place = held.at.nearest_point()
+      for _, press in @presses {
+        if press.id == id and press.at is some(spot) { junction.place = spot.nearest_point() }
       }
     }
 
@@ -62,15 +64,16 @@ pub view MapBoard(roads: RoadMap, may_edit: Bool, edit selection: Selection) {
   }
 
   fn follow(pointer: PointerEvent) {
-    edit held = @drag else return
-    held.at = spot_under(pointer)
-    held.pixels += pointer.dx.abs() + pointer.dy.abs()
+    edit press = @presses.get(pointer.id) else return
+    pixels = (pointer.client_x - press.began.0).hypot(pointer.client_y - press.began.1)
+    slack = if pointer.touch { tap_slack } else { click_slack }
+    if press.at is not none or pixels > slack { press.at = spot_under(pointer) }
   }
 
-  fn drop() {
-    held = @drag.take() else return
-    @was_dragged = held.pixels > click_slack
-    if @was_dragged { Server.junctions.move(held.id, held.at.nearest_point()) }
+  fn drop(pointer: PointerEvent) {
+    press = @presses.swap_remove(pointer.id) else return
+    @was_dragged = press.at is not none
+    if press.at is some(spot) { Server.junctions.move(press.id, spot.nearest_point()) }
   }
 
   // While a new junction is being placed, the sheet takes a click on another one too.
@@ -110,6 +113,12 @@ pub view MapBoard(roads: RoadMap, may_edit: Bool, edit selection: Selection) {
     role="presentation"
     class.placing={@selection is :new_junction(_)}
     on.pointermove={follow(event)}
+    on.pointerup={drop(event)}
+    on.pointercancel={_ = @presses.swap_remove(event.id)}
+    on.touchmove={
+      // The browser would scroll instead, and it ignores touch-action on a part of a drawing.
+      if not @presses.is_empty() { event.prevent_default() }
+    }
     on.click={place_new_junction(event)}
   >
     for id, lane in @shown.lanes key id {
@@ -133,13 +142,11 @@ pub view MapBoard(roads: RoadMap, may_edit: Bool, edit selection: Selection) {
         tabindex="0"
         aria-label="Junction {junction.details.name}"
         on.pointerdown={
-          if not may_edit { return }
+          if not may_edit or event.button != 0 { return }
           event.stop_propagation()  // so that the sheet doesn't pan
-          @drag = Drag { id, at: Spot(junction.place) }
+          @presses[event.id] = Press { id, began: (event.client_x, event.client_y) }
         }
         on.pointermove={}
-        on.pointerup={drop()}
-        on.pointercancel={@drag = none}
         on.click={click(event, id)}
         on.keydown={press_key(event, id, junction.place)}
       />
