@@ -2,7 +2,9 @@
 import test_tabs { BoundingBox, BrowserTab, css }
 import server/scenarios { becomes_true, TestClient }
 import ./account { owner }
+import ./drill { new_driver }
 import ./main { play }
+import ./rounds { add_round }
 import ./village { add_junction, add_lane, change_lane }
 
 with scenarios, test_tabs
@@ -16,9 +18,8 @@ fn draw_diagonals(olive: TestClient) {
   add_lane(olive, "The Short Diagonal", "C", "D", 3)
 }
 
-// The corners of a badge are on both sides of its own diagonal, and all on one side of the other.
-fn lanes_under(tab: BrowserTab, badge: BoundingBox) -> List<Text> {
-  sheet = tab.bounding_box(css("[data-map]"))
+// The diagonals that have corners of this badge on both sides of them.
+fn lanes_under(badge: BoundingBox, sheet: BoundingBox) -> List<Text> {
   var corners = List<(F64, F64)>()
   for x in [badge.x, badge.x + badge.width] {
     for y in [badge.y, badge.y + badge.height] {
@@ -35,15 +36,16 @@ fn lanes_under(tab: BrowserTab, badge: BoundingBox) -> List<Text> {
   found
 }
 
-fn expect_each_on_its_own_lane(tab: BrowserTab, first: Str = "7") {
-  seven = tab.bounding_boxes(css(".lane-badge", text: first))
-  three = tab.bounding_boxes(css(".lane-badge", text: "3"))
+fn expect_each_on_its_own_lane(tab: BrowserTab, first: Str = "7", within: Str = "") {
+  sheet = tab.bounding_box(css("{within} [data-map]"))
+  seven = tab.bounding_boxes(css("{within} .lane-badge", text: first))
+  three = tab.bounding_boxes(css("{within} .lane-badge", text: "3"))
   for box in seven {
-    expect lanes_under(tab, box) == ["A to B"] and box == seven[0]
+    expect lanes_under(box, sheet) == ["A to B"] and box == seven[0]
   }
 
   for box in three {
-    expect lanes_under(tab, box) == ["C to D"] and box == three[0]
+    expect lanes_under(box, sheet) == ["C to D"] and box == three[0]
   }
 
   expect not seven[0].overlaps(three[0])
@@ -66,5 +68,33 @@ test "where two lanes cross, each one's minutes can be read and clicked, and so 
     change_lane(olive, "The Long Diagonal", 7, :closed)
     expect becomes_true(15s, () => tab.is_visible("✕"))
     expect_each_on_its_own_lane(tab, first: "✕")
+  })
+}
+
+test "every drawing that has minutes keeps them apart, with or without a route over them" {
+  set_time_limit(2m)
+  play(() => {
+    (olive, ann) = (owner(), new_driver("ann"))
+    draw_diagonals(olive)
+    add_lane(olive, "Side Road", "B", "C", 1)
+    round = add_round(olive, "Cross", ["A", "D", "B"])
+    journey = ann.set_out("D", "A", ["The Short Diagonal", "Side Road", "The Long Diagonal"])
+    (address, clicks): (Text, List<Str>) = each(
+      ("/rounds/{round}", []),
+      ("/rounds/{round}", ["Edit"]),
+      ("/rounds/{round}", ["Fit in a drop"]),
+      ("/journeys/{journey}", []),
+      ("/drivers/{ann.id}", ["Zoom in"]),
+    )
+
+    tab = olive.open_tab(address)
+    tab.resize(each(390, 1280), 900)
+    for target in clicks { tab.click(target) }
+    scenarios.wait(1s)
+    if address.starts_with("/journeys") {
+      for card in [".hers", ".quickest"] { expect_each_on_its_own_lane(tab, within: card) }
+    } else {
+      expect_each_on_its_own_lane(tab)
+    }
   })
 }

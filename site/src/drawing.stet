@@ -41,8 +41,8 @@ pub view Arrow(curve: Curve, part: F64) {
   </Mark>
 }
 
-// A lane, with its time in minutes and an arrow if it's one way.
-pub view LaneLine(details: LaneDetails, curve: Curve, ...g) {
+// A lane, with its time in minutes and an arrow if it's one way. `minutes_at` comes from labels.stet.
+pub view LaneLine(details: LaneDetails, curve: Curve, minutes_at: Spot, ...g) {
   <g class="lane" class.closed={details.traffic is :closed} ...>
     <title>{details.name}</title>
     <path class="reach" d={curve.path()}/>
@@ -54,7 +54,7 @@ pub view LaneLine(details: LaneDetails, curve: Curve, ...g) {
       <Arrow curve={flow} part={0.73}/>
     }
     <Badge
-      at={curve.at(0.5)}
+      at={minutes_at}
       text={if details.traffic is :closed { "✕" } else { "{details.minutes}" }}
     />
     <Mark at={curve.at(0.5)} class="lane-name">
@@ -63,12 +63,12 @@ pub view LaneLine(details: LaneDetails, curve: Curve, ...g) {
   </g>
 }
 
-// A lane as part of a route, with an arrow for the way that it's driven, and `badge` in its middle.
-pub view RouteLine(curve: Curve, badge: Str = "", ...g) {
+// A lane as part of a route, with an arrow for the way that it's driven. `children` go on top.
+pub view RouteLine(curve: Curve, children: view(), ...g) {
   <g class="route" ...>
     <path class="line" d={curve.path()}/>
     <Arrow curve={curve} part={0.28}/>
-    if not badge.is_empty() { <Badge at={curve.at(0.5)} text={badge}/> }
+    children()
   </g>
 }
 

@@ -87,13 +87,18 @@ pub fn usual_place(junction: Junction) -> Spot {
   places_for(junction).first()?.offset else Spot { x: 0.0, y: -22.0 }
 }
 
-// The middle of each name, by its junction's id, on a drawing that has every lane. A name that's
-// left out has its usual place.
-pub fn among_lanes(roads: RoadMap, lines: Map<Text, Curve>) -> Map<Text, Spot> {
+pub data Labels {
+  minutes: Map<Text, Spot>,  // on the map, by the lane's id
+  names: Map<Text, Spot>,  // from the junction, by its id. One that's left out has its usual place.
+}
+
+// The middle of each label, on a drawing that has every lane.
+pub fn among_lanes(roads: RoadMap, lines: Map<Text, Curve>) -> Labels {
+  minutes = Map.of(lines.keys(), id => (id, lines[id].at(0.5)))
   var marks = List<Room>()
   for id, lane in roads.lanes {
     curve = lines.get(id) else continue
-    marks.push(Room { at: curve.at(0.5), half_width: 14.0, half_height: 10.0 })
+    marks.push(Room { at: minutes[id], half_width: 14.0, half_height: 10.0 })
     marks.append(lane_name(lane.details.name, curve))
     if lane.details.traffic is :forward | :backward {
       for part in [0.27, 0.73] {
@@ -102,7 +107,7 @@ pub fn among_lanes(roads: RoadMap, lines: Map<Text, Curve>) -> Map<Text, Spot> {
     }
   }
 
-  placed(roads, marks)
+  Labels { minutes, names: placed(roads, marks) }
 }
 
 // It slopes with its lane, so it's taken as a row of squares. It only shows close in.

@@ -43,7 +43,7 @@ pub view MapBoard(roads: RoadMap, may_edit: Bool, edit selection: Selection) {
   }
 
   live lines = geometry.curves(@shown)
-  live names = labels.among_lanes(@shown, @lines)
+  live placed = labels.among_lanes(@shown, @lines)
   live chosen = @selection.junctions(roads)
 
   // A click that misses a new lane's other end mustn't close its form.
@@ -126,6 +126,7 @@ pub view MapBoard(roads: RoadMap, may_edit: Bool, edit selection: Selection) {
       <LaneLine
         details={lane.details}
         curve={curve}
+        minutes_at={@placed.minutes[id]}
         class.pickable={@can_choose_lane}
         class.selected={@selection == :lane(id)}
         role="presentation"
@@ -135,7 +136,7 @@ pub view MapBoard(roads: RoadMap, may_edit: Bool, edit selection: Selection) {
     for id, junction in @shown.junctions key id {
       <JunctionDot
         junction={junction}
-        name_at={@names.get(id)}
+        name_at={@placed.names.get(id)}
         class="pickable"
         class.selected={@chosen.has(id)}
         role="button"

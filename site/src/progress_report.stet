@@ -64,24 +64,24 @@ view Misses(progress: Progress) {
 view KnowledgeMap(progress: Progress) {
   live roads = progress.roads
   live lines = geometry.curves(@roads)
-  live names = labels.among_lanes(@roads, @lines)
+  live placed = labels.among_lanes(@roads, @lines)
   live standings = Map.of(progress.junctions, junction => (junction.id, junction.standing))
 
   <Sheet label="Junctions, by how well they're known" id="knowledge">
     for id, lane in @roads.lanes key id {
       curve = @lines.get(id) else continue
-      <LaneLine details={lane.details} curve={curve}/>
+      <LaneLine details={lane.details} curve={curve} minutes_at={@placed.minutes[id]}/>
     }
     for id, junction in @roads.junctions key id {
       if @standings.get(id) is some(standing) {
         <JunctionDot
           junction={junction}
-          name_at={@names.get(id)}
+          name_at={@placed.names.get(id)}
           sign={sign_of(standing)}
           class="is-{standing.name}"
         />
       } else {
-        <JunctionDot junction={junction} name_at={@names.get(id)} class="faint"/>
+        <JunctionDot junction={junction} name_at={@placed.names.get(id)} class="faint"/>
       }
     }
   </Sheet>

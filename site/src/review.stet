@@ -3,7 +3,7 @@ import icons { Icon }
 import locale
 import ../../share/road_map { RoadMap, Way }
 import ../../src/journeys { Review, ReviewedTurn }
-import ./drawing { JunctionDot, LaneLine, RouteLine, Sheet }
+import ./drawing { Badge, JunctionDot, LaneLine, RouteLine, Sheet }
 import ./geometry
 import ./labels
 import ./start_button { StartButton }
@@ -127,7 +127,7 @@ view RouteCard(title: Str, review: Review, turns: List<ReviewedTurn>, ...div) {
 view RouteDrawing(label: Str, review: Review, turns: List<ReviewedTurn>) {
   live roads = review.roads
   live lines = geometry.curves(@roads)
-  live names = labels.among_lanes(@roads, @lines)
+  live placed = labels.among_lanes(@roads, @lines)
   live ends: List<Text> = [review.errand.start, review.errand.destination]
   live on_route = turns.map(turn => turn.way.to) + @ends
 
@@ -138,20 +138,22 @@ view RouteDrawing(label: Str, review: Review, turns: List<ReviewedTurn>) {
   <Sheet label={label} focus={geometry.places_of(@on_either, @roads)} class="backdrop-lanes">
     for id, lane in @roads.lanes key id {
       curve = @lines.get(id) else continue
-      <LaneLine details={lane.details} curve={curve}/>
+      <LaneLine details={lane.details} curve={curve} minutes_at={@placed.minutes[id]}/>
     }
 
     // Wrong turns go on top, or coming back along the same lane would hide one.
     for i, turn in turns.sorted_by(turn => turn.lost > 0) key i {
       curve = geometry.curve_of(turn.way, @roads, @lines) else continue
-      <RouteLine curve={curve} badge="{turn.way.minutes}" class.wrong={turn.lost > 0}/>
+      <RouteLine curve={curve} class.wrong={turn.lost > 0}>
+        <Badge at={@placed.minutes[turn.way.lane]} text="{turn.way.minutes}"/>
+      </RouteLine>
     }
     for id, junction in @roads.junctions key id {
       is_missed = turns.any(turn => turn.way.from == id and turn.lost > 0)
       is_destination = id == review.errand.destination
       <JunctionDot
         junction={junction}
-        name_at={@names.get(id)}
+        name_at={@placed.names.get(id)}
         sign={if is_destination { "★" } else if is_missed { "✕" } else { "" }}
         class.destination={is_destination}
         class.missed={is_missed}

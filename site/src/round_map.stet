@@ -22,21 +22,21 @@ pub view RoundMap(
   on.pick: Text,
 ) {
   live lines = geometry.curves(roads)
-  live names = labels.among_lanes(roads, @lines)
+  live placed = labels.among_lanes(roads, @lines)
 
   <Sheet label="The round's stops" id="round">
     for id, lane in roads.lanes key id {
       curve = @lines.get(id) else continue
-      <LaneLine details={lane.details} curve={curve}/>
+      <LaneLine details={lane.details} curve={curve} minutes_at={@placed.minutes[id]}/>
     }
     for i, way in route key i {
       curve = geometry.curve_of(way, roads, @lines) else continue
-      <RouteLine curve={curve} badge="{way.minutes}"/>
+      <RouteLine curve={curve}><Badge at={@placed.minutes[way.lane]} text="{way.minutes}"/></RouteLine>
     }
     for id, junction in roads.junctions key id {
       <JunctionDot
         junction={junction}
-        name_at={@names.get(id)}
+        name_at={@placed.names.get(id)}
         sign={stop_sign(stops, id)}
         class.stop={stops.has(id)}
         class.selected={id == selected}
