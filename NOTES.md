@@ -91,6 +91,7 @@ None.
 - A lane takes a whole number of minutes, from 1 to 120, and may be one way or closed. Two lanes may join the same junctions, if their names differ.
 - On the map's screen, an owner's finger that starts on a junction drags it, in any direction and at any zoom. One that starts elsewhere scrolls or pans, and so does a driver's anywhere.
 - A lane is drawn bending round a junction that it only passes, where there's room.
+- A lane's minutes, or a closed lane's cross, go in its middle. If they would touch another lane's there at a phone's width, they move along their own lane, clear of other minutes, lanes and junctions. With no such room they go where they cover least. On a map of over 60 junctions they stay in the middle.
 - A junction's name goes above it, or on another side if it would cover a label there. On a map of over 60 junctions, where there's no room to be found, it stays above.
 - She takes a turn by its sign, its key or its letter on the map. Pressing a lane's line does nothing.
 - Removing a junction removes its lanes, and what drivers knew of it. Past journeys still show it.

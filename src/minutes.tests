@@ -38,8 +38,11 @@ fn lanes_under(badge: BoundingBox, sheet: BoundingBox) -> List<Text> {
 
 fn expect_each_on_its_own_lane(tab: BrowserTab, first: Str = "7", within: Str = "") {
   sheet = tab.bounding_box(css("{within} [data-map]"))
-  seven = tab.bounding_boxes(css("{within} .lane-badge", text: first))
-  three = tab.bounding_boxes(css("{within} .lane-badge", text: "3"))
+
+  // A review's card hides the minutes of lanes that aren't on its route.
+  badges = if within == "" { ".lane-badge" } else { "{within} .route .lane-badge" }
+  seven = tab.bounding_boxes(css(badges, text: first))
+  three = tab.bounding_boxes(css(badges, text: "3"))
   for box in seven {
     expect lanes_under(box, sheet) == ["A to B"] and box == seven[0]
   }

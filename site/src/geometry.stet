@@ -122,6 +122,18 @@ pub fn Curve.at(self, part: F64) -> Spot {
   between(between(@start, @control, part), between(@control, @end, part), part)
 }
 
+// It's exact for a straight lane, and close for one that bends.
+pub fn Curve.distance_to(self, spot: Spot) -> F64 {
+  (run, drop) = (@end.x - @start.x, @end.y - @start.y)
+  part = ((spot.x - @start.x) * run + (spot.y - @start.y) * drop) / max(1.0, run * run + drop * drop)
+  abreast = @at(part.clamp(0.0, 1.0))
+  (across, down) = (spot.x - abreast.x, spot.y - abreast.y)
+  if not (0.0 < part < 1.0) { return across.hypot(down) }
+  (behind, ahead) = (between(@start, @control, part), between(@control, @end, part))
+  (x, y) = (ahead.x - behind.x, ahead.y - behind.y)
+  (across * y - down * x).abs() / max(1.0, x.hypot(y))
+}
+
 // In degrees clockwise from north.
 pub fn Curve.bearing_at(self, part: F64) -> F64 {
   (behind, ahead) = (between(@start, @control, part), between(@control, @end, part))

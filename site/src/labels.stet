@@ -1,9 +1,9 @@
-// Where each junction's name goes, so that it covers no other label. Sizes here are those of the
-// marks in drawing.stet and map.css.
+// Where each lane's minutes and each junction's name go, so that they cover no other label. Sizes
+// here are those of the marks in drawing.stet and map.css.
 import ../../share/road_map { Junction, RoadMap }
 import ./geometry { Curve, Spot }
 
-// Marks are enlarged on a small sheet, and shrink against the map as it's zoomed. A name keeps one
+// Marks are enlarged on a small sheet, and shrink against the map as it's zoomed. A label keeps one
 // place, which has to do at all of these scales.
 const largest_scale = 1.8
 const scales: [F64] = [largest_scale, 1.45, 1.1, 0.7]
@@ -94,20 +94,110 @@ pub data Labels {
 
 // The middle of each label, on a drawing that has every lane.
 pub fn among_lanes(roads: RoadMap, lines: Map<Text, Curve>) -> Labels {
-  minutes = Map.of(lines.keys(), id => (id, lines[id].at(0.5)))
+  minutes = minutes_of(roads, lines)
   var marks = List<Room>()
   for id, lane in roads.lanes {
     curve = lines.get(id) else continue
-    marks.push(Room { at: minutes[id], half_width: 14.0, half_height: 10.0 })
+    marks.push(badge(minutes[id]))
     marks.append(lane_name(lane.details.name, curve))
-    if lane.details.traffic is :forward | :backward {
-      for part in [0.27, 0.73] {
-        marks.push(Room { at: curve.at(part), half_width: 4.0, half_height: 4.0, weight: 0.01 })
-      }
-    }
+    if lane.details.traffic is :forward | :backward { marks.append(arrows(curve)) }
   }
 
   Labels { minutes, names: placed(roads, marks) }
+}
+
+fn badge(at: Spot) -> Room { Room { at, half_width: 14.0, half_height: 10.0 } }
+
+fn arrows(curve: Curve) -> List<Room> {
+  [0.27, 0.73].map(part => Room {
+    at: curve.at(part),
+    half_width: 4.0,
+    half_height: 4.0,
+    weight: 0.01,
+  })
+}
+
+// Minutes go in the middle of their lane, unless they would touch others there.
+fn minutes_of(roads: RoadMap, lines: Map<Text, Curve>) -> Map<Text, Spot> {
+  var found = Map.of(lines.keys(), id => (id, lines[id].at(0.5)))
+  if roads.junctions.size > most_junctions { return found }
+  middles = found.values().map(at => badge(at))
+  var crowded = List<Text>(), fixed = List<Room>()
+  for i, id in lines.keys() {
+    if middles.count(other => middles[i].overlap(other, largest_scale) > 0.0) > 1 {
+      crowded.push(id)
+    } else {
+      fixed.push(Room { ..middles[i], weight: 1000.0 })  // What could be read mustn't be covered.
+    }
+
+    // A lane's name shows at any scale once the lane is chosen.
+    for it in lane_name(roads.lane_name(id), lines[id]) {
+      fixed.push(Room { ..it, weight: 0.002, shown_up_to: largest_scale })
+    }
+  }
+
+  for _, junction in roads.junctions {
+    fixed.push(Room { at: Spot(junction.place), half_width: 14.0, half_height: 14.0 })
+  }
+
+  badges = crowded.map(id => badge(found[id]))
+  for i, it in spread(badges, crowded.map(id => places_along(id, lines, fixed))) {
+    found[crowded[i]] = it.at
+  }
+
+  found
+}
+
+// A place for a lane's minutes, and what it costs among the marks and lanes that don't move.
+data Choice { room: Room, cost: F64 }
+
+// Each badge in turn takes the best of its choices, until none can do better.
+fn spread(take badges: List<Room>, choices: [List<Choice>]) -> List<Room> {
+  for _ in 0..most_rounds {
+    before = copy badges
+    for i in 0..badges.size {
+      others = badges[..i] + badges[i + 1..]
+      var least = F64.infinity()
+      for choice in choices[i] {
+        if choice.cost >= least { break }
+        cost = choice.cost + choice.room.cost_among(others)
+        if cost < least { (least, badges[i]) = (cost, choice.room) }
+      }
+    }
+
+    if badges == before { break }
+  }
+
+  badges
+}
+
+// A crowded map could go on improving slightly, and make dragging slow.
+const most_rounds = 5
+
+// Minutes that are this far from another lane are plainly not its own, and a click can't hit it.
+const lane_clearance = 29.0 * largest_scale
+
+// The cheapest come first, and of those, the nearest to the middle.
+fn places_along(id: Str, lines: Map<Text, Curve>, fixed: [Room]) -> List<Choice> {
+  curve = lines[id]
+  others = lines.values().filter(other => other != curve)
+
+  // Even a lane that's open both ways has an arrow when it's part of a route.
+  marks = fixed + arrows(curve)
+  var choices = List<Choice>()
+  for step in 0..=32 {
+    side = if step % 2 == 0 { 1.0 } else { -1.0 }
+    room = badge(curve.at(0.5 + side * 0.025 * F64((step + 1) / 2)))
+    var cost = room.cost_among(marks)
+    for other in others {
+      nearness = max(0.0, 1.0 - other.distance_to(room.at) / lane_clearance)
+      cost += 3.0 * touching * nearness * nearness
+    }
+
+    choices.push(Choice { room, cost })
+  }
+
+  choices.sorted_by(choice => choice.cost)
 }
 
 // It slopes with its lane, so it's taken as a row of squares. It only shows close in.

@@ -110,14 +110,16 @@ test "the minutes of lanes side by side are apart, and nearest to their own" (
 
 // Lanes between the points of a small grid often cross.
 type Column = Int where 0 <= it < 4
+type Spacing = Int where 60 <= it <= 200
 type Row = Int where 0 <= it < 3
 
 test "on any map, minutes only move if they must, and are only covered if there's no room" (
   ends: [((Column, Row), (Column, Row)); 10],
+  spacing: Spacing,
 ) {
   var roads = RoadMap {}
   for (from, to) in ends {
-    places = [from, to].map(((x, y)) => Point { x: 200 + 200 * x, y: 150 + 200 * y })
+    places = [from, to].map(((x, y)) => Point { x: 200 + spacing * x, y: 150 + spacing * y })
     if from != to { roads.join(places[0], places[1]) }
   }
 
