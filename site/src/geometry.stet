@@ -122,16 +122,33 @@ pub fn Curve.at(self, part: F64) -> Spot {
   between(between(@start, @control, part), between(@control, @end, part), part)
 }
 
+// An upright rectangle on the map.
+pub data Bounds { left: F64, top: F64, right: F64, bottom: F64 }
+
+// All of the curve is inside this, with `room` to spare.
+pub fn Curve.bounds(self, room: F64 = 0.0) -> Bounds {
+  Bounds {
+    left: min(min(@start.x, @end.x), @control.x) - room,
+    top: min(min(@start.y, @end.y), @control.y) - room,
+    right: max(max(@start.x, @end.x), @control.x) + room,
+    bottom: max(max(@start.y, @end.y), @control.y) + room,
+  }
+}
+
+pub fn Bounds.meets(self, other: Bounds) -> Bool {
+  @left < other.right and other.left < @right and @top < other.bottom and other.top < @bottom
+}
+
 // It's exact for a straight lane, and close for one that bends.
 pub fn Curve.distance_to(self, spot: Spot) -> F64 {
   (run, drop) = (@end.x - @start.x, @end.y - @start.y)
   part = ((spot.x - @start.x) * run + (spot.y - @start.y) * drop) / max(1.0, run * run + drop * drop)
   abreast = @at(part.clamp(0.0, 1.0))
   (across, down) = (spot.x - abreast.x, spot.y - abreast.y)
-  if not (0.0 < part < 1.0) { return across.hypot(down) }
+  if not (0.0 < part < 1.0) { return (across * across + down * down).sqrt() }
   (behind, ahead) = (between(@start, @control, part), between(@control, @end, part))
   (x, y) = (ahead.x - behind.x, ahead.y - behind.y)
-  (across * y - down * x).abs() / max(1.0, x.hypot(y))
+  (across * y - down * x).abs() / max(1.0, (x * x + y * y).sqrt())
 }
 
 // In degrees clockwise from north.

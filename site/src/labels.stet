@@ -1,7 +1,7 @@
 // Where each lane's minutes and each junction's name go, so that they cover no other label. Sizes
 // here are those of the marks in drawing.stet and map.css.
 import ../../share/road_map { Junction, RoadMap }
-import ./geometry { Curve, Spot }
+import ./geometry { Bounds, Curve, Spot }
 
 // Marks are enlarged on a small sheet, and shrink against the map as it's zoomed. A label keeps one
 // place, which has to do at all of these scales.
@@ -23,6 +23,16 @@ fn Room.overlap(self, other: Room, scale: F64) -> F64 {
   down = (@at.y - other.at.y) / scale + @offset.y - other.offset.y
   max(0.0, @half_width + other.half_width - across.abs())
     * max(0.0, @half_height + other.half_height - down.abs())
+}
+
+// All that it takes up, at any scale.
+fn Room.bounds(self) -> Bounds {
+  Bounds {
+    left: @at.x + min(0.0, @offset.x - @half_width) * largest_scale,
+    top: @at.y + min(0.0, @offset.y - @half_height) * largest_scale,
+    right: @at.x + max(0.0, @offset.x + @half_width) * largest_scale,
+    bottom: @at.y + max(0.0, @offset.y + @half_height) * largest_scale,
+  }
 }
 
 // What it costs to touch a mark at all, as an area.
@@ -106,7 +116,9 @@ pub fn among_lanes(roads: RoadMap, lines: Map<Text, Curve>) -> Labels {
   Labels { minutes, names: placed(roads, marks) }
 }
 
-fn badge(at: Spot) -> Room { Room { at, half_width: 14.0, half_height: 10.0 } }
+fn badge(at: Spot, gap: F64 = 0.0) -> Room {
+  Room { at, half_width: 14.0 + gap, half_height: 10.0 + gap }
+}
 
 fn arrows(curve: Curve) -> List<Room> {
   [0.27, 0.73].map(part => Room {
@@ -127,7 +139,8 @@ fn minutes_of(roads: RoadMap, lines: Map<Text, Curve>) -> Map<Text, Spot> {
     if middles.count(other => middles[i].overlap(other, largest_scale) > 0.0) > 1 {
       crowded.push(id)
     } else {
-      fixed.push(Room { ..middles[i], weight: 1000.0 })  // What could be read mustn't be covered.
+      // Minutes that could be read are never covered to make room for others.
+      fixed.push(Room { ..middles[i], weight: F64.infinity() })
     }
 
     // A lane's name shows at any scale once the lane is chosen.
@@ -140,55 +153,37 @@ fn minutes_of(roads: RoadMap, lines: Map<Text, Curve>) -> Map<Text, Spot> {
     fixed.push(Room { at: Spot(junction.place), half_width: 14.0, half_height: 14.0 })
   }
 
-  badges = crowded.map(id => badge(found[id]))
-  for i, it in spread(badges, crowded.map(id => places_along(id, lines, fixed))) {
-    found[crowded[i]] = it.at
-  }
-
+  (marks, curves) =
+    (fixed.map(it => (it.bounds(), it)), lines.values().map(it => (it.bounds(), it)))
+  var movers = crowded.map(id => Mover(lines[id], marks, curves))
+  spread(edit movers)
+  for i, id in crowded { found[id] = movers[i].room.at }
   found
 }
 
 // A place for a lane's minutes, and what it costs among the marks and lanes that don't move.
 data Choice { room: Room, cost: F64 }
 
-// Each badge in turn takes the best of its choices, until none can do better.
-fn spread(take badges: List<Room>, choices: [List<Choice>]) -> List<Room> {
-  for _ in 0..most_rounds {
-    before = copy badges
-    for i in 0..badges.size {
-      others = badges[..i] + badges[i + 1..]
-      var least = F64.infinity()
-      for choice in choices[i] {
-        if choice.cost >= least { break }
-        cost = choice.cost + choice.room.cost_among(others)
-        if cost < least { (least, badges[i]) = (cost, choice.room) }
-      }
-    }
-
-    if badges == before { break }
-  }
-
-  badges
-}
-
-// A crowded map could go on improving slightly, and make dragging slow.
-const most_rounds = 5
+// Minutes that may move. The cheapest choices come first, and of those, the nearest to the middle.
+data Mover { room: Room, reach: Bounds, choices: List<Choice> }
 
 // Minutes that are this far from another lane are plainly not its own, and a click can't hit it.
 const lane_clearance = 29.0 * largest_scale
 
-// The cheapest come first, and of those, the nearest to the middle.
-fn places_along(id: Str, lines: Map<Text, Curve>, fixed: [Room]) -> List<Choice> {
-  curve = lines[id]
-  others = lines.values().filter(other => other != curve)
+// This runs at each move of a drag, so bounds rule out what's far away before it's measured.
+fn Mover.new(curve: Curve, fixed: [(Bounds, Room)], curves: [(Bounds, Curve)]) -> Mover {
+  (reach, clearance) = (curve.bounds(15.0 * largest_scale), curve.bounds(lane_clearance))
+  others = curves.filter(it => it.0.meets(clearance) and it.1 != curve).map(it => it.1)
 
   // Even a lane that's open both ways has an arrow when it's part of a route.
-  marks = fixed + arrows(curve)
+  marks = fixed.filter(it => it.0.meets(reach)) + arrows(curve).map(it => (it.bounds(), it))
   var choices = List<Choice>()
   for step in 0..=32 {
     side = if step % 2 == 0 { 1.0 } else { -1.0 }
-    room = badge(curve.at(0.5 + side * 0.025 * F64((step + 1) / 2)))
-    var cost = room.cost_among(marks)
+    gap = if step == 0 { 0.0 } else { 0.5 }  // It may always stay put, but moves only with a gap.
+    room = badge(curve.at(0.5 + side * 0.025 * F64((step + 1) / 2)), gap: gap)
+    bounds = room.bounds()
+    var cost = room.cost_among(marks.filter(it => it.0.meets(bounds)).map(it => it.1))
     for other in others {
       nearness = max(0.0, 1.0 - other.distance_to(room.at) / lane_clearance)
       cost += 3.0 * touching * nearness * nearness
@@ -197,7 +192,34 @@ fn places_along(id: Str, lines: Map<Text, Curve>, fixed: [Room]) -> List<Choice>
     choices.push(Choice { room, cost })
   }
 
-  choices.sorted_by(choice => choice.cost)
+  Mover { room: choices[0].room, reach, choices: choices.sorted_by(choice => choice.cost) }
+}
+
+// A crowded map could go on improving slightly, and make dragging slow.
+const most_passes = 5
+
+// Each in turn takes its best place among the others, until none can do better.
+fn spread(edit movers: [Mover]) {
+  for _ in 0..most_passes {
+    var has_moved = false
+    for i in 0..movers.size {
+      var others = List<Room>()
+      for j, other in movers {
+        if j != i and other.room.bounds().meets(movers[i].reach) { others.push(other.room) }
+      }
+
+      var least = F64.infinity(), best = movers[i].room
+      for choice in movers[i].choices {
+        if choice.cost >= least { break }
+        cost = choice.cost + choice.room.cost_among(others)
+        if cost < least { (least, best) = (cost, choice.room) }
+      }
+
+      if best != movers[i].room { (movers[i].room, has_moved) = (best, true) }
+    }
+
+    if not has_moved { break }
+  }
 }
 
 // It slopes with its lane, so it's taken as a row of squares. It only shows close in.

@@ -140,6 +140,24 @@ test "on any map, minutes only move if they must, and are only covered if there'
   }
 }
 
+test "minutes that only just clear their neighbors aren't covered by those that move" {
+  (side, has_diagonal) = each((112, true), (72, false))
+  (left, right, top, bottom) = (200, 200 + side, 150, 150 + side)
+  var roads = RoadMap {}
+  for _ in 0..2 {
+    roads.join(Point { x: left, y: bottom }, Point { x: left, y: top })
+  }
+
+  if has_diagonal {
+    roads.join(Point { x: right, y: bottom }, Point { x: right, y: top })
+    roads.join(Point { x: right, y: top }, Point { x: left, y: bottom })
+  } else {
+    for y in [top, bottom] { roads.join(Point { x: left, y }, Point { x: right, y }) }
+  }
+
+  expect not is_covered("2", among_lanes(roads, geometry.curves(roads)).minutes)
+}
+
 test "minutes are moved on a map of 60 junctions, and stay in the middle on one of 61" {
   var roads = RoadMap {}
   for degrees in [40, 130] {
