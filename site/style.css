@@ -6,6 +6,7 @@
 
 .dead-end { display: grid; gap: 1rem; padding: 15vh 1rem; text-align: center }
 .junction-picker input { width: 100% }
+.junction-picker.is-inline [role=listbox] { max-height: 8.5rem; overflow-y: auto }
 .account-link { display: flex; align-items: center; gap: 0.5rem; color: inherit; text-decoration: none }
 
 /* A map or a list with a panel beside it, which goes under it on a phone. */

@@ -3,7 +3,7 @@ import calls { Edit }
 import tasks
 import test_tabs { BrowserTab, css, role }
 import server/scenarios { becomes_true, kill, TestClient, wait }
-import ../share/road_map { JunctionDetails }
+import ../share/road_map { JunctionDetails, Name }
 import ./junctions
 import ./lessons { put_down_to_learn }
 import ./main { play }
@@ -436,6 +436,24 @@ test "a name that's typed on the way to a longer one isn't kept, and a renamed d
     expect tab.value("Drop") == "Goods Yard"
     tab.click("Confirm")
     expect as_saved(olive, morning) == "Depot, Goods Yard, Surgery, Windmill Top, Depot: 36"
+  })
+}
+
+test "a name that many others contain has its Confirm in view, and next for Tab" with test_tabs {
+  set_time_limit(2m)
+  play(() => {
+    (olive, _, morning) = olive_ann_and_morning()
+    for i in 1..20 {
+      add_junction(olive, Name.of("Station {i}") else never, 50 * i, 690)
+    }
+
+    tab = olive.open_tab("/rounds/{morning}")
+    tab.click("Fit in a drop")
+    tab.type("Drop", "station")
+    confirm = tab.bounding_box("Confirm")
+    expect tab.count(role(:option)) == 20 and confirm.y + confirm.height < 800.0
+    tab.press("tab")
+    expect tab.is_focused("Confirm") and tab.value("Drop") == "Station"
   })
 }
 

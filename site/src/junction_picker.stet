@@ -93,7 +93,7 @@ pub view JunctionPicker(
     }
   }
 
-  <div class="junction-picker" on.keydown={press(event)}>
+  <div class="junction-picker" class.is-inline={@is_inline} on.keydown={press(event)}>
     <label>
       {label}
       <Combobox
