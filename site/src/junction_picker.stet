@@ -35,6 +35,7 @@ fn Entry.text(self, roads: RoadMap) -> Text {
 // The junction whose whole name this is.
 pub fn named(words: Str, roads: RoadMap) -> Text? {
   key = place_names.key(words)
+  if key.is_empty() { return none }
   for id, junction in roads.junctions {
     if place_names.key(junction.details.name) == key { return id }
   }
