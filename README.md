@@ -4,6 +4,8 @@ A web app that teaches a relief driver the local lanes. The owner of a delivery 
 
 The owner also enters the firm's rounds. A driver rehearses one as a run, from stop to stop, and the owner sees who is Ready for each. A driver who is put down to learn a round is given its legs until she is. When the firm takes on a drop, "Fit in a drop" on a round's page shows the owner where it adds least, and saves it there once she confirms.
 
+Where lanes cross or run side by side, their minutes move along them so that each can be read. **That's only done on a map of up to 60 junctions.** On a larger one they stay in the middle, and on a crowded one there may be no room, so one lane's can cover another's. "All lanes", under the map, lists every lane's minutes.
+
 ## Starting it
 
     ADMIN_EMAIL=you@example.com ADMIN_PASSWORD='a long password' stet run --watch
@@ -81,16 +83,18 @@ The server refuses to give a junction or a round another's name, to save a round
 - Her totals and her average, the lists of her past journeys and runs, and the counts on the Drivers screen.
 - Inviting people, roles and passwords. That each invitation's sender is saved until it's accepted, that a withdrawn account and its link are gone, and the count of those withdrawn are compared with a model on generated runs.
 - Everything on the page. That the sample map's names cover no other name, lane's minutes or turn's letter is measured in Chromium, at a phone's width and wider. Names are placed by an estimate of their width, so a much wider font could still touch.
+- That a form shows and saves just the junction that its field names, and that a stop that's typed is never silently left out, are tried on generated runs of typing, keys, clicks and renames. That a drag only moves a junction is tried under each panel, and a finger's drag with Chromium's touch emulation, but not on a real phone.
+- That lanes' minutes are apart wherever there's room is tried on generated maps, and measured in Chromium on each kind of drawing.
 - Stale screens, calls at the same moment, lost replies and restarts.
 - A map of 300 junctions on the built server, with its scores, its misses, two runs of 20 stops and 17 drops compared to a separate program's (test/large_map.py).
 
 ## Finding your way around
 - NOTES.md has the rules, and the questions that the brief left open.
-- share/road_map.stet is the map, and share/round.stet is a round. In src/, routing, scoring, journey, run, atlas, knowledge, readiness, planner and fitting are the drill's rules, as plain functions. state.stet has what's saved, access.stet says who may see it, and the other files export what the page calls.
+- share/road_map.stet is the map, share/round.stet is a round, and share/place_names.stet says which names are the same. In src/, routing, scoring, journey, run, atlas, knowledge, readiness, planner and fitting are the drill's rules, as plain functions. state.stet has what's saved, access.stet says who may see it, and the other files export what the page calls.
 - To check what the proofs say, begin with `Journey.agrees_with`, which states the brief's scoring by the map's lanes alone, and `Run.agrees_with`, then `standing_from`, readiness.stet's `has_learned` and `comes_next`, which state the standings, a learned leg and the choice of a journey, `Fit.is_best`, which states where a drop goes, and the claims on the exports. src/privacy.stet and the files that end in _lemmas are only for proofs.
 - site/src/ is the page, with a file for each screen.
 
-The page uses Stet's look, data_table, zoomable, sortable, dialog, toasts, tabs, combobox and shortcuts. It has no menus or tooltips, since every action has a visible button. A lane's direction and a person's role are plain selects, as they have four options at most, and so is the round to learn, as a firm has few. A round's stops don't use MultiSelect, since a junction may come again.
+The page uses Stet's look, data_table, zoomable, sortable, dialog, toasts, tabs, combobox and shortcuts. It has no menus or tooltips, since every action has a visible button. A lane's direction and a person's role are plain selects, as they have four options at most, and so is the round to learn, as a firm has few. A round's stops don't use MultiSelect, since a junction may come again. A junction's field doesn't use SearchableSelect, which keeps its text to itself and has its own rule for matching names. Dragging a junction doesn't use gestures, which follows a whole picture and not its pieces.
 
 ## Putting it online
 Stet's pages are experimental.
