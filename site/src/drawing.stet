@@ -41,7 +41,8 @@ pub view Arrow(curve: Curve, part: F64) {
   </Mark>
 }
 
-// A lane, with its time in minutes and an arrow if it's one way. `minutes_at` comes from labels.stet.
+// A lane, with its time in minutes and an arrow if it's one way. `minutes_at` comes from
+// labels.stet.
 pub view LaneLine(details: LaneDetails, curve: Curve, minutes_at: Spot, ...g) {
   <g class="lane" class.closed={details.traffic is :closed} ...>
     <title>{details.name}</title>

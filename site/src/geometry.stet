@@ -142,7 +142,8 @@ pub fn Bounds.meets(self, other: Bounds) -> Bool {
 // It's exact for a straight lane, and close for one that bends.
 pub fn Curve.distance_to(self, spot: Spot) -> F64 {
   (run, drop) = (@end.x - @start.x, @end.y - @start.y)
-  part = ((spot.x - @start.x) * run + (spot.y - @start.y) * drop) / max(1.0, run * run + drop * drop)
+  part =
+    ((spot.x - @start.x) * run + (spot.y - @start.y) * drop) / max(1.0, run * run + drop * drop)
   abreast = @at(part.clamp(0.0, 1.0))
   (across, down) = (spot.x - abreast.x, spot.y - abreast.y)
   if not (0.0 < part < 1.0) { return (across * across + down * down).sqrt() }

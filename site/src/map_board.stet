@@ -27,7 +27,7 @@ const nudge = 10.0
 
 pub view MapBoard(roads: RoadMap, may_edit: Bool, edit selection: Selection) {
   var presses = Map<Int, Press>()  // by pointer, since each finger has its own
-  var was_dragged = false  // The browser follows a drag with a click.
+  var was_dragged = false          // The browser follows a drag with a click.
 
   // A junction is drawn where it was dropped while that's being saved.
   live shown = {

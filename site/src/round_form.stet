@@ -114,7 +114,9 @@ view StopPicker(roads: RoadMap, edit search: Text, on.pick: Text) {
   fn press(key: KeyEvent) {
     if @list.press(key) or key.key != "Enter" { return }
     key.prevent_default()  // It would send the form.
-    if @list.active is some(index) { return @list.pick(index) }  // as when Shift is held
+
+    // The list leaves Enter alone while Shift is held.
+    if @list.active is some(index) { return @list.pick(index) }
     if @is_blank { return }
     @was_entered = true
     if junction_picker.named(@search, roads) is some(id) {
@@ -153,7 +155,9 @@ view StopPicker(roads: RoadMap, edit search: Text, on.pick: Text) {
         view row(option) { {option.label} }
       </combobox.Listbox>
     </label>
-    if @is_unknown { <small class="field-error" role="alert">"There's no such junction."</small> }
+    if @is_unknown {
+      <small class="field-error" role="alert">"There's no such junction."</small>
+    }
     <small class="muted">"Or click it on the map. Drag the stops to put them in order."</small>
   </div>
 }

@@ -31,7 +31,9 @@ pub view RoundMap(
     }
     for i, way in route key i {
       curve = geometry.curve_of(way, roads, @lines) else continue
-      <RouteLine curve={curve}><Badge at={@placed.minutes[way.lane]} text="{way.minutes}"/></RouteLine>
+      <RouteLine curve={curve}>
+        <Badge at={@placed.minutes[way.lane]} text="{way.minutes}"/>
+      </RouteLine>
     }
     for id, junction in roads.junctions key id {
       <JunctionDot
