@@ -1,24 +1,24 @@
 import calls { Edit, Seen }
 import server/access_test { Customer }
 import server/request_search
-import server/scenarios { Reply, TestClient, anonymous }
+import server/scenarios { anonymous, Reply, TestClient }
 import server/two_worlds
 import ../share/road_map { JunctionDetails, LaneDetails, Minutes, Traffic }
 import ./account { owner }
 import ./assignments
 import ./drill { Driver, new_driver, seen_assignment }
 import ./drops { Answer, fit_in }
-import ./main { play }
-import ./people { driver, id_of, invited }
-import ./village {
-  add_junction, add_lane, change_lane, draw_village, junction_id, lane_details, lane_id,
-}
 import ./junctions { MapSize }
 import ./lanes
 import ./lessons { put_down_to_learn }
+import ./main { play }
+import ./people { driver, id_of, invited }
 import ./rounds { add_round, change_round, remove_round, round_id }
 import ./runs
 import ./sample
+import ./village {
+  add_junction, add_lane, change_lane, draw_village, junction_id, lane_details, lane_id,
+}
 
 // This fails if a driver can see or change what's another's, or use what's only for owners. It
 // finds each export by itself.

@@ -1,6 +1,6 @@
 // Scenes get their users from `owner`, and from `driver` in people.tests.
 import test_tabs { BrowserTab, open_tab }
-import server/scenarios { Checkpoint, TestClient, anonymous, as_user, becomes_true, last_as_reply }
+import server/scenarios { anonymous, as_user, becomes_true, Checkpoint, last_as_reply, TestClient }
 import ./main { play }
 import ./people { driver }
 

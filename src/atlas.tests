@@ -1,5 +1,5 @@
-import ./history { History, spot }
-import ./routing { Sketch, sketched }
+import ./helpers/history { History }
+import ./helpers/sketches { Sketch, sketched, spot }
 
 fn to_learn(sketches: [Sketch]) -> List<Int> {
   var today = Atlas(sketched(sketches))

@@ -1,7 +1,7 @@
 // The village that these scenes use is drawn in village.tests.
 import calls { Seen }
 import tasks
-import server/scenarios { TestClient, kill, start, wait }
+import server/scenarios { kill, start, TestClient, wait }
 import ./account { owner }
 import ./assignments { Ends }
 import ./drill

@@ -4,6 +4,8 @@ import tasks
 import test_tabs { BrowserTab, css, role }
 import server/scenarios { becomes_true, kill, TestClient, wait }
 import ../share/road_map { JunctionDetails, Name }
+import ./drill
+import ./journeys
 import ./junctions
 import ./lessons { put_down_to_learn }
 import ./main { play }
@@ -12,8 +14,6 @@ import ./readiness { readiness_of }
 import ./rounds { add_round, change_round, olive_ann_and_morning, remove_hollow_farm, remove_round }
 import ./runs { clean_run }
 import ./village { add_junction, add_lane, change_lane, junction_id, rename_junction }
-import ./journeys
-import ./drill
 
 with scenarios
 

@@ -1,8 +1,7 @@
 // Drops on generated maps, compared with a model that works out the detour at each place.
 import random
-import ./routing { quickest_by_search, Sketch, sketched }
-import ./run { round_through }
-import ./town { all_quickest, links, number, town, town_size }
+import ./helpers/sketches { quickest_by_search, round_through, Sketch, sketched, straight_road }
+import ./helpers/town { all_quickest, links, number, town, town_size }
 
 data Placed { place: Int, added: Int, minutes: Int }
 
@@ -62,25 +61,23 @@ test "on a small map with gaps, a drop is refused just when no place will do" (
   }
 }
 
-// 0, 1, 2 and 3 are in a row, a minute apart.
-fn street(traffic: road_map.Traffic = :both_ways) -> RoadMap {
-  sketched(List.filled_by(3, i => Sketch { from: i, to: i + 1, minutes: 1, traffic }))
-}
-
 test "a junction may come again, but not beside itself, though that would add nothing" {
-  expect placed(street(), [0, 1, 3], 0) == Placed { place: 2, added: 2, minutes: 5 }
-  expect placed(street(), [0, 1, 3], 1) is none
-  expect placed(street(), [0, 1, 0], 0) is none
+  road = sketched(straight_road(last: 3))
+  expect placed(road, [0, 1, 3], 0) == Placed { place: 2, added: 2, minutes: 5 }
+  expect placed(road, [0, 1, 3], 1) is none
+  expect placed(road, [0, 1, 0], 0) is none
 }
 
 test "a drop never goes first or last, even if there's nowhere else" {
-  expect placed(street(:forward), [0, 1, 2], 3) is none
-  expect placed(street(:forward), [1, 2, 3], 0) is none
-  expect placed(street(:forward), [0, 1, 3], 2) == Placed { place: 2, added: 0, minutes: 3 }
+  one_way = sketched(straight_road(last: 3, traffic: :forward))
+  expect placed(one_way, [0, 1, 2], 3) is none
+  expect placed(one_way, [1, 2, 3], 0) is none
+  expect placed(one_way, [0, 1, 3], 2) == Placed { place: 2, added: 0, minutes: 3 }
 }
 
 test "there's room for a twentieth stop, and no more" {
+  road = sketched(straight_road(last: 3))
   to_and_fro = List.filled_by(20, i => i % 2)
-  expect placed(street(), to_and_fro[..19], 2) == Placed { place: 1, added: 2, minutes: 20 }
-  expect placed(street(), to_and_fro, 2) is none
+  expect placed(road, to_and_fro[..19], 2) == Placed { place: 1, added: 2, minutes: 20 }
+  expect placed(road, to_and_fro, 2) is none
 }

@@ -1,13 +1,8 @@
-import ./routing { quickest_by_search, Sketch, sketched, Spot }
+import ./helpers/sketches { quickest_by_search, Sketch, sketched, Spot, straight_road }
 
 fn begun(roads: RoadMap, start: Spot, destination: Spot) -> Journey? {
   errand = Errand { start: "{start}", destination: "{destination}", reason: :set_by_owner }
   begin(errand, roads, 1, Moment.epoch())
-}
-
-// Junctions 0 to 3 are in a row, a minute apart.
-fn straight_road() -> RoadMap {
-  sketched([0, 1, 2].map(i => Sketch { from: i, to: i + 1, minutes: 1 }))
 }
 
 test "however she wanders, her costs add up to the time that she lost" (
@@ -31,7 +26,7 @@ test "however she wanders, her costs add up to the time that she lost" (
 }
 
 test "a turn has to be from where she is, and before the journey ends" {
-  roads = straight_road()
+  roads = sketched(straight_road(last: 3))
   var journey = begun(roads, 0, 3) else never
   expect journey.take_turn(roads, "lane 1") fails e and e.message.contains("from here")
   for i in 0..3 { journey.take_turn(roads, "lane {i}") }
@@ -49,11 +44,11 @@ test "a lane that isn't offered gives her no choice, but a second one to the sam
 }
 
 test "she can still arrive after going round in circles for a long time" {
-  roads = straight_road()
+  roads = sketched(straight_road(last: 3))
   var journey = begun(roads, 0, 3) else never
   for _ in 0..501 { journey.take_turn(roads, "lane 0") }
   for i in 1..3 { journey.take_turn(roads, "lane {i}") }
   expect journey.minutes() == 503 and journey.lost() == 500 and journey.credit() == 0
 }
 
-expect begun(straight_road(), each(3, 4), 3) is none
+expect begun(sketched(straight_road(last: 3)), each(3, 4), 3) is none

@@ -6,9 +6,9 @@ import ./account { owner }
 import ./drill { olive_and_ann }
 import ./lanes
 import ./main { play }
+import ./map
 import ./people { driver }
 import ./village { add_junction, add_lane, draw_village, junction_id, lane_id }
-import ./map
 
 with scenarios
 

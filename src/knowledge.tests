@@ -1,30 +1,5 @@
-import ../share/road_map { Way }
 import ./journey { Errand }
-import ./routing { Sketch, sketched }
-
-// Junctions 0 to 5 are in a row, a minute apart.
-pub fn straight_road() -> List<Sketch> {
-  [0, 1, 2, 3, 4].map(i => Sketch { from: i, to: i + 1, minutes: 1 })
-}
-
-// A journey that she gave up, after losing these minutes in turn at one junction. Her lane is
-// the one that leads from there toward 5 on the straight road.
-pub fn turns_at(
-  junction: Str,
-  costs: [Int],
-  destination: Str = "5",
-  had_choice: Bool = true,
-) -> Journey {
-  way = Way { lane: "lane {junction}", from: junction, to: "elsewhere", minutes: 1 }
-  Journey {
-    errand: Errand { start: junction, destination, reason: :set_by_owner },
-    edition: 1,
-    quickest: 9,
-    began: Moment.epoch(),
-    turns: costs.map(lost => Turn { way, lost, had_choice }),
-    has_given_up: true,
-  }
-}
+import ./helpers/sketches { Sketch, sketched, straight_road, turns_at }
 
 fn on_the_straight_road(journeys: [Journey]) -> Knowledge {
   var today = Atlas(sketched(straight_road()))

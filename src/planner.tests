@@ -1,8 +1,8 @@
-import ./history { each_moment, has_choice_by_search, spot }
-import ./knowledge { straight_road, turns_at }
-import ./run { round_through }
-import ./routing { quickest_by_search, Sketch, sketched, Spot }
-import ./town { all_quickest, links, number, Quickest, town, town_size }
+import ./helpers/history { each_moment, has_choice_by_search }
+import ./helpers/sketches {
+  quickest_by_search, round_through, Sketch, sketched, Spot, spot, straight_road, turns_at,
+}
+import ./helpers/town { all_quickest, links, number, Quickest, town, town_size }
 
 fn planned(sketches: [Sketch], past: [Journey], seed: Int = 0) -> Errand? {
   var rng = random.new(seed)

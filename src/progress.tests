@@ -2,9 +2,9 @@
 import test_tabs { BrowserTab, css, role }
 import server/scenarios
 import ./drill { Driver, new_driver, olive_and_ann }
-import ./history { each_moment, History, spot }
 import ./main { play }
-import ./run { round_through }
+import ./helpers/history { each_moment, History }
+import ./helpers/sketches { round_through, spot }
 
 with scenarios, test_tabs
 

@@ -1,13 +1,8 @@
 // Runs on generated maps, compared with a model that follows her from junction to junction.
 import random
 import ../share/road_map { RoadMap }
-import ../share/round { Stops }
-import ./history { each_moment, History, spot }
-import ./routing { quickest_by_search, Sketch, sketched, Spot }
-
-pub fn round_through(stops: [Int]) -> Round? {
-  Round { name: "A round", stops: try Stops.of(stops.map(stop => "{stop}")) }
-}
+import ./helpers/history { each_moment, History }
+import ./helpers/sketches { quickest_by_search, round_through, Sketch, sketched, Spot, spot }
 
 fn begun(stops: [Spot], roads: RoadMap) -> Run? {
   begin("id", round_through(stops.map(it => Int(it))) else never, roads, 1, Moment.epoch())

@@ -1,4 +1,4 @@
-import ./routing { quickest_by_search, Sketch, sketched, Spot }
+import ./helpers/sketches { quickest_by_search, Sketch, sketched, Spot }
 
 test "a turn costs what a search of every route says" (sketches: List<Sketch>, destination: Spot) {
   guide = Guide(sketched(sketches).ways(), "{destination}")

@@ -1,6 +1,7 @@
 // Whatever is typed where a junction is asked for, what's shown and saved is what the field says.
 import test_tabs { BrowserTab, css }
 import server/scenarios { becomes_true, TestClient, wait }
+import ../share/place_names
 import ../share/road_map { Name }
 import ../share/round
 import ./drill { olive_and_ann }
@@ -8,10 +9,9 @@ import ./drops { answer_on }
 import ./junctions { Spelling }
 import ./main { play }
 import ./map
-import ../share/place_names
 import ./rounds { add_or_clear, add_round, no_such_junction, type_stops }
-import ./village { add_junction, add_lane, junction_id, lane_id, rename_junction }
 import ./team
+import ./village { add_junction, add_lane, junction_id, lane_id, rename_junction }
 
 with scenarios, test_tabs
 

@@ -1,7 +1,9 @@
 // Generated towns, which are large enough for the planner's limits to apply, and a slow model of
 // their routes that shares no code with the guide.
 import random
-import ../share/road_map { Junction, JunctionDetails, Lane, LaneDetails, Point, RoadMap, Traffic }
+import ../../share/road_map {
+  Junction, JunctionDetails, Lane, LaneDetails, Point, RoadMap, Traffic,
+}
 
 const columns = 6
 pub const town_size = 30

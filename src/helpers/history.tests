@@ -1,17 +1,15 @@
 // Generated histories of one driver on a small map that the owner keeps editing, and a slow model
 // of what they should add up to. The model shares no code with the knowledge or the planner.
 import random { Rng }
-import ../share/road_map { RoadMap, Traffic }
-import ../share/standing { Standing }
-import ./journey { Errand, Journey }
-import ./routing { Guide, quickest_by_search, Sketch, sketched, Spot }
-import ./scoring
+import ../../share/road_map { RoadMap, Traffic }
+import ../../share/standing { Standing }
+import ../journey { Errand, Journey }
+import ../scoring
+import ./sketches { quickest_by_search, Sketch, sketched, Spot, spot }
 
 pub data History { sketches: List<Sketch>, removed: List<Spot> = [], journeys: List<Journey> = [] }
 
 const spots: List<Spot> = [0, 1, 2, 3, 4, 5]
-
-pub fn spot(junction: Str) -> Spot { junction.to_int() else never }
 
 // Calls `check` after each journey and each edit.
 pub fn each_moment(seed: Int, check: fn(History)) {
