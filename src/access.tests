@@ -4,7 +4,6 @@ import server/request_search
 import server/scenarios { anonymous, Reply, TestClient }
 import server/two_worlds
 import ../share/road_map { JunctionDetails, LaneDetails, Minutes, Traffic }
-import ./account { owner }
 import ./assignments
 import ./drill { Driver, new_driver, seen_assignment }
 import ./drops { Answer, fit_in }
@@ -12,13 +11,15 @@ import ./junctions { MapSize }
 import ./lanes
 import ./lessons { put_down_to_learn }
 import ./main { play }
-import ./people { driver, id_of, invited }
 import ./rounds { add_round, change_round, remove_round, round_id }
 import ./runs
 import ./sample
-import ./village {
-  add_junction, add_lane, change_lane, draw_village, junction_id, lane_details, lane_id,
+import ./helpers/accounts { driver, id_of, invited, owner }
+import ./helpers/map_edits {
+  add_junction, add_lane, change_lane, junction_id, lane_details, lane_id,
 }
+import ./helpers/village { draw_village }
+import ./people
 
 // This fails if a driver can see or change what's another's, or use what's only for owners. It
 // finds each export by itself.

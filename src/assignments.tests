@@ -5,7 +5,7 @@ import ./drill { Driver, olive_and_ann, seen_assignment }
 import ./junctions { Removal }
 import ./main { play }
 import ./progress
-import ./village { change_lane, junction_id }
+import ./helpers/map_edits { change_lane, junction_id, seen_removal }
 
 with scenarios
 
@@ -44,9 +44,8 @@ test "a set journey goes if it's canceled, or its destination is removed" {
   play(() => {
     (olive, ann) = olive_and_ann()
     ann.assign("Depot", "Farm")
-    farm = Removal { id: junction_id(olive, "Farm"), name: "Farm", lane_count: 1 }
     canceling = Server.assignments.cancel(ann.id, seen_assignment(olive, "Depot", "Farm"))
-    olive.send(each(canceling, Server.junctions.remove(Seen.of(farm))))
+    olive.send(each(canceling, Server.junctions.remove(seen_removal(olive, "Farm"))))
     expect not is_next_set_by_owner(ann)
   })
 }

@@ -4,17 +4,16 @@ import test_tabs { css }
 import server/scenarios { TestClient }
 import ../share/road_map { Name, Traffic }
 import ../share/standing { Standing }
-import ./account { owner }
 import ./drill { Driver, new_driver }
 import ./journey { Errand }
-import ./junctions { Removal }
 import ./main { play }
 import ./map
 import ./progress
 import ./routing { Guide }
 import ./sample
 import ./team
-import ./village { add_junction, add_lane, change_lane, junction_id }
+import ./helpers/accounts { owner }
+import ./helpers/map_edits { add_junction, add_lane, change_lane, junction_id, remove_junction }
 
 with scenarios, test_tabs
 
@@ -122,8 +121,7 @@ test "a miss is set aside once its destination is removed, and its minutes stay 
   play(() => {
     (olive, ann) = olive_and_ann_in_the_district()
     _ = ann.slow_run()
-    surgery = Removal { id: junction_id(olive, "Surgery"), name: "Surgery", lane_count: 3 }
-    olive.send(Server.junctions.remove(Seen.of(surgery)))
+    remove_junction(olive, "Surgery")
     expect ann.standing_at("Lock Cottages") == :learning and ann.misses_shown().is_empty()
     expect ann.client.open_tab("/").texts(css(".legend small")) == [
       "right the last two times, and still right",

@@ -2,18 +2,13 @@
 import test_tabs { BrowserTab, css, open_blank_tab }
 import server/scenarios { TestClient, wait }
 import ../share/road_map { Point }
-import ./account { sign_in_by_form }
 import ./district { olive_and_ann_in_the_district }
-import ./junctions { is_near }
 import ./main { play }
 import ./map
-import ./village { add_junction, junction_id, lane_details, lane_id }
+import ./helpers/accounts { sign_in_by_form }
+import ./helpers/map_edits { add_junction, is_near, junction_id, lane_details, lane_id, place_of }
 
 with scenarios, test_tabs
-
-fn place_of(asker: TestClient, name: Str) -> Point {
-  asker.send(Server.map.current()).junctions[junction_id(asker, name)].place
-}
 
 // Drags with the mouse from one place on the map, through each of the others.
 fn drag(tab: BrowserTab, from: Point, path: [(Int, Int)]) {

@@ -1,17 +1,16 @@
-// The village that these scenes use is drawn in village.tests.
+// The village that these scenes use is drawn in helpers/village.tests.
 import calls { Seen }
 import tasks
 import server/scenarios { kill, start, TestClient, wait }
-import ./account { owner }
 import ./assignments { Ends }
 import ./drill
 import ./journeys { Drive, Review, RunDrive }
-import ./junctions { Removal }
 import ./main { play }
-import ./people { invited }
 import ./rounds { round_id }
 import ./runs
-import ./village { add_lane, change_lane, draw_village, junction_id, lane_id }
+import ./helpers/accounts { invited, owner }
+import ./helpers/map_edits { add_lane, change_lane, junction_id, lane_id, remove_junction }
+import ./helpers/village { draw_village }
 
 with scenarios
 
@@ -119,8 +118,7 @@ test "a journey keeps the lanes that it began with, and the next one has the new
     change_lane(olive, "Farm Track", 20)
     change_lane(olive, "Mill Lane", 3, :closed)
     add_lane(olive, "Short Cut", "Church", "Farm", 1)
-    bridge = Removal { id: junction_id(olive, "Bridge"), name: "Bridge", lane_count: 3 }
-    olive.send(Server.junctions.remove(Seen.of(bridge)))
+    remove_junction(olive, "Bridge")
 
     expect ann.client.send(Server.drill.turn(id, 1, lane_id(olive, "Short Cut"))) fails e
       and e.message == "You can't take that lane from here."

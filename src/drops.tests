@@ -11,9 +11,11 @@ import ./lessons { put_down_to_learn }
 import ./main { play }
 import ./map
 import ./readiness { readiness_of }
-import ./rounds { add_round, change_round, olive_ann_and_morning, remove_hollow_farm, remove_round }
+import ./rounds { add_round, change_round, olive_ann_and_morning, remove_round }
 import ./runs { clean_run }
-import ./village { add_junction, add_lane, change_lane, junction_id, rename_junction }
+import ./helpers/map_edits {
+  add_junction, add_lane, change_lane, junction_id, remove_junction, rename_junction,
+}
 
 with scenarios
 
@@ -204,7 +206,7 @@ test "nothing is saved once the junction or the round has been removed" {
   play(() => {
     (olive, _, morning) = olive_ann_and_morning()
     (farm, seen) = (junction_id(olive, "Hollow Farm"), ask_about(olive, morning, "Hollow Farm"))
-    remove_hollow_farm(olive)
+    remove_junction(olive, "Hollow Farm")
     expect olive.send(Server.drops.confirm(morning, farm, Seen.of(seen))) fails e
       and e.code == "changed_elsewhere"
     expect olive.send(Server.drops.ask(morning, farm))

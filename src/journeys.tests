@@ -1,11 +1,11 @@
-// What a driver sees on a journey and after it. The village is drawn in village.tests.
+// What a driver sees on a journey and after it. The village is drawn in helpers/village.tests.
 import test_tabs { BrowserTab, css }
 import server/scenarios { becomes_true, wait }
 import ../share/road_map { Point }
 import ./drill { olive_and_ann }
 import ./junctions
 import ./main { play }
-import ./village { add_lane, change_lane, junction_id }
+import ./helpers/map_edits { add_lane, change_lane, junction_id }
 
 with scenarios, test_tabs
 

@@ -2,13 +2,14 @@ import tasks
 import test_tabs { css }
 import server/scenarios
 import ../share/road_map { LaneDetails, Name }
-import ./account { owner }
 import ./drill { olive_and_ann }
 import ./lanes
 import ./main { play }
 import ./map
-import ./people { driver }
-import ./village { add_junction, add_lane, draw_village, junction_id, lane_id }
+import ./helpers/accounts { driver, owner }
+import ./helpers/map_edits { add_junction, add_lane, is_near, junction_id, lane_id }
+import ./helpers/spellings { Spelling }
+import ./helpers/village { draw_village }
 
 with scenarios
 
@@ -36,20 +37,6 @@ test "a doubled space doesn't make a new name" {
     add_junction(olive, "Mill Ford", 5, 5)
     expect add_junction(olive, "Mill  Ford", 50, 50) fails e and e.field == "name"
   })
-}
-
-// What a keyboard or a paste may put in a name, with no difference that a reader would notice.
-const gaps: [Str] = [" ", "  ", "\u{a0}", "\t", "\n", "\u{2009}", " \u{200b} "]
-const invisibles: [Str] = ["", "\u{ad}", "\u{200b}", "\u{200e}", "\u{feff}"]
-const apostrophes: [Str] = ["'", "\u{2019}", "\u{2018}"]
-const cafes: [Str] = ["Caf\u{e9}", "Cafe\u{301}", "CAF\u{c9}"]
-
-pub data Spelling { gap: u8, invisible: u8, apostrophe: u8, cafe: u8 }
-
-pub fn Spelling.of(self, person: Str) -> Name {
-  (gap, invisible) = (gaps[@gap % gaps.size], invisibles[@invisible % invisibles.size])
-  (apostrophe, cafe) = (apostrophes[@apostrophe % apostrophes.size], cafes[@cafe % cafes.size])
-  "{person}{invisible}{apostrophe}s{gap}{cafe}{invisible}"
 }
 
 test "names that read the same are one name, wherever a name has to be new" (
@@ -156,12 +143,6 @@ test "an owner places a junction, drags it, edits it and removes it" with test_t
     tab.click("Remove")
     expect tab.is_visible("5 junctions and 3 lanes. The numbers are minutes.")
   })
-}
-
-// A real browser puts the pointer on a whole pixel, which is more than one of the map's units.
-pub fn is_near(asker: scenarios.TestClient, name: Str, x: Int, y: Int) -> Bool {
-  place = asker.send(Server.map.current()).junctions[junction_id(asker, name)].place
-  (place.x - x).abs() <= 2 and (place.y - y).abs() <= 2
 }
 
 test "a driver isn't offered any way to change the map" with test_tabs {

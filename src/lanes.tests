@@ -1,10 +1,10 @@
 import test_tabs { BrowserTab, css }
 import server/scenarios { TestClient }
-import ./account { owner }
 import ./main { play }
 import ./map
-import ./people { driver }
-import ./village { add_lane, change_lane, draw_village, junction_id, lane_details, lane_id }
+import ./helpers/accounts { driver, owner }
+import ./helpers/map_edits { add_lane, change_lane, junction_id, lane_details, lane_id }
+import ./helpers/village { draw_village }
 
 with scenarios
 

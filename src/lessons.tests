@@ -3,7 +3,6 @@ import calls { Seen }
 import test_tabs { css }
 import server/scenarios
 import ../share/round { Leg }
-import ./account { owner }
 import ./drill { Driver, new_driver }
 import ./journeys { Review }
 import ./junctions { MapSize }
@@ -14,7 +13,8 @@ import ./readiness { readiness_of }
 import ./rounds { add_round, farm_stops, olive_ann_and_morning, remove_round }
 import ./routing { Guide }
 import ./runs { by_lock_lane }
-import ./village { add_junction, add_lane, change_lane, junction_id }
+import ./helpers/accounts { owner }
+import ./helpers/map_edits { add_junction, add_lane, change_lane, junction_id }
 
 with scenarios, test_tabs
 

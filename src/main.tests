@@ -1,9 +1,8 @@
 // Scenes run the real main on a simulated network, disk and clock.
 import server/scenarios
-import ./account { owner }                 // so that stet eval has it
-import ./drill { new_driver }              // so that stet eval has it
-import ./people { driver }                 // so that stet eval has it
-import ./rounds { olive_ann_and_morning }  // so that stet eval has it
+import ./drill { new_driver }                // so that stet eval has it
+import ./rounds { olive_ann_and_morning }    // so that stet eval has it
+import ./helpers/accounts { driver, owner }  // so that stet eval has it
 
 // Starts the server and runs a scene.
 pub fn play(scene: fn()) {

@@ -1,10 +1,10 @@
 import test_tabs { css }
 import server/scenarios { anonymous }
 import ../share/road_map { Traffic }
-import ./account { owner }
 import ./main { play }
-import ./people { driver }
-import ./village { add_junction, add_lane, change_lane, draw_village, junction_id }
+import ./helpers/accounts { driver, owner }
+import ./helpers/map_edits { add_junction, add_lane, change_lane, junction_id }
+import ./helpers/village { draw_village }
 
 test "a new server has an empty map, which a visitor can't see" with scenarios, test_tabs {
   play(() => {

@@ -1,11 +1,11 @@
 // Where the browser draws the minutes of lanes that cross.
 import test_tabs { BoundingBox, BrowserTab, css }
 import server/scenarios { becomes_true, TestClient }
-import ./account { owner }
 import ./drill { new_driver }
 import ./main { play }
 import ./rounds { add_round }
-import ./village { add_junction, add_lane, change_lane }
+import ./helpers/accounts { owner }
+import ./helpers/map_edits { add_junction, add_lane, change_lane }
 
 with scenarios, test_tabs
 

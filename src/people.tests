@@ -1,7 +1,6 @@
 import tasks
 import test_tabs { css }
 import server/scenarios { anonymous, checkpoint, kill, start, TestClient, wait }
-import ./account { mailed_code, owner, signed_in }
 import ./assignments
 import ./main { play }
 import ./people
@@ -9,32 +8,11 @@ import ./progress
 import ./reset
 import ./roles { Role }
 import ./team
-import ./village { draw_village, junction_id }
-
-// Returns someone whom the owner has invited, and their account's id.
-pub fn invited(name: Str, role: Role = :driver) -> (TestClient, Text) {
-  olive = owner()
-  accept(send_invitation(olive, name, role))
-  (signed_in(name), id_of(olive, name))
+import ./helpers/accounts {
+  accept, driver, id_of, invited, mailed_code, owner, send_invitation, signed_in,
 }
-
-// Returns the code in their link.
-pub fn send_invitation(sender: TestClient, name: Str, role: Role) -> Text {
-  since = checkpoint()
-  sender.send(Server.people.invite(name, "{name}@example.com", role))
-  mailed_code(name, since)
-}
-
-pub fn accept(code: Str) {
-  anonymous().send(Server.reset.set_password(code, "a-password"))
-}
-
-pub fn driver(name: Str) -> TestClient { invited(name).0 }
-
-pub fn id_of(asker: TestClient, name: Str) -> Text {
-  everyone = asker.send(Server.people.list())
-  copy (everyone.first_where(it => it.email == "{name}@example.com") else panic("not listed")).id
-}
+import ./helpers/map_edits { junction_id }
+import ./helpers/village { draw_village }
 
 test "an owner invites another, demotes them, and disables them" with scenarios, test_tabs {
   play(() => {

@@ -1,4 +1,4 @@
-// The village that these scenes use is drawn in village.tests.
+// The village that these scenes use is drawn in helpers/village.tests.
 import test_tabs { BrowserTab, css, role }
 import server/scenarios
 import ./drill { Driver, new_driver, olive_and_ann }

@@ -3,7 +3,6 @@ import calls { Seen }
 import test_tabs { css }
 import server/scenarios
 import ../share/round { titles }
-import ./account { owner }
 import ./district { olive_and_ann_in_the_district }
 import ./drill { Driver, new_driver }
 import ./lanes
@@ -14,7 +13,8 @@ import ./runs {
   by_lock_lane, clean_run, on_round_the_farm, out_to_the_oaks, to_depot, to_surgery, to_windmill,
 }
 import ./team
-import ./village { add_lane, change_lane, lane_details, lane_id }
+import ./helpers/accounts { owner }
+import ./helpers/map_edits { add_lane, change_lane, lane_details, lane_id }
 
 with scenarios
 

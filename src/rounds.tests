@@ -11,7 +11,7 @@ import ./drops { as_it_was, as_saved }
 import ./junctions { MapSize, Removal }
 import ./main { play }
 import ./progress { column }
-import ./village { add_junction, change_lane, junction_id }
+import ./helpers/map_edits { add_junction, change_lane, junction_id, remove_junction, seen_removal }
 
 with scenarios
 
@@ -44,11 +44,6 @@ pub fn olive_ann_and_morning() -> (TestClient, Driver, Text) {
   (olive, ann) = olive_and_ann_in_the_district()
   id = add_round(olive, "Morning", morning_stops)
   (olive, ann, id)
-}
-
-pub fn remove_hollow_farm(owner: TestClient) {
-  farm = Removal { id: junction_id(owner, "Hollow Farm"), name: "Hollow Farm", lane_count: 1 }
-  owner.send(Server.junctions.remove(Seen.of(farm)))
 }
 
 test "a driver sees each round's stops, and its quickest time today" {
@@ -139,10 +134,10 @@ test "a round is Blocked while a leg has no route, and its stops can't be remove
       (26, ""),
     ]
 
-    expect remove_hollow_farm(olive) fails e
+    expect remove_junction(olive, "Hollow Farm") fails e
       and e.message == "Hollow Farm is a stop on Farm and on Eggs, so it can't be removed."
     for id in [farm, eggs] { remove_round(olive, id) }
-    remove_hollow_farm(olive)
+    remove_junction(olive, "Hollow Farm")
   })
 }
 
@@ -150,11 +145,11 @@ test "if a round is added as its stop is removed, just one of those happens" {
   play(() => {
     simulate(only: [], () => {
       (olive, _) = olive_and_ann_in_the_district()
-      farm = Removal { id: junction_id(olive, "Hollow Farm"), name: "Hollow Farm", lane_count: 1 }
+      farm = seen_removal(olive, "Hollow Farm")
       adding = Server.rounds.add(round_of(olive, "Farm", farm_stops))
       statuses = tasks.map_index(3, i => {
         if i == 1 {
-          return olive.post_call(Server.junctions.remove(Seen.of(farm))).status()
+          return olive.post_call(Server.junctions.remove(farm)).status()
         }
 
         olive.post_call(adding).status()

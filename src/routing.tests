@@ -1,4 +1,4 @@
-import ./helpers/sketches { Spot, quickest_by_search, Sketch, sketched }
+import ./helpers/sketches { quickest_by_search, Sketch, sketched, Spot }
 
 test "a guide's times match a search of every route" (sketches: List<Sketch>, destination: Spot) {
   guide = Guide(sketched(sketches).ways(), "{destination}")

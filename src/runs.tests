@@ -2,16 +2,14 @@
 import tasks
 import test_tabs { BrowserTab, css, role }
 import server/scenarios { kill, wait }
-import ./account { owner }
 import ./drill { Driver, new_driver }
 import ./journeys { RunReview }
 import ./main { play }
 import ./progress { column }
-import ./rounds {
-  add_round, change_round, farm_stops, olive_ann_and_morning, remove_hollow_farm, remove_round,
-}
+import ./rounds { add_round, change_round, farm_stops, olive_ann_and_morning, remove_round }
 import ./team
-import ./village { change_lane, lane_id }
+import ./helpers/accounts { owner }
+import ./helpers/map_edits { change_lane, lane_id, remove_junction }
 
 with scenarios
 
@@ -133,7 +131,7 @@ test "passing a stop early doesn't deliver there, and the review outlives the ro
     change_lane(olive, "Farm Track", 4, :closed)
     expect ann.run("Farm") fails e and e.message.contains("No open lanes lead from Depot to Hollow")
     remove_round(olive, farm)
-    remove_hollow_farm(olive)
+    remove_junction(olive, "Hollow Farm")
 
     var after = ann.run_review(id)
     expect after.legs.all(leg => leg.has_map_changed)

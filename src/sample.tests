@@ -1,11 +1,10 @@
 import test_tabs { BrowserTab, css }
 import server/scenarios
-import ./account { owner }
 import ./district { olive_and_ann_in_the_district }
 import ./drill
 import ./main { play }
 import ./map
-import ./people { driver }
+import ./helpers/accounts { driver, owner }
 
 test "only an owner loads the sample, and only onto an empty map" with scenarios {
   play(() => {

@@ -1,12 +1,12 @@
-// The village that these scenes use is drawn in village.tests.
+// The village that these scenes use is drawn in helpers/village.tests.
 import test_tabs { BrowserTab, css }
 import server/scenarios { becomes_true, wait }
-import ./account { owner }
 import ./drill { new_driver, olive_and_ann }
 import ./main { play }
 import ./people
 import ./progress { drive_three_journeys }
-import ./village { change_lane }
+import ./helpers/accounts { owner }
+import ./helpers/map_edits { change_lane }
 
 with scenarios, test_tabs
 

@@ -6,12 +6,12 @@ import ../share/road_map { Name }
 import ../share/round
 import ./drill { olive_and_ann }
 import ./drops { answer_on }
-import ./junctions { Spelling }
 import ./main { play }
 import ./map
 import ./rounds { add_or_clear, add_round, no_such_junction, type_stops }
 import ./team
-import ./village { add_junction, add_lane, junction_id, lane_id, rename_junction }
+import ./helpers/map_edits { add_junction, add_lane, junction_id, lane_id, rename_junction }
+import ./helpers/spellings { Spelling }
 
 with scenarios, test_tabs
 

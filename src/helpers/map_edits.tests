@@ -1,30 +1,10 @@
-// The map that most scenes use. It's small enough to work out every answer by hand.
-//
-//     Depot ---2--- Church ---3--- Mill ---2--- Farm
-//       |             |             |
-//       +-----3---- Bridge ----2----+       Church to Bridge takes 4.
-//
-// From Depot to Farm takes 7 minutes, by Church or by Bridge.
-import calls { Edit }
+// Changing the map and reading it back, by the names of its junctions and lanes.
+import calls { Edit, Seen }
 import server/scenarios { TestClient }
-import ../share/road_map { JunctionDetails, LaneDetails, Minutes, Name, Point, Traffic }
-import ./junctions
-import ./lanes
-import ./map
-
-pub fn draw_village(owner: TestClient) {
-  add_junction(owner, "Depot", 100, 200)
-  add_junction(owner, "Church", 400, 200)
-  add_junction(owner, "Bridge", 400, 500)
-  add_junction(owner, "Mill", 700, 200)
-  add_junction(owner, "Farm", 900, 200)
-  add_lane(owner, "High Street", "Depot", "Church", 2)
-  add_lane(owner, "Low Road", "Depot", "Bridge", 3)
-  add_lane(owner, "Steep Hill", "Church", "Bridge", 4)
-  add_lane(owner, "Mill Lane", "Church", "Mill", 3)
-  add_lane(owner, "Towpath", "Bridge", "Mill", 2)
-  add_lane(owner, "Farm Track", "Mill", "Farm", 2)
-}
+import ../../share/road_map { JunctionDetails, LaneDetails, Minutes, Name, Point, Traffic }
+import ../junctions { Removal }
+import ../lanes
+import ../map
 
 pub fn add_junction(owner: TestClient, name: Name, x: Int, y: Int) {
   details = JunctionDetails { name, landmark: "The {name.lower_ascii()} sign" }
@@ -34,6 +14,17 @@ pub fn add_junction(owner: TestClient, name: Name, x: Int, y: Int) {
 pub fn rename_junction(owner: TestClient, id: Str, name: Name) {
   was = copy owner.send(Server.map.current()).junctions[id].details
   _ = owner.send(Server.junctions.update(id, Edit.of(was, JunctionDetails { ..was, name })))
+}
+
+// What an owner is asked about before this junction is removed.
+pub fn seen_removal(asker: TestClient, name: Str) -> Seen<Removal> {
+  id = junction_id(asker, name)
+  lane_count = asker.send(Server.map.current()).lanes.count((_, lane) => lane.touches(id))
+  Seen.of(Removal { id, name, lane_count })
+}
+
+pub fn remove_junction(owner: TestClient, name: Str) {
+  owner.send(Server.junctions.remove(seen_removal(owner, name)))
 }
 
 pub fn add_lane(
@@ -71,4 +62,14 @@ pub fn lane_id(asker: TestClient, name: Str) -> Text {
 
 pub fn lane_details(asker: TestClient, name: Str) -> LaneDetails {
   copy asker.send(Server.map.current()).lanes[lane_id(asker, name)].details
+}
+
+pub fn place_of(asker: TestClient, name: Str) -> Point {
+  asker.send(Server.map.current()).junctions[junction_id(asker, name)].place
+}
+
+// A real browser puts the pointer on a whole pixel, which is more than one of the map's units.
+pub fn is_near(asker: TestClient, name: Str, x: Int, y: Int) -> Bool {
+  place = place_of(asker, name)
+  (place.x - x).abs() <= 2 and (place.y - y).abs() <= 2
 }
