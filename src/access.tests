@@ -5,21 +5,22 @@ import server/scenarios { anonymous, Reply, TestClient }
 import server/two_worlds
 import ../share/road_map { JunctionDetails, LaneDetails, Minutes, Traffic }
 import ./assignments
-import ./drill { Driver, new_driver, seen_assignment }
-import ./drops { Answer, fit_in }
+import ./drill
+import ./drops { Answer }
 import ./junctions { MapSize }
 import ./lanes
-import ./lessons { put_down_to_learn }
 import ./main { play }
-import ./rounds { add_round, change_round, remove_round, round_id }
+import ./people
+import ./rounds
 import ./runs
 import ./sample
 import ./helpers/accounts { driver, id_of, invited, owner }
+import ./helpers/drivers { Driver, new_driver, seen_assignment }
 import ./helpers/map_edits {
   add_junction, add_lane, change_lane, junction_id, lane_details, lane_id,
 }
+import ./helpers/round_edits { add_round, change_round, fit_in, remove_round, round_id }
 import ./helpers/village { draw_village }
-import ./people
 
 // This fails if a driver can see or change what's another's, or use what's only for owners. It
 // finds each export by itself.
@@ -212,9 +213,9 @@ fn set_up_users(name: Str) -> Customer {
   _ = olive.send(Server.junctions.update(farm_id, Edit.of(farm, renamed)))
   _ = olive.send(Server.junctions.update(farm_id, Edit.of(renamed, farm)))
   spare_id = add_round(olive, "Spare", ["Depot", "Farm", "Depot"])
-  put_down_to_learn(user, spare_id)
+  user.put_down_to_learn(spare_id)
   remove_round(olive, spare_id)
-  put_down_to_learn(user, round_id(olive, "Shuttle"))
+  user.put_down_to_learn(round_id(olive, "Shuttle"))
   olive.send(Server.people.invite("Mistake", "not-{name}@example.com", :driver))
   olive.send(Server.people.withdraw(id_of(olive, "not-{name}")))
   user.assign("Bridge", "Church")

@@ -1,20 +1,14 @@
 import calls { Seen }
 import test_tabs
 import server/scenarios { wait }
-import ./drill { Driver, olive_and_ann, seen_assignment }
 import ./junctions { Removal }
 import ./main { play }
 import ./progress
+import ./helpers/drivers { Driver, seen_assignment }
 import ./helpers/map_edits { change_lane, junction_id, seen_removal }
+import ./helpers/village { olive_and_ann }
 
 with scenarios
-
-// Starts a journey and gives it up, to see who set it.
-fn is_next_set_by_owner(ann: Driver) -> Bool {
-  id = ann.client.send(Server.drill.start())
-  ann.client.send(Server.drill.give_up(id))
-  ann.review(id).errand.reason is :set_by_owner
-}
 
 test "only an owner sets a journey, and it has to have a route" {
   play(() => {
@@ -33,10 +27,10 @@ test "a set journey waits while it has no route, and is then driven once" {
     (olive, ann) = olive_and_ann()
     ann.assign("Depot", "Farm")
     change_lane(olive, "Farm Track", 2, :closed)
-    expect not is_next_set_by_owner(ann)
+    expect ann.next_errand().reason is not :set_by_owner
     change_lane(olive, "Farm Track", 2)
-    expect is_next_set_by_owner(ann)
-    expect not is_next_set_by_owner(ann)
+    expect ann.next_errand().reason is :set_by_owner
+    expect ann.next_errand().reason is not :set_by_owner
   })
 }
 
@@ -46,7 +40,7 @@ test "a set journey goes if it's canceled, or its destination is removed" {
     ann.assign("Depot", "Farm")
     canceling = Server.assignments.cancel(ann.id, seen_assignment(olive, "Depot", "Farm"))
     olive.send(each(canceling, Server.junctions.remove(seen_removal(olive, "Farm"))))
-    expect not is_next_set_by_owner(ann)
+    expect ann.next_errand().reason is not :set_by_owner
   })
 }
 
@@ -59,7 +53,7 @@ test "a late Cancel doesn't cancel a journey that was set since" with test_tabs 
     tab = olive.open_tab("/drivers/{ann.id}")
     tab.set_network(:late_request(5s))
     tab.click("Cancel it")
-    expect is_next_set_by_owner(ann)
+    expect ann.next_errand().reason is :set_by_owner
     ann.assign("Mill", "Depot")
     wait(20s)
     expect waiting_for(ann) == "Mill to Depot"

@@ -2,10 +2,10 @@
 import test_tabs { BrowserTab, css, open_blank_tab }
 import server/scenarios { TestClient, wait }
 import ../share/road_map { Point }
-import ./district { olive_and_ann_in_the_district }
 import ./main { play }
 import ./map
 import ./helpers/accounts { sign_in_by_form }
+import ./helpers/district { olive_and_ann_in_the_district }
 import ./helpers/map_edits { add_junction, is_near, junction_id, lane_details, lane_id, place_of }
 
 with scenarios, test_tabs

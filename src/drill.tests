@@ -2,90 +2,15 @@
 import calls { Seen }
 import tasks
 import server/scenarios { kill, start, TestClient, wait }
-import ./assignments { Ends }
 import ./drill
 import ./journeys { Drive, Review, RunDrive }
 import ./main { play }
-import ./rounds { round_id }
-import ./runs
 import ./helpers/accounts { invited, owner }
+import ./helpers/drivers { new_driver }
 import ./helpers/map_edits { add_lane, change_lane, junction_id, lane_id, remove_junction }
-import ./helpers/village { draw_village }
+import ./helpers/village { draw_village, olive_and_ann }
 
 with scenarios
-
-pub type Driver { pub client: TestClient, pub id: Text }
-
-pub fn new_driver(name: Str) -> Driver {
-  (client, id) = invited(name)
-  Driver { client, id }
-}
-
-// Draws the village, and returns its owner and a new driver.
-pub fn olive_and_ann() -> (TestClient, Driver) {
-  olive = owner()
-  draw_village(olive)
-  (olive, new_driver("ann"))
-}
-
-pub fn Driver.assign(self, from: Str, to: Str) {
-  (from_id, to_id) = (junction_id(@client, from), junction_id(@client, to))
-  owner().send(Server.assignments.set(@id, from_id, to_id))
-}
-
-// What an owner's screen shows once she has set this journey.
-pub fn seen_assignment(asker: TestClient, from: Str, to: Str) -> Seen<Ends> {
-  Seen.of(Ends { start: junction_id(asker, from), destination: junction_id(asker, to) })
-}
-
-// Has the owner set this journey, starts it, takes these lanes, and returns its id.
-pub fn Driver.set_out(self, from: Str, to: Str, lanes: [Str] = []) -> Text {
-  @assign(from, to)
-  id = @client.send(Server.drill.start())
-  @take_lanes(id, lanes)
-  id
-}
-
-pub fn Driver.take_lanes(self, id: Str, lanes: [Str]) {
-  for name in lanes {
-    now = @drive(id)
-    @client.send(Server.drill.turn(id, now.driven.size, lane_on_offer(now, name)))
-  }
-}
-
-fn lane_on_offer(now: Drive, name: Str) -> Text {
-  way = now.choices.first_where(way => now.roads.lanes[way.lane].details.name == name)
-  (way else panic("no {name} here")).lane
-}
-
-pub fn Driver.drive(self, id: Str) -> Drive {
-  :driving(now) = @client.send(Server.journeys.one(id)) else panic("it has ended")
-  now
-}
-
-pub fn Driver.review(self, id: Str) -> Review {
-  :ended(review) = @client.send(Server.journeys.one(id)) else panic("it's under way")
-  review
-}
-
-// Starts a run of this round, takes these lanes, and returns its id.
-pub fn Driver.run(self, round_name: Str, lanes: [Str] = []) -> Text {
-  id = @client.send(Server.runs.start(round_id(@client, round_name)))
-  @run_along(id, lanes)
-  id
-}
-
-pub fn Driver.run_along(self, id: Str, lanes: [Str]) {
-  for name in lanes {
-    RunDrive { finished, leg, .. } = @running(id)
-    @client.send(Server.runs.turn(id, finished, leg.driven.size, lane_on_offer(leg, name)))
-  }
-}
-
-pub fn Driver.running(self, id: Str) -> RunDrive {
-  :running(now) = @client.send(Server.journeys.one(id)) else panic("it has ended")
-  now
-}
 
 fn figures(review: Review) -> Text {
   costs = review.turns.map(turn => "{turn.lost}").join("+")

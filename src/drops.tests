@@ -7,29 +7,17 @@ import ../share/road_map { JunctionDetails, Name }
 import ./drill
 import ./journeys
 import ./junctions
-import ./lessons { put_down_to_learn }
 import ./main { play }
 import ./map
-import ./readiness { readiness_of }
-import ./rounds { add_round, change_round, olive_ann_and_morning, remove_round }
-import ./runs { clean_run }
+import ./helpers/district { clean_run, morning_as_it_was, olive_ann_and_morning }
 import ./helpers/map_edits {
   add_junction, add_lane, change_lane, junction_id, remove_junction, rename_junction,
 }
+import ./helpers/round_edits {
+  add_round, as_saved, ask_about, change_round, confirm_seen, fit_in, remove_round,
+}
 
 with scenarios
-
-fn ask_about(owner: TestClient, id: Str, name: Str) -> Answer {
-  owner.send(Server.drops.ask(id, junction_id(owner, name)))
-}
-
-fn confirm_seen(owner: TestClient, id: Str, name: Str, seen: Answer) {
-  owner.send(Server.drops.confirm(id, junction_id(owner, name), Seen.of(seen)))
-}
-
-pub fn fit_in(owner: TestClient, id: Str, name: Str) {
-  confirm_seen(owner, id, name, ask_about(owner, id, name))
-}
 
 fn told(owner: TestClient, id: Str, name: Str) -> Text {
   roads = owner.send(Server.map.current())
@@ -42,19 +30,13 @@ fn told(owner: TestClient, id: Str, name: Str) -> Text {
   }
 }
 
-pub fn as_saved(asker: TestClient, id: Str) -> Text {
-  summary = asker.send(Server.rounds.one(id)).summary
-  "{summary.stops.join(", ")}: {summary.minutes.map(it => "{it}") else "Blocked"}"
-}
-
-pub const as_it_was = "Depot, Surgery, Windmill Top, Depot: 26"
 const with_the_farm = "Depot, Surgery, Hollow Farm, Windmill Top, Depot: 34"
 
 test "asking saves nothing, and confirming twice adds the drop once" {
   play(() => {
     (olive, _, morning) = olive_ann_and_morning()
     expect told(olive, morning, "Hollow Farm") == "Surgery and Windmill Top, adding 8, making 34"
-    expect as_saved(olive, morning) == as_it_was
+    expect as_saved(olive, morning) == morning_as_it_was
 
     seen = ask_about(olive, morning, "Hollow Farm")
     farm = junction_id(olive, "Hollow Farm")
@@ -180,7 +162,7 @@ test "nothing is saved if only the place has changed" {
     expect told(olive, morning, "Market Cross") == "Depot and Surgery, adding 0, making 26"
     expect confirm_seen(olive, morning, "Market Cross", seen) fails e
       and e.code == "changed_elsewhere"
-    expect as_saved(olive, morning) == as_it_was
+    expect as_saved(olive, morning) == morning_as_it_was
   })
 }
 
@@ -244,9 +226,9 @@ test "of several confirmations at the same moment, just one is saved" {
 test "a run under way keeps its stops, and the drop's two legs are left to learn" {
   play(() => {
     (olive, ann, morning) = olive_ann_and_morning()
-    put_down_to_learn(ann, morning)
+    ann.put_down_to_learn(morning)
     _ = ann.run("Morning", clean_run)
-    expect readiness_of(ann) == "Ready"
+    expect ann.readiness() == "Ready"
     id = ann.run("Morning", clean_run[..1])
     fit_in(olive, morning, "Hollow Farm")
 
@@ -254,7 +236,7 @@ test "a run under way keeps its stops, and the drop's two legs are left to learn
     ann.run_along(id, clean_run[1..])
     :run_ended(review) = ann.client.send(Server.journeys.one(id)) else panic("it's under way")
     expect review.minutes == 26 and review.credit == 100
-    expect readiness_of(ann) == "2 of 4: Surgery to Hollow Farm, Hollow Farm to Windmill Top"
+    expect ann.readiness() == "2 of 4: Surgery to Hollow Farm, Hollow Farm to Windmill Top"
 
     next = ann.drive(ann.client.send(Server.drill.start()))
     expect next.start == junction_id(olive, "Surgery")
@@ -268,7 +250,7 @@ test "a driver can't ask where a drop would go, or save one" {
     seen = ask_about(olive, morning, "Hollow Farm")
     expect ask_about(ann.client, morning, "Hollow Farm") fails e and e.kind is :forbidden
     expect confirm_seen(ann.client, morning, "Hollow Farm", seen) fails e and e.kind is :forbidden
-    expect as_saved(olive, morning) == as_it_was
+    expect as_saved(olive, morning) == morning_as_it_was
   })
 }
 
@@ -304,7 +286,7 @@ test "an owner cancels a drop, and then confirms it with a request that's sent t
     tab = choosing(olive, morning, "Hollow Farm")
     expect answer_on(tab) == "{farm_place} | 8 min | 34 min"
     tab.click("Cancel")
-    expect round_on(tab) == "{as_it_was} min"
+    expect round_on(tab) == "{morning_as_it_was} min"
 
     tab.click("Fit in a drop")
     expect not tab.is_visible("Confirm") and tab.value("Drop") == ""
@@ -338,7 +320,7 @@ test "once the answer has changed, Confirm saves nothing, whether or not the pag
     }
 
     expect tab.is_visible(has_changed) and answer_on(tab) == "{farm_place} | 10 min | 36 min"
-    expect as_saved(olive, morning) == as_it_was
+    expect as_saved(olive, morning) == morning_as_it_was
 
     change_lane(olive, "Breakneck Hill", 8)
     wait(15s)
@@ -383,7 +365,7 @@ test "an owner is told why a drop won't fit, and an answer that comes back is st
     change_lane(olive, "Farm Track", 5)
     expect becomes_true(15s, () => tab.is_visible("Confirm"))
     tab.click("Confirm")
-    expect tab.is_visible(has_changed) and as_saved(olive, morning) == as_it_was
+    expect tab.is_visible(has_changed) and as_saved(olive, morning) == morning_as_it_was
     tab.click("Confirm")
 
     change_lane(olive, "Farm Track", 5, :closed)
@@ -463,6 +445,6 @@ test "a driver isn't offered Fit in a drop" with test_tabs {
   play(() => {
     (_, ann, morning) = olive_ann_and_morning()
     tab = ann.client.open_tab("/rounds/{morning}")
-    expect round_on(tab) == "{as_it_was} min" and not tab.is_visible("Fit in a drop")
+    expect round_on(tab) == "{morning_as_it_was} min" and not tab.is_visible("Fit in a drop")
   })
 }

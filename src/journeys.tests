@@ -2,10 +2,11 @@
 import test_tabs { BrowserTab, css }
 import server/scenarios { becomes_true, wait }
 import ../share/road_map { Point }
-import ./drill { olive_and_ann }
+import ./drill
 import ./junctions
 import ./main { play }
 import ./helpers/map_edits { add_lane, change_lane, junction_id }
+import ./helpers/village { olive_and_ann }
 
 with scenarios, test_tabs
 

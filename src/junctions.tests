@@ -2,14 +2,13 @@ import tasks
 import test_tabs { css }
 import server/scenarios
 import ../share/road_map { LaneDetails, Name }
-import ./drill { olive_and_ann }
 import ./lanes
 import ./main { play }
 import ./map
 import ./helpers/accounts { driver, owner }
 import ./helpers/map_edits { add_junction, add_lane, is_near, junction_id, lane_id }
 import ./helpers/spellings { Spelling }
-import ./helpers/village { draw_village }
+import ./helpers/village { draw_village, olive_and_ann }
 
 with scenarios
 

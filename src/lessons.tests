@@ -3,41 +3,20 @@ import calls { Seen }
 import test_tabs { css }
 import server/scenarios
 import ../share/round { Leg }
-import ./drill { Driver, new_driver }
+import ./drill
 import ./journeys { Review }
 import ./junctions { MapSize }
 import ./main { play }
-import ./map
-import ./progress
-import ./readiness { readiness_of }
-import ./rounds { add_round, farm_stops, olive_ann_and_morning, remove_round }
-import ./routing { Guide }
-import ./runs { by_lock_lane }
 import ./helpers/accounts { owner }
+import ./helpers/district { by_lock_lane, farm_stops, olive_ann_and_morning }
+import ./helpers/drivers { Driver, new_driver }
 import ./helpers/map_edits { add_junction, add_lane, change_lane, junction_id }
+import ./helpers/round_edits { add_round, remove_round, round_id }
 
 with scenarios, test_tabs
 
-fn lesson_of(ann: Driver) -> Lesson { ann.client.send(Server.progress.mine()).lesson }
-
-pub fn put_down_to_learn(ann: Driver, round_id: Text?) {
-  _ = owner().send(Server.lessons.set(ann.id, Edit.of(lesson_of(ann), Lesson { round_id })))
-}
-
 fn up_next(ann: Driver) -> Text {
   copy ann.client.open_tab("/drill").texts(css(".up-next h2"))[0]
-}
-
-// Starts the journey that the app sets, and drives it by a quickest route.
-fn drive_next(ann: Driver) -> Review {
-  id = ann.client.send(Server.drill.start())
-  now = ann.drive(id)
-  guide = Guide(ann.client.send(Server.map.current()).ways(), now.destination)
-  for i, way in guide.quickest_route(now.start) {
-    ann.client.send(Server.drill.turn(id, i, way.lane))
-  }
-
-  ann.review(id)
 }
 
 fn title(review: Review) -> Text {
@@ -47,14 +26,14 @@ fn title(review: Review) -> Text {
 // Her page has to say that this leg is next, and Start has to give it to her.
 fn expect_leg(ann: Driver, leg: Str) {
   expect up_next(ann) == leg
-  review = drive_next(ann)
+  review = ann.drive_next()
   expect title(review) == leg and review.errand.reason is :leg_to_learn(_)
 }
 
 test "she's given a return to her miss, then each leg that's left, then journeys as before" {
   play(() => {
     (olive, ann, morning) = olive_ann_and_morning()
-    put_down_to_learn(ann, morning)
+    ann.put_down_to_learn(morning)
     expect up_next(ann) == "Depot to Surgery"
     id = ann.client.send(Server.drill.start())
     ann.take_lanes(id, by_lock_lane)
@@ -62,7 +41,7 @@ test "she's given a return to her miss, then each leg that's left, then journeys
     expect ann.client.open_tab("/journeys/{id}").is_visible("Set to teach a leg of Morning.")
 
     expect up_next(ann) == "Back through a junction that you missed"
-    revisit = drive_next(ann)
+    revisit = ann.drive_next()
     expect revisit.errand.reason == :missed(junction_id(olive, "Lock Cottages"))
     expect ["Market Cross", "Station", "Gasworks Fork"].any(
       it => title(revisit) == "{it} to Surgery"
@@ -72,8 +51,8 @@ test "she's given a return to her miss, then each leg that's left, then journeys
       expect_leg(ann, leg)
     }
 
-    expect readiness_of(ann) == "Ready" and up_next(ann) == "Junctions that you don't know yet"
-    expect drive_next(ann).errand.reason is :unseen(_)
+    expect ann.readiness() == "Ready" and up_next(ann) == "Junctions that you don't know yet"
+    expect ann.drive_next().errand.reason is :unseen(_)
 
     // She's still down to learn it, so a leg that she loses comes back.
     change_lane(olive, "Doctor's Lane", 2, :closed)
@@ -84,13 +63,13 @@ test "she's given a return to her miss, then each leg that's left, then journeys
 test "a set journey comes before a leg, and a leg that has no route is passed over" {
   play(() => {
     (olive, ann, _) = olive_ann_and_morning()
-    put_down_to_learn(ann, add_round(olive, "Farm", farm_stops))
+    ann.put_down_to_learn(add_round(olive, "Farm", farm_stops))
     change_lane(olive, "Farm Track", 4, :closed)
     ann.assign("Station", "Depot")
-    expect up_next(ann) == "Station to Depot" and title(drive_next(ann)) == "Station to Depot"
+    expect up_next(ann) == "Station to Depot" and title(ann.drive_next()) == "Station to Depot"
     expect_leg(ann, "Four Oaks to Depot")
     expect up_next(ann) == "Junctions that you don't know yet"
-    expect drive_next(ann).errand.reason is :unseen(_)
+    expect ann.drive_next().errand.reason is :unseen(_)
   })
 }
 
@@ -100,7 +79,7 @@ test "she's given a round's legs even where no junction has a choice" {
     add_junction(olive, "Depot", 100, 100)
     add_junction(olive, "Farm", 500, 100)
     add_lane(olive, "Farm Track", "Depot", "Farm", 2)
-    put_down_to_learn(ann, add_round(olive, "Eggs", ["Depot", "Farm", "Depot"]))
+    ann.put_down_to_learn(add_round(olive, "Eggs", ["Depot", "Farm", "Depot"]))
     for leg in ["Depot to Farm", "Farm to Depot"] { expect_leg(ann, leg) }
     expect up_next(ann) == "There's nothing to drive yet"
   })
@@ -109,9 +88,9 @@ test "she's given a round's legs even where no junction has a choice" {
 test "removing the round, or clearing the map, cancels it" {
   play(() => {
     (olive, ann, morning) = olive_ann_and_morning()
-    put_down_to_learn(ann, morning)
+    ann.put_down_to_learn(morning)
     remove_round(olive, add_round(olive, "Farm", farm_stops))
-    expect lesson_of(ann).round_id == morning
+    expect ann.lesson().round_id == morning
 
     if each(true, false) {
       remove_round(olive, morning)
@@ -120,21 +99,21 @@ test "removing the round, or clearing the map, cancels it" {
       olive.send(Server.junctions.remove_all(Seen.of(size)))
     }
 
-    expect lesson_of(ann).round_id is none
-    expect put_down_to_learn(ann, morning) fails e and e.message == "That round has been removed."
+    expect ann.lesson().round_id is none
+    expect ann.put_down_to_learn(morning) fails e and e.message == "That round has been removed."
   })
 }
 
 test "only an owner puts a driver down, and not over a change that she hasn't seen" {
   play(() => {
     (olive, ann, morning) = olive_ann_and_morning()
-    setting = Server.lessons.set(ann.id, Edit.of(lesson_of(ann), Lesson { round_id: morning }))
+    setting = Server.lessons.set(ann.id, Edit.of(ann.lesson(), Lesson { round_id: morning }))
     expect ann.client.send(setting) fails e and e.kind is :forbidden
 
     farm = add_round(olive, "Farm", farm_stops)
-    put_down_to_learn(ann, farm)
+    ann.put_down_to_learn(farm)
     expect olive.send(setting) fails e and e.code == "changed_elsewhere"
-    expect lesson_of(ann).round_id == farm
+    expect ann.lesson().round_id == farm
   })
 }
 

@@ -1,8 +1,8 @@
 // Scenes run the real main on a simulated network, disk and clock.
 import server/scenarios
-import ./drill { new_driver }                // so that stet eval has it
-import ./rounds { olive_ann_and_morning }    // so that stet eval has it
-import ./helpers/accounts { driver, owner }  // so that stet eval has it
+import ./helpers/accounts { driver, owner }          // so that stet eval has it
+import ./helpers/district { olive_ann_and_morning }  // so that stet eval has it
+import ./helpers/drivers { new_driver }              // so that stet eval has it
 
 // Starts the server and runs a scene.
 pub fn play(scene: fn()) {

@@ -1,11 +1,11 @@
 // Where the browser draws the minutes of lanes that cross.
 import test_tabs { BoundingBox, BrowserTab, css }
 import server/scenarios { becomes_true, TestClient }
-import ./drill { new_driver }
 import ./main { play }
-import ./rounds { add_round }
 import ./helpers/accounts { owner }
+import ./helpers/drivers { new_driver }
 import ./helpers/map_edits { add_junction, add_lane, change_lane }
+import ./helpers/round_edits { add_round }
 
 with scenarios, test_tabs
 

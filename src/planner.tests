@@ -1,6 +1,6 @@
 import ./helpers/history { each_moment, has_choice_by_search }
 import ./helpers/sketches {
-  quickest_by_search, round_through, Sketch, sketched, Spot, spot, straight_road, turns_at,
+  quickest_by_search, round_through, Sketch, sketched, spot, Spot, straight_road, turns_at,
 }
 import ./helpers/town { all_quickest, links, number, Quickest, town, town_size }
 

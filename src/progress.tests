@@ -1,19 +1,14 @@
 // The village that these scenes use is drawn in helpers/village.tests.
 import test_tabs { BrowserTab, css, role }
 import server/scenarios
-import ./drill { Driver, new_driver, olive_and_ann }
+import ./drill
 import ./main { play }
+import ./helpers/drivers { Driver, new_driver }
 import ./helpers/history { each_moment, History }
 import ./helpers/sketches { round_through, spot }
+import ./helpers/village { drive_three_journeys, olive_and_ann }
 
 with scenarios, test_tabs
-
-// She then knows Mill, is learning Bridge, has missed Church, and hasn't had a turn at Depot.
-pub fn drive_three_journeys(ann: Driver) {
-  _ = ann.set_out("Church", "Farm", ["Mill Lane", "Farm Track"])
-  _ = ann.set_out("Church", "Farm", ["Steep Hill", "Towpath", "Farm Track"])
-  ann.client.send(Server.drill.give_up(ann.set_out("Farm", "Depot", ["Farm Track"])))
-}
 
 // The text of one column of the table that's showing, other than her rounds, counting from 1.
 pub fn column(tab: BrowserTab, number: Int) -> List<Text> {

@@ -2,31 +2,19 @@
 import calls { Seen }
 import test_tabs { css }
 import server/scenarios
-import ../share/round { titles }
-import ./district { olive_and_ann_in_the_district }
-import ./drill { Driver, new_driver }
 import ./lanes
 import ./main { play }
-import ./progress
-import ./rounds { add_round, change_round, farm_stops, morning_stops, olive_ann_and_morning }
-import ./runs {
-  by_lock_lane, clean_run, on_round_the_farm, out_to_the_oaks, to_depot, to_surgery, to_windmill,
+import ./runs
+import ./helpers/district {
+  by_lock_lane, clean_run, farm_stops, get_lock_cottages_right, miss_lock_cottages, morning_stops,
+  olive_and_ann_in_the_district, olive_ann_and_morning, on_round_the_farm, out_to_the_oaks,
+  to_depot, to_surgery, to_windmill,
 }
-import ./team
-import ./helpers/accounts { owner }
+import ./helpers/drivers { Driver, new_driver }
 import ./helpers/map_edits { add_lane, change_lane, lane_details, lane_id }
+import ./helpers/round_edits { add_round, change_round }
 
 with scenarios
-
-// Her page, the owner's page for her and the Drivers screen have to agree on this.
-pub fn readiness_of(ann: Driver, round_name: Str = "Morning") -> Text {
-  (olive, hers) = (owner(), ann.client.send(Server.progress.mine()))
-  expect olive.send(Server.team.driver(ann.id)).rounds == hers.rounds
-  expect olive.send(Server.team.overview()).drivers[0].rounds == hers.rounds
-  row = hers.rounds.first_where(it => it.name == round_name) else never
-  if row.left.is_empty() { return "Ready" }
-  "{row.leg_count - row.left.size} of {row.leg_count}: {titles(row.left, hers.roads).join(", ")}"
-}
 
 const none_learned = "0 of 3: Depot to Surgery, Surgery to Windmill Top, Windmill Top to Depot"
 
@@ -34,12 +22,12 @@ test "the clean run makes her Ready, by either way home, but not until it ends" 
   play(() => {
     (_, ann, _) = olive_ann_and_morning()
     id = ann.run("Morning", clean_run[..9])
-    expect readiness_of(ann) == none_learned
+    expect ann.readiness() == none_learned
     ann.run_along(
       id,
       if each(true, false) { ["Glebe Lane"] } else { ["Church Street", "Carter's Way"] },
     )
-    expect readiness_of(ann) == "Ready"
+    expect ann.readiness() == "Ready"
   })
 }
 
@@ -47,11 +35,11 @@ test "a leg on which she lost time is left, even once her route has become the q
   play(() => {
     (olive, ann, _) = olive_ann_and_morning()
     _ = ann.run("Morning", by_lock_lane + to_windmill + to_depot)
-    expect readiness_of(ann) == "2 of 3: Depot to Surgery"
+    expect ann.readiness() == "2 of 3: Depot to Surgery"
 
     change_lane(olive, "Lock Lane", 4)
     _ = ann.set_out("Lock Cottages", "Surgery", ["Lock Lane"])
-    expect readiness_of(ann) == "2 of 3: Depot to Surgery"
+    expect ann.readiness() == "2 of 3: Depot to Surgery"
   })
 }
 
@@ -64,12 +52,12 @@ test "what she has learned is judged by today's stops and lanes" {
     scenarios.kill()
     scenarios.start([])
     ann.run_along(id, clean_run[1..])
-    expect readiness_of(ann) == "0 of 2: Depot to Station, Station to Depot"
+    expect ann.readiness() == "0 of 2: Depot to Station, Station to Depot"
 
     change_round(olive, morning, morning_stops)
-    expect readiness_of(ann) == "2 of 3: Surgery to Windmill Top"
+    expect ann.readiness() == "2 of 3: Surgery to Windmill Top"
     change_lane(olive, "Doctor's Lane", 2)
-    expect readiness_of(ann) == "Ready"
+    expect ann.readiness() == "Ready"
   })
 }
 
@@ -77,11 +65,11 @@ test "giving up keeps the legs that she finished, and undoes only the one that s
   play(() => {
     (_, ann, _) = olive_ann_and_morning()
     ann.client.send(Server.runs.give_up(ann.run("Morning", to_surgery + ["Lock Lane"])))
-    expect readiness_of(ann) == "1 of 3: Surgery to Windmill Top, Windmill Top to Depot"
+    expect ann.readiness() == "1 of 3: Surgery to Windmill Top, Windmill Top to Depot"
 
     _ = ann.run("Morning", clean_run)
     ann.client.send(Server.runs.give_up(ann.run("Morning", to_surgery)))
-    expect readiness_of(ann) == "2 of 3: Surgery to Windmill Top"
+    expect ann.readiness() == "2 of 3: Surgery to Windmill Top"
   })
 }
 
@@ -89,15 +77,15 @@ test "a miss on a leg undoes it until it's put right, and so does a lane that's 
   play(() => {
     (olive, ann, _) = olive_ann_and_morning()
     _ = ann.run("Morning", clean_run)
-    _ = ann.set_out("Canal Bridge", "Surgery", ["Canal Side", "Lock Lane"])
-    expect readiness_of(ann) == "2 of 3: Depot to Surgery"
-    _ = ann.set_out("Canal Bridge", "Surgery", ["Canal Side", "New Road", "Nursery Lane"])
-    expect readiness_of(ann) == "Ready"
+    _ = miss_lock_cottages(ann)
+    expect ann.readiness() == "2 of 3: Depot to Surgery"
+    _ = get_lock_cottages_right(ann)
+    expect ann.readiness() == "Ready"
 
     change_lane(olive, "Nursery Lane", 3)
-    expect readiness_of(ann) == "Ready"
+    expect ann.readiness() == "Ready"
     change_lane(olive, "Nursery Lane", 4)
-    expect readiness_of(ann) == "2 of 3: Depot to Surgery"
+    expect ann.readiness() == "2 of 3: Depot to Surgery"
   })
 }
 
@@ -106,9 +94,9 @@ test "a leg that has no route isn't learned" {
     (olive, ann, _) = olive_ann_and_morning()
     _ = add_round(olive, "Farm", farm_stops)
     _ = ann.run("Farm", out_to_the_oaks + on_round_the_farm)
-    expect readiness_of(ann, "Farm") == "Ready"
+    expect ann.readiness("Farm") == "Ready"
     change_lane(olive, "Farm Track", 4, :closed)
-    expect readiness_of(ann, "Farm") == "1 of 3: Depot to Hollow Farm, Hollow Farm to Four Oaks"
+    expect ann.readiness("Farm") == "1 of 3: Depot to Hollow Farm, Hollow Farm to Four Oaks"
   })
 }
 
@@ -117,12 +105,12 @@ test "journeys from before the round count, but not by a lane that's been drawn 
     (olive, ann) = olive_and_ann_in_the_district()
     _ = ann.set_out("Depot", "Station", ["Sidings Road"])
     _ = add_round(olive, "Shuttle", ["Depot", "Station", "Depot", "Station", "Depot"])
-    expect readiness_of(ann, "Shuttle") == "2 of 4: Station to Depot"
+    expect ann.readiness("Shuttle") == "2 of 4: Station to Depot"
 
     seen = Seen.of(lane_details(olive, "Sidings Road"))
     olive.send(Server.lanes.remove(lane_id(olive, "Sidings Road"), seen))
     add_lane(olive, "Sidings Road", "Depot", "Station", 3)
-    expect readiness_of(ann, "Shuttle") == "0 of 4: Depot to Station, Station to Depot"
+    expect ann.readiness("Shuttle") == "0 of 4: Depot to Station, Station to Depot"
   })
 }
 

@@ -3,48 +3,17 @@ import json
 import tasks
 import test_tabs { BrowserTab, css }
 import server/scenarios { becomes_true, TestClient }
-import ../share/road_map { Name }
-import ../share/round { Stops }
-import ./district { olive_and_ann_in_the_district }
-import ./drill { Driver }
-import ./drops { as_it_was, as_saved }
 import ./junctions { MapSize, Removal }
 import ./main { play }
 import ./progress { column }
+import ./helpers/district {
+  farm_stops, morning_as_it_was, morning_stops, olive_and_ann_in_the_district,
+  olive_ann_and_morning,
+}
 import ./helpers/map_edits { add_junction, change_lane, junction_id, remove_junction, seen_removal }
+import ./helpers/round_edits { add_round, as_saved, change_round, remove_round, round_of }
 
 with scenarios
-
-pub const morning_stops: [Str] = ["Depot", "Surgery", "Windmill Top", "Depot"]
-pub const farm_stops: [Str] = ["Depot", "Hollow Farm", "Four Oaks", "Depot"]
-
-fn round_of(asker: TestClient, name: Name, stops: [Str]) -> Round {
-  Round { name, stops: Stops.of(stops.map(it => junction_id(asker, it))) else never }
-}
-
-pub fn add_round(owner: TestClient, name: Name, stops: [Str]) -> Text {
-  owner.send(Server.rounds.add(round_of(owner, name, stops)))
-}
-
-pub fn round_id(asker: TestClient, name: Str) -> Text {
-  asker.send(Server.rounds.list()).first_where(it => it.name == name)?.id else panic("no {name}")
-}
-
-pub fn change_round(owner: TestClient, id: Str, stops: [Str]) {
-  was = owner.send(Server.rounds.one(id)).round
-  _ = owner.send(Server.rounds.update(id, Edit.of(was, round_of(owner, was.name, stops))))
-}
-
-pub fn remove_round(owner: TestClient, id: Str) {
-  owner.send(Server.rounds.remove(id, Seen.of(owner.send(Server.rounds.one(id)).round)))
-}
-
-// Loads the sample district, and returns its owner, a new driver and the id of the round Morning.
-pub fn olive_ann_and_morning() -> (TestClient, Driver, Text) {
-  (olive, ann) = olive_and_ann_in_the_district()
-  id = add_round(olive, "Morning", morning_stops)
-  (olive, ann, id)
-}
 
 test "a driver sees each round's stops, and its quickest time today" {
   play(() => {
@@ -236,7 +205,7 @@ test "Enter after a mistyped stop, or in the empty field, adds nothing and saves
     for target in ["Edit", "Remove stop 4"] { tab.click(target) }
     for (text, messages) in [("Depto", 1), ("", 0)] {
       type_stops(tab, [text])
-      expect as_saved(olive, morning) == as_it_was and tab.value("Add a stop") == text
+      expect as_saved(olive, morning) == morning_as_it_was and tab.value("Add a stop") == text
       expect tab.texts(css(".stop-name")) == ["Depot", "Surgery", "Windmill Top"]
       expect tab.count(css(".field-error", text: no_such_junction)) == messages
     }
@@ -257,7 +226,7 @@ test "a round isn't saved while a stop is typed and not added" with test_tabs {
     tab.type("Add a stop", "Hollow Farm")
     tab.press("tab")
     tab.click("Save")
-    expect tab.is_visible(add_or_clear) and as_saved(olive, morning) == as_it_was
+    expect tab.is_visible(add_or_clear) and as_saved(olive, morning) == morning_as_it_was
     tab.press_in("Add a stop", "enter")
     expect not tab.is_visible(add_or_clear)
     tab.click("Save")

@@ -2,7 +2,7 @@
 import random
 import ../share/road_map { RoadMap }
 import ./helpers/history { each_moment, History }
-import ./helpers/sketches { quickest_by_search, round_through, Sketch, sketched, Spot, spot }
+import ./helpers/sketches { quickest_by_search, round_through, Sketch, sketched, spot, Spot }
 
 fn begun(stops: [Spot], roads: RoadMap) -> Run? {
   begin("id", round_through(stops.map(it => Int(it))) else never, roads, 1, Moment.epoch())

@@ -2,36 +2,20 @@
 import tasks
 import test_tabs { BrowserTab, css, role }
 import server/scenarios { kill, wait }
-import ./drill { Driver, new_driver }
 import ./journeys { RunReview }
 import ./main { play }
 import ./progress { column }
-import ./rounds { add_round, change_round, farm_stops, olive_ann_and_morning, remove_round }
 import ./team
 import ./helpers/accounts { owner }
+import ./helpers/district {
+  by_lock_lane, clean_run, farm_stops, olive_ann_and_morning, on_round_the_farm, out_to_the_oaks,
+  to_depot, to_surgery, to_windmill,
+}
+import ./helpers/drivers { Driver, new_driver }
 import ./helpers/map_edits { change_lane, lane_id, remove_junction }
+import ./helpers/round_edits { add_round, change_round, remove_round }
 
 with scenarios
-
-// Morning's legs by quickest routes, and the first of them losing a minute at Lock Cottages.
-pub const to_surgery: List<Str> = [
-  "Sidings Road", "Wharf Road", "Canal Side", "New Road", "Nursery Lane",
-]
-
-pub const to_windmill: List<Str> = ["Doctor's Lane", "Miller's Drift"]
-pub const to_depot: List<Str> = ["Ridgeway", "School Lane", "Glebe Lane"]
-pub const by_lock_lane: List<Str> = ["Sidings Road", "Wharf Road", "Canal Side", "Lock Lane"]
-pub const clean_run: List<Str> = to_surgery + to_windmill + to_depot
-
-fn Driver.heading_for(self, id: Str) -> Text {
-  leg = @running(id).leg
-  leg.roads.junction_name(leg.destination)
-}
-
-fn Driver.run_review(self, id: Str) -> RunReview {
-  :run_ended(review) = @client.send(Server.journeys.one(id)) else panic("it's under way")
-  review
-}
 
 fn figures(review: RunReview) -> Text {
   credits = review.legs.map(leg => percent(leg.credit)).join(" ")
@@ -114,9 +98,6 @@ test "a run that's given up earns no credit, and its finished legs keep theirs" 
     expect ann.client.send(again) fails e and e.message == "This run has already ended."
   })
 }
-
-pub const out_to_the_oaks: List<Str> = ["Glebe Lane", "School Lane", "Ridgeway", "Miller's Drift"]
-pub const on_round_the_farm: List<Str> = ["Farm Track", "Farm Track", "Miller's Drift"] + to_depot
 
 test "passing a stop early doesn't deliver there, and the review outlives the round and its stops" {
   play(() => {

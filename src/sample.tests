@@ -1,10 +1,10 @@
 import test_tabs { BrowserTab, css }
 import server/scenarios
-import ./district { olive_and_ann_in_the_district }
 import ./drill
 import ./main { play }
 import ./map
 import ./helpers/accounts { driver, owner }
+import ./helpers/district { olive_and_ann_in_the_district }
 
 test "only an owner loads the sample, and only onto an empty map" with scenarios {
   play(() => {

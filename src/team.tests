@@ -1,12 +1,12 @@
 // The village that these scenes use is drawn in helpers/village.tests.
 import test_tabs { BrowserTab, css }
 import server/scenarios { becomes_true, wait }
-import ./drill { new_driver, olive_and_ann }
 import ./main { play }
 import ./people
-import ./progress { drive_three_journeys }
 import ./helpers/accounts { owner }
+import ./helpers/drivers { new_driver }
 import ./helpers/map_edits { change_lane }
+import ./helpers/village { drive_three_journeys, olive_and_ann }
 
 with scenarios, test_tabs
 

@@ -4,14 +4,15 @@ import server/scenarios { becomes_true, TestClient, wait }
 import ../share/place_names
 import ../share/road_map { Name }
 import ../share/round
-import ./drill { olive_and_ann }
 import ./drops { answer_on }
 import ./main { play }
 import ./map
-import ./rounds { add_or_clear, add_round, no_such_junction, type_stops }
+import ./rounds { add_or_clear, no_such_junction, type_stops }
 import ./team
 import ./helpers/map_edits { add_junction, add_lane, junction_id, lane_id, rename_junction }
+import ./helpers/round_edits { add_round, round_id }
 import ./helpers/spellings { Spelling }
+import ./helpers/village { olive_and_ann }
 
 with scenarios, test_tabs
 

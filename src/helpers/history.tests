@@ -5,7 +5,7 @@ import ../../share/road_map { RoadMap, Traffic }
 import ../../share/standing { Standing }
 import ../journey { Errand, Journey }
 import ../scoring
-import ./sketches { quickest_by_search, Sketch, sketched, Spot, spot }
+import ./sketches { quickest_by_search, Sketch, sketched, spot, Spot }
 
 pub data History { sketches: List<Sketch>, removed: List<Spot> = [], journeys: List<Journey> = [] }
 

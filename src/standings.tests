@@ -4,65 +4,22 @@ import test_tabs { css }
 import server/scenarios { TestClient }
 import ../share/road_map { Name, Traffic }
 import ../share/standing { Standing }
-import ./drill { Driver, new_driver }
-import ./journey { Errand }
+import ./drill
 import ./main { play }
-import ./map
 import ./progress
-import ./routing { Guide }
-import ./sample
-import ./team
 import ./helpers/accounts { owner }
+import ./helpers/district {
+  get_lock_cottages_right, miss_lock_cottages, olive_and_ann_in_the_district,
+}
+import ./helpers/drivers { Driver, new_driver }
 import ./helpers/map_edits { add_junction, add_lane, change_lane, junction_id, remove_junction }
 
 with scenarios, test_tabs
 
-pub fn olive_and_ann_in_the_district() -> (TestClient, Driver) {
-  olive = owner()
-  olive.send(Server.sample.load())
-  (olive, new_driver("ann"))
-}
-
-// This loses a minute at Lock Cottages.
-fn Driver.slow_run(self) -> Text {
-  @set_out("Canal Bridge", "Surgery", ["Canal Side", "Lock Lane"])
-}
-
-fn Driver.quick_run(self) -> Text {
-  @set_out("Canal Bridge", "Surgery", ["Canal Side", "New Road", "Nursery Lane"])
-}
-
-// Her page, the owner's page for her and the Drivers screen have to agree on this. It's none if
-// they leave the junction out.
-fn Driver.standing_at(self, name: Str) -> Standing? {
-  (olive, hers) = (owner(), @client.send(Server.progress.mine()))
-  expect olive.send(Server.team.driver(@id)).junctions == hers.junctions
-  standing = hers.junctions.first_where(it => it.name == name)?.standing
-  overview = olive.send(Server.team.overview())
-  expect overview.junctions.first_where(it => it.name == name).map(it => it.standings[0])
-    == standing
-  expect overview.drivers[0].standings.size == hers.junctions.size
-  standing
-}
-
-// The misses that her page lists. The owner's page for her has to list the same.
-fn Driver.misses_shown(self) -> List<Text> {
-  shown = @client.open_tab("/drill").texts(css(".misses li"))
-  expect owner().open_tab("/drivers/{@id}").texts(css(".misses li")) == shown
-  shown
-}
-
-// Starts the journey that the app sets, and gives it up at once, to see why it was set.
-fn Driver.next_errand(self) -> Errand {
-  id = @client.send(Server.drill.start())
-  @client.send(Server.drill.give_up(id))
-  @review(id).errand
-}
-
 test "a miss is only put right on the way to the same destination" {
   play(() => {
     (_, ann) = olive_and_ann_in_the_district()
-    expect ann.review(ann.slow_run()).credit == 85
+    expect ann.review(miss_lock_cottages(ann)).credit == 85
     for _ in 0..2 {
       _ = ann.set_out("Canal Bridge", "Mill Ford", ["Canal Side", "Osier Lane"])
     }
@@ -70,7 +27,7 @@ test "a miss is only put right on the way to the same destination" {
     expect ann.standing_at("Lock Cottages") == :missed
     expect ann.misses_shown() == ["Lock Cottages, for Surgery"]
 
-    _ = ann.quick_run()
+    _ = get_lock_cottages_right(ann)
     expect ann.standing_at("Lock Cottages") == :known and ann.misses_shown().is_empty()
   })
 }
@@ -78,7 +35,7 @@ test "a miss is only put right on the way to the same destination" {
 test "after a miss, the app sets a new journey of three to six turns to the same destination" {
   play(() => {
     (olive, ann) = olive_and_ann_in_the_district()
-    _ = ann.slow_run()
+    _ = miss_lock_cottages(ann)
     starts = ["Depot", "Market Cross", "Station", "Gasworks Fork"].map(it => junction_id(olive, it))
 
     // Giving up before the junction leaves the miss as it was, so she's set each of those in turn.
@@ -88,39 +45,34 @@ test "after a miss, the app sets a new journey of three to six turns to the same
   })
 }
 
-// Starts the journey that the app sets, which has to be a return to this miss, and drives it by a
-// quickest route.
-fn Driver.put_right(self, junction: Str, destination: Str) {
-  id = @client.send(Server.drill.start())
-  now = @drive(id)
-  expect now.destination == junction_id(@client, destination)
-  guide = Guide(@client.send(Server.map.current()).ways(), now.destination)
-  for i, way in guide.quickest_route(now.start) { @client.send(Server.drill.turn(id, i, way.lane)) }
-  (review, focus) = (@review(id), junction_id(@client, junction))
-  expect review.errand.reason == :missed(focus) and review.turns.any(it => it.way.from == focus)
-}
-
 test "two misses at one junction are put right one at a time, the older first" {
   play(() => {
-    (_, ann) = olive_and_ann_in_the_district()
-    _ = ann.slow_run()
+    (olive, ann) = olive_and_ann_in_the_district()
+    _ = miss_lock_cottages(ann)
     lanes: [Str] = ["Canal Side", "Lock Lane", "Doctor's Lane", "Oak Lane"]
     detour = ann.review(ann.set_out("Canal Bridge", "Mill Ford", lanes))
     expect detour.turns.map(turn => turn.lost) == [0, 8, 0, 0]
     expect ann.misses_shown() == ["Lock Cottages, for Surgery and for Mill Ford"]
 
-    ann.put_right("Lock Cottages", "Surgery")
-    expect ann.standing_at("Lock Cottages") == :missed
-    expect ann.misses_shown() == ["Lock Cottages, for Mill Ford"]
-    ann.put_right("Lock Cottages", "Mill Ford")
-    expect ann.standing_at("Lock Cottages") == :known
+    lock = junction_id(olive, "Lock Cottages")
+    returns: [(Str, Standing, List<Text>)] = [
+      ("Surgery", :missed, ["Lock Cottages, for Mill Ford"]),
+      ("Mill Ford", :known, []),
+    ]
+
+    for (destination, standing, misses_left) in returns {
+      review = ann.drive_next()
+      expect review.errand.destination == junction_id(olive, destination)
+      expect review.errand.reason == :missed(lock) and review.turns.any(it => it.way.from == lock)
+      expect ann.standing_at("Lock Cottages") == standing and ann.misses_shown() == misses_left
+    }
   })
 }
 
 test "a miss is set aside once its destination is removed, and its minutes stay lost" {
   play(() => {
     (olive, ann) = olive_and_ann_in_the_district()
-    _ = ann.slow_run()
+    _ = miss_lock_cottages(ann)
     remove_junction(olive, "Surgery")
     expect ann.standing_at("Lock Cottages") == :learning and ann.misses_shown().is_empty()
     expect ann.client.open_tab("/").texts(css(".legend small")) == [
@@ -140,7 +92,7 @@ test "a miss is set aside once its destination is removed, and its minutes stay 
 test "closing the lane that she knew a junction by makes it Learning, until it's reopened" {
   play(() => {
     (olive, ann) = olive_and_ann_in_the_district()
-    runs = [ann.quick_run(), ann.quick_run()]
+    journeys = [get_lock_cottages_right(ann), get_lock_cottages_right(ann)]
     for (traffic, standing) in [
       (Traffic.both_ways, Standing.known),
       (:closed, :learning),
@@ -149,7 +101,7 @@ test "closing the lane that she knew a junction by makes it Learning, until it's
       change_lane(olive, "New Road", 2, traffic)
       expect ann.standing_at("Lock Cottages") == standing
       expect ann.standing_at("Canal Bridge") == :known
-      expect runs.all(id => ann.review(id).credit == 100)
+      expect journeys.all(id => ann.review(id).credit == 100)
     }
   })
 }
@@ -157,7 +109,7 @@ test "closing the lane that she knew a junction by makes it Learning, until it's
 test "a junction stays Known while her turn ties for quickest, and not once it's slower" {
   play(() => {
     (olive, ann) = olive_and_ann_in_the_district()
-    _ = (ann.quick_run(), ann.quick_run())
+    _ = (get_lock_cottages_right(ann), get_lock_cottages_right(ann))
     for (minutes, standing) in [(3, Standing.known), (4, :learning), (2, :known)] {
       change_lane(olive, "Nursery Lane", minutes)
       expect ann.standing_at("Lock Cottages") == standing
