@@ -1,5 +1,5 @@
-import test_tabs { BrowserTab, open_tab }
-import server/scenarios { anonymous, as_user, becomes_true, Checkpoint, last_as_reply, TestClient }
+import test_tabs { open_tab }
+import server/scenarios
 import ./main { play }
 import ./helpers/accounts { driver, owner, sign_in_by_form }
 

@@ -1,11 +1,12 @@
-import calls { Seen }
-import test_tabs
+import calls
+import test_tabs { css }
 import server/scenarios { wait }
-import ./junctions { Removal }
+import ./junctions
 import ./main { play }
 import ./progress
+import ./helpers/district { olive_ann_and_morning }
 import ./helpers/drivers { Driver, seen_assignment }
-import ./helpers/map_edits { change_lane, junction_id, seen_removal }
+import ./helpers/map_edits { change_lane, junction_id, remove_junction, seen_removal }
 import ./helpers/village { olive_and_ann }
 
 with scenarios
@@ -45,6 +46,18 @@ test "a set journey goes if it's canceled, or its destination is removed" {
 }
 
 fn waiting_for(ann: Driver) -> Text? { ann.client.send(Server.progress.mine()).assigned?.title }
+
+test "a set journey goes if its start is removed" with test_tabs {
+  play(() => {
+    (olive, ann, _) = olive_ann_and_morning()
+    ann.assign("Hollow Farm", "Depot")
+    expect waiting_for(ann) == "Hollow Farm to Depot"
+    remove_junction(olive, "Hollow Farm")
+    expect waiting_for(ann) is none
+    expect ann.client.open_tab("/drill").texts(css(".up-next h2"))
+      == ["Junctions that you don't know yet"]
+  })
+}
 
 test "a late Cancel doesn't cancel a journey that was set since" with test_tabs {
   play(() => {
@@ -87,5 +100,18 @@ test "an owner cancels the journey that her screen shows, and sets another" with
       tab.click("Cancel it")
       expect waiting_for(ann) is none
     }
+  })
+}
+
+test "part of a name isn't taken for a junction, so no journey is set" with test_tabs {
+  play(() => {
+    (olive, ann, _) = olive_ann_and_morning()
+    tab = olive.open_tab("/drivers/{ann.id}")
+    tab.type("From", "depot")
+    tab.type("To", "Surg")
+    tab.press("tab")
+    tab.click("Set it")
+    expect tab.texts(css(".field-error")) == ["Choose a junction from the list."]
+    expect waiting_for(ann) is none
   })
 }

@@ -1,22 +1,15 @@
 // An owner drags junctions about the sample district.
 import test_tabs { BrowserTab, css, open_blank_tab }
-import server/scenarios { TestClient, wait }
+import server/scenarios { wait }
 import ../share/road_map { Point }
 import ./main { play }
 import ./map
 import ./helpers/accounts { sign_in_by_form }
 import ./helpers/district { olive_and_ann_in_the_district }
 import ./helpers/map_edits { add_junction, is_near, junction_id, lane_details, lane_id, place_of }
+import ./helpers/pages { click_at, drag }
 
 with scenarios, test_tabs
-
-// Drags with the mouse from one place on the map, through each of the others.
-fn drag(tab: BrowserTab, from: Point, path: [(Int, Int)]) {
-  tab.point_at(css("#board"), F64(from.x), F64(from.y))
-  tab.pointer_down()
-  for (x, y) in path { tab.point_at(css("#board"), F64(x), F64(y)) }
-  tab.pointer_up()
-}
 
 test "dragging a junction out of the way doesn't make it a new lane's end" {
   play(() => {
@@ -115,7 +108,7 @@ test "a click on a junction still says where a new one goes" {
     tab = olive.open_tab("/map")
     tab.click("Add a junction")
     tab.type("Name", "Ford Cottage")
-    drag(tab, Point { x: 625, y: 405 }, [])
+    click_at(tab, 625.0, 405.0)
     tab.click("Add it")
     expect is_near(olive, "Ford Cottage", 625, 405) and is_near(olive, "Mill Ford", 610, 400)
   })

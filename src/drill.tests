@@ -1,14 +1,14 @@
 // The village that these scenes use is drawn in helpers/village.tests.
-import calls { Seen }
+import calls
 import tasks
-import server/scenarios { kill, start, TestClient, wait }
+import server/scenarios { kill, start, wait }
 import ./drill
-import ./journeys { Drive, Review, RunDrive }
+import ./journeys { Review }
 import ./main { play }
-import ./helpers/accounts { invited, owner }
+import ./helpers/accounts { owner }
 import ./helpers/drivers { new_driver }
 import ./helpers/map_edits { add_lane, change_lane, junction_id, lane_id, remove_junction }
-import ./helpers/village { draw_village, olive_and_ann }
+import ./helpers/village { olive_and_ann }
 
 with scenarios
 

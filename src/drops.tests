@@ -1,20 +1,20 @@
 // These scenes are on the sample district, with the round Morning, which takes 26 minutes.
-import calls { Edit }
+import calls
 import tasks
 import test_tabs { BrowserTab, css, role }
 import server/scenarios { becomes_true, kill, TestClient, wait }
-import ../share/road_map { JunctionDetails, Name }
+import ../share/road_map { Name }
 import ./drill
 import ./journeys
-import ./junctions
 import ./main { play }
 import ./map
 import ./helpers/district { clean_run, morning_as_it_was, olive_ann_and_morning }
 import ./helpers/map_edits {
   add_junction, add_lane, change_lane, junction_id, remove_junction, rename_junction,
 }
+import ./helpers/pages { answer_on }
 import ./helpers/round_edits {
-  add_round, as_saved, ask_about, change_round, confirm_seen, fit_in, remove_round,
+  add_round, as_saved, ask_about, change_round, confirm_seen, fit_in, remove_round, rename_round,
 }
 
 with scenarios
@@ -171,12 +171,8 @@ test "an edit that changes none of those doesn't stop it, and isn't undone by it
     (olive, _, morning) = olive_ann_and_morning()
     seen = ask_about(olive, morning, "Hollow Farm")
     change_lane(olive, "Breakneck Hill", 8)
-    was = olive.send(Server.rounds.one(morning)).round
-    _ = olive.send(Server.rounds.update(morning, Edit.of(was, Round { ..was, name: "Early" })))
-    farm = junction_id(olive, "Hollow Farm")
-    details = copy olive.send(Server.map.current()).junctions[farm].details
-    renamed = JunctionDetails { ..details, name: "Dairy" }
-    _ = olive.send(Server.junctions.update(farm, Edit.of(details, renamed)))
+    rename_round(olive, morning, "Early")
+    rename_junction(olive, junction_id(olive, "Hollow Farm"), "Dairy")
 
     confirm_seen(olive, morning, "Dairy", seen)
     expect as_saved(olive, morning) == "Depot, Surgery, Dairy, Windmill Top, Depot: 34"
@@ -268,8 +264,6 @@ fn choosing(owner: TestClient, id: Str, name: Str) -> BrowserTab {
   tab
 }
 
-pub fn answer_on(tab: BrowserTab) -> Text { tab.texts(css(".answer :is(p, dd)")).join(" | ") }
-
 fn round_on(tab: BrowserTab) -> Text {
   "{tab.texts(css(".stops li > div")).join(", ")}: {tab.texts(css(".round-panel h2")).join("")}"
 }
@@ -326,6 +320,22 @@ test "once the answer has changed, Confirm saves nothing, whether or not the pag
     wait(15s)
     tab.click("Confirm")
     expect round_on(tab) == "Depot, Surgery, Hollow Farm, Windmill Top, Depot: 36 min"
+  })
+}
+
+test "the first Confirm saves nothing even if the answer has changed back" with test_tabs {
+  play(() => {
+    (olive, _, morning) = olive_ann_and_morning()
+    tab = choosing(olive, morning, "Hollow Farm")
+    for (minutes, figures) in [(5, "10 min | 36 min"), (4, "8 min | 34 min")] {
+      change_lane(olive, "Farm Track", minutes)
+      expect becomes_true(15s, () => answer_on(tab) == "{farm_place} | {figures}")
+    }
+
+    tab.click("Confirm")
+    expect tab.is_visible(has_changed) and as_saved(olive, morning) == morning_as_it_was
+    tab.click("Confirm")
+    expect as_saved(olive, morning) == with_the_farm
   })
 }
 
@@ -399,6 +409,21 @@ test "a drop that's typed over loses its answer, and the one that's typed is sav
       == "Quarry Gate would be stop 3, between Surgery and Windmill Top. | 6 min | 32 min"
     tab.click("Confirm")
     expect as_saved(olive, morning) == "Depot, Surgery, Quarry Gate, Windmill Top, Depot: 32"
+  })
+}
+
+test "Escape closes the suggestions, and then brings back the drop that was typed over"
+    with test_tabs {
+  play(() => {
+    (olive, _, morning) = olive_ann_and_morning()
+    tab = choosing(olive, morning, "Hollow Farm")
+    tab.type("Drop", "Quarry")
+    expect tab.texts(role(:option)) == ["Quarry Gate"]
+    tab.press("escape")
+    expect tab.count(role(:option)) == 0 and tab.value("Drop") == "Quarry" and has_no_answer(tab)
+    tab.press("escape")
+    expect tab.value("Drop") == "Hollow Farm" and tab.is_visible("Confirm")
+    expect answer_on(tab) == "{farm_place} | 8 min | 34 min"
   })
 }
 

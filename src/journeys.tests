@@ -6,6 +6,7 @@ import ./drill
 import ./junctions
 import ./main { play }
 import ./helpers/map_edits { add_lane, change_lane, junction_id }
+import ./helpers/pages { click_at, drag, drawn_map }
 import ./helpers/village { olive_and_ann }
 
 with scenarios, test_tabs
@@ -36,13 +37,11 @@ test "the screen follows her down a wrong turn, and shows only the lanes in sigh
 
 // Presses the middle of a letter on the map, so the press goes to whatever is on top there.
 fn press_letter(tab: BrowserTab, letter: Str) {
-  map = css("svg[data-map]")
+  map = css(drawn_map)
   (sheet, badge) = (tab.bounding_box(map), tab.bounding_box(css(".lane-badge", text: letter)))
   (x, y) = (badge.x + badge.width / 2.0 - sheet.x, badge.y + badge.height / 2.0 - sheet.y)
   scale = F64(road_map.width) / sheet.width
-  tab.point_at(map, x * scale, y * scale)
-  tab.pointer_down()
-  tab.pointer_up()
+  click_at(tab, x * scale, y * scale)
 }
 
 test "a letter on the map takes its own turn, though a bypass sets off the same way" {
@@ -82,10 +81,7 @@ test "dragging the map along a lane takes no turn" {
   play(() => {
     (_, ann) = olive_and_ann()
     tab = ann.client.open_tab("/journeys/{ann.set_out("Depot", "Farm")}")
-    tab.point_at(css("svg[data-map]"), 180.0, 200.0)
-    tab.pointer_down()
-    tab.point_at(css("svg[data-map]"), 330.0, 200.0)
-    tab.pointer_up()
+    drag(tab, Point { x: 180, y: 200 }, [(330, 200)])
     expect tab.texts(css(".here h2")) == ["Depot"]
   })
 }

@@ -6,7 +6,8 @@ import ./lanes
 import ./main { play }
 import ./map
 import ./helpers/accounts { driver, owner }
-import ./helpers/map_edits { add_junction, add_lane, is_near, junction_id, lane_id }
+import ./helpers/map_edits { add_junction, add_lane, is_near, junction_id, lane_id, place_of }
+import ./helpers/pages { click_at, drag }
 import ./helpers/spellings { Spelling }
 import ./helpers/village { draw_village, olive_and_ann }
 
@@ -112,9 +113,7 @@ test "an owner places a junction, drags it, edits it and removes it" with test_t
     draw_village(olive)
     tab = olive.open_tab("/map")
     tab.click("Add a junction")
-    tab.point_at(css("#board"), 700.0, 500.0)
-    tab.pointer_down()
-    tab.pointer_up()
+    click_at(tab, 700.0, 500.0)
     tab.type("Name", "Mill")
     tab.type("Landmark", "Ducks")
     tab.click("Add it")
@@ -124,10 +123,7 @@ test "an owner places a junction, drags it, edits it and removes it" with test_t
     expect is_near(olive, "Pond", 700, 500) and tab.is_visible("Ducks")
     expect tab.has_text(css(".alert"), "check their lanes: Pond.")
 
-    tab.hover("Junction Pond")
-    tab.pointer_down()
-    tab.point_at(css("#board"), 800.0, 600.0)
-    tab.pointer_up()
+    drag(tab, place_of(olive, "Pond"), [(800, 600)])
     tab.press_in("Junction Pond", "left")
     expect is_near(olive, "Pond", 790, 600)
 
@@ -163,23 +159,15 @@ test "on a magnified map, a junction is dropped under the pointer" with test_tab
     tab = olive.open_tab("/map")
     tab.click("Zoom in")
     scenarios.wait(1s)
-    tab.hover("Junction Bridge")
-    tab.pointer_down()
-    tab.point_at(css("#board"), 600.0, 400.0)
-    tab.pointer_up()
+    drag(tab, place_of(olive, "Bridge"), [(600, 400)])
     expect is_near(olive, "Bridge", 600, 400)
 
     // Dragging anywhere else pans the map, even on a lane, as this is.
     before = tab.bounding_box("Junction Bridge").x
-    tab.point_at(css("#board"), 500.0, 300.0)
-    tab.pointer_down()
-    tab.point_at(css("#board"), 450.0, 300.0)
-    tab.pointer_up()
+    drag(tab, Point { x: 500, y: 300 }, [(450, 300)])
     expect tab.bounding_box("Junction Bridge").x < before and is_near(olive, "Bridge", 600, 400)
 
-    tab.point_at(css("#board"), 550.0, 200.0)
-    tab.pointer_down()
-    tab.pointer_up()
+    click_at(tab, 550.0, 200.0)
     expect tab.is_visible("Between Church and Mill")
   })
 }

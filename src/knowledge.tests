@@ -1,5 +1,5 @@
-import ./journey { Errand }
-import ./helpers/sketches { Sketch, sketched, straight_road, turns_at }
+import ./journey
+import ./helpers/sketches { sketched, straight_road, turns_at }
 
 fn on_the_straight_road(journeys: [Journey]) -> Knowledge {
   var today = Atlas(sketched(straight_road()))

@@ -4,6 +4,7 @@ import ./main { play }
 import ./map
 import ./helpers/accounts { driver, owner }
 import ./helpers/map_edits { add_lane, change_lane, junction_id, lane_details, lane_id }
+import ./helpers/pages { click_at }
 import ./helpers/village { draw_village }
 
 with scenarios
@@ -124,9 +125,7 @@ test "a click that misses the other end, and hits a lane, loses no typing" with 
   play(() => {
     olive = owner()
     tab = begin_ford_lane(olive)
-    tab.point_at(css("#board"), 860.0, 200.0)
-    tab.pointer_down()
-    tab.pointer_up()
+    click_at(tab, 860.0, 200.0)
     expect tab.texts(css("#panel h2")) == ["New lane from Bridge"]
     tab.click("Junction Farm")
     tab.click("Add it")

@@ -1,19 +1,16 @@
-// The village that these scenes use is drawn in helpers/village.tests.
-import test_tabs { BrowserTab, css, role }
+// The village that most of these scenes use is drawn in helpers/village.tests.
+import test_tabs { css, role }
 import server/scenarios
 import ./drill
 import ./main { play }
-import ./helpers/drivers { Driver, new_driver }
+import ./helpers/district { olive_ann_and_morning }
+import ./helpers/drivers { new_driver }
 import ./helpers/history { each_moment, History }
+import ./helpers/pages { column }
 import ./helpers/sketches { round_through, spot }
 import ./helpers/village { drive_three_journeys, olive_and_ann }
 
 with scenarios, test_tabs
-
-// The text of one column of the table that's showing, other than her rounds, counting from 1.
-pub fn column(tab: BrowserTab, number: Int) -> List<Text> {
-  tab.texts(css("tbody:not(#readiness *) tr > :nth-child({number})"))
-}
 
 test "a driver's figures, map and tables agree with her journeys" {
   play(() => {
@@ -67,6 +64,20 @@ test "the average is of her last ten journeys" {
 
     for _ in 0..9 { _ = ann.set_out("Mill", "Farm", ["Farm Track"]) }
     expect ann.client.send(Server.progress.mine()).recent_credit == 90
+  })
+}
+
+test "her page counts all of her journeys, and lists the latest 100" {
+  set_time_limit(2m)
+  play(() => {
+    (_, ann, _) = olive_ann_and_morning()
+    ids = List.filled_by(101, _ => ann.set_out("Depot", "Station", ["Sidings Road"]))
+    listed = ann.client.send(Server.progress.mine()).latest_journeys
+    expect listed.map(it => it.id) == ids[1..].reversed()
+
+    tab = ann.client.open_tab("/drill")
+    expect tab.texts(css(".stats dd"))[1..] == ["101", "101", "100%"]
+    expect tab.is_visible("These are the latest 100 of 101.")
   })
 }
 

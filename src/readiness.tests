@@ -10,7 +10,7 @@ import ./helpers/district {
   olive_and_ann_in_the_district, olive_ann_and_morning, on_round_the_farm, out_to_the_oaks,
   to_depot, to_surgery, to_windmill,
 }
-import ./helpers/drivers { Driver, new_driver }
+import ./helpers/drivers { new_driver }
 import ./helpers/map_edits { add_lane, change_lane, lane_details, lane_id }
 import ./helpers/round_edits { add_round, change_round }
 

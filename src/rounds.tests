@@ -1,16 +1,16 @@
 // These scenes are on the sample district, whose lanes are listed in sample.stet.
 import json
 import tasks
-import test_tabs { BrowserTab, css }
-import server/scenarios { becomes_true, TestClient }
-import ./junctions { MapSize, Removal }
+import test_tabs { css }
+import server/scenarios { becomes_true }
+import ./junctions { MapSize }
 import ./main { play }
-import ./progress { column }
 import ./helpers/district {
   farm_stops, morning_as_it_was, morning_stops, olive_and_ann_in_the_district,
   olive_ann_and_morning,
 }
 import ./helpers/map_edits { add_junction, change_lane, junction_id, remove_junction, seen_removal }
+import ./helpers/pages { add_or_clear, column, no_such_junction, type_stops }
 import ./helpers/round_edits { add_round, as_saved, change_round, remove_round, round_of }
 
 with scenarios
@@ -147,13 +147,6 @@ test "clearing the map removes every round, but not one that the owner wasn't wa
 
 // ## Through the page
 
-pub fn type_stops(tab: BrowserTab, stops: [Str]) {
-  for stop in stops {
-    tab.type("Add a stop", stop)
-    tab.press_in("Add a stop", "enter")
-  }
-}
-
 test "an owner adds a round, changes it and removes it" with test_tabs {
   play(() => {
     (olive, _) = olive_and_ann_in_the_district()
@@ -193,9 +186,6 @@ test "a stop's whole name adds it, ahead of another that contains that name" wit
     expect tab.texts(css(".stop-name")) == ["Station", "St Mary's", "Bus Station"]
   })
 }
-
-pub const no_such_junction = "There's no such junction."
-pub const add_or_clear = "Add that stop, or clear this field."
 
 test "Enter after a mistyped stop, or in the empty field, adds nothing and saves nothing"
     with test_tabs {
@@ -281,5 +271,26 @@ test "an owner is told why a round can't be saved, and why its stop can't be rem
     tab.visit("/map")
     for target in ["Junction Surgery", "Edit", "Remove…", "Remove"] { tab.click(target) }
     expect tab.screen().contains("Surgery is a stop on Morning, so it can't be removed.")
+  })
+}
+
+test "a Blocked round can't be renamed until it has routes, and may then take a junction's name"
+    with test_tabs {
+  play(() => {
+    (olive, _, _) = olive_ann_and_morning()
+    farm = add_round(olive, "Farm", farm_stops)
+    change_lane(olive, "Farm Track", 4, :closed)
+    tab = olive.open_tab("/rounds/{farm}")
+    tab.click("Edit")
+    tab.type("Name", "Hollow Farm")
+    tab.click("Save")
+    no_route = "No open lanes lead from Depot to Hollow Farm, or from Hollow Farm to Four Oaks."
+    expect tab.has_text(css("form"), no_route)
+    expect olive.send(Server.rounds.one(farm)).round.name == "Farm"
+
+    change_lane(olive, "Farm Track", 4)
+    tab.click("Save")
+    expect tab.texts(css("h1")) == ["Hollow Farm"]
+    expect olive.send(Server.rounds.one(farm)).round.name == "Hollow Farm"
   })
 }

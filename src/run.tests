@@ -1,7 +1,7 @@
 // Runs on generated maps, compared with a model that follows her from junction to junction.
 import random
 import ../share/road_map { RoadMap }
-import ./helpers/history { each_moment, History }
+import ./helpers/history { each_moment }
 import ./helpers/sketches { quickest_by_search, round_through, Sketch, sketched, spot, Spot }
 
 fn begun(stops: [Spot], roads: RoadMap) -> Run? {

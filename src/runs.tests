@@ -4,7 +4,7 @@ import test_tabs { BrowserTab, css, role }
 import server/scenarios { kill, wait }
 import ./journeys { RunReview }
 import ./main { play }
-import ./progress { column }
+import ./progress
 import ./team
 import ./helpers/accounts { owner }
 import ./helpers/district {
@@ -13,7 +13,8 @@ import ./helpers/district {
 }
 import ./helpers/drivers { Driver, new_driver }
 import ./helpers/map_edits { change_lane, lane_id, remove_junction }
-import ./helpers/round_edits { add_round, change_round, remove_round }
+import ./helpers/pages { column }
+import ./helpers/round_edits { add_round, change_round, remove_round, rename_round }
 
 with scenarios
 
@@ -291,6 +292,38 @@ test "she gives up a long run, and reopens a leg from her journeys" with test_ta
     expect tab.address() == "/journeys/{id}#leg-4"
     tab.click("Show the routes of leg 4")
     expect tab.texts(css("#leg-4 .quickest li small")) == ["Station → Depot"]
+  })
+}
+
+test "a run of a longer round is found as under way, so she can't start another" with test_tabs {
+  play(() => {
+    (olive, ann, morning) = olive_ann_and_morning()
+    _ = add_round(olive, "Long", [
+      "Depot", "Station", "Canal Bridge", "Lock Cottages", "Surgery", "Four Oaks", "Depot",
+    ])
+    id = ann.run("Long", ["Sidings Road"])
+    tab = ann.client.open_tab("/drill")
+    expect tab.texts(css(".up-next :is(.eyebrow, h2)")) == ["Under way", "Long"]
+    tab.click("Carry on driving")
+    expect tab.address() == "/journeys/{id}"
+
+    expect ann.run("Morning") fails e and e.message.contains("already have a journey under way")
+    tab.visit("/rounds/{morning}")
+    expect tab.texts(css(".round-panel h2")) == ["26 min"] and tab.count(css(".route")) == 0
+  })
+}
+
+test "a past run keeps the name that its round had, and she's Ready under the new one"
+    with test_tabs {
+  play(() => {
+    (olive, ann, morning) = olive_ann_and_morning()
+    _ = ann.run("Morning", clean_run)
+    rename_round(olive, morning, "Early")
+    tab = ann.client.open_tab("/drill")
+    tab.click(role(:tab, "Runs"))
+    expect column(tab, 1) == ["Morning"] and column(tab, 5) == ["100%"]
+    expect tab.texts(css("#readiness tbody tr > *")) == ["Early", "Ready", "None"]
+    expect ann.readiness("Early") == "Ready"
   })
 }
 

@@ -1,7 +1,7 @@
 // What a driver knows, and what she's set next, mostly on the sample district.
-import calls { Seen }
+import calls
 import test_tabs { css }
-import server/scenarios { TestClient }
+import server/scenarios
 import ../share/road_map { Name, Traffic }
 import ../share/standing { Standing }
 import ./drill
@@ -11,7 +11,7 @@ import ./helpers/accounts { owner }
 import ./helpers/district {
   get_lock_cottages_right, miss_lock_cottages, olive_and_ann_in_the_district,
 }
-import ./helpers/drivers { Driver, new_driver }
+import ./helpers/drivers { new_driver }
 import ./helpers/map_edits { add_junction, add_lane, change_lane, junction_id, remove_junction }
 
 with scenarios, test_tabs

@@ -1,18 +1,15 @@
 // The village that these scenes use is drawn in helpers/village.tests.
-import test_tabs { BrowserTab, css }
+import test_tabs { css }
 import server/scenarios { becomes_true, wait }
 import ./main { play }
 import ./people
 import ./helpers/accounts { owner }
 import ./helpers/drivers { new_driver }
 import ./helpers/map_edits { change_lane }
+import ./helpers/pages { column }
 import ./helpers/village { drive_three_journeys, olive_and_ann }
 
 with scenarios, test_tabs
-
-fn cells(tab: BrowserTab, table: Str, column: Int, within: Str = "") -> List<Text> {
-  tab.texts(css("#{table} tbody tr > :nth-child({column}) {within}"))
-}
 
 test "an owner sees which junctions each driver knows" {
   play(() => {
@@ -22,17 +19,20 @@ test "an owner sees which junctions each driver knows" {
     _ = olive.send(Server.people.set_disabled(new_driver("cy").id, true))
     tab = olive.open_tab("/")
 
-    expect cells(tab, "drivers", 1) == ["ann", "bo"]
-    expect cells(tab, "drivers", 2) == ["1 of 4", "0 of 4"]
-    expect cells(tab, "drivers", 3) == ["1", "2"] and cells(tab, "drivers", 4) == ["3", "1"]
-    expect cells(tab, "drivers", 5) == ["54%", "20%"]
+    expect column(tab, 1, table: "drivers") == ["ann", "bo"]
+    expect column(tab, 2, table: "drivers") == ["1 of 4", "0 of 4"]
+    expect column(tab, 3, table: "drivers") == ["1", "2"]
+      and column(tab, 4, table: "drivers") == ["3", "1"]
+    expect column(tab, 5, table: "drivers") == ["54%", "20%"]
 
     label = ".standing > :last-child"
-    expect cells(tab, "grid", 1) == ["Church", "Bridge", "Depot", "Mill"]
-    expect cells(tab, "grid", 2, label) == ["Missed", "Learning", "Not tried", "Known"]
-    expect cells(tab, "grid", 3, label) == ["Missed", "Missed", "Not tried", "Not tried"]
-    expect cells(tab, "grid", 4) == ["0", "0", "0", "1"]
-      and cells(tab, "grid", 5) == ["2", "1", "0", "0"]
+    expect column(tab, 1, table: "grid") == ["Church", "Bridge", "Depot", "Mill"]
+    expect column(tab, 2, table: "grid", within: label)
+      == ["Missed", "Learning", "Not tried", "Known"]
+    expect column(tab, 3, table: "grid", within: label)
+      == ["Missed", "Missed", "Not tried", "Not tried"]
+    expect column(tab, 4, table: "grid") == ["0", "0", "0", "1"]
+      and column(tab, 5, table: "grid") == ["2", "1", "0", "0"]
 
     tab.click(css("#drivers a", text: "ann"))
     expect tab.texts(css(".stats dd")) == ["1 of 4", "3", "1", "54%"]
@@ -87,7 +87,7 @@ test "an owner sees when each driver last set out" {
       wait(3h)
     }
 
-    expect cells(olive.open_tab("/"), "drivers", 6) == ["3 hours ago", "Not yet"]
+    expect column(olive.open_tab("/"), 6, table: "drivers") == ["3 hours ago", "Not yet"]
   })
 }
 
@@ -96,10 +96,10 @@ test "a driver on her first journey has set out, and finishing it later doesn't 
     (olive, ann) = olive_and_ann()
     id = ann.set_out("Church", "Farm", ["Mill Lane"])
     wait(3h)
-    expect cells(olive.open_tab("/"), "drivers", 6) == ["3 hours ago"]
+    expect column(olive.open_tab("/"), 6, table: "drivers") == ["3 hours ago"]
 
     ann.take_lanes(id, ["Farm Track"])
     tab = olive.open_tab("/")
-    expect cells(tab, "drivers", 6) == ["3 hours ago"] and tab.is_visible("Last set out")
+    expect column(tab, 6, table: "drivers") == ["3 hours ago"] and tab.is_visible("Last set out")
   })
 }

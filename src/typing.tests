@@ -4,12 +4,12 @@ import server/scenarios { becomes_true, TestClient, wait }
 import ../share/place_names
 import ../share/road_map { Name }
 import ../share/round
-import ./drops { answer_on }
 import ./main { play }
 import ./map
-import ./rounds { add_or_clear, no_such_junction, type_stops }
+import ./rounds
 import ./team
-import ./helpers/map_edits { add_junction, add_lane, junction_id, lane_id, rename_junction }
+import ./helpers/map_edits { add_junction, add_lane, junction_id, rename_junction }
+import ./helpers/pages { add_or_clear, answer_on, no_such_junction, type_stops }
 import ./helpers/round_edits { add_round, round_id }
 import ./helpers/spellings { Spelling }
 import ./helpers/village { olive_and_ann }

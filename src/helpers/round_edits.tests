@@ -20,6 +20,11 @@ pub fn change_round(owner: TestClient, id: Str, stops: [Str]) {
   _ = owner.send(Server.rounds.update(id, Edit.of(was, round_of(owner, was.name, stops))))
 }
 
+pub fn rename_round(owner: TestClient, id: Str, name: Name) {
+  was = owner.send(Server.rounds.one(id)).round
+  _ = owner.send(Server.rounds.update(id, Edit.of(was, Round { ..was, name })))
+}
+
 pub fn remove_round(owner: TestClient, id: Str) {
   owner.send(Server.rounds.remove(id, Seen.of(owner.send(Server.rounds.one(id)).round)))
 }
