@@ -1,6 +1,7 @@
 // A delivery round: the stops that a driver makes, in order.
 import json { Json }
-import ./road_map { Name, RoadMap }
+import ./legs { Leg }
+import ./road_map { Name }
 
 pub const fewest_stops = 3
 pub const most_stops = 20
@@ -25,26 +26,9 @@ pub data Round { name: Name, stops: Stops }
 // Everyone who is signed in may see every round, so its row is sent as it's saved.
 pub Round is Json
 
-// From one stop to the next.
-pub data Leg { start: Text, destination: Text }
-
 pub fn Round.legs(self) -> List<Leg> {
   claim result.size == @stops.size - 1
   claim every i, leg in result { leg.start == @stops[i] and leg.destination == @stops[i + 1] }
 
   List.filled_by(@stops.size - 1, i => Leg { start: @stops[i], destination: @stops[i + 1] })
-}
-
-pub fn Leg.title(self, roads: RoadMap) -> Text {
-  "{roads.junction_name(@start)} to {roads.junction_name(@destination)}"
-}
-
-// A leg that comes twice is named once.
-pub fn titles(legs: [Leg], roads: RoadMap) -> List<Text> {
-  var found = List<Text>()
-  for i, leg in legs {
-    if not legs[..i].has(leg) { found.push(leg.title(roads)) }
-  }
-
-  found
 }

@@ -1,7 +1,9 @@
 // An owner can set a driver's next journey, such as a run that she'll really have to make.
 import calls { Seen }
 import server/backend { Staff }
+import ../share/legs { Leg }
 import ./junctions
+import ./routing
 import ./state { Assignment, State }
 
 export mutation set(_: Staff, edit db: State, driver_id: Text, start: Text, destination: Text) {
@@ -11,22 +13,17 @@ export mutation set(_: Staff, edit db: State, driver_id: Text, start: Text, dest
   }
 
   _ = (junctions.find(db, start), junctions.find(db, destination))
-  if start == destination {
-    fail calls.invalid("Choose somewhere other than the start.", field: "destination")
-  }
-
-  assignment = Assignment { start, destination }
-  if not assignment.errand().has_route(db.road_map()) {
+  assignment = Assignment.of(Leg { start, destination })
+    else fail calls.invalid("Choose somewhere other than the start.", field: "destination")
+  if not routing.has_route(db.road_map(), assignment) {
     fail calls.invalid("No open lanes lead there from the start.", field: "destination")
   }
 
   db.assignments.insert(driver_id, assignment)
 }
 
-// Which journey a screen shows as set, by its junctions' ids.
-pub data Ends { start: Text, destination: Text }
-
-export mutation cancel(_: Staff, edit db: State, driver_id: Text, seen: Seen<Ends>) {
+// allow(mass-assignment): it's only compared.
+export mutation cancel(_: Staff, edit db: State, driver_id: Text, seen: Seen<Leg>) {
   // It cancels the journey that the owner was looking at, and no other.
   spec waiting = (old db).assignments.row(driver_id)
   claim if succeeds { db.assignments.row(driver_id) is none }
@@ -34,7 +31,6 @@ export mutation cancel(_: Staff, edit db: State, driver_id: Text, seen: Seen<End
     db.assignments.row(driver_id) == waiting
   }
 
-  Assignment { start, destination } = db.assignments.get(driver_id) else return
-  seen.check_unchanged(Ends { start, destination })
+  seen.check_unchanged(db.assignments.get(driver_id) else return)
   db.assignments.remove(driver_id)
 }

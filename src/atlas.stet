@@ -2,7 +2,8 @@
 part atlas_lemmas
 
 import ../share/road_map { RoadMap, Route, Way }
-import ../share/round { Leg, Stops }
+import ../share/legs { Leg }
+import ../share/round { Stops }
 import ./routing { Guide, Times }
 
 // It finds the routes to a destination when it's first asked, and keeps only their times, since

@@ -3,12 +3,14 @@ import calls
 import random
 import server/backend { Tx, User }
 import server/private_rows { Private }
+import ../share/errand { Errand }
 import ../share/road_map { RoadMap, Way }
 import ./access
 import ./atlas
-import ./journey { Errand, Journey }
+import ./journey { Journey }
 import ./planner
 import ./readiness
+import ./routing
 import ./state { State }
 
 // Returns the id of her new journey, or of the journey or run that she already has under way.
@@ -71,10 +73,10 @@ export mutation start(user: User, edit db: State, edit tx: Tx) -> Text {
 
 // A journey that the owner set waits for as long as closed lanes leave it with no route.
 fn take_assignment(edit db: State, user: User, roads: RoadMap) -> Errand? {
-  errand = (try db.assignments.get(user.id)).errand()
-  if not errand.has_route(roads) { return none }
+  assigned = try db.assignments.get(user.id)
+  if not routing.has_route(roads, assigned) { return none }
   db.assignments.remove(user.id)
-  errand
+  Errand.along(assigned, :set_by_owner)
 }
 
 fn plan(db: State, user: User, roads: RoadMap, now: Moment) -> Errand {

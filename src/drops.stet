@@ -1,7 +1,8 @@
 // An owner asks where a new drop would go in a round, and then confirms it.
 import calls { Seen }
 import server/backend { Staff }
-import ../share/round { Leg, Round, titles }
+import ../share/legs { Leg, no_route_along, titles }
+import ../share/round { Round }
 import ./atlas { Atlas }
 import ./fitting { best_fit, Fit }
 import ./rounds
@@ -69,8 +70,7 @@ fn answer_for(db: State, saved: Round, drop: Text) -> Answer {
 fn why_not(saved: Round, drop: Text, edit today: Atlas) -> Text {
   blocked = today.without_a_route(saved.legs())
   if not blocked.is_empty() {
-    legs = titles(blocked, today.roads).join(", or from ")
-    return "{saved.name} is Blocked, since no open lanes lead from {legs}."
+    return no_route_along(titles(blocked, today.roads), after: "{saved.name} is Blocked, since")
   }
 
   if saved.stops.size == round.most_stops {

@@ -2,28 +2,10 @@
 part journey_lemmas
 
 import calls
+import ../share/errand { Errand }
 import ../share/road_map { RoadMap, Route, Way }
 import ./routing { Guide }
 import ./scoring
-
-// Why a journey was set. Most cases name the junction that it's meant to take her through.
-pub type Reason =
-  | missed(Text)
-  | unseen(Text)
-  | learning(Text)
-  | refresher(Text)
-  | set_by_owner
-  | leg_of_a_run
-  | leg_to_learn(round_name: Text)
-
-pub spec fn Reason.focus(self) -> Text? {
-  match self {
-    :missed(id) | :unseen(id) | :learning(id) | :refresher(id) => id
-    :set_by_owner | :leg_of_a_run | :leg_to_learn(_) => none
-  }
-}
-
-pub data Errand { start: Text, destination: Text, reason: Reason }
 
 // `had_choice` is false if this was the only turn on offer, which says nothing of what she knows.
 pub data Turn { way: Way, lost: Int, had_choice: Bool }
@@ -39,18 +21,10 @@ pub data Journey {
 
 pub type Status = under_way | arrived | given_up
 
-pub fn Errand.guide(self, roads: RoadMap) -> Guide {
-  claim result.is_for(roads) and result.destination == @destination
+pub fn Journey.guide(self, roads: RoadMap) -> Guide {
+  claim result.is_for(roads) and result.destination == @errand.destination
 
-  Guide(roads.ways(), @destination)
-}
-
-pub fn Errand.has_route(self, roads: RoadMap) -> Bool {
-  claim result == roads.has_route(@start, @destination)
-
-  guide = @guide(roads)
-  proof routing.times_are_the_maps(guide, roads, @start)
-  guide.time_from(@start) is not none
+  Guide(roads.ways(), @errand.destination)
 }
 
 // Returns none if the errand has no route, or goes nowhere.
@@ -65,7 +39,7 @@ pub fn begin(errand: Errand, roads: RoadMap, edition: Int, now: Moment) -> Journ
   }
 
   if errand.start == errand.destination { return none }
-  guide = errand.guide(roads)
+  guide = Guide(roads.ways(), errand.destination)
   proof routing.times_are_the_maps(guide, roads, errand.start)
   Journey { errand, edition, quickest: try guide.time_from(errand.start), began: now }
 }
@@ -127,7 +101,7 @@ pub fn Journey.take_turn(edit self, roads: RoadMap, lane_id: Str) {
   claim if fails { identical(self, old self) }
 
   @check_is_under_way()
-  guide = @errand.guide(roads)
+  guide = @guide(roads)
   choices = scoring.choices(guide, @position())
   proof offers_what_the_map_allows(self, guide, roads)
   way = choices.first_where(way => way.lane == lane_id)
@@ -175,7 +149,7 @@ fn is_fair(turn: Turn, from: Str, guide: Guide) -> Bool {
 pub fn Journey.is_scored_on(self, roads: RoadMap) -> Bool {
   claim result == @agrees_with(roads)
 
-  guide = @errand.guide(roads)
+  guide = @guide(roads)
   proof guide_scores_as_the_map_does(self, guide, roads)
   @is_scored_by(guide)
 }

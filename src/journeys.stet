@@ -2,11 +2,12 @@
 // ended.
 import calls
 import server/backend { User }
+import ../share/errand { Errand }
 import ../share/road_map { RoadMap, Way }
 import ../share/round { Round }
 import ./access { SavedJourney, SavedRun }
 import ./account
-import ./journey { Errand, Journey, Turn }
+import ./journey { Journey, Turn }
 import ./run { Run }
 import ./routing { Guide }
 import ./scoring
@@ -183,7 +184,7 @@ fn drive(current: Journey, take roads: RoadMap) -> Drive {
     result.offers_every_turn(current, old roads)
   }
 
-  guide = current.errand.guide(roads)
+  guide = current.guide(roads)
   proof journey.offers_what_the_map_allows(current, guide, roads)
   proof journey.guide_scores_as_the_map_does(current, guide, roads)
   driven = current.turns.map(turn => turn.way)
@@ -202,7 +203,7 @@ fn review(db: State, user: User, saved: SavedJourney) -> Review {
 
   ended = saved.journey
   roads = db.roads_of(ended)
-  guide = ended.errand.guide(roads)
+  guide = ended.guide(roads)
   proof journey.guide_scores_as_the_map_does(ended, guide, roads)
   Review {
     has_map_changed: roads.lanes != db.road_map().lanes,

@@ -2,7 +2,6 @@
 import calls { Seen }
 import test_tabs { css }
 import server/scenarios
-import ../share/round { Leg }
 import ./drill
 import ./journeys { Review }
 import ./junctions { MapSize }
@@ -19,9 +18,7 @@ fn up_next(ann: Driver) -> Text {
   copy ann.client.open_tab("/drill").texts(css(".up-next h2"))[0]
 }
 
-fn title(review: Review) -> Text {
-  Leg { start: review.errand.start, destination: review.errand.destination }.title(review.roads)
-}
+fn title(review: Review) -> Text { review.errand.leg().title(review.roads) }
 
 // Her page has to say that this leg is next, and Start has to give it to her.
 fn expect_leg(ann: Driver, leg: Str) {

@@ -4,11 +4,13 @@
 part planner_lemmas
 
 import random { Rng }
+import ../share/errand { Errand, Reason }
+import ../share/legs { Leg }
 import ../share/road_map { RoadMap, Route, Way }
 import ../share/round { Round }
 import ../share/standing { Standing }
 import ./atlas { Atlas, can_be_practiced, has_choice, leads_on }
-import ./journey { Errand, Journey, Reason }
+import ./journey { Journey }
 import ./knowledge { Knowledge, Miss, standing_from }
 import ./readiness
 import ./routing { Guide }
@@ -44,11 +46,7 @@ pub fn plan(roads: RoadMap, past: [Journey], edit rng: Rng, learning: Round? = n
 
   if learning is some(round)
       and readiness.next_leg(learning, past, known.misses, edit today) is some(leg) {
-    return Errand {
-      start: leg.start,
-      destination: leg.destination,
-      reason: :leg_to_learn(round.name),
-    }
+    return Errand.along(leg, :leg_to_learn(round.name))
   }
 
   var junctions = today.junctions_to_learn()
@@ -88,8 +86,7 @@ fn errand_through(
   var trips = trips_through(today, focus, destinations, recent)
   rng.shuffle(edit trips)
   trip = try trips.min_by(trip => trip.drawbacks(focus, known, recent))
-  reason = reason_for(known.standing(focus), focus)
-  Errand { start: trip.start, destination: trip.destination, reason }
+  Errand.along(trip.leg, reason_for(known.standing(focus), focus))
 }
 
 table need(standing: Standing) -> Int {
@@ -108,10 +105,12 @@ fn reason_for(standing: Standing, focus: Str) -> Reason {
 }
 
 // `route` is one of its quickest.
-data Trip { start: Text, destination: Text, route: List<Way> }
+data Trip { leg: Leg, route: List<Way> }
 
 fn Trip.last_driven(self, recent: [Journey]) -> Int? {
-  recent.find_last_where(it => it.errand.start == @start and it.errand.destination == @destination)
+  recent.find_last_where(
+    it => it.errand.start == @leg.start and it.errand.destination == @leg.destination
+  )
 }
 
 // How many turns too short or too long it is.
@@ -124,7 +123,7 @@ fn Trip.drawbacks(self, focus: Str, known: Knowledge, recent: [Journey]) -> (Int
   (
     @last_driven(recent) else -1,
     @turns_off(),
-    @start == focus,
+    @leg.start == focus,
     -@route.sum(way => need(known.standing(way.from))),
   )
 }
@@ -132,8 +131,8 @@ fn Trip.drawbacks(self, focus: Str, known: Knowledge, recent: [Journey]) -> (Int
 // Trips on which she can't avoid `focus` without losing time, and has a choice of turns there.
 fn trips_through(today: Atlas, focus: Str, destinations: [Text], recent: [Journey]) -> List<Trip> {
   claim every trip in result {
-    destinations.has(trip.destination)
-      and makes_her_choose(today.roads, trip.start, trip.destination, focus)
+    destinations.has(trip.leg.destination)
+      and makes_her_choose(today.roads, trip.leg.start, trip.leg.destination, focus)
   }
 
   // The limits never leave her with no trip, however large the map is.
@@ -150,8 +149,8 @@ fn trips_through(today: Atlas, focus: Str, destinations: [Text], recent: [Journe
   var trips = List<Trip>(), tried = 0, has_good_trip = false
   for i, destination in candidates {
     invariant every trip in trips {
-      destinations.has(trip.destination)
-        and makes_her_choose(roads, trip.start, trip.destination, focus)
+      destinations.has(trip.leg.destination)
+        and makes_her_choose(roads, trip.leg.start, trip.leg.destination, focus)
     }
 
     invariant if tried == 0 {
@@ -173,7 +172,7 @@ fn trips_through(today: Atlas, focus: Str, destinations: [Text], recent: [Journe
     for j, start in starts {
       if j >= starts_to_try and has_good_trip { break }
       proof detours_are_slower(guide, detours, roads, focus, start)
-      trip = Trip { start, destination, route: guide.quickest_route(start) }
+      trip = Trip { leg: Leg { start, destination }, route: guide.quickest_route(start) }
       if trip.last_driven(recent) is none and trip.turns_off() == 0 { has_good_trip = true }
       trips.push(trip)
     }

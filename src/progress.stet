@@ -3,16 +3,16 @@ import fields
 import server/backend { User }
 import server/store
 import ../share/road_map { RoadMap }
-import ../share/round { Leg }
+import ../share/legs { Leg }
 import ../share/standing { Standing }
 import ./access { SavedJourney, SavedRun }
 import ./account
-import ./assignments { Ends }
 import ./atlas { Atlas }
 import ./journey { Journey }
 import ./knowledge { Knowledge, Miss }
 import ./lessons { Lesson }
 import ./readiness
+import ./routing
 import ./scoring
 import ./state { Assignment, SavedRound, State }
 
@@ -48,7 +48,7 @@ pub data RoundProgress { id: Text, name: Text, leg_count: Int, left: List<Leg>, 
 pub RoundProgress is fields.Fields
 
 // A journey that the owner has set.
-pub data NextJourney { ends: Ends, title: Text, has_route: Bool }
+pub data NextJourney { ends: Leg, title: Text, has_route: Bool }
 
 pub data Progress {
   name: Text,
@@ -175,10 +175,10 @@ fn report(
       .map(it => listed(editions, it)),
     past_runs: runs.filter(it => it.run.status() is not :under_way).reversed().map(listed_run),
     under_way: title_under_way(saved, runs, editions),
-    assigned: assigned.map(assignment => NextJourney {
-      ends: Ends { start: assignment.start, destination: assignment.destination },
-      title: title(roads, assignment.start, assignment.destination),
-      has_route: assignment.errand().has_route(roads),
+    assigned: assigned.map(ends => NextJourney {
+      ends,
+      title: ends.title(roads),
+      has_route: routing.has_route(roads, ends),
     }),
     roads,
   }
@@ -292,11 +292,6 @@ fn title_under_way(saved: [SavedJourney], runs: [SavedRun], editions: Editions) 
 
 // This has the names that its junctions had when it began.
 fn title_of(editions: Editions, journey: Journey) -> Text {
-  errand = journey.errand
-  editions.read(journey.edition, roads => title(roads, errand.start, errand.destination))
+  editions.read(journey.edition, roads => journey.errand.leg().title(roads))
     else panic("a journey's edition is saved with it")
-}
-
-fn title(roads: RoadMap, start: Str, destination: Str) -> Text {
-  "{roads.junction_name(start)} to {roads.junction_name(destination)}"
 }

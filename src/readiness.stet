@@ -1,7 +1,8 @@
 // Which legs of a round a driver has learned. Like her standings, it's worked out from her journeys
 // and today's map.
 import ../share/road_map { RoadMap, Route, Way }
-import ../share/round { Leg, Round }
+import ../share/legs { Leg }
+import ../share/round { Round }
 import ./atlas { Atlas }
 import ./journey { Journey }
 import ./knowledge { Miss }
@@ -57,7 +58,7 @@ fn latest_journeys(journeys: [Journey]) -> Map<Leg, Int> {
     invariant every leg: Leg { is_found(journeys[..i], leg, latest.get(leg)) }
 
     if journey.status() is :under_way { continue }
-    latest[Leg { start: journey.errand.start, destination: journey.errand.destination }] = i
+    latest[journey.errand.leg()] = i
   }
 
   latest
@@ -74,13 +75,13 @@ fn still_holds(journey: Journey, misses: [Miss], edit today: Atlas) -> Bool {
       })
 
   if journey.status() is not :arrived or journey.lost() != 0 { return false }
-  (start, destination) = (journey.errand.start, journey.errand.destination)
+  destination = journey.errand.destination
   if journey.turns.any(turn => misses.has(Miss { junction: turn.way.from, destination })) {
     return false
   }
 
   route = journey.turns.map(turn => retimed(turn.way, today.roads))
-  today.is_quickest_route(Leg { start, destination }, route)
+  today.is_quickest_route(journey.errand.leg(), route)
 }
 
 // The same lane in the same direction, with its time on this map, if it's there.

@@ -3,7 +3,8 @@ import calls { Edit, Seen }
 import fields
 import server/backend { Staff, Tx, User }
 import ../share/road_map { RoadMap, Way }
-import ../share/round { Leg, Round, titles }
+import ../share/legs { no_route_along, titles }
+import ../share/round { Round }
 import ./access
 import ./atlas { Atlas, takes_at_best }
 import ./junctions
@@ -96,9 +97,7 @@ pub fn check_has_routes(checked: Round, roads: RoadMap) {
 
   var today = Atlas(roads)
   blocked = today.without_a_route(checked.legs())
-  if not blocked.is_empty() {
-    fail calls.invalid("No open lanes lead from {titles(blocked, roads).join(", or from ")}.")
-  }
+  if not blocked.is_empty() { fail calls.invalid(no_route_along(titles(blocked, roads))) }
 }
 
 pub spec fn is_saved_with_routes(before: State, after: State, id: Str, saved: Round) -> Bool {

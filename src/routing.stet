@@ -1,4 +1,5 @@
 // The quickest time to one destination from everywhere else.
+import ../share/legs { Leg }
 import ../share/road_map { position_after, RoadMap, Route, Way }
 
 // The minutes from each junction to a destination. Those that have no route to it are left out.
@@ -83,6 +84,14 @@ pub fn Guide.quickest_route(self, start: Str) -> List<Way> {
   }
 
   route
+}
+
+pub fn has_route(roads: RoadMap, leg: Leg) -> Bool {
+  claim result == roads.has_route(leg.start, leg.destination)
+
+  guide = Guide(roads.ways(), leg.destination)
+  proof times_are_the_maps(guide, roads, leg.start)
+  guide.time_from(leg.start) is not none
 }
 
 // Whatever route there is, the guide knows of one that's at least as quick.

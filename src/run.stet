@@ -1,8 +1,9 @@
 // One run of a round, from its first stop through each leg to its end.
 import calls
+import ../share/errand { Errand }
 import ../share/road_map { RoadMap, Way }
-import ../share/round { Leg, Round }
-import ./journey { Errand, Journey, Status }
+import ../share/round { Round }
+import ./journey { Journey, Status }
 import ./scoring
 
 // Every leg's journey begins with the run, and waits until those before it have arrived.
@@ -12,10 +13,6 @@ pub data Run {
   edition: Int,  // the number of the saved copy of the map that it began on
   began: Moment,
   legs: List<Journey>,
-}
-
-fn errand_for(leg: Leg) -> Errand {
-  Errand { start: leg.start, destination: leg.destination, reason: :leg_of_a_run }
 }
 
 // Returns none if a leg has no route.
@@ -32,7 +29,7 @@ pub fn begin(round_id: Str, round: Round, roads: RoadMap, edition: Int, now: Mom
 
   var legs = List<Journey>()
   for leg in round.legs() {
-    legs.push(try journey.begin(errand_for(leg), roads, edition, now))
+    legs.push(try journey.begin(Errand.along(leg, :leg_of_a_run), roads, edition, now))
   }
 
   Run { round_id, round, edition, began: now, legs }

@@ -4,9 +4,10 @@ import server/members
 import server/private_rows { Private }
 import server/saved_state
 import server/store
+import ../share/legs { Leg }
 import ../share/road_map { Junction, Lane, RoadMap }
 import ../share/round { Round }
-import ./journey { Errand, Journey }
+import ./journey { Journey }
 import ../share/place_names
 import ./roles { Role }
 import ./run { Run }
@@ -45,11 +46,7 @@ pub JourneyIndexes is store.Indexes<Text, Private<Journey>> {
 }
 
 // A journey that an owner has set, and its driver hasn't started.
-pub data Assignment { start: Text, destination: Text } where start != destination
-
-pub fn Assignment.errand(self) -> Errand {
-  Errand { start: @start, destination: @destination, reason: :set_by_owner }
-}
+pub type Assignment = Leg where it.start != it.destination
 
 pub data RoundIndexes { name: store.Index<Text> }
 

@@ -1,7 +1,8 @@
 // These tests break each rule in `State.rules` on purpose. The mutations never do, so nothing else
 // would notice if a rule were weakened or removed.
+import ../share/errand { Errand }
 import ../share/road_map { JunctionDetails, LaneDetails, Point, Way }
-import ./journey { Errand, Turn }
+import ./journey { Turn }
 
 fn junction(name: road_map.Name) -> Junction {
   Junction { details: JunctionDetails { name, landmark: "" }, place: Point { x: 1, y: 1 } }
@@ -43,7 +44,7 @@ fn starting_state() -> State {
   db.journeys.insert("bo's", Private("bo", to_the_mill([turn("slow", 5, 3)])))
   db.runs.insert("eve's", Private("eve", shuttle_run(db, 1)))
   db.lanes.put("slow", lane("depot", "mill", 9))
-  db.assignments.insert("di", Assignment { start: "depot", destination: "mill" })
+  db.assignments.insert("di", Leg { start: "depot", destination: "mill" })
   db.rounds.insert("shuttle", there_and_back("Shuttle"))
   db
 }
@@ -147,13 +148,13 @@ test "what a journey has done is never changed" {
 }
 
 test "only an owner sets a driver's journey" {
-  assignment = Assignment { start: "depot", destination: "mill" }
+  assignment = Leg { start: "depot", destination: "mill" }
   expect is_allowed("olive", db => db.assignments.put("ann", assignment))
   expect not is_allowed(each("ann", "bo"), db => db.assignments.put("ann", assignment))
 }
 
 test "a journey that's been set is never replaced" {
-  other = Assignment { start: "mill", destination: "depot" }
+  other = Leg { start: "mill", destination: "depot" }
   expect not is_allowed("olive", db => db.assignments.put("di", other))
   expect is_allowed("olive", db => db.assignments.remove("di"))
 }

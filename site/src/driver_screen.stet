@@ -3,8 +3,9 @@
 import calls
 import editing { Draft }
 import widgets/toasts
+import ../../share/legs { Leg }
 import ../../share/road_map { RoadMap }
-import ../../src/assignments { Ends }
+import ../../src/assignments
 import ../../src/lessons
 import ../../src/progress { Progress }
 import ../../src/team
@@ -75,7 +76,7 @@ view JourneyForm(driver_id: Text, roads: RoadMap) {
   </form>
 }
 
-view CancelButton(driver_id: Text, ends: Ends) {
+view CancelButton(driver_id: Text, ends: Leg) {
   live decision = calls.deciding_on(ends)
 
   <button on.click={await Server.assignments.cancel(driver_id, @decision.seen)}>"Cancel it"</button>

@@ -1,6 +1,6 @@
 // How ready a driver is for each round.
 import extra/data_table { column }
-import ../../share/round { titles }
+import ../../share/legs { titles }
 import ../../src/progress { Progress, RoundProgress }
 import ../../src/team { TeamDriver }
 

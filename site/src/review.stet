@@ -9,8 +9,7 @@ import ./labels
 import ./start_button { StartButton }
 
 pub view JourneyReview(review: Review) {
-  live roads = review.roads
-  live title = "{@roads.junction_name(review.errand.start)} to {@roads.junction_name(review.errand.destination)}"
+  live title = review.errand.leg().title(review.roads)
 
   <title>{@title}</title>
   <header>

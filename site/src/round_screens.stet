@@ -4,6 +4,7 @@ import icons { Icon }
 import router
 import extra/data_table { column }
 import widgets/dialog
+import ../../share/legs { no_route_along }
 import ../../share/round { Round }
 import ../../src/account
 import ../../src/map
@@ -38,7 +39,7 @@ view RoundsScreen() at "/rounds" in Shell {
         ("name", _) => <a class="row-link" href="/rounds/{it.id}">{it.name}</a>
         ("stops", _) => <div>
           {it.stops.join(" → ")}
-          if not it.blocked.is_empty() { <p class="danger">{no_route(it.blocked)}</p> }
+          if not it.blocked.is_empty() { <p class="danger">{no_route_along(it.blocked)}</p> }
         </div>
         (_, some(minutes)) => "{minutes} min"
         (_, none) => <span class="badge danger">"Blocked"</span>
@@ -47,8 +48,6 @@ view RoundsScreen() at "/rounds" in Shell {
   </data_table.Table>
   if @table.page_count > 1 { <data_table.Footer table={@table}/> }
 }
-
-fn no_route(legs: [Text]) -> Text { "No open lanes lead from {legs.join(", or from ")}." }
 
 view NewRoundScreen() at "/new-round" in Shell {
   live roads = await Server.map.current()
@@ -109,7 +108,7 @@ view RoundPanel(shown: RoundPage) {
       <hgroup><p class="eyebrow">"Quickest today"</p><h2>"{minutes} min"</h2></hgroup>
     } else {
       <h2>"Blocked"</h2>
-      <p class="alert warning">{no_route(shown.summary.blocked)}</p>
+      <p class="alert warning">{no_route_along(shown.summary.blocked)}</p>
     }
     if shown.under_way is not none {
       <p class="muted">"You have a journey under way. Finish it or give it up to start a run."</p>

@@ -1,5 +1,4 @@
 // A run that has ended: her total beside the quickest, and then each leg's review.
-import ../../share/round { Leg }
 import ../../src/journeys { Review, RunReview }
 import ./review { Byline, Routes, ScoreCard, Verdict }
 import ./start_button { StartButton }
@@ -43,10 +42,9 @@ pub view RunReport(run: RunReview) {
 
 view LegReview(index: Int, review: Review) {
   var is_drawn = index < legs_drawn
-  live leg = Leg { start: review.errand.start, destination: review.errand.destination }
 
   <section id="leg-{index + 1}" class="stack leg">
-    <h2>"Leg {index + 1}: {@leg.title(review.roads)}"</h2>
+    <h2>"Leg {index + 1}: {review.errand.leg().title(review.roads)}"</h2>
     <Verdict review={review}/>
     if @is_drawn {
       <Routes review={review}/>

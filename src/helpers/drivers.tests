@@ -2,11 +2,11 @@
 import calls { Edit, Seen }
 import test_tabs { css }
 import server/scenarios { TestClient }
-import ../../share/round { titles }
+import ../../share/errand { Errand }
+import ../../share/legs { Leg, titles }
 import ../../share/standing { Standing }
-import ../assignments { Ends }
+import ../assignments
 import ../drill
-import ../journey { Errand }
 import ../journeys { Drive, Review, RunDrive, RunReview }
 import ../lessons { Lesson }
 import ../map
@@ -33,8 +33,8 @@ pub fn Driver.assign(self, from: Str, to: Str) {
 }
 
 // What an owner's screen shows once she has set this journey.
-pub fn seen_assignment(asker: TestClient, from: Str, to: Str) -> Seen<Ends> {
-  Seen.of(Ends { start: junction_id(asker, from), destination: junction_id(asker, to) })
+pub fn seen_assignment(asker: TestClient, from: Str, to: Str) -> Seen<Leg> {
+  Seen.of(Leg { start: junction_id(asker, from), destination: junction_id(asker, to) })
 }
 
 pub fn Driver.lesson(self) -> Lesson { @client.send(Server.progress.mine()).lesson }

@@ -1,9 +1,10 @@
 // Generated histories of one driver on a small map that the owner keeps editing, and a slow model
 // of what they should add up to. The model shares no code with the knowledge or the planner.
 import random { Rng }
+import ../../share/errand { Errand }
 import ../../share/road_map { RoadMap, Traffic }
 import ../../share/standing { Standing }
-import ../journey { Errand, Journey }
+import ../journey { Journey }
 import ../scoring
 import ./sketches { quickest_by_search, Sketch, sketched, spot, Spot }
 
@@ -58,7 +59,7 @@ fn History.drive(edit self, edit rng: Rng) {
   roads = @roads()
   errand = Errand { start: "{rng.below(6)}", destination: "{rng.below(3)}", reason: :set_by_owner }
   var driven = journey.begin(errand, roads, 1, Moment.epoch()) else return
-  guide = errand.guide(roads)
+  guide = driven.guide(roads)
   while driven.status() is :under_way and not rng.chance(0.1) {
     is_careful = rng.chance(0.7)
     ways = scoring.choices(guide, driven.position())

@@ -1,9 +1,10 @@
 // Small maps for the tests that need no server, and a slow model of their routes.
+import ../../share/errand { Errand }
 import ../../share/road_map {
   Junction, JunctionDetails, Lane, LaneDetails, Point, RoadMap, Traffic, Way,
 }
 import ../../share/round { Round, Stops }
-import ../journey { Errand, Journey, Turn }
+import ../journey { Journey, Turn }
 
 // Generated maps have six junctions, named "0" to "5", and short lanes, so that routes often tie.
 pub type Spot = Int where 0 <= it <= 5
