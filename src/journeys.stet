@@ -78,7 +78,7 @@ export query one(user: User, db: State, id: Text) -> JourneyPage {
 
   claim if succeeds and not is_run {
     db.journey(id) is some(saved)
-      and if db.agrees_with(saved) {
+      and if db.agrees_with_journey(saved) {
         db.editions.row(saved.edition) is some(roads) and match result {
           :driving(now) => saved.status() is :under_way and now.offers_every_turn(saved, roads)
           :ended(shown) => saved.status() is not :under_way and shown.is_true_to(saved, roads)
@@ -196,7 +196,7 @@ fn drive(current: Journey, take roads: RoadMap) -> Drive {
 }
 
 fn review(db: State, user: User, saved: SavedJourney) -> Review {
-  claim if db.agrees_with(saved.journey) {
+  claim if db.agrees_with_journey(saved.journey) {
     db.editions.row(saved.journey.edition) is some(roads)
       and result.is_true_to(saved.journey, roads)
   }

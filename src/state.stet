@@ -1,5 +1,8 @@
-// What the server saves, and the rules that it follows. Rows are held in memory, and each change is
-// synced to a log on disk before the reply is sent.
+// What the server saves. Rows are held in memory, and each change is synced to a log on disk before
+// the reply is sent. The rules that a change has to follow are in the two parts.
+part state_owner_rules
+part state_driver_rules
+
 import server/members
 import server/private_rows { Private }
 import server/saved_state
@@ -169,285 +172,36 @@ pub State is saved_state.Stored {
   // This runs after every change, whichever mutation made it. If a rule is broken, nothing is
   // saved. state.tests breaks each one on purpose.
   fn rules(before: State, after: State, edit tx: saved_state.Tx) {
+    // A new table won't compile until it's listed here, so give it its rules.
     State {
-      names,
-      junctions,
-      lanes,
-      editions,
-      journeys,
-      assignments,
-      invited_by,
-      rounds,
-      lessons,
-      runs,
+      names: _,
+      invited_by: _,
+      junctions: _,
+      lanes: _,
+      rounds: _,
+      lessons: _,
+      assignments: _,
+      editions: _,
+      journeys: _,
+      runs: _,
     } = after
 
-    is_owner = tx.role >= Role.owner.rank()
-
-    only_own_name = names.all_changes(before.names, (member_id, _, _) => member_id == tx.user_id)
-    tx.guard_rule("only an owner can set someone else's name", only_own_name or is_owner)
-
-    names_true_sender = invited_by.all_changes(before.invited_by, (_, _, sender_id) => {
-      sender_id is none or (sender_id == tx.user_id and is_owner)
-    })
-
-    kept_senders =
-      tx.keeps_rule("an invitation is saved as from the owner who sent it", names_true_sender)
-    proved require kept_senders
-
-    // Accepting an invitation is a change that's made for the person invited.
-    may_get_in = before.invited_by.get(tx.user_id) is not some(sender_id)
-      or is_active_owner(tx.members, sender_id)
-    tx.guard_rule("nobody gets in on a former owner's invitation", may_get_in)
-
-    is_same_map = junctions.all_changes(before.junctions, (_, _, _) => false)
-      and lanes.all_changes(before.lanes, (_, _, _) => false)
-    kept_map = tx.keeps_rule("only an owner changes the map", is_same_map or is_owner)
-    proved require kept_map
-
-    are_names_free = junctions.all_new_values(
-      before.junctions,
-      junction => junction.details.name,
-      name => junctions.count_by(it => it.name, place_names.key(name)) == 1,
-    )
-    tx.guard_rule("no junction is given another's name", are_names_free)
-
-    are_same_rounds = rounds.all_changes(before.rounds, (_, _, _) => false)
-    kept_rounds = tx.keeps_rule("only an owner changes the rounds", are_same_rounds or is_owner)
-    proved require kept_rounds
-
-    are_round_names_free = rounds.all_new_values(
-      before.rounds,
-      round => round.name,
-      name => rounds.count_by(it => it.name, place_names.key(name)) == 1,
-    )
-    tx.guard_rule("no round is given another's name", are_round_names_free)
-
-    are_same_lessons = lessons.all_changes(before.lessons, (_, _, _) => false)
-    kept_lessons = tx.keeps_rule(
-      "only an owner puts a driver down to learn a round",
-      are_same_lessons or is_owner,
-    )
-    proved require kept_lessons
-
-    only_takes_own = assignments.all_changes(before.assignments, (driver_id, _, assignment) => {
-      driver_id == tx.user_id and assignment is none
-    })
-
-    kept_assignments =
-      tx.keeps_rule("only an owner sets a driver's journey", only_takes_own or is_owner)
-    proved require kept_assignments
-
-    none_replaced =
-      assignments.all_changes(before.assignments, (_, was, now) => { was is none or now is none })
-
-    kept_waiting = tx.keeps_rule("a journey that's been set is never replaced", none_replaced)
-    proved require kept_waiting
-
-    are_editions_fixed = editions.all_old_rows(before.editions, _ => false)
-    kept_editions = tx.keeps_rule("a saved copy of the map never changes", are_editions_fixed)
-    proved require kept_editions
-
-    only_own_journeys = journeys.all_old_rows(before.journeys, row => row.owner == tx.user_id)
-      and journeys.all_new_values(before.journeys, row => row.owner, id => id == tx.user_id)
-    kept_drivers = tx.keeps_rule("only its driver drives a journey", only_own_journeys)
-    proved require kept_drivers
-
-    begin_on_current_map = journeys.all_changes(before.journeys, (_, old_row, new_row) => {
-      (none, some(row)) = (old_row, new_row) else return true
-      editions.get(opened(row).edition) is some(roads) and before.has_map(roads)
-    })
-
-    kept_beginnings = tx.keeps_rule("a journey begins on the map as it is", begin_on_current_map)
-    proved require kept_beginnings
-
-    // One that has ended never starts again, so only a new one could be her second.
-    one_at_a_time = journeys.all_changes(before.journeys, (_, old_row, new_row) => {
-      (none, some(row)) = (old_row, new_row) else return true
-      after.has_one_under_way_at_most(row.owner)
-    })
-      and runs.all_changes(before.runs, (_, old_row, new_row) => {
-        (none, some(row)) = (old_row, new_row) else return true
-        after.has_one_under_way_at_most(row.owner)
-      })
-
-    kept_count = tx.keeps_rule("a driver has one journey or run under way at most", one_at_a_time)
-    proved require kept_count
-
-    only_go_on = journeys.all_changes(before.journeys, (_, old_row, new_row) => {
-      earlier = old_row else return true
-      new_row is some(later) and opened(later).continues(opened(earlier))
-    })
-
-    kept_history = tx.keeps_rule("what a journey has done is never changed", only_go_on)
-    proved require kept_history
-
-    only_own_runs = runs.all_old_rows(before.runs, row => row.owner == tx.user_id)
-      and runs.all_new_values(before.runs, row => row.owner, id => id == tx.user_id)
-    kept_run_drivers = tx.keeps_rule("only its driver drives a run", only_own_runs)
-    proved require kept_run_drivers
-
-    begin_as_things_are = runs.all_changes(before.runs, (_, old_row, new_row) => {
-      (none, some(row)) = (old_row, new_row) else return true
-      begun = opened(row)
-      before.rounds.get(begun.round_id) == begun.round
-        and editions.get(begun.edition) is some(roads)
-        and before.has_map(roads)
-    })
-
-    kept_run_beginnings =
-      tx.keeps_rule("a run begins on the map and the round as they are", begin_as_things_are)
-    proved require kept_run_beginnings
-
-    runs_only_go_on = runs.all_changes(before.runs, (_, old_row, new_row) => {
-      earlier = old_row else return true
-      new_row is some(later) and opened(later).continues(opened(earlier))
-    })
-
-    kept_run_history = tx.keeps_rule("what a run has done is never changed", runs_only_go_on)
-    proved require kept_run_history
-
-    // `invariants` would refuse a journey that's scored wrongly. This says that it never has to.
-    if not tx.skips_proof {
-      proved require if before.scores_every_journey() { after.scores_every_journey() }
-      proved require if before.scores_every_run() { after.scores_every_run() }
-    }
+    people_rules(before, after, edit tx)
+    map_rules(before, after, edit tx)
+    round_rules(before, after, edit tx)
+    assignment_rules(before, after, edit tx)
+    driving_rules(before, after, edit tx)
+    journey_rules(before, after, edit tx)
+    run_rules(before, after, edit tx)
   }
 
   // These are true of all the rows, and a new release tests them on the rows that it starts with.
   fn invariants(before: State, after: State, edit checks: saved_state.Checks) {
-    State { junctions, lanes, journeys, rounds, lessons, runs, .. } = after
-
-    ends_exist = lanes.all_new_values(
-      before.lanes,
-      lane => (lane.from, lane.to),
-      ((from, to)) => junctions.has(from) and junctions.has(to),
-    )
-    kept_ends = checks.keeps_rule("both ends of a lane are on the map", ends_exist)
-    proved require kept_ends
-
-    no_lanes_left = junctions.all_changes(before.junctions, (id, _, _) => {
-      junctions.has(id) or lanes.count_by(it => it.end, id) == 0
-    })
-
-    kept_lanes = checks.keeps_rule("a junction's lanes are removed with it", no_lanes_left)
-    proved require kept_lanes
-
-    stops_exist = rounds.all_new_values(
-      before.rounds,
-      round => round.stops,
-      stops => stops.all(id => junctions.has(id)),
-    )
-    checks.guard_rule("a round's stops are on the map", stops_exist)
-
-    no_stops_left = junctions.all_changes(before.junctions, (id, _, _) => {
-      junctions.has(id) or after.rounds_stopping_at(id).is_empty()
-    })
-
-    checks.guard_rule("a junction that's a stop isn't removed", no_stops_left)
-
-    rounds_exist = lessons.all_new_values(before.lessons, id => id, id => rounds.has(id))
-      and rounds.all_changes(before.rounds, (id, _, _) => {
-        rounds.has(id) or lessons.count_by(it => it.round, id) == 0
-      })
-
-    checks.guard_rule("nobody is down to learn a round that's gone", rounds_exist)
-
-    are_scored_fairly = journeys.all_changes(before.journeys, (_, _, new_row) => {
-      after.is_scored_fairly(opened(new_row else return true))
-    })
-
-    checks.guard_rule("a journey is scored on the map that it began on", are_scored_fairly)
-
-    // The proof of that rule builds on this, for the rows that a release starts with.
-    checks.guard_rule(
-      "every saved journey is scored fairly",
-      before.journeys.size() > 0 or after.has_only_fair_scores(),
-    )
-    proved require if before.scores_every_journey() and checks.have_passed() {
-      after.scores_every_journey()
-    }
-
-    are_runs_fair = runs.all_changes(before.runs, (_, _, new_row) => {
-      after.is_run_fair(opened(new_row else return true))
-    })
-
-    checks.guard_rule("a run is scored on the map and the stops that it began on", are_runs_fair)
-    checks.guard_rule(
-      "every saved run is scored fairly",
-      before.runs.size() > 0 or after.has_only_fair_runs(),
-    )
-    proved require if before.scores_every_run() and checks.have_passed() {
-      after.scores_every_run()
-    }
+    map_invariants(before, after, edit checks)
+    round_invariants(before, after, edit checks)
+    journey_invariants(before, after, edit checks)
+    run_invariants(before, after, edit checks)
   }
-}
-
-fn State.has_one_under_way_at_most(self, driver_id: Str) -> Bool {
-  @journeys.count_by(it => it.under_way, driver_id) + @runs.count_by(it => it.under_way, driver_id)
-    <= 1
-}
-
-fn is_active_owner(everyone: members.Members, id: Str) -> Bool {
-  everyone.get(id) is some(member) and member.role >= Role.owner.rank() and not member.disabled
-}
-
-// Whether each saved journey agrees with the copy of the map that it began on.
-spec fn State.scores_every_journey(self) -> Bool {
-  every id: Text {
-    if @journeys.row(id) is some(row) { @agrees_with(opened(row)) }
-  }
-}
-
-pub spec fn State.agrees_with(self, journey: Journey) -> Bool {
-  @editions.row(journey.edition) is some(roads) and journey.agrees_with(roads)
-}
-
-pub proof fn new_state_scores_every_journey() { claim State {}.scores_every_journey() }
-
-fn State.is_scored_fairly(self, journey: Journey) -> Bool {
-  claim result == @agrees_with(journey)
-
-  @editions.get(journey.edition) is some(roads) and journey.is_scored_on(roads)
-}
-
-fn State.has_only_fair_scores(self) -> Bool {
-  claim if result { @scores_every_journey() }
-
-  for row in @journeys.all().values() {
-    if not @is_scored_fairly(opened(row)) { return false }
-  }
-
-  true
-}
-
-// The same goes for runs.
-spec fn State.scores_every_run(self) -> Bool {
-  every id: Text {
-    if @runs.row(id) is some(row) { @agrees_with_run(opened(row)) }
-  }
-}
-
-pub spec fn State.agrees_with_run(self, run: Run) -> Bool {
-  @editions.row(run.edition) is some(roads) and run.agrees_with(roads)
-}
-
-pub proof fn new_state_scores_every_run() { claim State {}.scores_every_run() }
-
-fn State.is_run_fair(self, run: Run) -> Bool {
-  claim result == @agrees_with_run(run)
-
-  @editions.get(run.edition) is some(roads) and run.is_scored_on(roads)
-}
-
-fn State.has_only_fair_runs(self) -> Bool {
-  claim if result { @scores_every_run() }
-
-  for row in @runs.all().values() {
-    if not @is_run_fair(opened(row)) { return false }
-  }
-
-  true
 }
 
 // This lets the rules look inside any journey or run. It's private, so no query can call it.
