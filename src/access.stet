@@ -20,20 +20,20 @@ pub fn open<T>(user: User, row: Private<T>) -> read T? {
   row.read(private_rows.read_as(row.owner))
 }
 
+// Each function below for a journey has a twin for a run. Their claims name one table's rows and
+// its index, which is what the proofs in privacy.stet follow.
+
 // A run's leg has the run's id, and its own index there.
 pub data SavedJourney { id: Text, driver_id: Text, journey: Journey, leg: Int? = none }
 
-// Another driver's journey is refused in the same way as one that doesn't exist.
-pub fn journey_to_see(db: State, user: User, id: Str) -> SavedJourney {
-  if db.journeys.get(id) is some(row) and open(user, row) is some(journey) {
-    return SavedJourney { id, driver_id: row.owner, journey }
-  }
-
-  fail calls.not_found("There's no such journey.")
+// Another driver's journey is none, just as one that doesn't exist is.
+pub fn journey_to_see(db: State, user: User, id: Str) -> SavedJourney? {
+  row = try db.journeys.get(id)
+  SavedJourney { id, driver_id: row.owner, journey: try open(user, row) }
 }
 
 pub fn journey_to_drive(db: State, user: User, id: Str) -> Journey {
-  saved = journey_to_see(db, user, id)
+  saved = journey_to_see(db, user, id) else fail calls.not_found("There's no such journey.")
   if saved.driver_id != user.id { fail calls.forbidden("Only its driver can drive a journey.") }
   saved.journey
 }
@@ -129,13 +129,21 @@ pub fn SavedRun.counted_legs(self) -> List<SavedJourney> {
   })
 }
 
-// All of a driver's journeys, oldest first, among which are the legs of her runs that have ended.
-pub fn history_of(db: State, user: User, driver_id: Str) -> List<SavedJourney> {
-  in_order(journeys_of(db, user, driver_id), runs_of(db, user, driver_id))
+// All that a driver has driven, oldest first. Among `journeys` are the legs of the `runs` that have
+// ended.
+pub data DriverHistory { journeys: List<SavedJourney>, runs: List<SavedRun> }
+
+pub fn history_of(db: State, user: User, driver_id: Str) -> DriverHistory {
+  runs = runs_of(db, user, driver_id)
+  DriverHistory { journeys: in_order(journeys_of(db, user, driver_id), runs), runs }
+}
+
+pub fn DriverHistory.run_under_way(self) -> read Run? {
+  (try @runs.first_where(it => it.run.status() is :under_way)).run
 }
 
 // She has one thing under way at a time, so she drove them in the order of their ids.
-pub fn in_order(take alone: List<SavedJourney>, runs: [SavedRun]) -> List<SavedJourney> {
+fn in_order(take alone: List<SavedJourney>, runs: [SavedRun]) -> List<SavedJourney> {
   claim is_permutation(result, old alone + runs.flat_map(it => it.counted_legs()))
   claim every i in 1..result.size {
     (result[i - 1].id, result[i - 1].leg else 0) <= (result[i].id, result[i].leg else 0)

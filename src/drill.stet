@@ -16,7 +16,7 @@ import ./state { State }
 // Returns the id of her new journey, or of the journey or run that she already has under way.
 export mutation start(user: User, edit db: State, edit tx: Tx) -> Text {
   spec roads_now = (old db).road_map()
-  spec past = access.history_of(old db, user, user.id).map(saved => saved.journey)
+  spec past = access.history_of(old db, user, user.id).journeys.map(saved => saved.journey)
   spec assigned = (old db).assignments.row(user.id)
   spec has_assignment = assigned is some(it) and roads_now.has_route(it.start, it.destination)
   spec learning = (old db).round_to_learn(user.id)
@@ -80,7 +80,7 @@ fn take_assignment(edit db: State, user: User, roads: RoadMap) -> Errand? {
 }
 
 fn plan(db: State, user: User, roads: RoadMap, now: Moment) -> Errand {
-  past = access.history_of(db, user, user.id).map(saved => saved.journey)
+  past = access.history_of(db, user, user.id).journeys.map(saved => saved.journey)
 
   // The seed only has to vary, since the next journey is no secret.
   var rng = random.new(now.ms())

@@ -79,16 +79,22 @@ export query one(user: User, db: State, id: Text) -> JourneyPage {
   claim if succeeds and not is_run {
     db.journey(id) is some(saved)
       and if db.agrees_with_journey(saved) {
-        db.editions.row(saved.edition) is some(roads) and match result {
-          :driving(now) => saved.status() is :under_way and now.offers_every_turn(saved, roads)
-          :ended(shown) => saved.status() is not :under_way and shown.is_true_to(saved, roads)
-          else => false
-        }
+        db.editions.row(saved.edition) is some(roads) and result.is_true_to_journey(saved, roads)
       }
   }
 
   if access.run_to_see(db, user, id) is some(found) { return run_page(db, user, found) }
-  saved = access.journey_to_see(db, user, id)
+  saved = access.journey_to_see(db, user, id) else fail calls.not_found("There's no such journey.")
+  journey_page(db, user, saved)
+}
+
+fn journey_page(db: State, user: User, saved: SavedJourney) -> JourneyPage {
+  claim succeeds == (saved.driver_id == user.id or saved.journey.status() is not :under_way)
+  claim if succeeds and db.agrees_with_journey(saved.journey) {
+    db.editions.row(saved.journey.edition) is some(roads)
+      and result.is_true_to_journey(saved.journey, roads)
+  }
+
   if saved.journey.status() is not :under_way { return :ended(review(db, user, saved)) }
   if saved.driver_id != user.id { fail calls.forbidden("That journey is still under way.") }
   :driving(drive(saved.journey, db.roads_of(saved.journey)))
@@ -116,6 +122,15 @@ fn run_page(db: State, user: User, saved: SavedRun) -> JourneyPage {
   if driver_id != user.id { fail calls.forbidden("That run is still under way.") }
   leg = drive(run.legs[run.finished()], db.edition(run.edition))
   :running(RunDrive { round: run.round, finished: run.finished(), leg })
+}
+
+// Whether it shows just the road ahead, until the journey ends. It then has its review.
+spec fn JourneyPage.is_true_to_journey(self, saved: Journey, roads: RoadMap) -> Bool {
+  match self {
+    :driving(now) => saved.status() is :under_way and now.offers_every_turn(saved, roads)
+    :ended(shown) => saved.status() is not :under_way and shown.is_true_to(saved, roads)
+    else => false
+  }
 }
 
 // Whether it shows just the leg that she's on, until the run ends. It then has the run's own

@@ -5,7 +5,7 @@ import server/store
 import ../share/road_map { RoadMap }
 import ../share/legs { Leg }
 import ../share/standing { Standing }
-import ./access { SavedJourney, SavedRun }
+import ./access { DriverHistory, SavedJourney, SavedRun }
 import ./account
 import ./atlas { Atlas }
 import ./journey { Journey }
@@ -28,8 +28,8 @@ pub data JunctionProgress {
   lost: Int,
 }
 
-// This is a whole run too. A run's leg has the run's id, and its own index there.
-pub data PastJourney {
+// How a journey, a whole run or one of its legs went. A leg has its run's id, and its index there.
+pub data ResultRow {
   id: Text,
   leg: Int?,
   title: Text,
@@ -40,7 +40,7 @@ pub data PastJourney {
 }
 
 pub JunctionProgress is fields.Fields
-pub PastJourney is fields.Fields
+pub ResultRow is fields.Fields
 
 // She's Ready for a round if none of its legs is `left`.
 pub data RoundProgress { id: Text, name: Text, leg_count: Int, left: List<Leg>, is_blocked: Bool }
@@ -58,9 +58,9 @@ pub data Progress {
   journey_count: Int,  // of those that have ended
   full_credit_count: Int,
   recent_credit: Int?,
-  latest_journeys: List<PastJourney>,  // newest first
-  past_runs: List<PastJourney>,        // newest first
-  under_way: Text?,                    // its title
+  latest_journeys: List<ResultRow>,  // newest first
+  past_runs: List<ResultRow>,        // newest first
+  under_way: Text?,                  // its title
   assigned: NextJourney?,
   lesson: Lesson,
   next_leg: Leg?,  // the leg of that round that Start gives her, unless a journey has been set
@@ -79,8 +79,8 @@ export query mine(user: User, db: State) -> Progress {
 
 // Whether just these rounds and the junctions that she can learn are listed, with what these
 // journeys say of each.
-pub spec fn Progress.is_true_to(self, saved: [SavedJourney], rounds: [SavedRound]) -> Bool {
-  ended = saved.filter(it => it.journey.status() is not :under_way).map(it => it.journey)
+pub spec fn Progress.is_true_to(self, history: DriverHistory, rounds: [SavedRound]) -> Bool {
+  ended = history.journeys.filter(it => it.journey.status() is not :under_way).map(it => it.journey)
   are_true_to(@junctions, ended, @roads)
     and are_true_to_rounds(@rounds, rounds, ended, @roads)
     and @next_leg == readiness.leg_to_set(@lesson.round_among(rounds), ended, @roads)
@@ -129,12 +129,9 @@ pub fn progress_of(db: State, user: User, driver_id: Str) -> Progress {
   claim result.is_true_to(access.history_of(db, user, driver_id), db.rounds_by_name())
   claim result.lesson.round_id == db.lessons.row(driver_id)
 
-  runs = access.runs_of(db, user, driver_id)
-  saved = access.in_order(access.journeys_of(db, user, driver_id), runs)
   report(
     account.name_of(db, driver_id),
-    saved,
-    runs,
+    access.history_of(db, user, driver_id),
     db.assignments.get(driver_id),
     Lesson { round_id: db.lessons.get(driver_id) },
     db.rounds_by_name(),
@@ -148,17 +145,16 @@ type Editions = store.Table<Int, RoadMap>
 // This isn't given the State, so it can't depend on another driver's journeys.
 fn report(
   name: Str,
-  saved: [SavedJourney],
-  runs: [SavedRun],
+  history: DriverHistory,
   assigned: Assignment?,
   lesson: Lesson,
   rounds: [SavedRound],
   take roads: RoadMap,
   editions: Editions,
 ) -> Progress {
-  claim result.is_true_to(saved, rounds) and result.lesson == lesson
+  claim result.is_true_to(history, rounds) and result.lesson == lesson
 
-  ended = saved.filter(it => it.journey.status() is not :under_way)
+  ended = history.journeys.filter(it => it.journey.status() is not :under_way)
   journeys = ended.map(it => it.journey)
   var today = Atlas(roads)
   known = Knowledge(journeys, edit today)
@@ -172,9 +168,9 @@ fn report(
     full_credit_count: journeys.count(journey => journey.credit() == scoring.full_credit),
     recent_credit: recent_credit(journeys),
     latest_journeys: ended[max(0, ended.size - journeys_listed)..].reversed()
-      .map(it => listed(editions, it)),
-    past_runs: runs.filter(it => it.run.status() is not :under_way).reversed().map(listed_run),
-    under_way: title_under_way(saved, runs, editions),
+      .map(it => journey_row(editions, it)),
+    past_runs: history.runs.filter(it => it.run.status() is not :under_way).reversed().map(run_row),
+    under_way: title_under_way(history, editions),
     assigned: assigned.map(ends => NextJourney {
       ends,
       title: ends.title(roads),
@@ -256,9 +252,9 @@ pub fn recent_credit(ended: [Journey]) -> Int? {
   recent.sum(journey => journey.credit() else 0) / recent.size
 }
 
-fn listed(editions: Editions, saved: SavedJourney) -> PastJourney {
+fn journey_row(editions: Editions, saved: SavedJourney) -> ResultRow {
   journey = saved.journey
-  PastJourney {
+  ResultRow {
     id: saved.id,
     leg: saved.leg,
     title: title_of(editions, journey),
@@ -269,9 +265,9 @@ fn listed(editions: Editions, saved: SavedJourney) -> PastJourney {
   }
 }
 
-fn listed_run(saved: SavedRun) -> PastJourney {
+fn run_row(saved: SavedRun) -> ResultRow {
   run = saved.run
-  PastJourney {
+  ResultRow {
     id: saved.id,
     leg: none,
     title: run.round.name,
@@ -282,12 +278,10 @@ fn listed_run(saved: SavedRun) -> PastJourney {
   }
 }
 
-fn title_under_way(saved: [SavedJourney], runs: [SavedRun], editions: Editions) -> Text? {
-  if runs.first_where(it => it.run.status() is :under_way) is some(it) {
-    return Text(it.run.round.name)
-  }
-
-  title_of(editions, (try saved.first_where(it => it.journey.status() is :under_way)).journey)
+fn title_under_way(history: DriverHistory, editions: Editions) -> Text? {
+  if history.run_under_way() is some(run) { return Text(run.round.name) }
+  saved = try history.journeys.first_where(it => it.journey.status() is :under_way)
+  title_of(editions, saved.journey)
 }
 
 // This has the names that its junctions had when it began.

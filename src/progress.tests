@@ -92,7 +92,8 @@ fn report_on(past: History, rounds: [SavedRound] = []) -> Progress {
   var editions = Editions()
   editions.put(1, past.roads())
   saved = past.journeys.map(journey => SavedJourney { id: "", driver_id: "ann", journey })
-  report("Ann", saved, [], none, Lesson { round_id: none }, rounds, past.roads(), editions)
+  history = DriverHistory { journeys: saved, runs: [] }
+  report("Ann", history, none, Lesson { round_id: none }, rounds, past.roads(), editions)
 }
 
 test "her standings agree with a model, whatever she drives and the owner edits" (seed: u16) {

@@ -88,7 +88,7 @@ fn summary(
 ) -> TeamDriver {
   proved require today.roads == db.road_map()
 
-  spec journeys = access.history_of(db, user, id)
+  spec journeys = access.history_of(db, user, id).journeys
     .map(saved => saved.journey)
     .filter(it => it.status() is not :under_way)
   claim result.standings
@@ -101,13 +101,11 @@ fn summary(
         is some(running) {
           some(running.run.began)
         } else {
-          access.history_of(db, user, id).last()?.journey.began
+          access.history_of(db, user, id).journeys.last()?.journey.began
         }
 
-  runs = access.runs_of(db, user, id)
-  running = runs.first_where(it => it.run.status() is :under_way)
-  begun = access.in_order(access.journeys_of(db, user, id), runs).map(saved => saved.journey)
-  ended = begun.filter(journey => journey.status() is not :under_way)
+  history = access.history_of(db, user, id)
+  ended = history.journeys.map(saved => saved.journey).filter(it => it.status() is not :under_way)
   known = Knowledge(ended, edit today)
   standings = junction_ids.map(junction => known.standing(junction))
   TeamDriver {
@@ -118,7 +116,10 @@ fn summary(
     missed: standings.count(it => it is :missed),
     journey_count: ended.size,
     recent_credit: progress.recent_credit(ended),
-    last_set_out: if running is some(it) { it.run.began } else { begun.last()?.began },
+    last_set_out: match history.run_under_way() {
+      some(run) => run.began
+      none => history.journeys.last()?.journey.began
+    },
     standings,
     rounds: progress.round_progress(rounds, ended, known.misses, edit today),
   }

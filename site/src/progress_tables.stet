@@ -2,7 +2,7 @@
 import locale
 import extra/data_table { column }
 import widgets/tabs
-import ../../src/progress { JunctionProgress, PastJourney, Progress }
+import ../../src/progress { JunctionProgress, ResultRow, Progress }
 import ./standings { StandingLabel }
 
 table Tab   | label: Str {
@@ -25,22 +25,18 @@ pub view ProgressTables(progress: Progress) {
   </tabs.Tabs>
   <tabs.Panel id="details" class="stack">
     match @shown {
-      :journeys => <JourneyTable
+      :journeys => <ResultTable
         kind="Journey"
-        journeys={progress.latest_journeys}
+        rows={progress.latest_journeys}
         total={progress.journey_count}
       />
-      :runs => <JourneyTable
-        kind="Run"
-        journeys={progress.past_runs}
-        total={progress.past_runs.size}
-      />
+      :runs => <ResultTable kind="Run" rows={progress.past_runs} total={progress.past_runs.size}/>
       :junctions => <JunctionTable junctions={progress.junctions}/>
     }
   </tabs.Panel>
 }
 
-view JourneyTable(kind: Str, journeys: List<PastJourney>, total: Int) {
+view ResultTable(kind: Str, rows: List<ResultRow>, total: Int) {
   live columns = [
     column("title", kind),
     column("began", "Began"),
@@ -48,25 +44,25 @@ view JourneyTable(kind: Str, journeys: List<PastJourney>, total: Int) {
     column("lost", "Minutes lost"),
     column("credit", "Credit", cell_class: "card-top"),
   ]
-  live table = data_table.table(journeys, journey => "{journey.id} {journey.leg else 0}", @columns)
+  live table = data_table.table(rows, row => "{row.id} {row.leg else 0}", @columns)
 
   <data_table.Table table={@table} label="{kind}s" empty="No {kind.lower_ascii()}s yet.">
-    view cell(journey, field) {
+    view cell(row, field) {
       match field {
-        "title" => if journey.leg is some(i) {
-          <a class="row-link" href="/journeys/{journey.id}#leg-{i + 1}">{journey.title}</a>
+        "title" => if row.leg is some(i) {
+          <a class="row-link" href="/journeys/{row.id}#leg-{i + 1}">{row.title}</a>
         } else {
-          <a class="row-link" href="/journeys/{journey.id}">{journey.title}</a>
+          <a class="row-link" href="/journeys/{row.id}">{row.title}</a>
         }
-        "began" => "{locale.date_time(journey.began)}"
-        "credit" => <CreditBadge credit={journey.credit}/>
-        else => "{@table.cell_text(journey, field)}"
+        "began" => "{locale.date_time(row.began)}"
+        "credit" => <CreditBadge credit={row.credit}/>
+        else => "{@table.cell_text(row, field)}"
       }
     }
   </data_table.Table>
   if @table.page_count > 1 { <data_table.Footer table={@table}/> }
-  if total > journeys.size {
-    <p class="muted">"These are the latest {journeys.size} of {total}."</p>
+  if total > rows.size {
+    <p class="muted">"These are the latest {rows.size} of {total}."</p>
   }
 }
 
