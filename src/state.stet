@@ -169,6 +169,9 @@ pub State is saved_state.Stored {
   keeps_jobs = true
   staff_role = Role.owner.rank()  // The lowest rank for an export that takes `Staff`.
 
+  // `rules` and `invariants` each need a `proved require` of their own. That's what passes those of
+  // the functions that they call on to every mutation, to be proved there.
+
   // This runs after every change, whichever mutation made it. If a rule is broken, nothing is
   // saved. state.tests breaks each one on purpose.
   fn rules(before: State, after: State, edit tx: saved_state.Tx) {
@@ -193,14 +196,28 @@ pub State is saved_state.Stored {
     driving_rules(before, after, edit tx)
     journey_rules(before, after, edit tx)
     run_rules(before, after, edit tx)
+
+    // `invariants` would refuse a score that's wrong. This says that it never has to.
+    if not tx.skips_proof {
+      proved require if before.scores_every_journey() { after.scores_every_journey() }
+      proved require if before.scores_every_run() { after.scores_every_run() }
+    }
   }
 
   // These are true of all the rows, and a new release tests them on the rows that it starts with.
   fn invariants(before: State, after: State, edit checks: saved_state.Checks) {
     map_invariants(before, after, edit checks)
     round_invariants(before, after, edit checks)
+
     journey_invariants(before, after, edit checks)
+    proved require if before.scores_every_journey() and checks.have_passed() {
+      after.scores_every_journey()
+    }
+
     run_invariants(before, after, edit checks)
+    proved require if before.scores_every_run() and checks.have_passed() {
+      after.scores_every_run()
+    }
   }
 }
 

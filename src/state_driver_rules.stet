@@ -59,11 +59,6 @@ fn journey_rules(before: State, after: State, edit tx: saved_state.Tx) {
 
   kept_history = tx.keeps_rule("what a journey has done is never changed", only_go_on)
   proved require kept_history
-
-  // `journey_invariants` would refuse one that's scored wrongly. This says that it never has to.
-  if not tx.skips_proof {
-    proved require if before.scores_every_journey() { after.scores_every_journey() }
-  }
 }
 
 fn journey_invariants(before: State, after: State, edit checks: saved_state.Checks) {
@@ -78,9 +73,6 @@ fn journey_invariants(before: State, after: State, edit checks: saved_state.Chec
     "every saved journey is scored fairly",
     before.journeys.size() > 0 or after.has_only_fair_journeys(),
   )
-  proved require if before.scores_every_journey() and checks.have_passed() {
-    after.scores_every_journey()
-  }
 }
 
 // Whether each saved journey agrees with the copy of the map that it began on.
@@ -141,11 +133,6 @@ fn run_rules(before: State, after: State, edit tx: saved_state.Tx) {
 
   kept_history = tx.keeps_rule("what a run has done is never changed", only_go_on)
   proved require kept_history
-
-  // `run_invariants` would refuse one that's scored wrongly. This says that it never has to.
-  if not tx.skips_proof {
-    proved require if before.scores_every_run() { after.scores_every_run() }
-  }
 }
 
 fn run_invariants(before: State, after: State, edit checks: saved_state.Checks) {
@@ -160,7 +147,6 @@ fn run_invariants(before: State, after: State, edit checks: saved_state.Checks) 
     "every saved run is scored fairly",
     before.runs.size() > 0 or after.has_only_fair_runs(),
   )
-  proved require if before.scores_every_run() and checks.have_passed() { after.scores_every_run() }
 }
 
 // Whether each saved run agrees with the copy of the map that it began on.
