@@ -17,20 +17,34 @@ fn outcome<T, E>(query: fn() -> T fails E) -> Outcome<T, E> {
   :replied(query() catch refusal { return :refused(refusal) })
 }
 
-// Adds, changes or removes any journey at all. Returns false if the user may know of that one.
-fn change_anothers(edit db: State, user: User, id: Str, take row: Private<Journey>?) -> Bool {
+// What's saved under an id in either table. It's none if there's nothing there.
+pub type Row = journey(Private<Journey>?) | run(Private<Run>?)
+
+// Adds, changes or removes any journey or run. Returns false if the user may know of that one.
+fn change_anothers(edit db: State, user: User, id: Str, take change: Row) -> Bool {
   if user.role >= Role.owner.rank() { return false }
-  if db.journeys.get(id)?.owner == user.id or row?.owner == user.id { return false }
-  if row is some(new_row) { db.journeys.put(id, new_row) } else { db.journeys.remove(id) }
+  match take change {
+    :journey(row) => {
+      if db.journeys.get(id)?.owner == user.id or row?.owner == user.id { return false }
+      if row is some(new_row) { db.journeys.put(id, new_row) } else { db.journeys.remove(id) }
+    }
+    :run(row) => {
+      if db.runs.get(id)?.owner == user.id or row?.owner == user.id { return false }
+      if row is some(new_row) { db.runs.put(id, new_row) } else { db.runs.remove(id) }
+    }
+  }
+
   true
 }
+
+// Each proof asks for a page, changes another's row, and asks again.
 
 pub fn journey_page_hides_others(
   edit db: State,
   user: User,
   asked_id: Text,
   id: Str,
-  row: Private<Journey>?,
+  row: Row,
 ) -> ProofOnly<Bool> fails nothing {
   claim result
 
@@ -40,85 +54,41 @@ pub fn journey_page_hides_others(
   proof_only(identical(before, after))
 }
 
-pub fn progress_hides_others(
-  edit db: State,
-  user: User,
-  id: Str,
-  row: Private<Journey>?,
-) -> ProofOnly<Bool> fails nothing {
+pub fn progress_hides_others(edit db: State, user: User, id: Str, row: Row) -> ProofOnly<Bool>
+    fails nothing {
   claim result
 
   before = outcome(() => progress.mine(user, db))
   hers = access.journeys_of(db, user, user.id)
+  her_runs = access.runs_of(db, user, user.id)
   if not change_anothers(edit db, user, id, row) { return proof_only(true) }
 
-  // The same journeys are found, in the same order.
+  // The same journeys and runs are found, in the same order.
   still_hers = access.journeys_of(db, user, user.id)
-  prove every it in hers {
-    any other in still_hers { other.id == it.id }
-  }
-
-  prove every it in still_hers {
-    any other in hers { other.id == it.id }
-  }
-
-  proof same_members_sorted(hers.map(it => it.id), still_hers.map(it => it.id), (a, b) => a < b)
-
-  // Without this step, the proof takes a much longer search.
+  proof same_rows(hers, still_hers, it => it.id)
   prove identical(hers, still_hers)
+  still_her_runs = access.runs_of(db, user, user.id)
+  proof same_rows(her_runs, still_her_runs, it => it.id)
+  prove identical(her_runs, still_her_runs)
   after = outcome(() => progress.mine(user, db))
   proof_only(identical(before, after))
 }
 
-// The same for any run at all.
-fn change_anothers_run(edit db: State, user: User, id: Str, take row: Private<Run>?) -> Bool {
-  if user.role >= Role.owner.rank() { return false }
-  if db.runs.get(id)?.owner == user.id or row?.owner == user.id { return false }
-  if row is some(new_row) { db.runs.put(id, new_row) } else { db.runs.remove(id) }
-  true
-}
-
-pub fn journey_page_hides_others_runs(
-  edit db: State,
-  user: User,
-  asked_id: Text,
-  id: Str,
-  row: Private<Run>?,
-) -> ProofOnly<Bool> fails nothing {
-  claim result
-
-  before = outcome(() => journeys.one(user, db, asked_id))
-  if not change_anothers_run(edit db, user, id, row) { return proof_only(true) }
-  after = outcome(() => journeys.one(user, db, asked_id))
-  proof_only(identical(before, after))
-}
-
-pub fn progress_hides_others_runs(
-  edit db: State,
-  user: User,
-  id: Str,
-  row: Private<Run>?,
-) -> ProofOnly<Bool> fails nothing {
-  claim result
-
-  before = outcome(() => progress.mine(user, db))
-  hers = access.runs_of(db, user, user.id)
-  if not change_anothers_run(edit db, user, id, row) { return proof_only(true) }
-
-  // The same runs are found, in the same order.
-  still_hers = access.runs_of(db, user, user.id)
-  prove every it in hers {
-    any other in still_hers { other.id == it.id }
+// Two lists that are in the order of their ids, and have the same ids, match row for row.
+proof fn same_rows<T>(first: [T], second: [T], id_of: fn(T) -> Text) {
+  require every i in 1..first.size { id_of(first[i - 1]) < id_of(first[i]) }
+  require every i in 1..second.size { id_of(second[i - 1]) < id_of(second[i]) }
+  require every it in first {
+    any other in second { id_of(other) == id_of(it) }
   }
 
-  prove every it in still_hers {
-    any other in hers { other.id == it.id }
+  require every it in second {
+    any other in first { id_of(other) == id_of(it) }
   }
 
-  proof same_members_sorted(hers.map(it => it.id), still_hers.map(it => it.id), (a, b) => a < b)
-  prove identical(hers, still_hers)
-  after = outcome(() => progress.mine(user, db))
-  proof_only(identical(before, after))
+  claim first.size == second.size and every i, it in first { id_of(it) == id_of(second[i]) }
+
+  same_members_sorted(first.map(id_of), second.map(id_of), (a, b) => a < b)
 }
 
 // A round's page depends on what the user has under way, and on nobody else's.
@@ -127,21 +97,13 @@ pub fn round_page_hides_others(
   user: User,
   round_id: Text,
   id: Str,
-  journey_row: Private<Journey>?,
-  run_row: Private<Run>?,
-  is_run: Bool,
+  row: Row,
 ) -> ProofOnly<Bool> fails nothing {
   claim result
 
   before = outcome(() => rounds.one(user, db, round_id))
   under_way = access.under_way(db, user)
-  is_changed = if is_run {
-    change_anothers_run(edit db, user, id, run_row)
-  } else {
-    change_anothers(edit db, user, id, journey_row)
-  }
-
-  if not is_changed { return proof_only(true) }
+  if not change_anothers(edit db, user, id, row) { return proof_only(true) }
 
   // Without this step, the proof takes a much longer search.
   still_under_way = access.under_way(db, user)
