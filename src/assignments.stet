@@ -1,4 +1,4 @@
-// An owner can set a driver's next journey, such as a run that she'll really have to make.
+// An owner can set a driver's next journey, such as one that she'll really have to make.
 import calls { Seen }
 import server/backend { Staff }
 import ../share/legs { Leg }

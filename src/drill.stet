@@ -19,7 +19,7 @@ export mutation start(user: User, edit db: State, edit tx: Tx) -> Text {
   spec past = access.history_of(old db, user, user.id).journeys.map(saved => saved.journey)
   spec assigned = (old db).assignments.row(user.id)
   spec has_assignment = assigned is some(it) and roads_now.has_route(it.start, it.destination)
-  spec learning = (old db).round_to_learn(user.id)
+  spec round_to_learn = (old db).round_to_learn(user.id)
   spec resumed = access.under_way(old db, user)
 
   claim if resumed is some(id) { succeeds and result == id }
@@ -38,7 +38,7 @@ export mutation start(user: User, edit db: State, edit tx: Tx) -> Text {
       and if has_assignment {
         begun.errand.start == assigned?.start and begun.errand.destination == assigned?.destination
       } else {
-        planner.comes_next(begun.errand, roads_now, past, learning)
+        planner.comes_next(begun.errand, roads_now, past, round_to_learn)
       }
   }
 
@@ -50,7 +50,7 @@ export mutation start(user: User, edit db: State, edit tx: Tx) -> Text {
   // She is only refused if there's nothing to practice.
   claim if fails {
     not has_assignment
-      and readiness.leg_to_set(learning, past, roads_now) is none
+      and readiness.leg_to_set(round_to_learn, past, roads_now) is none
       and every id: Text { not atlas.can_be_practiced(roads_now, id) }
   }
 
@@ -84,7 +84,7 @@ fn plan(db: State, user: User, roads: RoadMap, now: Moment) -> Errand {
 
   // The seed only has to vary, since the next journey is no secret.
   var rng = random.new(now.ms())
-  planner.plan(roads, past, edit rng, learning: db.round_to_learn(user.id))
+  planner.plan(roads, past, edit rng, round_to_learn: db.round_to_learn(user.id))
     else fail calls.invalid("There's nothing to practice until a junction has a choice of lanes.")
 }
 

@@ -191,9 +191,15 @@ pub proof fn arrival_is_scored_fairly(journey: Journey, roads: RoadMap, other_ro
     journey.quickest <= other_route.sum(way => way.minutes)
   }
 
+  // If she ties for quickest she's never told that a turn was wrong, and otherwise she always is.
+  claim (journey.minutes() == journey.quickest) == every turn in journey.turns { turn.lost == 0 }
+
   destination = journey.errand.destination
   time_left(journey, roads, journey.turns.size)
   prove roads.time_along(destination, destination, Route { ways: [] }) == 0
+  prove every turn in journey.turns { turn.lost >= 0 } by {
+    no_turn_gains_time(turn, roads, destination)
+  }
 }
 
 // However she has wandered, she has driven along open lanes and can still arrive.

@@ -30,10 +30,15 @@ const journeys_to_remember = 12
 
 // Takes her journeys, oldest first. Returns none if she has no leg to learn, and the map has no
 // choice of turns anywhere.
-pub fn plan(roads: RoadMap, past: [Journey], edit rng: Rng, learning: Round? = none) -> Errand? {
-  claim if result is some(errand) { comes_next(errand, roads, past, learning) }
+pub fn plan(
+  roads: RoadMap,
+  past: [Journey],
+  edit rng: Rng,
+  round_to_learn: Round? = none,
+) -> Errand? {
+  claim if result is some(errand) { comes_next(errand, roads, past, round_to_learn) }
   claim if result is none {
-    readiness.leg_to_set(learning, past, roads) is none
+    readiness.leg_to_set(round_to_learn, past, roads) is none
       and every id: Text { not can_be_practiced(roads, id) }
   }
 
@@ -44,8 +49,8 @@ pub fn plan(roads: RoadMap, past: [Journey], edit rng: Rng, learning: Round? = n
     return errand_through(miss.junction, [miss.destination], today, known, recent, edit rng)
   }
 
-  if learning is some(round)
-      and readiness.next_leg(learning, past, known.misses, edit today) is some(leg) {
+  if round_to_learn is some(round)
+      and readiness.next_leg(round_to_learn, past, known.misses, edit today) is some(leg) {
     return Errand.along(leg, :leg_to_learn(round.name))
   }
 
@@ -196,8 +201,13 @@ fn is_slower(other: Guide, guide: Guide, start: Str) -> Bool {
 // ## What the claims above mean
 
 // Whether it's the leg that she has to learn next, if there's one, and otherwise suits her.
-pub spec fn comes_next(errand: Errand, roads: RoadMap, past: [Journey], learning: Round?) -> Bool {
-  if readiness.leg_to_set(learning, past, roads) is some(leg) {
+pub spec fn comes_next(
+  errand: Errand,
+  roads: RoadMap,
+  past: [Journey],
+  round_to_learn: Round?,
+) -> Bool {
+  if readiness.leg_to_set(round_to_learn, past, roads) is some(leg) {
     errand.start == leg.start
       and errand.destination == leg.destination
       and errand.reason is :leg_to_learn(_)
@@ -232,10 +242,10 @@ pub proof fn a_miss_is_revisited(
   errand: Errand,
   roads: RoadMap,
   past: [Journey],
-  learning: Round?,
+  round_to_learn: Round?,
   missed: Text,
 ) {
-  require comes_next(errand, roads, past, learning)
+  require comes_next(errand, roads, past, round_to_learn)
     and standing_from(past, roads, missed) is :missed
   claim errand.reason is :missed(focus)
     and Miss { junction: focus, destination: errand.destination }.is_due(past, roads)

@@ -51,7 +51,7 @@ test "with no miss, she gets her round's first leg that's unlearned and has a ro
     var rng = random.new(seed)
     stops = [3 + seed % 3, 0, 1, 2, 0].map(stop => Int(stop))
     var same_rng = copy rng
-    errand = plan(past.roads(), past.journeys, edit rng, learning: round_through(stops))
+    errand = plan(past.roads(), past.journeys, edit rng, round_to_learn: round_through(stops))
     first = [0, 1, 2, 3].first_where(i => {
       past.has_route(stops[i], stops[i + 1]) and not past.has_learned(stops[i], stops[i + 1])
     })

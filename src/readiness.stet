@@ -37,13 +37,18 @@ pub fn learned_among(
 }
 
 // The leg that Start gives her, unless an owner has set a journey. A return to a miss comes first.
-pub fn next_leg(learning: Round?, journeys: [Journey], misses: [Miss], edit today: Atlas) -> Leg? {
+pub fn next_leg(
+  round_to_learn: Round?,
+  journeys: [Journey],
+  misses: [Miss],
+  edit today: Atlas,
+) -> Leg? {
   proved require every miss: Miss { misses.has(miss) == miss.is_due(journeys, today.roads) }
   claim identical(today.roads, old today.roads)
-  claim result == leg_to_set(learning, journeys, today.roads)
+  claim result == leg_to_set(round_to_learn, journeys, today.roads)
 
   if not misses.is_empty() { return none }
-  legs = (try learning).legs()
+  legs = (try round_to_learn).legs()
   learned = learned_among(legs, journeys, misses, edit today)
   blocked = today.without_a_route(legs)
   legs.first_where(leg => not learned.has(leg) and not blocked.has(leg))
@@ -94,7 +99,8 @@ fn retimed(way: Way, roads: RoadMap) -> Way {
 
 // ## What the claims above mean
 
-// The ticket's three conditions, on her latest ended journey between the leg's stops.
+// Whether her latest ended journey between the leg's stops lost no time, is still a quickest route
+// today, and passes no junction that's Missed for that destination.
 pub spec fn has_learned(journeys: [Journey], roads: RoadMap, leg: Leg) -> Bool {
   any i in 0..journeys.size {
     is_latest(journeys, leg, i)
@@ -138,9 +144,9 @@ pub spec fn legs_left(round: Round, journeys: [Journey], roads: RoadMap) -> [Leg
   round.legs().filter(leg => not has_learned(journeys, roads, leg))
 }
 
-pub spec fn leg_to_set(learning: Round?, journeys: [Journey], roads: RoadMap) -> Leg? {
+pub spec fn leg_to_set(round_to_learn: Round?, journeys: [Journey], roads: RoadMap) -> Leg? {
   if any miss: Miss { miss.is_due(journeys, roads) } { return none }
-  (try learning).legs().first_where(leg => {
+  (try round_to_learn).legs().first_where(leg => {
     not has_learned(journeys, roads, leg) and roads.has_route(leg.start, leg.destination)
   })
 }

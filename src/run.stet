@@ -163,9 +163,9 @@ fn Run.keeps_to_its_stops(self, index: Size) -> Bool {
       or (leg.turns.is_empty() and not leg.has_given_up))
 }
 
-// The ticket's rule, for the figures that she's shown at the last stop. No leg's loss is made up
-// for on another, so only a run with no wrong turn earns full credit.
-pub proof fn a_run_is_scored_fairly(run: Run, roads: RoadMap) {
+// A journey's rule of the same name, for the figures that she's shown at the last stop. No leg's
+// loss is made up for on another, so only a run with no wrong turn earns full credit.
+pub proof fn arrival_is_scored_fairly(run: Run, roads: RoadMap) {
   require run.agrees_with(roads) and run.status() is :arrived
   claim run.minutes() == run.quickest() + run.lost()
   claim if run.credit() returns credit {

@@ -49,24 +49,3 @@ pub proof fn dawdling_never_pays(quickest: Int, taken: Int, longer: Int) {
   require 1 <= quickest <= taken <= longer
   claim credit(quickest, longer) <= credit(quickest, taken)
 }
-
-// Nothing is charged twice or left out: the costs of a route's turns add up to the time by which
-// it's slower than the quickest.
-pub proof fn costs_add_up(guide: Guide, start: Str, route: [Way]) {
-  require guide.is_route(start, route)
-  claim every way in route { guide.time_from(way.to) is not none }
-  claim guide.time_from(start) is some(quickest)
-    and quickest + route.sum(way => time_lost(guide, way)) == route.sum(way => way.minutes)
-
-  if not route.is_empty() { costs_add_up(guide, route[0].to, route[1..]) }
-}
-
-// A driver who ties for quickest is never told that one of her turns was wrong, and one who doesn't
-// is always shown where.
-pub proof fn ties_have_no_wrong_turn(guide: Guide, start: Str, route: [Way]) {
-  require guide.is_route(start, route)
-  claim (guide.time_from(start) == route.sum(way => way.minutes))
-    == every way in route { time_lost(guide, way) == 0 }
-
-  costs_add_up(guide, start, route)
-}

@@ -17,7 +17,7 @@ view DrillScreen() at "/drill" in Shell {
 
 view UpNext(progress: Progress) {
   live missed = progress.junctions.filter(it => it.standing is :missed).map(it => it.name)
-  live learning = progress.rounds.first_where(it => it.id == progress.lesson.round_id)?.name
+  live round_to_learn = progress.rounds.first_where(it => it.id == progress.lesson.round_id)?.name
 
   <div class="card stack up-next">
     if progress.under_way is some(title) {
@@ -28,7 +28,7 @@ view UpNext(progress: Progress) {
       <StartButton label="Start the journey"/>
     } else if progress.next_leg is some(leg) {
       <hgroup>
-        <p class="eyebrow">"Up next, to learn {@learning else ""}"</p>
+        <p class="eyebrow">"Up next, to learn {@round_to_learn else ""}"</p>
         <h2>{leg.title(progress.roads)}</h2>
       </hgroup>
       <StartButton label="Start a journey"/>
