@@ -4,14 +4,29 @@ import icons { Icon }
 import widgets/dialog
 import widgets/shortcuts
 import ../../share/road_map { RoadMap, Way }
-import ../../share/round { Round }
 import ../../src/drill
-import ../../src/journeys { Drive }
+import ../../src/journeys { Drive, RunDrive }
 import ../../src/runs
 import ./drawing { Badge, JunctionDot, Mark, RouteLine, Sheet }
 import ./geometry { Curve, Spot }
 import ./labels
 import ./round_map { stop_sign }
+
+pub type UnderWay = journey(Drive) | run(RunDrive)
+
+// The journey, or the leg that she's on.
+fn UnderWay.drive(self) -> read Drive {
+  match self {
+    :journey(drive) => drive
+    :run(run) => run.leg
+  }
+}
+
+// The number of the next stop that she has to make at this junction, if there's one.
+fn UnderWay.stop_sign(self, junction_id: Str) -> Text {
+  :run(run) = self else return ""
+  stop_sign(run.round.stops, junction_id, behind: run.finished + 1)
+}
 
 // A turn that's on offer. Its letter is on its sign and on the map, and is its key.
 data Exit { way: Way, curve: Curve, letter: Text }
@@ -31,12 +46,12 @@ fn exits_of(drive: Drive) -> List<Exit> {
   exits
 }
 
-// On a run, `finished` counts the legs before this one.
-pub view Driving(id: Text, drive: Drive, round: Round? = none, finished: Int = 0) {
+pub view Driving(id: Text, under_way: UnderWay) {
   var listener = shortcuts.Listener()
   var considered = ""  // the lane whose sign has the pointer on it
-  live roads = drive.roads
-  live exits = exits_of(drive)
+  live drive = under_way.drive()
+  live roads = @drive.roads
+  live exits = exits_of(@drive)
   live commands = @exits.filter_map(exit => shortcuts.Command {
     id: exit.way.lane,
     label: @roads.lane_name(exit.way.lane),
@@ -46,10 +61,9 @@ pub view Driving(id: Text, drive: Drive, round: Round? = none, finished: Int = 0
   action turn(lane_id: Text) {
     skip if running
 
-    if round is none {
-      await Server.drill.turn(id, drive.driven.size, lane_id)
-    } else {
-      await Server.runs.turn(id, finished, drive.driven.size, lane_id)
+    match under_way {
+      :journey(it) => await Server.drill.turn(id, it.driven.size, lane_id)
+      :run(it) => await Server.runs.turn(id, it.finished, it.leg.driven.size, lane_id)
     }
 
     @considered = ""
@@ -59,18 +73,22 @@ pub view Driving(id: Text, drive: Drive, round: Round? = none, finished: Int = 0
     await sleep(450ms)
   }
 
-  fn give_up_run() {
-    detail = "The run will earn no credit. Finished legs keep theirs, and wrong turns so far count."
-    if await dialog.confirm("Give up this run?", detail: detail, accept: "Show me the way") {
-      await Server.runs.give_up(id)
-    }
-  }
-
   fn give_up() {
-    if round is not none { return await give_up_run() }
-    detail = "You'll see the quickest route. Any wrong turns so far still count."
-    if await dialog.confirm("Give up this journey?", detail: detail, accept: "Show me the way") {
-      await Server.drill.give_up(id)
+    (question, detail) = match under_way {
+      :journey(_) => (
+        "Give up this journey?",
+        "You'll see the quickest route. Any wrong turns so far still count.",
+      )
+      :run(_) => (
+        "Give up this run?",
+        "The run will earn no credit. Finished legs keep theirs, and wrong turns so far count.",
+      )
+    }
+
+    if not await dialog.confirm(question, detail: detail, accept: "Show me the way") { return }
+    match under_way {
+      :journey(_) => await Server.drill.give_up(id)
+      :run(_) => await Server.runs.give_up(id)
     }
   }
 
@@ -80,20 +98,20 @@ pub view Driving(id: Text, drive: Drive, round: Round? = none, finished: Int = 0
       if not event.repeat and @listener.press(event, @commands) is some(lane) { turn(lane) }
     }
   >
-    <title>"Drive to {@roads.junction_name(drive.destination)}"</title>
+    <title>"Drive to {@roads.junction_name(@drive.destination)}"</title>
     <hgroup>
       <p class="eyebrow">
-        if round is some(it) { "{it.name} · Leg {finished + 1} of {it.legs().size} · " }
-        "From {@roads.junction_name(drive.start)}"
+        if under_way is :run(run) {
+          "{run.round.name} · Leg {run.finished + 1} of {run.round.legs().size} · "
+        }
+        "From {@roads.junction_name(@drive.start)}"
       </p>
-      <h1>"Drive to {@roads.junction_name(drive.destination)}"</h1>
-      <p>{@roads.junctions.get(drive.destination)?.details.landmark else ""}</p>
+      <h1>"Drive to {@roads.junction_name(@drive.destination)}"</h1>
+      <p>{@roads.junctions.get(@drive.destination)?.details.landmark else ""}</p>
     </hgroup>
     <div class="main-and-panel">
       <RoadAhead
-        drive={drive}
-        stops={if round is some(it) { it.stops } else { [] }}
-        finished={finished}
+        under_way={under_way}
         exits={@exits}
         considered={@considered}
         on.turn={turn(value)}
@@ -101,32 +119,32 @@ pub view Driving(id: Text, drive: Drive, round: Round? = none, finished: Int = 0
       <div class="card stack cab">
         <hgroup class="here" aria-live="polite">
           <p class="eyebrow">
-            if finished > 0 and drive.driven.is_empty() {
+            if under_way is :run(run) and run.finished > 0 and @drive.driven.is_empty() {
               "Delivered. You're at"
             } else {
               "You're at"
             }
           </p>
-          <h2>{@roads.junction_name(drive.position)}</h2>
-          <p>{@roads.junctions.get(drive.position)?.details.landmark else ""}</p>
+          <h2>{@roads.junction_name(@drive.position)}</h2>
+          <p>{@roads.junctions.get(@drive.position)?.details.landmark else ""}</p>
         </hgroup>
         <ul class="signs" aria-label="Which way?" tabindex="-1">
-          for exit in @exits key (drive.driven.size, exit.way.lane) {
+          for exit in @exits key (@drive.driven.size, exit.way.lane) {
             <li on.pointerenter={@considered = exit.way.lane} on.pointerleave={@considered = ""}>
-              <Sign drive={drive} exit={exit} on.choose={turn(exit.way.lane)}/>
+              <Sign drive={@drive} exit={exit} on.choose={turn(exit.way.lane)}/>
             </li>
           }
         </ul>
         <div class="row">
           <p class="muted so-far">
-            "{drive.driven.size.with_noun("turn", "turns")} and "
-            "{drive.driven.sum(way => way.minutes)} min so far"
-            if round is not none { " on this leg" }
+            "{@drive.driven.size.with_noun("turn", "turns")} and "
+            "{@drive.driven.sum(way => way.minutes)} min so far"
+            if under_way is :run(_) { " on this leg" }
           </p>
           <button class="ghost small end" on.click={await give_up()}>"Give up"</button>
         </div>
-        if round is some(it) {
-          <Stops stops={it.stops} next={finished + 1} roads={@roads}/>
+        if under_way is :run(run) {
+          <Stops stops={run.round.stops} next={run.finished + 1} roads={@roads}/>
         }
       </div>
     </div>
@@ -166,26 +184,20 @@ view Sign(drive: Drive, exit: Exit, on.choose) {
   </button>
 }
 
-view RoadAhead(
-  drive: Drive,
-  stops: List<Text>,
-  finished: Int,
-  exits: List<Exit>,
-  considered: Text,
-  on.turn: Text,
-) {
-  live roads = drive.roads
+view RoadAhead(under_way: UnderWay, exits: List<Exit>, considered: Text, on.turn: Text) {
+  live drive = under_way.drive()
+  live roads = @drive.roads
   live lines = geometry.curves(@roads)
   live names = labels.among_letters(@roads, exits.map(exit => exit.curve.at(0.5)))
-  live in_sight =
-    (drive.driven + drive.choices).map(way => way.to) + [copy drive.start, copy drive.destination]
+  live in_sight = (@drive.driven + @drive.choices).map(way => way.to)
+    + [copy @drive.start, copy @drive.destination]
 
   <Sheet label="The road so far" focus={geometry.places_of(@in_sight, @roads)}>
-    for i, way in drive.driven key i {
+    for i, way in @drive.driven key i {
       curve = geometry.curve_of(way, @roads, @lines) else continue
       <RouteLine class="driven" curve={curve}/>
     }
-    for exit in exits key (drive.driven.size, exit.way.lane) {
+    for exit in exits key (@drive.driven.size, exit.way.lane) {
       <RouteLine
         curve={exit.curve}
         class="on-offer"
@@ -196,15 +208,13 @@ view RoadAhead(
       <JunctionDot
         junction={junction}
         name_at={@names.get(id)}
-        sign={
-          if id == drive.destination { "★" } else { stop_sign(stops, id, behind: finished + 1) }
-        }
-        class.destination={id == drive.destination}
-        class.under-van={id == drive.position}
+        sign={if id == @drive.destination { "★" } else { under_way.stop_sign(id) }}
+        class.destination={id == @drive.destination}
+        class.under-van={id == @drive.position}
         class.faint={not @in_sight.has(id)}
       />
     }
-    if @roads.junctions.get(drive.position) is some(here) {
+    if @roads.junctions.get(@drive.position) is some(here) {
       <Mark at={Spot(here.place)} class="van">
         <circle class="body" r="16"/>
         <g transform="translate(-10 -10)"><Icon name={icons.truck} width="20" height="20"/></g>
@@ -213,7 +223,7 @@ view RoadAhead(
 
     // Lanes overlap, and a turn can't be taken back. So only a letter takes one, and the letters go
     // on top of everything else.
-    for exit in exits if not exit.letter.is_empty() key (drive.driven.size, exit.way.lane) {
+    for exit in exits if not exit.letter.is_empty() key (@drive.driven.size, exit.way.lane) {
       <g
         class="turn-letter pickable"
         role="presentation"

@@ -9,9 +9,9 @@ view JourneyScreen(id: Text) at "/journeys/{id}" in Shell {
   live journey = await Server.journeys.one(id)
 
   match @journey {
-    :driving(drive) => <Driving id={id} drive={drive}/>
+    :driving(drive) => <Driving id={id} under_way={:journey(drive)}/>
     :ended(review) => <JourneyReview review={review}/>
-    :running(run) => <Driving id={id} drive={run.leg} round={run.round} finished={run.finished}/>
+    :running(run) => <Driving id={id} under_way={:run(run)}/>
     :run_ended(run) => <RunReport run={run}/>
   }
 }
