@@ -94,7 +94,7 @@ pub view NewLaneForm(from: Text, to: Entry, roads: RoadMap, on.change: Entry, on
       name="to"
       roads={roads}
       entry={to}
-      except={from}
+      excluded={from}
       on.change={on.change(value)}
     />
     <Field label="Name" name="name" required autocomplete="off"/>

@@ -3,12 +3,10 @@ import calls
 import editing { Draft }
 import icons { Icon }
 import extra/sortable { Sortable }
-import widgets/combobox
-import ../../share/place_names
 import ../../share/road_map { RoadMap }
 import ../../share/round { Round }
 import ../../src/rounds
-import ./junction_picker
+import ./junction_picker { looks_blank, StopPicker }
 import ./layout { Field }
 import ./round_map { RoundMap }
 
@@ -91,73 +89,5 @@ pub view RoundForm(
         <button type="button" on.click={on.cancel()}>"Cancel"</button>
       </footer>
     </form>
-  </div>
-}
-
-fn looks_blank(text: Str) -> Bool { place_names.key(text).is_empty() }
-
-view StopPicker(roads: RoadMap, edit search: Text, on.pick: Text) {
-  var was_entered = false
-  live is_blank = looks_blank(@search)
-  live options = junction_picker.suggestions(@search, roads)
-  live is_unknown = @was_entered and not @is_blank and @options.is_empty()
-
-  // With nothing typed, nothing is highlighted until she presses an arrow.
-  live mode: combobox.Mode = if @is_blank { :suggest } else { :auto_highlight }
-  live list = combobox.choices(@options, mode: @mode, on.pick: add(value.value))
-
-  fn add(id: Text) {
-    on.pick(id)
-    @search = ""
-  }
-
-  fn press(key: KeyEvent) {
-    if @list.press(key) or key.key != "Enter" { return }
-    key.prevent_default()  // It would send the form.
-
-    // The list leaves Enter alone while Shift is held.
-    if @list.active is some(index) { return @list.pick(index) }
-    if @is_blank { return }
-    @was_entered = true
-    if junction_picker.named(@search, roads) is some(id) {
-      add(id)
-    } else if @options.is_empty() {
-      @list.close()  // It would cover the message.
-    } else {
-      @list.start_over()
-    }
-  }
-
-  <div class="junction-picker">
-    <label>
-      "Add a stop"
-      <input
-        name="new_stop"
-        value={edit @search}
-        placeholder="A junction"
-        autocomplete="off"
-        role="combobox"
-        aria-autocomplete="list"
-        aria-expanded={@list.is_showing}
-        aria-controls={@list.id}
-        aria-activedescendant={@list.active_id}
-        on.input={
-          @was_entered = false
-
-          // Once the field is cleared, a list of every junction would cover Save.
-          if looks_blank(value) { @list.close() } else { @list.start_over() }
-        }
-        on.click={@list.open()}
-        on.keydown={press(event)}
-        on.blur={@list.close()}
-      />
-      <combobox.Listbox list={@list} no_options={if @is_blank { "" } else { "No matches" }}>
-        view row(option) { {option.label} }
-      </combobox.Listbox>
-    </label>
-    if @is_unknown {
-      <small class="field-error" role="alert">"There's no such junction."</small>
-    }
-    <small class="muted">"Or click it on the map. Drag the stops to put them in order."</small>
   </div>
 }
