@@ -25,7 +25,7 @@
 .sheet .zoomable-frame { background: none }
 .sheet .north { position: absolute; top: 0.5rem; left: 0.75rem; font-size: 0.75rem; font-weight: 600; color: var(--muted-foreground); pointer-events: none }
 
-/* --mark enlarges names and lines on a small sheet, and takes back most of a zoom. labels.stet allows for these sizes. */
+/* --mark enlarges names and lines on a small sheet, and takes back most of a zoom. marks.stet allows for these sizes. */
 .sheet svg[data-map] { --enlarge: 1.1; --mark: calc(var(--enlarge) / var(--zoom, 1)); display: block; width: 100%; height: auto; user-select: none }
 @container (width < 44rem) { .sheet svg[data-map] { --enlarge: 1.45 } }
 @container (width < 28rem) { .sheet svg[data-map] { --enlarge: 1.8 } }

@@ -1,8 +1,10 @@
 // The pieces that every drawing of the map is made of. They're styled in map.css.
 import extra/zoomable { Zoomable }
-import ../../share/road_map { Junction, LaneDetails, Point }
+import ../../share/road_map { Junction, Point, Way }
 import ./geometry { Curve, Spot }
-import ./labels
+import ./map_layout { MapLayout, PlacedLane }
+import ./marks
+import ./name_labels
 
 // The sheet that the other pieces go on, which can be panned and zoomed. It begins close in on the
 // `focus`, and moves only when that no longer fits.
@@ -41,9 +43,10 @@ pub view Arrow(curve: Curve, part: F64) {
   </Mark>
 }
 
-// A lane, with its time in minutes and an arrow if it's one way. `minutes_at` comes from
-// labels.stet.
-pub view LaneLine(details: LaneDetails, curve: Curve, minutes_at: Spot, ...g) {
+// A lane, with its time in minutes and an arrow if it's one way.
+pub view LaneLine(placed: PlacedLane, ...g) {
+  (details, curve) = (placed.lane.details, placed.curve)
+
   <g class="lane" class.closed={details.traffic is :closed} ...>
     <title>{details.name}</title>
     <path class="reach" d={curve.path()}/>
@@ -51,26 +54,44 @@ pub view LaneLine(details: LaneDetails, curve: Curve, minutes_at: Spot, ...g) {
     <path class="tarmac" d={curve.path()}/>
     if details.traffic is :forward | :backward {
       flow = if details.traffic is :forward { curve } else { curve.reversed() }
-      <Arrow curve={flow} part={0.27}/>
-      <Arrow curve={flow} part={0.73}/>
+      <Arrow curve={flow} part={marks.first_arrow}/>
+      <Arrow curve={flow} part={marks.second_arrow}/>
     }
     <Badge
-      at={minutes_at}
+      at={placed.minutes_at}
       text={if details.traffic is :closed { "✕" } else { "{details.minutes}" }}
     />
     <Mark at={curve.at(0.5)} class="lane-name">
-      <text y="-24" transform="rotate({curve.upright_slope()})">{details.name}</text>
+      <text y={-marks.lane_name_rise} transform="rotate({curve.upright_slope()})">
+        {details.name}
+      </text>
     </Mark>
   </g>
 }
+
+pub view AllLanes(layout: MapLayout) {
+  for id, placed in layout.lanes key id { <LaneLine placed={placed}/> }
+}
+
+// How far along a route's line its arrow is. Minutes keep clear of it as they do of a lane's first.
+const route_arrow = 0.28
 
 // A lane as part of a route, with an arrow for the way that it's driven. `children` go on top.
 pub view RouteLine(curve: Curve, children: view(), ...g) {
   <g class="route" ...>
     <path class="line" d={curve.path()}/>
-    <Arrow curve={curve} part={0.28}/>
+    <Arrow curve={curve} part={route_arrow}/>
     children()
   </g>
+}
+
+// The same over a drawing that has every lane, where it would hide that lane's minutes.
+pub view RouteOverLane(way: Way, layout: MapLayout, ...RouteLine) {
+  placed = layout.lanes.get(way.lane) else return
+
+  <RouteLine curve={placed.curve.as_driven(placed.lane, way)} ...>
+    <Badge at={placed.minutes_at} text="{way.minutes}"/>
+  </RouteLine>
 }
 
 pub view Badge(at: Spot, text: Str) {
@@ -80,9 +101,9 @@ pub view Badge(at: Spot, text: Str) {
   </Mark>
 }
 
-// A junction's dot and name. `name_at` comes from labels.stet, and `sign` goes in the dot.
+// A junction's dot and name. `name_at` comes from name_labels.stet, and `sign` goes in the dot.
 pub view JunctionDot(junction: Junction, name_at: Spot? = none, sign: Str = "", ...g) {
-  live offset = name_at else labels.usual_place(junction)
+  live offset = name_at else name_labels.usual_place(junction)
 
   <g class="junction" ...>
     <Mark at={Spot(junction.place)}>

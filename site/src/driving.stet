@@ -9,7 +9,7 @@ import ../../src/journeys { Drive, RunDrive }
 import ../../src/runs
 import ./drawing { Badge, JunctionDot, Mark, RouteLine, Sheet }
 import ./geometry { Curve, Spot }
-import ./labels
+import ./name_labels
 import ./round_map { stop_sign }
 
 pub type UnderWay = journey(Drive) | run(RunDrive)
@@ -188,7 +188,7 @@ view RoadAhead(under_way: UnderWay, exits: List<Exit>, considered: Text, on.turn
   live drive = under_way.drive()
   live roads = @drive.roads
   live lines = geometry.curves(@roads)
-  live names = labels.among_letters(@roads, exits.map(exit => exit.curve.at(0.5)))
+  live names = name_labels.among_letters(@roads, exits.map(exit => exit.curve.at(0.5)))
   live in_sight = (@drive.driven + @drive.choices).map(way => way.to)
     + [copy @drive.start, copy @drive.destination]
 

@@ -1,6 +1,6 @@
 // Where things go on a drawing of the map.
 import extra/zoomable { Zoom }
-import ../../share/road_map { Point, RoadMap, Way }
+import ../../share/road_map { Lane, Point, RoadMap, Way }
 
 pub data Spot { x: F64, y: F64 }
 
@@ -107,8 +107,12 @@ fn bowed(start: Spot, end: Spot, bow: F64) -> Curve {
 
 // A way's line, in the direction that it's driven.
 pub fn curve_of(way: Way, roads: RoadMap, lines: Map<Text, Curve>) -> Curve? {
-  curve = try lines.get(way.lane)
-  if roads.lanes.get(way.lane)?.from == way.from { curve } else { curve.reversed() }
+  (try lines.get(way.lane)).as_driven(try roads.lanes.get(way.lane), way)
+}
+
+// Takes the lane whose line this is.
+pub fn Curve.as_driven(self, lane: Lane, way: Way) -> Curve {
+  if lane.from == way.from { self } else { @reversed() }
 }
 
 pub fn Curve.reversed(self) -> Curve { Curve { start: @end, control: @control, end: @start } }

@@ -4,7 +4,7 @@ import ../../src/junctions
 import ./drawing { JunctionDot, LaneLine, Sheet }
 import ./geometry { Spot }
 import ./junction_picker { Entry }
-import ./labels
+import ./map_layout { MapLayout }
 
 // What the panel beside the map is about.
 pub type Selection =
@@ -42,8 +42,7 @@ pub view MapBoard(roads: RoadMap, may_edit: Bool, edit selection: Selection) {
     moved
   }
 
-  live lines = geometry.curves(@shown)
-  live placed = labels.among_lanes(@shown, @lines)
+  live layout = MapLayout(@shown)
   live chosen = @selection.junctions(roads)
 
   // A click that misses a new lane's other end mustn't close its form.
@@ -121,12 +120,9 @@ pub view MapBoard(roads: RoadMap, may_edit: Bool, edit selection: Selection) {
     }
     on.click={place_new_junction(event)}
   >
-    for id, lane in @shown.lanes key id {
-      curve = @lines.get(id) else continue
+    for id, placed in @layout.lanes key id {
       <LaneLine
-        details={lane.details}
-        curve={curve}
-        minutes_at={@placed.minutes[id]}
+        placed={placed}
         class.pickable={@can_choose_lane}
         class.selected={@selection == :lane(id)}
         role="presentation"
@@ -136,7 +132,7 @@ pub view MapBoard(roads: RoadMap, may_edit: Bool, edit selection: Selection) {
     for id, junction in @shown.junctions key id {
       <JunctionDot
         junction={junction}
-        name_at={@placed.names.get(id)}
+        name_at={@layout.names.get(id)}
         class="pickable"
         class.selected={@chosen.has(id)}
         role="button"
@@ -147,6 +143,8 @@ pub view MapBoard(roads: RoadMap, may_edit: Bool, edit selection: Selection) {
           event.stop_propagation()  // so that the sheet doesn't pan
           @presses[event.id] = Press { id, began: (event.client_x, event.client_y) }
         }
+        // Having this handler makes the junction keep the pointer until it's released, even off the
+        // sheet. The moves then bubble up to `follow`.
         on.pointermove={}
         on.click={click(event, id)}
         on.keydown={press_key(event, id, junction.place)}

@@ -1,8 +1,8 @@
 // A driver's progress, as she sees it and as an owner does.
 import ../../src/progress { Progress }
-import ./drawing { JunctionDot, LaneLine, Sheet }
+import ./drawing { AllLanes, JunctionDot, Sheet }
 import ./geometry
-import ./labels
+import ./map_layout { MapLayout }
 import ./progress_tables { ProgressTables }
 import ./readiness { LegsLeft }
 import ./standings { Legend, sign_of, StandingBar }
@@ -63,25 +63,21 @@ view Misses(progress: Progress) {
 
 view KnowledgeMap(progress: Progress) {
   live roads = progress.roads
-  live lines = geometry.curves(@roads)
-  live placed = labels.among_lanes(@roads, @lines)
+  live layout = MapLayout(@roads)
   live standings = Map.of(progress.junctions, junction => (junction.id, junction.standing))
 
   <Sheet label="Junctions, by how well they're known" id="knowledge">
-    for id, lane in @roads.lanes key id {
-      curve = @lines.get(id) else continue
-      <LaneLine details={lane.details} curve={curve} minutes_at={@placed.minutes[id]}/>
-    }
+    <AllLanes layout={@layout}/>
     for id, junction in @roads.junctions key id {
       if @standings.get(id) is some(standing) {
         <JunctionDot
           junction={junction}
-          name_at={@placed.names.get(id)}
+          name_at={@layout.names.get(id)}
           sign={sign_of(standing)}
           class="is-{standing.name}"
         />
       } else {
-        <JunctionDot junction={junction} name_at={@placed.names.get(id)} class="faint"/>
+        <JunctionDot junction={junction} name_at={@layout.names.get(id)} class="faint"/>
       }
     }
   </Sheet>

@@ -3,9 +3,9 @@ import icons { Icon }
 import locale
 import ../../share/road_map { RoadMap, Way }
 import ../../src/journeys { Review, ReviewedTurn }
-import ./drawing { Badge, JunctionDot, LaneLine, RouteLine, Sheet }
+import ./drawing { AllLanes, JunctionDot, RouteOverLane, Sheet }
 import ./geometry
-import ./labels
+import ./map_layout { MapLayout }
 import ./start_button { StartButton }
 
 pub view JourneyReview(review: Review) {
@@ -125,8 +125,7 @@ view RouteCard(title: Str, review: Review, turns: List<ReviewedTurn>, ...div) {
 
 view RouteDrawing(label: Str, review: Review, turns: List<ReviewedTurn>) {
   live roads = review.roads
-  live lines = geometry.curves(@roads)
-  live placed = labels.among_lanes(@roads, @lines)
+  live layout = MapLayout(@roads)
   live ends: List<Text> = [review.errand.start, review.errand.destination]
   live on_route = turns.map(turn => turn.way.to) + @ends
 
@@ -135,24 +134,18 @@ view RouteDrawing(label: Str, review: Review, turns: List<ReviewedTurn>) {
     review.turns.map(turn => turn.way.to) + review.quickest_route.map(way => way.to) + @ends
 
   <Sheet label={label} focus={geometry.places_of(@on_either, @roads)} class="backdrop-lanes">
-    for id, lane in @roads.lanes key id {
-      curve = @lines.get(id) else continue
-      <LaneLine details={lane.details} curve={curve} minutes_at={@placed.minutes[id]}/>
-    }
+    <AllLanes layout={@layout}/>
 
     // Wrong turns go on top, or coming back along the same lane would hide one.
     for i, turn in turns.sorted_by(turn => turn.lost > 0) key i {
-      curve = geometry.curve_of(turn.way, @roads, @lines) else continue
-      <RouteLine curve={curve} class.wrong={turn.lost > 0}>
-        <Badge at={@placed.minutes[turn.way.lane]} text="{turn.way.minutes}"/>
-      </RouteLine>
+      <RouteOverLane way={turn.way} layout={@layout} class.wrong={turn.lost > 0}/>
     }
     for id, junction in @roads.junctions key id {
       is_missed = turns.any(turn => turn.way.from == id and turn.lost > 0)
       is_destination = id == review.errand.destination
       <JunctionDot
         junction={junction}
-        name_at={@placed.names.get(id)}
+        name_at={@layout.names.get(id)}
         sign={if is_destination { "★" } else if is_missed { "✕" } else { "" }}
         class.destination={is_destination}
         class.missed={is_missed}

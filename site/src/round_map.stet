@@ -1,8 +1,8 @@
 // A round on the map.
 import ../../share/road_map { RoadMap, Way }
-import ./drawing { Badge, JunctionDot, LaneLine, RouteLine, Sheet }
+import ./drawing { AllLanes, JunctionDot, RouteOverLane, Sheet }
 import ./geometry
-import ./labels
+import ./map_layout { MapLayout }
 
 // The number of the next stop at this junction, once `behind` of them have been made.
 pub fn stop_sign(stops: [Text], junction_id: Str, behind: Int = 0) -> Text {
@@ -21,24 +21,17 @@ pub view RoundMap(
   may_pick: Bool = false,
   on.pick: Text,
 ) {
-  live lines = geometry.curves(roads)
-  live placed = labels.among_lanes(roads, @lines)
+  live layout = MapLayout(roads)
 
   <Sheet label="The round's stops" id="round">
-    for id, lane in roads.lanes key id {
-      curve = @lines.get(id) else continue
-      <LaneLine details={lane.details} curve={curve} minutes_at={@placed.minutes[id]}/>
-    }
+    <AllLanes layout={@layout}/>
     for i, way in route key i {
-      curve = geometry.curve_of(way, roads, @lines) else continue
-      <RouteLine curve={curve}>
-        <Badge at={@placed.minutes[way.lane]} text="{way.minutes}"/>
-      </RouteLine>
+      <RouteOverLane way={way} layout={@layout}/>
     }
     for id, junction in roads.junctions key id {
       <JunctionDot
         junction={junction}
-        name_at={@placed.names.get(id)}
+        name_at={@layout.names.get(id)}
         sign={stop_sign(stops, id)}
         class.stop={stops.has(id)}
         class.selected={id == selected}

@@ -1,47 +1,13 @@
-import ../../share/road_map { JunctionDetails, Lane, LaneDetails, Name, Point }
+import ../../share/road_map { Junction, JunctionDetails, Lane, LaneDetails, Point }
 
-fn junction(name: Name, place: Point) -> Junction {
-  Junction { details: JunctionDetails { name, landmark: "" }, place }
+fn junction_at(point: Point) -> Junction {
+  Junction { details: JunctionDetails { name: "Here", landmark: "" }, place: point }
 }
-
-fn name_place(roads: RoadMap, id: Str) -> Spot {
-  among_lanes(roads, geometry.curves(roads)).names[id]
-}
-
-test "a name goes above its junction, unless a lane's minutes are there" {
-  var roads = RoadMap {}
-  roads.junctions["farm"] = junction("Farm", Point { x: 500, y: 400 })
-  roads.junctions["oaks"] = junction("Oaks", Point { x: 500, y: 290 })
-  expect name_place(roads, "farm") == Spot { x: 0.0, y: -22.0 }
-
-  roads.lanes["track"] = Lane {
-    from: "farm",
-    to: "oaks",
-    details: LaneDetails { name: "Track", minutes: 4 },
-  }
-
-  expect name_place(roads, "farm") == Spot { x: 0.0, y: 22.0 }
-}
-
-type NameSize = Int where 1 <= it <= 40
-
-test "a name stays on the sheet, however long it is and wherever its junction is" (
-  place: Point,
-  size: NameSize,
-) {
-  (name, at) = (Name.of("W".repeat(size)) else never, Spot(place))
-  offset = usual_place(junction(name, place))
-  (x, y) = (at.x + offset.x * largest_scale, at.y + offset.y * largest_scale)
-  reach = width_of(name, 15.0) / 2.0 * largest_scale
-  expect -0.01 <= x - reach and x + reach <= 1000.01 and 0.0 <= y <= 700.0
-}
-
-// ## Lanes' minutes
 
 fn RoadMap.join(edit self, from: Point, to: Point) {
-  ends = [from, to].map(place => "{place.x} {place.y}")
-  @junctions[ends[0]] = junction("Here", from)
-  @junctions[ends[1]] = junction("There", to)
+  ends = [from, to].map(end => "{end.x} {end.y}")
+  @junctions[ends[0]] = junction_at(from)
+  @junctions[ends[1]] = junction_at(to)
   details = LaneDetails { name: "Long Lane", minutes: 1 }
   @lanes["{@lanes.size}"] = Lane { from: ends[0], to: ends[1], details }
 }
@@ -84,7 +50,7 @@ test "the minutes of lanes that cross in the middle are apart, and on their own 
   }
 
   lines = geometry.curves(roads)
-  minutes = among_lanes(roads, lines).minutes
+  minutes = place(roads, lines)
   for id, spot in minutes {
     expect not is_covered(id, minutes) and passes(lines[id], spot, 2.0, 2.0)
     expect lines.all((other, curve) => other == id or not passes(curve, spot, 25.2, 18.0))
@@ -101,7 +67,7 @@ test "the minutes of lanes side by side are apart, and nearest to their own" (
   }
 
   lines = geometry.curves(roads)
-  minutes = among_lanes(roads, lines).minutes
+  minutes = place(roads, lines)
   for id, spot in minutes {
     expect not is_covered(id, minutes) and passes(lines[id], spot, 2.0, 2.0)
     expect lines.all((other, curve) => other == id or not passes(curve, spot, 14.0, 10.0))
@@ -125,17 +91,17 @@ test "on any map, minutes only move if they must, and are only covered if there'
 
   lines = geometry.curves(roads)
   middles = Map.of(lines.keys(), id => (id, lines[id].at(0.5)))
-  minutes = among_lanes(roads, lines).minutes
+  minutes = place(roads, lines)
   for id, spot in minutes {
     expect passes(lines[id], spot, 2.0, 2.0)
     if not is_covered(id, middles) { expect spot == middles[id] and not is_covered(id, minutes) }
     if not is_covered(id, minutes) { continue }
 
     // Room is a stretch of the lane that's well clear of the other minutes, lanes and junctions.
-    expect not points_along(lines[id]).any(place => {
-      minutes.all((other, it) => other == id or are_far(it, place))
-        and roads.junctions.all((_, it) => are_far(Spot(it.place), place))
-        and lines.all((other, curve) => other == id or not passes(curve, place, 50.0, 50.0))
+    expect not points_along(lines[id]).any(point => {
+      minutes.all((other, it) => other == id or are_far(it, point))
+        and roads.junctions.all((_, it) => are_far(Spot(it.place), point))
+        and lines.all((other, curve) => other == id or not passes(curve, point, 50.0, 50.0))
     })
   }
 }
@@ -155,7 +121,7 @@ test "minutes that only just clear their neighbors aren't covered by those that 
     for y in [top, bottom] { roads.join(Point { x: left, y }, Point { x: right, y }) }
   }
 
-  expect not is_covered("2", among_lanes(roads, geometry.curves(roads)).minutes)
+  expect not is_covered("2", place(roads, geometry.curves(roads)))
 }
 
 test "minutes are moved on a map of 60 junctions, and stay in the middle on one of 61" {
@@ -166,8 +132,8 @@ test "minutes are moved on a map of 60 junctions, and stay in the middle on one 
 
   count = each(60, 61)
   for i in 4..count {
-    roads.junctions["{i}"] = junction("Far", Point { x: 15 * i, y: 20 })
+    roads.junctions["{i}"] = junction_at(Point { x: 15 * i, y: 20 })
   }
 
-  expect is_covered("0", among_lanes(roads, geometry.curves(roads)).minutes) == (count == 61)
+  expect is_covered("0", place(roads, geometry.curves(roads))) == (count == 61)
 }
