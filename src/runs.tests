@@ -1,6 +1,6 @@
 // These scenes are on the sample district, whose lanes are listed in sample.stet.
 import tasks
-import test_tabs { BrowserTab, css, role }
+import test_tabs { css, role }
 import server/scenarios { kill, wait }
 import ./journeys { RunReview }
 import ./main { play }
@@ -13,7 +13,7 @@ import ./helpers/district {
 }
 import ./helpers/drivers { Driver, new_driver }
 import ./helpers/map_edits { change_lane, lane_id, remove_junction }
-import ./helpers/pages { column }
+import ./helpers/pages { column, press_signs }
 import ./helpers/round_edits { add_round, change_round, remove_round, rename_round }
 
 with scenarios
@@ -230,13 +230,6 @@ test "a driver on a run has set out, and finishing it later doesn't change when"
 }
 
 // ## Through the page
-
-fn press_signs(tab: BrowserTab, lanes: [Str]) {
-  for lane in lanes {
-    tab.click(css(".signs strong", text: lane))
-    wait(1s)
-  }
-}
 
 test "she starts a run, sees which stop is next, and at the end sees every leg" with test_tabs {
   play(() => {

@@ -1,5 +1,6 @@
 // Reading and working the parts of the page that several scenes use.
 import test_tabs { BrowserTab, css }
+import server/scenarios { wait }
 import ../../share/road_map { Point }
 
 // The text of one column, counting from 1, of the table that has this id. With no id, it's the one
@@ -7,6 +8,14 @@ import ../../share/road_map { Point }
 pub fn column(tab: BrowserTab, number: Int, table: Str? = none, within: Str = "") -> List<Text> {
   rows = if table is some(id) { "#{id} tbody tr" } else { "tbody:not(#readiness *) tr" }
   tab.texts(css("{rows} > :nth-child({number}) {within}"))
+}
+
+// Takes these lanes by their signs, waiting for the van to get to each junction.
+pub fn press_signs(tab: BrowserTab, lanes: [Str]) {
+  for lane in lanes {
+    tab.click(css(".signs strong", text: lane))
+    wait(1s)
+  }
 }
 
 // ## The mouse on a map
