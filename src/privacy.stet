@@ -59,14 +59,14 @@ pub fn progress_hides_others(edit db: State, user: User, id: Str, row: Row) -> P
   claim result
 
   before = outcome(() => progress.mine(user, db))
-  hers = access.journeys_of(db, user, user.id)
+  her_journeys = access.journeys_of(db, user, user.id)
   her_runs = access.runs_of(db, user, user.id)
   if not change_anothers(edit db, user, id, row) { return proof_only(true) }
 
   // The same journeys and runs are found, in the same order.
-  still_hers = access.journeys_of(db, user, user.id)
-  proof same_rows(hers, still_hers, it => it.id)
-  prove identical(hers, still_hers)
+  still_her_journeys = access.journeys_of(db, user, user.id)
+  proof same_rows(her_journeys, still_her_journeys, it => it.id)
+  prove identical(her_journeys, still_her_journeys)
   still_her_runs = access.runs_of(db, user, user.id)
   proof same_rows(her_runs, still_her_runs, it => it.id)
   prove identical(her_runs, still_her_runs)
